@@ -1,0 +1,44 @@
+# Notes
+
+## Open questions
+The brief doesn't settle these. Each says what the app does today.
+
+- **May a sheep refuse to jump?** Yes. "Never" is a choice to wait for more sheep than there are. Without it, nobody could keep the near side to themselves.
+- **Who posts the clover?** The app does, at random, as each fence opens. If the host did, they could pick amounts that suit them.
+- **Can a leader who has no points pay one?** Yes, so a score can go below zero.
+- **What if someone never chooses?** The fence waits. There's no timer, and nobody chooses for them. They can leave, or the host can send them home, and then the rest choose again. If it's the host who has wandered off, the rest can only wait or leave.
+
+## Rules that must always hold
+### The game
+1. No choice is revealed until every sheep has made one.
+2. What's revealed is what each sheep chose, at the clover that was posted.
+3. A sheep jumps only when enough others have jumped in earlier waves, and then it jumps at once.
+4. The waves go on until nobody else will move. A flock without a leader stays put.
+5. Each side's clover is divided evenly among the sheep standing there, and the remainder is discarded.
+6. Leading costs one point, and nothing else costs any.
+7. Nobody chooses for someone else, and a choice can only be made or changed while its fence is open.
+8. A fence that has been played never changes, and nor does the clover at one that's open.
+9. Only the host decides how many fences make a match, and only before it starts. No more than that are played.
+10. Only the host starts a match or sends another sheep home.
+11. Nobody is put in a match by someone else, and nobody joins one that has started.
+
+### Who may see and do what
+- **A visitor** can read how to play, try the practice field, create an account and sign in.
+- **Anyone who is signed in** can host a match. With a match's code, they can see its invitation (its name, host, number of fences and number of sheep), and join it until it starts.
+- **A sheep in a match** sees its flock, the posted clover, who has chosen, their own choice, and the fences that have been played. They can choose, take a choice back, leave, and ask for a rematch.
+- **The host** is one of the sheep, and sees no more than the others. They also set the number of fences, add farm sheep, start the match and send sheep home.
+- **Staff and admins** look after accounts, and are the only ones who see email addresses. They have no special sight of a match, and no say in one.
+
+## Other rules
+- A match has 2 to 12 sheep and 1 to 12 fences.
+- A fence has 2 to 5 clover for each sheep on the near side, and 1 to 7 for each on the far side.
+- The most points wins. Sheep with equal points share a place, including first.
+- When a sheep leaves during a match, the choices at the open fence are set aside unseen, and everyone chooses again at the same clover. The leaver drops out of the standings and can't see the match any more.
+- A match ends early if it's down to one sheep. It's deleted if no person is left in it.
+- If the host leaves, the person who joined next becomes the host.
+- Someone who leaves or is sent home before the start can join again with the code.
+- Nobody can leave a match that's over, or be sent home from it.
+- Farm sheep are played by the app. Each goes by its temperament, the clover and the size of the flock, and never by anyone's choice.
+- A second sheep with the same name gets a number, as in "Sam 2".
+- The first to ask for a rematch hosts it, with the same name, number of fences and farm sheep. Those who ask later join it.
+- A person can be in 20 unfinished matches at once. Their home screen lists those, and their 50 newest finished ones.

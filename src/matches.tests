@@ -1,0 +1,31 @@
+import test_tabs { css }
+import server/scenarios { anonymous, kill, start }
+import ./account { joined }
+import ./main { play }
+
+with scenarios
+
+test "a person's matches are listed newest first, and nobody else's are" with test_tabs {
+  play(() => {
+    (ann, bo) = (joined("Ann"), joined("Bo"))
+    _ = ann.send(Server.matches.host("Monday", 1))
+    _ = bo.send(Server.matches.host("Tuesday", 2))
+    _ = ann.send(Server.matches.host("Friday", 7))
+    tab = ann.open_tab("/")
+    expect tab.texts(css("li strong")) == ["Friday", "Monday"]
+    expect tab.texts(css("li small")) == ["1 sheep · 7 fences", "1 sheep · 1 fence"]
+    expect anonymous().send(Server.matches.current()) fails e and e.kind is :signed_out
+  })
+}
+
+test "a match is made once, even if the call is sent again after a restart" {
+  play(() => {
+    ann = joined("Ann")
+    same_call = ann.with_header("idempotency-key", "first-match")
+    code = same_call.send(Server.matches.host("Friday", 3))
+    kill()
+    start([])
+    expect same_call.send(Server.matches.host("Friday", 3)) == code
+    expect ann.send(Server.matches.current()).size == 1
+  })
+}

@@ -32,6 +32,7 @@ pub fn run(choices: [Int]) -> List<Wave> {
     invariant every i in 0..choices.size {
       if waves[i] is none and wave > 1 { jumped_before(waves, wave - 1) < choices[i] }
     }
+
     invariant if choices.all(choice => choice > 0) { waves.all(it => it is none) }
 
     next = after_wave(choices, waves, wave)

@@ -2,6 +2,7 @@ import server/access_test { Customer }
 import server/scenarios { anonymous }
 import server/two_worlds
 import ./account { joined, signed_in }
+import ./lobby { gathered, started }
 import ./main { play }
 import ./people { invited }
 
@@ -13,6 +14,9 @@ test "each route keeps users apart" with scenarios {
   access_test.run(play, set_up_users, [
     :shared("/_calls/account/join"),
     :shared("/_calls/reset/*"),
+    // A code is an invitation, so it works for whoever has it.
+    :shared_input("/_calls/lobby/invitation", "code"),
+    :shared_input("/_calls/lobby/join", "code"),
   ])
 }
 
@@ -45,6 +49,9 @@ fn set_up_users(name: Str) -> Customer {
   expect signed_out.post("/_calls/sign_out", "").status() == 204
   ((clerk, _), (leaver, leaver_id)) =
     (invited("clerk-{name}", :staff), invited("left-{name}", :staff))
+  friend = joined("friend-{name}")
+  _ = gathered([user, friend])
+  _ = started([user, friend, leaver])
   Customer {
     people: [user],
     staff: [copy admin, copy clerk],  // They may see every user's data.

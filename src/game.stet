@@ -1,6 +1,10 @@
 // A match as it's saved. `match` is a keyword, so a variable that holds one is called `game`.
+import unicode
+import ../share/fence { Pasture }
 import ../share/limits { FenceCount, Title }
 import ../share/sheep { Sheep }
+
+pub type Stage = gathering | choosing(Pasture) | finished
 
 pub data Match {
   title: Title,
@@ -8,6 +12,42 @@ pub data Match {
   fence_count: FenceCount,
   created: Moment,
   flock: List<Sheep> = [],  // in the order that they joined
+  stage: Stage = :gathering,
 }
 
 pub fn Match.has_sheep(self, id: Str) -> Bool { @flock.any(sheep => sheep.id == id) }
+
+pub fn Match.host_name(self) -> Text {
+  @flock.first_where(sheep => sheep.id == @host_id)?.name else panic("the host is in the flock")
+}
+
+// Adds a sheep, with a name and a scarf that tell it apart from the others.
+pub fn Match.add_sheep(edit self, id: Str, name: Str) {
+  @flock.push(Sheep { id, name: unused_name(@flock, name), color: unused_color(@flock) })
+}
+
+fn unused_name(flock: [Sheep], wanted: Str) -> Text {
+  var name = Text(unicode.trim(wanted)), number = 1
+  while flock.any(sheep => unicode.name_key(sheep.name) == unicode.name_key(name)) {
+    number += 1
+    name = "{unicode.trim(wanted)} {number}"
+  }
+
+  name
+}
+
+fn unused_color(flock: [Sheep]) -> Int {
+  var color = 0
+  while flock.any(sheep => sheep.color == color) { color += 1 }
+  color
+}
+
+pub fn Match.open_fence(edit self) { @stage = :choosing(random_pasture(@flock.size)) }
+
+// The far side is usually the richer one, but often not by enough to pay for leading.
+fn random_pasture(sheep_count: Int) -> Pasture {
+  Pasture {
+    near: 2 * sheep_count + Random.below(3 * sheep_count + 1),
+    far: sheep_count + Random.below(6 * sheep_count + 1),
+  }
+}

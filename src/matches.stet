@@ -3,10 +3,10 @@ import calls
 import server/backend { Tx, User }
 import ../share/codes
 import ../share/limits { FenceCount, Title }
-import ../share/sheep { Sheep }
 import ./access
 import ./account
 import ./game { Match }
+import ./lobby
 import ./state { State }
 
 pub data CurrentMatch { key code: Text, title: Text, sheep_count: Int, fence_count: Int }
@@ -28,16 +28,8 @@ export mutation host(
   title: Title,
   fence_count: FenceCount,
 ) -> Text {
-  sheep = Sheep { id: user.id, name: account.name_of(db, user.id), color: 0 }
   code = unused_code(db)
-  db.matches.insert(code, Match {
-    title,
-    host_id: user.id,
-    fence_count,
-    created: tx.now,
-    flock: [sheep],
-  })
-
+  lobby.enter(edit db, user, code, Match { title, host_id: user.id, fence_count, created: tx.now })
   code
 }
 

@@ -4,6 +4,7 @@ import server/members
 import server/saved_state
 import server/store
 import ./game { Match }
+import ./match_rules
 import ./roles { Role }
 
 // A form shows the message that follows each `where`.
@@ -57,11 +58,25 @@ pub State is saved_state.Stored {
       only_own_name or tx.role >= Role.staff.rank(),
     )
 
-    joins_freely = matches.all_changes(before.matches, (_, was, now) => {
-      game = now else return true
-      game.flock.all(sheep => sheep.id == tx.user_id or was?.has_sheep(sheep.id) == true)
+    begins_fresh = matches.all_changes(before.matches, (_, was, now) => {
+      if was is none and now is some(game) { match_rules.is_fresh(game, tx.user_id) } else { true }
     })
 
-    tx.guard_rule("nobody is put in a match by someone else", joins_freely)
+    tx.guard_rule("a new match has only its host in it, and hasn't started", begins_fresh)
+
+    joins_freely =
+      all_edits(before, after, (_, was, now) => match_rules.joins_freely(was, now, tx.user_id))
+    tx.guard_rule("people join a match by themselves, and before it starts", joins_freely)
+
+    host_sets_up =
+      all_edits(before, after, (_, was, now) => match_rules.host_sets_up(was, now, tx.user_id))
+    tx.guard_rule("only the host sets the number of fences, and starts the match", host_sets_up)
   }
+}
+
+// Tests each match that was edited, given its code, how it was and how it is now.
+fn all_edits(before: State, after: State, rule: fn(Text, Match, Match) -> Bool) -> Bool {
+  after.matches.all_changes(before.matches, (code, old_row, new_row) => {
+    if old_row is some(was) and new_row is some(now) { rule(code, was, now) } else { true }
+  })
 }

@@ -1,0 +1,15 @@
+test "each sheep gets a name and a scarf of its own" {
+  var game = Match { title: "Friday", host_id: "1", fence_count: 1, created: Moment.epoch() }
+  for i, name in ["Sam", "Ann", " sam "] { game.add_sheep("{i}", name) }
+  _ = game.flock.remove(1)
+  game.add_sheep("3", "Sam")
+  expect game.flock.map(sheep => "{sheep.name}: {sheep.color}")
+    == ["Sam: 0", "sam 2: 2", "Sam 3: 1"]
+}
+
+test "the clover grows with the flock" {
+  pastures = List.filled_by(1_000, _ => random_pasture(3))
+  (near, far) = (pastures.map(it => it.near), pastures.map(it => it.far))
+  expect near.min() == 6 and near.max() == 15
+  expect far.min() == 3 and far.max() == 21
+}

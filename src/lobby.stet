@@ -1,0 +1,77 @@
+// Getting a match ready: joining it, setting it up and starting it.
+import calls
+import server/backend { User }
+import ../share/limits { FenceCount, max_sheep, min_sheep }
+import ./access
+import ./account
+import ./game { Match }
+import ./state { State }
+
+const max_current_matches = 20
+
+// `obstacle` says why nobody can join now, if that's so.
+pub data Invitation {
+  title: Text,
+  host_name: Text,
+  fence_count: Int,
+  sheep_count: Int,
+  has_joined: Bool,
+  obstacle: Text?,
+}
+
+export query invitation(user: User, db: State, code: Text) -> Invitation {
+  game = access.invited_match(db, user, code)
+  Invitation {
+    title: game.title,
+    host_name: game.host_name(),
+    fence_count: game.fence_count,
+    sheep_count: game.flock.size,
+    has_joined: game.has_sheep(user.id),
+    obstacle: obstacle_to_joining(game),
+  }
+}
+
+export mutation join(user: User, edit db: State, code: Text) {
+  enter(edit db, user, code, access.invited_match(db, user, code))
+}
+
+// Saves the match with the user in it, unless they're in it already.
+pub fn enter(edit db: State, user: User, code: Str, take game: Match) {
+  if game.has_sheep(user.id) { return }
+  if obstacle_to_joining(game) is some(reason) { fail calls.invalid(reason) }
+  if access.current_matches(db, user).size >= max_current_matches {
+    fail calls.invalid(
+      "You're in {max_current_matches} matches already. Finish or leave one first."
+    )
+  }
+
+  game.add_sheep(user.id, account.name_of(db, user.id))
+  db.matches.put(code, game)
+}
+
+fn obstacle_to_joining(game: Match) -> Text? {
+  match game.stage {
+    :gathering => if game.flock.size >= max_sheep { some("This flock is full.") } else { none }
+    :choosing(_) => "This match has already started."
+    :finished => "This match is over."
+  }
+}
+
+export mutation set_fence_count(user: User, edit db: State, code: Text, fence_count: FenceCount) {
+  var game = match_to_set_up(db, user, code)
+  game.fence_count = fence_count
+  db.matches.put(code, game)
+}
+
+export mutation start(user: User, edit db: State, code: Text) {
+  var game = match_to_set_up(db, user, code)
+  if game.flock.size < min_sheep { fail calls.invalid("It takes two sheep to make a flock.") }
+  game.open_fence()
+  db.matches.put(code, game)
+}
+
+fn match_to_set_up(db: State, user: User, code: Str) -> Match {
+  game = access.hosted_match(db, user, code)
+  if game.stage is not :gathering { fail calls.invalid("This match has already started.") }
+  game
+}

@@ -1,0 +1,87 @@
+import tasks
+import server/scenarios { TestClient }
+import ./account { joined, signed_in }
+import ./board { Board }
+import ./main { play }
+import ./matches
+
+with scenarios
+
+// The first person hosts a match called Friday, and the rest join it. Returns its code.
+pub fn gathered(people: [TestClient], fence_count: FenceCount = 2) -> Text {
+  code = people[0].send(Server.matches.host("Friday", fence_count))
+  for person in people[1..] { person.send(Server.lobby.join(code)) }
+  code
+}
+
+pub fn started(people: [TestClient], fence_count: FenceCount = 2) -> Text {
+  code = gathered(people, fence_count)
+  people[0].send(Server.lobby.start(code))
+  code
+}
+
+pub fn board_of(person: TestClient, code: Str) -> Board { person.send(Server.board.of_match(code)) }
+
+test "joining twice makes one sheep, and a wrong code is explained" {
+  play(() => {
+    (ann, bo) = (joined("Ann"), joined("Bo"))
+    code = gathered([ann, bo, bo])
+    expect board_of(bo, code).flock.map(sheep => sheep.name) == ["Ann", "Bo"]
+    expect bo.send(Server.lobby.join("WRONG")) fails e and e.message == "No match has that code."
+  })
+}
+
+test "only the host sets a match up, and not once it has started" {
+  play(() => {
+    (ann, bo) = (joined("Ann"), joined("Bo"))
+    code = gathered([ann, bo])
+    setting_up = [Server.lobby.set_fence_count(code, 7), Server.lobby.start(code)]
+    for call in setting_up {
+      expect bo.send(call) fails e and e.message == "Only the host can do that."
+    }
+
+    for call in setting_up { ann.send(call) }
+    expect board_of(bo, code).fence_count == 7 and board_of(bo, code).stage is :choosing(_)
+    for call in setting_up {
+      expect ann.send(call) fails e and e.message.contains("already started")
+    }
+  })
+}
+
+test "a host can't start alone, and nobody joins after the start" {
+  play(() => {
+    (ann, bo, cy) = (joined("Ann"), joined("Bo"), joined("Cy"))
+    expect ann.send(Server.lobby.start(gathered([ann]))) fails e and e.message.contains("two sheep")
+    code = started([ann, bo])
+    expect cy.send(Server.lobby.join(code)) fails e and e.message.contains("already started")
+  })
+}
+
+test "a stranger can't see or start a match, even if they're an admin" {
+  play(() => {
+    code = gathered([joined("Ann"), joined("Bo")])
+    for stranger in [joined("Mal"), signed_in("admin")] {
+      expect board_of(stranger, code) fails e and e.kind is :not_found
+      expect stranger.send(Server.lobby.start(code)) fails e and e.kind is :not_found
+    }
+  })
+}
+
+test "of three people who race for the last place, one gets it" {
+  play(() => {
+    people = List.filled_by(14, i => joined("sheep{i}"))
+    code = gathered(people[..11])
+    replies = tasks.map_index(3, i => people[11 + i].post_call(Server.lobby.join(code)))
+    expect replies.count(reply => reply.contains("This flock is full.")) == 2
+    expect board_of(people[0], code).flock.size == 12
+  })
+}
+
+test "a person can be in 20 unfinished matches, and no more" {
+  play(() => {
+    (ann, code) = (joined("Ann"), gathered([joined("Bo")]))
+    for _ in 0..20 { _ = gathered([ann]) }
+    expect gathered([ann]) fails e and e.message.contains("20 matches already")
+    expect ann.send(Server.lobby.join(code)) fails e and e.message.contains("20 matches already")
+  })
+}

@@ -2,6 +2,8 @@
 // test the user themselves.
 import calls
 import server/backend { User }
+import server/private_rows
+import ../share/fence { Pick }
 import ./game { Match }
 import ./state { State }
 
@@ -29,4 +31,30 @@ pub fn hosted_match(db: State, user: User, code: Str) -> Match {
 // Whoever has a match's code is invited to it. Show them no more of it than the invitation.
 pub fn invited_match(db: State, _user: User, code: Str) -> Match {
   db.matches.get(code) else fail calls.not_found("No match has that code.")
+}
+
+// ## Choices
+// Only `own_choice` and `reveal_choices` look inside a choice, as main.stet claims.
+
+// Everyone in a match may know who has chosen.
+pub fn has_chosen(db: State, code: Str, game: Match, sheep_id: Str) -> Bool {
+  db.choices.has((code, game.turn, sheep_id))
+}
+
+pub fn own_choice(db: State, user: User, code: Str, game: Match) -> Int? {
+  sealed = try db.choices.get((code, game.turn, user.id))
+  sealed.read(private_rows.read_as(user.id))?.waits_for
+}
+
+// Returns the flock's choices at the open fence, or none until every sheep has made one.
+pub fn reveal_choices(db: State, code: Str, game: Match) -> List<Pick>? {
+  claim (result is not none)
+    == (every sheep in game.flock { db.choices.row((code, game.turn, sheep.id)) is not none })
+
+  if not game.flock.all(sheep => has_chosen(db, code, game, sheep.id)) { return none }
+  game.flock.map(sheep => {
+    sealed = db.choices.get((code, game.turn, sheep.id)) else panic("everyone has chosen")
+    choice = sealed.read(private_rows.read_as(sealed.owner)) else panic("that's its owner")
+    Pick { sheep, waits_for: choice.waits_for }
+  })
 }

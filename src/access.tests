@@ -2,6 +2,7 @@ import server/access_test { Customer }
 import server/scenarios { anonymous }
 import server/two_worlds
 import ./account { joined, signed_in }
+import ./choices { make_choice, make_choices }
 import ./lobby { gathered, started }
 import ./main { play }
 import ./people { invited }
@@ -20,9 +21,23 @@ test "each route keeps users apart" with scenarios {
   ])
 }
 
-// The test above lets a `:shared` route send anything. This one plays a scene twice, changing only
-// a secret, and fails if any route then sends an outsider something different. Copy it for each
-// thing that your app hides, such as a private title or a bid.
+// These two play a scene twice, changing only a secret, and fail if any route then sends an
+// outsider something different.
+test "nobody can tell what a sheep has chosen while another is undecided" with scenarios {
+  set_time_limit(5m)
+  two_worlds.run(play, worlds => {
+    (ann, bo, cy, di) = (joined("Ann"), joined("Bo"), joined("Cy"), joined("Di"))
+    code = started([ann, bo, cy, di])
+    make_choice(cy, code, 1)
+    _ = worlds.secretly_either(
+      owner: bo,
+      outsiders: [ann, cy, signed_in("admin"), anonymous()],
+      () => bo.post_call(Server.choices.choose(code, 1, 0)),
+      () => bo.post_call(Server.choices.choose(code, 1, 4)),
+    )
+  })
+}
+
 test "only staff can tell what a member's email address is" with scenarios {
   set_time_limit(5m)
   two_worlds.run(play, worlds => {
@@ -51,7 +66,9 @@ fn set_up_users(name: Str) -> Customer {
     (invited("clerk-{name}", :staff), invited("left-{name}", :staff))
   friend = joined("friend-{name}")
   _ = gathered([user, friend])
-  _ = started([user, friend, leaver])
+  code = started([user, friend, leaver])
+  make_choices([user, friend, leaver, user], code, [0, 1, 3, 2])
+  user.send(Server.choices.take_back(code, 2))
   Customer {
     people: [user],
     staff: [copy admin, copy clerk],  // They may see every user's data.

@@ -1,5 +1,6 @@
 // A match as one of its sheep sees it.
 import server/backend { User }
+import ../share/fence { Fence }
 import ../share/sheep { Sheep }
 import ./access
 import ./game { Stage }
@@ -15,6 +16,10 @@ pub data Board {
   host_name: Text,
   is_host: Bool,
   stage: Stage,
+  turn: Int,
+  played: List<Fence>,
+  undecided: List<Sheep>,
+  my_choice: Int?,
 }
 
 export query of_match(user: User, db: State, code: Text) -> Board {
@@ -29,5 +34,9 @@ export query of_match(user: User, db: State, code: Text) -> Board {
     host_name: game.host_name(),
     is_host: access.is_host(user, game),
     stage: game.stage,
+    turn: game.turn,
+    played: game.played,
+    undecided: game.flock.filter(sheep => not access.has_chosen(db, code, game, sheep.id)),
+    my_choice: access.own_choice(db, user, code, game),
   }
 }

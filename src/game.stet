@@ -1,6 +1,6 @@
 // A match as it's saved. `match` is a keyword, so a variable that holds one is called `game`.
 import unicode
-import ../share/fence { Pasture }
+import ../share/fence { Fence, Pasture, Pick }
 import ../share/limits { FenceCount, Title }
 import ../share/sheep { Sheep }
 
@@ -13,6 +13,8 @@ pub data Match {
   created: Moment,
   flock: List<Sheep> = [],  // in the order that they joined
   stage: Stage = :gathering,
+  turn: Int = 0,  // goes up each time that the flock is asked to choose
+  played: List<Fence> = [],
 }
 
 pub fn Match.has_sheep(self, id: Str) -> Bool { @flock.any(sheep => sheep.id == id) }
@@ -42,7 +44,17 @@ fn unused_color(flock: [Sheep]) -> Int {
   color
 }
 
-pub fn Match.open_fence(edit self) { @stage = :choosing(random_pasture(@flock.size)) }
+pub fn Match.open_fence(edit self) {
+  @stage = :choosing(random_pasture(@flock.size))
+  @turn += 1
+}
+
+// Records the choices at the open fence, and goes on to the next one or to the end.
+pub fn Match.play_fence(edit self, take picks: List<Pick>) {
+  :choosing(pasture) = @stage else panic("a fence is open")
+  @played.push(Fence { pasture, picks })
+  if @played.size < @fence_count { @open_fence() } else { @stage = :finished }
+}
 
 // The far side is usually the richer one, but often not by enough to pay for leading.
 fn random_pasture(sheep_count: Int) -> Pasture {

@@ -1,6 +1,9 @@
 // How a match may change. `State.rules` asks these of every match that a change edits, so they hold
 // whatever the mutations do. Each compares the match as it `was` with how it is `now`.
+import server/private_rows
+import ../share/fence { Fence, Pick }
 import ./game { Match }
+import ./state { Choices }
 
 // A new match has nobody in it but its host, who made it.
 pub fn is_fresh(game: Match, user_id: Str) -> Bool {
@@ -15,4 +18,41 @@ pub fn host_sets_up(was: Match, now: Match, user_id: Str) -> Bool {
   is_unchanged =
     now.fence_count == was.fence_count and (now.stage is :gathering) == (was.stage is :gathering)
   is_unchanged or (user_id == was.host_id and was.stage is :gathering)
+}
+
+// Whether the match is asking this sheep for a choice at this turn.
+pub fn is_asked(game: Match, turn: Int, sheep_id: Str) -> Bool {
+  game.stage is :choosing(_) and game.turn == turn and game.has_sheep(sheep_id)
+}
+
+// All that can happen to the played fences is that the open one is added to them.
+pub fn plays_fair(code: Str, was: Match, now: Match, choices: Choices) -> Bool {
+  count = was.played.size
+  now.played == was.played
+    or (now.played.size == count + 1
+      and now.played[..count] == was.played
+      and is_as_chosen(now.played[count], code, was, choices))
+}
+
+// Whether this is the match's open fence, with a pick for each of its sheep.
+fn is_as_chosen(played: Fence, code: Str, game: Match, choices: Choices) -> Bool {
+  game.stage == :choosing(played.pasture)
+    and played.picks.map(pick => pick.sheep) == game.flock
+    and played.picks.all(pick => was_sealed(pick, code, game.turn, choices))
+}
+
+fn was_sealed(pick: Pick, code: Str, turn: Int, choices: Choices) -> Bool {
+  sealed = choices.get((code, turn, pick.sheep.id)) else return false
+  sealed.read(private_rows.read_as(sealed.owner))?.waits_for == pick.waits_for
+}
+
+pub fn keeps_course(was: Match, now: Match) -> Bool {
+  if now.played.size == was.played.size { return was.stage is :gathering or now.stage == was.stage }
+
+  // The next fence needs a new turn, or the choices that were just revealed would count again.
+  if now.played.size < now.fence_count {
+    now.stage is :choosing(_) and now.turn > was.turn
+  } else {
+    now.stage is :finished
+  }
 }

@@ -4,6 +4,7 @@ import server/http
 import ./account
 import ./account_mail
 import ./board
+import ./choices
 import ./lobby
 import ./matches
 import ./people
@@ -21,6 +22,7 @@ pub fn config() -> http.Config {
 pub fn add(edit router: backend.Router) {
   account.add_routes(edit router)
   board.add_routes(edit router)
+  choices.add_routes(edit router)
   lobby.add_routes(edit router)
   matches.add_routes(edit router)
   people.add_routes(edit router)

@@ -1,6 +1,7 @@
 // What the server saves, and the rules that it follows. Rows are held in memory, and each change is
 // synced to a log on disk before the reply is sent.
 import server/members
+import server/private_rows { Private }
 import server/saved_state
 import server/store
 import ./game { Match }
@@ -10,6 +11,11 @@ import ./roles { Role }
 // A form shows the message that follows each `where`.
 pub type UserName = Text
   where not it.is_blank() and it.char_count() <= 100, "Enter a name of up to 100 characters."
+
+pub data Choice { waits_for: Int }
+
+// By the match's code, its turn and the sheep's id.
+pub type Choices = store.Table<(Text, Int, Text), Private<Choice>>
 
 // Each person's matches, by their id and then by when the match was made.
 pub data MatchIndexes { current: store.Index<(Text, Moment)> }
@@ -24,6 +30,7 @@ pub type State {
   // By user id. Show these to others, and not email addresses.
   pub names: store.Table<Text, UserName> = store.Table(),
   pub matches: store.Table<Text, Match, store.InMemory, MatchIndexes> = store.Table(),  // by code
+  pub choices: Choices = store.Table(),
 }
 
 pub State is store.Tables
@@ -50,7 +57,7 @@ pub State is saved_state.Stored {
   // nothing is saved. state.tests breaks each one on purpose.
   fn rules(before: State, after: State, edit tx: saved_state.Tx) {
     // A new table won't compile until it's listed here. Give it a rule, or write `name: _`.
-    State { names, matches } = after
+    State { names, matches, choices } = after
 
     only_own_name = names.all_changes(before.names, (member_id, _, _) => member_id == tx.user_id)
     tx.guard_rule(
@@ -71,6 +78,24 @@ pub State is saved_state.Stored {
     host_sets_up =
       all_edits(before, after, (_, was, now) => match_rules.host_sets_up(was, now, tx.user_id))
     tx.guard_rule("only the host sets the number of fences, and starts the match", host_sets_up)
+
+    chooses_in_turn = choices.all_changes(before.choices, ((code, turn, sheep_id), _, _) => {
+      sheep_id == tx.user_id
+        and before.matches.get(code) is some(game)
+        and match_rules.is_asked(game, turn, sheep_id)
+    })
+
+    tx.guard_rule("a sheep chooses only for itself, and at the open fence", chooses_in_turn)
+
+    plays_fair =
+      all_edits(before, after, (code, was, now) => match_rules.plays_fair(code, was, now, choices))
+    tx.guard_rule(
+      "a fence is played with every sheep's own choice, and then never changes",
+      plays_fair,
+    )
+
+    keeps_course = all_edits(before, after, (_, was, now) => match_rules.keeps_course(was, now))
+    tx.guard_rule("posted clover stays, and a match ends at its last fence", keeps_course)
   }
 }
 

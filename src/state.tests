@@ -1,6 +1,6 @@
 // These tests break each rule in `State.rules` on purpose. The mutations never do, so nothing else
 // would notice if a rule were weakened or removed.
-import ../share/fence { Pasture, flock_of }
+import ../share/fence { Pasture, Pick, fence_with, flock_of }
 import ./game { Stage }
 
 const pasture = Pasture { near: 4, far: 9 }
@@ -65,4 +65,65 @@ test "only the host sets the number of fences, and starts the match" {
   expect may_edit(state_at(:gathering), "ann", game => game.open_fence())
   expect not may_edit(state_at(:gathering), "bo", game => game.open_fence())
   expect not may_edit(state_at(at_fence), "ann", game => { game.stage = :gathering })
+}
+
+// ## Choices
+
+fn seal(edit current: State, sheep_id: Str, waits_for: Int, turn: Int = 0) {
+  current.choices.put(("CODE", turn, sheep_id), Private(sheep_id, Choice { waits_for }))
+}
+
+// Ann has chosen to lead, and Bo to follow.
+fn both_chosen() -> State {
+  var sample = state_at(at_fence)
+  seal(edit sample, "ann", 0)
+  seal(edit sample, "bo", 1)
+  sample
+}
+
+fn picks_of(choices: [Int]) -> List<Pick> { fence_with(0, 0, choices).picks }
+
+test "a sheep chooses only for itself, and at the open fence" {
+  expect is_allowed(state_at(at_fence), "bo", current => seal(edit current, "bo", 1))
+  expect not is_allowed(state_at(at_fence), "ann", current => seal(edit current, "bo", 1))
+  expect not is_allowed(state_at(at_fence), "cy", current => seal(edit current, "cy", 1))
+  expect not is_allowed(state_at(at_fence), "bo", current => seal(edit current, "bo", 1, turn: 1))
+  expect not is_allowed(state_at(:finished), "bo", current => seal(edit current, "bo", 1))
+  expect not is_allowed(both_chosen(), "ann", current => current.choices.remove(("CODE", 0, "bo")))
+}
+
+test "no choice is revealed until every sheep has made one" {
+  var only_ann = state_at(at_fence)
+  seal(edit only_ann, "ann", 0)
+  expect not may_edit(only_ann, "ann", game => game.play_fence(picks_of([0])))
+  expect not may_edit(only_ann, "ann", game => game.play_fence(picks_of([0, 1])))
+  expect may_edit(both_chosen(), "ann", game => game.play_fence(picks_of([0, 1])))
+}
+
+test "what's revealed is what was chosen, at the clover that was posted" {
+  expect not may_edit(both_chosen(), "ann", game => game.play_fence(picks_of([0, 2])))
+  expect not may_edit(both_chosen(), "ann", game => {
+    game.play_fence(picks_of([0, 1]))
+    game.played[0].pasture.far = 99
+  })
+}
+
+test "a fence that has been played never changes" {
+  var played = both_chosen()
+  _ = played.matches.update("CODE", game => game.play_fence(picks_of([0, 1])))
+  expect not may_edit(played, "ann", game => { game.played[0].picks[0].waits_for = 2 })
+  expect not may_edit(played, "ann", game => game.played.clear())
+}
+
+test "posted clover stays, and a match ends at its last fence" {
+  richer = Stage.choosing(Pasture { near: 4, far: 99 })
+  expect not may_edit(state_at(each(at_fence, :finished)), "ann", game => { game.stage = richer })
+
+  var at_last_fence = both_chosen()
+  _ = at_last_fence.matches.update("CODE", game => { game.fence_count = 1 })
+  (before, next) = each((at_last_fence, richer), (both_chosen(), Stage.finished))
+  expect not may_edit(before, "ann", game => {
+    game.play_fence(picks_of([0, 1]))
+    game.stage = next
+  })
 }

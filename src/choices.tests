@@ -1,0 +1,114 @@
+import tasks
+import server/scenarios { TestClient, kill, start, wait }
+import ./account { joined }
+import ./lobby { board_of, gathered, started }
+import ./main { play }
+
+with scenarios
+
+pub fn make_choice(person: TestClient, code: Str, waits_for: Int) {
+  person.send(Server.choices.choose(code, board_of(person, code).turn, waits_for))
+}
+
+pub fn make_choices(people: [TestClient], code: Str, choices: [Int]) {
+  for i, person in people { make_choice(person, code, choices[i]) }
+}
+
+// The choices at each fence that has been played.
+pub fn revealed(person: TestClient, code: Str) -> List<List<Int>> {
+  board_of(person, code).played.map(fence => fence.picks.map(pick => pick.waits_for))
+}
+
+test "the choices are revealed with the last one, however long that takes" {
+  play(() => {
+    (ann, bo, cy) = (joined("Ann"), joined("Bo"), joined("Cy"))
+    code = started([ann, bo, cy])
+    posted = board_of(ann, code).stage
+    make_choices([cy, ann], code, [3, 0])
+    wait(2h)
+    kill()
+    start([])
+    waiting = board_of(bo, code)
+    expect waiting.played.is_empty() and waiting.my_choice is none
+    expect waiting.undecided.map(sheep => sheep.name) == ["Bo"]
+    expect board_of(cy, code).my_choice == 3
+
+    make_choice(bo, code, 1)
+    next = board_of(cy, code)
+    expect revealed(cy, code) == [[0, 1, 3]] and posted == :choosing(next.played[0].pasture)
+    expect next.undecided.size == 3 and next.my_choice is none
+  })
+}
+
+test "a match ends after as many fences as its host chose" {
+  play(() => {
+    (ann, bo, fence_count) = (joined("Ann"), joined("Bo"), each(1, 3))
+    code = started([ann, bo], fence_count)
+    for _ in 0..fence_count { make_choices([ann, bo], code, [1, 1]) }
+    expect board_of(ann, code).stage is :finished and revealed(ann, code).size == fence_count
+    expect make_choice(ann, code, 0) fails e and e.message.contains("This match is over.")
+  })
+}
+
+test "a fence waits for a sheep that takes its choice back" {
+  play(() => {
+    (ann, bo) = (joined("Ann"), joined("Bo"))
+    code = started([ann, bo])
+    make_choice(ann, code, 0)
+    ann.send(Server.choices.take_back(code, 1))
+    make_choice(bo, code, 1)
+    expect revealed(bo, code).is_empty()
+    make_choice(ann, code, 2)
+    expect revealed(bo, code) == [[2, 1]]
+  })
+}
+
+test "a page that's a fence behind can't choose or take back" {
+  play(() => {
+    (ann, bo) = (joined("Ann"), joined("Bo"))
+    code = started([ann, bo])
+    make_choices([ann, bo, ann], code, [0, 1, 2])
+    for call in [Server.choices.choose(code, 1, 0), Server.choices.take_back(code, 1)] {
+      expect ann.send(call) fails e and e.message == "Too late. The flock has moved on."
+    }
+
+    expect revealed(ann, code) == [[0, 1]] and board_of(ann, code).my_choice == 2
+  })
+}
+
+test "a choice is refused if it's too early, out of range or a stranger's" {
+  play(() => {
+    (ann, bo) = (joined("Ann"), joined("Bo"))
+    expect make_choice(ann, gathered([ann, bo]), 0) fails e and e.message.contains("hasn't started")
+    code = started([ann, bo])
+    for wrong in [-1, 3] {
+      expect make_choice(ann, code, wrong) fails e and e.message.contains("from 0 to 1 others")
+    }
+
+    expect joined("Mal").send(Server.choices.choose(code, 1, 0)) fails e and e.kind is :not_found
+  })
+}
+
+test "sheep that all choose at once play the fence once" {
+  play(() => {
+    people = ["Ann", "Bo", "Cy", "Di"].map(name => joined(name))
+    code = started(people)
+    simulate(only: [], () => {
+      _ = tasks.map_index(4, i => people[i].post_call(Server.choices.choose(code, 1, i)))
+    })
+
+    expect revealed(people[0], code) == [[0, 1, 2, 3]]
+  })
+}
+
+test "the last choice counts once, even if the server crashes or its disk fails" {
+  play(() => {
+    (ann, bo) = (joined("Ann"), joined("Bo"))
+    code = started([ann, bo])
+    make_choice(ann, code, 0)
+    same_call = bo.with_header("idempotency-key", "last-choice")
+    _ = simulate(() => same_call.post_call(Server.choices.choose(code, 1, 1)))
+    same_call.send(Server.choices.choose(code, 1, 1))
+    expect revealed(ann, code) == [[0, 1]] and board_of(ann, code).undecided.size == 2
+  })
+}

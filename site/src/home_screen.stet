@@ -1,12 +1,11 @@
 // The first screen has a person's matches, and the ways into a new one.
 import ../../share/limits { max_fences }
 import ../../src/matches { CurrentMatch }
-import ./layout { Field, Layout }
+import ./layout { Field, Shell }
 
-view HomeScreen() at "/" in Layout {
+view HomeScreen() at "/" in Shell {
   live current = await Server.matches.current()
 
-  <button on.click={Server.sign_out("/")}>"Sign out"</button>
   <h1>"Your matches"</h1>
   <ul class="list">
     for game in @current { <MatchRow game={game}/> }

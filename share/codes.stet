@@ -10,3 +10,20 @@ pub fn random_code() -> Text {
   for _ in 0..code_size { code.push(alphabet[Random.below(alphabet.size)]) }
   code
 }
+
+// Splits a code in two, to be read out.
+pub fn spaced(code: Str) -> Text {
+  first_half = code.first_bytes(code_size / 2)
+  "{first_half} {code.strip_prefix(first_half) else ""}"
+}
+
+// Reads a code however it was typed, or from a pasted link.
+pub fn from_typed(typed: Str) -> Text {
+  (whole, after_slash) = typed.cut_last('/')
+  (after_slash else whole).trim().replace(" ", "").replace("-", "").upper_ascii()
+}
+
+expect spaced("ABCD2345") == "ABCD 2345"
+
+expect from_typed(each(" abcd 2345 ", "ABCD-2345", "https://app.example/join/ABCD2345"))
+  == "ABCD2345"

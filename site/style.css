@@ -13,6 +13,12 @@
 
 .brand { font-family: var(--font-heading) }
 .logo { width: 2.25rem }
+h1, h2, hgroup p { overflow-wrap: anywhere }
+
+.with-sidebar { display: grid; grid-template-columns: minmax(0, 1fr); gap: 1.25rem; align-items: start }
+@media (min-width: 58rem) {
+  .with-sidebar { grid-template-columns: minmax(0, 1fr) 21rem }
+}
 
 /* Signing in */
 .sign-in { width: 100%; max-width: 24rem; margin-inline: auto }

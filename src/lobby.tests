@@ -1,6 +1,7 @@
 import tasks
-import server/scenarios { TestClient }
-import ./account { joined, signed_in }
+import test_tabs { css, open_tab }
+import server/scenarios { TestClient, wait }
+import ./account { join_by_form, joined, signed_in }
 import ./board { Board }
 import ./main { play }
 import ./matches
@@ -83,5 +84,47 @@ test "a person can be in 20 unfinished matches, and no more" {
     for _ in 0..20 { _ = gathered([ann]) }
     expect gathered([ann]) fails e and e.message.contains("20 matches already")
     expect ann.send(Server.lobby.join(code)) fails e and e.message.contains("20 matches already")
+  })
+}
+
+// ## Through the page
+
+test "a host gathers one friend by the code, and a newcomer by the link" with test_tabs {
+  play(() => {
+    (ann, bo) = (joined("Ann").open_tab("/"), joined("Bo").open_tab("/"))
+    ann.type("Match name", "Friday")
+    ann.click("Gather a flock")
+    expect ann.is_disabled("Start the match")
+
+    bo.type("Match code", "nope")
+    bo.click("Join")
+    expect bo.is_visible("No match has that code.")
+    bo.type("Match code", ann.texts(css(".code"))[0].lower_ascii())
+    bo.click("Join")
+    expect bo.is_visible("Waiting for Ann to start the match.")
+      and not bo.is_visible("Start the match")
+
+    ann.click("Copy invite link")
+    (link, path) = (ann.copied() else "", ann.address().replace("matches", "join"))
+    expect link.starts_with("http") and link.ends_with(path)
+    cy = open_tab(path)
+    join_by_form(cy, "Cy")
+    expect cy.is_visible("Hosted by Ann · 2 sheep · 5 fences")
+    cy.click("Join this flock")
+
+    ann.type("Fences", "3")
+    wait(1s)
+    expect bo.texts(css(".flock .name")) == ["Ann", "Bo", "Cy"]
+    expect cy.is_visible("Hosted by Ann · 3 sheep · 3 fences")
+  })
+}
+
+test "someone who comes late to a match's own address is told that it has started" with test_tabs {
+  play(() => {
+    code = started([joined("Ann"), joined("Bo")])
+    tab = joined("Cy").open_tab("/matches/{code}")
+    tab.click("See its invitation")
+    expect tab.is_visible("This match has already started.")
+      and not tab.is_visible("Join this flock")
   })
 }

@@ -12,8 +12,8 @@ test "a person's matches are listed newest first, and nobody else's are" with te
     _ = bo.send(Server.matches.host("Tuesday", 2))
     _ = ann.send(Server.matches.host("Friday", 7))
     tab = ann.open_tab("/")
-    expect tab.texts(css("li strong")) == ["Friday", "Monday"]
-    expect tab.texts(css("li small")) == ["1 sheep · 7 fences", "1 sheep · 1 fence"]
+    expect tab.texts(css(".match h2")) == ["Friday", "Monday"]
+    expect tab.texts(css(".match small")) == ["1 sheep · 7 fences", "1 sheep · 1 fence"]
     expect anonymous().send(Server.matches.current()) fails e and e.kind is :signed_out
   })
 }

@@ -1,10 +1,13 @@
 // The page. Each screen is a view with an address. To add one, write it in a file of its own and
 // import that file here.
 import calls { CallError }
+import router
 import site
 import ./layout { Layout }
 import ./account_screen
 import ./home_screen
+import ./join_screen
+import ./match_screen
 import ./people_screen
 import ./reset_screens
 import ./welcome { Welcome }
@@ -21,6 +24,10 @@ view ErrorPage(error: CallError) at else in Layout {
   } else {
     <main class="flow narrow">
       <h1>{error.message}</h1>
+      // Friends often share the address of the match itself.
+      if error.kind is :not_found and router.segments() is ["matches", code] {
+        <p><a class="button primary" href="/join/{code}">"See its invitation"</a></p>
+      }
       <a href="/">"Back to your matches"</a>
     </main>
   }

@@ -1,29 +1,49 @@
 // The first screen has a person's matches, and the ways into a new one.
+import router
+import ../../share/codes
+import ../../src/lobby
 import ../../share/limits { max_fences }
 import ../../src/matches { CurrentMatch }
 import ./layout { Field, Shell }
+import ./sheep_art { SheepArt }
+import ./words
 
 view HomeScreen() at "/" in Shell {
   live current = await Server.matches.current()
 
   <h1>"Your matches"</h1>
-  <ul class="list">
-    for game in @current { <MatchRow game={game}/> }
-  </ul>
-  <HostForm/>
+  <div class="with-sidebar">
+    <div class="stack">
+      if @current.is_empty() {
+        <div class="empty">
+          <span class="mascot"><SheepArt color={1}/></span>
+          <h2>"The meadow is quiet"</h2>
+          <p>"Host a match and invite your friends, or join one of theirs."</p>
+        </div>
+      }
+      for game in @current { <MatchCard game={game}/> }
+    </div>
+    <aside class="stack"><HostForm/><JoinForm/></aside>
+  </div>
 }
 
-view MatchRow(game: CurrentMatch) {
-  <li>
+view MatchCard(game: CurrentMatch) {
+  <a class="card row match" href="/matches/{game.code}">
     <div>
-      <strong>{game.title}</strong>
-      <small>"{game.sheep_count} sheep · {game.fence_count.with_noun("fence", "fences")}"</small>
+      <h2>{game.title}</h2>
+      <small class="muted">"{game.sheep_count} sheep · {words.fences(game.fence_count)}"</small>
     </div>
-  </li>
+  </a>
 }
 
 view HostForm() {
-  <form class="card" on.submit={_ = await Server.matches.host(form)}>
+  <form
+    class="card"
+    on.submit={
+      code = await Server.matches.host(form)
+      router.push("/matches/{code}")
+    }
+  >
     <h2>"Host a match"</h2>
     <Field
       label="Match name"
@@ -39,5 +59,28 @@ view HostForm() {
       </select>
     </label>
     <button class="primary">"Gather a flock"</button>
+  </form>
+}
+
+view JoinForm() {
+  action join(typed: Text) {
+    skip if running
+
+    code = codes.from_typed(typed)
+    await Server.lobby.join(code)
+    router.push("/matches/{code}")
+  }
+
+  <form class="card" on.submit={join(form)}>
+    <h2>"Join a friend's"</h2>
+    <Field
+      label="Match code"
+      name="typed"
+      placeholder="ABCD 2345"
+      required
+      autocomplete="off"
+      autocapitalize="characters"
+    />
+    <button>"Join"</button>
   </form>
 }

@@ -1,0 +1,90 @@
+// A match that's still gathering its flock.
+import browser
+import icons { Icon }
+import widgets/toasts
+import ../../share/codes
+import ../../share/limits { FenceCount, max_fences, max_sheep, min_sheep }
+import ../../src/board { Board }
+import ../../src/lobby
+import ./meadow { Figure, Meadow }
+import ./sheep_art { SheepLabel }
+
+pub view Lobby(game: Board) {
+  <div class="with-sidebar">
+    <div class="stack">
+      <Invite code={game.code}/>
+      <Meadow figures={game.flock.map(sheep => Figure { sheep })} my_id={game.my_id}/>
+    </div>
+    <aside class="stack">
+      if game.is_host {
+        <SetUp game={game}/>
+      } else {
+        <p class="card" role="status">"Waiting for {game.host_name} to start the match."</p>
+      }
+      <Flock game={game}/>
+    </aside>
+  </div>
+}
+
+view Invite(code: Text) {
+  action copy_link() {
+    skip if running
+
+    if await Clipboard.write("{window.origin}/join/{code}") {
+      toasts.show("Link copied. Send it to your friends.", kind: :success)
+    } else {
+      toasts.show("This browser wouldn't copy it. Tell them the code instead.", kind: :error)
+    }
+  }
+
+  <div class="card row">
+    <div>
+      <small class="muted">"Friends join with this code"</small>
+      <p class="code">{codes.spaced(code)}</p>
+    </div>
+    <button class="end" on.click={copy_link()}><Icon name={icons.link}/>"Copy invite link"</button>
+  </div>
+}
+
+view SetUp(game: Board) {
+  live fence_count: Int =
+    Server.lobby.set_fence_count.pending_for(game.code)?.fence_count else game.fence_count
+
+  <div class="card stack">
+    <label>
+      "Fences"
+      <select
+        value={@fence_count}
+        on.change={
+          if FenceCount.of(value) is some(count) { Server.lobby.set_fence_count(game.code, count) }
+        }
+      >
+        for count in 1..=max_fences { <option value="{count}">"{count}"</option> }
+      </select>
+    </label>
+    <button
+      class="primary"
+      disabled={game.flock.size < min_sheep}
+      on.click={await Server.lobby.start(game.code)}
+    >
+      "Start the match"
+    </button>
+    if game.flock.size < min_sheep {
+      <small class="muted">"It takes two sheep to make a flock."</small>
+    }
+  </div>
+}
+
+view Flock(game: Board) {
+  <div class="card stack">
+    <h2>"The flock " <small class="muted">"{game.flock.size} of {max_sheep}"</small></h2>
+    <ul class="list flock">
+      for sheep in game.flock {
+        <li>
+          <SheepLabel sheep={sheep}/>
+          if sheep.id == game.host_id { <span class="badge">"Host"</span> }
+        </li>
+      }
+    </ul>
+  </div>
+}

@@ -1,0 +1,20 @@
+// A match, from its lobby to its results.
+import ../../src/board
+import ./layout { Shell }
+import ./lobby_view { Lobby }
+import ./words
+
+view MatchScreen(code: Text) at "/matches/{code}" in Shell {
+  live game = await Server.board.of_match(code)
+
+  <title>{@game.title}</title>
+  <header>
+    <hgroup>
+      <h1>{@game.title}</h1>
+      <p>
+        "Hosted by {@game.host_name} · {@game.flock.size} sheep · {words.fences(@game.fence_count)}"
+      </p>
+    </hgroup>
+  </header>
+  if @game.stage is :gathering { <Lobby game={@game}/> }
+}

@@ -1,0 +1,3 @@
+// Phrases that several screens use.
+
+pub fn fences(count: Int) -> Text { count.with_noun("fence", "fences") }

@@ -1,5 +1,7 @@
 import tasks
+import test_tabs { BrowserTab, css }
 import server/scenarios { TestClient, kill, start, wait }
+import ../share/fence { Pasture }
 import ./account { joined }
 import ./lobby { board_of, gathered, started }
 import ./main { play }
@@ -110,5 +112,65 @@ test "the last choice counts once, even if the server crashes or its disk fails"
     _ = simulate(() => same_call.post_call(Server.choices.choose(code, 1, 1)))
     same_call.send(Server.choices.choose(code, 1, 1))
     expect revealed(ann, code) == [[0, 1]] and board_of(ann, code).undecided.size == 2
+  })
+}
+
+// ## Through the page
+
+pub fn lock_in(tab: BrowserTab, choice: Str) {
+  tab.click(choice)
+  tab.click("Lock it in")
+}
+
+pub fn posted_clover(person: TestClient, code: Str) -> Pasture {
+  :choosing(pasture) = board_of(person, code).stage else panic("no fence is open")
+  pasture
+}
+
+test "the open fence shows its clover, and what each side would pay" with test_tabs {
+  play(() => {
+    ann = joined("Ann")
+    code = started([ann, joined("Bo"), joined("Cy")])
+    Pasture { near, far } = posted_clover(ann, code)
+    tab = ann.open_tab("/matches/{code}")
+    expect near != far
+    expect tab.texts(css(".sign"))
+      == ["{near} clover on the near side", "{far} clover on the far side"]
+    expect tab.texts(css(".payoffs td")).chunks(3).map(row => row.join(" "))
+      == ["0 {near / 3} –", "1 {near / 2} {far}", "2 {near} {far / 2}", "3 – {far / 3}"]
+    expect tab.texts(css(".option strong")) == ["0", "1", "2", "Never"]
+  })
+}
+
+test "the others see that a sheep is ready, and only its owner can peek" with test_tabs {
+  play(() => {
+    people = [joined("Ann"), joined("Bo"), joined("Cy")]
+    code = started(people)
+    (ann, bo) = (people[0].open_tab("/matches/{code}"), people[1].open_tab("/matches/{code}"))
+    lock_in(ann, "After 2")
+    wait(1s)
+    expect bo.texts(css(".bubble")) == ["Ready", "Hmm…", "Hmm…"]
+    expect ann.is_visible("Waiting for Bo and Cy") and ann.is_visible("Your choice is locked in.")
+    ann.click("Peek")
+    expect ann.is_visible("You'll jump once 2 others have gone over.")
+
+    ann.click("Change my mind")
+    wait(1s)
+    expect bo.texts(css(".bubble")) == ["Hmm…", "Hmm…", "Hmm…"]
+    lock_in(ann, "Never")
+    expect board_of(people[0], code).my_choice == 3
+  })
+}
+
+test "a choice counts at one fence, whatever the network does" with test_tabs {
+  play(() => {
+    (ann, bo) = (joined("Ann"), joined("Bo"))
+    code = started([ann, bo])
+    make_choice(bo, code, 1)
+    tab = ann.open_tab("/matches/{code}")
+    tab.set_network(each(:lost_request(1), :lost_reply(1), :repeat(5s)))
+    lock_in(tab, "Lead")
+    wait(45s)
+    expect revealed(ann, code) == [[0, 1]] and board_of(ann, code).my_choice is none
   })
 }

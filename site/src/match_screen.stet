@@ -2,6 +2,7 @@
 import ../../src/board
 import ./layout { Shell }
 import ./lobby_view { Lobby }
+import ./play_view { Play }
 import ./words
 
 view MatchScreen(code: Text) at "/matches/{code}" in Shell {
@@ -16,5 +17,5 @@ view MatchScreen(code: Text) at "/matches/{code}" in Shell {
       </p>
     </hgroup>
   </header>
-  if @game.stage is :gathering { <Lobby game={@game}/> }
+  if @game.stage is :gathering { <Lobby game={@game}/> } else { <Play game={@game}/> }
 }

@@ -1,3 +1,32 @@
 // Phrases that several screens use.
+import ../../share/sheep { Sheep }
 
 pub fn fences(count: Int) -> Text { count.with_noun("fence", "fences") }
+
+// Gives "Ann", "Ann and Bo" or "Ann, Bo and Cy".
+pub fn names(flock: [Sheep]) -> Text {
+  var all = flock.map(sheep => sheep.name)
+  last = all.pop() else return "nobody"
+  if all.is_empty() { last } else { "{all.join(", ")} and {last}" }
+}
+
+// A choice in a word or two.
+pub fn choice(waits_for: Int, flock_size: Int) -> Text {
+  if waits_for == 0 {
+    "Lead"
+  } else if waits_for < flock_size {
+    "After {waits_for}"
+  } else {
+    "Never"
+  }
+}
+
+// What a choice commits the reader to.
+pub fn promise(waits_for: Int, flock_size: Int) -> Text {
+  if waits_for >= flock_size { return "You'll stay put, whatever the others do." }
+  match waits_for {
+    0 => "You'll jump first, and pay a point for it."
+    1 => "You'll jump once another sheep has gone over."
+    else => "You'll jump once {waits_for} others have gone over."
+  }
+}

@@ -1,0 +1,101 @@
+// The open fence, where a sheep makes its choice and waits for the others.
+import icons { Icon }
+import ../../share/fence { Pasture }
+import ../../src/board { Board }
+import ../../src/choices
+import ./meadow { Figure, Meadow }
+import ./words
+
+pub view Choosing(game: Board, pasture: Pasture) {
+  live figures = game.flock.map(sheep => {
+    if game.undecided.has(sheep) {
+      Figure { sheep, says: "Hmm…", tone: :quiet }
+    } else {
+      Figure { sheep, says: "Ready", tone: :good }
+    }
+  })
+
+  <Meadow figures={@figures} pasture={pasture} my_id={game.my_id}/>
+  if game.my_choice is some(choice) {
+    <Sealed game={game} choice={choice}/>
+  } else {
+    <Picker game={game} key={game.turn}/>
+  }
+}
+
+view Picker(game: Board) {
+  var picked: Int? = none
+
+  <div class="card stack">
+    <h2>"How many must jump before you do?"</h2>
+    <div class="options" role="group" aria-label="Your choice">
+      for waits_for in 0..=game.flock.size {
+        <button
+          class="plain option"
+          aria-label={words.choice(waits_for, game.flock.size)}
+          aria-pressed={@picked == waits_for}
+          on.click={@picked = waits_for}
+        >
+          <OptionFace waits_for={waits_for} flock_size={game.flock.size}/>
+        </button>
+      }
+    </div>
+    <div class="row">
+      <p class="promise" role="status">
+        if @picked is some(picked) {
+          {words.promise(picked, game.flock.size)}
+        } else {
+          "Nobody sees your choice until every sheep has made one."
+        }
+      </p>
+      <button
+        class="primary end"
+        disabled={@picked is none}
+        on.click={
+          if @picked is some(picked) { await Server.choices.choose(game.code, game.turn, picked) }
+        }
+      >
+        <Icon name={icons.lock}/>"Lock it in"
+      </button>
+    </div>
+  </div>
+}
+
+view OptionFace(waits_for: Int, flock_size: Int) {
+  if waits_for == flock_size {
+    <strong>"Never"</strong><small>"stay put"</small>
+  } else {
+    <strong>"{waits_for}"</strong>
+    <small>
+      match waits_for {
+        0 => "lead, pay 1"
+        1 => "other"
+        else => "others"
+      }
+    </small>
+  }
+}
+
+// Friends often play side by side, so the choice stays covered unless its owner peeks.
+view Sealed(game: Board, choice: Int) {
+  var is_peeking = false
+
+  <div class="card stack">
+    <h2 role="status">"Waiting for {words.names(game.undecided)}"</h2>
+    <div class="row">
+      <p class="promise">
+        if @is_peeking {
+          {words.promise(choice, game.flock.size)}
+        } else {
+          "Your choice is locked in."
+        }
+      </p>
+      <button class="end" aria-pressed={@is_peeking} on.click={@is_peeking = not @is_peeking}>
+        <Icon name={icons.eye}/>"Peek"
+      </button>
+      <button on.click={await Server.choices.take_back(game.code, game.turn)}>
+        "Change my mind"
+      </button>
+    </div>
+  </div>
+}

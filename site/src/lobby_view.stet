@@ -81,7 +81,7 @@ view Flock(game: Board) {
     <ul class="list flock">
       for sheep in game.flock {
         <li>
-          <SheepLabel sheep={sheep}/>
+          <SheepLabel name={sheep.name} color={sheep.color}/>
           if sheep.id == game.host_id { <span class="badge">"Host"</span> }
         </li>
       }

@@ -1,13 +1,85 @@
-// A match that has started.
+// A match that has started. The server opens the next fence as soon as one is played, but each
+// person watches it play out, and moves on when they're ready.
+import icons { Icon }
+import widgets/tabs
+import ../../share/standings
 import ../../src/board { Board }
 import ./choosing_view { Choosing }
 import ./payoffs_view { Payoffs }
+import ./replay_view { Replay }
+import ./score_tables { Picks, Standings }
 
 pub view Play(game: Board) {
-  if game.stage is :choosing(pasture) {
-    <div class="with-sidebar">
-      <div class="stack"><Choosing game={game} pasture={pasture}/></div>
-      <aside class="stack"><Payoffs pasture={pasture} flock_size={game.flock.size}/></aside>
-    </div>
+  // The number of the fence that's on the screen.
+  var shown = first_to_show(game)
+
+  // How many fences the standings count, so that they don't spoil one that's still playing out.
+  var watched = first_to_show(game) - 1
+
+  fn show(number: Int) {
+    @shown = number
+    @watched = max(@watched, number - 1)
   }
+
+  <FenceTabs game={game} shown={@shown} on.select={show(value)}/>
+  <tabs.Panel id="fences" class="with-sidebar">
+    <div class="stack">
+      if game.played.get(@shown - 1) is some(played) {
+        <Replay
+          played={played}
+          my_id={game.my_id}
+          key={@shown}
+          on.end={@watched = max(@watched, @shown)}
+        >
+          <button class="primary end" on.click={show(@shown + 1)}>
+            "On to fence {@shown + 1}"
+            <Icon name={icons.arrow_right}/>
+          </button>
+        </Replay>
+      } else if game.stage is :choosing(pasture) {
+        <Choosing game={game} pasture={pasture}/>
+      }
+    </div>
+    <Sidebar game={game} shown={@shown} watched={@watched}/>
+  </tabs.Panel>
+}
+
+// Someone who hasn't chosen at the open fence may have missed the last one, so they start there.
+fn first_to_show(game: Board) -> Int {
+  is_behind = game.stage is :choosing(_) and game.my_choice is none
+  if is_behind { max(1, game.played.size) } else { game.played.size + 1 }
+}
+
+view FenceTabs(game: Board, shown: Int, on.select: Int) {
+  live numbers = List.filled_by(game.fence_count, i => i + 1)
+  live positions_ahead = @numbers.map(number => number - 1).filter(i => i > game.played.size)
+
+  <tabs.Tabs
+    id="fences"
+    aria-label="Fences"
+    items={@numbers}
+    selected={shown}
+    disabled={@positions_ahead}
+    on.select={on.select(value)}
+  >
+    view label(number) { "Fence {number}" }
+  </tabs.Tabs>
+}
+
+view Sidebar(game: Board, shown: Int, watched: Int) {
+  live counted = min(watched, game.played.size)
+
+  <aside class="stack">
+    if game.played.get(shown - 1) is some(played) {
+      if shown <= watched { <Picks played={played}/> }
+    } else if game.stage is :choosing(pasture) {
+      <Payoffs pasture={pasture} flock_size={game.flock.size}/>
+    }
+    if @counted > 0 {
+      <Standings
+        title="After fence {@counted}"
+        standings={standings.after(game.flock, game.played[..@counted])}
+      />
+    }
+  </aside>
 }

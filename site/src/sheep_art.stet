@@ -1,5 +1,4 @@
 // The drawing of a sheep.
-import ../../share/sheep { Sheep }
 
 const scarves: [Literal] = [
   "#e5484d", "#2f7de1", "#f5b301", "#8e4ec6", "#f76b15", "#12a594",
@@ -62,8 +61,8 @@ view Head() {
 }
 
 // A sheep's picture and its name, for a list or a table.
-pub view SheepLabel(sheep: Sheep) {
+pub view SheepLabel(name: Str, color: Int) {
   <span class="sheep-label">
-    <SheepArt color={sheep.color}/><span class="name">{sheep.name}</span>
+    <SheepArt color={color}/><span class="name">{name}</span>
   </span>
 }

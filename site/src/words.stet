@@ -30,3 +30,8 @@ pub fn promise(waits_for: Int, flock_size: Int) -> Text {
     else => "You'll jump once {waits_for} others have gone over."
   }
 }
+
+// Points won or lost, with their sign.
+pub fn gain(points: Int) -> Text {
+  if points > 0 { "+{points}" } else { "{points}" }
+}

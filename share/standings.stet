@@ -19,6 +19,10 @@ pub fn after(flock: [Sheep], fences: [Fence]) -> List<Standing> {
   standings.sorted_by(standing => standing.place)
 }
 
+pub fn winners(standings: [Standing]) -> List<Sheep> {
+  standings.filter(standing => standing.place == 1).map(standing => standing.sheep)
+}
+
 fn points_of(sheep: Sheep, outcomes: [Outcome]) -> List<Int> {
   outcomes.map(outcome => outcome.fates.first_where(it => it.sheep.id == sheep.id)?.points else 0)
 }

@@ -12,6 +12,11 @@ pub fn current_matches(db: State, user: User) -> List<(Text, Match)> {
   db.matches.all_by(it => it.current).under(user.id).reversed().to_list()
 }
 
+// The same for the ones that are over.
+pub fn past_matches(db: State, user: User, limit: Size) -> List<(Text, Match)> {
+  db.matches.all_by(it => it.past).under(user.id).reversed().limit(limit).to_list()
+}
+
 // A match that the user is in. A stranger can't tell it from one that doesn't exist.
 pub fn own_match(db: State, user: User, code: Str) -> Match {
   claim if succeeds { result.has_sheep(user.id) }

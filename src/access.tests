@@ -66,6 +66,7 @@ fn set_up_users(name: Str) -> Customer {
     (invited("clerk-{name}", :staff), invited("left-{name}", :staff))
   friend = joined("friend-{name}")
   _ = gathered([user, friend])
+  make_choices([user, friend], started([user, friend], fence_count: 1), [0, 1])
   code = started([user, friend, leaver])
   make_choices([user, friend, leaver, user], code, [0, 1, 3, 2])
   user.send(Server.choices.take_back(code, 2))

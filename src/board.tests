@@ -73,3 +73,34 @@ test "someone who comes back sees the fence that they missed before its points c
     expect tab.is_visible("Standoff! Nobody led, so nobody moved.")
   })
 }
+
+test "the last fence leads to the winner and the scorecard" {
+  play(() => {
+    (ann, bo) = (joined("Ann"), joined("Bo"))
+    code = started([ann, bo])
+    first = posted_clover(ann, code).near / 2
+    make_choices([ann, bo], code, [2, 1])
+    second = posted_clover(ann, code).far / 2
+    make_choice(ann, code, 0)
+    tab = ann.open_tab("/matches/{code}")
+    make_choice(bo, code, 1)
+    wait(10s)
+    expect tab.is_visible("Stampede! The whole flock went over.")
+
+    tab.click("See who won")
+    total = first + second
+    expect tab.is_visible("Bo wins!") and tab.is_visible("{total} points from 2 fences")
+    expect tab.texts(css(".standings .name")) == ["Bo", "Ann"]
+    figures = tab.texts(css(".standings td")).filter_map(cell => cell.to_int())
+    expect figures == [1, first, second, total, 2, first, second - 1, total - 1]
+  })
+}
+
+test "sheep with the same points share the win" {
+  play(() => {
+    (ann, bo) = (joined("Ann"), joined("Bo"))
+    code = started([ann, bo], fence_count: 1)
+    make_choices([ann, bo], code, [1, 1])
+    expect bo.open_tab("/matches/{code}").is_visible("Ann and Bo share the win!")
+  })
+}

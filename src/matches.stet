@@ -3,20 +3,68 @@ import calls
 import server/backend { Tx, User }
 import ../share/codes
 import ../share/limits { FenceCount, Title }
+import ../share/sheep { Sheep }
+import ../share/standings
 import ./access
 import ./account
-import ./game { Match }
+import ./game { Match, Stage }
 import ./lobby
 import ./state { State }
 
-pub data CurrentMatch { key code: Text, title: Text, sheep_count: Int, fence_count: Int }
+const max_past_listed = 50
+
+pub type Status = gathering | your_move | waiting
+
+pub data CurrentMatch {
+  key code: Text,
+  title: Text,
+  sheep_count: Int,
+  fence_number: Int,
+  fence_count: Int,
+  status: Status,
+}
+
+// `place` and `points` are the user's own.
+pub data PastMatch {
+  code: Text,
+  title: Text,
+  created: Moment,
+  sheep_count: Int,
+  winners: List<Sheep>,
+  place: Int,
+  points: Int,
+}
 
 export query current(user: User, db: State) -> List<CurrentMatch> {
   access.current_matches(db, user).map(((code, game)) => CurrentMatch {
     code,
     title: game.title,
     sheep_count: game.flock.size,
+    fence_number: game.played.size + 1,
     fence_count: game.fence_count,
+    status: status_of(game.stage, access.has_chosen(db, code, game, user.id)),
+  })
+}
+
+table status_of(stage: Stage, has_chosen: Bool) -> Status {
+  :gathering | _     => :gathering
+  _          | false => :your_move
+  _          | true  => :waiting
+}
+
+export query past(user: User, db: State) -> List<PastMatch> {
+  access.past_matches(db, user, max_past_listed).map(((code, game)) => {
+    ranked = standings.after(game.flock, game.played)
+    own = ranked.first_where(it => it.sheep.id == user.id) else panic("they're in the flock")
+    PastMatch {
+      code,
+      title: game.title,
+      created: game.created,
+      sheep_count: game.flock.size,
+      winners: standings.winners(ranked),
+      place: own.place,
+      points: own.total,
+    }
   })
 }
 

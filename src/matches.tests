@@ -1,6 +1,8 @@
 import test_tabs { css }
 import server/scenarios { anonymous, kill, start }
 import ./account { joined }
+import ./choices { make_choices, posted_clover }
+import ./lobby { gathered, started }
 import ./main { play }
 
 with scenarios
@@ -27,5 +29,22 @@ test "a match is made once, even if the call is sent again after a restart" {
     start([])
     expect same_call.send(Server.matches.host("Friday", 3)) == code
     expect ann.send(Server.matches.current()).size == 1
+  })
+}
+
+test "the home screen says whose move it is, and how each finished match went" with test_tabs {
+  play(() => {
+    (ann, bo) = (joined("Ann"), joined("Bo"))
+    finished = started([ann, bo], fence_count: 1)
+    points = posted_clover(ann, finished).far / 2 - 1
+    make_choices([ann, bo], finished, [0, 1])
+    make_choices([ann, bo, bo], started([ann, bo], fence_count: 3), [1, 1, 1])
+    make_choices([ann], started([ann, bo]), [1])
+    _ = gathered([bo, ann])
+
+    tab = ann.open_tab("/")
+    expect tab.texts(css(".match .badge")) == ["Gathering", "Waiting for others", "Your move"]
+    expect tab.texts(css(".match small"))[2] == "2 sheep · fence 2 of 3"
+    expect tab.texts(css(".past td")) == ["Friday", "Mar 1, 2027", "Bo", "2 of 2", "{points}"]
   })
 }

@@ -18,11 +18,17 @@ pub data Choice { waits_for: Int }
 pub type Choices = store.Table<(Text, Int, Text), Private<Choice>>
 
 // Each person's matches, by their id and then by when the match was made.
-pub data MatchIndexes { current: store.Index<(Text, Moment)> }
+pub data MatchIndexes { current: store.Index<(Text, Moment)>, past: store.Index<(Text, Moment)> }
 
 pub MatchIndexes is store.Indexes<Text, Match> {
   fn add_keys(edit self, _code: Text, game: Match) {
-    for sheep in game.flock { @current.add((sheep.id, game.created)) }
+    for sheep in game.flock {
+      if game.stage is :finished {
+        @past.add((sheep.id, game.created))
+      } else {
+        @current.add((sheep.id, game.created))
+      }
+    }
   }
 }
 

@@ -5,11 +5,13 @@ import ../../src/lobby
 import ../../share/limits { max_fences }
 import ../../src/matches { CurrentMatch }
 import ./layout { Field, Shell }
+import ./past_matches { PastMatches }
 import ./sheep_art { SheepArt }
 import ./words
 
 view HomeScreen() at "/" in Shell {
   live current = await Server.matches.current()
+  live past = await Server.matches.past()
 
   <h1>"Your matches"</h1>
   <div class="with-sidebar">
@@ -22,6 +24,7 @@ view HomeScreen() at "/" in Shell {
         </div>
       }
       for game in @current { <MatchCard game={game}/> }
+      if not @past.is_empty() { <PastMatches past={@past}/> }
     </div>
     <aside class="stack"><HostForm/><JoinForm/></aside>
   </div>
@@ -31,8 +34,20 @@ view MatchCard(game: CurrentMatch) {
   <a class="card row match" href="/matches/{game.code}">
     <div>
       <h2>{game.title}</h2>
-      <small class="muted">"{game.sheep_count} sheep · {words.fences(game.fence_count)}"</small>
+      <small class="muted">
+        "{game.sheep_count} sheep · "
+        if game.status is :gathering {
+          {words.fences(game.fence_count)}
+        } else {
+          "fence {game.fence_number} of {game.fence_count}"
+        }
+      </small>
     </div>
+    match game.status {
+      :gathering => <span class="badge end">"Gathering"</span>
+      :your_move => <span class="badge warning end">"Your move"</span>
+      :waiting => <span class="badge end">"Waiting for others"</span>
+    }
   </a>
 }
 

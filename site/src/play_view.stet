@@ -7,10 +7,11 @@ import ../../src/board { Board }
 import ./choosing_view { Choosing }
 import ./payoffs_view { Payoffs }
 import ./replay_view { Replay }
+import ./results_view { Results }
 import ./score_tables { Picks, Standings }
 
 pub view Play(game: Board) {
-  // The number of the fence that's on the screen.
+  // The number of the fence that's on the screen. The results come after the last one.
   var shown = first_to_show(game)
 
   // How many fences the standings count, so that they don't spoil one that's still playing out.
@@ -22,26 +23,40 @@ pub view Play(game: Board) {
   }
 
   <FenceTabs game={game} shown={@shown} on.select={show(value)}/>
-  <tabs.Panel id="fences" class="with-sidebar">
-    <div class="stack">
-      if game.played.get(@shown - 1) is some(played) {
-        <Replay
-          played={played}
-          my_id={game.my_id}
-          key={@shown}
-          on.end={@watched = max(@watched, @shown)}
-        >
-          <button class="primary end" on.click={show(@shown + 1)}>
-            "On to fence {@shown + 1}"
-            <Icon name={icons.arrow_right}/>
-          </button>
-        </Replay>
-      } else if game.stage is :choosing(pasture) {
-        <Choosing game={game} pasture={pasture}/>
-      }
-    </div>
-    <Sidebar game={game} shown={@shown} watched={@watched}/>
+  <tabs.Panel id="fences" class="stack">
+    if is_results(game, @shown) {
+      <Results game={game}/>
+    } else {
+      <div class="with-sidebar">
+        <div class="stack">
+          if game.played.get(@shown - 1) is some(played) {
+            <Replay
+              played={played}
+              my_id={game.my_id}
+              key={@shown}
+              on.end={@watched = max(@watched, @shown)}
+            >
+              <button class="primary end" on.click={show(@shown + 1)}>
+                if is_results(game, @shown + 1) {
+                  "See who won"
+                } else {
+                  "On to fence {@shown + 1}"
+                }
+                <Icon name={icons.arrow_right}/>
+              </button>
+            </Replay>
+          } else if game.stage is :choosing(pasture) {
+            <Choosing game={game} pasture={pasture}/>
+          }
+        </div>
+        <Sidebar game={game} shown={@shown} watched={@watched}/>
+      </div>
+    }
   </tabs.Panel>
+}
+
+fn is_results(game: Board, number: Int) -> Bool {
+  game.stage is :finished and number > game.played.size
 }
 
 // Someone who hasn't chosen at the open fence may have missed the last one, so they start there.
@@ -51,7 +66,8 @@ fn first_to_show(game: Board) -> Int {
 }
 
 view FenceTabs(game: Board, shown: Int, on.select: Int) {
-  live numbers = List.filled_by(game.fence_count, i => i + 1)
+  live count: Int = if game.stage is :finished { game.played.size + 1 } else { game.fence_count }
+  live numbers = List.filled_by(@count, i => i + 1)
   live positions_ahead = @numbers.map(number => number - 1).filter(i => i > game.played.size)
 
   <tabs.Tabs
@@ -62,7 +78,9 @@ view FenceTabs(game: Board, shown: Int, on.select: Int) {
     disabled={@positions_ahead}
     on.select={on.select(value)}
   >
-    view label(number) { "Fence {number}" }
+    view label(number) {
+      if is_results(game, number) { "Results" } else { "Fence {number}" }
+    }
   </tabs.Tabs>
 }
 

@@ -1,0 +1,29 @@
+// The end of a match.
+import icons { Icon }
+import ../../share/standings
+import ../../src/board { Board }
+import ./score_tables { Standings }
+import ./sheep_art { SheepArt }
+import ./words
+
+pub view Results(game: Board) {
+  live ranked = standings.after(game.flock, game.played)
+  live winners = standings.winners(@ranked)
+  live best = @ranked.first()?.total else 0
+
+  <div class="card stack podium">
+    <div class="row winners">
+      for sheep in @winners {
+        <div class="winner">
+          <Icon name={icons.crown} class="crown"/><SheepArt color={sheep.color}/>
+        </div>
+      }
+    </div>
+    <h2>
+      {words.names(@winners)}
+      if @winners.size == 1 { " wins!" } else { " share the win!" }
+    </h2>
+    <p>"{@best.with_noun("point", "points")} from {words.fences(game.played.size)}"</p>
+  </div>
+  <Standings title="Fence by fence" standings={@ranked} by_fence={true}/>
+}

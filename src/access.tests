@@ -60,10 +60,14 @@ const only_for_admins = """
 // This is called for each of two users, on one server. If the test can't make an export work, it
 // prints a line to add here, and a release waits for that.
 fn set_up_users(name: Str) -> Customer {
-  (user, signed_out, admin) = (joined(name), joined("old-{name}"), signed_in("admin"))
+  (newcomer, signed_out, admin) = (joined(name), joined("old-{name}"), signed_in("admin"))
   expect signed_out.post("/_calls/sign_out", "").status() == 204
   ((clerk, _), (leaver, leaver_id)) =
     (invited("clerk-{name}", :staff), invited("left-{name}", :staff))
+
+  // Changing a password starts a new session.
+  changing = Server.account.change_password("a-password", "a-password")
+  user = newcomer.with_login(newcomer.post_call(changing))
   friend = joined("friend-{name}")
   _ = gathered([user, friend])
   make_choices([user, friend], started([user, friend], fence_count: 1), [0, 1])

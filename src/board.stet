@@ -20,6 +20,7 @@ pub data Board {
   played: List<Fence>,
   undecided: List<Sheep>,
   my_choice: Int?,
+  leaver: Text?,
 }
 
 export query of_match(user: User, db: State, code: Text) -> Board {
@@ -38,5 +39,6 @@ export query of_match(user: User, db: State, code: Text) -> Board {
     played: game.played,
     undecided: game.flock.filter(sheep => not access.has_chosen(db, code, game, sheep.id)),
     my_choice: access.own_choice(db, user, code, game),
+    leaver: game.leaver,
   }
 }

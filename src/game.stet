@@ -1,7 +1,7 @@
 // A match as it's saved. `match` is a keyword, so a variable that holds one is called `game`.
 import unicode
 import ../share/fence { Fence, Pasture, Pick }
-import ../share/limits { FenceCount, Title }
+import ../share/limits { FenceCount, Title, min_sheep }
 import ../share/sheep { Sheep }
 
 pub type Stage = gathering | choosing(Pasture) | finished
@@ -15,6 +15,7 @@ pub data Match {
   stage: Stage = :gathering,
   turn: Int = 0,  // goes up each time that the flock is asked to choose
   played: List<Fence> = [],
+  leaver: Text? = none,  // the name of the last sheep to leave at the open fence
 }
 
 pub fn Match.has_sheep(self, id: Str) -> Bool { @flock.any(sheep => sheep.id == id) }
@@ -44,9 +45,22 @@ fn unused_color(flock: [Sheep]) -> Int {
   color
 }
 
+// The choices so far were made for a larger flock, so an open fence starts a new turn. That also
+// keeps a host from forcing a reveal by sending the undecided home.
+pub fn Match.remove_sheep(edit self, id: Str) {
+  if @stage is :choosing(_) {
+    @leaver = @flock.first_where(sheep => sheep.id == id)?.name
+    @turn += 1
+  }
+
+  @flock.retain(sheep => sheep.id != id)
+  if @stage is :choosing(_) and @flock.size < min_sheep { @stage = :finished }
+}
+
 pub fn Match.open_fence(edit self) {
   @stage = :choosing(random_pasture(@flock.size))
   @turn += 1
+  @leaver = none
 }
 
 // Records the choices at the open fence, and goes on to the next one or to the end.

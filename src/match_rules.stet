@@ -2,6 +2,7 @@
 // whatever the mutations do. Each compares the match as it `was` with how it is `now`.
 import server/private_rows
 import ../share/fence { Fence, Pick }
+import ../share/limits { min_sheep }
 import ./game { Match }
 import ./state { Choices }
 
@@ -12,6 +13,16 @@ pub fn is_fresh(game: Match, user_id: Str) -> Bool {
 
 pub fn joins_freely(was: Match, now: Match, user_id: Str) -> Bool {
   now.flock.all(it => was.has_sheep(it.id) or (was.stage is :gathering and it.id == user_id))
+}
+
+pub fn host_sends_home(was: Match, now: Match, user_id: Str) -> Bool {
+  user_id == was.host_id
+    or (now.host_id == was.host_id
+      and was.flock.all(it => it.id == user_id or now.has_sheep(it.id)))
+}
+
+pub fn may_delete(game: Match, user_id: Str) -> Bool {
+  game.stage is not :finished and game.flock.all(it => it.id == user_id)
 }
 
 pub fn host_sets_up(was: Match, now: Match, user_id: Str) -> Bool {
@@ -47,7 +58,12 @@ fn was_sealed(pick: Pick, code: Str, turn: Int, choices: Choices) -> Bool {
 }
 
 pub fn keeps_course(was: Match, now: Match) -> Bool {
-  if now.played.size == was.played.size { return was.stage is :gathering or now.stage == was.stage }
+  if was.stage is :finished { return now.stage is :finished and now.flock == was.flock }
+
+  if now.played.size == was.played.size {
+    ends_early = now.stage is :finished and now.flock.size < min_sheep
+    return was.stage is :gathering or now.stage == was.stage or ends_early
+  }
 
   // The next fence needs a new turn, or the choices that were just revealed would count again.
   if now.played.size < now.fence_count {

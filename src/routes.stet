@@ -5,6 +5,7 @@ import ./account
 import ./account_mail
 import ./board
 import ./choices
+import ./leaving
 import ./lobby
 import ./matches
 import ./people
@@ -23,6 +24,7 @@ pub fn add(edit router: backend.Router) {
   account.add_routes(edit router)
   board.add_routes(edit router)
   choices.add_routes(edit router)
+  leaving.add_routes(edit router)
   lobby.add_routes(edit router)
   matches.add_routes(edit router)
   people.add_routes(edit router)

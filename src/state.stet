@@ -85,7 +85,25 @@ pub State is saved_state.Stored {
       all_edits(before, after, (_, was, now) => match_rules.host_sets_up(was, now, tx.user_id))
     tx.guard_rule("only the host sets the number of fences, and starts the match", host_sets_up)
 
-    chooses_in_turn = choices.all_changes(before.choices, ((code, turn, sheep_id), _, _) => {
+    host_sends_home =
+      all_edits(before, after, (_, was, now) => match_rules.host_sends_home(was, now, tx.user_id))
+    tx.guard_rule(
+      "only the host sends another sheep home, or hands the match over",
+      host_sends_home,
+    )
+
+    last_one_out = matches.all_changes(before.matches, (_, was, now) => {
+      if was is some(game) and now is none {
+        match_rules.may_delete(game, tx.user_id)
+      } else {
+        true
+      }
+    })
+
+    tx.guard_rule("a match is only deleted by the last person in it", last_one_out)
+
+    chooses_in_turn = choices.all_changes(before.choices, ((code, turn, sheep_id), _, now) => {
+      if now is none and not matches.has(code) { return true }  // They go with their match.
       sheep_id == tx.user_id
         and before.matches.get(code) is some(game)
         and match_rules.is_asked(game, turn, sheep_id)

@@ -67,6 +67,21 @@ test "only the host sets the number of fences, and starts the match" {
   expect not may_edit(state_at(at_fence), "ann", game => { game.stage = :gathering })
 }
 
+test "only the host sends another sheep home, or hands the match over" {
+  expect may_edit(state_at(at_fence), each("ann", "bo"), game => game.remove_sheep("bo"))
+  expect not may_edit(state_at(at_fence), "bo", game => game.remove_sheep("ann"))
+  expect not may_edit(state_at(at_fence), "bo", game => { game.host_id = "bo" })
+  expect not may_edit(state_at(:finished), "ann", game => game.remove_sheep("bo"))
+}
+
+test "a match is only deleted by the last person in it" {
+  var alone = state_at(:gathering)
+  expect not is_allowed(alone, "ann", current => current.matches.remove("CODE"))
+  _ = alone.matches.update("CODE", game => game.remove_sheep("bo"))
+  expect is_allowed(alone, "ann", current => current.matches.remove("CODE"))
+  expect not is_allowed(alone, "bo", current => current.matches.remove("CODE"))
+}
+
 // ## Choices
 
 fn seal(edit current: State, sheep_id: Str, waits_for: Int, turn: Int = 0) {

@@ -15,6 +15,11 @@ pub view Choosing(game: Board, pasture: Pasture) {
     }
   })
 
+  if game.leaver is some(name) {
+    <p class="alert warning" role="status">
+      "{name} has gone home, so everyone chooses afresh at this fence."
+    </p>
+  }
   <Meadow figures={@figures} pasture={pasture} my_id={game.my_id}/>
   if game.my_choice is some(choice) {
     <Sealed game={game} choice={choice}/>

@@ -26,7 +26,7 @@ pub view PastMatches(past: List<PastMatch>) {
     data_table.column("place", "Your place"),
     data_table.column("points", "Your points"),
   ]
-  live table = data_table.table(@rows, row => row.code, @columns, is_paged: false)
+  live table = data_table.table(@rows, row => row.code, @columns)
 
   <div class="card stack past">
     <h2>"Finished"</h2>
@@ -39,5 +39,6 @@ pub view PastMatches(past: List<PastMatch>) {
         }
       }
     </data_table.Table>
+    if @table.page_count > 1 { <data_table.Footer table={@table}/> }
   </div>
 }

@@ -24,6 +24,9 @@ pub view Results(game: Board) {
       if @winners.size == 1 { " wins!" } else { " share the win!" }
     </h2>
     <p>"{@best.with_noun("point", "points")} from {words.fences(game.played.size)}"</p>
+    if game.played.size < game.fence_count {
+      <p>"The match ended early, since everyone else went home."</p>
+    }
   </div>
   <Standings title="Fence by fence" standings={@ranked} by_fence={true}/>
 }

@@ -1,0 +1,36 @@
+// Leaving a match, and being sent home from one.
+import calls
+import server/backend { User }
+import ./access
+import ./game { Match }
+import ./state { State }
+
+export mutation leave(user: User, edit db: State, code: Text) {
+  game = access.own_match(db, user, code)
+  see_off(edit db, code, game, user.id)
+}
+
+export mutation send_home(user: User, edit db: State, code: Text, sheep_id: Text) {
+  game = access.hosted_match(db, user, code)
+  if not game.has_sheep(sheep_id) { fail calls.invalid("That sheep has already gone.") }
+  see_off(edit db, code, game, sheep_id)
+}
+
+fn see_off(edit db: State, code: Str, take game: Match, sheep_id: Str) {
+  if game.stage is :finished {
+    fail calls.invalid("This match is over, so its results stand.")
+  }
+
+  if sheep_id == game.host_id {
+    heir = game.flock.first_where(sheep => sheep.id != sheep_id) else return delete(edit db, code)
+    game.host_id = heir.id
+  }
+
+  game.remove_sheep(sheep_id)
+  db.matches.put(code, game)
+}
+
+fn delete(edit db: State, code: Str) {
+  db.matches.remove(code)
+  _ = db.choices.remove_range(:under(code))
+}

@@ -1,0 +1,89 @@
+import tasks
+import test_tabs { css }
+import server/scenarios { wait }
+import ./account { joined }
+import ./choices { lock_in, make_choices, revealed }
+import ./lobby { board_of, gathered, started }
+import ./main { play }
+
+with scenarios
+
+test "sending the last undecided sheep home reveals nothing, and the rest choose again" {
+  play(() => {
+    (ann, bo, cy) = (joined("Ann"), joined("Bo"), joined("Cy"))
+    code = started([ann, bo, cy])
+    make_choices([ann, bo], code, [0, 2])
+    seen = board_of(cy, code)
+    sending = Server.leaving.send_home(code, seen.my_id)
+    expect bo.send(sending) fails e and e.message == "Only the host can do that."
+    ann.send(sending)
+    expect ann.send(sending) fails e and e.message == "That sheep has already gone."
+    expect board_of(cy, code) fails e and e.kind is :not_found
+
+    now = board_of(bo, code)
+    expect now.played.is_empty() and now.undecided.size == 2 and now.stage == seen.stage
+    expect bo.send(Server.choices.choose(code, seen.turn, 2)) fails e
+      and e.message.contains("Too late.")
+    make_choices([ann, bo], code, [1, 0])
+    expect revealed(ann, code) == [[1, 0]] and board_of(ann, code).leaver is none
+  })
+}
+
+test "the next to join takes over from a host who leaves, and the last one out deletes the match" {
+  play(() => {
+    (ann, bo, cy) = (joined("Ann"), joined("Bo"), joined("Cy"))
+    code = gathered([ann, bo, cy])
+    ann.send(Server.leaving.leave(code))
+    expect board_of(bo, code).is_host and not board_of(cy, code).is_host
+    for person in [cy, bo] { person.send(Server.leaving.leave(code)) }
+    expect ann.send(Server.lobby.join(code)) fails e and e.kind is :not_found
+  })
+}
+
+test "a match that's down to one sheep ends, and then nobody can leave it" {
+  play(() => {
+    (ann, bo) = (joined("Ann"), joined("Bo"))
+    code = started([ann, bo])
+    ann.send(Server.leaving.leave(code))
+    expect board_of(bo, code).stage is :finished
+    expect bo.send(Server.leaving.leave(code)) fails e and e.message.contains("results stand")
+  })
+}
+
+test "if one sheep leaves as the last one chooses, the fence is played whole or not at all" {
+  play(() => {
+    people = [joined("Ann"), joined("Bo"), joined("Cy")]
+    code = started(people)
+    make_choices(people[1..], code, [1, 2])
+    racing = [Server.choices.choose(code, 1, 0), Server.leaving.leave(code)]
+    replies = simulate(only: [], () => tasks.map_index(2, i => people[i].post_call(racing[i])))
+    played = revealed(people[2], code)
+    expect if replies[0].status() == 200 { played == [[0, 1, 2]] } else { played.is_empty() }
+    expect board_of(people[2], code).undecided.size == 2
+  })
+}
+
+test "the host sends a dozing sheep home, and another leaves" with test_tabs {
+  play(() => {
+    people = [joined("Ann"), joined("Bo"), joined("Cy")]
+    code = started(people)
+    [ann, bo, cy] = people.map(person => person.open_tab("/matches/{code}"))[..] else never
+    lock_in(bo, "After 2")
+    ann.click("Match options")
+    ann.click("Send Cy home")
+    ann.click("Send home")
+    wait(2s)
+    expect bo.is_visible("Cy has gone home, so everyone chooses afresh at this fence.")
+    expect bo.texts(css(".option strong")) == ["0", "1", "Never"]
+    expect cy.is_visible("You aren't in this match.")
+
+    bo.click("Match options")
+    expect not bo.is_visible("Send Ann home")
+    bo.click("Leave this match")
+    bo.click("Leave")
+    wait(2s)
+    expect bo.address() == "/" and bo.is_visible("The meadow is quiet")
+    expect ann.is_visible("Ann wins!")
+      and ann.is_visible("The match ended early, since everyone else went home.")
+  })
+}

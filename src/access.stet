@@ -4,6 +4,8 @@ import calls
 import server/backend { User }
 import server/private_rows
 import ../share/fence { Pick }
+import ../share/sheep { Sheep }
+import ./farm
 import ./game { Match }
 import ./state { State }
 
@@ -51,15 +53,33 @@ pub fn own_choice(db: State, user: User, code: Str, game: Match) -> Int? {
   sealed.read(private_rows.read_as(user.id))?.waits_for
 }
 
+// Farm sheep never keep anyone waiting.
+pub fn undecided(db: State, code: Str, game: Match) -> List<Sheep> {
+  game.flock.filter(sheep => sheep.is_person() and not has_chosen(db, code, game, sheep.id))
+}
+
 // Returns the flock's choices at the open fence, or none until every sheep has made one.
 pub fn reveal_choices(db: State, code: Str, game: Match) -> List<Pick>? {
   claim (result is not none)
-    == (every sheep in game.flock { db.choices.row((code, game.turn, sheep.id)) is not none })
+    == (game.stage is :choosing(_) and every sheep in game.flock {
+      if sheep.farm is none { db.choices.row((code, game.turn, sheep.id)) is not none }
+    })
 
-  if not game.flock.all(sheep => has_chosen(db, code, game, sheep.id)) { return none }
-  game.flock.map(sheep => {
-    sealed = db.choices.get((code, game.turn, sheep.id)) else panic("everyone has chosen")
-    choice = sealed.read(private_rows.read_as(sealed.owner)) else panic("that's its owner")
-    Pick { sheep, waits_for: choice.waits_for }
-  })
+  :choosing(pasture) = game.stage else return none
+  var picks = List<Pick>()
+  for sheep in game.flock {
+    waits_for = match sheep.farm {
+      some(farm_sheep) => farm.choose(farm_sheep, pasture, game.flock.size)
+      none => try unsealed(db, code, game.turn, sheep.id)
+    }
+
+    picks.push(Pick { sheep, waits_for })
+  }
+
+  picks
+}
+
+fn unsealed(db: State, code: Str, turn: Int, sheep_id: Str) -> Int? {
+  sealed = try db.choices.get((code, turn, sheep_id))
+  sealed.read(private_rows.read_as(sealed.owner))?.waits_for
 }

@@ -37,7 +37,7 @@ export query of_match(user: User, db: State, code: Text) -> Board {
     stage: game.stage,
     turn: game.turn,
     played: game.played,
-    undecided: game.flock.filter(sheep => not access.has_chosen(db, code, game, sheep.id)),
+    undecided: access.undecided(db, code, game),
     my_choice: access.own_choice(db, user, code, game),
     leaver: game.leaver,
   }

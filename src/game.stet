@@ -2,7 +2,7 @@
 import unicode
 import ../share/fence { Fence, Pasture, Pick }
 import ../share/limits { FenceCount, Title, min_sheep }
-import ../share/sheep { Sheep }
+import ../share/sheep { FarmSheep, Sheep }
 
 pub type Stage = gathering | choosing(Pasture) | finished
 
@@ -25,8 +25,8 @@ pub fn Match.host_name(self) -> Text {
 }
 
 // Adds a sheep, with a name and a scarf that tell it apart from the others.
-pub fn Match.add_sheep(edit self, id: Str, name: Str) {
-  @flock.push(Sheep { id, name: unused_name(@flock, name), color: unused_color(@flock) })
+pub fn Match.add_sheep(edit self, id: Str, name: Str, farm: FarmSheep? = none) {
+  @flock.push(Sheep { id, name: unused_name(@flock, name), color: unused_color(@flock), farm })
 }
 
 fn unused_name(flock: [Sheep], wanted: Str) -> Text {

@@ -22,7 +22,8 @@ fn see_off(edit db: State, code: Str, take game: Match, sheep_id: Str) {
   }
 
   if sheep_id == game.host_id {
-    heir = game.flock.first_where(sheep => sheep.id != sheep_id) else return delete(edit db, code)
+    heir = game.flock.first_where(sheep => sheep.is_person() and sheep.id != sheep_id)
+      else return delete(edit db, code)
     game.host_id = heir.id
   }
 

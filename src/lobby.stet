@@ -2,6 +2,7 @@
 import calls
 import server/backend { User }
 import ../share/limits { FenceCount, max_sheep, min_sheep }
+import ../share/sheep { FarmSheep }
 import ./access
 import ./account
 import ./game { Match }
@@ -60,6 +61,14 @@ fn obstacle_to_joining(game: Match) -> Text? {
 export mutation set_fence_count(user: User, edit db: State, code: Text, fence_count: FenceCount) {
   var game = match_to_set_up(db, user, code)
   game.fence_count = fence_count
+  db.matches.put(code, game)
+}
+
+export mutation add_farm_sheep(user: User, edit db: State, code: Text, sheep: FarmSheep) {
+  var game = match_to_set_up(db, user, code)
+  if game.has_sheep(sheep.id()) { return }
+  if obstacle_to_joining(game) is some(reason) { fail calls.invalid(reason) }
+  game.add_sheep(sheep.id(), sheep.title, farm: sheep)
   db.matches.put(code, game)
 }
 

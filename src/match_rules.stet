@@ -6,13 +6,20 @@ import ../share/limits { min_sheep }
 import ./game { Match }
 import ./state { Choices }
 
-// A new match has nobody in it but its host, who made it.
+// A new match has no person in it but its host, who made it.
 pub fn is_fresh(game: Match, user_id: Str) -> Bool {
-  game.host_id == user_id and game.stage is :gathering and game.flock.all(it => it.id == user_id)
+  game.host_id == user_id and game.stage is :gathering and has_no_other_person(game, user_id)
+}
+
+fn has_no_other_person(game: Match, user_id: Str) -> Bool {
+  game.flock.all(sheep => sheep.id == user_id or not sheep.is_person())
 }
 
 pub fn joins_freely(was: Match, now: Match, user_id: Str) -> Bool {
-  now.flock.all(it => was.has_sheep(it.id) or (was.stage is :gathering and it.id == user_id))
+  now.flock.all(sheep => {
+    may_add = if sheep.is_person() { user_id == sheep.id } else { user_id == was.host_id }
+    was.flock.has(sheep) or (was.stage is :gathering and may_add)
+  })
 }
 
 pub fn host_sends_home(was: Match, now: Match, user_id: Str) -> Bool {
@@ -22,7 +29,7 @@ pub fn host_sends_home(was: Match, now: Match, user_id: Str) -> Bool {
 }
 
 pub fn may_delete(game: Match, user_id: Str) -> Bool {
-  game.stage is not :finished and game.flock.all(it => it.id == user_id)
+  game.stage is not :finished and has_no_other_person(game, user_id)
 }
 
 pub fn host_sets_up(was: Match, now: Match, user_id: Str) -> Bool {
@@ -49,7 +56,9 @@ pub fn plays_fair(code: Str, was: Match, now: Match, choices: Choices) -> Bool {
 fn is_as_chosen(played: Fence, code: Str, game: Match, choices: Choices) -> Bool {
   game.stage == :choosing(played.pasture)
     and played.picks.map(pick => pick.sheep) == game.flock
-    and played.picks.all(pick => was_sealed(pick, code, game.turn, choices))
+    and played.picks.all(
+      pick => not pick.sheep.is_person() or was_sealed(pick, code, game.turn, choices)
+    )
 }
 
 fn was_sealed(pick: Pick, code: Str, turn: Int, choices: Choices) -> Bool {

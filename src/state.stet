@@ -23,6 +23,7 @@ pub data MatchIndexes { current: store.Index<(Text, Moment)>, past: store.Index<
 pub MatchIndexes is store.Indexes<Text, Match> {
   fn add_keys(edit self, _code: Text, game: Match) {
     for sheep in game.flock {
+      if not sheep.is_person() { continue }
       if game.stage is :finished {
         @past.add((sheep.id, game.created))
       } else {
@@ -75,7 +76,7 @@ pub State is saved_state.Stored {
       if was is none and now is some(game) { match_rules.is_fresh(game, tx.user_id) } else { true }
     })
 
-    tx.guard_rule("a new match has only its host in it, and hasn't started", begins_fresh)
+    tx.guard_rule("a new match has no person but its host, and hasn't started", begins_fresh)
 
     joins_freely =
       all_edits(before, after, (_, was, now) => match_rules.joins_freely(was, now, tx.user_id))

@@ -42,7 +42,7 @@ test "only staff can set someone else's name" {
   expect is_allowed(State {}, "bo", Role.staff.rank(), current => current.names.put("ann", "Ann"))
 }
 
-test "a new match has only its host in it, and hasn't started" {
+test "a new match has no person but its host, and hasn't started" {
   fresh = Match { ..sample_match(:gathering), flock: flock_of(1) }
   expect is_allowed(State {}, "ann", current => current.matches.put("NEW", fresh))
   expect not is_allowed(State {}, "bo", current => current.matches.put("NEW", fresh))
@@ -55,6 +55,12 @@ test "people join a match by themselves, and before it starts" {
   expect may_edit(state_at(:gathering), "cy", game => game.add_sheep("cy", "Cy"))
   expect not may_edit(state_at(:gathering), "ann", game => game.add_sheep("cy", "Cy"))
   expect not may_edit(state_at(at_fence), "cy", game => game.add_sheep("cy", "Cy"))
+}
+
+test "only the host adds a farm sheep, and a person can't be turned into one to skip their choice" {
+  expect may_edit(state_at(:gathering), "ann", game => game.add_sheep("farm", "Pip", farm: :pip))
+  expect not may_edit(state_at(:gathering), "bo", game => game.add_sheep("farm", "Pip", farm: :pip))
+  expect not may_edit(state_at(at_fence), "ann", game => { game.flock[1].farm = :pip })
 }
 
 test "only the host sets the number of fences, and starts the match" {

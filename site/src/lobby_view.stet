@@ -4,6 +4,7 @@ import icons { Icon }
 import widgets/toasts
 import ../../share/codes
 import ../../share/limits { FenceCount, max_fences, max_sheep, min_sheep }
+import ../../share/sheep { FarmSheep }
 import ../../src/board { Board }
 import ../../src/lobby
 import ./meadow { Figure, Meadow }
@@ -14,6 +15,7 @@ pub view Lobby(game: Board) {
     <div class="stack">
       <Invite code={game.code}/>
       <Meadow figures={game.flock.map(sheep => Figure { sheep })} my_id={game.my_id}/>
+      if game.is_host { <Barn game={game}/> }
     </div>
     <aside class="stack">
       if game.is_host {
@@ -82,9 +84,30 @@ view Flock(game: Board) {
       for sheep in game.flock {
         <li>
           <SheepLabel name={sheep.name} color={sheep.color}/>
-          if sheep.id == game.host_id { <span class="badge">"Host"</span> }
+          if sheep.id == game.host_id { <span class="badge end">"Host"</span> }
+          if not sheep.is_person() { <span class="badge end">"Farm sheep"</span> }
         </li>
       }
     </ul>
+  </div>
+}
+
+// The farm sheep that the host can add.
+view Barn(game: Board) {
+  <div class="card stack">
+    <h2>"Short of friends? Add a farm sheep"</h2>
+    <div class="barn">
+      for sheep in FarmSheep.all {
+        <button
+          class="plain stall"
+          aria-label="Add {sheep.title}"
+          disabled={game.flock.size >= max_sheep or game.flock.any(it => it.farm == sheep)}
+          on.click={await Server.lobby.add_farm_sheep(game.code, sheep)}
+        >
+          <strong>"+ {sheep.title}"</strong>
+          <small class="muted">{sheep.temperament}</small>
+        </button>
+      }
+    </div>
   </div>
 }

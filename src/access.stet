@@ -40,6 +40,13 @@ pub fn invited_match(db: State, _user: User, code: Str) -> Match {
   db.matches.get(code) else fail calls.not_found("No match has that code.")
 }
 
+// A finished match's sheep are all invited to its rematch, while that's still gathering.
+pub fn open_rematch(db: State, game: Match) -> (Text, Match)? {
+  code = try game.rematch
+  next = try db.matches.get(code)
+  if next.stage is :gathering { some((code, next)) } else { none }
+}
+
 // ## Choices
 // Only `own_choice` and `reveal_choices` look inside a choice, as main.stet claims.
 

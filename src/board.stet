@@ -21,6 +21,7 @@ pub data Board {
   undecided: List<Sheep>,
   my_choice: Int?,
   leaver: Text?,
+  rematch_host: Text?,
 }
 
 export query of_match(user: User, db: State, code: Text) -> Board {
@@ -40,5 +41,6 @@ export query of_match(user: User, db: State, code: Text) -> Board {
     undecided: access.undecided(db, code, game),
     my_choice: access.own_choice(db, user, code, game),
     leaver: game.leaver,
+    rematch_host: access.open_rematch(db, game).map(((_, next)) => next.host_name()),
   }
 }

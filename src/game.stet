@@ -15,7 +15,8 @@ pub data Match {
   stage: Stage = :gathering,
   turn: Int = 0,  // goes up each time that the flock is asked to choose
   played: List<Fence> = [],
-  leaver: Text? = none,  // the name of the last sheep to leave at the open fence
+  leaver: Text? = none,   // the name of the last sheep to leave at the open fence
+  rematch: Text? = none,  // its code
 }
 
 pub fn Match.has_sheep(self, id: Str) -> Bool { @flock.any(sheep => sheep.id == id) }

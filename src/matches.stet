@@ -81,7 +81,7 @@ export mutation host(
   code
 }
 
-fn unused_code(db: State) -> Text {
+pub fn unused_code(db: State) -> Text {
   loop {
     code = codes.random_code()
     if not db.matches.has(code) { return code }

@@ -9,6 +9,7 @@ import ./leaving
 import ./lobby
 import ./matches
 import ./people
+import ./rematch
 import ./reset
 import ./state { database }
 
@@ -28,6 +29,7 @@ pub fn add(edit router: backend.Router) {
   lobby.add_routes(edit router)
   matches.add_routes(edit router)
   people.add_routes(edit router)
+  rematch.add_routes(edit router)
   reset.add_routes(edit router)
   backend.add_sign_out(edit router, database)
   router.background(() => account_mail.send_codes(database))

@@ -1,7 +1,9 @@
 // The end of a match.
 import icons { Icon }
+import router
 import ../../share/standings
 import ../../src/board { Board }
+import ../../src/rematch
 import ./score_tables { Standings }
 import ./sheep_art { SheepArt }
 import ./words
@@ -27,6 +29,19 @@ pub view Results(game: Board) {
     if game.played.size < game.fence_count {
       <p>"The match ended early, since everyone else went home."</p>
     }
+    <div><RematchButton game={game}/></div>
   </div>
   <Standings title="Fence by fence" standings={@ranked} by_fence={true}/>
+}
+
+view RematchButton(game: Board) {
+  <button
+    class="primary"
+    on.click={
+      code = await Server.rematch.play_again(game.code)
+      router.push("/matches/{code}")
+    }
+  >
+    if game.rematch_host is some(name) { "Join {name}'s rematch" } else { "Play again" }
+  </button>
 }

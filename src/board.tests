@@ -1,6 +1,6 @@
 // What the match's screen shows once fences have been played. The clover is random, so each figure
 // is worked out here from what was posted.
-import test_tabs { BrowserTab, css }
+import test_tabs { BrowserTab, css, open_tab }
 import server/scenarios { wait }
 import ../share/fence { Pasture }
 import ./account { joined }
@@ -102,5 +102,20 @@ test "sheep with the same points share the win" {
     code = started([ann, bo], fence_count: 1)
     make_choices([ann, bo], code, [1, 1])
     expect bo.open_tab("/matches/{code}").is_visible("Ann and Bo share the win!")
+  })
+}
+
+test "a visitor can try out choices in the practice field" {
+  play(() => {
+    tab = open_tab("/")
+    tab.click("See how to play")
+    wait(10s)
+    expect over_the_fence(tab) == ["Ada", "Ben", "Cleo"]
+    expect tab.texts(css(".bubble")) == ["+5", "+6", "+6", "+9"]
+
+    tab.type("Ada's choice", "After 1")
+    wait(10s)
+    expect tab.texts(css(".commentary dd"))
+      == ["9 clover ÷ 4 sheep = 2 each, with 1 discarded.", "Nobody is there to eat its 20 clover."]
   })
 }

@@ -27,24 +27,37 @@ pub view Shell(children: view()) in Layout {
   task live { await Server.follow_changes() }
 
   <div class="shell">
-    <header>
-      <a class="brand" href="/">
-        <span class="logo"><SheepArt color={0}/></span>"After You, Sheep"
-      </a>
-      <nav>
-        <a href="/" aria-current={if router.segments().is_empty() { "page" }}>
-          <Icon name={icons.fence}/>"Matches"
-        </a>
-      </nav>
-      <div class="row">
-        <a href="/account" aria-label="Your account"><Avatar name={@name}/></a>
-        <button class="ghost" on.click={Server.sign_out("/")}>"Sign out"</button>
-      </div>
-    </header>
+    <TopBar>
+      <a href="/account" aria-label="Your account"><Avatar name={@name}/></a>
+      <button class="ghost" on.click={Server.sign_out("/")}>"Sign out"</button>
+    </TopBar>
     <main class="flow">children()</main>
     <dialog.ConfirmDialog/>
     <toasts.ToastList/>
   </div>
+}
+
+// The same, for a screen that visitors can see.
+pub view PublicShell(children: view()) in Layout {
+  <div class="shell">
+    <TopBar><a class="button" href="/">"Play"</a></TopBar>
+    <main class="flow">children()</main>
+  </div>
+}
+
+view TopBar(children: view()) {
+  <header>
+    <a class="brand" href="/"><span class="logo"><SheepArt color={0}/></span>"After You, Sheep"</a>
+    <nav>
+      <a href="/" aria-current={if router.segments().is_empty() { "page" }}>
+        <Icon name={icons.fence}/>"Matches"
+      </a>
+      <a href="/how-to-play" aria-current={if router.segments() is ["how-to-play"] { "page" }}>
+        <Icon name={icons.book_open}/>"How to play"
+      </a>
+    </nav>
+    <div class="row">children()</div>
+  </header>
 }
 
 // Goes around a screen that's little more than a form.

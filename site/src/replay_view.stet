@@ -9,7 +9,7 @@ const time_to_read_choices = 2.5s
 const time_per_wave = 1.4s
 
 // The children are the buttons that lead on, which appear once it has ended.
-pub view Replay(played: Fence, my_id: Str = "", on.end, children: view()) {
+pub view Replay(played: Fence, my_id: Str = "", on.end, children: view() = view() {}) {
   live outcome = played.outcome()
 
   // This is 0 while the choices show, then the number of each wave, and then one more.

@@ -16,7 +16,8 @@ pub view Welcome() {
     <div class="stack">
       <h1>"After You, Sheep"</h1>
       <p class="pitch">
-        "There's clover on both sides of the fence. Secretly say how many friends must jump before you will, and then watch the stampede, or the standoff."
+        "There's clover on both sides of the fence. Secretly say how many friends must jump before you will, and then watch the stampede, or the standoff. "
+        <a href="/how-to-play">"See how to play"</a>
       </p>
       <Meadow figures={cast} pasture={Pasture { near: 9, far: 20 }}/>
     </div>

@@ -7,6 +7,7 @@ import ../share/fence { Pick }
 import ../share/sheep { Sheep }
 import ./farm
 import ./game { Match }
+import ./match_rules
 import ./state { State }
 
 // The user's unfinished matches with their codes, newest first.
@@ -71,6 +72,12 @@ pub fn reveal_choices(db: State, code: Str, game: Match) -> List<Pick>? {
     == (game.stage is :choosing(_) and every sheep in game.flock {
       if sheep.farm is none { db.choices.row((code, game.turn, sheep.id)) is not none }
     })
+
+  // There's a pick for each sheep, and a person's is the one that they sealed.
+  claim if result is some(revealed) {
+    revealed.map(pick => pick.sheep) == game.flock
+      and revealed.all(pick => match_rules.is_own_choice(pick, code, game.turn, db.choices))
+  }
 
   :choosing(pasture) = game.stage else return none
   var picks = List<Pick>()

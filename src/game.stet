@@ -19,7 +19,12 @@ pub data Match {
   rematch: Text? = none,  // its code
 }
 
-pub fn Match.has_sheep(self, id: Str) -> Bool { @flock.any(sheep => sheep.id == id) }
+pub fn Match.has_sheep(self, id: Str) -> Bool {
+  // The rules and the mutations both call this, so only this claim would notice a mistake in it.
+  claim result == (any sheep in @flock { sheep.id == id })
+
+  @flock.any(sheep => sheep.id == id)
+}
 
 pub fn Match.host_name(self) -> Text {
   @flock.first_where(sheep => sheep.id == @host_id)?.name else panic("the host is in the flock")

@@ -56,12 +56,12 @@ pub fn plays_fair(code: Str, was: Match, now: Match, choices: Choices) -> Bool {
 fn is_as_chosen(played: Fence, code: Str, game: Match, choices: Choices) -> Bool {
   game.stage == :choosing(played.pasture)
     and played.picks.map(pick => pick.sheep) == game.flock
-    and played.picks.all(
-      pick => not pick.sheep.is_person() or was_sealed(pick, code, game.turn, choices)
-    )
+    and played.picks.all(pick => is_own_choice(pick, code, game.turn, choices))
 }
 
-fn was_sealed(pick: Pick, code: Str, turn: Int, choices: Choices) -> Bool {
+// A farm sheep chooses as the fence is played, so it has no sealed choice to compare.
+pub fn is_own_choice(pick: Pick, code: Str, turn: Int, choices: Choices) -> Bool {
+  if not pick.sheep.is_person() { return true }
   sealed = choices.get((code, turn, pick.sheep.id)) else return false
   sealed.read(private_rows.read_as(sealed.owner))?.waits_for == pick.waits_for
 }

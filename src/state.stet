@@ -76,22 +76,29 @@ pub State is saved_state.Stored {
       if was is none and now is some(game) { match_rules.is_fresh(game, tx.user_id) } else { true }
     })
 
-    tx.guard_rule("a new match has no person but its host, and hasn't started", begins_fresh)
+    kept_begins_fresh =
+      tx.keeps_rule("a new match has no person but its host, and hasn't started", begins_fresh)
+    proved require kept_begins_fresh
 
     joins_freely =
       all_edits(before, after, (_, was, now) => match_rules.joins_freely(was, now, tx.user_id))
-    tx.guard_rule("people join a match by themselves, and before it starts", joins_freely)
+    kept_joins_freely =
+      tx.keeps_rule("people join a match by themselves, and before it starts", joins_freely)
+    proved require kept_joins_freely
 
     host_sets_up =
       all_edits(before, after, (_, was, now) => match_rules.host_sets_up(was, now, tx.user_id))
-    tx.guard_rule("only the host sets the number of fences, and starts the match", host_sets_up)
+    kept_host_sets_up =
+      tx.keeps_rule("only the host sets the number of fences, and starts the match", host_sets_up)
+    proved require kept_host_sets_up
 
     host_sends_home =
       all_edits(before, after, (_, was, now) => match_rules.host_sends_home(was, now, tx.user_id))
-    tx.guard_rule(
+    kept_host_sends_home = tx.keeps_rule(
       "only the host sends another sheep home, or hands the match over",
       host_sends_home,
     )
+    proved require kept_host_sends_home
 
     last_one_out = matches.all_changes(before.matches, (_, was, now) => {
       if was is some(game) and now is none {
@@ -101,7 +108,9 @@ pub State is saved_state.Stored {
       }
     })
 
-    tx.guard_rule("a match is only deleted by the last person in it", last_one_out)
+    kept_last_one_out =
+      tx.keeps_rule("a match is only deleted by the last person in it", last_one_out)
+    proved require kept_last_one_out
 
     chooses_in_turn = choices.all_changes(before.choices, ((code, turn, sheep_id), _, now) => {
       if now is none and not matches.has(code) { return true }  // They go with their match.
@@ -110,17 +119,22 @@ pub State is saved_state.Stored {
         and match_rules.is_asked(game, turn, sheep_id)
     })
 
-    tx.guard_rule("a sheep chooses only for itself, and at the open fence", chooses_in_turn)
+    kept_chooses_in_turn =
+      tx.keeps_rule("a sheep chooses only for itself, and at the open fence", chooses_in_turn)
+    proved require kept_chooses_in_turn
 
     plays_fair =
       all_edits(before, after, (code, was, now) => match_rules.plays_fair(code, was, now, choices))
-    tx.guard_rule(
+    kept_plays_fair = tx.keeps_rule(
       "a fence is played with every sheep's own choice, and then never changes",
       plays_fair,
     )
+    proved require kept_plays_fair
 
     keeps_course = all_edits(before, after, (_, was, now) => match_rules.keeps_course(was, now))
-    tx.guard_rule("posted clover stays, and a match ends at its last fence", keeps_course)
+    kept_course =
+      tx.keeps_rule("posted clover stays, and a match ends at its last fence", keeps_course)
+    proved require kept_course
   }
 }
 

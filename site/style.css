@@ -20,6 +20,19 @@ h1, h2, hgroup p { overflow-wrap: anywhere }
   .with-sidebar { grid-template-columns: minmax(0, 1fr) 21rem }
 }
 
+/* The game needs the room, so a screen's parts sit closer together than the look has them. */
+.shell > main { gap: 1rem; padding-top: 1.25rem }
+[role=tablist] { flex-wrap: wrap; row-gap: 0 }
+.card.stack { --gap: .75rem }
+
+.compact :is(th, td) { height: auto; min-width: 0; padding: .3rem .4rem; vertical-align: middle; white-space: nowrap }
+.compact td.total { font-weight: 700 }
+.compact tr { height: auto }
+.compact tbody tr:last-child > * { border-bottom: 0 }
+
+/* A long name is cut short, so that it can't push the points out of sight. */
+.compact td:has(.sheep-label) { width: 100%; min-width: 9.25rem; max-width: 0 }
+
 /* Signing in */
 .sign-in { width: 100%; max-width: 24rem; margin-inline: auto }
 .signed-out { visibility: hidden }

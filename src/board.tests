@@ -92,7 +92,7 @@ test "the last fence leads to the winner and the scorecard" {
     expect tab.is_visible("Bo wins!") and tab.is_visible("{total} points from 2 fences")
     expect tab.texts(css(".standings .name")) == ["Bo", "Ann"]
     figures = tab.texts(css(".standings td")).filter_map(cell => cell.to_int())
-    expect figures == [1, first, second, total, 2, first, second - 1, total - 1]
+    expect figures == [1, total, first, second, 2, total - 1, first, second - 1]
   })
 }
 
@@ -117,5 +117,24 @@ test "a visitor can try out choices in the practice field" {
     wait(10s)
     expect tab.texts(css(".commentary dd"))
       == ["9 clover ÷ 4 sheep = 2 each, with 1 discarded.", "Nobody is there to eat its 20 clover."]
+  })
+}
+
+test "a long match with long names fits a phone" {
+  set_time_limit(2m)
+  play(() => {
+    people = [joined("Ann"), joined("W".repeat(60))]
+    code = started(people, fence_count: 12)
+    make_choice(people[0], code, 0)
+    tab = people[0].open_tab("/matches/{code}")
+    tab.resize(360, 740)
+    expect not tab.overflows_horizontally(css("html"))
+    for _ in 0..12 { make_choices(people, code, [0, 1]) }
+    wait(10s)
+    expect tab.is_visible("At this fence") and not tab.overflows_horizontally(css("html"))
+    for next in ["Results", "Matches"] {
+      tab.click(next)
+      expect not tab.overflows_horizontally(css("html"))
+    }
   })
 }

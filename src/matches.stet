@@ -18,7 +18,7 @@ pub type Status = gathering | your_move | waiting
 pub data CurrentMatch {
   key code: Text,
   title: Text,
-  sheep_count: Int,
+  flock: List<Sheep>,
   fence_number: Int,
   fence_count: Int,
   status: Status,
@@ -39,7 +39,7 @@ export query current(user: User, db: State) -> List<CurrentMatch> {
   access.current_matches(db, user).map(((code, game)) => CurrentMatch {
     code,
     title: game.title,
-    sheep_count: game.flock.size,
+    flock: game.flock,
     fence_number: game.played.size + 1,
     fence_count: game.fence_count,
     status: status_of(game.stage, access.has_chosen(db, code, game, user.id)),

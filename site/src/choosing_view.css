@@ -1,4 +1,4 @@
-.options { display: grid; grid-template-columns: repeat(auto-fit, minmax(5rem, 1fr)); gap: .5rem }
+.options { display: grid; grid-template-columns: repeat(auto-fit, minmax(4.4rem, 1fr)); gap: .5rem }
 .option { display: grid; gap: 0; justify-content: center; justify-items: center; padding: .5rem .25rem; border: 2px solid var(--border); border-radius: var(--radius) }
 .option strong { font-size: 1.35rem; line-height: 1.2 }
 .option small { color: inherit; font-size: .75rem; white-space: nowrap }

@@ -102,5 +102,10 @@ view Sealed(game: Board, choice: Int) {
         "Change my mind"
       </button>
     </div>
+    if game.is_host {
+      <small class="muted">
+        "If someone has wandered off, you can send them home from the ⋯ menu."
+      </small>
+    }
   </div>
 }

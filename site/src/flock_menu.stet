@@ -9,7 +9,7 @@ import ../../src/board { Board }
 import ../../src/leaving
 
 pub view FlockMenu(game: Board) {
-  <menus.Menu class="ghost icon" aria-label="Match options">
+  <menus.Menu class="icon" aria-label="Match options">
     view label() { <Icon name={icons.ellipsis}/> }
     for sheep in game.flock if game.is_host and sheep.id != game.my_id {
       <menus.MenuItem on.click={send_home(game.code, sheep, consequence(game))}>

@@ -24,9 +24,9 @@ view HomeScreen() at "/" in Shell {
         </div>
       }
       for game in @current { <MatchCard game={game}/> }
-      if not @past.is_empty() { <PastMatches past={@past}/> }
     </div>
     <aside class="stack"><HostForm/><JoinForm/></aside>
+    if not @past.is_empty() { <PastMatches past={@past}/> }
   </div>
 }
 
@@ -35,7 +35,7 @@ view MatchCard(game: CurrentMatch) {
     <div>
       <h2>{game.title}</h2>
       <small class="muted">
-        "{game.sheep_count} sheep · "
+        "{game.flock.size} sheep · "
         if game.status is :gathering {
           {words.fences(game.fence_count)}
         } else {
@@ -48,6 +48,9 @@ view MatchCard(game: CurrentMatch) {
       :your_move => <span class="badge warning end">"Your move"</span>
       :waiting => <span class="badge end">"Waiting for others"</span>
     }
+    <div class="parade">
+      for sheep in game.flock { <SheepArt color={sheep.color}/> }
+    </div>
   </a>
 }
 

@@ -24,6 +24,7 @@
 /* Everything in the meadow is sized in ems, so it all shrinks together on a phone. */
 .meadow {
   container-type: inline-size;
+  scroll-margin-block: 4rem;
   isolation: isolate;
   overflow: hidden;
   border-radius: 1.25rem;
@@ -92,8 +93,9 @@ ul { margin: 0; padding: 0; list-style: none }
   .figure.over { transition: none; animation: none }
 }
 
-.tag, .bubble { padding: .05em .5em; border-radius: 1em; font-size: max(.78em, .66rem); font-weight: 650; line-height: 1.35; white-space: nowrap }
+.tag, .bubble { padding: .05em min(.5em, .9cqi); border-radius: 1em; font-size: max(.78em, .66rem); font-weight: 650; line-height: 1.35; white-space: nowrap }
 .tag { max-width: 13.6cqi; overflow: hidden; background: #1f3a1ccc; color: #fff; text-overflow: ellipsis }
+.roomy .tag { max-width: 20cqi }
 .tag.mine { background: #ffdf6b; color: #3d2f00 }
 .bubble { --fill: #fff; position: absolute; bottom: 100%; background: var(--fill); color: #2b2630; box-shadow: 0 1px 2px #0004 }
 .bubble::after { content: ""; position: absolute; top: calc(100% - 1px); left: 50%; border: .3em solid transparent; border-top-color: var(--fill) }

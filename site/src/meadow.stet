@@ -13,7 +13,7 @@ pub view Meadow(figures: [Figure], pasture: Pasture? = none, my_id: Str = "") {
   live columns = if figures.size <= 4 { 2 } else { 3 }
   live rows = max(2, figures.size.ceil_div(@columns))
 
-  <div class="meadow">
+  <div class="meadow" id="scene" class.roomy={@columns == 2}>
     <Sky/>
     <div class="ground" style.height="{@rows * 7}em">
       if pasture is some(posted) {
@@ -65,8 +65,8 @@ view Side(name: Literal, clover: Int) {
 
 view Sky() {
   <svg class="sky" viewBox="0 0 800 100" preserveAspectRatio="xMidYMax slice" aria-hidden="true">
-    <circle class="sun" cx="440" cy="40" r="19"/>
-    <path class="cloud" d="M50 42h70M70 32h28M300 34h56M318 25h20M690 38h66M712 28h26"/>
+    <circle class="sun" cx="400" cy="30" r="18"/>
+    <path class="cloud" d="M50 42h70M70 32h28M275 34h56M293 25h20M690 38h66M712 28h26"/>
     <path class="far-hill" d="M0 72Q110 38 250 68T520 64T800 56V100H0Z"/>
     <path class="near-hill" d="M0 88Q200 62 400 82T800 78V101H0Z"/>
   </svg>

@@ -22,6 +22,14 @@ pub view Play(game: Board) {
     @watched = max(@watched, number - 1)
   }
 
+  // On a phone, the button that was just pressed may be a long way below what happens next.
+  live played_count = game.played.size
+  task keep_scene_in_view {
+    restart on @shown, @played_count
+
+    Window.scroll_into_view("scene")
+  }
+
   <FenceTabs game={game} shown={@shown} on.select={show(value)}/>
   <tabs.Panel id="fences" class="stack">
     if is_results(game, @shown) {
@@ -79,7 +87,11 @@ view FenceTabs(game: Board, shown: Int, on.select: Int) {
     on.select={on.select(value)}
   >
     view label(number) {
-      if is_results(game, number) { "Results" } else { "Fence {number}" }
+      if is_results(game, number) {
+        "Results"
+      } else {
+        <span><span class.wide-only={number != shown}>"Fence "</span>"{number}"</span>
+      }
     }
   </tabs.Tabs>
 }

@@ -13,7 +13,7 @@ pub view Results(game: Board) {
   live winners = standings.winners(@ranked)
   live best = @ranked.first()?.total else 0
 
-  <div class="card stack podium">
+  <div class="card stack podium" id="scene">
     <div class="row winners">
       for sheep in @winners {
         <div class="winner">

@@ -47,14 +47,14 @@ fn standing_columns(fence_count: Int) -> List<data_table.Column> {
   var columns: List<data_table.Column> = [
     data_table.column("place", "#", sortable: false),
     data_table.column("name", "Sheep", sortable: false),
+    data_table.column("total", "Points", sortable: false, numeric: true, cell_class: "total"),
   ]
   for i in 0..fence_count {
     columns.push(
-      data_table.column("{i}", "{i + 1}", sortable: false, numeric: true, has_data: false)
+      data_table.column("{i}", "Fence {i + 1}", sortable: false, numeric: true, has_data: false)
     )
   }
 
-  columns.push(data_table.column("total", "Points", sortable: false, numeric: true))
   columns
 }
 

@@ -21,7 +21,7 @@ pub view SheepArt(color: Int) {
       stroke-width="5"
       stroke-linecap="round"
     />
-    <g fill="#fffdf6" stroke="#cfc5b0" stroke-width="3">
+    <g fill="#fffdf6" stroke="#9c917c" stroke-width="3.5">
       <circle cx="7" cy="29" r="4.5"/>
       for i, puff in puffs key i { <circle cx={puff.0} cy={puff.1} r="11.5"/> }
     </g>

@@ -65,3 +65,15 @@ test "one person can play a match against farm sheep" with scenarios, test_tabs 
     expect tab.is_visible("Ann, Dolly and Old Mutton share the win!")
   })
 }
+
+test "clicking about at random never breaks the page" with scenarios, test_tabs {
+  set_time_limit(2m)
+  play(() => {
+    ann = joined("Ann")
+    code = gathered([ann], fence_count: 3)
+    ann.send(Server.lobby.add_farm_sheep(code, :pip))
+    ann.send(Server.lobby.start(code))
+    for _ in 0..each(0, 2, 3) { make_choice(ann, code, 0) }
+    ann.open_tab("/matches/{code}").run_random_steps(40)
+  })
+}

@@ -28,7 +28,9 @@ test "joining twice makes one sheep, and a wrong code is explained" {
     (ann, bo) = (joined("Ann"), joined("Bo"))
     code = gathered([ann, bo, bo])
     expect board_of(bo, code).flock.map(sheep => sheep.name) == ["Ann", "Bo"]
-    expect bo.send(Server.lobby.join("WRONG")) fails e and e.message == "No match has that code."
+    for wrong in ["W".repeat(0), "W".repeat(8), "🐑".repeat(5_000)] {
+      expect bo.send(Server.lobby.join(wrong)) fails e and e.message == "No match has that code."
+    }
   })
 }
 
@@ -75,6 +77,8 @@ test "of three people who race for the last place, one gets it" {
     replies = tasks.map_index(3, i => people[11 + i].post_call(Server.lobby.join(code)))
     expect replies.count(reply => reply.contains("This flock is full.")) == 2
     expect board_of(people[0], code).flock.size == 12
+    expect people[0].send(Server.lobby.add_farm_sheep(code, :pip)) fails e
+      and e.message == "This flock is full."
   })
 }
 

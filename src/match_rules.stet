@@ -8,7 +8,10 @@ import ./state { Choices }
 
 // A new match has no person in it but its host, who made it.
 pub fn is_fresh(game: Match, user_id: Str) -> Bool {
-  game.host_id == user_id and game.stage is :gathering and has_no_other_person(game, user_id)
+  game.host_id == user_id
+    and game.stage is :gathering
+    and game.played.is_empty()
+    and has_no_other_person(game, user_id)
 }
 
 fn has_no_other_person(game: Match, user_id: Str) -> Bool {

@@ -48,3 +48,20 @@ test "the home screen says whose move it is, and how each finished match went" w
     expect tab.texts(css(".past td")) == ["Friday", "Mar 1, 2027", "Bo", "2 of 2", "{points}"]
   })
 }
+
+test "a match needs a name, and from 1 to 12 fences" with test_tabs {
+  play(() => {
+    ann = joined("Ann")
+    tab = ann.open_tab("/")
+    tab.type("Match name", " ")
+    tab.click("Gather a flock")
+    expect tab.is_visible("Name the match, in up to 60 characters.")
+
+    for count in [0, 12, 13] {
+      caller = ann.with_header("idempotency-key", "fences-{count}")
+      reply =
+        caller.post("/_calls/matches/host", `{"title":"Friday","fence_count":` + "{count}" + `}`)
+      expect (reply.status() == 200) == (count == 12)
+    }
+  })
+}

@@ -47,7 +47,11 @@ test "a new match has no person but its host, and hasn't started" {
   expect is_allowed(State {}, "ann", current => current.matches.put("NEW", fresh))
   expect not is_allowed(State {}, "bo", current => current.matches.put("NEW", fresh))
 
-  spoiled = each(sample_match(:gathering), Match { ..fresh, stage: at_fence })
+  spoiled = each(
+    sample_match(:gathering),
+    Match { ..fresh, stage: at_fence },
+    Match { ..fresh, played: [fence_with(9, 9, [0])] },
+  )
   expect not is_allowed(State {}, "ann", current => current.matches.put("NEW", spoiled))
 }
 

@@ -65,22 +65,23 @@ const only_for_admins = """
 // This is called for each of two users, on one server. If the test can't make an export work, it
 // prints a line to add here, and a release waits for that.
 fn set_up_users(name: Str) -> Customer {
-  (newcomer, signed_out, admin) = (joined(name), joined("old-{name}"), signed_in("admin"))
+  (user, signed_out, admin) = (joined(name), joined("old-{name}"), signed_in("admin"))
   expect signed_out.post("/_calls/sign_out", "").status() == 204
   ((clerk, _), (leaver, leaver_id)) =
     (invited("clerk-{name}", :staff), invited("left-{name}", :staff))
 
-  // Changing a password starts a new session.
-  changing = Server.account.change_password("a-password", "a-password")
-  user = newcomer.with_login(newcomer.post_call(changing))
   friend = joined("friend-{name}")
   _ = gathered([user, friend])
   make_choices([user, friend], started([user, friend], fence_count: 1), [0, 1])
   code = started([user, friend, leaver])
   make_choices([user, friend, leaver, user], code, [0, 1, 3, 2])
   user.send(Server.choices.take_back(code, 2))
+
+  // Changing a password ends a session. So a spare person does it, or a replay would stop the game.
+  (spare, changing) =
+    (joined("spare-{name}"), Server.account.change_password("a-password", "a-password"))
   Customer {
-    people: [user],
+    people: [user, spare.with_login(spare.post_call(changing))],
     staff: [copy admin, copy clerk],  // They may see every user's data.
     staff_only: ["/_calls/people/*"],
     refused: [(signed_out, "/_calls/account/my_name"), (clerk, only_for_admins)],

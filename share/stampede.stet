@@ -22,7 +22,6 @@ pub fn run(choices: [Int]) -> List<Wave> {
 
   var waves = List<Wave>.filled(choices.size, none), wave = 1
   loop {
-    invariant wave >= 1 and waves.size == choices.size
     invariant every i in 0..choices.size {
       if waves[i] is some(earlier) {
         earlier < wave and is_first_chance(waves, choices[i], earlier)
@@ -32,8 +31,6 @@ pub fn run(choices: [Int]) -> List<Wave> {
     invariant every i in 0..choices.size {
       if waves[i] is none and wave > 1 { jumped_before(waves, wave - 1) < choices[i] }
     }
-
-    invariant if choices.all(choice => choice > 0) { waves.all(it => it is none) }
 
     next = after_wave(choices, waves, wave)
     if next == waves { return waves }

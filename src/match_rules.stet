@@ -70,6 +70,9 @@ pub fn is_own_choice(pick: Pick, code: Str, turn: Int, choices: Choices) -> Bool
 }
 
 pub fn keeps_course(was: Match, now: Match) -> Bool {
+  // Going back a turn would bring back the choices that were made at it.
+  if now.turn < was.turn { return false }
+
   if was.stage is :finished { return now.stage is :finished and now.flock == was.flock }
 
   if now.played.size == was.played.size {

@@ -152,3 +152,11 @@ test "posted clover stays, and a match ends at its last fence" {
     game.stage = next
   })
 }
+
+test "the choices from an earlier turn never count again" {
+  expect not may_edit(both_chosen(), "ann", game => { game.turn -= 1 })
+  expect not may_edit(both_chosen(), "ann", game => {
+    game.play_fence(picks_of([0, 1]))
+    game.turn = 0
+  })
+}

@@ -31,6 +31,7 @@ test "a fence plays out a wave at a time, and the points come last" {
     expect over_the_fence(tab) == ["Cy"]
     wait(1.4s)
     expect over_the_fence(tab) == ["Ann", "Cy"] and not tab.is_visible("After fence 1")
+    expect not tab.is_visible("At this fence") and tab.texts(css(".tag.mine")) == ["Ann"]
     wait(1.4s)
     expect tab.is_visible("The flock splits.") and tab.is_visible("After fence 1")
 
@@ -117,6 +118,15 @@ test "a visitor can try out choices in the practice field" {
     wait(10s)
     expect tab.texts(css(".commentary dd"))
       == ["9 clover ÷ 4 sheep = 2 each, with 1 discarded.", "Nobody is there to eat its 20 clover."]
+  })
+}
+
+test "a sheep that has jumped is drawn beyond the fence" {
+  play(() => {
+    tab = open_tab("/")
+    middle = tab.bounding_box(css(".fence")).x + tab.bounding_box(css(".fence")).width / 2.0
+    expect tab.bounding_box(css(".tag", text: "Cleo")).x > middle
+    expect tab.bounding_box(css(".tag", text: "Dev")).x < middle
   })
 }
 

@@ -159,6 +159,8 @@ test "the others see that a sheep is ready, and only its owner can peek" with te
     expect bo.texts(css(".bubble")) == ["Hmm…", "Hmm…", "Hmm…"]
     lock_in(ann, "Never")
     expect board_of(people[0], code).my_choice == 3
+    ann.click("Peek")
+    expect ann.is_visible("You'll stay put, whatever the others do.")
   })
 }
 

@@ -69,12 +69,14 @@ test "the host sends a dozing sheep home, and another leaves" with test_tabs {
     code = started(people)
     [ann, bo, cy] = people.map(person => person.open_tab("/matches/{code}"))[..] else never
     lock_in(bo, "After 2")
+    ann.click("After 2")
     ann.click("Match options")
     ann.click("Send Cy home")
     ann.click("Send home")
     wait(2s)
     expect bo.is_visible("Cy has gone home, so everyone chooses afresh at this fence.")
     expect bo.texts(css(".option strong")) == ["0", "1", "Never"]
+    expect ann.is_disabled("Lock it in")  // Her 2 would now mean never.
     expect cy.is_visible("You aren't in this match.")
 
     bo.click("Match options")

@@ -9,7 +9,7 @@ Host a match, choose how many fences it has, and give friends its code or link. 
     stet test           # checks the code and runs its tests
     stet prove          # proves its claims
 
-It needs Node 22.15 or later, and no settings. Creating an account takes a code that's sent by mail, and until mail is set up (below), the server prints that instead. Admins give roles, and can demote or disable each other. Staff can invite members and disable them.
+It needs Node 22.15 or later, and no settings. Creating an account takes a code that's sent by mail, which `stet run` prints instead. A built server starts with no settings too, but nobody can join it until SMTP names a relay (below), or is `log` to print the mail. Admins give roles, and can demote or disable each other. Staff can invite members and disable them.
 
 ## What's proved
 For any choices and any clover:

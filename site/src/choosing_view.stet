@@ -95,12 +95,14 @@ view Sealed(game: Board, choice: Int) {
           "Your choice is locked in."
         }
       </p>
-      <button class="end" aria-pressed={@is_peeking} on.click={@is_peeking = not @is_peeking}>
-        <Icon name={icons.eye}/>"Peek"
-      </button>
-      <button on.click={await Server.choices.take_back(game.code, game.turn)}>
-        "Change my mind"
-      </button>
+      <div class="row end">
+        <button aria-pressed={@is_peeking} on.click={@is_peeking = not @is_peeking}>
+          <Icon name={icons.eye}/>"Peek"
+        </button>
+        <button on.click={await Server.choices.take_back(game.code, game.turn)}>
+          "Change my mind"
+        </button>
+      </div>
     </div>
     if game.is_host {
       <small class="muted">

@@ -56,6 +56,11 @@ pub fn Fence.outcome(self) -> Outcome {
     fate.points >= -1 and (fate.waits_for == 0 or fate.points >= 0)
   }
 
+  // Nobody goes first for free, and nobody pays without going first.
+  claim if @picks.all(pick => pick.waits_for >= 0) {
+    every fate in result.fates { (fate.wave == 1) == (fate.points == fate.clover - 1) }
+  }
+
   waves = stampede.run(@picks.map(pick => pick.waits_for))
   far = share(@pasture.far, waves.count(wave => wave is not none))
   near = share(@pasture.near, waves.count(wave => wave is none))

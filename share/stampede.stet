@@ -5,7 +5,14 @@ pub type Wave = Int?
 
 // Runs the waves until nobody else will move, and returns each sheep's wave.
 pub fn run(choices: [Int]) -> List<Wave> {
+  claim terminates
+  claim never panics
   claim result.size == choices.size
+
+  // There are no more waves than sheep.
+  claim every jump in result {
+    if jump is some(wave) { wave <= choices.size }
+  }
 
   // A sheep jumps only when enough others have jumped in earlier waves, and no later than that.
   claim every i in 0..choices.size {
@@ -22,6 +29,9 @@ pub fn run(choices: [Int]) -> List<Wave> {
 
   var waves = List<Wave>.filled(choices.size, none), wave = 1
   loop {
+    // Each wave so far has taken at least one more sheep over.
+    decreases choices.size + 1 - wave
+    invariant 1 <= wave <= waves.count(it => it is not none) + 1
     invariant every i in 0..choices.size {
       if waves[i] is some(earlier) {
         earlier < wave and is_first_chance(waves, choices[i], earlier)

@@ -5,6 +5,10 @@ test "one leader can set off the whole flock, a sheep at a time" {
   expect waves_of([3, 0, 2, 1]) == [4, 1, 3, 2]
 }
 
+test "the longest stampede has a wave for each of twelve sheep" {
+  expect waves_of(List.filled_by(12, i => 11 - i)) == List.filled_by(12, i => 12 - i)
+}
+
 test "a flock without a leader stays put" {
   expect waves_of([1, 1, 1]) == [0, 0, 0]
   expect waves_of([]).is_empty()

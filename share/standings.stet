@@ -7,6 +7,29 @@ pub data Standing { sheep: Sheep, points: List<Int>, total: Int, place: Int }
 
 // Ranks the flock by its points at these fences, best first.
 pub fn after(flock: [Sheep], fences: [Fence]) -> List<Standing> {
+  claim is_permutation(result.map(standing => standing.sheep), flock)
+
+  // A sheep is credited with its own points at each fence, and its total is their sum.
+  claim every standing in result {
+    standing.points.size == fences.size
+      and standing.total == standing.points.sum()
+      and every i, played in fences {
+        is_scored_by(standing.sheep, standing.points[i], played.outcome())
+      }
+  }
+
+  // A sheep's place is one after all those who have more points.
+  claim every standing in result {
+    standing.place == 1 + result.count(other => other.total > standing.total)
+  }
+
+  // Nobody is placed behind a sheep that they've beaten or tied with, or level with one they beat.
+  claim every one in result {
+    every other in result { (one.place < other.place) == (one.total > other.total) }
+  }
+
+  claim every i in 1..result.size { result[i - 1].total >= result[i].total }
+
   outcomes = fences.map(played => played.outcome())
   totals = flock.map(sheep => points_of(sheep, outcomes).sum())
   standings = List.filled_by(flock.size, i => Standing {
@@ -23,6 +46,32 @@ pub fn winners(standings: [Standing]) -> List<Sheep> {
   standings.filter(standing => standing.place == 1).map(standing => standing.sheep)
 }
 
+// A sheep wins exactly when nobody has more points, so a match always has a winner.
+pub proof fn the_most_points_wins(flock: [Sheep], fences: [Fence]) {
+  spec ranked = after(flock, fences)
+  claim winners(ranked)
+    == ranked.filter(one => ranked.all(other => other.total <= one.total)).map(one => one.sheep)
+  claim winners(ranked).is_empty() == flock.is_empty()
+
+  prove every one in ranked {
+    (one.place == 1) == ranked.all(other => other.total <= one.total)
+  }
+
+  filter_same(ranked, one => one.place == 1, one => ranked.all(other => other.total <= one.total))
+  prove ranked.size == flock.size
+  prove every i in 0..ranked.size { ranked[i].total <= ranked[0].total }
+  prove if ranked.size > 0 { ranked[0].place == 1 }
+}
+
 fn points_of(sheep: Sheep, outcomes: [Outcome]) -> List<Int> {
   outcomes.map(outcome => outcome.fates.first_where(it => it.sheep.id == sheep.id)?.points else 0)
+}
+
+// A sheep that wasn't at a fence scores nothing there.
+spec fn is_scored_by(sheep: Sheep, points: Int, outcome: Outcome) -> Bool {
+  if any fate in outcome.fates { fate.sheep.id == sheep.id } {
+    any fate in outcome.fates { fate.sheep.id == sheep.id and fate.points == points }
+  } else {
+    points == 0
+  }
 }

@@ -18,3 +18,9 @@ test "everyone is level before the first fence" {
 test "a sheep that has left isn't ranked, but it still ate its share" {
   expect summary(after(flock_of(2), [fence_with(5, 12, [3, 1, 0])])) == ["1 Bo 6", "2 Ann 5"]
 }
+
+test "there's a winner even if every total is below zero" {
+  standings = after(flock_of(3), [fence_with(0, 2, [0, 0, 0]), fence_with(0, 2, [0, 1, 1])])
+  expect summary(standings) == ["1 Bo -1", "1 Cy -1", "3 Ann -2"]
+  expect winners(standings).map(sheep => sheep.name) == ["Bo", "Cy"]
+}

@@ -7,6 +7,7 @@ import server/store
 import ./game { Match }
 import ./match_rules
 import ./roles { Role }
+import ./valid_rows
 
 // A form shows the message that follows each `where`.
 pub type UserName = Text
@@ -135,7 +136,40 @@ pub State is saved_state.Stored {
     kept_course =
       tx.keeps_rule("posted clover stays, and a match ends at its last fence", keeps_course)
     proved require kept_course
+
+    // No mutation can break an invariant, so they never refuse a player's move.
+    if not tx.skips_proof {
+      proved require if valid_rows.are_valid(before) { valid_rows.are_valid(after) }
+    }
   }
+
+  // This runs after every change too, and on all the saved rows when a new release starts.
+  fn invariants(before: State, after: State, edit checks: saved_state.Checks) {
+    sizes_fit = all_saved(before, after, (_, game) => valid_rows.has_playable_size(game))
+    checks.guard_rule("a flock has at most 12 sheep, and at least 2 at a fence", sizes_fit)
+
+    has_no_twins = all_saved(before, after, (_, game) => valid_rows.has_no_sheep_twice(game))
+    checks.guard_rule("no sheep is in a flock twice", has_no_twins)
+
+    has_hosts = all_saved(before, after, (_, game) => valid_rows.has_host(game))
+    checks.guard_rule("the host is a person in the flock", has_hosts)
+
+    counts_fit = all_saved(before, after, (_, game) => valid_rows.keeps_to_fence_count(game))
+    checks.guard_rule("a match plays all its fences, and no more", counts_fit)
+
+    // Those tests cover all that the proofs assume of the rows that a release starts with.
+    all_hold = sizes_fit and has_no_twins and has_hosts and counts_fit
+    proved require if valid_rows.are_valid(before) and checks.have_passed() and all_hold {
+      valid_rows.are_valid(after)
+    }
+  }
+}
+
+// Tests each match that was added or edited, given its code and how it is now.
+fn all_saved(before: State, after: State, rule: fn(Text, Match) -> Bool) -> Bool {
+  after.matches.all_changes(before.matches, (code, _, row) => {
+    if row is some(game) { rule(code, game) } else { true }
+  })
 }
 
 // Tests each match that was edited, given its code, how it was and how it is now.

@@ -1,5 +1,5 @@
-// These tests break each rule in `State.rules` on purpose. The mutations never do, so nothing else
-// would notice if a rule were weakened or removed.
+// These tests break each of the rules and invariants on purpose. The mutations never do, so nothing
+// else would notice if a rule were weakened or removed.
 import ../share/fence { Pasture, Pick, fence_with, flock_of }
 import ./game { Stage }
 
@@ -18,78 +18,151 @@ fn sample_match(stage: Stage) -> Match {
   }
 }
 
-fn state_at(stage: Stage) -> State {
+fn state_with(game: Match) -> State {
   var sample = State {}
-  sample.matches.insert("CODE", sample_match(stage))
+  sample.matches.insert("CODE", game)
   sample
 }
 
-// Returns whether the rules let `user_id` make this edit.
-fn is_allowed(before: State, user_id: Str, role: Int = 0, make_edit: fn(edit State)) -> Bool {
+fn state_at(stage: Stage) -> State { state_with(sample_match(stage)) }
+
+// Returns the name of the first rule that `user_id` would break by this change.
+fn broken_rule(before: State, user_id: Str, role: Int = 0, make_edit: fn(edit State)) -> Text? {
   var after = copy before, tx = saved_state.fake_tx(user_id, Moment.epoch(), role)
   make_edit(edit after)
   saved_state.run_rules(before, after, edit tx)
-  tx.broken_rule is none
+  tx.broken_rule.map(error => "{error}")
+}
+
+fn is_allowed(before: State, user_id: Str, role: Int = 0, make_edit: fn(edit State)) -> Bool {
+  broken_rule(before, user_id, role, make_edit) is none
+}
+
+// A test gives some words of the rule that it's about, so that another rule can't pass it instead.
+fn breaks(words: Str, before: State, user_id: Str, make_edit: fn(edit State)) -> Bool {
+  broken_rule(before, user_id, 0, make_edit) is some(name) and name.contains(words)
 }
 
 fn may_edit(before: State, user_id: Str, make_edit: fn(edit Match)) -> Bool {
   is_allowed(before, user_id, current => { _ = current.matches.update("CODE", make_edit) })
 }
 
+fn edit_breaks(words: Str, before: State, user_id: Str, make_edit: fn(edit Match)) -> Bool {
+  breaks(words, before, user_id, current => { _ = current.matches.update("CODE", make_edit) })
+}
+
 test "only staff can set someone else's name" {
+  rule = "someone else's name"
   expect is_allowed(State {}, "ann", current => current.names.put("ann", "Ann"))
-  expect not is_allowed(State {}, "bo", current => current.names.put("ann", "Ann"))
+  expect breaks(rule, State {}, "bo", current => current.names.put("ann", "Ann"))
   expect is_allowed(State {}, "bo", Role.staff.rank(), current => current.names.put("ann", "Ann"))
 }
 
 test "a new match has no person but its host, and hasn't started" {
+  rule = "a new match"
   fresh = Match { ..sample_match(:gathering), flock: flock_of(1) }
   expect is_allowed(State {}, "ann", current => current.matches.put("NEW", fresh))
-  expect not is_allowed(State {}, "bo", current => current.matches.put("NEW", fresh))
+  expect breaks(rule, State {}, "bo", current => current.matches.put("NEW", fresh))
 
   spoiled = each(
     sample_match(:gathering),
     Match { ..fresh, stage: at_fence },
     Match { ..fresh, played: [fence_with(9, 9, [0])] },
   )
-  expect not is_allowed(State {}, "ann", current => current.matches.put("NEW", spoiled))
+  expect breaks(rule, State {}, "ann", current => current.matches.put("NEW", spoiled))
 }
 
 test "people join a match by themselves, and before it starts" {
+  rule = "join a match"
   expect may_edit(state_at(:gathering), "cy", game => game.add_sheep("cy", "Cy"))
-  expect not may_edit(state_at(:gathering), "ann", game => game.add_sheep("cy", "Cy"))
-  expect not may_edit(state_at(at_fence), "cy", game => game.add_sheep("cy", "Cy"))
+  expect edit_breaks(rule, state_at(:gathering), "ann", game => game.add_sheep("cy", "Cy"))
+  expect edit_breaks(rule, state_at(at_fence), "cy", game => game.add_sheep("cy", "Cy"))
 }
 
 test "only the host adds a farm sheep, and a person can't be turned into one to skip their choice" {
+  rule = "join a match"
   expect may_edit(state_at(:gathering), "ann", game => game.add_sheep("farm", "Pip", farm: :pip))
-  expect not may_edit(state_at(:gathering), "bo", game => game.add_sheep("farm", "Pip", farm: :pip))
-  expect not may_edit(state_at(at_fence), "ann", game => { game.flock[1].farm = :pip })
+  expect edit_breaks(
+    rule,
+    state_at(:gathering),
+    "bo",
+    game => game.add_sheep("farm", "Pip", farm: :pip),
+  )
+  expect edit_breaks(rule, state_at(at_fence), "ann", game => { game.flock[1].farm = :pip })
 }
 
 test "only the host sets the number of fences, and starts the match" {
+  rule = "sets the number"
   expect may_edit(state_at(:gathering), "ann", game => { game.fence_count = 9 })
-  expect not may_edit(state_at(:gathering), "bo", game => { game.fence_count = 9 })
-  expect not may_edit(state_at(at_fence), "ann", game => { game.fence_count = 9 })
+  expect edit_breaks(rule, state_at(:gathering), "bo", game => { game.fence_count = 9 })
+  expect edit_breaks(rule, state_at(at_fence), "ann", game => { game.fence_count = 9 })
 
   expect may_edit(state_at(:gathering), "ann", game => game.open_fence())
-  expect not may_edit(state_at(:gathering), "bo", game => game.open_fence())
-  expect not may_edit(state_at(at_fence), "ann", game => { game.stage = :gathering })
+  expect edit_breaks(rule, state_at(:gathering), "bo", game => game.open_fence())
+  expect edit_breaks(rule, state_at(at_fence), "ann", game => { game.stage = :gathering })
 }
 
 test "only the host sends another sheep home, or hands the match over" {
+  rule = "sends another sheep home"
   expect may_edit(state_at(at_fence), each("ann", "bo"), game => game.remove_sheep("bo"))
-  expect not may_edit(state_at(at_fence), "bo", game => game.remove_sheep("ann"))
-  expect not may_edit(state_at(at_fence), "bo", game => { game.host_id = "bo" })
-  expect not may_edit(state_at(:finished), "ann", game => game.remove_sheep("bo"))
+  expect edit_breaks(rule, state_at(at_fence), "bo", game => game.remove_sheep("ann"))
+  expect edit_breaks(rule, state_at(at_fence), "bo", game => { game.host_id = "bo" })
+  expect edit_breaks("a match ends", state_at(:finished), "ann", game => game.remove_sheep("bo"))
 }
 
 test "a match is only deleted by the last person in it" {
+  rule = "only deleted"
   var alone = state_at(:gathering)
-  expect not is_allowed(alone, "ann", current => current.matches.remove("CODE"))
+  expect breaks(rule, alone, "ann", current => current.matches.remove("CODE"))
   _ = alone.matches.update("CODE", game => game.remove_sheep("bo"))
   expect is_allowed(alone, "ann", current => current.matches.remove("CODE"))
-  expect not is_allowed(alone, "bo", current => current.matches.remove("CODE"))
+  expect breaks(rule, alone, "bo", current => current.matches.remove("CODE"))
+}
+
+// ## Flocks
+
+test "a flock has at most 12 sheep" {
+  var eleven = sample_match(:gathering)
+  for i in 3..=11 { eleven.add_sheep("{i}", "Sam") }
+  expect may_edit(state_with(eleven), "12", game => game.add_sheep("12", "Sam"))
+
+  var twelve = eleven
+  twelve.add_sheep("12", "Sam")
+  expect edit_breaks("at most 12", state_with(twelve), "13", game => game.add_sheep("13", "Sam"))
+}
+
+test "a fence is never open to one sheep" {
+  alone = state_with(Match { ..sample_match(:gathering), flock: flock_of(1) })
+  expect edit_breaks("at least 2", alone, "ann", game => game.open_fence())
+  expect edit_breaks("at least 2", state_at(at_fence), "bo", game => {
+    game.remove_sheep("bo")
+    game.stage = at_fence
+  })
+}
+
+test "no sheep is in a flock twice" {
+  id = each("ann", "bo")
+  expect edit_breaks("twice", state_at(:gathering), id, game => game.add_sheep(id, "Sam"))
+}
+
+test "the host is a person in the flock" {
+  (rule, before) = ("the host is a person", state_at(:gathering))
+  expect may_edit(before, "ann", game => { game.host_id = "bo" })
+  expect edit_breaks(rule, before, "ann", game => { game.host_id = "cy" })
+  expect edit_breaks(rule, before, "ann", game => game.remove_sheep("ann"))
+  expect edit_breaks(rule, before, "ann", game => {
+    game.add_sheep("farm", "Pip", farm: :pip)
+    game.host_id = "farm"
+  })
+}
+
+// The rules keep a change from making these, so only another release could have saved one.
+test "a match plays all its fences, and no more" {
+  (stage, count) =
+    each((Stage.gathering, 1), (at_fence, 2), (Stage.finished, 1), (Stage.finished, 3))
+  played = List.filled(count, fence_with(4, 9, [0, 1]))
+  before = state_with(Match { ..sample_match(stage), played })
+  expect edit_breaks("all its fences", before, "ann", game => { game.title = "Monday" })
 }
 
 // ## Choices
@@ -109,53 +182,61 @@ fn both_chosen() -> State {
 fn picks_of(choices: [Int]) -> List<Pick> { fence_with(0, 0, choices).picks }
 
 test "a sheep chooses only for itself, and at the open fence" {
+  rule = "only for itself"
   expect is_allowed(state_at(at_fence), "bo", current => seal(edit current, "bo", 1))
-  expect not is_allowed(state_at(at_fence), "ann", current => seal(edit current, "bo", 1))
-  expect not is_allowed(state_at(at_fence), "cy", current => seal(edit current, "cy", 1))
-  expect not is_allowed(state_at(at_fence), "bo", current => seal(edit current, "bo", 1, turn: 1))
-  expect not is_allowed(state_at(:finished), "bo", current => seal(edit current, "bo", 1))
-  expect not is_allowed(both_chosen(), "ann", current => current.choices.remove(("CODE", 0, "bo")))
+  expect breaks(rule, state_at(at_fence), "ann", current => seal(edit current, "bo", 1))
+  expect breaks(rule, state_at(at_fence), "cy", current => seal(edit current, "cy", 1))
+  expect breaks(rule, state_at(at_fence), "bo", current => seal(edit current, "bo", 1, turn: 1))
+  expect breaks(rule, state_at(:finished), "bo", current => seal(edit current, "bo", 1))
+  expect breaks(rule, both_chosen(), "ann", current => current.choices.remove(("CODE", 0, "bo")))
 }
 
 test "no choice is revealed until every sheep has made one" {
+  rule = "a fence is played"
   var only_ann = state_at(at_fence)
   seal(edit only_ann, "ann", 0)
-  expect not may_edit(only_ann, "ann", game => game.play_fence(picks_of([0])))
-  expect not may_edit(only_ann, "ann", game => game.play_fence(picks_of([0, 1])))
+  expect edit_breaks(rule, only_ann, "ann", game => game.play_fence(picks_of([0])))
+  expect edit_breaks(rule, only_ann, "ann", game => game.play_fence(picks_of([0, 1])))
   expect may_edit(both_chosen(), "ann", game => game.play_fence(picks_of([0, 1])))
 }
 
 test "what's revealed is what was chosen, at the clover that was posted" {
-  expect not may_edit(both_chosen(), "ann", game => game.play_fence(picks_of([0, 2])))
-  expect not may_edit(both_chosen(), "ann", game => {
+  rule = "a fence is played"
+  expect edit_breaks(rule, both_chosen(), "ann", game => game.play_fence(picks_of([0, 2])))
+  expect edit_breaks(rule, both_chosen(), "ann", game => {
     game.play_fence(picks_of([0, 1]))
     game.played[0].pasture.far = 99
   })
 }
 
 test "a fence that has been played never changes" {
+  rule = "a fence is played"
   var played = both_chosen()
   _ = played.matches.update("CODE", game => game.play_fence(picks_of([0, 1])))
-  expect not may_edit(played, "ann", game => { game.played[0].picks[0].waits_for = 2 })
-  expect not may_edit(played, "ann", game => game.played.clear())
+  expect edit_breaks(rule, played, "ann", game => { game.played[0].picks[0].waits_for = 2 })
+  expect edit_breaks(rule, played, "ann", game => game.played.clear())
 }
 
 test "posted clover stays, and a match ends at its last fence" {
+  rule = "posted clover stays"
   richer = Stage.choosing(Pasture { near: 4, far: 99 })
-  expect not may_edit(state_at(each(at_fence, :finished)), "ann", game => { game.stage = richer })
+  expect edit_breaks(rule, state_at(each(at_fence, :finished)), "ann", game => {
+    game.stage = richer
+  })
 
   var at_last_fence = both_chosen()
   _ = at_last_fence.matches.update("CODE", game => { game.fence_count = 1 })
   (before, next) = each((at_last_fence, richer), (both_chosen(), Stage.finished))
-  expect not may_edit(before, "ann", game => {
+  expect edit_breaks(rule, before, "ann", game => {
     game.play_fence(picks_of([0, 1]))
     game.stage = next
   })
 }
 
 test "the choices from an earlier turn never count again" {
-  expect not may_edit(both_chosen(), "ann", game => { game.turn -= 1 })
-  expect not may_edit(both_chosen(), "ann", game => {
+  rule = "posted clover stays"
+  expect edit_breaks(rule, both_chosen(), "ann", game => { game.turn -= 1 })
+  expect edit_breaks(rule, both_chosen(), "ann", game => {
     game.play_fence(picks_of([0, 1]))
     game.turn = 0
   })

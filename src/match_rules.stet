@@ -69,15 +69,24 @@ pub fn is_own_choice(pick: Pick, code: Str, turn: Int, choices: Choices) -> Bool
   sealed.read(private_rows.read_as(sealed.owner))?.waits_for == pick.waits_for
 }
 
+// The choices at an open fence were made for one flock. They're set aside if that changes, and
+// otherwise they stand until the fence is played.
+pub fn asks_afresh(was: Match, now: Match) -> Bool {
+  if was.stage is not :choosing(_) { return true }
+  is_played = now.played.size != was.played.size
+  if now.flock == was.flock { is_played or now.turn == was.turn } else { not is_played and now.turn > was.turn }
+}
+
 pub fn keeps_course(was: Match, now: Match) -> Bool {
   // Going back a turn would bring back the choices that were made at it.
   if now.turn < was.turn { return false }
 
+  if was.stage is :gathering { return now.stage is not :finished }
   if was.stage is :finished { return now.stage is :finished and now.flock == was.flock }
 
   if now.played.size == was.played.size {
     ends_early = now.stage is :finished and now.flock.size < min_sheep
-    return was.stage is :gathering or now.stage == was.stage or ends_early
+    return now.stage == was.stage or ends_early
   }
 
   // The next fence needs a new turn, or the choices that were just revealed would count again.

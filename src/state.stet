@@ -137,6 +137,11 @@ pub State is saved_state.Stored {
       tx.keeps_rule("posted clover stays, and a match ends at its last fence", keeps_course)
     proved require kept_course
 
+    asks_afresh = all_edits(before, after, (_, was, now) => match_rules.asks_afresh(was, now))
+    kept_asks_afresh =
+      tx.keeps_rule("choices are set aside when a sheep leaves, and only then", asks_afresh)
+    proved require kept_asks_afresh
+
     // No mutation can break an invariant, so they never refuse a player's move.
     if not tx.skips_proof {
       proved require if valid_rows.are_valid(before) { valid_rows.are_valid(after) }

@@ -241,3 +241,23 @@ test "the choices from an earlier turn never count again" {
     game.turn = 0
   })
 }
+
+test "a match can't end before it has started" {
+  alone = state_with(Match { ..sample_match(:gathering), flock: flock_of(1) })
+  expect edit_breaks("a match ends", alone, "ann", game => { game.stage = :finished })
+}
+
+test "choices are set aside when a sheep leaves, and only then" {
+  rule = "choices are set aside"
+  var three = both_chosen()
+  _ = three.matches.update("CODE", game => { game.flock = flock_of(3) })
+  expect may_edit(three, "ann", game => game.remove_sheep("cy"))
+  expect edit_breaks(rule, three, "ann", game => game.flock.truncate(2))
+  expect edit_breaks(rule, three, "ann", game => { game.turn += 1 })
+
+  seal(edit three, "cy", 3)
+  expect edit_breaks(rule, three, "ann", game => {
+    game.play_fence(picks_of([0, 1, 3]))
+    game.remove_sheep("cy")
+  })
+}

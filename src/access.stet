@@ -79,6 +79,11 @@ pub fn reveal_choices(db: State, code: Str, game: Match) -> List<Pick>? {
       and revealed.all(pick => match_rules.is_own_choice(pick, code, game.turn, db.choices))
   }
 
+  // A farm sheep only makes a choice that a person could.
+  claim if result is some(revealed) and game.flock.size >= 2 {
+    revealed.all(pick => pick.sheep.is_person() or 0 <= pick.waits_for <= game.flock.size)
+  }
+
   :choosing(pasture) = game.stage else return none
   var picks = List<Pick>()
   for sheep in game.flock {

@@ -3,6 +3,8 @@ import ../share/fence { Pasture, share }
 import ../share/sheep { FarmSheep }
 
 pub fn choose(sheep: FarmSheep, pasture: Pasture, flock_size: Size) -> Int {
+  claim if flock_size >= 2 { 0 <= result <= flock_size }
+
   match sheep {
     :bramble => if Random.below(3) < 2 { 0 } else { 1 }
     :dolly => between(1, flock_size / 2)

@@ -22,6 +22,7 @@ claim never uses private_rows.read_as except [
   access.own_choice,
   access.reveal_choices,
   state.State.rules,
+  state.State.invariants,
 ]
 
 fn main() {

@@ -162,8 +162,37 @@ pub State is saved_state.Stored {
     counts_fit = all_saved(before, after, (_, game) => valid_rows.keeps_to_fence_count(game))
     checks.guard_rule("a match plays all its fences, and no more", counts_fit)
 
+    picks_fit = all_saved(before, after, (_, game) => valid_rows.has_picks_in_range(game))
+    checks.guard_rule("a played choice is from 0 to the size of its flock", picks_fit)
+
+    are_in_place = all_sealed(
+      before,
+      after,
+      (sealed, game, turn, sheep_id) => valid_rows.is_in_place(sealed, game, turn, sheep_id),
+    )
+    checks.guard_rule("a sealed choice is filed under its owner, at a turn so far", are_in_place)
+
+    choices_fit = all_sealed(
+      before,
+      after,
+      (sealed, game, turn, _) => valid_rows.is_in_range(sealed, game, turn),
+    )
+    checks.guard_rule("a sealed choice is from 0 to the size of its flock", choices_fit)
+
+    none_left = after.matches.all_changes(before.matches, (code, _, row) => {
+      row is not none or after.choices.count_under(code) == 0
+    })
+
+    checks.guard_rule("a match's choices are deleted with it", none_left)
+
     // Those tests cover all that the proofs assume of the rows that a release starts with.
-    all_hold = sizes_fit and has_no_twins and has_hosts and counts_fit
+    all_hold = sizes_fit
+      and has_no_twins
+      and has_hosts
+      and counts_fit
+      and picks_fit
+      and are_in_place
+      and choices_fit
     proved require if valid_rows.are_valid(before) and checks.have_passed() and all_hold {
       valid_rows.are_valid(after)
     }
@@ -181,5 +210,17 @@ fn all_saved(before: State, after: State, rule: fn(Text, Match) -> Bool) -> Bool
 fn all_edits(before: State, after: State, rule: fn(Text, Match, Match) -> Bool) -> Bool {
   after.matches.all_changes(before.matches, (code, old_row, new_row) => {
     if old_row is some(was) and new_row is some(now) { rule(code, was, now) } else { true }
+  })
+}
+
+// Tests each choice that was made or changed, given its match, its turn and its sheep's id.
+fn all_sealed(
+  before: State,
+  after: State,
+  rule: fn(Private<Choice>, Match, Int, Text) -> Bool,
+) -> Bool {
+  after.choices.all_changes(before.choices, ((code, turn, sheep_id), _, row) => {
+    sealed = row else return true
+    after.matches.get(code) is some(game) and rule(sealed, game, turn, sheep_id)
   })
 }

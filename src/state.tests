@@ -261,3 +261,48 @@ test "choices are set aside when a sheep leaves, and only then" {
     game.remove_sheep("cy")
   })
 }
+
+test "a sealed choice is from 0 to the size of its flock" {
+  (before, (right, wrong)) = (state_at(at_fence), each((0, -1), (2, 3)))
+  expect is_allowed(before, "bo", current => seal(edit current, "bo", right))
+  expect breaks(
+    "a sealed choice is from 0",
+    before,
+    "bo",
+    current => seal(edit current, "bo", wrong),
+  )
+}
+
+test "a farm sheep's choice is from 0 to the size of its flock too" {
+  var before = state_at(at_fence)
+  _ = before.matches.update("CODE", game => { game.flock[1].farm = :pip })
+  seal(edit before, "ann", 1)
+  (right, wrong) = each((0, -1), (2, 3))
+  expect may_edit(before, "ann", game => play_with(edit game, [1, right]))
+  expect edit_breaks("a played choice is from 0", before, "ann", game => play_with(edit game, [
+    1,
+    wrong,
+  ]))
+}
+
+fn play_with(edit game: Match, choices: [Int]) {
+  picks = List.filled_by(choices.size, i => Pick { sheep: game.flock[i], waits_for: choices[i] })
+  game.play_fence(picks)
+}
+
+test "a sealed choice is filed under its owner" {
+  expect breaks("under its owner", state_at(at_fence), "bo", current => {
+    current.choices.put(("CODE", 0, "bo"), Private("ann", Choice { waits_for: 1 }))
+  })
+}
+
+test "a match's choices are deleted with it" {
+  var before = state_at(at_fence)
+  _ = before.matches.update("CODE", game => { game.flock[1].farm = :pip })
+  seal(edit before, "ann", 1)
+  expect breaks("deleted with it", before, "ann", current => current.matches.remove("CODE"))
+  expect is_allowed(before, "ann", current => {
+    current.matches.remove("CODE")
+    current.choices.remove(("CODE", 0, "ann"))
+  })
+}

@@ -22,7 +22,8 @@ pub fn past_matches(db: State, user: User, limit: Size) -> List<(Text, Match)> {
 
 // A match that the user is in. A stranger can't tell it from one that doesn't exist.
 pub fn own_match(db: State, user: User, code: Str) -> Match {
-  claim if succeeds { result.has_sheep(user.id) }
+  claim succeeds == (db.matches.row(code) is some(saved) and saved.has_sheep(user.id))
+  claim if succeeds { result.has_sheep(user.id) and db.matches.row(code) == result }
 
   if db.matches.get(code) is some(game) and game.has_sheep(user.id) { return game }
   fail calls.not_found("You aren't in this match.")
@@ -51,12 +52,22 @@ pub fn open_rematch(db: State, game: Match) -> (Text, Match)? {
 // ## Choices
 // Only `own_choice` and `reveal_choices` look inside a choice, as main.stet claims.
 
+// What a sheep has sealed. Only claims can ask this.
+pub spec fn sealed_choice(db: State, code: Str, turn: Int, sheep_id: Str) -> Int? {
+  sealed = try db.choices.row((code, turn, sheep_id))
+  sealed.read(private_rows.read_as(sealed.owner))?.waits_for
+}
+
 // Everyone in a match may know who has chosen.
 pub fn has_chosen(db: State, code: Str, game: Match, sheep_id: Str) -> Bool {
   db.choices.has((code, game.turn, sheep_id))
 }
 
 pub fn own_choice(db: State, user: User, code: Str, game: Match) -> Int? {
+  // It's the user's own, and it's shown whenever they have one.
+  claim (result is not none) == (db.choices.row((code, game.turn, user.id))?.owner == user.id)
+  claim if result is not none { result == sealed_choice(db, code, game.turn, user.id) }
+
   sealed = try db.choices.get((code, game.turn, user.id))
   sealed.read(private_rows.read_as(user.id))?.waits_for
 }
@@ -66,24 +77,30 @@ pub fn undecided(db: State, code: Str, game: Match) -> List<Sheep> {
   game.flock.filter(sheep => sheep.is_person() and not has_chosen(db, code, game, sheep.id))
 }
 
-// Returns the flock's choices at the open fence, or none until every sheep has made one.
-pub fn reveal_choices(db: State, code: Str, game: Match) -> List<Pick>? {
+// Returns the flock's choices at the open fence, or none until every sheep has made one. It looks
+// the match up itself, so a caller can't open them by passing a smaller flock or an earlier turn.
+pub fn reveal_choices(db: State, code: Str) -> List<Pick>? {
   claim (result is not none)
-    == (game.stage is :choosing(_) and every sheep in game.flock {
-      if sheep.farm is none { db.choices.row((code, game.turn, sheep.id)) is not none }
-    })
+    == (db.matches.row(code) is some(saved)
+      and saved.stage is :choosing(_)
+      and every sheep in saved.flock {
+        if sheep.farm is none { db.choices.row((code, saved.turn, sheep.id)) is not none }
+      })
 
   // There's a pick for each sheep, and a person's is the one that they sealed.
-  claim if result is some(revealed) {
-    revealed.map(pick => pick.sheep) == game.flock
-      and revealed.all(pick => match_rules.is_own_choice(pick, code, game.turn, db.choices))
+  claim if result is some(revealed) and db.matches.row(code) is some(saved) {
+    revealed.map(pick => pick.sheep) == saved.flock
+      and revealed.all(pick => match_rules.is_own_choice(pick, code, saved.turn, db.choices))
   }
 
   // A farm sheep only makes a choice that a person could.
-  claim if result is some(revealed) and game.flock.size >= 2 {
-    revealed.all(pick => pick.sheep.is_person() or 0 <= pick.waits_for <= game.flock.size)
+  claim if result is some(revealed)
+      and db.matches.row(code) is some(saved)
+      and saved.flock.size >= 2 {
+    revealed.all(pick => pick.sheep.is_person() or 0 <= pick.waits_for <= saved.flock.size)
   }
 
+  game = try db.matches.get(code)
   :choosing(pasture) = game.stage else return none
   var picks = List<Pick>()
   for sheep in game.flock {

@@ -15,7 +15,7 @@ export mutation choose(user: User, edit db: State, code: Text, turn: Int, waits_
   }
 
   db.choices.put((code, turn, user.id), Private(user.id, Choice { waits_for }))
-  if access.reveal_choices(db, code, game) is some(picks) {
+  if access.reveal_choices(db, code) is some(picks) {
     game.play_fence(picks)
     db.matches.put(code, game)
   }

@@ -13,6 +13,7 @@ import server/http
 import server/private_rows
 import server/saved_state
 import ./access
+import ./choices
 import ./people
 import ./routes
 import ./state { database }
@@ -24,6 +25,12 @@ claim never uses private_rows.read_as except [
   state.State.rules,
   state.State.invariants,
 ]
+
+// Nor is one put in an index, which any code could search.
+claim never uses private_rows.Private.read_for_index
+
+// Choices are only opened to play their fence.
+claim never uses access.reveal_choices except [choices.choose]
 
 fn main() {
   system.private_file_modes()  // so that this machine's other users can't read what it saves

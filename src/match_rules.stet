@@ -74,7 +74,11 @@ pub fn is_own_choice(pick: Pick, code: Str, turn: Int, choices: Choices) -> Bool
 pub fn asks_afresh(was: Match, now: Match) -> Bool {
   if was.stage is not :choosing(_) { return true }
   is_played = now.played.size != was.played.size
-  if now.flock == was.flock { is_played or now.turn == was.turn } else { not is_played and now.turn > was.turn }
+  if now.flock == was.flock {
+    is_played or now.turn == was.turn
+  } else {
+    not is_played and now.turn > was.turn
+  }
 }
 
 pub fn keeps_course(was: Match, now: Match) -> Bool {

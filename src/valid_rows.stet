@@ -16,7 +16,9 @@ spec fn has_valid_matches(db: State) -> Bool {
 spec fn has_valid_choices(db: State) -> Bool {
   every key: (Text, Int, Text) {
     if db.choices.row(key) is some(sealed) {
-      db.matches.row(key.0) is some(game) and is_in_place(sealed, game, key.1, key.2) and is_in_range(sealed, game, key.1)
+      db.matches.row(key.0) is some(game)
+        and is_in_place(sealed, game, key.1, key.2)
+        and is_in_range(sealed, game, key.1)
     }
   }
 }

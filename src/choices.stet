@@ -5,10 +5,33 @@ import server/backend { User }
 import server/private_rows { Private }
 import ./access
 import ./game { Match }
+import ./match_rules { is_asked }
 import ./state { Choice, State }
 
 // The last sheep's choice also plays the fence, in the same transaction.
 export mutation choose(user: User, edit db: State, code: Text, turn: Int, waits_for: Int) {
+  spec was = (old db).matches.row(code)
+
+  // A choice is accepted exactly when it's in range, and its sheep is being asked for one.
+  claim succeeds
+    == (was is some(open) and is_asked(open, turn, user.id) and 0 <= waits_for <= open.flock.size)
+
+  // What's sealed is what they sent, and no other choice is touched.
+  claim if succeeds {
+    access.sealed_choice(db, code, turn, user.id) == waits_for
+      and db.choices.differs_only_at((old db).choices, (code, turn, user.id))
+  }
+
+  // The last choice plays the fence, and any other leaves the match as it was.
+  claim if succeeds and was is some(open) {
+    db.matches.row(code) is some(now)
+      and if is_last_to_choose(old db, code, open, user.id) {
+        now.played.size == open.played.size + 1
+      } else {
+        now == open
+      }
+  }
+
   var game = match_at_turn(db, user, code, turn)
   if not (0 <= waits_for <= game.flock.size) {
     fail calls.invalid("Choose from 0 to {game.flock.size - 1} others, or never.")
@@ -23,6 +46,9 @@ export mutation choose(user: User, edit db: State, code: Text, turn: Int, waits_
 
 // The fence then waits while they think again.
 export mutation take_back(user: User, edit db: State, code: Text, turn: Int) {
+  claim succeeds == ((old db).matches.row(code) is some(open) and is_asked(open, turn, user.id))
+  claim if succeeds { db.choices.row((code, turn, user.id)) is none }
+
   _ = match_at_turn(db, user, code, turn)
   db.choices.remove((code, turn, user.id))
 }
@@ -34,5 +60,14 @@ fn match_at_turn(db: State, user: User, code: Str, turn: Int) -> Match {
     :finished => fail calls.invalid("Too late. This match is over.")
     :choosing(_) if turn != game.turn => fail calls.invalid("Too late. The flock has moved on.")
     :choosing(_) => game
+  }
+}
+
+// Whether every other person in the flock has sealed a choice at this turn.
+spec fn is_last_to_choose(db: State, code: Str, game: Match, sheep_id: Str) -> Bool {
+  every other in game.flock {
+    other.id == sheep_id
+      or other.farm is not none
+      or db.choices.row((code, game.turn, other.id)) is not none
   }
 }

@@ -25,6 +25,22 @@ pub data Board {
 }
 
 export query of_match(user: User, db: State, code: Text) -> Board {
+  // Only its own sheep see a match, whatever anyone's role is.
+  claim succeeds == (db.matches.row(code) is some(saved) and saved.has_sheep(user.id))
+
+  // The page works out every score from these, so they have to be just what's saved.
+  claim if succeeds and db.matches.row(code) is some(saved) {
+    result.flock == saved.flock
+      and result.played == saved.played
+      and result.stage == saved.stage
+      and result.turn == saved.turn
+      and result.fence_count == saved.fence_count
+  }
+
+  claim if succeeds and result.my_choice is not none {
+    result.my_choice == access.sealed_choice(db, code, result.turn, user.id)
+  }
+
   game = access.own_match(db, user, code)
   Board {
     code,

@@ -77,7 +77,10 @@ pub fn Match.play_fence(edit self, take picks: List<Pick>) {
 }
 
 // The far side is usually the richer one, but often not by enough to pay for leading.
-fn random_pasture(sheep_count: Int) -> Pasture {
+fn random_pasture(sheep_count: Size) -> Pasture {
+  claim 2 * sheep_count <= result.near <= 5 * sheep_count
+  claim sheep_count <= result.far <= 7 * sheep_count
+
   Pasture {
     near: 2 * sheep_count + Random.below(3 * sheep_count + 1),
     far: sheep_count + Random.below(6 * sheep_count + 1),

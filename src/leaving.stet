@@ -6,11 +6,21 @@ import ./game { Match }
 import ./state { State }
 
 export mutation leave(user: User, edit db: State, code: Text) {
+  claim succeeds == ((old db).matches.row(code) is some(was) and can_go(was, user.id))
+  claim if succeeds { has_gone(old db, db, code, user.id) }
+
   game = access.own_match(db, user, code)
   see_off(edit db, code, game, user.id)
 }
 
 export mutation send_home(user: User, edit db: State, code: Text, sheep_id: Text) {
+  claim succeeds
+    == ((old db).matches.row(code) is some(was)
+      and was.host_id == user.id
+      and was.has_sheep(user.id)
+      and can_go(was, sheep_id))
+  claim if succeeds { has_gone(old db, db, code, sheep_id) }
+
   game = access.hosted_match(db, user, code)
   if not game.has_sheep(sheep_id) { fail calls.invalid("That sheep has already gone.") }
   see_off(edit db, code, game, sheep_id)
@@ -34,4 +44,17 @@ fn see_off(edit db: State, code: Str, take game: Match, sheep_id: Str) {
 fn delete(edit db: State, code: Str) {
   db.matches.remove(code)
   _ = db.choices.remove_range(:under(code))
+}
+
+spec fn can_go(game: Match, sheep_id: Str) -> Bool {
+  game.stage is not :finished and game.has_sheep(sheep_id)
+}
+
+// If the match is still there, it has lost this sheep and no other.
+spec fn has_gone(before: State, after: State, code: Str, sheep_id: Str) -> Bool {
+  if before.matches.row(code) is some(was) and after.matches.row(code) is some(now) {
+    now.flock == was.flock.filter(sheep => sheep.id != sheep_id)
+  } else {
+    true
+  }
 }

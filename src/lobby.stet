@@ -33,6 +33,8 @@ export query invitation(user: User, db: State, code: Text) -> Invitation {
 }
 
 export mutation join(user: User, edit db: State, code: Text) {
+  claim if succeeds { db.matches.row(code) is some(now) and now.has_sheep(user.id) }
+
   enter(edit db, user, code, access.invited_match(db, user, code))
 }
 
@@ -59,6 +61,9 @@ fn obstacle_to_joining(game: Match) -> Text? {
 }
 
 export mutation set_fence_count(user: User, edit db: State, code: Text, fence_count: FenceCount) {
+  claim succeeds == ((old db).matches.row(code) is some(was) and may_set_up(was, user.id))
+  claim if succeeds { db.matches.row(code)?.fence_count == fence_count }
+
   var game = match_to_set_up(db, user, code)
   game.fence_count = fence_count
   db.matches.put(code, game)
@@ -73,6 +78,12 @@ export mutation add_farm_sheep(user: User, edit db: State, code: Text, sheep: Fa
 }
 
 export mutation start(user: User, edit db: State, code: Text) {
+  claim succeeds
+    == ((old db).matches.row(code) is some(was)
+      and may_set_up(was, user.id)
+      and was.flock.size >= 2)
+  claim if succeeds { db.matches.row(code)?.stage is some(:choosing(_)) }
+
   var game = match_to_set_up(db, user, code)
   if game.flock.size < min_sheep { fail calls.invalid("It takes two sheep to make a flock.") }
   game.open_fence()
@@ -83,4 +94,8 @@ fn match_to_set_up(db: State, user: User, code: Str) -> Match {
   game = access.hosted_match(db, user, code)
   if game.stage is not :gathering { fail calls.invalid("This match has already started.") }
   game
+}
+
+spec fn may_set_up(game: Match, user_id: Str) -> Bool {
+  game.stage is :gathering and game.host_id == user_id and game.has_sheep(user_id)
 }

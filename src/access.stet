@@ -74,6 +74,10 @@ pub fn own_choice(db: State, user: User, code: Str, game: Match) -> Int? {
 
 // Farm sheep never keep anyone waiting.
 pub fn undecided(db: State, code: Str, game: Match) -> List<Sheep> {
+  claim result == game.flock.filter(
+    sheep => sheep.farm is none and db.choices.row((code, game.turn, sheep.id)) is none
+  )
+
   game.flock.filter(sheep => sheep.is_person() and not has_chosen(db, code, game, sheep.id))
 }
 

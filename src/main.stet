@@ -16,6 +16,7 @@ import ./access
 import ./choices
 import ./people
 import ./routes
+import ./secrecy
 import ./state { database }
 
 // Nothing else can look inside a choice that hasn't been revealed.

@@ -22,14 +22,13 @@ export mutation choose(user: User, edit db: State, code: Text, turn: Int, waits_
       and db.choices.differs_only_at((old db).choices, (code, turn, user.id))
   }
 
-  // The last choice plays the fence, and any other leaves the match as it was.
+  // The last choice plays the fence. Any other leaves no trace but its own sealed row.
   claim if succeeds and was is some(open) {
-    db.matches.row(code) is some(now)
-      and if is_last_to_choose(old db, code, open, user.id) {
-        now.played.size == open.played.size + 1
-      } else {
-        now == open
-      }
+    if is_last_to_choose(old db, code, open, user.id) {
+      db.matches.row(code)?.played.size == open.played.size + 1
+    } else {
+      identical(db, State { ..old db, choices: db.choices })
+    }
   }
 
   var game = match_at_turn(db, user, code, turn)

@@ -1,12 +1,17 @@
 // Proves that no reply depends on what another sheep has sealed. Each function makes one call
 // twice, changing a sealed choice in between, and compares the replies, including any refusal.
-// Nothing calls this code: `stet prove` proves it. Add a function here for each new export.
-import server/backend { User }
+// Nothing calls this code: `stet prove` proves it. Add each new export to it.
+import server/backend { Tx, User }
 import server/private_rows { Private }
+import ../share/limits { FenceCount, Title }
+import ../share/sheep { FarmSheep }
 import ./access
 import ./board
+import ./choices
+import ./leaving
 import ./lobby
 import ./matches
+import ./rematch
 import ./state { Choice, State }
 
 // Any sealed choice, at any turn of any match, and what it might have been instead.
@@ -26,6 +31,8 @@ fn change(edit db: State, secret: Secret) {
     db.choices.put(key, Private(secret.sheep_id, Choice { waits_for: secret.instead }))
   }
 }
+
+// ## Queries
 
 pub fn board_keeps(secret: Secret, user: User, edit db: State, code: Text) -> ProofOnly<Bool>
     fails nothing {
@@ -85,4 +92,125 @@ proof fn same_undecided(one: State, other: State, code: Text) {
       sheep => sheep.farm is none and other.choices.row((code, game.turn, sheep.id)) is none,
     )
   }
+}
+
+// ## Mutations
+
+pub type Move =
+  | join
+  | set_fence_count(FenceCount)
+  | add_farm_sheep(FarmSheep)
+  | take_back(turn: Int)
+  | leave
+  | send_home(sheep_id: Text)
+
+fn make(move: Move, user: User, edit db: State, code: Text) {
+  match move {
+    :join => lobby.join(user, edit db, code)
+    :set_fence_count(count) => lobby.set_fence_count(user, edit db, code, count)
+    :add_farm_sheep(sheep) => lobby.add_farm_sheep(user, edit db, code, sheep)
+    :take_back(turn) => choices.take_back(user, edit db, code, turn)
+    :leave => leaving.leave(user, edit db, code)
+    :send_home(sheep_id) => leaving.send_home(user, edit db, code, sheep_id)
+  }
+}
+
+// Whether the secret is the only difference, so that later replies can't give it away either.
+spec fn agree_but_for(secret: Secret, one: State, other: State) -> Bool {
+  identical(one.names, other.names)
+    and (every code: Text { one.matches.row(code) == other.matches.row(code) })
+    and every key: (Text, Int, Text) {
+      if key == (secret.code, secret.turn, secret.sheep_id) {
+        (one.choices.row(key) is none) == (other.choices.row(key) is none)
+      } else {
+        identical(one.choices.row(key), other.choices.row(key))
+      }
+    }
+}
+
+pub fn move_keeps(
+  secret: Secret,
+  move: Move,
+  user: User,
+  edit db: State,
+  code: Text,
+) -> ProofOnly<Bool> fails nothing {
+  claim result
+
+  var other = copy db
+
+  // allow(lost-edit): the second world is only compared with the first.
+  change(edit other, secret)
+  reply = reply_to(() => make(move, user, edit db, code))
+  other_reply = reply_to(() => make(move, user, edit other, code))
+  proof_only(identical(reply, other_reply) and agree_but_for(secret, db, other))
+}
+
+// The other mutations draw clover, a farm sheep's choice or a code at random. Two runs then differ
+// anyway, so only their refusals are compared. `choices.choose` has claims about what it saves.
+fn is_refused_alike<E>(
+  secret: Secret,
+  edit db: State,
+  call: fn(edit State) fails E,
+) -> ProofOnly<Bool> {
+  var other = copy db
+
+  // allow(lost-edit): the second world is only compared with the first.
+  change(edit other, secret)
+  reply = reply_to(() => call(edit db))
+  other_reply = reply_to(() => call(edit other))
+  proof_only(identical(reply, other_reply))
+}
+
+pub fn choosing_keeps(
+  secret: Secret,
+  user: User,
+  edit db: State,
+  code: Text,
+  turn: Int,
+  waits_for: Int,
+) -> ProofOnly<Bool> fails nothing {
+  claim result
+
+  is_refused_alike(
+    secret,
+    edit db,
+    world => choices.choose(user, edit world, code, turn, waits_for),
+  )
+}
+
+pub fn starting_keeps(secret: Secret, user: User, edit db: State, code: Text) -> ProofOnly<Bool>
+    fails nothing {
+  claim result
+
+  is_refused_alike(secret, edit db, world => lobby.start(user, edit world, code))
+}
+
+pub fn hosting_keeps(
+  secret: Secret,
+  user: User,
+  edit db: State,
+  edit tx: Tx,
+  title: Title,
+  count: FenceCount,
+) -> ProofOnly<Bool> fails nothing {
+  claim result
+
+  is_refused_alike(secret, edit db, world => {
+    _ = matches.host(user, edit world, edit tx, title, count)
+  })
+}
+
+pub fn rematch_keeps(
+  secret: Secret,
+  user: User,
+  edit db: State,
+  edit tx: Tx,
+  code: Text,
+) -> ProofOnly<Bool> fails nothing {
+  claim result
+
+  is_refused_alike(secret, edit db, world => {
+    _ = rematch.play_again(user, edit world, edit tx, code)
+  })
 }

@@ -4,9 +4,10 @@ import server/scenarios { anonymous }
 import server/two_worlds
 import ./account { joined, signed_in }
 import ./choices { make_choice, make_choices }
-import ./lobby { gathered, started }
+import ./lobby { board_of, gathered, started }
 import ./main { play }
 import ./people { invited }
+import ./leaving
 
 // This fails if a user can see or change what's another's, or use what's only for staff. It finds
 // each export by itself. If the app is meant to share something, list that here.
@@ -27,7 +28,11 @@ test "nobody can tell what a sheep has chosen while another is undecided" with s
   set_time_limit(5m)
   two_worlds.run(play, worlds => {
     (ann, bo, cy, di) = (joined("Ann"), joined("Bo"), joined("Cy"), joined("Di"))
-    code = started([ann, bo, cy, di])
+    code = gathered([ann, bo, cy, di, joined("Ed")])
+
+    // Sending Ed home shows the test how to send the others home once Bo has chosen.
+    ann.send(Server.leaving.send_home(code, board_of(ann, code).flock[4].id))
+    ann.send(Server.lobby.start(code))
     make_choice(cy, code, 1)
     _ = worlds.secretly_either(
       owner: bo,

@@ -1,0 +1,83 @@
+// These play a scene twice on the whole server, changing only what Bo chose, and fail if any route
+// then sends someone else something different. So they also cover exports that the proofs don't
+// list.
+import server/scenarios { Reply, TestClient, anonymous }
+import server/two_worlds
+import ./account { joined, signed_in }
+import ./choices { make_choice, make_choices, revealed }
+import ./lobby { board_of, gathered, started }
+import ./main { play }
+
+with scenarios
+
+// Starts a match with two farm sheep, and plays the first of its three fences.
+fn at_second_fence(people: [TestClient]) -> Text {
+  code = gathered(people, fence_count: 3)
+  for sheep in [FarmSheep.pip, :tally] { people[0].send(Server.lobby.add_farm_sheep(code, sheep)) }
+  people[0].send(Server.lobby.start(code))
+  make_choices(people, code, people.map(_ => 1))
+  code
+}
+
+fn post_choice(person: TestClient, code: Str, waits_for: Int) -> Reply {
+  person.post_call(Server.choices.choose(code, board_of(person, code).turn, waits_for))
+}
+
+test "nobody can tell what a sheep has chosen at a later fence, beside farm sheep" {
+  set_time_limit(5m)
+  two_worlds.run(play, worlds => {
+    (ann, bo, cy, di) = (joined("Ann"), joined("Bo"), joined("Cy"), joined("Di"))
+    code = at_second_fence([ann, bo, cy, di])
+    make_choice(cy, code, 0)
+    _ = worlds.secretly_either(
+      owner: bo,
+      outsiders: [ann, cy, joined("Mal")],
+      () => post_choice(bo, code, 0),
+      () => post_choice(bo, code, 6),
+    )
+  })
+}
+
+type Undoing = replaced | taken_back | another_left | another_sent_home | left | sent_home
+
+test "a choice that was never played stays secret, even after its fence has been" {
+  set_time_limit(5m)
+  undoing = Undoing.all[each(0..Undoing.all.size)]
+  two_worlds.run(play, worlds => {
+    (ann, bo, cy) = (joined("Ann"), joined("Bo"), joined("Cy"))
+    code = at_second_fence([ann, bo, cy])
+    (bo_id, cy_id) = (board_of(bo, code).my_id, board_of(cy, code).my_id)
+
+    // Bo has to be able to tell the worlds apart, so he also chooses in a match that stays open.
+    still_open = started([bo, joined("Di")])
+    _ = worlds.secretly_either(
+      owner: bo,
+      outsiders: [ann, cy],
+      () => {
+        make_choice(bo, still_open, 0)
+        post_choice(bo, code, 0)
+      },
+      () => {
+        make_choice(bo, still_open, 2)
+        post_choice(bo, code, 5)
+      },
+    )
+
+    expect board_of(ann, code).undecided.map(sheep => sheep.name) == ["Ann", "Cy"]
+    expect cy.send(Server.leaving.send_home(code, bo_id)) fails e and e.kind is :forbidden
+    match undoing {
+      :replaced => make_choice(bo, code, 3)
+      :taken_back => bo.send(Server.choices.take_back(code, 2))
+      :another_left => cy.send(Server.leaving.leave(code))
+      :another_sent_home => ann.send(Server.leaving.send_home(code, cy_id))
+      :left => bo.send(Server.leaving.leave(code))
+      :sent_home => ann.send(Server.leaving.send_home(code, bo_id))
+    }
+
+    staying = board_of(ann, code).flock.map(sheep => sheep.id)
+    make_choice(ann, code, 1)
+    if staying.has(bo_id) { make_choice(bo, code, 2) }
+    if staying.has(cy_id) { make_choice(cy, code, 1) }
+    expect revealed(ann, code).size == 2
+  })
+}

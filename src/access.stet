@@ -104,6 +104,21 @@ pub fn reveal_choices(db: State, code: Str) -> List<Pick>? {
     revealed.all(pick => pick.sheep.is_person() or 0 <= pick.waits_for <= saved.flock.size)
   }
 
+  // It's told just the clover and the size of the flock, and its pick is the answer that it gave.
+  claim before farm.choose(_, clover, flock_size) {
+    db.matches.row(code) is some(saved)
+      and saved.stage == :choosing(clover)
+      and flock_size == saved.flock.size
+  }
+
+  claim if result is some(revealed) {
+    every pick in revealed {
+      pick.sheep.farm is none or any farm.choose(chooser, _, _) returned answer {
+        pick.sheep.farm == chooser and pick.waits_for == answer
+      }
+    }
+  }
+
   game = try db.matches.get(code)
   :choosing(pasture) = game.stage else return none
   var picks = List<Pick>()

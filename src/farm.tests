@@ -13,6 +13,18 @@ test "a farm sheep only makes a choice that a person could" {
   }
 }
 
+fn choices_among_six(sheep: FarmSheep) -> List<Int> {
+  made = List.filled_by(300, _ => choose(sheep, Pasture { near: 20, far: 30 }, 6))
+  List.filled_by(7, i => i).filter(choice => made.has(choice))
+}
+
+test "each farm sheep keeps to its temperament" {
+  expect choices_among_six(:bramble) == [0, 1]
+  expect choices_among_six(:dolly) == [1, 2, 3]
+  expect choices_among_six(:mutton) == [5, 6]
+  expect choices_among_six(:pip) == [0, 1, 2, 3, 4, 5, 6]
+}
+
 test "Tally leads, follows or stays, by the clover" {
   expect [16, 15, 8].map(far => choose(:tally, Pasture { near: 8, far }, 4)) == [0, 1, 4]
 }

@@ -1,0 +1,163 @@
+// Plays generated moves on both the server and a plain model of one match, which is written from
+// NOTES.md. After each move, they have to agree on whether it was accepted and on what everyone
+// sees.
+import server/scenarios { Reply, TestClient, kill, start }
+import ./account { joined }
+import ./lobby { board_of, gathered }
+import ./main { play }
+
+with scenarios
+
+type Player = ann | bo | cy | di
+
+// `Attempt` and `Fences` are small, so that a match often reaches its limits.
+type Attempt = Int where -1 <= it <= 5
+type Fences = Int where 1 <= it <= 3
+
+type Move =
+  | join
+  | set_fences(Fences)
+  | start
+  | choose(Attempt)
+  | choose_late
+  | take_back
+  | leave
+  | send_home(Player)
+
+type Step = one(Player, Move) | rest_choose | restart
+type Steps = List<Step> where it.size <= 24
+
+data Model {
+  flock: List<Player> = [:ann, :bo, :cy],  // The first is the host.
+  fence_count: Int = 2,
+  has_started: Bool = false,
+  turn: Int = 0,
+  sealed: Map<Player, Int> = Map(),
+  played: List<List<Int>> = [],
+}
+
+fn Model.is_over(self) -> Bool {
+  @has_started and (@played.size == @fence_count or @flock.size < 2)
+}
+
+fn Model.is_open(self) -> Bool { @has_started and not @is_over() }
+
+fn Model.accepts(self, player: Player, move: Move) -> Bool {
+  (is_in, is_host) = (@flock.has(player), @flock.first() == player)
+  match move {
+    :join => is_in or (not @has_started and not @flock.is_empty())
+    :set_fences(_) => is_host and not @has_started
+    :start => is_host and not @has_started and @flock.size >= 2
+    :choose(waits_for) => is_in and @is_open() and 0 <= waits_for <= @flock.size
+    :choose_late => false
+    :take_back => is_in and @is_open()
+    :leave => is_in and not @is_over()
+    :send_home(other) => is_host and @flock.has(other) and not @is_over()
+  }
+}
+
+fn Model.make(edit self, player: Player, move: Move) {
+  match move {
+    :join => if not @flock.has(player) { @flock.push(player) }
+    :set_fences(count) => @fence_count = count
+    :start => {
+      @has_started = true
+      @ask_again()
+    }
+    :choose(waits_for) => {
+      @sealed[player] = waits_for
+      if @sealed.size < @flock.size { return }
+      @played.push(@flock.filter_map(sheep => @sealed.get(sheep)))
+      if not @is_over() { @ask_again() }
+    }
+    :choose_late => {}
+    :take_back => _ = @sealed.swap_remove(player)
+    :leave => @remove(player)
+    :send_home(other) => @remove(other)
+  }
+}
+
+fn Model.ask_again(edit self) {
+  @turn += 1
+  @sealed = Map()
+}
+
+fn Model.remove(edit self, player: Player) {
+  @flock.retain(other => other != player)
+  if @has_started { @ask_again() }
+}
+
+// The same match on the server. `people` and `ids` are in the order of `Player`.
+data RealMatch { code: Text, people: List<TestClient>, ids: List<Text> }
+
+fn RealMatch.post(self, player: Player, move: Move, turn: Int) -> Reply {
+  @people[Int(player)].post_call(match move {
+    :join => Server.lobby.join(@code)
+    :set_fences(count) => Server.lobby.set_fence_count(@code, count)
+    :start => Server.lobby.start(@code)
+    :choose(waits_for) => Server.choices.choose(@code, turn, waits_for)
+    :choose_late => Server.choices.choose(@code, turn - 1, 0)
+    :take_back => Server.choices.take_back(@code, turn)
+    :leave => Server.leaving.leave(@code)
+    :send_home(other) => Server.leaving.send_home(@code, @ids[Int(other)])
+  })
+}
+
+fn make_in_both(real: RealMatch, edit model: Model, player: Player, move: Move) {
+  status = real.post(player, move, model.turn).status()
+  if model.accepts(player, move) {
+    expect status == 200
+    model.make(player, move)
+  } else {
+    expect 400 <= status < 500
+  }
+}
+
+fn compare_views(real: RealMatch, model: Model, player: Player) {
+  (person, is_in) = (real.people[Int(player)], model.flock.has(player))
+  expect person.send(Server.matches.current()).size == Int(is_in and not model.is_over())
+  expect person.send(Server.matches.past()).size == Int(is_in and model.is_over())
+  if not is_in {
+    expect board_of(person, real.code) fails e and e.kind is :not_found
+    return
+  }
+
+  seen = board_of(person, real.code)
+  expect seen.flock.map(sheep => sheep.id) == model.flock.map(sheep => real.ids[Int(sheep)])
+  expect seen.host_name == model.flock[0].name and seen.is_host == (model.flock[0] == player)
+  expect seen.fence_count == model.fence_count
+  expect (seen.stage is :choosing(_), seen.stage is :finished) == (model.is_open(), model.is_over())
+  expect seen.played.map(fence => fence.picks.map(pick => pick.waits_for)) == model.played
+  if model.is_open() {
+    expect seen.my_choice == model.sealed.get(player)
+    expect seen.undecided.map(sheep => sheep.id)
+      == model.flock.filter(sheep => not model.sealed.has(sheep)).map(sheep => real.ids[Int(sheep)])
+  }
+}
+
+test "the server agrees with a plain model of a match" (starts_at_once: Bool, steps: Steps) {
+  set_time_limit(5m)
+  play(() => {
+    people = Player.all.map(player => joined(player.name))
+    code = gathered(people)
+    real = RealMatch { code, people, ids: board_of(people[0], code).flock.map(sheep => sheep.id) }
+    var model = Model {}
+    people[3].send(Server.leaving.leave(code))
+    if starts_at_once { make_in_both(real, edit model, :ann, :start) }
+
+    for step in steps {
+      match step {
+        :one(player, move) => make_in_both(real, edit model, player, move)
+        :rest_choose => for i, player in model.flock.filter(sheep => not model.sealed.has(sheep)) {
+          make_in_both(real, edit model, player, :choose(i))
+        }
+        :restart => {
+          kill()
+          start([])
+        }
+      }
+
+      for player in Player.all { compare_views(real, model, player) }
+    }
+  })
+}

@@ -27,3 +27,10 @@ expect spaced("ABCD2345") == "ABCD 2345"
 
 expect from_typed(each(" abcd 2345 ", "ABCD-2345", "https://app.example/join/ABCD2345"))
   == "ABCD2345"
+
+test "a code has eight characters, and each can be any of 31" {
+  codes = List.filled_by(2_000, _ => random_code())
+  expect codes.all(code => code.size == 8 and from_typed(spaced(code)) == code)
+  expect Set.of(codes).size == codes.size
+  for i in 0..8 { expect Set.of(codes.map(code => code[i])).size == 31 }
+}

@@ -103,6 +103,23 @@ test "sheep that all choose at once play the fence once" {
   })
 }
 
+test "a choice that's taken back just as the last is made is either secret or too late" {
+  play(() => {
+    people = [joined("Ann"), joined("Bo")]
+    code = started(people)
+    make_choice(people[0], code, 0)
+    racing = [Server.choices.take_back(code, 1), Server.choices.choose(code, 1, 1)]
+    replies = simulate(only: [], () => tasks.map_index(2, i => people[i].post_call(racing[i])))
+    played = revealed(people[1], code)
+    expect replies[1].status() == 200
+    expect if replies[0].status() == 200 {
+      played.is_empty()
+    } else {
+      replies[0].contains("Too late.") and played == [[0, 1]]
+    }
+  })
+}
+
 test "the last choice counts once, even if the server crashes or its disk fails" {
   play(() => {
     (ann, bo) = (joined("Ann"), joined("Bo"))

@@ -40,6 +40,21 @@ test "the next to join takes over from a host who leaves, and the last one out d
   })
 }
 
+test "someone who goes before the start can join again, but not someone who goes after it" {
+  play(() => {
+    (ann, bo, cy) = (joined("Ann"), joined("Bo"), joined("Cy"))
+    code = gathered([ann, bo, cy])
+    sending = Server.leaving.send_home(code, board_of(bo, code).my_id)
+    ann.send(sending)
+    bo.send(Server.lobby.join(code))
+    expect board_of(bo, code).flock.map(sheep => sheep.name) == ["Ann", "Cy", "Bo"]
+
+    ann.send(Server.lobby.start(code))
+    ann.send(sending)
+    expect bo.send(Server.lobby.join(code)) fails e and e.message.contains("already started")
+  })
+}
+
 test "a match that's down to one sheep ends, and then nobody can leave it" {
   play(() => {
     (ann, bo) = (joined("Ann"), joined("Bo"))

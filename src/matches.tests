@@ -49,6 +49,21 @@ test "the home screen says whose move it is, and how each finished match went" w
   })
 }
 
+test "the 50 newest finished matches are listed, and don't count toward a person's 20" {
+  set_time_limit(2m)
+  play(() => {
+    (ann, bo) = (joined("Ann"), joined("Bo"))
+    var newest_first = List<Text>()
+    for _ in 0..51 {
+      code = started([ann, bo], fence_count: 1)
+      make_choices([ann, bo], code, [0, 1])
+      newest_first.insert(0, code)
+    }
+
+    expect ann.send(Server.matches.past()).map(game => game.code) == newest_first[..50]
+  })
+}
+
 test "a match needs a name, and from 1 to 12 fences" with test_tabs {
   play(() => {
     ann = joined("Ann")

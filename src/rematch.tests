@@ -27,6 +27,17 @@ test "people who ask for a rematch at once end up in the same one" {
   })
 }
 
+test "a rematch has the name and all the fences of a match that ended early" {
+  play(() => {
+    (ann, bo) = (joined("Ann"), joined("Bo"))
+    code = started([ann, bo], fence_count: 7)
+    make_choices([ann, bo], code, [0, 1])
+    ann.send(Server.leaving.leave(code))
+    next = board_of(bo, bo.send(Server.rematch.play_again(code)))
+    expect next.title == "Friday" and next.fence_count == 7
+  })
+}
+
 test "a rematch is only for the sheep of a match that's over" {
   play(() => {
     (ann, bo) = (joined("Ann"), joined("Bo"))

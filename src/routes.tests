@@ -24,6 +24,13 @@ type Move =
   | leave
   | send_home(Player)
 
+fn all_moves() -> List<Move> {
+  var moves: List<Move> = [:join, :set_fences(1), :start, :choose_late, :take_back, :leave]
+  for attempt in -1..=5 { moves.push(:choose(attempt)) }
+  for player in Player.all { moves.push(:send_home(player)) }
+  moves
+}
+
 type Step = one(Player, Move) | rest_choose | restart
 type Steps = List<Step> where it.size <= 24
 
@@ -158,6 +165,15 @@ test "the server agrees with a plain model of a match" (starts_at_once: Bool, st
       }
 
       for player in Player.all { compare_views(real, model, player) }
+    }
+
+    // Generated moves seldom land just outside a limit, so finish by trying each forbidden one.
+    for player in Player.all {
+      for move in all_moves() {
+        if not model.accepts(player, move) { make_in_both(real, edit model, player, move) }
+      }
+
+      compare_views(real, model, player)
     }
   })
 }

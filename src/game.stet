@@ -3,6 +3,7 @@ import unicode
 import ../share/fence { Fence, Pasture, Pick }
 import ../share/limits { FenceCount, Title, min_sheep }
 import ../share/sheep { FarmSheep, Sheep }
+import ./valid_rows { has_no_sheep_twice }
 
 pub type Stage = gathering | choosing(Pasture) | finished
 
@@ -54,6 +55,8 @@ fn unused_color(flock: [Sheep]) -> Int {
 // The choices so far were made for a larger flock, so an open fence starts a new turn. That also
 // keeps a host from forcing a reveal by sending the undecided home.
 pub fn Match.remove_sheep(edit self, id: Str) {
+  claim if has_no_sheep_twice(old self) { has_no_sheep_twice(self) }
+
   if @stage is :choosing(_) {
     @leaver = @flock.first_where(sheep => sheep.id == id)?.name
     @turn += 1

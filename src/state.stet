@@ -185,7 +185,8 @@ pub State is saved_state.Stored {
 
     checks.guard_rule("a match's choices are deleted with it", none_left)
 
-    // Those tests cover all that the proofs assume of the rows that a release starts with.
+    // Those tests cover all that the proofs assume of the rows that a release starts with. The
+    // prover needs them named here, and state.tests checks that each is guarded.
     all_hold = sizes_fit
       and has_no_twins
       and has_hosts

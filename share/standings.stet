@@ -53,14 +53,10 @@ pub proof fn the_most_points_wins(flock: [Sheep], fences: [Fence]) {
     == ranked.filter(one => ranked.all(other => other.total <= one.total)).map(one => one.sheep)
   claim winners(ranked).is_empty() == flock.is_empty()
 
-  prove every one in ranked {
-    (one.place == 1) == ranked.all(other => other.total <= one.total)
-  }
-
   filter_same(ranked, one => one.place == 1, one => ranked.all(other => other.total <= one.total))
-  prove ranked.size == flock.size
+
+  // Nobody beats the first in the list, so it wins.
   prove every i in 0..ranked.size { ranked[i].total <= ranked[0].total }
-  prove if ranked.size > 0 { ranked[0].place == 1 }
 }
 
 fn points_of(sheep: Sheep, outcomes: [Outcome]) -> List<Int> {

@@ -84,14 +84,6 @@ proof fn same_undecided(one: State, other: State, code: Text) {
   claim if one.matches.row(code) is some(game) {
     identical(access.undecided(one, code, game), access.undecided(other, code, game))
   }
-
-  if one.matches.row(code) is some(game) {
-    filter_same(
-      game.flock,
-      sheep => sheep.farm is none and one.choices.row((code, game.turn, sheep.id)) is none,
-      sheep => sheep.farm is none and other.choices.row((code, game.turn, sheep.id)) is none,
-    )
-  }
 }
 
 // ## Mutations

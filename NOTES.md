@@ -10,7 +10,7 @@ The brief doesn't settle these. Each says what the app does today.
 
 ## Rules that must always hold
 ### The game
-1. No choice is revealed until every sheep has made one.
+1. No choice is revealed until every sheep has made one. One that's replaced, taken back or set aside is never revealed.
 2. What's revealed is what each sheep chose, at the clover that was posted.
 3. A sheep jumps only when enough others have jumped in earlier waves, and then it jumps at once.
 4. The waves go on until nobody else will move. A flock without a leader stays put.
@@ -21,6 +21,10 @@ The brief doesn't settle these. Each says what the app does today.
 9. Only the host decides how many fences make a match, and only before it starts. No more than that are played.
 10. Only the host starts a match or sends another sheep home.
 11. Nobody is put in a match by someone else, and nobody joins one that has started.
+12. Every choice, a farm sheep's included, is from 0 to the size of the flock, which means never.
+13. When a sheep leaves during a match, the choices at the open fence are set aside, and everyone chooses again at the same clover.
+14. A flock has at most 12 sheep, none twice, and at least 2 at any fence. Its host is a person in it.
+15. The most points wins. Sheep with equal points share a place, including first.
 
 ### Who may see and do what
 - **A visitor** can read how to play, try the practice field, create an account and sign in.
@@ -30,10 +34,9 @@ The brief doesn't settle these. Each says what the app does today.
 - **Staff and admins** look after accounts, and are the only ones who see email addresses. They have no special sight of a match, and no say in one.
 
 ## Other rules
-- A match has 2 to 12 sheep and 1 to 12 fences.
+- A match has 1 to 12 fences.
 - A fence has 2 to 5 clover for each sheep on the near side, and 1 to 7 for each on the far side.
-- The most points wins. Sheep with equal points share a place, including first.
-- When a sheep leaves during a match, the choices at the open fence are set aside unseen, and everyone chooses again at the same clover. The leaver drops out of the standings and can't see the match any more.
+- A sheep that leaves during a match drops out of the standings and can't see the match any more.
 - A match ends early if it's down to one sheep. It's deleted if no person is left in it.
 - If the host leaves, the person who joined next becomes the host.
 - Someone who leaves or is sent home before the start can join again with the code.

@@ -12,28 +12,47 @@ Host a match, choose how many fences it has, and give friends its code or link. 
 It needs Node 22.15 or later, and no settings. Creating an account takes a code that's sent by mail, which `stet run` prints instead. A built server starts with no settings too, but nobody can join it until SMTP names a relay (below), or is `log` to print the mail. Admins give roles, and can demote or disable each other. Staff can invite members and disable them.
 
 ## What's proved
-For any choices and any clover:
-- A sheep jumps in the first wave that starts with enough others across, and nobody who stays has seen enough go over. A flock without a leader stays put.
-- Each sheep gets an even share of the side that it ends up on, and only what can't go round is discarded. Leading costs one point, and nobody else can lose any.
+**The game,** for any choices and any clover (share/):
+- A sheep jumps in the first wave that starts with enough others across, and nobody who stays has seen enough go over. A flock without a leader stays put. The waves always end, and there are no more of them than sheep.
+- Each sheep gets an even share of the side that it ends up on, and only what can't go round is discarded. Leading costs one point, and nobody else can lose any. With the choices that can be saved, the sheep that pay are exactly those in the first wave.
+- A sheep's total is the sum of its own points at each fence. More points means a better place, and equal points share one. The winners are those whom nobody has beaten, and there's always at least one.
 
-For every mutation, and also checked on every save:
+**The saved data,** for every mutation, including any that's added later (src/state.stet):
 - A fence is only played once every person at it has chosen, with the choices that they made and the clover that was posted. It can't be edited afterward.
-- A person chooses only for their own sheep, and only at the open fence.
-- Only the host sets the number of fences, starts a match or removes another sheep. The number is fixed at the start, and a match ends at its last fence.
-- People join a match by themselves, before it starts. Only the last person in an unfinished match can delete it.
+- A person chooses only for their own sheep, and only at the open fence. Every choice, a farm sheep's included, is from 0 to the size of the flock.
+- The choices at an open fence are set aside when a sheep leaves, and only then. They never count again.
+- A flock has at most 12 sheep, none twice, and at least 2 at any fence. The host is a person in it.
+- Only the host sets the number of fences, starts a match or removes another sheep. The number is fixed at the start, and a match ends at its last fence, or earlier if it's down to one sheep.
+- People join a match by themselves, before it starts. Only the last person in an unfinished match can delete it, and its choices go with it.
 
-The compiler also checks that nothing looks inside a sealed choice but those rules and two functions. One shows you your own. The other reveals them all, and is proved to do that exactly when every person has chosen.
+These are also checked on the rows that each save changes. The rules on a flock, a choice's range and the number of fences played are checked on all the rows when a new release starts, too.
+
+**What the server accepts:**
+- A choice is accepted exactly when it's in range and its sheep is at the open fence. It's sealed as it was sent, and the last one plays the fence.
+- Taking a choice back, setting the number of fences, starting, leaving and sending home are each accepted exactly when NOTES.md allows them.
+- A match's board is sent to its own sheep and to nobody else, with the flock and the fences that are saved.
+
+**That choices stay secret** (src/secrecy.stet and src/access.stet):
+- Changing another sheep's sealed choice, at any fence, and even one that was set aside, makes no difference to a board, an invitation, the lists of matches, or whether and how any move in the game is refused.
+- Joining, setting the number of fences, adding a farm sheep, taking back, leaving and sending home save nothing that depends on a sealed choice. A choice that isn't the last is saved in its sealed row alone, and taking it back removes that.
+- The compiler checks that nothing opens a sealed choice but the rules above and two functions. One shows you only your own. The other can only be called by choosing, and reveals them exactly when every person in the saved match has chosen.
+- A farm sheep is told only the clover and the size of the flock.
+
+**Where the proofs stop:**
+- They trust Stet's store, and that sign-in found the right person.
+- Apart from the waves, they're about calls that return. They don't rule out a panic, which would save nothing.
+- The proofs of secrecy cover the exports that src/secrecy.stet lists, which leaves out those for accounts. Code that can't open a choice can still test a guess at it with `==`, so list each new export there. Nothing checks how long a reply takes, and the server's files aren't encrypted.
 
 ## What's only tested
-- That no reply gives a choice away. A test plays the same scene with two different secrets, and compares what the host, another player, an admin and a visitor are sent.
-- That the waves come to an end, and that the server accepts the moves that it should.
-- Totals, places and winners, how much clover is posted, how farm sheep choose, choosing again when someone leaves, and rematches.
-- Keeping strangers out of a match, accounts, and what happens in races, lost replies, crashes and restarts.
-- Everything that the page shows.
+- That nothing else gives a choice away, such as the account routes, or what's saved by hosting, starting, a rematch or playing a fence. Scenes are played with two different secrets, comparing all that the others are sent. They cover a first fence, a later one with farm sheep, and choices that were replaced, taken back or set aside. They don't reach setting a password by a mailed link.
+- That the whole server follows the rules without panicking. Generated moves are played on it and on a plain model of a match (src/routes.tests).
+- That joining, hosting and adding a farm sheep are accepted when they should be, who takes over as host, the farm sheep's temperaments, rematches, and what the home screen lists. The clover that's drawn is proved to be in range, but posting it for the right flock is only tested.
+- Accounts, and what happens in races, lost replies, crashes and restarts. That only staff can set someone else's name is also checked on every save.
+- Everything that the page shows, including which fences it counts in the standings.
 
 ## Reading the code
 - share/ has the game, which the server and the page both use. Start at stampede.stet and fence.stet.
-- src/ is the server. state.stet has the saved data, match_rules.stet says how it may change, and access.stet says who may see and do what.
+- src/ is the server. state.stet has the saved data, valid_rows.stet says what's always true of it, match_rules.stet says how it may change, and access.stet says who may see and do what.
 - site/ is the page, which starts in site/src/app.stet.
 
 The page uses Stet's look, data tables, tabs, menus, dialogs, toasts, avatars and icons. The meadow is drawn by hand, since no part draws one.

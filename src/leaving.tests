@@ -5,6 +5,7 @@ import ./account { joined }
 import ./choices { lock_in, make_choices, revealed }
 import ./lobby { board_of, gathered, started }
 import ./main { play }
+import ../share/sheep { FarmSheep }
 
 with scenarios
 
@@ -102,5 +103,23 @@ test "the host sends a dozing sheep home, and another leaves" with test_tabs {
     expect bo.address() == "/" and bo.is_visible("The meadow is quiet")
     expect ann.is_visible("Ann wins!")
       and ann.is_visible("The match ended early, since everyone else went home.")
+  })
+}
+
+// ## The question that comes first
+
+const deletes_it = "No other person is in it, so the match and its scores will be deleted."
+
+test "the last person in a match is told that leaving deletes it" with test_tabs {
+  play(() => {
+    ann = joined("Ann")
+    code = gathered([ann])
+    for sheep in [FarmSheep.pip, :dolly] { ann.send(Server.lobby.add_farm_sheep(code, sheep)) }
+
+    ann.send(Server.lobby.start(code))
+    tab = ann.open_tab("/matches/{code}")
+    tab.click("Match options")
+    tab.click("Leave this match")
+    expect tab.texts(css("dialog p")) == [deletes_it]
   })
 }

@@ -1,6 +1,6 @@
 import tasks
-import test_tabs { css }
-import server/scenarios { wait }
+import test_tabs { BrowserTab, css }
+import server/scenarios { TestClient, wait }
 import ./account { joined }
 import ./choices { lock_in, make_choices, revealed }
 import ./lobby { board_of, gathered, started }
@@ -108,6 +108,8 @@ test "the host sends a dozing sheep home, and another leaves" with test_tabs {
 
 // ## The question that comes first
 
+const plays_on = "There's no coming back, and the rest will choose again at this fence."
+const ends_it = "That ends the match."
 const deletes_it = "No other person is in it, so the match and its scores will be deleted."
 
 test "the last person in a match is told that leaving deletes it" with test_tabs {
@@ -121,5 +123,49 @@ test "the last person in a match is told that leaving deletes it" with test_tabs
     tab.click("Match options")
     tab.click("Leave this match")
     expect tab.texts(css("dialog p")) == [deletes_it]
+  })
+}
+
+type Way = host_leaves | last_leaves | last_is_sent_home
+
+// Opens the question on the page of whoever decides, and returns that page and the button for yes.
+fn ask(way: Way, people: [TestClient], code: Str) -> (BrowserTab, Text) {
+  tab = people[if way is :last_leaves { people.size - 1 } else { 0 }].open_tab("/matches/{code}")
+  tab.click("Match options")
+  if way is :last_is_sent_home {
+    tab.click("Send {board_of(people[0], code).flock.last()?.name else ""} home")
+    return (tab, "Send home")
+  }
+
+  tab.click("Leave this match")
+  (tab, "Leave")
+}
+
+// The warning that would have been true, going by what has become of a match that had started.
+fn true_warning(stranger: TestClient, code: Str) -> Text {
+  invitation = stranger.send(Server.lobby.invitation(code)) catch error {
+    expect error.kind is :not_found
+    return deletes_it
+  }
+
+  if invitation.obstacle == "This match is over." { ends_it } else { plays_on }
+}
+
+test "a sheep's going does what the warning said, in any flock" with test_tabs {
+  set_time_limit(2m)
+  (way, person_count, farm_count) = (Way.all[each(0..3)], each(1..=3), each(0..=2))
+  if person_count + farm_count < 2 { return }
+  play(() => {
+    people = List.filled_by(person_count, i => joined("sheep{i}"))
+    code = gathered(people)
+    for sheep in FarmSheep.all[..farm_count] {
+      people[0].send(Server.lobby.add_farm_sheep(code, sheep))
+    }
+
+    people[0].send(Server.lobby.start(code))
+    (tab, yes) = ask(way, people, code)
+    warning = tab.texts(css("dialog p"))
+    tab.click(yes)
+    expect warning == [true_warning(joined("Mal"), code)]
   })
 }

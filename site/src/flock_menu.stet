@@ -12,11 +12,11 @@ pub view FlockMenu(game: Board) {
   <menus.Menu class="icon" aria-label="Match options">
     view label() { <Icon name={icons.ellipsis}/> }
     for sheep in game.flock if game.is_host and sheep.id != game.my_id {
-      <menus.MenuItem on.click={send_home(game.code, sheep, consequence(game))}>
+      <menus.MenuItem on.click={send_home(game.code, sheep, consequence(game, sheep.id))}>
         "Send {sheep.name} home"
       </menus.MenuItem>
     }
-    <menus.MenuItem on.click={leave(game.code, consequence(game))}>
+    <menus.MenuItem on.click={leave(game.code, consequence(game, game.my_id))}>
       "Leave this match"
     </menus.MenuItem>
   </menus.Menu>
@@ -45,8 +45,12 @@ action send_home(code: Text, sheep: Sheep, detail: Text) {
   }
 }
 
-fn consequence(game: Board) -> Text {
+fn consequence(game: Board, leaver_id: Str) -> Text {
   if game.stage is :gathering { return "" }
+  if not game.flock.any(sheep => sheep.is_person() and sheep.id != leaver_id) {
+    return "No other person is in it, so the match and its scores will be deleted."
+  }
+
   if game.flock.size <= min_sheep { return "That ends the match." }
   "There's no coming back, and the rest will choose again at this fence."
 }

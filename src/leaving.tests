@@ -169,3 +169,34 @@ test "a sheep's going does what the warning said, in any flock" with test_tabs {
     expect warning == [true_warning(joined("Mal"), code)]
   })
 }
+
+test "a yes to leaving the lobby doesn't count once the match has started" with test_tabs {
+  play(() => {
+    people = [joined("Ann"), joined("Bo"), joined("Cy")]
+    code = gathered(people)
+    (cy, yes) = ask(:last_leaves, people, code)
+    people[0].send(Server.lobby.start(code))
+    wait(2s)
+    cy.click(yes)
+    expect board_of(people[0], code).flock.size == 3
+    expect cy.is_visible("The match moved on while you were deciding, so nobody has gone.")
+  })
+}
+
+test "a sheep that wakes up while the host is deciding isn't sent home" with test_tabs {
+  play(() => {
+    people = [joined("Ann"), joined("Bo"), joined("Cy")]
+    code = started(people)
+    make_choices(people[..2], code, [0, 1])
+    (ann, yes) = ask(:last_is_sent_home, people, code)
+    make_choices(people[2..], code, [2])
+    wait(2s)
+    ann.click(yes)
+    expect board_of(people[0], code).flock.size == 3
+
+    // Having seen that, the host can still do it.
+    wait(1s)
+    for step in ["Match options", "Send Cy home", yes] { ann.click(step) }
+    expect board_of(people[0], code).flock.size == 2
+  })
+}

@@ -2,7 +2,7 @@ import tasks
 import test_tabs { BrowserTab, css }
 import server/scenarios { TestClient, wait }
 import ./account { joined }
-import ./choices { lock_in, make_choices, revealed }
+import ./choices { lock_in, make_choice, make_choices, revealed }
 import ./lobby { board_of, gathered, started }
 import ./main { play }
 import ../share/sheep { FarmSheep }
@@ -198,5 +198,44 @@ test "a sheep that wakes up while the host is deciding isn't sent home" with tes
     wait(1s)
     for step in ["Match options", "Send Cy home", yes] { ann.click(step) }
     expect board_of(people[0], code).flock.size == 2
+  })
+}
+
+// What the others do before a yes reaches the server, and whether it changes what was asked.
+table Meanwhile     | is_in_lobby: Bool | moves_on: Bool {
+  another_joins     | true              | false
+  another_backs_out | true              | false
+  match_starts      | true              | true
+  another_chooses   | false             | false
+  fence_is_played   | false             | true
+  another_leaves    | false             | true
+}
+
+test "a yes to going counts unless the match has moved on, however late it comes" with test_tabs {
+  set_time_limit(2m)
+  (way, meanwhile, is_on_its_way) =
+    (Way.all[each(0..3)], Meanwhile.all[each(0..Meanwhile.all.size)], each(false, true))
+  play(() => {
+    people = ["Ann", "Bo", "Cy", "Di"].map(name => joined(name))
+    code = if meanwhile.is_in_lobby { gathered(people) } else { started(people) }
+    goer = people[if way is :host_leaves { 0 } else { 3 }]
+    (tab, yes) = ask(way, people, code)
+    if is_on_its_way {
+      tab.set_network(:offline)
+      tab.click(yes)
+    }
+
+    match meanwhile {
+      :another_joins => joined("Ed").send(Server.lobby.join(code))
+      :match_starts => people[0].send(Server.lobby.start(code))
+      :another_chooses => make_choice(people[1], code, 0)
+      :fence_is_played => make_choices(people, code, [0, 1, 2, 3])
+      :another_backs_out | :another_leaves => people[1].send(Server.leaving.leave(code))
+    }
+
+    wait(2s)
+    if is_on_its_way { tab.set_network(:ok) } else { tab.click(yes) }
+    wait(20s)
+    expect goer.send(Server.lobby.invitation(code)).has_joined == meanwhile.moves_on
   })
 }

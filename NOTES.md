@@ -37,6 +37,7 @@ The brief doesn't settle these. Each says what the app does today.
 - A match has 1 to 12 fences.
 - A fence has 2 to 5 clover for each sheep on the near side, and 1 to 7 for each on the far side.
 - A sheep that leaves during a match drops out of the standings and can't see the match any more.
+- A yes to leaving or to sending home is refused if, since the question was asked, the match has started, a fence has been played or a sheep has left one. The person can then ask again.
 - A match ends early if it's down to one sheep. It's deleted if no person is left in it.
 - If the host leaves, the person who joined next becomes the host.
 - Someone who leaves or is sent home before the start can join again with the code.

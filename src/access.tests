@@ -28,11 +28,15 @@ test "nobody can tell what a sheep has chosen while another is undecided" with s
   set_time_limit(5m)
   two_worlds.run(play, worlds => {
     (ann, bo, cy, di) = (joined("Ann"), joined("Bo"), joined("Cy"), joined("Di"))
-    code = gathered([ann, bo, cy, di, joined("Ed")])
 
-    // Sending Ed home shows the test how to send the others home once Bo has chosen.
-    ann.send(Server.leaving.send_home(code, board_of(ann, code).flock[4].id))
-    ann.send(Server.lobby.start(code))
+    // These show the test how to send a sheep home, and how to leave, once Bo has chosen.
+    for person in [bo, di] {
+      other = started([ann, person])
+      ann.send(Server.leaving.send_home(other, 1, board_of(person, other).my_id))
+    }
+
+    cy.send(Server.leaving.leave(started([ann, cy]), 1))
+    code = started([ann, bo, cy, di])
     make_choice(cy, code, 1)
     _ = worlds.secretly_either(
       owner: bo,

@@ -2,9 +2,9 @@ import test_tabs { css }
 import server/scenarios { wait }
 import ./account { joined }
 import ./choices { lock_in, make_choice, revealed }
+import ./leaving { walk_off }
 import ./lobby { board_of, gathered }
 import ./main { play }
-import ./leaving
 
 test "a farm sheep only makes a choice that a person could" {
   (sheep, flock_size) = (FarmSheep.all[each(0..5)], each(2, 3, 12))
@@ -56,9 +56,9 @@ test "a farm sheep never becomes the host, or keeps a match going" with scenario
     bo.send(Server.lobby.join(code))
     ann.send(Server.lobby.start(code))
     make_choice(ann, code, 0)
-    ann.send(Server.leaving.leave(code))
+    walk_off(ann, code)
     expect board_of(bo, code).is_host
-    bo.send(Server.leaving.leave(code))
+    walk_off(bo, code)
     expect ann.send(Server.lobby.invitation(code)) fails e and e.kind is :not_found
   })
 }

@@ -1,34 +1,39 @@
-// Leaving a match, and being sent home from one.
+// Leaving a match, and being sent home from one. Each call names the `turn` that its page was
+// showing, since what it costs to go depends on how far the match has come.
 import calls
 import server/backend { User }
 import ./access
 import ./game { Match }
 import ./state { State }
 
-export mutation leave(user: User, edit db: State, code: Text) {
-  claim succeeds == ((old db).matches.row(code) is some(was) and can_go(was, user.id))
+export mutation leave(user: User, edit db: State, code: Text, turn: Int) {
+  claim succeeds == ((old db).matches.row(code) is some(was) and can_go(was, turn, user.id))
   claim if succeeds { has_gone(old db, db, code, user.id) }
 
   game = access.own_match(db, user, code)
-  see_off(edit db, code, game, user.id)
+  see_off(edit db, code, game, turn, user.id)
 }
 
-export mutation send_home(user: User, edit db: State, code: Text, sheep_id: Text) {
+export mutation send_home(user: User, edit db: State, code: Text, turn: Int, sheep_id: Text) {
   claim succeeds
     == ((old db).matches.row(code) is some(was)
       and was.host_id == user.id
       and was.has_sheep(user.id)
-      and can_go(was, sheep_id))
+      and can_go(was, turn, sheep_id))
   claim if succeeds { has_gone(old db, db, code, sheep_id) }
 
   game = access.hosted_match(db, user, code)
   if not game.has_sheep(sheep_id) { fail calls.invalid("That sheep has already gone.") }
-  see_off(edit db, code, game, sheep_id)
+  see_off(edit db, code, game, turn, sheep_id)
 }
 
-fn see_off(edit db: State, code: Str, take game: Match, sheep_id: Str) {
+fn see_off(edit db: State, code: Str, take game: Match, turn: Int, sheep_id: Str) {
   if game.stage is :finished {
     fail calls.invalid("This match is over, so its results stand.")
+  }
+
+  if turn != game.turn {
+    fail calls.invalid("The match moved on while you were deciding, so nobody has gone.")
   }
 
   if sheep_id == game.host_id {
@@ -46,8 +51,8 @@ fn delete(edit db: State, code: Str) {
   _ = db.choices.remove_range(:under(code))
 }
 
-spec fn can_go(game: Match, sheep_id: Str) -> Bool {
-  game.stage is not :finished and game.has_sheep(sheep_id)
+spec fn can_go(game: Match, turn: Int, sheep_id: Str) -> Bool {
+  game.stage is not :finished and game.turn == turn and game.has_sheep(sheep_id)
 }
 
 // If the match is still there, it has lost this sheep and no other.

@@ -9,13 +9,17 @@ import ../share/sheep { FarmSheep }
 
 with scenarios
 
+pub fn walk_off(person: TestClient, code: Str) {
+  person.send(Server.leaving.leave(code, board_of(person, code).turn))
+}
+
 test "sending the last undecided sheep home reveals nothing, and the rest choose again" {
   play(() => {
     (ann, bo, cy) = (joined("Ann"), joined("Bo"), joined("Cy"))
     code = started([ann, bo, cy])
     make_choices([ann, bo], code, [0, 2])
     seen = board_of(cy, code)
-    sending = Server.leaving.send_home(code, seen.my_id)
+    sending = Server.leaving.send_home(code, seen.turn, seen.my_id)
     expect bo.send(sending) fails e and e.message == "Only the host can do that."
     ann.send(sending)
     expect ann.send(sending) fails e and e.message == "That sheep has already gone."
@@ -34,9 +38,9 @@ test "the next to join takes over from a host who leaves, and the last one out d
   play(() => {
     (ann, bo, cy) = (joined("Ann"), joined("Bo"), joined("Cy"))
     code = gathered([ann, bo, cy])
-    ann.send(Server.leaving.leave(code))
+    walk_off(ann, code)
     expect board_of(bo, code).is_host and not board_of(cy, code).is_host
-    for person in [cy, bo] { person.send(Server.leaving.leave(code)) }
+    for person in [cy, bo] { walk_off(person, code) }
     expect ann.send(Server.lobby.join(code)) fails e and e.kind is :not_found
   })
 }
@@ -45,13 +49,13 @@ test "someone who goes before the start can join again, but not someone who goes
   play(() => {
     (ann, bo, cy) = (joined("Ann"), joined("Bo"), joined("Cy"))
     code = gathered([ann, bo, cy])
-    sending = Server.leaving.send_home(code, board_of(bo, code).my_id)
-    ann.send(sending)
+    bo_id = board_of(bo, code).my_id
+    ann.send(Server.leaving.send_home(code, 0, bo_id))
     bo.send(Server.lobby.join(code))
     expect board_of(bo, code).flock.map(sheep => sheep.name) == ["Ann", "Cy", "Bo"]
 
     ann.send(Server.lobby.start(code))
-    ann.send(sending)
+    ann.send(Server.leaving.send_home(code, 1, bo_id))
     expect bo.send(Server.lobby.join(code)) fails e and e.message.contains("already started")
   })
 }
@@ -60,9 +64,9 @@ test "a match that's down to one sheep ends, and then nobody can leave it" {
   play(() => {
     (ann, bo) = (joined("Ann"), joined("Bo"))
     code = started([ann, bo])
-    ann.send(Server.leaving.leave(code))
+    walk_off(ann, code)
     expect board_of(bo, code).stage is :finished
-    expect bo.send(Server.leaving.leave(code)) fails e and e.message.contains("results stand")
+    expect walk_off(bo, code) fails e and e.message.contains("results stand")
   })
 }
 
@@ -71,11 +75,14 @@ test "if one sheep leaves as the last one chooses, the fence is played whole or 
     people = [joined("Ann"), joined("Bo"), joined("Cy")]
     code = started(people)
     make_choices(people[1..], code, [1, 2])
-    racing = [Server.choices.choose(code, 1, 0), Server.leaving.leave(code)]
+    racing = [Server.choices.choose(code, 1, 0), Server.leaving.leave(code, 1)]
     replies = simulate(only: [], () => tasks.map_index(2, i => people[i].post_call(racing[i])))
     played = revealed(people[2], code)
     expect if replies[0].status() == 200 { played == [[0, 1, 2]] } else { played.is_empty() }
-    expect board_of(people[2], code).undecided.size == 2
+
+    // Whichever comes second is too late.
+    expect replies.count(reply => reply.status() == 200) == 1
+    expect board_of(people[2], code).undecided.size == 2 + played.size
   })
 }
 
@@ -230,7 +237,7 @@ test "a yes to going counts unless the match has moved on, however late it comes
       :match_starts => people[0].send(Server.lobby.start(code))
       :another_chooses => make_choice(people[1], code, 0)
       :fence_is_played => make_choices(people, code, [0, 1, 2, 3])
-      :another_backs_out | :another_leaves => people[1].send(Server.leaving.leave(code))
+      :another_backs_out | :another_leaves => walk_off(people[1], code)
     }
 
     wait(2s)

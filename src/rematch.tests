@@ -32,7 +32,7 @@ test "a rematch has the name and all the fences of a match that ended early" {
     (ann, bo) = (joined("Ann"), joined("Bo"))
     code = started([ann, bo], fence_count: 7)
     make_choices([ann, bo], code, [0, 1])
-    ann.send(Server.leaving.leave(code))
+    ann.send(Server.leaving.leave(code, 2))
     next = board_of(bo, bo.send(Server.rematch.play_again(code)))
     expect next.title == "Friday" and next.fence_count == 7
   })
@@ -52,7 +52,7 @@ test "once a rematch has started or been abandoned, asking again makes another" 
     (ann, bo) = (joined("Ann"), joined("Bo"))
     code = finished([ann, bo])
     first = ann.send(Server.rematch.play_again(code))
-    ann.send(each(Server.lobby.start(first), Server.leaving.leave(first)))
+    ann.send(each(Server.lobby.start(first), Server.leaving.leave(first, 0)))
     second = bo.send(Server.rematch.play_again(code))
     expect second != first and board_of(bo, second).is_host
   })

@@ -22,12 +22,16 @@ type Move =
   | choose_late
   | take_back
   | leave
+  | leave_late
   | send_home(Player)
+  | send_home_late(Player)
 
 fn all_moves() -> List<Move> {
-  var moves: List<Move> = [:join, :set_fences(1), :start, :choose_late, :take_back, :leave]
+  var moves: List<Move> = [
+    :join, :set_fences(1), :start, :choose_late, :take_back, :leave, :leave_late,
+  ]
   for attempt in -1..=5 { moves.push(:choose(attempt)) }
-  for player in Player.all { moves.push(:send_home(player)) }
+  for player in Player.all { moves.extend([:send_home(player), :send_home_late(player)]) }
   moves
 }
 
@@ -56,7 +60,7 @@ fn Model.accepts(self, player: Player, move: Move) -> Bool {
     :set_fences(_) => is_host and not @has_started
     :start => is_host and not @has_started and @flock.size >= 2
     :choose(waits_for) => is_in and @is_open() and 0 <= waits_for <= @flock.size
-    :choose_late => false
+    :choose_late | :leave_late | :send_home_late(_) => false
     :take_back => is_in and @is_open()
     :leave => is_in and not @is_over()
     :send_home(other) => is_host and @flock.has(other) and not @is_over()
@@ -77,7 +81,7 @@ fn Model.make(edit self, player: Player, move: Move) {
       @played.push(@flock.filter_map(sheep => @sealed.get(sheep)))
       if not @is_over() { @ask_again() }
     }
-    :choose_late => {}
+    :choose_late | :leave_late | :send_home_late(_) => {}
     :take_back => _ = @sealed.swap_remove(player)
     :leave => @remove(player)
     :send_home(other) => @remove(other)
@@ -105,8 +109,10 @@ fn RealMatch.post(self, player: Player, move: Move, turn: Int) -> Reply {
     :choose(waits_for) => Server.choices.choose(@code, turn, waits_for)
     :choose_late => Server.choices.choose(@code, turn - 1, 0)
     :take_back => Server.choices.take_back(@code, turn)
-    :leave => Server.leaving.leave(@code)
-    :send_home(other) => Server.leaving.send_home(@code, @ids[Int(other)])
+    :leave => Server.leaving.leave(@code, turn)
+    :leave_late => Server.leaving.leave(@code, turn - 1)
+    :send_home(other) => Server.leaving.send_home(@code, turn, @ids[Int(other)])
+    :send_home_late(other) => Server.leaving.send_home(@code, turn - 1, @ids[Int(other)])
   })
 }
 
@@ -149,7 +155,7 @@ test "the server agrees with a plain model of a match" (starts_at_once: Bool, st
     code = gathered(people)
     real = RealMatch { code, people, ids: board_of(people[0], code).flock.map(sheep => sheep.id) }
     var model = Model {}
-    people[3].send(Server.leaving.leave(code))
+    people[3].send(Server.leaving.leave(code, 0))
     if starts_at_once { make_in_both(real, edit model, :ann, :start) }
 
     for step in steps {

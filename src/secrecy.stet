@@ -93,8 +93,8 @@ pub type Move =
   | set_fence_count(FenceCount)
   | add_farm_sheep(FarmSheep)
   | take_back(turn: Int)
-  | leave
-  | send_home(sheep_id: Text)
+  | leave(turn: Int)
+  | send_home(turn: Int, sheep_id: Text)
 
 fn make(move: Move, user: User, edit db: State, code: Text) {
   match move {
@@ -102,8 +102,8 @@ fn make(move: Move, user: User, edit db: State, code: Text) {
     :set_fence_count(count) => lobby.set_fence_count(user, edit db, code, count)
     :add_farm_sheep(sheep) => lobby.add_farm_sheep(user, edit db, code, sheep)
     :take_back(turn) => choices.take_back(user, edit db, code, turn)
-    :leave => leaving.leave(user, edit db, code)
-    :send_home(sheep_id) => leaving.send_home(user, edit db, code, sheep_id)
+    :leave(turn) => leaving.leave(user, edit db, code, turn)
+    :send_home(turn, sheep_id) => leaving.send_home(user, edit db, code, turn, sheep_id)
   }
 }
 

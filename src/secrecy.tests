@@ -64,14 +64,14 @@ test "a choice that was never played stays secret, even after its fence has been
     )
 
     expect board_of(ann, code).undecided.map(sheep => sheep.name) == ["Ann", "Cy"]
-    expect cy.send(Server.leaving.send_home(code, bo_id)) fails e and e.kind is :forbidden
+    expect cy.send(Server.leaving.send_home(code, 2, bo_id)) fails e and e.kind is :forbidden
     match undoing {
       :replaced => make_choice(bo, code, 3)
       :taken_back => bo.send(Server.choices.take_back(code, 2))
-      :another_left => cy.send(Server.leaving.leave(code))
-      :another_sent_home => ann.send(Server.leaving.send_home(code, cy_id))
-      :left => bo.send(Server.leaving.leave(code))
-      :sent_home => ann.send(Server.leaving.send_home(code, bo_id))
+      :another_left => cy.send(Server.leaving.leave(code, 2))
+      :another_sent_home => ann.send(Server.leaving.send_home(code, 2, cy_id))
+      :left => bo.send(Server.leaving.leave(code, 2))
+      :sent_home => ann.send(Server.leaving.send_home(code, 2, bo_id))
     }
 
     staying = board_of(ann, code).flock.map(sheep => sheep.id)

@@ -12,27 +12,29 @@ pub view FlockMenu(game: Board) {
   <menus.Menu class="icon" aria-label="Match options">
     view label() { <Icon name={icons.ellipsis}/> }
     for sheep in game.flock if game.is_host and sheep.id != game.my_id {
-      <menus.MenuItem on.click={send_home(game.code, sheep, consequence(game, sheep.id))}>
+      <menus.MenuItem
+        on.click={send_home(game.code, game.turn, sheep, consequence(game, sheep.id))}
+      >
         "Send {sheep.name} home"
       </menus.MenuItem>
     }
-    <menus.MenuItem on.click={leave(game.code, consequence(game, game.my_id))}>
+    <menus.MenuItem on.click={leave(game.code, game.turn, consequence(game, game.my_id))}>
       "Leave this match"
     </menus.MenuItem>
   </menus.Menu>
 }
 
 // This is outside the view, which goes as soon as the person is no longer in the match.
-action leave(code: Text, detail: Text) {
+action leave(code: Text, turn: Int, detail: Text) {
   skip if running
 
   if await dialog.confirm("Leave this match?", detail, accept: "Leave", is_destructive: true) {
-    await Server.leaving.leave(code)
+    await Server.leaving.leave(code, turn)
     router.replace("/")
   }
 }
 
-action send_home(code: Text, sheep: Sheep, detail: Text) {
+action send_home(code: Text, turn: Int, sheep: Sheep, detail: Text) {
   skip if running
 
   if await dialog.confirm(
@@ -41,7 +43,7 @@ action send_home(code: Text, sheep: Sheep, detail: Text) {
     accept: "Send home",
     is_destructive: true,
   ) {
-    await Server.leaving.send_home(code, sheep.id)
+    await Server.leaving.send_home(code, turn, sheep.id)
   }
 }
 

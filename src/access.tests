@@ -2,7 +2,7 @@ import server/access_test { Customer }
 import server/request_search
 import server/scenarios { anonymous }
 import server/two_worlds
-import ./account { joined, signed_in }
+import ./account { joined, signed_in, use_password_routes }
 import ./choices { make_choice, make_choices }
 import ./lobby { board_of, gathered, started }
 import ./main { play }
@@ -44,6 +44,8 @@ test "nobody can tell what a sheep has chosen while another is undecided" with s
       () => bo.post_call(Server.choices.choose(code, 1, 0)),
       () => bo.post_call(Server.choices.choose(code, 1, 4)),
     )
+
+    use_password_routes()
   })
 }
 
@@ -57,6 +59,10 @@ test "only staff can tell what a member's email address is" with scenarios {
       () => admin.post_call(Server.people.invite("Ann", "ann@example.com", :member)),
       () => admin.post_call(Server.people.invite("Ann", "amy@example.com", :member)),
     )
+
+    for person in admin.send(Server.people.list()) {
+      expect bo.send(Server.people.withdraw(person.id)) fails e and e.kind is :forbidden
+    }
   })
 }
 

@@ -3,7 +3,7 @@
 // list.
 import server/scenarios { Reply, TestClient, anonymous }
 import server/two_worlds
-import ./account { joined, signed_in }
+import ./account { joined, signed_in, use_password_routes }
 import ./choices { make_choice, make_choices, revealed }
 import ./lobby { board_of, gathered, started }
 import ./main { play }
@@ -35,6 +35,8 @@ test "nobody can tell what a sheep has chosen at a later fence, beside farm shee
       () => post_choice(bo, code, 0),
       () => post_choice(bo, code, 6),
     )
+
+    use_password_routes()
   })
 }
 
@@ -75,9 +77,11 @@ test "a choice that was never played stays secret, even after its fence has been
     }
 
     staying = board_of(ann, code).flock.map(sheep => sheep.id)
+    ann.send(Server.choices.take_back(code, board_of(ann, code).turn))
     make_choice(ann, code, 1)
     if staying.has(bo_id) { make_choice(bo, code, 2) }
     if staying.has(cy_id) { make_choice(cy, code, 1) }
     expect revealed(ann, code).size == 2
+    use_password_routes()
   })
 }

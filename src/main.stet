@@ -33,6 +33,9 @@ claim never uses private_rows.Private.read_for_index
 // Choices are only opened to play their fence.
 claim never uses access.reveal_choices except [choices.choose]
 
+// Choosing on a copy of the data would show the last sheep what the rest have chosen.
+claim never uses choices.choose except [choices.add_routes]
+
 fn main() {
   system.private_file_modes()  // so that this machine's other users can't read what it saves
   host = settings.host("HOST") else "127.0.0.1"

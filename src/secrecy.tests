@@ -40,6 +40,28 @@ test "nobody can tell what a sheep has chosen at a later fence, beside farm shee
   })
 }
 
+// Ann could play the fence by choosing, so a route that tried a choice out for her would tell.
+test "the last sheep to choose learns nothing until it has" {
+  set_time_limit(5m)
+  two_worlds.run(
+    play,
+    worlds => {
+      (ann, bo) = (joined("Ann"), joined("Bo"))
+      code = at_second_fence([ann, bo])
+      ann.send(Server.choices.take_back(code, 2))
+      _ = worlds.secretly_either(
+        owner: bo,
+        outsiders: [ann],
+        () => post_choice(bo, code, 0),
+        () => post_choice(bo, code, 4),
+      )
+
+      use_password_routes()
+    },
+    except: ["POST /_calls/choices/choose"],
+  )
+}
+
 type Undoing = replaced | taken_back | another_left | another_sent_home | left | sent_home
 
 test "a choice that was never played stays secret, even after its fence has been" {

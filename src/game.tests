@@ -20,3 +20,17 @@ test "the clover grows with the flock" {
   expect near.min() == 6 and near.max() == 15
   expect far.min() == 3 and far.max() == 21
 }
+
+fn names_given(wanted: [Str]) -> List<Text> {
+  var game = Match { title: "Friday", host_id: "0", fence_count: 1, created: Moment.epoch() }
+  for i, name in wanted { game.add_sheep("{i}", name) }
+  game.flock.map(sheep => sheep.name)
+}
+
+test "what can't be seen doesn't make a name different" {
+  expect names_given(["Bo B", "Bo  B", "Bo\nB"]) == ["Bo B", "Bo B 2", "Bo B 3"]
+  expect names_given(["Ann", "Ann\u{200b}"])[1].ends_with(" 2")
+  expect names_given(["\u{200e}", "\u{3164}", "\u{0}"]) == ["Sheep", "Sheep 2", "Sheep 3"]
+}
+
+test "a name can't turn the text after it around" { expect names_given(["\u{202e}nnA"]) == ["nnA"] }

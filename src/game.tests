@@ -34,3 +34,47 @@ test "what can't be seen doesn't make a name different" {
 }
 
 test "a name can't turn the text after it around" { expect names_given(["\u{202e}nnA"]) == ["nnA"] }
+
+// Parts of a name, and how each looks on a page.
+table Piece        | typed: Str | seen: Str {
+  small            | "e"        | "e"
+  capital          | "E"        | "e"
+  wide             | "\u{ff45}" | "e"
+  accented         | "\u{e9}"   | "é"
+  accent_added     | "e\u{301}" | "é"
+  number           | "2"        | "2"
+  space            | " "        | " "
+  no_break_space   | "\u{a0}"   | " "
+  new_line         | "\n"       | " "
+  zero_width_space | "\u{200b}" | ""
+  byte_order_mark  | "\u{feff}" | ""
+  soft_hyphen      | "\u{ad}"   | ""
+  filler           | "\u{3164}" | ""
+  control          | "\u{1}"    | ""
+  override         | "\u{202e}" | ""
+  isolate          | "\u{2067}" | ""
+}
+
+type Pieces = List<Piece> where it.size <= 4
+type FlockOfPieces = List<Pieces> where it.size <= 12
+
+fn as_seen(name: Str) -> Text {
+  var seen = Text(name)
+  for piece in Piece.all { seen = seen.replace(piece.typed, piece.seen) }
+  seen.words().list().join(" ")
+}
+
+test "every sheep has a name that can be seen, and told from the others" (flock: FlockOfPieces) {
+  wanted = flock.map(pieces => pieces.map(piece => piece.typed).join(""))
+  given = names_given(wanted.map(name => name[..]))
+  seen = given.map(name => as_seen(name))
+  expect not seen.has("") and Set.of(seen).size == seen.size
+  for unruly in [Piece.new_line, :control, :override, :isolate] {
+    expect not given.any(name => name.contains(unruly.typed))
+  }
+}
+
+test "a name that needs its invisible joiners keeps them" {
+  name = each("Zoë O'Neil", "👩\u{200d}🌾", "❤\u{fe0f}", "علی\u{200c}رضا", "דנה")
+  expect names_given([name]) == [name]
+}

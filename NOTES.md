@@ -43,6 +43,6 @@ The brief doesn't settle these. Each says what the app does today.
 - Someone who leaves or is sent home before the start can join again with the code.
 - Nobody can leave a match that's over, or be sent home from it.
 - Farm sheep are played by the app. Each goes by its temperament, the clover and the size of the flock, and never by anyone's choice.
-- A second sheep with the same name gets a number, as in "Sam 2".
+- A second sheep with the same name gets a number, as in "Sam 2". Capitals, extra spaces and invisible characters don't make a name different, but look-alike letters from another alphabet do. A name that's all invisible becomes "Sheep".
 - The first to ask for a rematch hosts it, with the same name, number of fences and farm sheep. Those who ask later join it, or host another if it has started.
 - A person can be in 20 unfinished matches at once. Their home screen lists those, and their 50 newest finished ones.

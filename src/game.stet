@@ -1,8 +1,8 @@
 // A match as it's saved. `match` is a keyword, so a variable that holds one is called `game`.
-import unicode
 import ../share/fence { Fence, Pasture, Pick }
 import ../share/limits { FenceCount, Title, min_sheep }
 import ../share/sheep { FarmSheep, Sheep }
+import ./sheep_names
 import ./valid_rows { has_no_sheep_twice }
 
 pub type Stage = gathering | choosing(Pasture) | finished
@@ -33,17 +33,12 @@ pub fn Match.host_name(self) -> Text {
 
 // Adds a sheep, with a name and a scarf that tell it apart from the others.
 pub fn Match.add_sheep(edit self, id: Str, name: Str, farm: FarmSheep? = none) {
-  @flock.push(Sheep { id, name: unused_name(@flock, name), color: unused_color(@flock), farm })
-}
-
-fn unused_name(flock: [Sheep], wanted: Str) -> Text {
-  var name = Text(unicode.trim(wanted)), number = 1
-  while flock.any(sheep => unicode.name_key(sheep.name) == unicode.name_key(name)) {
-    number += 1
-    name = "{unicode.trim(wanted)} {number}"
-  }
-
-  name
+  @flock.push(Sheep {
+    id,
+    name: sheep_names.unused(@flock, name),
+    color: unused_color(@flock),
+    farm,
+  })
 }
 
 fn unused_color(flock: [Sheep]) -> Int {

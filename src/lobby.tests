@@ -1,10 +1,12 @@
 import tasks
 import test_tabs { css, open_tab }
-import server/scenarios { TestClient, wait }
-import ./account { join_by_form, joined, signed_in }
+import server/scenarios { TestClient, anonymous, checkpoint, wait }
+import ./account { join_by_form, joined, mailed_code, signed_in }
 import ./board { Board }
 import ./main { play }
 import ./matches
+import ./people
+import ./reset
 
 with scenarios
 
@@ -130,5 +132,16 @@ test "someone who comes late to a match's own address is told that it has starte
     tab.click("See its invitation")
     expect tab.is_visible("This match has already started.")
       and not tab.is_visible("Join this flock")
+  })
+}
+
+test "a host's right-to-left name is kept apart from the numbers after it" with test_tabs {
+  play(() => {
+    since = checkpoint()
+    signed_in("admin").send(Server.people.invite("דנה", "dana@example.com", :member))
+    anonymous().send(Server.reset.set_password(mailed_code("dana", since), "a-password"))
+    dana = signed_in("dana")
+    tab = dana.open_tab("/{each("matches", "join")}/{gathered([dana])}")
+    expect tab.texts(css("p bdi")) == ["דנה"]
   })
 }

@@ -1,9 +1,9 @@
 // Where an invitation's link leads.
 import router
 import ../../src/lobby
+import ./byline { Byline }
 import ./layout { Shell }
 import ./sheep_art { SheepArt }
-import ./words
 
 view JoinScreen(code: Text) at "/join/{code}" in Shell {
   live invitation = await Server.lobby.invitation(code)
@@ -14,9 +14,7 @@ view JoinScreen(code: Text) at "/join/{code}" in Shell {
       for color in 0..@invitation.sheep_count { <SheepArt color={color}/> }
     </div>
     <h1>{@invitation.title}</h1>
-    <p class="muted">
-      "Hosted by {@invitation.host_name} · {@invitation.sheep_count} sheep · {words.fences(@invitation.fence_count)}"
-    </p>
+    <Byline class="muted" host_name={@invitation.host_name} sheep_count={@invitation.sheep_count} fence_count={@invitation.fence_count}/>
     if @invitation.has_joined {
       <a class="button primary" href="/matches/{code}">"Go to the match"</a>
     } else if @invitation.obstacle is some(obstacle) {

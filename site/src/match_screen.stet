@@ -1,10 +1,10 @@
 // A match, from its lobby to its results.
 import ../../src/board
+import ./byline { Byline }
 import ./flock_menu { FlockMenu }
 import ./layout { Shell }
 import ./lobby_view { Lobby }
 import ./play_view { Play }
-import ./words
 
 view MatchScreen(code: Text) at "/matches/{code}" in Shell {
   live game = await Server.board.of_match(code)
@@ -13,9 +13,7 @@ view MatchScreen(code: Text) at "/matches/{code}" in Shell {
   <header>
     <hgroup>
       <h1>{@game.title}</h1>
-      <p>
-        "Hosted by {@game.host_name} · {@game.flock.size} sheep · {words.fences(@game.fence_count)}"
-      </p>
+      <Byline host_name={@game.host_name} sheep_count={@game.flock.size} fence_count={@game.fence_count}/>
     </hgroup>
     if @game.stage is not :finished { <FlockMenu game={@game}/> }
   </header>

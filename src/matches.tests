@@ -1,9 +1,10 @@
 import test_tabs { css }
-import server/scenarios { anonymous, kill, start }
+import server/scenarios { anonymous, kill, start, wait }
 import ./account { joined }
 import ./choices { make_choices, posted_clover }
 import ./lobby { gathered, started }
 import ./main { play }
+import ./rematch
 
 with scenarios
 
@@ -78,5 +79,32 @@ test "a match needs a name, and from 1 to 12 fences" with test_tabs {
         caller.post("/_calls/matches/host", `{"title":"Friday","fence_count":` + "{count}" + `}`)
       expect (reply.status() == 200) == (count == 12)
     }
+  })
+}
+
+// Nobody plays faster than this: one fence against a farm sheep, and then a rematch at once.
+test "a person can play 200 matches in a day, and then has to wait" {
+  set_time_limit(5m)
+  play(() => {
+    (ann, bo) = (joined("Ann"), joined("Bo"))
+    var code = gathered([ann], fence_count: 1)
+    ann.send(Server.lobby.add_farm_sheep(code, :pip))
+    for number in 1..=200 {
+      if number > 1 { code = ann.send(Server.rematch.play_again(code)) }
+      ann.send(Server.lobby.start(code))
+      ann.send(Server.choices.choose(code, 1, 0))
+      wait(5s)
+    }
+
+    refusal = "You've been in 200 matches in the last 24 hours. Come back later."
+    friends = gathered([bo])
+    wait(23h)
+    expect gathered([ann]) fails e and e.message == refusal
+    expect ann.send(Server.rematch.play_again(code)) fails e and e.message == refusal
+    expect ann.send(Server.lobby.join(friends)) fails e and e.message == refusal
+
+    // By now only the first few are over a day old.
+    wait(44m)
+    ann.send(Server.lobby.join(friends))
   })
 }

@@ -1,14 +1,12 @@
 // Getting a match ready: joining it, setting it up and starting it.
 import calls
 import server/backend { User }
-import ../share/limits { FenceCount, max_sheep, min_sheep }
+import ../share/limits { FenceCount, max_current_matches, max_sheep, min_sheep }
 import ../share/sheep { FarmSheep }
 import ./access
 import ./account
 import ./game { Match }
 import ./state { State }
-
-const max_current_matches = 20
 
 // `obstacle` says why nobody can join now, if that's so.
 pub data Invitation {

@@ -4,6 +4,7 @@ import server/members
 import server/private_rows { Private }
 import server/saved_state
 import server/store
+import ../share/limits { max_current_matches, max_daily_matches }
 import ./game { Match }
 import ./match_rules
 import ./roles { Role }
@@ -42,6 +43,17 @@ pub type State {
 }
 
 pub State is store.Tables
+
+pub fn State.current_match_count(self, user_id: Str) -> Int {
+  @matches.all_by(it => it.current).under(user_id).count()
+}
+
+// How many of the person's matches, finished or not, were hosted in the 24 hours up to now.
+pub fn State.daily_match_count(self, user_id: Str, now: Moment) -> Int {
+  start = (Text(user_id), now - 24h)
+  @matches.all_by(it => it.current).under(user_id).from(start).count()
+    + @matches.all_by(it => it.past).under(user_id).from(start).count()
+}
 
 pub const database = saved_state.Database<State>.new()
 
@@ -86,6 +98,18 @@ pub State is saved_state.Stored {
     kept_joins_freely =
       tx.keeps_rule("people join a match by themselves, and before it starts", joins_freely)
     proved require kept_joins_freely
+
+    // By those two rules, the caller is the only person whom a change can put in a match.
+    enters_none = matches.all_changes(before.matches, (_, was, now) => {
+      was?.has_sheep(tx.user_id) == true or now?.has_sheep(tx.user_id) != true
+    })
+
+    tx.guard_rule(
+      "nobody enters more matches than one person may have",
+      enters_none
+        or (after.current_match_count(tx.user_id) <= max_current_matches
+          and after.daily_match_count(tx.user_id, tx.now) <= max_daily_matches),
+    )
 
     host_sets_up =
       all_edits(before, after, (_, was, now) => match_rules.host_sets_up(was, now, tx.user_id))

@@ -79,6 +79,33 @@ test "people join a match by themselves, and before it starts" {
   expect edit_breaks(rule, state_at(at_fence), "cy", game => game.add_sheep("cy", "Cy"))
 }
 
+test "nobody enters more matches than one person may have" {
+  (stage, age, count, has_room) = each(
+    (Stage.gathering, 48h, 19, true),
+    (Stage.gathering, 48h, 20, false),
+    (Stage.finished, 23h, 198, true),
+    (Stage.finished, 23h, 199, false),
+    (Stage.finished, 25h, 199, true),
+  )
+  var before = state_at(:gathering)
+  cy_alone = Match { ..sample_match(:gathering), host_id: "cy", flock: flock_of(3)[2..] }
+  if stage is :finished { before.matches.insert("OPEN", cy_alone) }
+  for i in 0..count {
+    before.matches.insert("{i}", Match { ..cy_alone, stage, created: Moment.epoch() - age })
+  }
+
+  is_joining = each(true, false)
+  broken = broken_rule(before, "cy", current => {
+    if is_joining {
+      _ = current.matches.update("CODE", game => game.add_sheep("cy", "Cy"))
+    } else {
+      current.matches.put("NEW", cy_alone)
+    }
+  })
+
+  expect if has_room { broken is none } else { broken?.contains("more matches") == true }
+}
+
 test "only the host adds a farm sheep, and a person can't be turned into one to skip their choice" {
   rule = "join a match"
   expect may_edit(state_at(:gathering), "ann", game => game.add_sheep("farm", "Pip", farm: :pip))

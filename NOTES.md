@@ -45,4 +45,5 @@ The brief doesn't settle these. Each says what the app does today.
 - Farm sheep are played by the app. Each goes by its temperament, the clover and the size of the flock, and never by anyone's choice.
 - A second sheep with the same name gets a number, as in "Sam 2". Capitals, extra spaces and invisible characters don't make a name different, but look-alike letters from another alphabet do. A name that's all invisible becomes "Sheep".
 - The first to ask for a rematch hosts it, with the same name, number of fences and farm sheep. Those who ask later join it, or host another if it has started.
-- A person can be in 20 unfinished matches at once. Their home screen lists those, and their 50 newest finished ones.
+- A person can be in 20 unfinished matches at once. They can't host or join another while they're in 200, finished or not, that were hosted in the last 24 hours.
+- A person's home screen lists their unfinished matches, and the 50 finished ones that were hosted last.

@@ -1,4 +1,5 @@
-// How large a match can be, and how many a person can have. A form shows the message that follows each `where`.
+// How large a match can be, and how many a person can have. A form shows the message that follows
+// each `where`.
 
 pub const min_sheep = 2
 pub const max_sheep = 12

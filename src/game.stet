@@ -33,6 +33,10 @@ pub fn Match.host_name(self) -> Text {
 
 // Adds a sheep, with a name and a scarf that tell it apart from the others.
 pub fn Match.add_sheep(edit self, id: Str, name: Str, farm: FarmSheep? = none) {
+  claim if has_no_sheep_twice(old self) and not (old self).has_sheep(id) {
+    has_no_sheep_twice(self)
+  }
+
   @flock.push(Sheep {
     id,
     name: sheep_names.unused(@flock, name),

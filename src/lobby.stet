@@ -1,7 +1,7 @@
 // Getting a match ready: joining it, setting it up and starting it.
 import calls
-import server/backend { User }
-import ../share/limits { FenceCount, max_current_matches, max_sheep, min_sheep }
+import server/backend { Now, User }
+import ../share/limits { FenceCount, max_current_matches, max_daily_matches, max_sheep, min_sheep }
 import ../share/sheep { FarmSheep }
 import ./access
 import ./account
@@ -30,19 +30,27 @@ export query invitation(user: User, db: State, code: Text) -> Invitation {
   }
 }
 
-export mutation join(user: User, edit db: State, code: Text) {
-  claim if succeeds { db.matches.row(code) is some(now) and now.has_sheep(user.id) }
+export mutation join(user: User, now: Now, edit db: State, code: Text) {
+  claim if succeeds {
+    db.matches.row(code) is some(saved) and saved.has_sheep(user.id)
+  }
 
-  enter(edit db, user, code, access.invited_match(db, user, code))
+  enter(edit db, user, now, code, access.invited_match(db, user, code))
 }
 
 // Saves the match with the user in it, unless they're in it already.
-pub fn enter(edit db: State, user: User, code: Str, take game: Match) {
+pub fn enter(edit db: State, user: User, now: Moment, code: Str, take game: Match) {
   if game.has_sheep(user.id) { return }
   if obstacle_to_joining(game) is some(reason) { fail calls.invalid(reason) }
-  if access.current_matches(db, user).size >= max_current_matches {
+  if db.current_match_count(user.id) >= max_current_matches {
     fail calls.invalid(
       "You're in {max_current_matches} matches already. Finish or leave one first."
+    )
+  }
+
+  if db.daily_match_count(user.id, now) >= max_daily_matches {
+    fail calls.invalid(
+      "You've been in {max_daily_matches} matches in the last 24 hours. Come back later."
     )
   }
 

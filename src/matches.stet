@@ -77,7 +77,13 @@ export mutation host(
   fence_count: FenceCount,
 ) -> Text {
   code = unused_code(db)
-  lobby.enter(edit db, user, code, Match { title, host_id: user.id, fence_count, created: tx.now })
+  lobby.enter(edit db, user, tx.now, code, Match {
+    title,
+    host_id: user.id,
+    fence_count,
+    created: tx.now,
+  })
+
   code
 }
 

@@ -1,7 +1,7 @@
 // Proves that no reply depends on what another sheep has sealed. Each function makes one call
 // twice, changing a sealed choice in between, and compares the replies, including any refusal.
 // Nothing calls this code: `stet prove` proves it. Add each new export to it.
-import server/backend { Tx, User }
+import server/backend { Now, Tx, User }
 import server/private_rows { Private }
 import ../share/limits { FenceCount, Title }
 import ../share/sheep { FarmSheep }
@@ -89,7 +89,7 @@ proof fn same_undecided(one: State, other: State, code: Text) {
 // ## Mutations
 
 pub type Move =
-  | join
+  | join(Now)
   | set_fence_count(FenceCount)
   | add_farm_sheep(FarmSheep)
   | take_back(turn: Int)
@@ -98,7 +98,7 @@ pub type Move =
 
 fn make(move: Move, user: User, edit db: State, code: Text) {
   match move {
-    :join => lobby.join(user, edit db, code)
+    :join(now) => lobby.join(user, now, edit db, code)
     :set_fence_count(count) => lobby.set_fence_count(user, edit db, code, count)
     :add_farm_sheep(sheep) => lobby.add_farm_sheep(user, edit db, code, sheep)
     :take_back(turn) => choices.take_back(user, edit db, code, turn)

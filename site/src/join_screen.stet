@@ -14,7 +14,12 @@ view JoinScreen(code: Text) at "/join/{code}" in Shell {
       for color in 0..@invitation.sheep_count { <SheepArt color={color}/> }
     </div>
     <h1>{@invitation.title}</h1>
-    <Byline class="muted" host_name={@invitation.host_name} sheep_count={@invitation.sheep_count} fence_count={@invitation.fence_count}/>
+    <Byline
+      class="muted"
+      host_name={@invitation.host_name}
+      sheep_count={@invitation.sheep_count}
+      fence_count={@invitation.fence_count}
+    />
     if @invitation.has_joined {
       <a class="button primary" href="/matches/{code}">"Go to the match"</a>
     } else if @invitation.obstacle is some(obstacle) {

@@ -13,7 +13,11 @@ view MatchScreen(code: Text) at "/matches/{code}" in Shell {
   <header>
     <hgroup>
       <h1>{@game.title}</h1>
-      <Byline host_name={@game.host_name} sheep_count={@game.flock.size} fence_count={@game.fence_count}/>
+      <Byline
+        host_name={@game.host_name}
+        sheep_count={@game.flock.size}
+        fence_count={@game.fence_count}
+      />
     </hgroup>
     if @game.stage is not :finished { <FlockMenu game={@game}/> }
   </header>

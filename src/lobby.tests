@@ -145,3 +145,25 @@ test "a host's right-to-left name is kept apart from the numbers after it" with 
     expect tab.texts(css("p bdi")) == ["דנה"]
   })
 }
+
+test "one account can't try codes quickly, and its trying holds nobody else up" {
+  set_time_limit(2m)
+  is_joining = each(true, false)
+  play(() => {
+    (ann, bo, mal) = (joined("Ann"), joined("Bo"), joined("Mal"))
+    (code, began) = (gathered([ann]), Clock.now())
+    replies = List.filled_by(1_000, i => {
+      if is_joining {
+        mal.post_call(Server.lobby.join("{i}"))
+      } else {
+        mal.post_call(Server.lobby.invitation("{i}"))
+      }
+    })
+
+    // That's 50 a second, after a burst of five seconds' worth.
+    answered = replies.count(reply => reply.status() == 404)
+    expect 250 <= answered <= 250 + (Clock.now() - began).ms() / 20
+    expect replies.count(reply => reply.status() == 429) == 1_000 - answered
+    bo.send(Server.lobby.join(code))
+  })
+}

@@ -3,7 +3,7 @@ import test_tabs { css, open_tab }
 import server/scenarios { TestClient, anonymous, checkpoint, wait }
 import ./account { join_by_form, joined, mailed_code, signed_in }
 import ./board { Board }
-import ./main { play }
+import ./main { play, play_at_usual_pace }
 import ./matches
 import ./people
 import ./reset
@@ -146,10 +146,30 @@ test "a host's right-to-left name is kept apart from the numbers after it" with 
   })
 }
 
+test "a quick player with many tabs open is never told to slow down" with test_tabs {
+  set_time_limit(2m)
+  play_at_usual_pace(() => {
+    ann = joined("Ann")
+    code = gathered([ann], fence_count: 12)
+    ann.send(Server.lobby.add_farm_sheep(code, :pip))
+    ann.send(Server.lobby.start(code))
+    tabs = List.filled_by(8, _ => ann.open_tab("/matches/{code}"))
+    for number in 1..=12 {
+      for step in ["Fence {number}", "Lead", "Lock it in", "Skip"] { tabs[0].click(step) }
+    }
+
+    wait(2s)
+    expect board_of(ann, code).stage is :finished
+    expect tabs.all(
+      tab => tab.is_visible("Results") and not tab.received_text().contains("too_many")
+    )
+  })
+}
+
 test "one account can't try codes quickly, and its trying holds nobody else up" {
   set_time_limit(2m)
   is_joining = each(true, false)
-  play(() => {
+  play_at_usual_pace(() => {
     (ann, bo, mal) = (joined("Ann"), joined("Bo"), joined("Mal"))
     (code, began) = (gathered([ann]), Clock.now())
     replies = List.filled_by(1_000, i => {

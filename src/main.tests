@@ -2,9 +2,14 @@
 import server/scenarios
 import ./account { joined }  // so that stet eval has it
 
-// Starts the server and runs a scene. Put any settings that the server needs here, as in "LIMIT=5".
-pub fn play(scene: fn()) {
-  settings: [Str] = [
+// Starts the server and runs a scene. The searches and the model send calls far faster than a
+// person, and would take a 429 for an ordinary refusal, so this lifts the limit on their pace.
+pub fn play(scene: fn()) { play_with(["CALLS_PER_SECOND=1000000"], scene) }
+
+pub fn play_at_usual_pace(scene: fn()) { play_with([], scene) }
+
+fn play_with(extra_settings: [Str], scene: fn()) {
+  settings: List<Str> = [
     "ADMIN_EMAIL=admin@example.com",
     "ADMIN_PASSWORD=a-password",
     "SMTP={scenarios.mail_relay_address("smtp")}",
@@ -12,5 +17,5 @@ pub fn play(scene: fn()) {
     "SITE_URL=https://app.example",
   ]
 
-  scenarios.run(main, settings: settings, scene)
+  scenarios.run(main, settings: settings + extra_settings, scene)
 }

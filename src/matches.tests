@@ -3,7 +3,7 @@ import server/scenarios { anonymous, kill, start, wait }
 import ./account { joined }
 import ./choices { make_choices, posted_clover }
 import ./lobby { gathered, started }
-import ./main { play }
+import ./main { play, play_at_usual_pace }
 import ./rematch
 
 with scenarios
@@ -85,7 +85,7 @@ test "a match needs a name, and from 1 to 12 fences" with test_tabs {
 // Nobody plays faster than this: one fence against a farm sheep, and then a rematch at once.
 test "a person can play 200 matches in a day, and then has to wait" {
   set_time_limit(5m)
-  play(() => {
+  play_at_usual_pace(() => {
     (ann, bo) = (joined("Ann"), joined("Bo"))
     var code = gathered([ann], fence_count: 1)
     ann.send(Server.lobby.add_farm_sheep(code, :pip))

@@ -1,4 +1,5 @@
 // The server's routes.
+import settings
 import server/backend
 import server/http
 import ./account
@@ -13,10 +14,12 @@ import ./rematch
 import ./reset
 import ./state { database }
 
-// To keep one user from filling the server, add `calls_per_tenant` (`stet doc OVERLOAD`).
 pub fn config() -> http.Config {
   http.Config {
     logged_params: ["id"],  // The log shows each mutation's id, so it mustn't be a secret.
+
+    // This is for each account. Without it, someone could find a match by trying codes.
+    calls_per_tenant_per_second: settings.int("CALLS_PER_SECOND", 1, 1_000_000) else 50,
   }
 }
 

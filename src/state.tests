@@ -90,6 +90,9 @@ test "nobody enters more matches than one person may have" {
   var before = state_at(:gathering)
   cy_alone = Match { ..sample_match(:gathering), host_id: "cy", flock: flock_of(3)[2..] }
   if stage is :finished { before.matches.insert("OPEN", cy_alone) }
+
+  // Someone else's match doesn't count, though it comes next in the index.
+  before.matches.insert("DI", Match { ..cy_alone, host_id: "di", flock: flock_of(4)[3..], stage })
   for i in 0..count {
     before.matches.insert("{i}", Match { ..cy_alone, stage, created: Moment.epoch() - age })
   }

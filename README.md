@@ -15,7 +15,7 @@ It needs Node 22.15 or later, and no settings. Creating an account takes a code 
 **The game,** for any choices and any clover (share/):
 - A sheep jumps in the first wave that starts with enough others across, and nobody who stays has seen enough go over. A flock without a leader stays put. The waves always end, and there are no more of them than sheep.
 - Each sheep gets an even share of the side that it ends up on, and only what can't go round is discarded. Leading costs one point, and nobody else can lose any. With the choices that can be saved, the sheep that pay are exactly those in the first wave.
-- A sheep's total is the sum of its own points at each fence. More points means a better place, and equal points share one. The winners are those whom nobody has beaten, and there's always at least one.
+- A sheep's total is the sum of its own points at each fence. More points means a better place, and equal points share one. The winners are those whom nobody has beaten, and there's always at least one. That's among the sheep still in the match, so it doesn't stop a host from winning by sending the leaders home (NOTES.md).
 
 **The saved data,** for every mutation, including any that's added later (src/state.stet):
 - A fence is only played once every person at it has chosen, with the choices that they made and the clover that was posted. It can't be edited afterward.
@@ -29,24 +29,26 @@ These are also checked on the rows that each save changes. The rules on a flock,
 
 **What the server accepts:**
 - A choice is accepted exactly when it's in range and its sheep is at the open fence. It's sealed as it was sent, and the last one plays the fence.
-- Taking a choice back, setting the number of fences, starting, leaving and sending home are each accepted exactly when NOTES.md allows them.
+- Taking a choice back, setting the number of fences, starting, leaving and sending home are each accepted exactly when NOTES.md allows them. Leaving and sending home only count at the turn that the call names. That the page names the one at which it asked is only tested.
 - A match's board is sent to its own sheep and to nobody else, with the flock and the fences that are saved.
 
 **That choices stay secret** (src/secrecy.stet and src/access.stet):
 - Changing another sheep's sealed choice, at any fence, and even one that was set aside, makes no difference to a board, an invitation, the lists of matches, or whether and how any move in the game is refused.
 - Joining, setting the number of fences, adding a farm sheep, taking back, leaving and sending home save nothing that depends on a sealed choice. A choice that isn't the last is saved in its sealed row alone, and taking it back removes that.
-- The compiler checks that nothing opens a sealed choice but the rules above and two functions. One shows you only your own. The other can only be called by choosing, and reveals them exactly when every person in the saved match has chosen.
+- The compiler checks that nothing opens a sealed choice but the rules above and two functions. One shows you only your own. The other can only be called by choosing, and reveals them exactly when every person in the saved match has chosen. No export outside src/choices.stet can choose, even on a copy of the data.
 - A farm sheep is told only the clover and the size of the flock.
 
 **Where the proofs stop:**
-- They trust Stet's store, and that sign-in found the right person.
+- They trust Stet's store, and that sign-in found the right person. A server that's full, or is called too quickly, refuses calls that they say are accepted.
 - Apart from the waves, they're about calls that return. They don't rule out a panic, which would save nothing.
 - The proofs of secrecy cover the exports that src/secrecy.stet lists, which leaves out those for accounts. Code that can't open a choice can still test a guess at it with `==`, so list each new export there. Nothing checks how long a reply takes, and the server's files aren't encrypted.
 
 ## What's only tested
-- That nothing else gives a choice away, such as the account routes, or what's saved by hosting, starting, a rematch or playing a fence. Scenes are played with two different secrets, comparing all that the others are sent. They cover a first fence, a later one with farm sheep, and choices that were replaced, taken back or set aside. They don't reach setting a password by a mailed link.
+- That nothing else gives a choice away, such as the account routes, or what's saved by hosting, starting, a rematch or playing a fence. Scenes are played with two different secrets, comparing all that the others are sent. They cover a first fence, a later one with farm sheep, the last sheep to choose, and choices that were replaced, taken back or set aside.
 - That the whole server follows the rules without panicking. Generated moves are played on it and on a plain model of a match (src/routes.tests).
 - That joining, hosting and adding a farm sheep are accepted when they should be, who takes over as host, the farm sheep's temperaments, rematches, and what the home screen lists. The clover that's drawn is proved to be in range, but posting it for the right flock is only tested.
+- The limits on a person's matches, which are also checked on every save, and on the pace of their calls.
+- That a flock's names can be told apart, and that the warning before a sheep goes is true.
 - Accounts, and what happens in races, lost replies, crashes and restarts. That only staff can set someone else's name is also checked on every save.
 - Everything that the page shows, including which fences it counts in the standings.
 

@@ -4,13 +4,7 @@
 The brief doesn't settle these. Each says what the app does today.
 
 - **Should a host be able to win by sending the leaders home?** Please settle this before a release. Today they can. The host can send anyone home at any fence, even a sheep that has chosen. That sheep drops out of the standings and loses all sight of the match, and a host who is left alone is shown as the winner. The alternative is that a sheep that's sent home keeps its points, its place and its view of the match, or that it can only be sent home after keeping the others waiting for some time.
-- **Can a host keep someone out?** Not before the start. Whoever is sent home from the lobby can join again at once with the same code. The alternative is to bar them from that match, which would also bar a friend who was sent home by mistake.
-- **Are finished matches kept for good?** Yes, in memory, and nobody can delete one. So each person is limited to 200 matches a day, though many accounts together could still fill a server. The alternative is to delete matches after some months.
 - **Which finished matches does the home screen list?** The 50 that were hosted last. So a slow match isn't listed when it ends if its player has finished 50 newer ones meanwhile, though its address still works. The alternative is to go by when they ended, which isn't saved yet.
-- **May a sheep refuse to jump?** Yes. "Never" is a choice to wait for more sheep than there are. Without it, nobody could keep the near side to themselves.
-- **Who posts the clover?** The app does, at random, as each fence opens. If the host did, they could pick amounts that suit them.
-- **Can a leader who has no points pay one?** Yes, so a score can go below zero.
-- **What if someone never chooses?** The fence waits. There's no timer, and nobody chooses for them. They can leave, or the host can send them home, and then the rest choose again. If it's the host who has wandered off, or whose account is disabled, the rest can only wait or leave. The alternative is to let any sheep send home one that has kept it waiting for some time.
 
 ## Rules that must always hold
 ### The game
@@ -39,15 +33,20 @@ The brief doesn't settle these. Each says what the app does today.
 
 ## Other rules
 - A match has 1 to 12 fences.
-- A fence has 2 to 5 clover for each sheep on the near side, and 1 to 7 for each on the far side.
+- The app posts the clover, at random, as each fence opens. A fence has 2 to 5 for each sheep on the near side, and 1 to 7 for each on the far side.
+- "Never" is a choice, which is to wait for more sheep than there are.
+- A leader pays even with no points, so a score can go below zero.
+- A fence waits for a sheep who never chooses, the host included. There's no timer, and nobody chooses for them.
 - A sheep that leaves during a match drops out of the standings and can't see the match any more.
 - Leaving and sending home ask first, and say what will become of a match that has started. A yes is refused if, since the question was asked, the match has started, a fence has been played or a sheep has left the open fence. The person can then try again.
 - A match ends early if it's down to one sheep. It's deleted if no person is left in it.
 - If the host leaves, the person who joined next becomes the host.
-- Someone who leaves before the start can join again with the code.
+- Before the start, the host can send any sheep home at once. A person who leaves or is sent home then can join again with the code.
 - Nobody can leave a match that's over, or be sent home from it.
 - Farm sheep are played by the app. Each goes by its temperament, the clover and the size of the flock, and never by anyone's choice.
 - A second sheep with the same name gets a number, as in "Sam 2". Capitals, extra spaces and invisible characters don't make a name different, but look-alike letters from another alphabet do. A name that's all invisible becomes "Sheep".
 - The first to ask for a rematch hosts it, with the same name, number of fences and farm sheep. Those who ask later join it, or host another if it has started.
+- Finished matches are kept for good.
 - A person can be in 20 unfinished matches at once. They can't host or join another while they're in 200, finished or not, that were hosted in the last 24 hours.
+- An account can make 50 calls a second, unless the server is set otherwise.
 - A person's home screen lists their unfinished matches, and up to 50 finished ones.

@@ -65,6 +65,25 @@ test "the 50 newest finished matches are listed, and don't count toward a person
   })
 }
 
+test "a slow match is listed first when it ends, though 50 newer ones ended before it" {
+  set_time_limit(2m)
+  play(() => {
+    bo = joined("Bo")
+    codes = List.filled_by(51, i => {
+      code = bo.send(Server.matches.host(if i == 0 { "Slow" } else { "Quick" }, 1))
+      bo.send(Server.lobby.add_farm_sheep(code, :dolly))
+      bo.send(Server.lobby.start(code))
+      if i > 0 { make_choices([bo], code, [0]) }
+      code
+    })
+
+    make_choices([bo], codes[0], [0])
+    listed = bo.send(Server.matches.past())
+    expect listed[0].title == "Slow"
+    expect listed[1..].map(game => game.code) == codes[2..].reversed()
+  })
+}
+
 test "a match needs a name, and from 1 to 12 fences" with test_tabs {
   play(() => {
     ann = joined("Ann")

@@ -1,7 +1,8 @@
 import test_tabs { css }
-import server/scenarios { anonymous, kill, start, wait }
+import server/scenarios { TestClient, anonymous, kill, start, wait }
 import ./account { joined }
 import ./choices { make_choices, posted_clover }
+import ./leaving { walk_off }
 import ./lobby { gathered, started }
 import ./main { play, play_at_usual_pace }
 import ./rematch
@@ -81,6 +82,35 @@ test "a slow match is listed first when it ends, though 50 newer ones ended befo
     listed = bo.send(Server.matches.past())
     expect listed[0].title == "Slow"
     expect listed[1..].map(game => game.code) == codes[2..].reversed()
+  })
+}
+
+type Ending = last_fence | other_leaves
+
+// When each match ends, as a rank among them, and how.
+type Endings = List<(u8, Ending)> where it.size <= 6
+
+fn end_by(ending: Ending, host: TestClient, other: TestClient, code: Str) {
+  match ending {
+    :last_fence => make_choices([host, other], code, [0, 1])
+    :other_leaves => walk_off(other, code)
+  }
+}
+
+test "finished matches are listed as they ended, latest first" (endings: Endings) {
+  set_time_limit(2m)
+  play(() => {
+    (ann, bo) = (joined("Ann"), joined("Bo"))
+    games = endings.map(((rank, ending)) => (rank, ending, started([ann, bo], fence_count: 1)))
+    var latest_first = List<Text>()
+    for (_, ending, code) in games.sorted_by(game => game.0) {
+      end_by(ending, ann, bo, code)
+      latest_first.insert(0, code)
+    }
+
+    // A rematch saves the finished match again, which mustn't move it.
+    if latest_first.last() is some(code) { _ = ann.send(Server.rematch.play_again(code)) }
+    expect ann.send(Server.matches.past()).map(game => game.code) == latest_first
   })
 }
 

@@ -4,7 +4,6 @@
 The brief doesn't settle these. Each says what the app does today.
 
 - **Should a host be able to win by sending the leaders home?** Please settle this before a release. Today they can. The host can send anyone home at any fence, even a sheep that has chosen. That sheep drops out of the standings and loses all sight of the match, and a host who is left alone is shown as the winner. The alternative is that a sheep that's sent home keeps its points, its place and its view of the match, or that it can only be sent home after keeping the others waiting for some time.
-- **Which finished matches does the home screen list?** The 50 that were hosted last. So a slow match isn't listed when it ends if its player has finished 50 newer ones meanwhile, though its address still works. The alternative is to go by when they ended, which isn't saved yet.
 
 ## Rules that must always hold
 ### The game
@@ -49,4 +48,4 @@ The brief doesn't settle these. Each says what the app does today.
 - Finished matches are kept for good.
 - A person can be in 20 unfinished matches at once. They can't host or join another while they're in 200, finished or not, that were hosted in the last 24 hours.
 - An account can make 50 calls a second, unless the server is set otherwise.
-- A person's home screen lists their unfinished matches, and up to 50 finished ones.
+- A person's home screen lists their unfinished matches, and the 50 finished ones that ended last, latest first. A match that was saved without the time that it ended goes by when it was hosted.

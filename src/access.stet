@@ -15,7 +15,7 @@ pub fn current_matches(db: State, user: User) -> List<(Text, Match)> {
   db.matches.all_by(it => it.current).under(user.id).reversed().to_list()
 }
 
-// The same for the ones that are over.
+// The same for the ones that are over, starting with the last to end.
 pub fn past_matches(db: State, user: User, limit: Size) -> List<(Text, Match)> {
   db.matches.all_by(it => it.past).under(user.id).reversed().limit(limit).to_list()
 }

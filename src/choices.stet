@@ -1,7 +1,7 @@
 // Choosing at a fence. Each call names the `turn` that its page was showing, so a late one can't
 // count at the next fence.
 import calls
-import server/backend { User }
+import server/backend { Now, User }
 import server/private_rows { Private }
 import ./access
 import ./game { Match }
@@ -9,7 +9,14 @@ import ./match_rules { is_asked }
 import ./state { Choice, State }
 
 // The last sheep's choice also plays the fence, in the same transaction.
-export mutation choose(user: User, edit db: State, code: Text, turn: Int, waits_for: Int) {
+export mutation choose(
+  user: User,
+  now: Now,
+  edit db: State,
+  code: Text,
+  turn: Int,
+  waits_for: Int,
+) {
   spec was = (old db).matches.row(code)
 
   // A choice is accepted exactly when it's in range, and its sheep is being asked for one.
@@ -38,7 +45,7 @@ export mutation choose(user: User, edit db: State, code: Text, turn: Int, waits_
 
   db.choices.put((code, turn, user.id), Private(user.id, Choice { waits_for }))
   if access.reveal_choices(db, code) is some(picks) {
-    game.play_fence(picks)
+    game.play_fence(picks, now)
     db.matches.put(code, game)
   }
 }

@@ -18,7 +18,11 @@ pub data Match {
   played: List<Fence> = [],
   leaver: Text? = none,   // the name of the last sheep to leave at the open fence
   rematch: Text? = none,  // its code
+  ended: Moment? = none,
 }
+
+// An earlier release didn't save when a match ended.
+pub fn Match.ended_at(self) -> Moment { @ended else @created }
 
 pub fn Match.has_sheep(self, id: Str) -> Bool {
   // The rules and the mutations both call this, so only this claim would notice a mistake in it.
@@ -53,7 +57,7 @@ fn unused_color(flock: [Sheep]) -> Int {
 
 // The choices so far were made for a larger flock, so an open fence starts a new turn. That also
 // keeps a host from forcing a reveal by sending the undecided home.
-pub fn Match.remove_sheep(edit self, id: Str) {
+pub fn Match.remove_sheep(edit self, id: Str, now: Moment) {
   claim if has_no_sheep_twice(old self) { has_no_sheep_twice(self) }
 
   if @stage is :choosing(_) {
@@ -62,7 +66,7 @@ pub fn Match.remove_sheep(edit self, id: Str) {
   }
 
   @flock.retain(sheep => sheep.id != id)
-  if @stage is :choosing(_) and @flock.size < min_sheep { @stage = :finished }
+  if @stage is :choosing(_) and @flock.size < min_sheep { @finish(now) }
 }
 
 pub fn Match.open_fence(edit self) {
@@ -72,10 +76,15 @@ pub fn Match.open_fence(edit self) {
 }
 
 // Records the choices at the open fence, and goes on to the next one or to the end.
-pub fn Match.play_fence(edit self, take picks: List<Pick>) {
+pub fn Match.play_fence(edit self, take picks: List<Pick>, now: Moment) {
   :choosing(pasture) = @stage else panic("a fence is open")
   @played.push(Fence { pasture, picks })
-  if @played.size < @fence_count { @open_fence() } else { @stage = :finished }
+  if @played.size < @fence_count { @open_fence() } else { @finish(now) }
+}
+
+fn Match.finish(edit self, now: Moment) {
+  @stage = :finished
+  @ended = now
 }
 
 // The far side is usually the richer one, but often not by enough to pay for leading.

@@ -1,20 +1,27 @@
 // Leaving a match, and being sent home from one. Each call names the `turn` that its page was
 // showing, since what it costs to go depends on how far the match has come.
 import calls
-import server/backend { User }
+import server/backend { Now, User }
 import ./access
 import ./game { Match }
 import ./state { State }
 
-export mutation leave(user: User, edit db: State, code: Text, turn: Int) {
+export mutation leave(user: User, now: Now, edit db: State, code: Text, turn: Int) {
   claim succeeds == ((old db).matches.row(code) is some(was) and can_go(was, turn, user.id))
   claim if succeeds { has_gone(old db, db, code, user.id) }
 
   game = access.own_match(db, user, code)
-  see_off(edit db, code, game, turn, user.id)
+  see_off(edit db, now, code, game, turn, user.id)
 }
 
-export mutation send_home(user: User, edit db: State, code: Text, turn: Int, sheep_id: Text) {
+export mutation send_home(
+  user: User,
+  now: Now,
+  edit db: State,
+  code: Text,
+  turn: Int,
+  sheep_id: Text,
+) {
   claim succeeds
     == ((old db).matches.row(code) is some(was)
       and was.host_id == user.id
@@ -24,10 +31,10 @@ export mutation send_home(user: User, edit db: State, code: Text, turn: Int, she
 
   game = access.hosted_match(db, user, code)
   if not game.has_sheep(sheep_id) { fail calls.invalid("That sheep has already gone.") }
-  see_off(edit db, code, game, turn, sheep_id)
+  see_off(edit db, now, code, game, turn, sheep_id)
 }
 
-fn see_off(edit db: State, code: Str, take game: Match, turn: Int, sheep_id: Str) {
+fn see_off(edit db: State, now: Moment, code: Str, take game: Match, turn: Int, sheep_id: Str) {
   if game.stage is :finished {
     fail calls.invalid("This match is over, so its results stand.")
   }
@@ -42,7 +49,7 @@ fn see_off(edit db: State, code: Str, take game: Match, turn: Int, sheep_id: Str
     game.host_id = heir.id
   }
 
-  game.remove_sheep(sheep_id)
+  game.remove_sheep(sheep_id, now)
   db.matches.put(code, game)
 }
 

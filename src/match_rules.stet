@@ -100,3 +100,8 @@ pub fn keeps_course(was: Match, now: Match) -> Bool {
     now.stage is :finished
   }
 }
+
+pub fn keeps_time(was: Match, now: Match, time: Moment) -> Bool {
+  ends = was.stage is not :finished and now.stage is :finished
+  now.created == was.created and now.ended_at() == (if ends { time } else { was.ended_at() })
+}

@@ -89,21 +89,21 @@ proof fn same_undecided(one: State, other: State, code: Text) {
 // ## Mutations
 
 pub type Move =
-  | join(Now)
+  | join
   | set_fence_count(FenceCount)
   | add_farm_sheep(FarmSheep)
   | take_back(turn: Int)
   | leave(turn: Int)
   | send_home(turn: Int, sheep_id: Text)
 
-fn make(move: Move, user: User, edit db: State, code: Text) {
+fn make(move: Move, user: User, now: Now, edit db: State, code: Text) {
   match move {
-    :join(now) => lobby.join(user, now, edit db, code)
+    :join => lobby.join(user, now, edit db, code)
     :set_fence_count(count) => lobby.set_fence_count(user, edit db, code, count)
     :add_farm_sheep(sheep) => lobby.add_farm_sheep(user, edit db, code, sheep)
     :take_back(turn) => choices.take_back(user, edit db, code, turn)
-    :leave(turn) => leaving.leave(user, edit db, code, turn)
-    :send_home(turn, sheep_id) => leaving.send_home(user, edit db, code, turn, sheep_id)
+    :leave(turn) => leaving.leave(user, now, edit db, code, turn)
+    :send_home(turn, sheep_id) => leaving.send_home(user, now, edit db, code, turn, sheep_id)
   }
 }
 
@@ -124,6 +124,7 @@ pub fn move_keeps(
   secret: Secret,
   move: Move,
   user: User,
+  now: Now,
   edit db: State,
   code: Text,
 ) -> ProofOnly<Bool> fails nothing {
@@ -133,8 +134,8 @@ pub fn move_keeps(
 
   // allow(lost-edit): the second world is only compared with the first.
   change(edit other, secret)
-  reply = reply_to(() => make(move, user, edit db, code))
-  other_reply = reply_to(() => make(move, user, edit other, code))
+  reply = reply_to(() => make(move, user, now, edit db, code))
+  other_reply = reply_to(() => make(move, user, now, edit other, code))
   proof_only(identical(reply, other_reply) and agree_but_for(secret, db, other))
 }
 
@@ -157,6 +158,7 @@ fn is_refused_alike<E>(
 pub fn choosing_keeps(
   secret: Secret,
   user: User,
+  now: Now,
   edit db: State,
   code: Text,
   turn: Int,
@@ -167,7 +169,7 @@ pub fn choosing_keeps(
   is_refused_alike(
     secret,
     edit db,
-    world => choices.choose(user, edit world, code, turn, waits_for),
+    world => choices.choose(user, now, edit world, code, turn, waits_for),
   )
 }
 

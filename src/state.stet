@@ -19,15 +19,20 @@ pub data Choice { waits_for: Int }
 // By the match's code, its turn and the sheep's id.
 pub type Choices = store.Table<(Text, Int, Text), Private<Choice>>
 
-// Each person's matches, by their id and then by when the match was made.
-pub data MatchIndexes { current: store.Index<(Text, Moment)>, past: store.Index<(Text, Moment)> }
+// Each person's matches, by their id and then by a time.
+pub data MatchIndexes {
+  all: store.Index<(Text, Moment)>,      // by when it was hosted
+  current: store.Index<(Text, Moment)>,  // by when it was hosted
+  past: store.Index<(Text, Moment)>,     // by when it ended
+}
 
 pub MatchIndexes is store.Indexes<Text, Match> {
   fn add_keys(edit self, _code: Text, game: Match) {
     for sheep in game.flock {
       if not sheep.is_person() { continue }
+      @all.add((sheep.id, game.created))
       if game.stage is :finished {
-        @past.add((sheep.id, game.created))
+        @past.add((sheep.id, game.ended_at()))
       } else {
         @current.add((sheep.id, game.created))
       }
@@ -50,9 +55,7 @@ pub fn State.current_match_count(self, user_id: Str) -> Int {
 
 // How many of the person's matches, finished or not, were hosted in the 24 hours up to now.
 pub fn State.daily_match_count(self, user_id: Str, now: Moment) -> Int {
-  start = (Text(user_id), now - 24h)
-  @matches.all_by(it => it.current).under(user_id).from(start).count()
-    + @matches.all_by(it => it.past).under(user_id).from(start).count()
+  @matches.all_by(it => it.all).under(user_id).from((Text(user_id), now - 24h)).count()
 }
 
 pub const database = saved_state.Database<State>.new()
@@ -165,6 +168,10 @@ pub State is saved_state.Stored {
     kept_asks_afresh =
       tx.keeps_rule("choices are set aside when a sheep leaves, and only then", asks_afresh)
     proved require kept_asks_afresh
+
+    keeps_time = all_edits(before, after, (_, was, now) => match_rules.keeps_time(was, now, tx.now))
+    kept_time = tx.keeps_rule("a match's times are when those things happened", keeps_time)
+    proved require kept_time
 
     // No mutation can break an invariant, so they never refuse a player's move.
     if not tx.skips_proof {

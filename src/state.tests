@@ -3,6 +3,7 @@
 import ../share/fence { Pasture, Pick, fence_with, flock_of }
 import ./game { Stage }
 
+const now = Moment.epoch() + 1h  // when each change is made
 const pasture = Pasture { near: 4, far: 9 }
 const at_fence = Stage.choosing(pasture)
 
@@ -28,7 +29,7 @@ fn state_at(stage: Stage) -> State { state_with(sample_match(stage)) }
 
 // Returns the name of the first rule that `user_id` would break by this change.
 fn broken_rule(before: State, user_id: Str, role: Int = 0, make_edit: fn(edit State)) -> Text? {
-  var after = copy before, tx = saved_state.fake_tx(user_id, Moment.epoch(), role)
+  var after = copy before, tx = saved_state.fake_tx(user_id, now, role)
   make_edit(edit after)
   saved_state.run_rules(before, after, edit tx)
   tx.broken_rule.map(error => "{error}")
@@ -93,8 +94,10 @@ test "nobody enters more matches than one person may have" {
 
   // Someone else's match doesn't count, though it comes next in the index.
   before.matches.insert("DI", Match { ..cy_alone, host_id: "di", flock: flock_of(4)[3..], stage })
+
+  // A match counts from when it was hosted, however lately it ended.
   for i in 0..count {
-    before.matches.insert("{i}", Match { ..cy_alone, stage, created: Moment.epoch() - age })
+    before.matches.insert("{i}", Match { ..cy_alone, stage, created: now - age, ended: now })
   }
 
   is_joining = each(true, false)
@@ -134,19 +137,40 @@ test "only the host sets the number of fences, and starts the match" {
 
 test "only the host sends another sheep home, or hands the match over" {
   rule = "sends another sheep home"
-  expect may_edit(state_at(at_fence), each("ann", "bo"), game => game.remove_sheep("bo"))
-  expect edit_breaks(rule, state_at(at_fence), "bo", game => game.remove_sheep("ann"))
+  expect may_edit(state_at(at_fence), each("ann", "bo"), game => game.remove_sheep("bo", now))
+  expect edit_breaks(rule, state_at(at_fence), "bo", game => game.remove_sheep("ann", now))
   expect edit_breaks(rule, state_at(at_fence), "bo", game => { game.host_id = "bo" })
-  expect edit_breaks("a match ends", state_at(:finished), "ann", game => game.remove_sheep("bo"))
+  expect edit_breaks(
+    "a match ends",
+    state_at(:finished),
+    "ann",
+    game => game.remove_sheep("bo", now),
+  )
 }
 
 test "a match is only deleted by the last person in it" {
   rule = "only deleted"
   var alone = state_at(:gathering)
   expect breaks(rule, alone, "ann", current => current.matches.remove("CODE"))
-  _ = alone.matches.update("CODE", game => game.remove_sheep("bo"))
+  _ = alone.matches.update("CODE", game => game.remove_sheep("bo", now))
   expect is_allowed(alone, "ann", current => current.matches.remove("CODE"))
   expect breaks(rule, alone, "bo", current => current.matches.remove("CODE"))
+}
+
+test "a match's times are when those things happened" {
+  rule = "a match's times"
+  expect edit_breaks(rule, state_at(at_fence), "bo", game => game.remove_sheep("bo", now - 1s))
+  expect edit_breaks(rule, state_at(:finished), "bo", game => { game.ended = now })
+  expect edit_breaks(rule, state_at(at_fence), "ann", game => { game.created -= 1h })
+}
+
+test "a match that was saved without its end is listed by when it was hosted" {
+  var db = State {}
+  over = sample_match(:finished)
+  db.matches.insert("A", Match { ..over, created: now + 2h })
+  db.matches.insert("B", Match { ..over, ended: now + 1h })
+  db.matches.insert("C", Match { ..over, created: now })
+  expect db.matches.all_by(it => it.past).under("bo").keys() == ["C", "B", "A"]
 }
 
 // ## Flocks
@@ -165,8 +189,9 @@ test "a fence is never open to one sheep" {
   alone = state_with(Match { ..sample_match(:gathering), flock: flock_of(1) })
   expect edit_breaks("at least 2", alone, "ann", game => game.open_fence())
   expect edit_breaks("at least 2", state_at(at_fence), "bo", game => {
-    game.remove_sheep("bo")
+    game.remove_sheep("bo", now)
     game.stage = at_fence
+    game.ended = none
   })
 }
 
@@ -179,7 +204,7 @@ test "the host is a person in the flock" {
   (rule, before) = ("the host is a person", state_at(:gathering))
   expect may_edit(before, "ann", game => { game.host_id = "bo" })
   expect edit_breaks(rule, before, "ann", game => { game.host_id = "cy" })
-  expect edit_breaks(rule, before, "ann", game => game.remove_sheep("ann"))
+  expect edit_breaks(rule, before, "ann", game => game.remove_sheep("ann", now))
   expect edit_breaks(rule, before, "ann", game => {
     game.add_sheep("farm", "Pip", farm: :pip)
     game.host_id = "farm"
@@ -225,16 +250,16 @@ test "no choice is revealed until every sheep has made one" {
   rule = "a fence is played"
   var only_ann = state_at(at_fence)
   seal(edit only_ann, "ann", 0)
-  expect edit_breaks(rule, only_ann, "ann", game => game.play_fence(picks_of([0])))
-  expect edit_breaks(rule, only_ann, "ann", game => game.play_fence(picks_of([0, 1])))
-  expect may_edit(both_chosen(), "ann", game => game.play_fence(picks_of([0, 1])))
+  expect edit_breaks(rule, only_ann, "ann", game => game.play_fence(picks_of([0]), now))
+  expect edit_breaks(rule, only_ann, "ann", game => game.play_fence(picks_of([0, 1]), now))
+  expect may_edit(both_chosen(), "ann", game => game.play_fence(picks_of([0, 1]), now))
 }
 
 test "what's revealed is what was chosen, at the clover that was posted" {
   rule = "a fence is played"
-  expect edit_breaks(rule, both_chosen(), "ann", game => game.play_fence(picks_of([0, 2])))
+  expect edit_breaks(rule, both_chosen(), "ann", game => game.play_fence(picks_of([0, 2]), now))
   expect edit_breaks(rule, both_chosen(), "ann", game => {
-    game.play_fence(picks_of([0, 1]))
+    game.play_fence(picks_of([0, 1]), now)
     game.played[0].pasture.far = 99
   })
 }
@@ -242,7 +267,7 @@ test "what's revealed is what was chosen, at the clover that was posted" {
 test "a fence that has been played never changes" {
   rule = "a fence is played"
   var played = both_chosen()
-  _ = played.matches.update("CODE", game => game.play_fence(picks_of([0, 1])))
+  _ = played.matches.update("CODE", game => game.play_fence(picks_of([0, 1]), now))
   expect edit_breaks(rule, played, "ann", game => { game.played[0].picks[0].waits_for = 2 })
   expect edit_breaks(rule, played, "ann", game => game.played.clear())
 }
@@ -258,7 +283,7 @@ test "posted clover stays, and a match ends at its last fence" {
   _ = at_last_fence.matches.update("CODE", game => { game.fence_count = 1 })
   (before, next) = each((at_last_fence, richer), (both_chosen(), Stage.finished))
   expect edit_breaks(rule, before, "ann", game => {
-    game.play_fence(picks_of([0, 1]))
+    game.play_fence(picks_of([0, 1]), now)
     game.stage = next
   })
 }
@@ -267,7 +292,7 @@ test "the choices from an earlier turn never count again" {
   rule = "posted clover stays"
   expect edit_breaks(rule, both_chosen(), "ann", game => { game.turn -= 1 })
   expect edit_breaks(rule, both_chosen(), "ann", game => {
-    game.play_fence(picks_of([0, 1]))
+    game.play_fence(picks_of([0, 1]), now)
     game.turn = 0
   })
 }
@@ -281,14 +306,14 @@ test "choices are set aside when a sheep leaves, and only then" {
   rule = "choices are set aside"
   var three = both_chosen()
   _ = three.matches.update("CODE", game => { game.flock = flock_of(3) })
-  expect may_edit(three, "ann", game => game.remove_sheep("cy"))
+  expect may_edit(three, "ann", game => game.remove_sheep("cy", now))
   expect edit_breaks(rule, three, "ann", game => game.flock.truncate(2))
   expect edit_breaks(rule, three, "ann", game => { game.turn += 1 })
 
   seal(edit three, "cy", 3)
   expect edit_breaks(rule, three, "ann", game => {
-    game.play_fence(picks_of([0, 1, 3]))
-    game.remove_sheep("cy")
+    game.play_fence(picks_of([0, 1, 3]), now)
+    game.remove_sheep("cy", now)
   })
 }
 
@@ -317,7 +342,7 @@ test "a farm sheep's choice is from 0 to the size of its flock too" {
 
 fn play_with(edit game: Match, choices: [Int]) {
   picks = List.filled_by(choices.size, i => Pick { sheep: game.flock[i], waits_for: choices[i] })
-  game.play_fence(picks)
+  game.play_fence(picks, now)
 }
 
 test "a sealed choice is filed under its owner" {

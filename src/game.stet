@@ -18,10 +18,12 @@ pub data Match {
   played: List<Fence> = [],
   leaver: Text? = none,   // the name of the last sheep to leave at the open fence
   rematch: Text? = none,  // its code
+  asked: Moment? = none,  // when the turn began
   ended: Moment? = none,
 }
 
-// An earlier release didn't save when a match ended.
+// An earlier release didn't save these two times.
+pub fn Match.asked_at(self) -> Moment { @asked else @created }
 pub fn Match.ended_at(self) -> Moment { @ended else @created }
 
 pub fn Match.has_sheep(self, id: Str) -> Bool {
@@ -62,24 +64,29 @@ pub fn Match.remove_sheep(edit self, id: Str, now: Moment) {
 
   if @stage is :choosing(_) {
     @leaver = @flock.first_where(sheep => sheep.id == id)?.name
-    @turn += 1
+    @ask(now)
   }
 
   @flock.retain(sheep => sheep.id != id)
   if @stage is :choosing(_) and @flock.size < min_sheep { @finish(now) }
 }
 
-pub fn Match.open_fence(edit self) {
+pub fn Match.open_fence(edit self, now: Moment) {
   @stage = :choosing(random_pasture(@flock.size))
-  @turn += 1
+  @ask(now)
   @leaver = none
+}
+
+fn Match.ask(edit self, now: Moment) {
+  @turn += 1
+  @asked = now
 }
 
 // Records the choices at the open fence, and goes on to the next one or to the end.
 pub fn Match.play_fence(edit self, take picks: List<Pick>, now: Moment) {
   :choosing(pasture) = @stage else panic("a fence is open")
   @played.push(Fence { pasture, picks })
-  if @played.size < @fence_count { @open_fence() } else { @finish(now) }
+  if @played.size < @fence_count { @open_fence(now) } else { @finish(now) }
 }
 
 fn Match.finish(edit self, now: Moment) {

@@ -12,7 +12,7 @@ test "the clover grows with the flock" {
   for i in 0..3 { game.add_sheep("{i}", "Sam") }
   var pastures = List<Pasture>()
   for _ in 0..1_000 {
-    game.open_fence()
+    game.open_fence(Moment.epoch())
     if game.stage is :choosing(posted) { pastures.push(posted) }
   }
 

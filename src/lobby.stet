@@ -83,7 +83,7 @@ export mutation add_farm_sheep(user: User, edit db: State, code: Text, sheep: Fa
   db.matches.put(code, game)
 }
 
-export mutation start(user: User, edit db: State, code: Text) {
+export mutation start(user: User, now: Now, edit db: State, code: Text) {
   claim succeeds
     == ((old db).matches.row(code) is some(was)
       and may_set_up(was, user.id)
@@ -92,7 +92,7 @@ export mutation start(user: User, edit db: State, code: Text) {
 
   var game = match_to_set_up(db, user, code)
   if game.flock.size < min_sheep { fail calls.invalid("It takes two sheep to make a flock.") }
-  game.open_fence()
+  game.open_fence(now)
   db.matches.put(code, game)
 }
 

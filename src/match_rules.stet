@@ -3,6 +3,7 @@
 import server/private_rows
 import ../share/fence { Fence, Pick }
 import ../share/limits { min_sheep }
+import ../share/sheep { Sheep }
 import ./game { Match }
 import ./state { Choices }
 
@@ -29,6 +30,13 @@ pub fn host_sends_home(was: Match, now: Match, user_id: Str) -> Bool {
   user_id == was.host_id
     or (now.host_id == was.host_id
       and was.flock.all(it => it.id == user_id or now.has_sheep(it.id)))
+}
+
+// Whether this sheep is a person who still has no choice in, two minutes after it was asked.
+pub fn is_overdue(sheep: Sheep, code: Str, game: Match, choices: Choices, time: Moment) -> Bool {
+  sheep.is_person()
+    and not choices.has((code, game.turn, sheep.id))
+    and time - game.asked_at() >= 2m
 }
 
 pub fn may_delete(game: Match, user_id: Str) -> Bool {
@@ -103,5 +111,7 @@ pub fn keeps_course(was: Match, now: Match) -> Bool {
 
 pub fn keeps_time(was: Match, now: Match, time: Moment) -> Bool {
   ends = was.stage is not :finished and now.stage is :finished
-  now.created == was.created and now.ended_at() == (if ends { time } else { was.ended_at() })
+  now.created == was.created
+    and now.asked_at() == (if now.turn > was.turn { time } else { was.asked_at() })
+    and now.ended_at() == (if ends { time } else { was.ended_at() })
 }

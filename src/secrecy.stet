@@ -173,11 +173,16 @@ pub fn choosing_keeps(
   )
 }
 
-pub fn starting_keeps(secret: Secret, user: User, edit db: State, code: Text) -> ProofOnly<Bool>
-    fails nothing {
+pub fn starting_keeps(
+  secret: Secret,
+  user: User,
+  now: Now,
+  edit db: State,
+  code: Text,
+) -> ProofOnly<Bool> fails nothing {
   claim result
 
-  is_refused_alike(secret, edit db, world => lobby.start(user, edit world, code))
+  is_refused_alike(secret, edit db, world => lobby.start(user, now, edit world, code))
 }
 
 pub fn hosting_keeps(

@@ -128,6 +128,20 @@ pub State is saved_state.Stored {
     )
     proved require kept_host_sends_home
 
+    waits_first = all_edits(before, after, (code, was, now) => {
+      was.stage is :gathering or was.flock.all(sheep => {
+        sheep.id == tx.user_id
+          or now.has_sheep(sheep.id)
+          or match_rules.is_overdue(sheep, code, was, before.choices, tx.now)
+      })
+    })
+
+    kept_waits_first = tx.keeps_rule(
+      "a sheep is only sent home from a fence once it has kept the flock waiting",
+      waits_first,
+    )
+    proved require kept_waits_first
+
     last_one_out = matches.all_changes(before.matches, (_, was, now) => {
       if was is some(game) and now is none {
         match_rules.may_delete(game, tx.user_id)

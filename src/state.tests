@@ -130,8 +130,8 @@ test "only the host sets the number of fences, and starts the match" {
   expect edit_breaks(rule, state_at(:gathering), "bo", game => { game.fence_count = 9 })
   expect edit_breaks(rule, state_at(at_fence), "ann", game => { game.fence_count = 9 })
 
-  expect may_edit(state_at(:gathering), "ann", game => game.open_fence())
-  expect edit_breaks(rule, state_at(:gathering), "bo", game => game.open_fence())
+  expect may_edit(state_at(:gathering), "ann", game => game.open_fence(now))
+  expect edit_breaks(rule, state_at(:gathering), "bo", game => game.open_fence(now))
   expect edit_breaks(rule, state_at(at_fence), "ann", game => { game.stage = :gathering })
 }
 
@@ -148,6 +148,23 @@ test "only the host sends another sheep home, or hands the match over" {
   )
 }
 
+test "a sheep is only sent home from a fence once it has kept the flock waiting" {
+  (rule, open) = ("kept the flock waiting", sample_match(at_fence))
+  var with_farm_sheep = copy open
+  with_farm_sheep.flock[1].farm = :pip
+  (before, is_fair) = each(
+    (state_with(Match { ..open, asked: now - 2m }), true),
+    (state_with(Match { ..open, asked: now - 2m + 1ms }), false),
+    (state_with(Match { ..open, asked: now + 1h }), false),  // The clock was set back.
+    (state_with(Match { ..open, created: now - 2m }), true),
+    (state_with(Match { ..open, created: now - 2m + 1ms }), false),
+    (state_with(with_farm_sheep), false),
+    (both_chosen(), false),
+  )
+  expect may_edit(before, "ann", game => game.remove_sheep("bo", now)) == is_fair
+  expect edit_breaks(rule, before, "ann", game => game.remove_sheep("bo", now)) != is_fair
+}
+
 test "a match is only deleted by the last person in it" {
   rule = "only deleted"
   var alone = state_at(:gathering)
@@ -160,6 +177,8 @@ test "a match is only deleted by the last person in it" {
 test "a match's times are when those things happened" {
   rule = "a match's times"
   expect edit_breaks(rule, state_at(at_fence), "bo", game => game.remove_sheep("bo", now - 1s))
+  expect edit_breaks(rule, state_at(:gathering), "ann", game => game.open_fence(now - 2m))
+  expect edit_breaks(rule, state_at(at_fence), "ann", game => { game.asked = now - 2m })
   expect edit_breaks(rule, state_at(:finished), "bo", game => { game.ended = now })
   expect edit_breaks(rule, state_at(at_fence), "ann", game => { game.created -= 1h })
 }
@@ -187,7 +206,7 @@ test "a flock has at most 12 sheep" {
 
 test "a fence is never open to one sheep" {
   alone = state_with(Match { ..sample_match(:gathering), flock: flock_of(1) })
-  expect edit_breaks("at least 2", alone, "ann", game => game.open_fence())
+  expect edit_breaks("at least 2", alone, "ann", game => game.open_fence(now))
   expect edit_breaks("at least 2", state_at(at_fence), "bo", game => {
     game.remove_sheep("bo", now)
     game.stage = at_fence

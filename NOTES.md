@@ -22,6 +22,7 @@ The brief doesn't settle these. Each says what the app does today.
 13. When a sheep leaves during a match, the choices at the open fence are set aside, and everyone chooses again at the same clover.
 14. A flock has at most 12 sheep, none twice, and at least 2 at any fence. Its host is a person in it.
 15. Of the sheep still in the match, the most points wins. Sheep with equal points share a place, including first.
+16. During a match, a sheep is only sent home while it's keeping the flock waiting, and at least two minutes after it was asked.
 
 ### Who may see and do what
 - **A visitor** can read how to play, try the practice field, create an account and sign in.
@@ -37,6 +38,7 @@ The brief doesn't settle these. Each says what the app does today.
 - A leader pays even with no points, so a score can go below zero.
 - A fence waits for a sheep who never chooses, the host included. There's no timer, and nobody chooses for them.
 - A sheep that leaves during a match drops out of the standings and can't see the match any more.
+- During a match, the host can only send home another person who has no choice in at the open fence. The two minutes run from when that fence opened, or when its choices were last set aside, and taking a choice back doesn't start them again. A match that was saved without that time goes by when it was hosted.
 - Leaving and sending home ask first, and say what will become of a match that has started. A yes is refused if, since the question was asked, the match has started, a fence has been played or a sheep has left the open fence. The person can then try again.
 - A match ends early if it's down to one sheep. It's deleted if no person is left in it.
 - If the host leaves, the person who joined next becomes the host.

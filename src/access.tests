@@ -1,6 +1,6 @@
 import server/access_test { Customer }
 import server/request_search
-import server/scenarios { anonymous }
+import server/scenarios { anonymous, wait }
 import server/two_worlds
 import ./account { joined, signed_in, use_password_routes }
 import ./choices { make_choice, make_choices }
@@ -32,12 +32,14 @@ test "nobody can tell what a sheep has chosen while another is undecided" with s
     // These show the test how to send a sheep home, and how to leave, once Bo has chosen.
     for person in [bo, di] {
       other = started([ann, person])
+      wait(2m)
       ann.send(Server.leaving.send_home(other, 1, board_of(person, other).my_id))
     }
 
     cy.send(Server.leaving.leave(started([ann, cy]), 1))
     code = started([ann, bo, cy, di])
     make_choice(cy, code, 1)
+    wait(2m)
     _ = worlds.secretly_either(
       owner: bo,
       outsiders: [ann, cy, signed_in("admin"), anonymous()],
@@ -86,7 +88,8 @@ fn set_up_users(name: Str) -> Customer {
     (invited("clerk-{name}", :staff), invited("left-{name}", :staff))
 
   friend = joined("friend-{name}")
-  _ = gathered([user, friend])
+  lobby_code = gathered([user, friend, leaver])
+  user.send(Server.leaving.send_home(lobby_code, 0, board_of(leaver, lobby_code).my_id))
   make_choices([user, friend], started([user, friend], fence_count: 1), [0, 1])
   code = started([user, friend, leaver])
   make_choices([user, friend, leaver, user], code, [0, 1, 3, 2])

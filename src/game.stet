@@ -1,6 +1,7 @@
 // A match as it's saved. `match` is a keyword, so a variable that holds one is called `game`.
 import ../share/fence { Fence, Pasture, Pick }
 import ../share/limits { FenceCount, Title, min_sheep }
+import ../share/patience { time_to_choose }
 import ../share/sheep { FarmSheep, Sheep }
 import ./sheep_names
 import ./valid_rows { has_no_sheep_twice }
@@ -25,6 +26,11 @@ pub data Match {
 // An earlier release didn't save these two times.
 pub fn Match.asked_at(self) -> Moment { @asked else @created }
 pub fn Match.ended_at(self) -> Moment { @ended else @created }
+
+// How much longer the flock has to choose, before the host can send anyone home.
+pub fn Match.time_left(self, now: Moment) -> Duration {
+  max(0s, time_to_choose - (now - @asked_at()))
+}
 
 pub fn Match.has_sheep(self, id: Str) -> Bool {
   // The rules and the mutations both call this, so only this claim would notice a mistake in it.

@@ -2,6 +2,7 @@
 // showing, since what it costs to go depends on how far the match has come.
 import calls
 import server/backend { Now, User }
+import ../share/patience
 import ./access
 import ./game { Match }
 import ./state { State }
@@ -11,7 +12,8 @@ export mutation leave(user: User, now: Now, edit db: State, code: Text, turn: In
   claim if succeeds { has_gone(old db, db, code, user.id) }
 
   game = access.own_match(db, user, code)
-  see_off(edit db, now, code, game, turn, user.id)
+  check_turn(game, turn)
+  see_off(edit db, now, code, game, user.id)
 }
 
 export mutation send_home(
@@ -26,15 +28,26 @@ export mutation send_home(
     == ((old db).matches.row(code) is some(was)
       and was.host_id == user.id
       and was.has_sheep(user.id)
-      and can_go(was, turn, sheep_id))
+      and can_go(was, turn, sheep_id)
+      and (was.stage is :gathering or keeps_flock_waiting(old db, code, was, sheep_id, now)))
   claim if succeeds { has_gone(old db, db, code, sheep_id) }
 
   game = access.hosted_match(db, user, code)
-  if not game.has_sheep(sheep_id) { fail calls.invalid("That sheep has already gone.") }
-  see_off(edit db, now, code, game, turn, sheep_id)
+  sheep = game.flock.first_where(it => it.id == sheep_id)
+    else fail calls.invalid("That sheep has already gone.")
+  check_turn(game, turn)
+  if game.stage is :choosing(_) {
+    has_chosen = access.has_chosen(db, code, game, sheep_id)
+    is_time_up = game.time_left(now) == 0s
+    if patience.obstacle(sheep, game.host_id, has_chosen, is_time_up) is some(obstacle) {
+      fail calls.invalid(obstacle.refusal)
+    }
+  }
+
+  see_off(edit db, now, code, game, sheep_id)
 }
 
-fn see_off(edit db: State, now: Moment, code: Str, take game: Match, turn: Int, sheep_id: Str) {
+fn check_turn(game: Match, turn: Int) {
   if game.stage is :finished {
     fail calls.invalid("This match is over, so its results stand.")
   }
@@ -42,7 +55,9 @@ fn see_off(edit db: State, now: Moment, code: Str, take game: Match, turn: Int, 
   if turn != game.turn {
     fail calls.invalid("The match moved on while you were deciding, so nobody has gone.")
   }
+}
 
+fn see_off(edit db: State, now: Moment, code: Str, take game: Match, sheep_id: Str) {
   if sheep_id == game.host_id {
     heir = game.flock.first_where(sheep => sheep.is_person() and sheep.id != sheep_id)
       else return delete(edit db, code)
@@ -60,6 +75,15 @@ fn delete(edit db: State, code: Str) {
 
 spec fn can_go(game: Match, turn: Int, sheep_id: Str) -> Bool {
   game.stage is not :finished and game.turn == turn and game.has_sheep(sheep_id)
+}
+
+// Whether it's a person other than the host, with no choice in two minutes after it was asked.
+spec fn keeps_flock_waiting(db: State, code: Str, game: Match, sheep_id: Str, now: Moment) -> Bool {
+  sheep_id != game.host_id
+    and game.flock.first_where(sheep => sheep.id == sheep_id) is some(found)
+    and found.farm is none
+    and db.choices.row((code, game.turn, sheep_id)) is none
+    and now - (game.asked else game.created) >= 120s
 }
 
 // If the match is still there, it has lost this sheep and no other.

@@ -19,6 +19,7 @@ test "sending the last undecided sheep home reveals nothing, and the rest choose
     code = started([ann, bo, cy])
     make_choices([ann, bo], code, [0, 2])
     seen = board_of(cy, code)
+    wait(2m)
     sending = Server.leaving.send_home(code, seen.turn, seen.my_id)
     expect bo.send(sending) fails e and e.message == "Only the host can do that."
     ann.send(sending)
@@ -55,6 +56,7 @@ test "someone who goes before the start can join again, but not someone who goes
     expect board_of(bo, code).flock.map(sheep => sheep.name) == ["Ann", "Cy", "Bo"]
 
     ann.send(Server.lobby.start(code))
+    wait(2m)
     ann.send(Server.leaving.send_home(code, 1, bo_id))
     expect bo.send(Server.lobby.join(code)) fails e and e.message.contains("already started")
   })
@@ -93,6 +95,7 @@ test "the host sends a dozing sheep home, and another leaves" with test_tabs {
     [ann, bo, cy] = people.map(person => person.open_tab("/matches/{code}"))[..] else never
     lock_in(bo, "After 2")
     ann.click("After 2")
+    wait(2m)
     ann.click("Match options")
     ann.click("Send Cy home")
     ann.click("Send home")
@@ -137,10 +140,12 @@ type Way = host_leaves | last_leaves | last_is_sent_home
 
 // Opens the question on the page of whoever decides, and returns that page and the button for yes.
 fn ask(way: Way, people: [TestClient], code: Str) -> (BrowserTab, Text) {
+  if way is :last_is_sent_home { wait(2m) }
   tab = people[if way is :last_leaves { people.size - 1 } else { 0 }].open_tab("/matches/{code}")
   tab.click("Match options")
   if way is :last_is_sent_home {
-    tab.click("Send {board_of(people[0], code).flock.last()?.name else ""} home")
+    last = board_of(people[0], code).flock.last_where(sheep => sheep.is_person())
+    tab.click("Send {last?.name else ""} home")
     return (tab, "Send home")
   }
 
@@ -161,7 +166,7 @@ fn true_warning(stranger: TestClient, code: Str) -> Text {
 test "a sheep's going does what the warning said, in any flock" with test_tabs {
   set_time_limit(2m)
   (way, person_count, farm_count) = (Way.all[each(0..3)], each(1..=3), each(0..=2))
-  if person_count + farm_count < 2 { return }
+  if person_count + farm_count < 2 or (way is :last_is_sent_home and person_count < 2) { return }
   play(() => {
     people = List.filled_by(person_count, i => joined("sheep{i}"))
     code = gathered(people)
@@ -201,8 +206,8 @@ test "a sheep that wakes up while the host is deciding isn't sent home" with tes
     ann.click(yes)
     expect board_of(people[0], code).flock.size == 3
 
-    // Having seen that, the host can still do it.
-    wait(1s)
+    // If it dozes off again, the host can still do it.
+    wait(2m)
     for step in ["Match options", "Send Cy home", yes] { ann.click(step) }
     expect board_of(people[0], code).flock.size == 2
   })

@@ -3,7 +3,6 @@
 import server/private_rows
 import ../share/fence { Fence, Pick }
 import ../share/limits { min_sheep }
-import ../share/sheep { Sheep }
 import ./game { Match }
 import ./state { Choices }
 
@@ -33,9 +32,9 @@ pub fn host_sends_home(was: Match, now: Match, user_id: Str) -> Bool {
 }
 
 // Whether this sheep is a person who still has no choice in, two minutes after it was asked.
-pub fn is_overdue(sheep: Sheep, code: Str, game: Match, choices: Choices, time: Moment) -> Bool {
-  sheep.is_person()
-    and not choices.has((code, game.turn, sheep.id))
+pub fn is_overdue(sheep_id: Str, code: Str, game: Match, choices: Choices, time: Moment) -> Bool {
+  game.flock.any(sheep => sheep.id == sheep_id and sheep.is_person())
+    and not choices.has((code, game.turn, sheep_id))
     and time - game.asked_at() >= 2m
 }
 

@@ -1,7 +1,7 @@
 // Plays generated moves on both the server and a plain model of one match, which is written from
 // NOTES.md. After each move, they have to agree on whether it was accepted and on what everyone
 // sees.
-import server/scenarios { Reply, TestClient, kill, start }
+import server/scenarios { Reply, TestClient, kill, start, wait }
 import ./account { joined }
 import ./lobby { board_of, gathered }
 import ./main { play }
@@ -35,7 +35,7 @@ fn all_moves() -> List<Move> {
   moves
 }
 
-type Step = one(Player, Move) | rest_choose | restart
+type Step = one(Player, Move) | rest_choose | pause | host_loses_patience(Player) | restart
 type Steps = List<Step> where it.size <= 24
 
 data Model {
@@ -43,6 +43,7 @@ data Model {
   fence_count: Int = 2,
   has_started: Bool = false,
   turn: Int = 0,
+  waited: Duration = 0s,  // since the flock was last asked
   sealed: Map<Player, Int> = Map(),
   played: List<List<Int>> = [],
 }
@@ -63,7 +64,10 @@ fn Model.accepts(self, player: Player, move: Move) -> Bool {
     :choose_late | :leave_late | :send_home_late(_) => false
     :take_back => is_in and @is_open()
     :leave => is_in and not @is_over()
-    :send_home(other) => is_host and @flock.has(other) and not @is_over()
+    :send_home(other) => is_host
+      and @flock.has(other)
+      and not @is_over()
+      and (not @has_started or (other != player and not @sealed.has(other) and @waited >= 2m))
   }
 }
 
@@ -90,6 +94,7 @@ fn Model.make(edit self, player: Player, move: Move) {
 
 fn Model.ask_again(edit self) {
   @turn += 1
+  @waited = 0s
   @sealed = Map()
 }
 
@@ -124,6 +129,11 @@ fn make_in_both(real: RealMatch, edit model: Model, player: Player, move: Move) 
   } else {
     expect 400 <= status < 500
   }
+}
+
+fn wait_in_both(edit model: Model, time: Duration) {
+  wait(time)
+  model.waited += time
 }
 
 fn compare_views(real: RealMatch, model: Model, player: Player) {
@@ -163,6 +173,11 @@ test "the server agrees with a plain model of a match" (starts_at_once: Bool, st
         :one(player, move) => make_in_both(real, edit model, player, move)
         :rest_choose => for i, player in model.flock.filter(sheep => not model.sealed.has(sheep)) {
           make_in_both(real, edit model, player, :choose(i))
+        }
+        :pause => wait_in_both(edit model, 70s)
+        :host_loses_patience(other) => {
+          wait_in_both(edit model, 2m)
+          make_in_both(real, edit model, model.flock.first() else :ann, :send_home(other))
         }
         :restart => {
           kill()

@@ -1,7 +1,7 @@
 // These play a scene twice on the whole server, changing only what Bo chose, and fail if any route
 // then sends someone else something different. So they also cover exports that the proofs don't
 // list.
-import server/scenarios { Reply, TestClient, anonymous }
+import server/scenarios { Reply, TestClient, anonymous, wait }
 import server/two_worlds
 import ./account { joined, signed_in, use_password_routes }
 import ./choices { make_choice, make_choices, revealed }
@@ -89,13 +89,17 @@ test "a choice that was never played stays secret, even after its fence has been
 
     expect board_of(ann, code).undecided.map(sheep => sheep.name) == ["Ann", "Cy"]
     expect cy.send(Server.leaving.send_home(code, 2, bo_id)) fails e and e.kind is :forbidden
+    wait(2m)
     match undoing {
       :replaced => make_choice(bo, code, 3)
       :taken_back => bo.send(Server.choices.take_back(code, 2))
       :another_left => cy.send(Server.leaving.leave(code, 2))
       :another_sent_home => ann.send(Server.leaving.send_home(code, 2, cy_id))
       :left => bo.send(Server.leaving.leave(code, 2))
-      :sent_home => ann.send(Server.leaving.send_home(code, 2, bo_id))
+      :sent_home => {
+        bo.send(Server.choices.take_back(code, 2))
+        ann.send(Server.leaving.send_home(code, 2, bo_id))
+      }
     }
 
     staying = board_of(ann, code).flock.map(sheep => sheep.id)

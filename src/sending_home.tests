@@ -1,9 +1,11 @@
 // Sending a sheep home from a match that has started.
+import tasks
 import server/scenarios { TestClient, wait }
+import ../share/sheep { FarmSheep }
 import ./account { joined }
 import ./choices { make_choice, make_choices }
 import ./leaving
-import ./lobby { board_of, started }
+import ./lobby { board_of, gathered, started }
 import ./main { play }
 
 with scenarios
@@ -43,5 +45,41 @@ test "only a sheep that has kept the flock waiting for two minutes can be sent h
 
     send_home(ann, code, "Cy")
     expect board_of(bo, code).flock.map(sheep => sheep.name) == ["Ann", "Bo"]
+  })
+}
+
+// Ann hosts Bo and Dolly for three fences, and they play one.
+fn with_dolly() -> (TestClient, TestClient, Text) {
+  (ann, bo) = (joined("Ann"), joined("Bo"))
+  code = gathered([ann, bo], fence_count: 3)
+  ann.send(Server.lobby.add_farm_sheep(code, FarmSheep.dolly))
+  ann.send(Server.lobby.start(code))
+  make_choices([ann, bo], code, [0, 3])
+  (ann, bo, code)
+}
+
+test "the host can't send herself or a farm sheep home" {
+  play(() => {
+    (ann, _, code) = with_dolly()
+    wait(5m)
+    expect send_home(ann, code, "Dolly") fails e
+      and e.message == "A farm sheep never keeps anyone waiting."
+    expect send_home(ann, code, "Ann") fails e
+      and e.message == "You can't send yourself home, but you can leave."
+    expect board_of(ann, code).flock.size == 3
+  })
+}
+
+test "if a sheep chooses just as it's sent home, only one of the two happens" {
+  play(() => {
+    (ann, _, cy, code) = at_third_fence()
+    wait(2m)
+    racing = [
+      (ann, Server.leaving.send_home(code, 3, board_of(cy, code).my_id)),
+      (cy, Server.choices.choose(code, 3, 1)),
+    ]
+    replies = simulate(only: [], () => tasks.map_index(2, i => racing[i].0.post_call(racing[i].1)))
+    expect replies.count(reply => reply.status() == 200) == 1
+    expect board_of(ann, code).flock.size == (if replies[0].status() == 200 { 2 } else { 3 })
   })
 }

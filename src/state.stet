@@ -132,7 +132,7 @@ pub State is saved_state.Stored {
       was.stage is :gathering or was.flock.all(sheep => {
         sheep.id == tx.user_id
           or now.has_sheep(sheep.id)
-          or match_rules.is_overdue(sheep, code, was, before.choices, tx.now)
+          or match_rules.is_overdue(sheep.id, code, was, before.choices, tx.now)
       })
     })
 

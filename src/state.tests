@@ -330,7 +330,7 @@ test "choices are set aside when a sheep leaves, and only then" {
   expect edit_breaks(rule, three, "ann", game => { game.turn += 1 })
 
   seal(edit three, "cy", 3)
-  expect edit_breaks(rule, three, "ann", game => {
+  expect edit_breaks(rule, three, "cy", game => {
     game.play_fence(picks_of([0, 1, 3]), now)
     game.remove_sheep("cy", now)
   })

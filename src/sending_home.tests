@@ -1,6 +1,7 @@
 // Sending a sheep home from a match that has started.
 import tasks
-import server/scenarios { TestClient, wait }
+import test_tabs { BrowserTab, css }
+import server/scenarios { TestClient, move_clock, wait }
 import ../share/sheep { FarmSheep }
 import ./account { joined }
 import ./choices { make_choice, make_choices }
@@ -81,5 +82,65 @@ test "if a sheep chooses just as it's sent home, only one of the two happens" {
     replies = simulate(only: [], () => tasks.map_index(2, i => racing[i].0.post_call(racing[i].1)))
     expect replies.count(reply => reply.status() == 200) == 1
     expect board_of(ann, code).flock.size == (if replies[0].status() == 200 { 2 } else { 3 })
+  })
+}
+
+// ## The menu
+
+fn menu_items(tab: BrowserTab) -> List<Text> {
+  tab.click("Match options")
+  items = tab.texts(css("[role=menuitem]"))
+  tab.press("escape")
+  items
+}
+
+test "the menu says who can be sent home, whatever the device's clock says" with test_tabs {
+  play(() => {
+    move_clock(each(0s, 1h, -1h))
+    (ann, _, _, code) = at_third_fence()
+    wait(1m)
+    tab = ann.open_tab("/matches/{code}")
+    wait(58s)
+    too_early = "Send Cy home Gets two minutes to choose"
+    expect menu_items(tab) == ["Send Bo home Has chosen", too_early, "Leave this match"]
+    tab.click("Match options")
+    expect tab.is_disabled(too_early)
+
+    wait(3s)
+    expect tab.is_disabled("Send Bo home Has chosen")
+    for step in ["Send Cy home", "Send home"] { tab.click(step) }
+    wait(118s)
+    expect menu_items(tab) == ["Send Bo home Gets two minutes to choose", "Leave this match"]
+    wait(3s)
+    expect menu_items(tab) == ["Send Bo home", "Leave this match"]
+  })
+}
+
+test "the menu offers a farm sheep before the start, and not after it" with test_tabs {
+  play(() => {
+    ann = joined("Ann")
+    code = gathered([ann])
+    for sheep in [FarmSheep.pip, :dolly] { ann.send(Server.lobby.add_farm_sheep(code, sheep)) }
+    tab = ann.open_tab("/matches/{code}")
+    for step in ["Match options", "Send Pip home", "Send home", "Start the match"] {
+      tab.click(step)
+    }
+
+    wait(5m)
+    expect menu_items(tab) == ["Send Dolly home Farm sheep never dawdle", "Leave this match"]
+  })
+}
+
+test "a yes doesn't send home a sheep that has chosen since the question" with test_tabs {
+  play(() => {
+    (ann, _, cy, code) = at_third_fence()
+    wait(2m)
+    tab = ann.open_tab("/matches/{code}")
+    for step in ["Match options", "Send Cy home"] { tab.click(step) }
+    make_choice(cy, code, 1)
+    wait(2s)
+    tab.click("Send home")
+    expect tab.is_visible("That sheep has chosen, so it isn't keeping anyone waiting.")
+    expect board_of(cy, code).my_choice == 1
   })
 }

@@ -106,7 +106,7 @@ view Sealed(game: Board, choice: Int) {
     </div>
     if game.is_host {
       <small class="muted">
-        "If someone has wandered off, you can send them home from the ⋯ menu."
+        "If someone hasn't chosen after two minutes, you can send them home from the ⋯ menu."
       </small>
     }
   </div>

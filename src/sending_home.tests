@@ -8,6 +8,8 @@ import ./choices { make_choice, make_choices }
 import ./leaving
 import ./lobby { board_of, gathered, started }
 import ./main { play }
+import ./matches
+import ./rematch
 
 with scenarios
 
@@ -82,6 +84,34 @@ test "if a sheep chooses just as it's sent home, only one of the two happens" {
     replies = simulate(only: [], () => tasks.map_index(2, i => racing[i].0.post_call(racing[i].1)))
     expect replies.count(reply => reply.status() == 200) == 1
     expect board_of(ann, code).flock.size == (if replies[0].status() == 200 { 2 } else { 3 })
+  })
+}
+
+// ## What a sheep that's sent home keeps
+
+fn with_cy_sent_home() -> (TestClient, TestClient, TestClient, Text) {
+  (ann, bo, cy, code) = at_third_fence()
+  wait(2m)
+  send_home(ann, code, "Cy")
+  (ann, bo, cy, code)
+}
+
+test "a losing host can't win by sending the leaders home" {
+  play(() => {
+    (ann, bo, cy, code) = with_cy_sent_home()
+    expect board_of(bo, code).my_choice is none
+    wait(119s)
+    expect send_home(ann, code, "Bo") fails e and e.message == too_soon
+    wait(1s)
+    send_home(ann, code, "Bo")
+
+    for (person, place) in [(ann, 3), (bo, 1), (cy, 1)] {
+      listed = person.send(Server.matches.past())
+      expect listed.map(game => game.winners.map(sheep => sheep.name)) == [["Bo", "Cy"]]
+      expect listed[0].sheep_count == 3 and listed[0].place == place
+    }
+
+    expect board_of(cy, cy.send(Server.rematch.play_again(code))).is_host
   })
 }
 

@@ -5,7 +5,21 @@ import ./sheep { Sheep }
 // `points` has an entry for each fence. Sheep with the same total share a place.
 pub data Standing { sheep: Sheep, points: List<Int>, total: Int, place: Int }
 
-// Ranks the flock by its points at these fences, best first.
+// A sheep that the host sent home from a fence. It plays no more, but keeps what it has won.
+pub data SentHome { sheep: Sheep, fence_number: Int }
+
+// The sheep that have a line in the standings.
+pub fn contenders(flock: [Sheep], sent_home: [SentHome]) -> List<Sheep> {
+  claim every sheep: Sheep {
+    result.has(sheep) == (flock.has(sheep) or sent_home.any(gone => gone.sheep == sheep))
+  }
+
+  claim result.size == flock.size + sent_home.size
+
+  flock + sent_home.map(gone => gone.sheep)
+}
+
+// Ranks these sheep by their points at these fences, best first.
 pub fn after(flock: [Sheep], fences: [Fence]) -> List<Standing> {
   claim is_permutation(result.map(standing => standing.sheep), flock)
 

@@ -3,6 +3,7 @@ import ../share/fence { Fence, Pasture, Pick }
 import ../share/limits { FenceCount, Title, min_sheep }
 import ../share/patience { time_to_choose }
 import ../share/sheep { FarmSheep, Sheep }
+import ../share/standings { SentHome }
 import ./sheep_names
 import ./valid_rows { has_no_sheep_twice }
 
@@ -21,6 +22,7 @@ pub data Match {
   rematch: Text? = none,  // its code
   asked: Moment? = none,  // when the turn began
   ended: Moment? = none,
+  sent_home: List<SentHome> = [],  // since the start, latest first
 }
 
 // An earlier release didn't save these two times.
@@ -37,6 +39,15 @@ pub fn Match.has_sheep(self, id: Str) -> Bool {
   claim result == (any sheep in @flock { sheep.id == id })
 
   @flock.any(sheep => sheep.id == id)
+}
+
+pub fn Match.contenders(self) -> List<Sheep> { standings.contenders(@flock, @sent_home) }
+
+// Whether this sheep is in the flock, or was sent home and hasn't left.
+pub fn Match.has_contender(self, id: Str) -> Bool {
+  claim result == (any sheep in @contenders() { sheep.id == id })
+
+  @has_sheep(id) or @sent_home.any(gone => gone.sheep.id == id)
 }
 
 pub fn Match.host_name(self) -> Text {

@@ -38,8 +38,17 @@ pub fn is_overdue(sheep_id: Str, code: Str, game: Match, choices: Choices, time:
     and time - game.asked_at() >= 2m
 }
 
+// Points come from the played fences, which never change, so a sheep that keeps its line keeps
+// them.
+pub fn keeps_standings(was: Match, now: Match, user_id: Str) -> Bool {
+  was.stage is :gathering
+    or was.contenders().all(sheep => sheep.id == user_id or now.has_contender(sheep.id))
+}
+
 pub fn may_delete(game: Match, user_id: Str) -> Bool {
-  game.stage is not :finished and has_no_other_person(game, user_id)
+  game.stage is not :finished
+    and has_no_other_person(game, user_id)
+    and (game.stage is :gathering or game.sent_home.is_empty())
 }
 
 pub fn host_sets_up(was: Match, now: Match, user_id: Str) -> Bool {

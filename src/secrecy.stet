@@ -76,8 +76,13 @@ pub fn past_matches_keep(secret: Secret, user: User, edit db: State) -> ProofOnl
   proof_only(identical(before, after))
 }
 
-pub fn time_left_keeps(secret: Secret, user: User, now: Now, edit db: State, code: Text) -> ProofOnly<Bool>
-    fails nothing {
+pub fn time_left_keeps(
+  secret: Secret,
+  user: User,
+  now: Now,
+  edit db: State,
+  code: Text,
+) -> ProofOnly<Bool> fails nothing {
   claim result
 
   before = reply_to(() => leaving.time_left(user, now, db, code))

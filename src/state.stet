@@ -142,6 +142,14 @@ pub State is saved_state.Stored {
     )
     proved require kept_waits_first
 
+    keeps_standings =
+      all_edits(before, after, (_, was, now) => match_rules.keeps_standings(was, now, tx.user_id))
+    kept_standings = tx.keeps_rule(
+      "once a match has started, nobody takes another sheep out of its standings",
+      keeps_standings,
+    )
+    proved require kept_standings
+
     last_one_out = matches.all_changes(before.matches, (_, was, now) => {
       if was is some(game) and now is none {
         match_rules.may_delete(game, tx.user_id)

@@ -1,13 +1,13 @@
 # Notes
 
 ## Open questions
-The brief doesn't settle these. Each says what the app does today.
+The brief doesn't settle this. It says what the app does today.
 
-- **Should a host be able to win by sending the leaders home?** Please settle this before a release. Today they can. The host can send anyone home at any fence, even a sheep that has chosen. That sheep drops out of the standings and loses all sight of the match, and a host who is left alone is shown as the winner. The alternative is that a sheep that's sent home keeps its points, its place and its view of the match, or that it can only be sent home after keeping the others waiting for some time.
+- **Does a match that someone was sent home from count toward their 20 unfinished ones?** Yes, since it's on their home screen. They can leave it to make room, which gives up their place.
 
 ## Rules that must always hold
 ### The game
-1. No choice is revealed until every sheep has made one. One that's replaced, taken back or set aside is never revealed.
+1. No choice is revealed to anyone, a sheep that was sent home included, until every sheep in the flock has made one. One that's replaced, taken back or set aside is never revealed.
 2. What's revealed is what each sheep chose, at the clover that was posted.
 3. A sheep jumps only when enough others have jumped in earlier waves, and then it jumps at once.
 4. The waves go on until nobody else will move. A flock without a leader stays put.
@@ -19,15 +19,17 @@ The brief doesn't settle these. Each says what the app does today.
 10. Only the host starts a match or sends another sheep home.
 11. Nobody is put in a match by someone else, and nobody joins one that has started.
 12. Every choice, a farm sheep's included, is from 0 to the size of the flock, which means never.
-13. When a sheep leaves during a match, the choices at the open fence are set aside, and everyone chooses again at the same clover.
+13. When a sheep leaves the flock during a match, or is sent home, the choices at the open fence are set aside, and everyone chooses again at the same clover.
 14. A flock has at most 12 sheep, none twice, and at least 2 at any fence. Its host is a person in it.
-15. Of the sheep still in the match, the most points wins. Sheep with equal points share a place, including first.
+15. Of the sheep in the standings, sent home or not, the most points wins. Sheep with equal points share a place, including first.
 16. During a match, a sheep is only sent home while it's keeping the flock waiting, and at least two minutes after it was asked.
+17. Once a match has started, nobody can take away another sheep's points, its line in the standings or its sight of the match. Farm sheep do go with a match that's deleted.
 
 ### Who may see and do what
 - **A visitor** can read how to play, try the practice field, create an account and sign in.
 - **Anyone who is signed in** can host a match. With a match's code, they can see its invitation (its name, host, number of fences and number of sheep), and join it until it starts.
 - **A sheep in a match** sees its flock, the posted clover, who has chosen, their own choice, and the fences that have been played. They can choose, take a choice back, leave, and ask for a rematch.
+- **A sheep that was sent home** during a match sees it as the others do, and can leave it or ask for a rematch. It can't choose, come back or become the host.
 - **The host** is one of the sheep, and sees no more than the others. They also set the number of fences, add farm sheep, start the match and send sheep home.
 - **Staff and admins** look after accounts, and are the only ones who see email addresses. They have no special sight of a match, and no say in one.
 
@@ -37,11 +39,12 @@ The brief doesn't settle these. Each says what the app does today.
 - "Never" is a choice, which is to wait for more sheep than there are.
 - A leader pays even with no points, so a score can go below zero.
 - A fence waits for a sheep who never chooses, the host included. There's no timer, and nobody chooses for them.
-- A sheep that leaves during a match drops out of the standings and can't see the match any more.
+- A sheep that's sent home during a match keeps its points, and is marked in the standings, as in "Sent home at fence 3". The match stays on its home screen. It counts among the match's sheep once that's over, and until then only the flock does. Sheep that an earlier release sent home stay gone.
+- A sheep that leaves during a match drops out of the standings and can't see the match any more. If it had been sent home, no choices are set aside.
 - During a match, the host can only send home another person who has no choice in at the open fence. The two minutes run from when that fence opened, or when its choices were last set aside, and taking a choice back doesn't start them again. A match that was saved without that time goes by when it was hosted.
 - Leaving and sending home ask first, and say what will become of a match that has started. A yes is refused if, since the question was asked, the match has started, a fence has been played or a sheep has left the open fence. The person can then try again.
-- A match ends early if it's down to one sheep. It's deleted if no person is left in it.
-- If the host leaves, the person who joined next becomes the host.
+- A match ends early if it's down to one sheep. If the last person in the flock leaves while a sheep that was sent home is in the standings, it ends there, and that person keeps their points and place too. With no such sheep, it's deleted.
+- If the host leaves, the person in the flock who joined next becomes the host.
 - Before the start, the host can send any sheep home at once. A person who leaves or is sent home then can join again with the code.
 - Nobody can leave a match that's over, or be sent home from it.
 - Farm sheep are played by the app. Each goes by its temperament, the clover and the size of the flock, and never by anyone's choice.

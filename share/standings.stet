@@ -19,6 +19,12 @@ pub fn contenders(flock: [Sheep], sent_home: [SentHome]) -> List<Sheep> {
   flock + sent_home.map(gone => gone.sheep)
 }
 
+// Whether this sheep of the flock would keep its place by leaving. The last person does if others
+// were sent home, since the match then ends in place of being deleted.
+pub fn keeps_place(leaver_id: Str, flock: [Sheep], sent_home: [SentHome]) -> Bool {
+  not sent_home.is_empty() and flock.all(sheep => sheep.id == leaver_id or not sheep.is_person())
+}
+
 // Ranks these sheep by their points at these fences, best first.
 pub fn after(flock: [Sheep], fences: [Fence]) -> List<Standing> {
   claim is_permutation(result.map(standing => standing.sheep), flock)

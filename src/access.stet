@@ -20,13 +20,29 @@ pub fn past_matches(db: State, user: User, limit: Size) -> List<(Text, Match)> {
   db.matches.all_by(it => it.past).under(user.id).reversed().limit(limit).to_list()
 }
 
-// A match that the user is in. A stranger can't tell it from one that doesn't exist.
+// A match that the user is in, or was sent home from. A stranger can't tell it from one that
+// doesn't exist.
 pub fn own_match(db: State, user: User, code: Str) -> Match {
-  claim succeeds == (db.matches.row(code) is some(saved) and saved.has_sheep(user.id))
-  claim if succeeds { result.has_sheep(user.id) and db.matches.row(code) == result }
+  claim succeeds == (db.matches.row(code) is some(saved) and saved.has_contender(user.id))
+  claim if succeeds {
+    result.has_contender(user.id) and db.matches.row(code) == result
+  }
 
-  if db.matches.get(code) is some(game) and game.has_sheep(user.id) { return game }
+  if db.matches.get(code) is some(game) and game.has_contender(user.id) { return game }
   fail calls.not_found("You aren't in this match.")
+}
+
+// This is asked of a match that the user can see.
+pub fn is_sent_home(user: User, game: Match) -> Bool { not game.has_sheep(user.id) }
+
+// A match in which the user may choose.
+pub fn playing_match(db: State, user: User, code: Str) -> Match {
+  game = own_match(db, user, code)
+  if is_sent_home(user, game) {
+    fail calls.forbidden("You were sent home, so you can only watch.")
+  }
+
+  game
 }
 
 pub fn is_host(user: User, game: Match) -> Bool { game.host_id == user.id }

@@ -2,6 +2,7 @@
 import server/backend { User }
 import ../share/fence { Fence }
 import ../share/sheep { Sheep }
+import ../share/standings { SentHome }
 import ./access
 import ./game { Stage }
 import ./state { State }
@@ -11,6 +12,8 @@ pub data Board {
   title: Text,
   fence_count: Int,
   flock: List<Sheep>,
+  sent_home: List<SentHome>,
+  sheep_count: Int,
   my_id: Text,
   host_id: Text,
   host_name: Text,
@@ -25,12 +28,13 @@ pub data Board {
 }
 
 export query of_match(user: User, db: State, code: Text) -> Board {
-  // Only its own sheep see a match, whatever anyone's role is.
-  claim succeeds == (db.matches.row(code) is some(saved) and saved.has_sheep(user.id))
+  // Only the sheep in its standings see a match, whatever anyone's role is.
+  claim succeeds == (db.matches.row(code) is some(saved) and saved.has_contender(user.id))
 
   // The page works out every score from these, so they have to be just what's saved.
   claim if succeeds and db.matches.row(code) is some(saved) {
     result.flock == saved.flock
+      and result.sent_home == saved.sent_home
       and result.played == saved.played
       and result.stage == saved.stage
       and result.turn == saved.turn
@@ -47,6 +51,8 @@ export query of_match(user: User, db: State, code: Text) -> Board {
     title: game.title,
     fence_count: game.fence_count,
     flock: game.flock,
+    sent_home: game.sent_home,
+    sheep_count: game.sheep_count(),
     my_id: user.id,
     host_id: game.host_id,
     host_name: game.host_name(),

@@ -60,7 +60,7 @@ export mutation take_back(user: User, edit db: State, code: Text, turn: Int) {
 }
 
 fn match_at_turn(db: State, user: User, code: Str, turn: Int) -> Match {
-  game = access.own_match(db, user, code)
+  game = access.playing_match(db, user, code)
   match game.stage {
     :gathering => fail calls.invalid("This match hasn't started yet.")
     :finished => fail calls.invalid("Too late. This match is over.")

@@ -50,6 +50,11 @@ pub fn Match.has_contender(self, id: Str) -> Bool {
   @has_sheep(id) or @sent_home.any(gone => gone.sheep.id == id)
 }
 
+// A finished match counts every sheep in its standings, and any other just those that are playing.
+pub fn Match.sheep_count(self) -> Int {
+  if @stage is :finished { @contenders().size } else { @flock.size }
+}
+
 pub fn Match.host_name(self) -> Text {
   @flock.first_where(sheep => sheep.id == @host_id)?.name else panic("the host is in the flock")
 }
@@ -106,7 +111,7 @@ pub fn Match.play_fence(edit self, take picks: List<Pick>, now: Moment) {
   if @played.size < @fence_count { @open_fence(now) } else { @finish(now) }
 }
 
-fn Match.finish(edit self, now: Moment) {
+pub fn Match.finish(edit self, now: Moment) {
   @stage = :finished
   @ended = now
 }

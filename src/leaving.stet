@@ -4,17 +4,40 @@ import calls
 import time
 import server/backend { Now, User }
 import ../share/patience
+import ../share/standings { SentHome }
 import ./access
 import ./game { Match }
 import ./state { State }
 
 export mutation leave(user: User, now: Now, edit db: State, code: Text, turn: Int) {
-  claim succeeds == ((old db).matches.row(code) is some(was) and can_go(was, turn, user.id))
-  claim if succeeds { has_gone(old db, db, code, user.id) }
+  spec was = (old db).matches.row(code)
+  claim succeeds == (was is some(open) and can_go(open, turn) and open.has_contender(user.id))
 
-  game = access.own_match(db, user, code)
+  // A sheep that was sent home leaves without disturbing the flock, or its choices.
+  claim if succeeds and was is some(open) {
+    if not open.has_sheep(user.id) {
+      db.matches.row(code)
+          == Match { ..open, sent_home: open.sent_home.filter(gone => gone.sheep.id != user.id) }
+        and identical(db.choices, (old db).choices)
+    } else if is_last_with_watchers(open, user.id) {
+      db.matches.row(code) == Match { ..open, stage: :finished, ended: now }
+    } else {
+      has_gone(old db, db, code, user.id)
+    }
+  }
+
+  var game = access.own_match(db, user, code)
   check_turn(game, turn)
-  see_off(edit db, now, code, game, user.id)
+  if access.is_sent_home(user, game) {
+    game.sent_home.retain(gone => gone.sheep.id != user.id)
+  } else if game.stage is :choosing(_)
+      and standings.keeps_place(user.id, game.flock, game.sent_home) {
+    game.finish(now)
+  } else {
+    return see_off(edit db, now, code, game, user.id)
+  }
+
+  db.matches.put(code, game)
 }
 
 export mutation send_home(
@@ -28,12 +51,13 @@ export mutation send_home(
   claim succeeds
     == ((old db).matches.row(code) is some(was)
       and was.host_id == user.id
-      and was.has_sheep(user.id)
-      and can_go(was, turn, sheep_id)
+      and was.has_contender(user.id)
+      and can_go(was, turn)
+      and was.has_sheep(sheep_id)
       and (was.stage is :gathering or keeps_flock_waiting(old db, code, was, sheep_id, now)))
   claim if succeeds { has_gone(old db, db, code, sheep_id) }
 
-  game = access.hosted_match(db, user, code)
+  var game = access.hosted_match(db, user, code)
   sheep = game.flock.first_where(it => it.id == sheep_id)
     else fail calls.invalid("That sheep has already gone.")
   check_turn(game, turn)
@@ -43,6 +67,8 @@ export mutation send_home(
     if patience.obstacle(sheep, game.host_id, has_chosen, is_time_up) is some(obstacle) {
       fail calls.invalid(obstacle.refusal)
     }
+
+    game.sent_home.insert(0, SentHome { sheep, fence_number: game.played.size + 1 })
   }
 
   see_off(edit db, now, code, game, sheep_id)
@@ -79,8 +105,14 @@ fn delete(edit db: State, code: Str) {
   _ = db.choices.remove_range(:under(code))
 }
 
-spec fn can_go(game: Match, turn: Int, sheep_id: Str) -> Bool {
-  game.stage is not :finished and game.turn == turn and game.has_sheep(sheep_id)
+spec fn can_go(game: Match, turn: Int) -> Bool { game.stage is not :finished and game.turn == turn }
+
+// Whether it's the only person at an open fence, and a sheep that was sent home is in the
+// standings.
+spec fn is_last_with_watchers(game: Match, sheep_id: Str) -> Bool {
+  game.stage is :choosing(_)
+    and game.sent_home.size > 0
+    and every sheep in game.flock { sheep.id == sheep_id or sheep.farm is not none }
 }
 
 // Whether it's a person other than the host, with no choice in two minutes after it was asked.
@@ -92,7 +124,7 @@ spec fn keeps_flock_waiting(db: State, code: Str, game: Match, sheep_id: Str, no
     and now - (game.asked else game.created) >= 120s
 }
 
-// If the match is still there, it has lost this sheep and no other.
+// If the match is still there, its flock has lost this sheep and no other.
 spec fn has_gone(before: State, after: State, code: Str, sheep_id: Str) -> Bool {
   if before.matches.row(code) is some(was) and after.matches.row(code) is some(now) {
     now.flock == was.flock.filter(sheep => sheep.id != sheep_id)

@@ -24,7 +24,7 @@ test "sending the last undecided sheep home reveals nothing, and the rest choose
     expect bo.send(sending) fails e and e.message == "Only the host can do that."
     ann.send(sending)
     expect ann.send(sending) fails e and e.message == "That sheep has already gone."
-    expect board_of(cy, code) fails e and e.kind is :not_found
+    expect revealed(cy, code).is_empty()
 
     now = board_of(bo, code)
     expect now.played.is_empty() and now.undecided.size == 2 and now.stage == seen.stage
@@ -103,7 +103,7 @@ test "the host sends a dozing sheep home, and another leaves" with test_tabs {
     expect bo.is_visible("Cy has gone home, so everyone chooses afresh at this fence.")
     expect bo.texts(css(".option strong")) == ["0", "1", "Never"]
     expect ann.is_disabled("Lock it in")  // Her 2 would now mean never.
-    expect cy.is_visible("You aren't in this match.")
+    expect cy.texts(css(".tag")) == ["Ann", "Bo"]
 
     bo.click("Match options")
     expect not bo.is_visible("Send Ann home")
@@ -230,7 +230,7 @@ test "a yes to going counts unless the match has moved on, however late it comes
   play(() => {
     people = ["Ann", "Bo", "Cy", "Di"].map(name => joined(name))
     code = if meanwhile.is_in_lobby { gathered(people) } else { started(people) }
-    goer = people[if way is :host_leaves { 0 } else { 3 }]
+    goer = if way is :host_leaves { "Ann" } else { "Di" }
     (tab, yes) = ask(way, people, code)
     if is_on_its_way {
       tab.set_network(:offline)
@@ -248,6 +248,6 @@ test "a yes to going counts unless the match has moved on, however late it comes
     wait(2s)
     if is_on_its_way { tab.set_network(:ok) } else { tab.click(yes) }
     wait(20s)
-    expect goer.send(Server.lobby.invitation(code)).has_joined == meanwhile.moves_on
+    expect board_of(people[2], code).flock.any(sheep => sheep.name == goer) == meanwhile.moves_on
   })
 }

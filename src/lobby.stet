@@ -24,8 +24,8 @@ export query invitation(user: User, db: State, code: Text) -> Invitation {
     title: game.title,
     host_name: game.host_name(),
     fence_count: game.fence_count,
-    sheep_count: game.flock.size,
-    has_joined: game.has_sheep(user.id),
+    sheep_count: game.sheep_count(),
+    has_joined: game.has_contender(user.id),
     obstacle: obstacle_to_joining(game),
   }
 }
@@ -103,5 +103,5 @@ fn match_to_set_up(db: State, user: User, code: Str) -> Match {
 }
 
 spec fn may_set_up(game: Match, user_id: Str) -> Bool {
-  game.stage is :gathering and game.host_id == user_id and game.has_sheep(user_id)
+  game.stage is :gathering and game.host_id == user_id and game.has_contender(user_id)
 }

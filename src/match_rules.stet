@@ -11,6 +11,7 @@ pub fn is_fresh(game: Match, user_id: Str) -> Bool {
   game.host_id == user_id
     and game.stage is :gathering
     and game.played.is_empty()
+    and game.sent_home.is_empty()
     and has_no_other_person(game, user_id)
 }
 
@@ -43,6 +44,18 @@ pub fn is_overdue(sheep_id: Str, code: Str, game: Match, choices: Choices, time:
 pub fn keeps_standings(was: Match, now: Match, user_id: Str) -> Bool {
   was.stage is :gathering
     or was.contenders().all(sheep => sheep.id == user_id or now.has_contender(sheep.id))
+}
+
+// A new mark is for a sheep that someone else has just taken out of the flock, at the open fence.
+pub fn marks_truly(was: Match, now: Match, user_id: Str) -> Bool {
+  now.sent_home.all(gone => {
+    was.sent_home.has(gone)
+      or (was.stage is :choosing(_)
+        and gone.fence_number == was.played.size + 1
+        and gone.sheep.id != user_id
+        and was.flock.has(gone.sheep)
+        and not now.has_sheep(gone.sheep.id))
+  })
 }
 
 pub fn may_delete(game: Match, user_id: Str) -> Bool {
@@ -97,15 +110,18 @@ pub fn asks_afresh(was: Match, now: Match) -> Bool {
   }
 }
 
-pub fn keeps_course(was: Match, now: Match) -> Bool {
+pub fn keeps_course(was: Match, now: Match, user_id: Str) -> Bool {
   // Going back a turn would bring back the choices that were made at it.
   if now.turn < was.turn { return false }
 
   if was.stage is :gathering { return now.stage is not :finished }
-  if was.stage is :finished { return now.stage is :finished and now.flock == was.flock }
+  if was.stage is :finished {
+    return now.stage is :finished and now.flock == was.flock and now.sent_home == was.sent_home
+  }
 
   if now.played.size == was.played.size {
-    ends_early = now.stage is :finished and now.flock.size < min_sheep
+    is_last_out = has_no_other_person(was, user_id) and not now.sent_home.is_empty()
+    ends_early = now.stage is :finished and (now.flock.size < min_sheep or is_last_out)
     return now.stage == was.stage or ends_early
   }
 

@@ -13,7 +13,7 @@ import ./state { State }
 
 const max_past_listed = 50
 
-pub type Status = gathering | your_move | waiting
+pub type Status = gathering | your_move | waiting | sent_home
 
 pub data CurrentMatch {
   key code: Text,
@@ -42,25 +42,30 @@ export query current(user: User, db: State) -> List<CurrentMatch> {
     flock: game.flock,
     fence_number: game.played.size + 1,
     fence_count: game.fence_count,
-    status: status_of(game.stage, access.has_chosen(db, code, game, user.id)),
+    status: status_of(
+      game.stage,
+      access.is_sent_home(user, game),
+      access.has_chosen(db, code, game, user.id),
+    ),
   })
 }
 
-table status_of(stage: Stage, has_chosen: Bool) -> Status {
-  :gathering | _     => :gathering
-  _          | false => :your_move
-  _          | true  => :waiting
+table status_of(stage: Stage, is_sent_home: Bool, has_chosen: Bool) -> Status {
+  :gathering | _     | _     => :gathering
+  _          | true  | _     => :sent_home
+  _          | false | false => :your_move
+  _          | false | true  => :waiting
 }
 
 export query past(user: User, db: State) -> List<PastMatch> {
   access.past_matches(db, user, max_past_listed).map(((code, game)) => {
-    ranked = standings.after(game.flock, game.played)
-    own = ranked.first_where(it => it.sheep.id == user.id) else panic("they're in the flock")
+    ranked = standings.after(game.contenders(), game.played)
+    own = ranked.first_where(it => it.sheep.id == user.id) else panic("they're in the standings")
     PastMatch {
       code,
       title: game.title,
       created: game.created,
-      sheep_count: game.flock.size,
+      sheep_count: game.sheep_count(),
       winners: standings.winners(ranked),
       place: own.place,
       points: own.total,

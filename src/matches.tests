@@ -6,6 +6,7 @@ import ./leaving { walk_off }
 import ./lobby { gathered, started }
 import ./main { play, play_at_usual_pace }
 import ./rematch
+import ./sending_home { send_home }
 
 with scenarios
 
@@ -85,23 +86,34 @@ test "a slow match is listed first when it ends, though 50 newer ones ended befo
   })
 }
 
-type Ending = last_fence | other_leaves
+type Ending = last_fence | other_leaves | other_is_sent_home | host_gives_up
 
 // When each match ends, as a rank among them, and how.
 type Endings = List<(u8, Ending)> where it.size <= 6
 
-fn end_by(ending: Ending, host: TestClient, other: TestClient, code: Str) {
+fn start_for(ending: Ending, ann: TestClient, bo: TestClient) -> Text {
+  code = gathered([ann, bo], fence_count: 1)
+  if ending is :host_gives_up { ann.send(Server.lobby.add_farm_sheep(code, :pip)) }
+  ann.send(Server.lobby.start(code))
+  code
+}
+
+fn end_by(ending: Ending, ann: TestClient, bo: TestClient, code: Str) {
   match ending {
-    :last_fence => make_choices([host, other], code, [0, 1])
-    :other_leaves => walk_off(other, code)
+    :last_fence => make_choices([ann, bo], code, [0, 1])
+    :other_leaves => walk_off(bo, code)
+    :other_is_sent_home | :host_gives_up => send_home(ann, code, "Bo")
   }
+
+  if ending is :host_gives_up { walk_off(ann, code) }
 }
 
 test "finished matches are listed as they ended, latest first" (endings: Endings) {
   set_time_limit(2m)
   play(() => {
     (ann, bo) = (joined("Ann"), joined("Bo"))
-    games = endings.map(((rank, ending)) => (rank, ending, started([ann, bo], fence_count: 1)))
+    games = endings.map(((rank, ending)) => (rank, ending, start_for(ending, ann, bo)))
+    wait(2m)
     var latest_first = List<Text>()
     for (_, ending, code) in games.sorted_by(game => game.0) {
       end_by(ending, ann, bo, code)

@@ -40,6 +40,7 @@ type Steps = List<Step> where it.size <= 24
 
 data Model {
   flock: List<Player> = [:ann, :bo, :cy],  // The first is the host.
+  sent_home: Map<Player, Int> = Map(),     // at which fence
   fence_count: Int = 2,
   has_started: Bool = false,
   turn: Int = 0,
@@ -63,7 +64,7 @@ fn Model.accepts(self, player: Player, move: Move) -> Bool {
     :choose(waits_for) => is_in and @is_open() and 0 <= waits_for <= @flock.size
     :choose_late | :leave_late | :send_home_late(_) => false
     :take_back => is_in and @is_open()
-    :leave => is_in and not @is_over()
+    :leave => (is_in or @sent_home.has(player)) and not @is_over()
     :send_home(other) => is_host
       and @flock.has(other)
       and not @is_over()
@@ -87,8 +88,11 @@ fn Model.make(edit self, player: Player, move: Move) {
     }
     :choose_late | :leave_late | :send_home_late(_) => {}
     :take_back => _ = @sealed.swap_remove(player)
-    :leave => @remove(player)
-    :send_home(other) => @remove(other)
+    :leave => if @sent_home.swap_remove(player) is none { @remove(player) }
+    :send_home(other) => {
+      if @has_started { @sent_home[other] = @played.size + 1 }
+      @remove(other)
+    }
   }
 }
 
@@ -137,7 +141,8 @@ fn wait_in_both(edit model: Model, time: Duration) {
 }
 
 fn compare_views(real: RealMatch, model: Model, player: Player) {
-  (person, is_in) = (real.people[Int(player)], model.flock.has(player))
+  person = real.people[Int(player)]
+  is_in = model.flock.has(player) or model.sent_home.has(player)
   expect person.send(Server.matches.current()).size == Int(is_in and not model.is_over())
   expect person.send(Server.matches.past()).size == Int(is_in and model.is_over())
   if not is_in {
@@ -147,6 +152,8 @@ fn compare_views(real: RealMatch, model: Model, player: Player) {
 
   seen = board_of(person, real.code)
   expect seen.flock.map(sheep => sheep.id) == model.flock.map(sheep => real.ids[Int(sheep)])
+  expect seen.sent_home.map(gone => (gone.sheep.id, gone.fence_number)).sorted()
+    == model.sent_home.map((gone, fence_number) => (real.ids[Int(gone)], fence_number)).sorted()
   expect seen.host_name == model.flock[0].name and seen.is_host == (model.flock[0] == player)
   expect seen.fence_count == model.fence_count
   expect (seen.stage is :choosing(_), seen.stage is :finished) == (model.is_open(), model.is_over())

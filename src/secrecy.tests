@@ -7,6 +7,7 @@ import ./account { joined, signed_in, use_password_routes }
 import ./choices { make_choice, make_choices, revealed }
 import ./lobby { board_of, gathered, started }
 import ./main { play }
+import ./sending_home { send_home }
 
 with scenarios
 
@@ -16,6 +17,11 @@ fn at_second_fence(people: [TestClient]) -> Text {
   for sheep in [FarmSheep.pip, :tally] { people[0].send(Server.lobby.add_farm_sheep(code, sheep)) }
   people[0].send(Server.lobby.start(code))
   make_choices(people, code, people.map(_ => 1))
+
+  // This shows the test how to send a sheep home, and gives the host the right to try it.
+  other = started(people)
+  wait(2m)
+  send_home(people[0], other, "Bo")
   code
 }
 
@@ -62,6 +68,23 @@ test "the last sheep to choose learns nothing until it has" {
   )
 }
 
+test "a sheep that was sent home can't tell what another has chosen" {
+  set_time_limit(5m)
+  two_worlds.run(play, worlds => {
+    (ann, bo, cy, di) = (joined("Ann"), joined("Bo"), joined("Cy"), joined("Di"))
+    code = at_second_fence([ann, bo, cy, di])
+    send_home(ann, code, "Cy")
+    _ = worlds.secretly_either(
+      owner: bo,
+      outsiders: [cy, ann],
+      () => post_choice(bo, code, 0),
+      () => post_choice(bo, code, 5),
+    )
+
+    use_password_routes()
+  })
+}
+
 type Undoing = replaced | taken_back | another_left | another_sent_home | left | sent_home
 
 test "a choice that was never played stays secret, even after its fence has been" {
@@ -89,7 +112,6 @@ test "a choice that was never played stays secret, even after its fence has been
 
     expect board_of(ann, code).undecided.map(sheep => sheep.name) == ["Ann", "Cy"]
     expect cy.send(Server.leaving.send_home(code, 2, bo_id)) fails e and e.kind is :forbidden
-    wait(2m)
     match undoing {
       :replaced => make_choice(bo, code, 3)
       :taken_back => bo.send(Server.choices.take_back(code, 2))

@@ -3,9 +3,10 @@ import tasks
 import test_tabs { BrowserTab, css }
 import server/scenarios { TestClient, move_clock, wait }
 import ../share/sheep { FarmSheep }
+import ../share/standings
 import ./account { joined }
-import ./choices { make_choice, make_choices }
-import ./leaving
+import ./choices { make_choice, make_choices, posted_clover, revealed }
+import ./leaving { walk_off }
 import ./lobby { board_of, gathered, started }
 import ./main { play }
 import ./matches
@@ -15,7 +16,7 @@ with scenarios
 
 const too_soon = "The flock has two minutes to choose, and they aren't up yet."
 
-fn send_home(host: TestClient, code: Str, name: Str) {
+pub fn send_home(host: TestClient, code: Str, name: Str) {
   seen = board_of(host, code)
   sheep = seen.flock.first_where(it => it.name == name) else panic("it's in the flock")
   host.send(Server.leaving.send_home(code, seen.turn, sheep.id))
@@ -112,6 +113,77 @@ test "a losing host can't win by sending the leaders home" {
     }
 
     expect board_of(cy, cy.send(Server.rematch.play_again(code))).is_host
+  })
+}
+
+// Each sheep's points at each fence.
+fn scores(person: TestClient, code: Str) -> Map<Text, List<Int>> {
+  seen = board_of(person, code)
+  ranked = standings.after(standings.contenders(seen.flock, seen.sent_home), seen.played)
+  Map.of(ranked, standing => (standing.sheep.name, standing.points))
+}
+
+test "a sheep that was sent home watches the rest play, and can't join in" {
+  play(() => {
+    (ann, bo, cy, code) = with_cy_sent_home()
+    (before, far) = (scores(cy, code), posted_clover(cy, code).far)
+    make_choice(ann, code, 0)
+    seen = board_of(cy, code)
+    expect seen.undecided.map(sheep => sheep.name) == ["Bo"]
+    expect seen.my_choice is none and seen.played.size == 2
+    turn = seen.turn
+    for call in [Server.choices.choose(code, turn, 1), Server.choices.take_back(code, turn)] {
+      expect cy.send(call) fails e and e.message == "You were sent home, so you can only watch."
+    }
+
+    expect cy.send(Server.lobby.join(code)) fails e and e.message.contains("already started")
+    expect make_choice(bo, code, 3) fails e and e.message.contains("from 0 to 1 others")
+    make_choice(bo, code, 1)
+    for person in [ann, bo, cy] {
+      expect revealed(person, code)[2] == [0, 1]
+      after = scores(person, code)
+      expect after.get("Ann")?.last() == far / 2 - 1 and after.get("Bo")?.last() == far / 2
+      expect after.get("Cy")?.sum() == before.get("Cy")?.sum() and after.has("Cy")
+    }
+  })
+}
+
+test "a sheep that was sent home can leave, and the choices stand" {
+  play(() => {
+    (ann, bo, cy, code) = with_cy_sent_home()
+    make_choice(ann, code, 0)
+    walk_off(cy, code)
+    expect board_of(cy, code) fails e and e.kind is :not_found
+    expect cy.send(Server.matches.current()).is_empty()
+    expect scores(ann, code).keys() == ["Bo", "Ann"]
+    make_choice(bo, code, 1)
+    expect revealed(ann, code)[2] == [0, 1]
+  })
+}
+
+test "the last person's leaving ends the match if a sheep that was sent home is in it" {
+  play(() => {
+    (ann, bo, code) = with_dolly()
+    before = scores(ann, code)
+    wait(5m)
+    send_home(ann, code, "Bo")
+    walk_off(ann, code)
+    for person in [ann, bo] {
+      expect board_of(person, code).stage is :finished
+      expect walk_off(person, code) fails e and e.message.contains("results stand")
+      expect person.send(Server.lobby.invitation(code)).sheep_count == 3
+      expect scores(person, code) == before and before.size == 3
+    }
+  })
+}
+
+test "it deletes the match if the other person has left, sent home or not" {
+  play(() => {
+    (ann, bo, code) = with_dolly()
+    wait(5m)
+    if each(true, false) { send_home(ann, code, "Bo") }
+    for person in [bo, ann] { walk_off(person, code) }
+    expect ann.send(Server.lobby.invitation(code)) fails e and e.kind is :not_found
   })
 }
 

@@ -28,7 +28,7 @@ pub data MatchIndexes {
 
 pub MatchIndexes is store.Indexes<Text, Match> {
   fn add_keys(edit self, _code: Text, game: Match) {
-    for sheep in game.flock {
+    for sheep in game.contenders() {
       if not sheep.is_person() { continue }
       @all.add((sheep.id, game.created))
       if game.stage is :finished {
@@ -104,7 +104,7 @@ pub State is saved_state.Stored {
 
     // By those two rules, the caller is the only person whom a change can put in a match.
     enters_none = matches.all_changes(before.matches, (_, was, now) => {
-      was?.has_sheep(tx.user_id) == true or now?.has_sheep(tx.user_id) != true
+      was?.has_contender(tx.user_id) == true or now?.has_contender(tx.user_id) != true
     })
 
     tx.guard_rule(
@@ -150,6 +150,12 @@ pub State is saved_state.Stored {
     )
     proved require kept_standings
 
+    marks_truly =
+      all_edits(before, after, (_, was, now) => match_rules.marks_truly(was, now, tx.user_id))
+    kept_marks_truly =
+      tx.keeps_rule("a sheep is only marked as sent home when that happens", marks_truly)
+    proved require kept_marks_truly
+
     last_one_out = matches.all_changes(before.matches, (_, was, now) => {
       if was is some(game) and now is none {
         match_rules.may_delete(game, tx.user_id)
@@ -181,7 +187,8 @@ pub State is saved_state.Stored {
     )
     proved require kept_plays_fair
 
-    keeps_course = all_edits(before, after, (_, was, now) => match_rules.keeps_course(was, now))
+    keeps_course =
+      all_edits(before, after, (_, was, now) => match_rules.keeps_course(was, now, tx.user_id))
     kept_course =
       tx.keeps_rule("posted clover stays, and a match ends at its last fence", keeps_course)
     proved require kept_course

@@ -1,6 +1,8 @@
 // These tests break each of the rules and invariants on purpose. The mutations never do, so nothing
 // else would notice if a rule were weakened or removed.
 import ../share/fence { Pasture, Pick, fence_with, flock_of }
+import ../share/sheep { FarmSheep }
+import ../share/standings { SentHome }
 import ./game { Stage }
 
 const now = Moment.epoch() + 1h  // when each change is made
@@ -52,6 +54,12 @@ fn edit_breaks(words: Str, before: State, user_id: Str, make_edit: fn(edit Match
   breaks(words, before, user_id, current => { _ = current.matches.update("CODE", make_edit) })
 }
 
+fn send_home(edit game: Match, id: Str) {
+  sheep = game.flock.first_where(it => it.id == id) else panic("it's in the flock")
+  game.sent_home.push(SentHome { sheep, fence_number: game.played.size + 1 })
+  game.remove_sheep(id, now)
+}
+
 test "only staff can set someone else's name" {
   rule = "someone else's name"
   expect is_allowed(State {}, "ann", current => current.names.put("ann", "Ann"))
@@ -68,6 +76,7 @@ test "a new match has no person but its host, and hasn't started" {
   spoiled = each(
     sample_match(:gathering),
     Match { ..fresh, stage: at_fence },
+    Match { ..fresh, sent_home: [SentHome { sheep: flock_of(2)[1], fence_number: 1 }] },
     Match { ..fresh, played: [fence_with(9, 9, [0])] },
   )
   expect breaks(rule, State {}, "ann", current => current.matches.put("NEW", spoiled))
@@ -137,13 +146,14 @@ test "only the host sets the number of fences, and starts the match" {
 
 test "only the host sends another sheep home, or hands the match over" {
   rule = "sends another sheep home"
-  expect may_edit(state_at(at_fence), each("ann", "bo"), game => game.remove_sheep("bo", now))
+  expect may_edit(state_at(at_fence), "ann", game => send_home(edit game, "bo"))
+  expect may_edit(state_at(at_fence), "bo", game => game.remove_sheep("bo", now))
   expect edit_breaks(rule, state_at(at_fence), "bo", game => game.remove_sheep("ann", now))
   expect edit_breaks(rule, state_at(at_fence), "bo", game => { game.host_id = "bo" })
   expect edit_breaks(
     "a match ends",
     state_at(:finished),
-    "ann",
+    "bo",
     game => game.remove_sheep("bo", now),
   )
 }
@@ -161,8 +171,8 @@ test "a sheep is only sent home from a fence once it has kept the flock waiting"
     (state_with(with_farm_sheep), false),
     (both_chosen(), false),
   )
-  expect may_edit(before, "ann", game => game.remove_sheep("bo", now)) == is_fair
-  expect edit_breaks(rule, before, "ann", game => game.remove_sheep("bo", now)) != is_fair
+  expect may_edit(before, "ann", game => send_home(edit game, "bo")) == is_fair
+  expect edit_breaks(rule, before, "ann", game => send_home(edit game, "bo")) != is_fair
 }
 
 test "a match is only deleted by the last person in it" {
@@ -190,6 +200,53 @@ test "a match that was saved without its end is listed by when it was hosted" {
   db.matches.insert("B", Match { ..over, ended: now + 1h })
   db.matches.insert("C", Match { ..over, created: now })
   expect db.matches.all_by(it => it.past).under("bo").keys() == ["C", "B", "A"]
+}
+
+// ## Sheep that were sent home
+
+// Cy has been sent home. Ann is still playing Bo, who may be a farm sheep.
+fn without_cy(farm: FarmSheep? = none, stage: Stage = at_fence) -> State {
+  var game = Match { ..sample_match(at_fence), flock: flock_of(3) }
+  game.flock[1].farm = farm
+  send_home(edit game, "cy")
+  state_with(Match { ..game, stage })
+}
+
+test "once a match has started, nobody takes another sheep out of its standings" {
+  rule = "out of its standings"
+  expect edit_breaks(rule, state_at(at_fence), "ann", game => game.remove_sheep("bo", now))
+  expect edit_breaks(rule, without_cy(), each("ann", "bo"), game => game.sent_home.clear())
+  expect may_edit(without_cy(), "cy", game => game.sent_home.clear())
+  expect may_edit(state_at(:gathering), "ann", game => game.remove_sheep("bo", now))
+  expect breaks("only deleted", without_cy(:pip), "ann", current => current.matches.remove("CODE"))
+}
+
+test "a sheep is only marked as sent home when that happens" {
+  rule = "only marked"
+  expect edit_breaks(rule, state_at(at_fence), "bo", game => send_home(edit game, "bo"))
+  expect edit_breaks(rule, state_at(:gathering), "ann", game => send_home(edit game, "bo"))
+  expect edit_breaks(rule, without_cy(), "ann", game => { game.sent_home[0].fence_number = 2 })
+  mark = SentHome { sheep: flock_of(4)[each(1, 3)], fence_number: 1 }
+  expect edit_breaks(rule, without_cy(), "ann", game => game.sent_home.push(mark))
+}
+
+test "a sheep that was sent home can't choose, come back, host, or leave once it's over" {
+  (open, over) = (without_cy(), without_cy(:pip, :finished))
+  expect breaks("only for itself", open, "cy", current => seal(edit current, "cy", 1, turn: 1))
+  expect edit_breaks("join a match", open, "cy", game => game.flock.push(flock_of(3)[2]))
+  expect edit_breaks("the host is a person", open, "ann", game => { game.host_id = "cy" })
+  expect edit_breaks("a match ends", over, "cy", game => game.sent_home.clear())
+}
+
+test "only the last person can end a match early, and only if a sheep was sent home" {
+  rule = "a match ends"
+  expect may_edit(without_cy(:pip), "ann", game => game.finish(now))
+  expect edit_breaks(rule, without_cy(:pip), "cy", game => game.finish(now))
+  expect edit_breaks(rule, without_cy(), "ann", game => game.finish(now))
+
+  var alone = without_cy(:pip)
+  _ = alone.matches.update("CODE", game => game.sent_home.clear())
+  expect edit_breaks(rule, alone, "ann", game => game.finish(now))
 }
 
 // ## Flocks
@@ -325,8 +382,8 @@ test "choices are set aside when a sheep leaves, and only then" {
   rule = "choices are set aside"
   var three = both_chosen()
   _ = three.matches.update("CODE", game => { game.flock = flock_of(3) })
-  expect may_edit(three, "ann", game => game.remove_sheep("cy", now))
-  expect edit_breaks(rule, three, "ann", game => game.flock.truncate(2))
+  expect may_edit(three, "ann", game => send_home(edit game, "cy"))
+  expect edit_breaks(rule, three, "cy", game => game.flock.truncate(2))
   expect edit_breaks(rule, three, "ann", game => { game.turn += 1 })
 
   seal(edit three, "cy", 3)

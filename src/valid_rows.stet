@@ -47,13 +47,16 @@ pub fn has_host(game: Match) -> Bool {
   game.flock.any(sheep => sheep.id == game.host_id and sheep.farm is none)
 }
 
-// A match only ends early if it's down to one sheep.
+// A match only ends early if it's down to one sheep, or its last person left after others were sent
+// home. That person stays in the flock, as its host.
 pub fn keeps_to_fence_count(game: Match) -> Bool {
+  is_given_up = not game.sent_home.is_empty()
+    and game.flock.all(sheep => sheep.id == game.host_id or not sheep.is_person())
   match game.stage {
     :gathering => game.played.is_empty()
     :choosing(_) => game.played.size < game.fence_count
     :finished => game.played.size == game.fence_count
-      or (game.played.size < game.fence_count and game.flock.size < min_sheep)
+      or (game.played.size < game.fence_count and (game.flock.size < min_sheep or is_given_up))
   }
 }
 

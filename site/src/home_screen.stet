@@ -47,6 +47,7 @@ view MatchCard(game: CurrentMatch) {
       :gathering => <span class="badge end">"Gathering"</span>
       :your_move => <span class="badge warning end">"Your move"</span>
       :waiting => <span class="badge end">"Waiting for others"</span>
+      :sent_home => <span class="badge end">"Sent home"</span>
     }
     <div class="parade">
       for sheep in game.flock { <SheepArt color={sheep.color}/> }

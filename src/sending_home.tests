@@ -187,6 +187,55 @@ test "it deletes the match if the other person has left, sent home or not" {
   })
 }
 
+// ## On the page
+
+// Each line's place, name and any mark, and total.
+fn standings_on(tab: BrowserTab, column_count: Int) -> List<Text> {
+  tab.texts(css(".standings td")).chunks(column_count).map(row => row[..3].join(" "))
+}
+
+test "a sheep that was sent home follows the match from its home screen" with test_tabs {
+  play(() => {
+    (ann, bo, cy, code) = with_cy_sent_home()
+    total = board_of(cy, code).played.sum(fence => fence.pasture.far / 3)
+    make_choice(ann, code, 0)
+    tab = cy.open_tab("/")
+    expect tab.texts(css(".match .badge")) == ["Sent home"]
+    for step in [css(".match"), "Fence 3"] { tab.click(step) }
+    expect tab.is_visible(
+      "You were sent home at fence 3. You keep your points, and can watch the rest."
+    )
+    expect tab.texts(css(".bubble")) == ["Ready", "Hmm…"] and not tab.is_visible("Lock it in")
+    expect standings_on(tab, 3)
+      == ["1 Bo {total}", "1 Cy Sent home at fence 3 {total}", "3 Ann {total - 2}"]
+
+    make_choice(bo, code, 1)
+    wait(10s)
+    expect tab.texts(css(".over .tag")) == ["Ann", "Bo"]
+    expect standings_on(tab, 3).any(line => line.ends_with("Cy Sent home at fence 3 {total}"))
+  })
+}
+
+test "the results place the sheep that were sent home, and mark them" with test_tabs {
+  play(() => {
+    (ann, bo, cy, code) = with_cy_sent_home()
+    total = board_of(cy, code).played.sum(fence => fence.pasture.far / 3)
+    wait(2m)
+    send_home(ann, code, "Bo")
+    for person in [ann, bo, cy] {
+      tab = person.open_tab("/matches/{code}")
+      expect tab.is_visible("Bo and Cy share the win!")
+      expect tab.is_visible("Hosted by Ann · 3 sheep · 3 fences")
+      expect tab.is_visible("The match ended early, since too few were left to play on.")
+      expect standings_on(tab, 5) == [
+        "1 Bo Sent home at fence 3 {total}",
+        "1 Cy Sent home at fence 3 {total}",
+        "3 Ann {total - 2}",
+      ]
+    }
+  })
+}
+
 // ## The menu
 
 fn menu_items(tab: BrowserTab) -> List<Text> {

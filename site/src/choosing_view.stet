@@ -21,11 +21,22 @@ pub view Choosing(game: Board, pasture: Pasture) {
     </p>
   }
   <Meadow figures={@figures} pasture={pasture} my_id={game.my_id}/>
-  if game.my_choice is some(choice) {
+  if game.sent_home.first_where(it => it.sheep.id == game.my_id) is some(gone) {
+    <Watching game={game} fence_number={gone.fence_number}/>
+  } else if game.my_choice is some(choice) {
     <Sealed game={game} choice={choice}/>
   } else {
     <Picker game={game} key={game.turn}/>
   }
+}
+
+view Watching(game: Board, fence_number: Int) {
+  <div class="card stack">
+    <h2 role="status">"Waiting for {words.names(game.undecided)}"</h2>
+    <p class="promise">
+      "You were sent home at fence {fence_number}. You keep your points, and can watch the rest."
+    </p>
+  </div>
 }
 
 view Picker(game: Board) {

@@ -15,7 +15,7 @@ view MatchScreen(code: Text) at "/matches/{code}" in Shell {
       <h1>{@game.title}</h1>
       <Byline
         host_name={@game.host_name}
-        sheep_count={@game.flock.size}
+        sheep_count={@game.sheep_count}
         fence_count={@game.fence_count}
       />
     </hgroup>

@@ -98,6 +98,7 @@ view FenceTabs(game: Board, shown: Int, on.select: Int) {
 
 view Sidebar(game: Board, shown: Int, watched: Int) {
   live counted = min(watched, game.played.size)
+  live contenders = standings.contenders(game.flock, game.sent_home)
 
   <aside class="stack">
     if game.played.get(shown - 1) is some(played) {
@@ -108,7 +109,8 @@ view Sidebar(game: Board, shown: Int, watched: Int) {
     if @counted > 0 {
       <Standings
         title="After fence {@counted}"
-        standings={standings.after(game.flock, game.played[..@counted])}
+        standings={standings.after(@contenders, game.played[..@counted])}
+        sent_home={game.sent_home}
       />
     }
   </aside>

@@ -9,7 +9,7 @@ import ./sheep_art { SheepArt }
 import ./words
 
 pub view Results(game: Board) {
-  live ranked = standings.after(game.flock, game.played)
+  live ranked = standings.after(standings.contenders(game.flock, game.sent_home), game.played)
   live winners = standings.winners(@ranked)
   live best = @ranked.first()?.total else 0
 
@@ -27,11 +27,15 @@ pub view Results(game: Board) {
     </h2>
     <p>"{@best.with_noun("point", "points")} from {words.fences(game.played.size)}"</p>
     if game.played.size < game.fence_count {
-      <p>"The match ended early, since everyone else went home."</p>
+      if game.sent_home.is_empty() {
+        <p>"The match ended early, since everyone else went home."</p>
+      } else {
+        <p>"The match ended early, since too few were left to play on."</p>
+      }
     }
     <div><RematchButton game={game}/></div>
   </div>
-  <Standings title="Fence by fence" standings={@ranked} by_fence={true}/>
+  <Standings title="Fence by fence" standings={@ranked} sent_home={game.sent_home} by_fence={true}/>
 }
 
 view RematchButton(game: Board) {

@@ -2,7 +2,7 @@
 import fields
 import extra/data_table
 import ../../share/fence { Fence }
-import ../../share/standings { Standing }
+import ../../share/standings { SentHome, Standing }
 import ./sheep_art { SheepLabel }
 import ./words
 
@@ -11,7 +11,7 @@ data StandingRow { id: Text, place: Int, name: Text, color: Int, total: Int }
 StandingRow is fields.Fields
 
 // With `by_fence`, it has a column for each fence too.
-pub view Standings(title: Str, standings: List<Standing>, by_fence: Bool = false) {
+pub view Standings(title: Str, standings: List<Standing>, sent_home: List<SentHome>, by_fence: Bool = false) {
   live rows = standings.map(it => StandingRow {
     id: it.sheep.id,
     place: it.place,
@@ -30,6 +30,9 @@ pub view Standings(title: Str, standings: List<Standing>, by_fence: Bool = false
       view cell(row, field) {
         if field == "name" {
           <SheepLabel name={row.name} color={row.color}/>
+          if sent_home.first_where(it => it.sheep.id == row.id) is some(gone) {
+            <small class="muted sent-home">"Sent home at fence {gone.fence_number}"</small>
+          }
         } else if field.to_int() is some(index) {
           if standings.first_where(it => it.sheep.id == row.id)?.points.get(index) is some(points) {
             <span class="muted">{words.gain(points)}</span>

@@ -1,0 +1,1 @@
+.sent-home { display: block }

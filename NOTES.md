@@ -42,7 +42,7 @@ The brief doesn't settle this. It says what the app does today.
 - A sheep that's sent home during a match keeps its points, and is marked in the standings, as in "Sent home at fence 3". The match stays on its home screen. It counts among the match's sheep once that's over, and until then only the flock does. Sheep that an earlier release sent home stay gone.
 - A sheep that leaves during a match drops out of the standings and can't see the match any more. If it had been sent home, no choices are set aside.
 - During a match, the host can only send home another person who has no choice in at the open fence. The two minutes run from when that fence opened, or when its choices were last set aside, and taking a choice back doesn't start them again. A match that was saved without that time goes by when it was hosted.
-- Leaving and sending home ask first, and say what will become of a match that has started. A yes is refused if, since the question was asked, the match has started, a fence has been played or a sheep has left the open fence. The person can then try again.
+- Leaving and sending home ask first, and say what will become of a match that has started, and of the sheep's place in it. A yes is refused if, since the question was asked, the match has started, a fence has been played or a sheep has left the open fence. So is a yes to ending a match, if it would now be deleted. The person can then try again.
 - A match ends early if it's down to one sheep. If the last person in the flock leaves while a sheep that was sent home is in the standings, it ends there, and that person keeps their points and place too. With no such sheep, it's deleted.
 - If the host leaves, the person in the flock who joined next becomes the host.
 - Before the start, the host can send any sheep home at once. A person who leaves or is sent home then can join again with the code.

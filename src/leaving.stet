@@ -9,9 +9,24 @@ import ./access
 import ./game { Match }
 import ./state { State }
 
-export mutation leave(user: User, now: Now, edit db: State, code: Text, turn: Int) {
+const moved_on = "The match moved on while you were deciding, so nobody has gone."
+
+// `to_keep_place` says that they were promised their place. That's no longer so, even at the same
+// turn, if the sheep that were sent home have all left since.
+export mutation leave(
+  user: User,
+  now: Now,
+  edit db: State,
+  code: Text,
+  turn: Int,
+  to_keep_place: Bool = false,
+) {
   spec was = (old db).matches.row(code)
-  claim succeeds == (was is some(open) and can_go(open, turn) and open.has_contender(user.id))
+  claim succeeds
+    == (was is some(open)
+      and can_go(open, turn)
+      and open.has_contender(user.id)
+      and (not to_keep_place or is_last_with_watchers(open, user.id)))
 
   // A sheep that was sent home leaves without disturbing the flock, or its choices.
   claim if succeeds and was is some(open) {
@@ -28,10 +43,13 @@ export mutation leave(user: User, now: Now, edit db: State, code: Text, turn: In
 
   var game = access.own_match(db, user, code)
   check_turn(game, turn)
+  keeps_place =
+    game.stage is :choosing(_) and standings.keeps_place(user.id, game.flock, game.sent_home)
+  if to_keep_place and not keeps_place { fail calls.invalid(moved_on) }
+
   if access.is_sent_home(user, game) {
     game.sent_home.retain(gone => gone.sheep.id != user.id)
-  } else if game.stage is :choosing(_)
-      and standings.keeps_place(user.id, game.flock, game.sent_home) {
+  } else if keeps_place {
     game.finish(now)
   } else {
     return see_off(edit db, now, code, game, user.id)
@@ -84,9 +102,7 @@ fn check_turn(game: Match, turn: Int) {
     fail calls.invalid("This match is over, so its results stand.")
   }
 
-  if turn != game.turn {
-    fail calls.invalid("The match moved on while you were deciding, so nobody has gone.")
-  }
+  if turn != game.turn { fail calls.invalid(moved_on) }
 }
 
 fn see_off(edit db: State, now: Moment, code: Str, take game: Match, sheep_id: Str) {

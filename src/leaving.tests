@@ -2,9 +2,11 @@ import tasks
 import test_tabs { BrowserTab, css }
 import server/scenarios { TestClient, wait }
 import ./account { joined }
+import ./board { Board }
 import ./choices { lock_in, make_choice, make_choices, revealed }
 import ./lobby { board_of, gathered, started }
 import ./main { play }
+import ./sending_home { send_home }
 import ../share/sheep { FarmSheep }
 
 with scenarios
@@ -111,8 +113,18 @@ test "the host sends a dozing sheep home, and another leaves" with test_tabs {
     bo.click("Leave")
     wait(2s)
     expect bo.address() == "/" and bo.is_visible("The meadow is quiet")
-    expect ann.is_visible("Ann wins!")
-      and ann.is_visible("The match ended early, since everyone else went home.")
+    expect ann.is_visible("Ann and Cy share the win!")
+  })
+}
+
+test "a sheep that everyone else has left wins" with test_tabs {
+  play(() => {
+    (ann, bo) = (joined("Ann"), joined("Bo"))
+    code = started([ann, bo])
+    walk_off(bo, code)
+    tab = ann.open_tab("/matches/{code}")
+    expect tab.is_visible("Ann wins!")
+      and tab.is_visible("The match ended early, since everyone else went home.")
   })
 }
 
@@ -153,32 +165,68 @@ fn ask(way: Way, people: [TestClient], code: Str) -> (BrowserTab, Text) {
   (tab, "Leave")
 }
 
-// The warning that would have been true, going by what has become of a match that had started.
-fn true_warning(stranger: TestClient, code: Str) -> Text {
-  invitation = stranger.send(Server.lobby.invitation(code)) catch error {
+fn board_if_any(person: TestClient, code: Str) -> Board? {
+  board_of(person, code) catch error {
     expect error.kind is :not_found
-    return deletes_it
+    return none
+  }
+}
+
+// The warning that would have been true, going by what has become of a match that had started.
+// `before` is the board of the sheep that went.
+fn true_warning(is_sent: Bool, people: [TestClient], before: Board) -> Text {
+  boards = people.filter_map(person => board_if_any(person, before.code))
+  after = boards.first() else return deletes_it
+  effect = if after.stage is :finished {
+    ends_it
+  } else if after.turn > before.turn {
+    plays_on
+  } else {
+    "The rest will play on."
   }
 
-  if invitation.obstacle == "This match is over." { ends_it } else { plays_on }
+  is_ranked = standings.contenders(after.flock, after.sent_home).any(it => it.id == before.my_id)
+  expect boards.any(seen => seen.my_id == before.my_id) == is_ranked
+  fate = match (is_sent, is_ranked) {
+    (_, false) => "You'll drop out of the standings, and won't see this match again."
+    (false, true) => "You'll keep your points and your place."
+    (true, true) => "They'll keep their points, and can still see the match and win it."
+  }
+
+  "{effect} {fate}"
 }
 
 test "a sheep's going does what the warning said, in any flock" with test_tabs {
   set_time_limit(2m)
   (way, person_count, farm_count) = (Way.all[each(0..3)], each(1..=3), each(0..=2))
   if person_count + farm_count < 2 or (way is :last_is_sent_home and person_count < 2) { return }
+  has_watcher = each(false, true)
   play(() => {
-    people = List.filled_by(person_count, i => joined("sheep{i}"))
+    people = List.filled_by(person_count + Int(has_watcher), i => joined("sheep{i}"))
     code = gathered(people)
     for sheep in FarmSheep.all[..farm_count] {
       people[0].send(Server.lobby.add_farm_sheep(code, sheep))
     }
 
     people[0].send(Server.lobby.start(code))
+    if has_watcher {
+      wait(2m)
+      send_home(people[0], code, "sheep{person_count}")
+    }
+
+    // The last to have joined is the watcher, if there is one, and it can't be sent home again.
+    goer = people[
+      match way {
+        :host_leaves => 0
+        :last_leaves => people.size - 1
+        :last_is_sent_home => person_count - 1
+      }
+    ]
+    before = board_of(goer, code)
     (tab, yes) = ask(way, people, code)
     warning = tab.texts(css("dialog p"))
     tab.click(yes)
-    expect warning == [true_warning(joined("Mal"), code)]
+    expect warning == [true_warning(way is :last_is_sent_home, people, before)]
   })
 }
 

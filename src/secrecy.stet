@@ -108,7 +108,7 @@ pub type Move =
   | set_fence_count(FenceCount)
   | add_farm_sheep(FarmSheep)
   | take_back(turn: Int)
-  | leave(turn: Int)
+  | leave(turn: Int, to_keep_place: Bool)
   | send_home(turn: Int, sheep_id: Text)
 
 fn make(move: Move, user: User, now: Now, edit db: State, code: Text) {
@@ -117,7 +117,7 @@ fn make(move: Move, user: User, now: Now, edit db: State, code: Text) {
     :set_fence_count(count) => lobby.set_fence_count(user, edit db, code, count)
     :add_farm_sheep(sheep) => lobby.add_farm_sheep(user, edit db, code, sheep)
     :take_back(turn) => choices.take_back(user, edit db, code, turn)
-    :leave(turn) => leaving.leave(user, now, edit db, code, turn)
+    :leave(turn, to_keep_place) => leaving.leave(user, now, edit db, code, turn, to_keep_place)
     :send_home(turn, sheep_id) => leaving.send_home(user, now, edit db, code, turn, sheep_id)
   }
 }

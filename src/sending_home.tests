@@ -295,3 +295,20 @@ test "a yes doesn't send home a sheep that has chosen since the question" with t
     expect board_of(cy, code).my_choice == 1
   })
 }
+
+test "a yes to ending the match doesn't delete it, if the last watcher has left since"
+    with test_tabs {
+  play(() => {
+    (ann, bo, code) = with_dolly()
+    wait(5m)
+    send_home(ann, code, "Bo")
+    tab = ann.open_tab("/matches/{code}")
+    for step in ["Match options", "Leave this match"] { tab.click(step) }
+    expect tab.is_visible("That ends the match. You'll keep your points and your place.")
+    walk_off(bo, code)
+    wait(2s)
+    tab.click("Leave")
+    expect tab.is_visible("The match moved on while you were deciding, so nobody has gone.")
+    expect board_of(ann, code).stage is :choosing(_)
+  })
+}

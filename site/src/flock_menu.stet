@@ -6,8 +6,11 @@ import widgets/menus
 import ../../share/limits { min_sheep }
 import ../../share/patience { Obstacle }
 import ../../share/sheep { Sheep }
+import ../../share/standings
 import ../../src/board { Board }
 import ../../src/leaving
+
+const drops_out = "You'll drop out of the standings, and won't see this match again."
 
 pub view FlockMenu(game: Board) {
   // The latest turn at which the flock's time to choose has run out.
@@ -30,13 +33,13 @@ pub view FlockMenu(game: Board) {
       obstacle = obstacle_to_sending(game, sheep, is_time_up: @overdue_turn == game.turn)
       <menus.MenuItem
         disabled={obstacle is not none}
-        on.click={send_home(game.code, game.turn, sheep, consequence(game, sheep.id))}
+        on.click={send_home(game.code, game.turn, sheep, sending_warning(game))}
       >
         "Send {sheep.name} home"
         if obstacle is some(reason) { <small class="reason">" {reason.hint}"</small> }
       </menus.MenuItem>
     }
-    <menus.MenuItem on.click={leave(game.code, game.turn, consequence(game, game.my_id))}>
+    <menus.MenuItem on.click={leave(game.code, game.turn, keeps_place(game), leaving_warning(game))}>
       "Leave this match"
     </menus.MenuItem>
   </menus.Menu>
@@ -48,11 +51,11 @@ fn obstacle_to_sending(game: Board, sheep: Sheep, is_time_up: Bool) -> Obstacle?
 }
 
 // This is outside the view, which goes as soon as the person is no longer in the match.
-action leave(code: Text, turn: Int, detail: Text) {
+action leave(code: Text, turn: Int, to_keep_place: Bool, detail: Text) {
   skip if running
 
   if await dialog.confirm("Leave this match?", detail, accept: "Leave", is_destructive: true) {
-    await Server.leaving.leave(code, turn)
+    await Server.leaving.leave(code, turn, to_keep_place)
     router.replace("/")
   }
 }
@@ -70,12 +73,28 @@ action send_home(code: Text, turn: Int, sheep: Sheep, detail: Text) {
   }
 }
 
-fn consequence(game: Board, leaver_id: Str) -> Text {
+fn keeps_place(game: Board) -> Bool { standings.keeps_place(game.my_id, game.flock, game.sent_home) }
+
+fn leaving_warning(game: Board) -> Text {
   if game.stage is :gathering { return "" }
-  if not game.flock.any(sheep => sheep.is_person() and sheep.id != leaver_id) {
+  if game.sent_home.any(gone => gone.sheep.id == game.my_id) {
+    return "The rest will play on. {drops_out}"
+  }
+
+  if keeps_place(game) { return "That ends the match. You'll keep your points and your place." }
+  if not game.flock.any(sheep => sheep.is_person() and sheep.id != game.my_id) {
     return "No other person is in it, so the match and its scores will be deleted."
   }
 
+  "{effect_on_the_rest(game)} {drops_out}"
+}
+
+fn sending_warning(game: Board) -> Text {
+  if game.stage is :gathering { return "" }
+  "{effect_on_the_rest(game)} They'll keep their points, and can still see the match and win it."
+}
+
+fn effect_on_the_rest(game: Board) -> Str {
   if game.flock.size <= min_sheep { return "That ends the match." }
   "There's no coming back, and the rest will choose again at this fence."
 }

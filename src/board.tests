@@ -5,7 +5,7 @@ import server/scenarios { wait }
 import ../share/fence { Pasture }
 import ./account { joined }
 import ./choices { lock_in, make_choice, make_choices, posted_clover }
-import ./lobby { started }
+import ./lobby { gathered, started }
 import ./main { play }
 
 with scenarios, test_tabs
@@ -146,5 +146,41 @@ test "a long match with long names fits a phone" {
       tab.click(next)
       expect not tab.overflows_horizontally(css("html"))
     }
+  })
+}
+
+// ## Fitting the window
+
+// How many of these are whole in the window, and not behind its bars or any of the `covers`.
+fn count_in_view(tab: BrowserTab, selector: Str, width: Int, covers: [Str] = []) -> Int {
+  bars: List<Str> = [".shell > header", ".shell nav"]
+  hidden = (bars + covers).map(cover => tab.bounding_box(css(cover)))
+  tab.bounding_boxes(css(selector)).count(box => {
+    0.0 <= box.x
+      and box.x + box.width <= F64(width)
+      and 0.0 <= box.y
+      and box.y + box.height <= 800.0
+      and not hidden.any(cover => cover.overlaps(box))
+  })
+}
+
+fn expect_fence_in_view(tab: BrowserTab, width: Int, sheep_count: Int) {
+  wait(1s)
+  expect count_in_view(tab, "h1", width) == 1
+  expect count_in_view(tab, ".sign", width, covers: [".card:has(.options)"]) == 2
+  expect count_in_view(tab, ".option", width) == sheep_count + 1
+  expect count_in_view(tab, ".card:has(.options) .primary", width) == 1
+  expect not tab.overflows_horizontally(css(".option"))
+}
+
+test "a flock of 12 sees the title, the clover and every choice without scrolling" {
+  set_time_limit(2m)
+  width = each(1280, 390)
+  play(() => {
+    people = List.filled_by(12, i => joined("sheep{i}"))
+    tab = people[0].open_tab("/matches/{gathered(people, fence_count: 5)}")
+    tab.resize(width, 800)
+    tab.click("Start the match")
+    expect_fence_in_view(tab, width, 12)
   })
 }

@@ -5,8 +5,10 @@ import server/scenarios { wait }
 import ../share/fence { Pasture }
 import ./account { joined }
 import ./choices { lock_in, make_choice, make_choices, posted_clover }
+import ./leaving { walk_off }
 import ./lobby { gathered, started }
 import ./main { play }
+import ./matches
 
 with scenarios, test_tabs
 
@@ -182,5 +184,29 @@ test "a flock of 12 sees the title, the clover and every choice without scrollin
     tab.resize(width, 800)
     tab.click("Start the match")
     expect_fence_in_view(tab, width, 12)
+  })
+}
+
+test "every fence opens with all that it takes to choose in view, in any flock" {
+  set_time_limit(5m)
+  (width, sheep_count) = (each(1280, 390), each(3, 6, 9, 12))
+  title = each("Friday", "The grand autumn championship of the Lower Meadow flock 2027")
+  play(() => {
+    people = List.filled_by(sheep_count, i => joined("sheep{i}"))
+    code = people[0].send(Server.matches.host(title, 12))
+    for person in people[1..] { person.send(Server.lobby.join(code)) }
+    tab = people[0].open_tab("/matches/{code}")
+    tab.resize(width, 800)
+    tab.click("Start the match")
+    expect_fence_in_view(tab, width, sheep_count)
+
+    // Each wave is a line of commentary, so the button that leads on is a long way down.
+    make_choices(people, code, List.filled_by(sheep_count, i => i))
+    wait(1s)
+    for step in ["Skip", "On to fence 2"] { tab.click(step) }
+    expect_fence_in_view(tab, width, sheep_count)
+
+    walk_off(people[1], code)
+    expect_fence_in_view(tab, width, sheep_count - 1)
   })
 }

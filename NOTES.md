@@ -36,6 +36,7 @@ The brief doesn't settle this. It says what the app does today.
 ## Other rules
 - A match has 1 to 12 fences.
 - The app posts the clover, at random, as each fence opens. A fence has 2 to 5 for each sheep on the near side, and 1 to 7 for each on the far side.
+- At 1280x800 and at 390x800, a fence opens with the match's title, the posted clover, every choice and the button that locks one in all in view. The choices may cover part of a large flock until the page is scrolled.
 - "Never" is a choice, which is to wait for more sheep than there are.
 - A leader pays even with no points, so a score can go below zero.
 - A fence waits for a sheep who never chooses, the host included. There's no timer, and nobody chooses for them.

@@ -42,7 +42,7 @@ view Watching(game: Board, fence_number: Int) {
 view Picker(game: Board) {
   var picked: Int? = none
 
-  <div class="card stack">
+  <div class="card stack picker">
     <h2>"How many must jump before you do?"</h2>
     <div class="options" role="group" aria-label="Your choice">
       for waits_for in 0..=game.flock.size {

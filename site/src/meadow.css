@@ -21,7 +21,8 @@
   }
 }
 
-/* Everything in the meadow is sized in ems, so it all shrinks together on a phone. */
+/* Everything in the meadow is sized in ems, so it all shrinks together on a phone, or to fit a
+   --meadow-height that's set around it. */
 .meadow {
   container-type: inline-size;
   scroll-margin-block: 4rem;
@@ -30,7 +31,10 @@
   border-radius: 1.25rem;
   background: linear-gradient(var(--sky), var(--horizon) 5rem);
 }
-.meadow > * { font-size: clamp(.72rem, 2.3cqi, 1rem) }
+.meadow > * {
+  --ems-high: calc(6.5 + var(--rows) * 7 + .75);
+  font-size: clamp(.72rem, min(2.3cqi, var(--meadow-height, 100rem) / var(--ems-high)), 1rem);
+}
 
 .sky { display: block; width: 100%; height: 6.5em }
 .sun { fill: var(--sun) }
@@ -41,6 +45,7 @@
 .ground {
   position: relative;
   box-sizing: content-box;
+  height: calc(var(--rows) * 7em);
   margin-top: -1px;
   border-bottom: .75em solid var(--deep-grass);
   background: linear-gradient(var(--grass), var(--deep-grass));

@@ -13,9 +13,9 @@ pub view Meadow(figures: [Figure], pasture: Pasture? = none, my_id: Str = "") {
   live columns = if figures.size <= 4 { 2 } else { 3 }
   live rows = max(2, figures.size.ceil_div(@columns))
 
-  <div class="meadow" id="scene" class.roomy={@columns == 2}>
+  <div class="meadow" id="scene" class.roomy={@columns == 2} style.--rows="{@rows}">
     <Sky/>
-    <div class="ground" style.height="{@rows * 7}em">
+    <div class="ground">
       if pasture is some(posted) {
         <Side name="near" clover={posted.near}/>
         <Side name="far" clover={posted.far}/>

@@ -22,12 +22,14 @@ pub view Play(game: Board) {
     @watched = max(@watched, number - 1)
   }
 
-  // On a phone, the button that was just pressed may be a long way below what happens next.
+  // The button that was just pressed may be a long way below what happens next. An open fence is
+  // laid out to be seen from the top of the page.
   live played_count = game.played.size
   task keep_scene_in_view {
     restart on @shown, @played_count
 
-    Window.scroll_into_view("scene")
+    Window.scroll("html", 0, 0)
+    if @shown <= @played_count { Window.scroll_into_view("scene") }
   }
 
   <FenceTabs game={game} shown={@shown} on.select={show(value)}/>

@@ -187,10 +187,11 @@ fn true_warning(is_sent: Bool, people: [TestClient], before: Board) -> Text {
 
   is_ranked = standings.contenders(after.flock, after.sent_home).any(it => it.id == before.my_id)
   expect boards.any(seen => seen.my_id == before.my_id) == is_ranked
+  name = before.flock.first_where(it => it.id == before.my_id)?.name else ""
   fate = match (is_sent, is_ranked) {
     (_, false) => "You'll drop out of the standings, and won't see this match again."
     (false, true) => "You'll keep your points and your place."
-    (true, true) => "They'll keep their points, and can still see the match and win it."
+    (true, true) => "{name} keeps their points, and can still see the match and win it."
   }
 
   "{effect} {fate}"

@@ -33,7 +33,7 @@ pub view FlockMenu(game: Board) {
       obstacle = obstacle_to_sending(game, sheep, is_time_up: @overdue_turn == game.turn)
       <menus.MenuItem
         disabled={obstacle is not none}
-        on.click={send_home(game.code, game.turn, sheep, sending_warning(game))}
+        on.click={send_home(game.code, game.turn, sheep, sending_warning(game, sheep))}
       >
         "Send {sheep.name} home"
         if obstacle is some(reason) { <small class="reason">" {reason.hint}"</small> }
@@ -89,9 +89,10 @@ fn leaving_warning(game: Board) -> Text {
   "{effect_on_the_rest(game)} {drops_out}"
 }
 
-fn sending_warning(game: Board) -> Text {
+fn sending_warning(game: Board, sheep: Sheep) -> Text {
   if game.stage is :gathering { return "" }
-  "{effect_on_the_rest(game)} They'll keep their points, and can still see the match and win it."
+  fate = "{sheep.name} keeps their points, and can still see the match and win it."
+  "{effect_on_the_rest(game)} {fate}"
 }
 
 fn effect_on_the_rest(game: Board) -> Str {

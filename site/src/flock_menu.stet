@@ -39,7 +39,9 @@ pub view FlockMenu(game: Board) {
         if obstacle is some(reason) { <small class="reason">" {reason.hint}"</small> }
       </menus.MenuItem>
     }
-    <menus.MenuItem on.click={leave(game.code, game.turn, keeps_place(game), leaving_warning(game))}>
+    <menus.MenuItem
+      on.click={leave(game.code, game.turn, keeps_place(game), leaving_warning(game))}
+    >
       "Leave this match"
     </menus.MenuItem>
   </menus.Menu>
@@ -73,7 +75,9 @@ action send_home(code: Text, turn: Int, sheep: Sheep, detail: Text) {
   }
 }
 
-fn keeps_place(game: Board) -> Bool { standings.keeps_place(game.my_id, game.flock, game.sent_home) }
+fn keeps_place(game: Board) -> Bool {
+  standings.keeps_place(game.my_id, game.flock, game.sent_home)
+}
 
 fn leaving_warning(game: Board) -> Text {
   if game.stage is :gathering { return "" }
@@ -81,7 +85,10 @@ fn leaving_warning(game: Board) -> Text {
     return "The rest will play on. {drops_out}"
   }
 
-  if keeps_place(game) { return "That ends the match. You'll keep your points and your place." }
+  if keeps_place(game) {
+    return "That ends the match. You'll keep your points and your place."
+  }
+
   if not game.flock.any(sheep => sheep.is_person() and sheep.id != game.my_id) {
     return "No other person is in it, so the match and its scores will be deleted."
   }

@@ -11,7 +11,12 @@ data StandingRow { id: Text, place: Int, name: Text, color: Int, total: Int }
 StandingRow is fields.Fields
 
 // With `by_fence`, it has a column for each fence too.
-pub view Standings(title: Str, standings: List<Standing>, sent_home: List<SentHome>, by_fence: Bool = false) {
+pub view Standings(
+  title: Str,
+  standings: List<Standing>,
+  sent_home: List<SentHome>,
+  by_fence: Bool = false,
+) {
   live rows = standings.map(it => StandingRow {
     id: it.sheep.id,
     place: it.place,

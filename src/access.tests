@@ -91,6 +91,15 @@ fn set_up_users(name: Str) -> Customer {
   lobby_code = gathered([user, friend, leaver])
   user.send(Server.leaving.send_home(lobby_code, 0, board_of(leaver, lobby_code).my_id))
   make_choices([user, friend], started([user, friend], fence_count: 1), [0, 1])
+
+  // The last person leaves a match that has a farm sheep, and one that was sent home.
+  given_up = gathered([user, friend])
+  user.send(Server.lobby.add_farm_sheep(given_up, :dolly))
+  user.send(Server.lobby.start(given_up))
+  wait(2m)
+  user.send(Server.leaving.send_home(given_up, 1, board_of(friend, given_up).my_id))
+  user.send(Server.leaving.leave(given_up, 2, to_keep_place: true))
+
   code = started([user, friend, leaver])
   make_choices([user, friend, leaver, user], code, [0, 1, 3, 2])
   user.send(Server.choices.take_back(code, 2))

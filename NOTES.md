@@ -1,13 +1,13 @@
 # Notes
 
 ## Open questions
-The brief doesn't settle this. It says what the app does today.
+The ticket doesn't settle this. It says what the app does today.
 
-- **Does a match that someone was sent home from count toward their 20 unfinished ones?** Yes, since it's on their home screen. They can leave it to make room, which gives up their place.
+- **What becomes of a new standby, or a leaving, that arrives after a deadline but before its fence is played?** It's refused, and says why. That lasts two seconds at most, and the person can then try again.
 
 ## Rules that must always hold
 ### The game
-1. No choice is revealed to anyone, a sheep that was sent home included, until every sheep in the flock has made one. One that's replaced, taken back or set aside is never revealed.
+1. No choice is revealed to anyone, a sheep that was sent home included, until every sheep in the flock has made one, at the fence or by a standby that has fallen due. One that's replaced, taken back or set aside is never revealed.
 2. What's revealed is what each sheep chose, at the clover that was posted.
 3. A sheep jumps only when enough others have jumped in earlier waves, and then it jumps at once.
 4. The waves go on until nobody else will move. A flock without a leader stays put.
@@ -25,10 +25,18 @@ The brief doesn't settle this. It says what the app does today.
 16. During a match, a sheep is only sent home while it's keeping the flock waiting, and at least two minutes after it was asked.
 17. Once a match has started, nobody can take away another sheep's points, its line in the standings or its sight of the match. Farm sheep do go with a match that's deleted.
 
+### The clock and the standby
+18. A match has no clock, or one of 30 seconds, 2 minutes or 1 day. That never changes.
+19. Every person in a timed match has a standby, which only they pick or change: Lead (0), Follow the first sheep (1) or Never, in a flock of any size.
+20. A standby is only played for the person who picked it, once their time has run out with no choice in, and that fence marks them "Dozed". Until it's played, nobody else can learn it, or that it was changed.
+21. A deadline plays its own fence once at most, and never another. It only plays it if a person has a choice in.
+22. Nothing that arrives at or after such a deadline changes how its fence is played: no choice, taking back, new standby or leaving.
+23. Once a timed match has started, nobody can be sent home.
+
 ### Who may see and do what
 - **A visitor** can read how to play, try the practice field, create an account and sign in.
-- **Anyone who is signed in** can host a match. With a match's code, they can see its invitation (its name, host, number of fences and number of sheep), and join it until it starts.
-- **A sheep in a match** sees its flock, the posted clover, who has chosen, their own choice, and the fences that have been played. They can choose, take a choice back, leave, and ask for a rematch.
+- **Anyone who is signed in** can host a match. With a match's code, they can see its invitation (its name, host, clock, number of fences and number of sheep), and join it until it starts.
+- **A sheep in a match** sees its flock, the posted clover, who has chosen, the time left, their own choice and standby, and the fences that have been played. They can choose, take a choice back, change their standby until the match ends, leave, and ask for a rematch.
 - **A sheep that was sent home** during a match sees it as the others do, and can leave it or ask for a rematch. It can't choose, come back or become the host.
 - **The host** is one of the sheep, and sees no more than the others. They also set the number of fences, add farm sheep, start the match and send sheep home.
 - **Staff and admins** look after accounts, and are the only ones who see email addresses. They have no special sight of a match, and no say in one.
@@ -36,13 +44,21 @@ The brief doesn't settle this. It says what the app does today.
 ## Other rules
 - A match has 1 to 12 fences.
 - The app posts the clover, at random, as each fence opens. A fence has 2 to 5 for each sheep on the near side, and 1 to 7 for each on the far side.
-- At 1280x800 and at 390x800, a fence opens with the match's title, the posted clover, every choice and the button that locks one in all in view. The choices may cover part of a large flock until the page is scrolled.
+- At 1280x800 and at 390x800, a fence opens with the match's title, the posted clover, any time left, every choice and the button that locks one in all in view. The choices may cover part of a large flock until the page is scrolled.
 - "Never" is a choice, which is to wait for more sheep than there are.
 - A leader pays even with no points, so a score can go below zero.
-- A fence waits for a sheep who never chooses, the host included. There's no timer, and nobody chooses for them.
+- With no clock, which is the default, a fence waits for a sheep who never chooses, the host included. Matches that an earlier release saved have none.
+- A clock starts when a fence opens, and each fence after the first gets 20 seconds more. It starts afresh, without those, when a sheep leaves.
+- A fence is played as soon as everyone has chosen, or else within two seconds of its deadline, with every page closed too. A standby jumps, pays and scores like any choice.
+- If no person has a choice in at the deadline, the flock naps, and the match and the home screen say so. The next choice, or a sheep's leaving, starts the clock afresh, without the 20 seconds.
+- A restart keeps a deadline. One that passed meanwhile is dealt with at startup, and the next fence gets all its time from then.
+- A late choice is refused, says why, and never counts at the next fence.
+- The invitation and the match show a clock, if there is one. The match and the home screen count the time left down by the server's clock, also while an earlier fence is being watched.
+- Nobody hosts or joins a timed match without picking a standby, and none is picked for them. Typing its code leads to its invitation, to pick one. Joining a match that you're already in changes nothing.
+- A standby stays when choices are set aside, and goes when its sheep does. Like a choice, it's covered on its owner's screen until they ask to see it.
 - A sheep that's sent home during a match keeps its points, and is marked in the standings, as in "Sent home at fence 3". The match stays on its home screen. It counts among the match's sheep once that's over, and until then only the flock does. Sheep that an earlier release sent home stay gone.
 - A sheep that leaves during a match drops out of the standings and can't see the match any more. If it had been sent home, no choices are set aside.
-- During a match, the host can only send home another person who has no choice in at the open fence. The two minutes run from when that fence opened, or when its choices were last set aside, and taking a choice back doesn't start them again. A match that was saved without that time goes by when it was hosted.
+- During a match with no clock, the host can only send home another person who has no choice in at the open fence. The two minutes run from when that fence opened, or when its choices were last set aside, and taking a choice back doesn't start them again. A match that was saved without that time goes by when it was hosted.
 - Leaving and sending home ask first, and say what will become of a match that has started, and of the sheep's place in it. A yes is refused if, since the question was asked, the match has started, a fence has been played or a sheep has left the open fence. So is a yes to ending a match, if it would now be deleted. The person can then try again.
 - A match ends early if it's down to one sheep. If the last person in the flock leaves while a sheep that was sent home is in the standings, it ends there, and that person keeps their points and place too. With no such sheep, it's deleted.
 - If the host leaves, the person in the flock who joined next becomes the host.
@@ -50,8 +66,8 @@ The brief doesn't settle this. It says what the app does today.
 - Nobody can leave a match that's over, or be sent home from it.
 - Farm sheep are played by the app. Each goes by its temperament, the clover and the size of the flock, and never by anyone's choice.
 - A second sheep with the same name gets a number, as in "Sam 2". Capitals, extra spaces and invisible characters don't make a name different, but look-alike letters from another alphabet do. A name that's all invisible becomes "Sheep".
-- The first to ask for a rematch hosts it, with the same name, number of fences and farm sheep. Those who ask later join it, or host another if it has started.
+- The first to ask for a rematch hosts it, with the same name, clock, number of fences and farm sheep. Those who ask later join it, or host another if it has started. Each brings their standby as it last was, and anyone who joins by its code picks one.
 - Finished matches are kept for good.
-- A person can be in 20 unfinished matches at once. They can't host or join another while they're in 200, finished or not, that were hosted in the last 24 hours.
+- A person can be in 20 unfinished matches at once, counting any that they were sent home from and haven't left. They can't host or join another while they're in 200, finished or not, that were hosted in the last 24 hours.
 - An account can make 50 calls a second, unless the server is set otherwise.
 - A person's home screen lists their unfinished matches, and the 50 finished ones that ended last, latest first. A match that was saved without the time that it ended goes by when it was hosted.

@@ -1,6 +1,7 @@
 // A match as one of its sheep sees it.
 import server/backend { User }
 import ../share/fence { Fence }
+import ../share/fence_clock { FenceClock }
 import ../share/sheep { Sheep }
 import ../share/standings { SentHome }
 import ./access
@@ -11,6 +12,7 @@ pub data Board {
   code: Text,
   title: Text,
   fence_count: Int,
+  clock: FenceClock?,
   flock: List<Sheep>,
   sent_home: List<SentHome>,
   sheep_count: Int,
@@ -39,6 +41,7 @@ export query of_match(user: User, db: State, code: Text) -> Board {
       and result.stage == saved.stage
       and result.turn == saved.turn
       and result.fence_count == saved.fence_count
+      and result.clock == saved.clock
   }
 
   claim if succeeds and result.my_choice is not none {
@@ -50,6 +53,7 @@ export query of_match(user: User, db: State, code: Text) -> Board {
     code,
     title: game.title,
     fence_count: game.fence_count,
+    clock: game.clock,
     flock: game.flock,
     sent_home: game.sent_home,
     sheep_count: game.sheep_count(),

@@ -1,5 +1,6 @@
 // A match as it's saved. `match` is a keyword, so a variable that holds one is called `game`.
 import ../share/fence { Fence, Pasture, Pick }
+import ../share/fence_clock { FenceClock }
 import ../share/limits { FenceCount, Title, min_sheep }
 import ../share/patience { time_to_choose }
 import ../share/sheep { FarmSheep, Sheep }
@@ -23,6 +24,7 @@ pub data Match {
   asked: Moment? = none,  // when the turn began
   ended: Moment? = none,
   sent_home: List<SentHome> = [],  // since the start, latest first
+  clock: FenceClock? = none,
 }
 
 // An earlier release didn't save these two times.

@@ -72,7 +72,8 @@ export mutation send_home(
       and was.has_contender(user.id)
       and can_go(was, turn)
       and was.has_sheep(sheep_id)
-      and (was.stage is :gathering or keeps_flock_waiting(old db, code, was, sheep_id, now)))
+      and (was.stage is :gathering
+        or (was.clock is none and keeps_flock_waiting(old db, code, was, sheep_id, now))))
   claim if succeeds { has_gone(old db, db, code, sheep_id) }
 
   var game = access.hosted_match(db, user, code)
@@ -80,9 +81,10 @@ export mutation send_home(
     else fail calls.invalid("That sheep has already gone.")
   check_turn(game, turn)
   if game.stage is :choosing(_) {
+    is_timed = game.clock is not none
     has_chosen = access.has_chosen(db, code, game, sheep_id)
     is_time_up = game.time_left(now) == 0s
-    if patience.obstacle(sheep, game.host_id, has_chosen, is_time_up) is some(obstacle) {
+    if patience.obstacle(sheep, game.host_id, is_timed, has_chosen, is_time_up) is some(obstacle) {
       fail calls.invalid(obstacle.refusal)
     }
 

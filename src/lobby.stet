@@ -1,6 +1,7 @@
 // Getting a match ready: joining it, setting it up and starting it.
 import calls
 import server/backend { Now, User }
+import ../share/fence_clock { FenceClock }
 import ../share/limits { FenceCount, max_current_matches, max_daily_matches, max_sheep, min_sheep }
 import ../share/sheep { FarmSheep }
 import ./access
@@ -13,6 +14,7 @@ pub data Invitation {
   title: Text,
   host_name: Text,
   fence_count: Int,
+  clock: FenceClock?,
   sheep_count: Int,
   has_joined: Bool,
   obstacle: Text?,
@@ -24,6 +26,7 @@ export query invitation(user: User, db: State, code: Text) -> Invitation {
     title: game.title,
     host_name: game.host_name(),
     fence_count: game.fence_count,
+    clock: game.clock,
     sheep_count: game.sheep_count(),
     has_joined: game.has_contender(user.id),
     obstacle: obstacle_to_joining(game),

@@ -39,6 +39,12 @@ pub fn is_overdue(sheep_id: Str, code: Str, game: Match, choices: Choices, time:
     and time - game.asked_at() >= 2m
 }
 
+pub fn keeps_timed_flock(was: Match, now: Match, user_id: Str) -> Bool {
+  was.clock is none
+    or was.stage is :gathering
+    or was.flock.all(sheep => sheep.id == user_id or now.has_sheep(sheep.id))
+}
+
 // Points come from the played fences, which never change, so a sheep that keeps its line keeps
 // them.
 pub fn keeps_standings(was: Match, now: Match, user_id: Str) -> Bool {

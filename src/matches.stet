@@ -2,6 +2,7 @@
 import calls
 import server/backend { Tx, User }
 import ../share/codes
+import ../share/fence_clock { FenceClock }
 import ../share/limits { FenceCount, Title }
 import ../share/sheep { Sheep }
 import ../share/standings
@@ -80,6 +81,7 @@ export mutation host(
   edit tx: Tx,
   title: Title,
   fence_count: FenceCount,
+  clock: FenceClock? = none,
 ) -> Text {
   code = unused_code(db)
   lobby.enter(edit db, user, tx.now, code, Match {
@@ -87,6 +89,7 @@ export mutation host(
     host_id: user.id,
     fence_count,
     created: tx.now,
+    clock,
   })
 
   code

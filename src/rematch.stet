@@ -25,7 +25,7 @@ export mutation play_again(user: User, edit db: State, edit tx: Tx, code: Text) 
   new_code
 }
 
-// A new match with the same name, number of fences and farm sheep.
+// A new match with the same name, clock, number of fences and farm sheep.
 fn sequel(game: Match, host_id: Str, created: Moment) -> Match {
   claim result.stage is :gathering and result.flock == game.flock.filter(it => it.farm is not none)
   claim if has_no_sheep_twice(game) { has_no_sheep_twice(result) }
@@ -35,6 +35,7 @@ fn sequel(game: Match, host_id: Str, created: Moment) -> Match {
     host_id,
     fence_count: game.fence_count,
     created,
+    clock: game.clock,
     flock: game.flock.filter(sheep => not sheep.is_person()),
   }
 }

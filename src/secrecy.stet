@@ -3,6 +3,7 @@
 // Nothing calls this code: `stet prove` proves it. Add each new export to it.
 import server/backend { Now, Tx, User }
 import server/private_rows { Private }
+import ../share/fence_clock { FenceClock }
 import ../share/limits { FenceCount, Title }
 import ../share/sheep { FarmSheep }
 import ./access
@@ -207,11 +208,12 @@ pub fn hosting_keeps(
   edit tx: Tx,
   title: Title,
   count: FenceCount,
+  clock: FenceClock?,
 ) -> ProofOnly<Bool> fails nothing {
   claim result
 
   is_refused_alike(secret, edit db, world => {
-    _ = matches.host(user, edit world, edit tx, title, count)
+    _ = matches.host(user, edit world, edit tx, title, count, clock)
   })
 }
 

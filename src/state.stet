@@ -142,6 +142,12 @@ pub State is saved_state.Stored {
     )
     proved require kept_waits_first
 
+    sends_none_home =
+      all_edits(before, after, (_, was, now) => match_rules.keeps_timed_flock(was, now, tx.user_id))
+    kept_sends_none_home =
+      tx.keeps_rule("nobody is sent home from a timed match that has started", sends_none_home)
+    proved require kept_sends_none_home
+
     keeps_standings =
       all_edits(before, after, (_, was, now) => match_rules.keeps_standings(was, now, tx.user_id))
     kept_standings = tx.keeps_rule(
@@ -201,6 +207,10 @@ pub State is saved_state.Stored {
     keeps_time = all_edits(before, after, (_, was, now) => match_rules.keeps_time(was, now, tx.now))
     kept_time = tx.keeps_rule("a match's times are when those things happened", keeps_time)
     proved require kept_time
+
+    keeps_clock = all_edits(before, after, (_, was, now) => now.clock == was.clock)
+    kept_clock = tx.keeps_rule("a match's clock never changes", keeps_clock)
+    proved require kept_clock
 
     // No mutation can break an invariant, so they never refuse a player's move.
     if not tx.skips_proof {

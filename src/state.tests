@@ -1,6 +1,7 @@
 // These tests break each of the rules and invariants on purpose. The mutations never do, so nothing
 // else would notice if a rule were weakened or removed.
 import ../share/fence { Pasture, Pick, fence_with, flock_of }
+import ../share/fence_clock { FenceClock }
 import ../share/sheep { FarmSheep }
 import ../share/standings { SentHome }
 import ./game { Stage }
@@ -436,4 +437,22 @@ test "a match's choices are deleted with it" {
     current.matches.remove("CODE")
     current.choices.remove(("CODE", 0, "ann"))
   })
+}
+
+// ## The clock
+
+fn timed_match(stage: Stage) -> Match { Match { ..sample_match(stage), clock: :half_minute } }
+
+test "a match's clock never changes" {
+  (rule, stage) = ("clock never changes", each(Stage.gathering, at_fence))
+  other = each(none, some(FenceClock.one_day))
+  expect edit_breaks(rule, state_with(timed_match(stage)), "ann", game => { game.clock = other })
+  expect edit_breaks(rule, state_at(stage), "ann", game => { game.clock = :one_day })
+}
+
+test "nobody is sent home from a timed match that has started" {
+  (open, lobby) = (state_with(timed_match(at_fence)), state_with(timed_match(:gathering)))
+  expect edit_breaks("from a timed match", open, "ann", game => send_home(edit game, "bo"))
+  expect may_edit(open, "bo", game => game.remove_sheep("bo", now))
+  expect may_edit(lobby, "ann", game => game.remove_sheep("bo", now))
 }

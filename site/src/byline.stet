@@ -1,9 +1,11 @@
 // The line under a match's name.
+import ../../share/fence_clock { FenceClock }
 import ./words
 
 // Without `bdi`, a name that's written right to left would take the next number with it.
-pub view Byline(host_name: Str, sheep_count: Int, fence_count: Int, ...p) {
+pub view Byline(host_name: Str, sheep_count: Int, fence_count: Int, clock: FenceClock?, ...p) {
   <p ...>
     "Hosted by "<bdi>{host_name}</bdi>" · {sheep_count} sheep · {words.fences(fence_count)}"
+    if clock is some(timed) { " · {timed.label} a fence" }
   </p>
 }

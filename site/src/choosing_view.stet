@@ -115,7 +115,7 @@ view Sealed(game: Board, choice: Int) {
         </button>
       </div>
     </div>
-    if game.is_host {
+    if game.is_host and game.clock is none {
       <small class="muted">
         "If someone hasn't chosen after two minutes, you can send them home from the ⋯ menu."
       </small>

@@ -16,7 +16,8 @@ pub view FlockMenu(game: Board) {
   // The latest turn at which the flock's time to choose has run out.
   var overdue_turn: Int? = none
 
-  live timed_turn = if game.is_host and game.stage is :choosing(_) { some(game.turn) } else { none }
+  live may_send_home = game.is_host and game.clock is none and game.stage is :choosing(_)
+  live timed_turn = if @may_send_home { some(game.turn) } else { none }
   task time_the_flock {
     run while @timed_turn is not none
     restart on @timed_turn
@@ -49,7 +50,7 @@ pub view FlockMenu(game: Board) {
 
 fn obstacle_to_sending(game: Board, sheep: Sheep, is_time_up: Bool) -> Obstacle? {
   if game.stage is :gathering { return none }
-  patience.obstacle(sheep, game.host_id, has_chosen: not game.undecided.has(sheep), is_time_up)
+  patience.obstacle(sheep, game.host_id, is_timed: game.clock is not none, has_chosen: not game.undecided.has(sheep), is_time_up)
 }
 
 // This is outside the view, which goes as soon as the person is no longer in the match.

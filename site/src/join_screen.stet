@@ -19,6 +19,7 @@ view JoinScreen(code: Text) at "/join/{code}" in Shell {
       host_name={@invitation.host_name}
       sheep_count={@invitation.sheep_count}
       fence_count={@invitation.fence_count}
+      clock={@invitation.clock}
     />
     if @invitation.has_joined {
       <a class="button primary" href="/matches/{code}">"Go to the match"</a>

@@ -17,6 +17,7 @@ view MatchScreen(code: Text) at "/matches/{code}" in Shell {
         host_name={@game.host_name}
         sheep_count={@game.sheep_count}
         fence_count={@game.fence_count}
+        clock={@game.clock}
       />
     </hgroup>
     if @game.stage is not :finished { <FlockMenu game={@game}/> }

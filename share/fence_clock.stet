@@ -1,0 +1,7 @@
+// How long a timed match gives its flock to choose.
+
+pub table FenceClock | time: Duration | label: Str {
+  half_minute        | 30s            | "30 seconds"
+  two_minutes        | 2m             | "2 minutes"
+  one_day            | 24h            | "1 day"
+}

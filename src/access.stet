@@ -5,6 +5,7 @@ import server/backend { User }
 import server/private_rows
 import ../share/fence { Pick }
 import ../share/sheep { Sheep }
+import ../share/standby { Standby }
 import ./farm
 import ./game { Match }
 import ./match_rules
@@ -63,6 +64,24 @@ pub fn open_rematch(db: State, game: Match) -> (Text, Match)? {
   code = try game.rematch
   next = try db.matches.get(code)
   if next.stage is :gathering { some((code, next)) } else { none }
+}
+
+// ## Standbys
+// Only `own_standby` looks inside a standby, as main.stet claims.
+
+// Only claims can ask this.
+pub spec fn sealed_standby(db: State, code: Str, sheep_id: Str) -> Standby? {
+  sealed = try db.standbys.row((code, sheep_id))
+  sealed.read(private_rows.read_as(sealed.owner))
+}
+
+pub fn own_standby(db: State, user: User, code: Str) -> Standby? {
+  // It's the user's own, and it's shown whenever they have one.
+  claim (result is not none) == (db.standbys.row((code, user.id))?.owner == user.id)
+  claim if result is not none { result == sealed_standby(db, code, user.id) }
+
+  sealed = try db.standbys.get((code, user.id))
+  sealed.read(private_rows.read_as(user.id))
 }
 
 // ## Choices

@@ -3,6 +3,7 @@ import server/backend { User }
 import ../share/fence { Fence }
 import ../share/fence_clock { FenceClock }
 import ../share/sheep { Sheep }
+import ../share/standby { Standby }
 import ../share/standings { SentHome }
 import ./access
 import ./game { Stage }
@@ -25,6 +26,7 @@ pub data Board {
   played: List<Fence>,
   undecided: List<Sheep>,
   my_choice: Int?,
+  my_standby: Standby?,
   leaver: Text?,
   rematch_host: Text?,
 }
@@ -48,6 +50,10 @@ export query of_match(user: User, db: State, code: Text) -> Board {
     result.my_choice == access.sealed_choice(db, code, result.turn, user.id)
   }
 
+  claim if succeeds and result.my_standby is not none {
+    result.my_standby == access.sealed_standby(db, code, user.id)
+  }
+
   game = access.own_match(db, user, code)
   Board {
     code,
@@ -66,6 +72,7 @@ export query of_match(user: User, db: State, code: Text) -> Board {
     played: game.played,
     undecided: access.undecided(db, code, game),
     my_choice: access.own_choice(db, user, code, game),
+    my_standby: access.own_standby(db, user, code),
     leaver: game.leaver,
     rematch_host: access.open_rematch(db, game).map(((_, next)) => next.host_name()),
   }

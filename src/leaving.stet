@@ -116,11 +116,13 @@ fn see_off(edit db: State, now: Moment, code: Str, take game: Match, sheep_id: S
 
   game.remove_sheep(sheep_id, now)
   db.matches.put(code, game)
+  db.standbys.remove((code, sheep_id))
 }
 
 fn delete(edit db: State, code: Str) {
   db.matches.remove(code)
   _ = db.choices.remove_range(:under(code))
+  _ = db.standbys.remove_range(:under(code))
 }
 
 spec fn can_go(game: Match, turn: Int) -> Bool { game.stage is not :finished and game.turn == turn }

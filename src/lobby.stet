@@ -1,9 +1,11 @@
 // Getting a match ready: joining it, setting it up and starting it.
 import calls
 import server/backend { Now, User }
+import server/private_rows { Private }
 import ../share/fence_clock { FenceClock }
 import ../share/limits { FenceCount, max_current_matches, max_daily_matches, max_sheep, min_sheep }
 import ../share/sheep { FarmSheep }
+import ../share/standby { Standby }
 import ./access
 import ./account
 import ./game { Match }
@@ -33,16 +35,21 @@ export query invitation(user: User, db: State, code: Text) -> Invitation {
   }
 }
 
-export mutation join(user: User, now: Now, edit db: State, code: Text) {
+export mutation join(user: User, now: Now, edit db: State, code: Text, standby: Standby? = none) {
   claim if succeeds {
     db.matches.row(code) is some(saved) and saved.has_sheep(user.id)
   }
 
-  enter(edit db, user, now, code, access.invited_match(db, user, code))
+  enter(edit db, user, now, code, access.invited_match(db, user, code), standby)
 }
 
 // Saves the match with the user in it, unless they're in it already.
-pub fn enter(edit db: State, user: User, now: Moment, code: Str, take game: Match) {
+pub fn enter(edit db: State, user: User, now: Moment, code: Str, take game: Match, standby: Standby?) {
+  // A newcomer to a timed match has just the standby that they picked.
+  claim if succeeds and (old game).clock is not none and not (old game).has_sheep(user.id) {
+    standby is not none and access.sealed_standby(db, code, user.id) == standby
+  }
+
   if game.has_sheep(user.id) { return }
   if obstacle_to_joining(game) is some(reason) { fail calls.invalid(reason) }
   if db.current_match_count(user.id) >= max_current_matches {
@@ -55,6 +62,11 @@ pub fn enter(edit db: State, user: User, now: Moment, code: Str, take game: Matc
     fail calls.invalid(
       "You've been in {max_daily_matches} matches in the last 24 hours. Come back later."
     )
+  }
+
+  if game.clock is not none {
+    picked = standby else fail calls.invalid("Pick a standby, for any fence that you miss.", field: "standby").with_code("needs_standby")
+    db.standbys.put((code, user.id), Private(user.id, picked))
   }
 
   game.add_sheep(user.id, account.name_of(db, user.id))

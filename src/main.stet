@@ -19,9 +19,10 @@ import ./routes
 import ./secrecy
 import ./state { database }
 
-// Nothing else can look inside a choice that hasn't been revealed.
+// Nothing else can look inside a choice or a standby that hasn't been revealed.
 claim never uses private_rows.read_as except [
   access.own_choice,
+  access.own_standby,
   access.reveal_choices,
   state.State.rules,
   state.State.invariants,

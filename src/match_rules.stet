@@ -81,6 +81,10 @@ pub fn is_asked(game: Match, turn: Int, sheep_id: Str) -> Bool {
   game.stage is :choosing(_) and game.turn == turn and game.has_sheep(sheep_id)
 }
 
+pub fn needs_standby(game: Match, sheep_id: Str) -> Bool {
+  game.clock is not none and game.stage is not :finished and game.has_sheep(sheep_id)
+}
+
 // All that can happen to the played fences is that the open one is added to them.
 pub fn plays_fair(code: Str, was: Match, now: Match, choices: Choices) -> Bool {
   count = was.played.size

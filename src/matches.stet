@@ -5,6 +5,7 @@ import ../share/codes
 import ../share/fence_clock { FenceClock }
 import ../share/limits { FenceCount, Title }
 import ../share/sheep { Sheep }
+import ../share/standby { Standby }
 import ../share/standings
 import ./access
 import ./account
@@ -82,16 +83,11 @@ export mutation host(
   title: Title,
   fence_count: FenceCount,
   clock: FenceClock? = none,
+  standby: Standby? = none,
 ) -> Text {
   code = unused_code(db)
-  lobby.enter(edit db, user, tx.now, code, Match {
-    title,
-    host_id: user.id,
-    fence_count,
-    created: tx.now,
-    clock,
-  })
-
+  game = Match { title, host_id: user.id, fence_count, created: tx.now, clock }
+  lobby.enter(edit db, user, tx.now, code, game, standby)
   code
 }
 

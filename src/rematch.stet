@@ -13,13 +13,14 @@ export mutation play_again(user: User, edit db: State, edit tx: Tx, code: Text) 
   var game = access.own_match(db, user, code)
   if game.stage is not :finished { fail calls.invalid("Finish this match first.") }
 
+  standby = access.own_standby(db, user, code)
   if access.open_rematch(db, game) is some((next_code, next)) {
-    lobby.enter(edit db, user, tx.now, next_code, next)
+    lobby.enter(edit db, user, tx.now, next_code, next, standby)
     return next_code
   }
 
   new_code = matches.unused_code(db)
-  lobby.enter(edit db, user, tx.now, new_code, sequel(game, user.id, tx.now))
+  lobby.enter(edit db, user, tx.now, new_code, sequel(game, user.id, tx.now), standby)
   game.rematch = new_code
   db.matches.put(code, game)
   new_code

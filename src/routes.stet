@@ -12,6 +12,7 @@ import ./matches
 import ./people
 import ./rematch
 import ./reset
+import ./standbys
 import ./state { database }
 
 pub fn config() -> http.Config {
@@ -34,6 +35,7 @@ pub fn add(edit router: backend.Router) {
   people.add_routes(edit router)
   rematch.add_routes(edit router)
   reset.add_routes(edit router)
+  standbys.add_routes(edit router)
   backend.add_sign_out(edit router, database)
   router.background(() => account_mail.send_codes(database))
   router.background(() => account_mail.send_links(database))

@@ -1,11 +1,12 @@
 // Proves that no reply depends on what another sheep has sealed. Each function makes one call
-// twice, changing a sealed choice in between, and compares the replies, including any refusal.
+// twice, changing a sealed choice and a standby in between, and compares the replies, including any refusal.
 // Nothing calls this code: `stet prove` proves it. Add each new export to it.
 import server/backend { Now, Tx, User }
 import server/private_rows { Private }
 import ../share/fence_clock { FenceClock }
 import ../share/limits { FenceCount, Title }
 import ../share/sheep { FarmSheep }
+import ../share/standby { Standby }
 import ./access
 import ./board
 import ./choices
@@ -13,10 +14,12 @@ import ./leaving
 import ./lobby
 import ./matches
 import ./rematch
+import ./standbys
 import ./state { Choice, State }
 
-// Any sealed choice, at any turn of any match, and what it might have been instead.
-pub data Secret { code: Text, turn: Int, sheep_id: Text, instead: Int }
+// Any sheep's sealed choice and standby, at any turn of any match, and what each might have been
+// instead.
+pub data Secret { code: Text, turn: Int, sheep_id: Text, instead: Int, standby_instead: Standby }
 
 type Reply<T, E> = replied(T) | refused(E)
 
@@ -24,12 +27,17 @@ fn reply_to<T, E>(call: fn() -> T fails E) -> Reply<T, E> {
   :replied(call() catch refusal { return :refused(refusal) })
 }
 
-// Everyone in a match may know that a sheep has chosen, so this only replaces a choice that's
-// there.
+// Everyone in a match may know that a sheep has chosen, and that it has a standby, so this only
+// replaces what's there.
 fn change(edit db: State, secret: Secret) {
   key = (secret.code, secret.turn, secret.sheep_id)
   if db.choices.has(key) {
     db.choices.put(key, Private(secret.sheep_id, Choice { waits_for: secret.instead }))
+  }
+
+  standby_key = (secret.code, secret.sheep_id)
+  if db.standbys.get(standby_key)?.owner == secret.sheep_id {
+    db.standbys.put(standby_key, Private(secret.sheep_id, secret.standby_instead))
   }
 }
 
@@ -105,7 +113,8 @@ proof fn same_undecided(one: State, other: State, code: Text) {
 // ## Mutations
 
 pub type Move =
-  | join
+  | join(Standby?)
+  | change_standby(Standby)
   | set_fence_count(FenceCount)
   | add_farm_sheep(FarmSheep)
   | take_back(turn: Int)
@@ -114,7 +123,8 @@ pub type Move =
 
 fn make(move: Move, user: User, now: Now, edit db: State, code: Text) {
   match move {
-    :join => lobby.join(user, now, edit db, code)
+    :join(standby) => lobby.join(user, now, edit db, code, standby)
+    :change_standby(standby) => standbys.change(user, edit db, code, standby)
     :set_fence_count(count) => lobby.set_fence_count(user, edit db, code, count)
     :add_farm_sheep(sheep) => lobby.add_farm_sheep(user, edit db, code, sheep)
     :take_back(turn) => choices.take_back(user, edit db, code, turn)
@@ -127,6 +137,13 @@ fn make(move: Move, user: User, now: Now, edit db: State, code: Text) {
 spec fn agree_but_for(secret: Secret, one: State, other: State) -> Bool {
   identical(one.names, other.names)
     and (every code: Text { one.matches.row(code) == other.matches.row(code) })
+    and (every key: (Text, Text) {
+      if key == (secret.code, secret.sheep_id) {
+        one.standbys.row(key)?.owner == other.standbys.row(key)?.owner
+      } else {
+        identical(one.standbys.row(key), other.standbys.row(key))
+      }
+    })
     and every key: (Text, Int, Text) {
       if key == (secret.code, secret.turn, secret.sheep_id) {
         (one.choices.row(key) is none) == (other.choices.row(key) is none)
@@ -209,11 +226,12 @@ pub fn hosting_keeps(
   title: Title,
   count: FenceCount,
   clock: FenceClock?,
+  standby: Standby?,
 ) -> ProofOnly<Bool> fails nothing {
   claim result
 
   is_refused_alike(secret, edit db, world => {
-    _ = matches.host(user, edit world, edit tx, title, count, clock)
+    _ = matches.host(user, edit world, edit tx, title, count, clock, standby)
   })
 }
 

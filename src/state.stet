@@ -5,6 +5,7 @@ import server/private_rows { Private }
 import server/saved_state
 import server/store
 import ../share/limits { max_current_matches, max_daily_matches }
+import ../share/standby { Standby }
 import ./game { Match }
 import ./match_rules
 import ./roles { Role }
@@ -18,6 +19,9 @@ pub data Choice { waits_for: Int }
 
 // By the match's code, its turn and the sheep's id.
 pub type Choices = store.Table<(Text, Int, Text), Private<Choice>>
+
+// By the match's code and the person's id. A finished match keeps them, for its rematch.
+pub type Standbys = store.Table<(Text, Text), Private<Standby>>
 
 // Each person's matches, by their id and then by a time.
 pub data MatchIndexes {
@@ -45,6 +49,7 @@ pub type State {
   pub names: store.Table<Text, UserName> = store.Table(),
   pub matches: store.Table<Text, Match, store.InMemory, MatchIndexes> = store.Table(),  // by code
   pub choices: Choices = store.Table(),
+  pub standbys: Standbys = store.Table(),
 }
 
 pub State is store.Tables
@@ -80,7 +85,7 @@ pub State is saved_state.Stored {
   // nothing is saved. state.tests breaks each one on purpose.
   fn rules(before: State, after: State, edit tx: saved_state.Tx) {
     // A new table won't compile until it's listed here. Give it a rule, or write `name: _`.
-    State { names, matches, choices } = after
+    State { names, matches, choices, standbys } = after
 
     only_own_name = names.all_changes(before.names, (member_id, _, _) => member_id == tx.user_id)
     tx.guard_rule(
@@ -185,6 +190,19 @@ pub State is saved_state.Stored {
       tx.keeps_rule("a sheep chooses only for itself, and at the open fence", chooses_in_turn)
     proved require kept_chooses_in_turn
 
+    picks_own_standby = standbys.all_changes(before.standbys, ((code, sheep_id), _, now) => {
+      if now is none { return matches.get(code)?.has_sheep(sheep_id) != true }
+      sheep_id == tx.user_id
+        and matches.get(code) is some(game)
+        and match_rules.needs_standby(game, sheep_id)
+    })
+
+    kept_picks_own_standby = tx.keeps_rule(
+      "a standby is set by its owner until the match ends, and only goes when they do",
+      picks_own_standby,
+    )
+    proved require kept_picks_own_standby
+
     plays_fair =
       all_edits(before, after, (code, was, now) => match_rules.plays_fair(code, was, now, choices))
     kept_plays_fair = tx.keeps_rule(
@@ -255,6 +273,21 @@ pub State is saved_state.Stored {
 
     checks.guard_rule("a match's choices are deleted with it", none_left)
 
+    have_standbys =
+      all_saved(before, after, (code, game) => valid_rows.has_standbys(code, game, after.standbys))
+    keep_standbys = after.standbys.all_changes(before.standbys, ((code, _), _, _) => {
+      if after.matches.get(code) is some(game) {
+        valid_rows.has_standbys(code, game, after.standbys)
+      } else {
+        true
+      }
+    })
+
+    checks.guard_rule(
+      "every person in a timed match has a standby",
+      have_standbys and keep_standbys,
+    )
+
     // Those tests cover all that the proofs assume of the rows that a release starts with. The
     // prover needs them named here, and state.tests checks that each is guarded.
     all_hold = sizes_fit
@@ -264,6 +297,8 @@ pub State is saved_state.Stored {
       and picks_fit
       and are_in_place
       and choices_fit
+      and have_standbys
+      and keep_standbys
     proved require if valid_rows.are_valid(before) and checks.have_passed() and all_hold {
       valid_rows.are_valid(after)
     }

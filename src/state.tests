@@ -443,16 +443,48 @@ test "a match's choices are deleted with it" {
 
 fn timed_match(stage: Stage) -> Match { Match { ..sample_match(stage), clock: :half_minute } }
 
+fn set_standby(edit current: State, sheep_id: Str, standby: Standby) {
+  current.standbys.put(("CODE", sheep_id), Private(sheep_id, standby))
+}
+
+// Ann's standby is Never, and Bo's is Lead.
+fn timed_state(stage: Stage) -> State {
+  var sample = state_with(timed_match(stage))
+  set_standby(edit sample, "ann", :stay_put)
+  set_standby(edit sample, "bo", :lead)
+  sample
+}
+
 test "a match's clock never changes" {
   (rule, stage) = ("clock never changes", each(Stage.gathering, at_fence))
   other = each(none, some(FenceClock.one_day))
-  expect edit_breaks(rule, state_with(timed_match(stage)), "ann", game => { game.clock = other })
+  expect edit_breaks(rule, timed_state(stage), "ann", game => { game.clock = other })
   expect edit_breaks(rule, state_at(stage), "ann", game => { game.clock = :one_day })
 }
 
 test "nobody is sent home from a timed match that has started" {
-  (open, lobby) = (state_with(timed_match(at_fence)), state_with(timed_match(:gathering)))
+  (open, lobby) = (timed_state(at_fence), timed_state(:gathering))
   expect edit_breaks("from a timed match", open, "ann", game => send_home(edit game, "bo"))
   expect may_edit(open, "bo", game => game.remove_sheep("bo", now))
   expect may_edit(lobby, "ann", game => game.remove_sheep("bo", now))
+}
+
+test "a standby is set by its owner until the match ends, and only goes when they do" {
+  (rule, before) = ("a standby is set", timed_state(each(Stage.gathering, at_fence)))
+  expect is_allowed(before, "bo", current => set_standby(edit current, "bo", :follow))
+  expect breaks(rule, before, "ann", current => set_standby(edit current, "bo", :follow))
+  expect breaks(rule, before, "cy", current => set_standby(edit current, "cy", :follow))
+  expect breaks(rule, before, "bo", current => current.standbys.remove(("CODE", "bo")))
+  for closed in [timed_state(:finished), state_at(at_fence)] {
+    expect breaks(rule, closed, "bo", current => set_standby(edit current, "bo", :follow))
+  }
+}
+
+test "every person in a timed match has a standby" {
+  (rule, before) = ("has a standby", timed_state(:gathering))
+  expect edit_breaks(rule, before, "cy", game => game.add_sheep("cy", "Cy"))
+  expect may_edit(before, "ann", game => game.add_sheep("farm", "Pip", farm: :pip))
+  expect breaks(rule, before, "bo", current => {
+    current.standbys.put(("CODE", "bo"), Private("ann", Standby.lead))
+  })
 }

@@ -1,26 +1,35 @@
 // Setting up a match that has a clock.
 import test_tabs { css }
-import server/scenarios { Reply, TestClient, wait }
+import server/scenarios { Reply, TestClient, stored_rows, wait }
 import ../share/fence_clock { FenceClock }
+import ../share/standby { Standby }
 import ./account { joined }
 import ./choices { make_choice, make_choices }
-import ./lobby { board_of }
+import ./leaving { walk_off }
+import ./lobby { board_of, gathered }
 import ./main { play }
 import ./sending_home { send_home }
 import ./matches
 import ./rematch
+import ./standbys
 import ../share/limits { FenceCount }
 
 with scenarios
 
-// The first person hosts, and the rest join. Returns the match's code.
+const needs_standby = "Pick a standby, for any fence that you miss."
+const usual_standbys: [Standby] = [:stay_put, :lead, :follow]
+
+// The first person hosts and the rest join, taking the usual standbys in turn. Returns the code.
 pub fn gathered_timed(
   people: [TestClient],
   clock: FenceClock = :half_minute,
   fence_count: FenceCount = 3,
 ) -> Text {
-  code = people[0].send(Server.matches.host("Friday", fence_count, clock))
-  for person in people[1..] { person.send(Server.lobby.join(code)) }
+  code = people[0].send(Server.matches.host("Friday", fence_count, clock, usual_standbys[0]))
+  for i in 1..people.size {
+    people[i].send(Server.lobby.join(code, usual_standbys[i % 3]))
+  }
+
   code
 }
 
@@ -49,11 +58,11 @@ test "a match has no clock unless it's given one of the three" {
   play(() => {
     ann = joined("Ann")
     for wrong in [`"clock":45`, `"clock":45000`, `"clock":"45 seconds"`] {
-      expect post_hosting(ann, [wrong]).status() == 400
+      expect post_hosting(ann, [wrong, `"standby":"lead"`]).status() == 400
     }
 
     expect ann.send(Server.matches.current()).is_empty()
-    expect post_hosting(ann, [`"clock":"half_minute"`]).status() == 200
+    expect post_hosting(ann, [`"clock":"half_minute"`, `"standby":"lead"`]).status() == 200
     expect board_of(ann, ann.send(Server.matches.host("Friday", 3))).clock is none
   })
 }
@@ -73,11 +82,23 @@ test "the invitation and the match both show the clock" with test_tabs {
   })
 }
 
-test "a rematch has the same clock" {
+test "a rematch has the same clock, and each who asks brings their standby as it last was" {
+  clock = each(FenceClock.half_minute, FenceClock.one_day)
   play(() => {
-    (ann, bo, cy, code) = ann_bo_and_cy(:two_minutes)
+    (ann, bo, cy, code) = ann_bo_and_cy(clock)
+    bo.send(Server.standbys.change(code, :stay_put))
+    ann.send(Server.standbys.change(code, :follow))
     for _ in 0..3 { make_choices([ann, bo, cy], code, [0, 1, 2]) }
-    expect board_of(bo, bo.send(Server.rematch.play_again(code))).clock == :two_minutes
+    next = bo.send(Server.rematch.play_again(code))
+    expect board_of(bo, next).clock == clock and board_of(bo, next).my_standby == :stay_put
+    expect ann.send(Server.rematch.play_again(code)) == next
+    expect board_of(ann, next).my_standby == :follow
+
+    // Cy comes by the code, and asking afterward doesn't undo what he picked.
+    expect cy.send(Server.lobby.join(next)) fails e and e.message == needs_standby
+    cy.send(Server.lobby.join(next, :lead))
+    _ = cy.send(Server.rematch.play_again(code))
+    expect board_of(cy, next).my_standby == :lead
   })
 }
 
@@ -94,5 +115,64 @@ test "a sheep can be sent home before a timed match starts, and not after" with 
     expect not tab.screen().contains("two minutes")
     tab.click("Match options")
     expect tab.is_disabled("Send Bo home The clock keeps it moving")
+  })
+}
+
+test "nobody hosts or joins a timed match without one of the three standbys" {
+  play(() => {
+    (ann, bo) = (joined("Ann"), joined("Bo"))
+    code = gathered_timed([ann])
+    expect bo.send(Server.matches.host("Friday", 3, :one_day)) fails e
+      and e.message == needs_standby
+    expect bo.send(Server.lobby.join(code)) fails e and e.message == needs_standby
+    code_field = `"code":"` + code + `"`
+    for wrong in [`"standby":2`, `"standby":"2"`, `"standby":null`] {
+      expect post_hosting(bo, [`"clock":"one_day"`, wrong]).status() == 400
+      expect post_raw(bo, "lobby/join", [code_field, wrong]).status() == 400
+      expect post_raw(ann, "standbys/change", [code_field, wrong]).status() == 400
+    }
+
+    expect bo.send(Server.matches.current()).is_empty()
+    expect board_of(ann, code).my_standby == :stay_put
+    expect post_raw(bo, "lobby/join", [code_field, `"standby":"lead"`]).status() == 200
+  })
+}
+
+test "a person sees and changes their own standby, until the match ends" {
+  play(() => {
+    (ann, bo) = (joined("Ann"), joined("Bo"))
+    code = gathered_timed([ann, bo], fence_count: 1)
+    bo.send(Server.standbys.change(code, :follow))
+    bo.send(Server.lobby.join(code, :lead))
+    expect [ann, bo].map(it => board_of(it, code).my_standby) == [:stay_put, :follow]
+    expect joined("Mal").send(Server.standbys.change(code, :lead)) fails e and e.kind is :not_found
+
+    ann.send(Server.lobby.start(code))
+    make_choices([ann, bo], code, [0, 1])
+    expect bo.send(Server.standbys.change(code, :lead)) fails e
+      and e.message == "Too late. This match is over."
+  })
+}
+
+test "a match with no clock has no standbys" {
+  play(() => {
+    (ann, bo) = (joined("Ann"), joined("Bo"))
+    code = gathered([ann])
+    bo.send(Server.lobby.join(code, :lead))
+    expect bo.send(Server.standbys.change(code, :lead)) fails e and e.message.contains("no clock")
+    expect board_of(bo, code).my_standby is none
+  })
+}
+
+test "a standby goes with its sheep, who picks again to come back" {
+  play(() => {
+    (ann, bo, cy) = (joined("Ann"), joined("Bo"), joined("Cy"))
+    code = gathered_timed([ann, bo, cy])
+    expect stored_rows("standbys").size == 3
+    walk_off(bo, code)
+    send_home(ann, code, "Cy")
+    expect bo.send(Server.lobby.join(code)) fails e and e.message == needs_standby
+    walk_off(ann, code)
+    expect stored_rows("standbys").is_empty()
   })
 }

@@ -3,9 +3,9 @@
 import server/private_rows { Private }
 import ../share/limits { max_sheep, min_sheep }
 import ./game { Match }
-import ./state { Choice, State }
+import ./state { Choice, Standbys, State }
 
-pub spec fn are_valid(db: State) -> Bool { has_valid_matches(db) and has_valid_choices(db) }
+pub spec fn are_valid(db: State) -> Bool { has_valid_matches(db) and has_valid_choices(db) and has_all_standbys(db) }
 
 spec fn has_valid_matches(db: State) -> Bool {
   every code: Text {
@@ -20,6 +20,12 @@ spec fn has_valid_choices(db: State) -> Bool {
         and is_in_place(sealed, game, key.1, key.2)
         and is_in_range(sealed, game, key.1)
     }
+  }
+}
+
+spec fn has_all_standbys(db: State) -> Bool {
+  every code: Text {
+    if db.matches.row(code) is some(game) { has_standbys(code, game, db.standbys) }
   }
 }
 
@@ -63,6 +69,12 @@ pub fn keeps_to_fence_count(game: Match) -> Bool {
 // A choice below 0 would lead without paying. This covers farm sheep too.
 pub fn has_picks_in_range(game: Match) -> Bool {
   game.played.all(fence => fence.picks.all(pick => 0 <= pick.waits_for <= fence.picks.size))
+}
+
+// Without one, a sheep that dozed would stall its match.
+pub fn has_standbys(code: Str, game: Match, standbys: Standbys) -> Bool {
+  game.clock is none
+    or game.flock.all(sheep => not sheep.is_person() or standbys.get((code, sheep.id))?.owner == sheep.id)
 }
 
 // A choice belongs to the sheep that it's filed under, at a turn that its match has reached.

@@ -9,7 +9,8 @@ const cost_of_leading = 1
 pub data Pasture { near: Size, far: Size }
 
 // A choice that has been revealed. To wait for a whole flock's worth of others is never to jump.
-pub data Pick { sheep: Sheep, waits_for: Int }
+// If the sheep `has_dozed`, it's their standby.
+pub data Pick { sheep: Sheep, waits_for: Int, has_dozed: Bool = false }
 
 pub data Fence { pasture: Pasture, picks: List<Pick> }
 

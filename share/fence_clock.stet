@@ -5,3 +5,6 @@ pub table FenceClock | time: Duration | label: Str {
   two_minutes        | 2m             | "2 minutes"
   one_day            | 24h            | "1 day"
 }
+
+// Each fence after the first gets this much more, for watching the last one.
+pub const time_to_watch = 20s

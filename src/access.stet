@@ -67,7 +67,7 @@ pub fn open_rematch(db: State, game: Match) -> (Text, Match)? {
 }
 
 // ## Standbys
-// Only `own_standby` looks inside a standby, as main.stet claims.
+// Only `own_standby` and `reveal_choices` look inside a standby, as main.stet claims.
 
 // Only claims can ask this.
 pub spec fn sealed_standby(db: State, code: Str, sheep_id: Str) -> Standby? {
@@ -116,20 +116,31 @@ pub fn undecided(db: State, code: Str, game: Match) -> List<Sheep> {
   game.flock.filter(sheep => sheep.is_person() and not has_chosen(db, code, game, sheep.id))
 }
 
-// Returns the flock's choices at the open fence, or none until every sheep has made one. It looks
-// the match up itself, so a caller can't open them by passing a smaller flock or an earlier turn.
-pub fn reveal_choices(db: State, code: Str) -> List<Pick>? {
+// Whether time has run out with a choice in, so that the fence has to be played as it stands.
+pub fn is_due(db: State, code: Str, game: Match, now: Moment) -> Bool {
+  claim result == match_rules.is_due(code, game, db.choices, now)
+
+  game.is_time_up(now) and game.flock.any(sheep => sheep.is_person() and has_chosen(db, code, game, sheep.id))
+}
+
+// Returns the flock's choices at the open fence, or none until every sheep has made one, there or
+// by a standby that has fallen due. It looks the match up itself, so a caller can't open them by
+// passing a smaller flock or an earlier turn.
+pub fn reveal_choices(db: State, code: Str, now: Moment) -> List<Pick>? {
   claim (result is not none)
     == (db.matches.row(code) is some(saved)
       and saved.stage is :choosing(_)
       and every sheep in saved.flock {
-        if sheep.farm is none { db.choices.row((code, saved.turn, sheep.id)) is not none }
+        if sheep.farm is none {
+          db.choices.row((code, saved.turn, sheep.id)) is not none
+            or (match_rules.is_due(code, saved, db.choices, now) and db.standbys.row((code, sheep.id)) is not none)
+        }
       })
 
-  // There's a pick for each sheep, and a person's is the one that they sealed.
+  // There's a pick for each sheep, and a person's is the one that they sealed, or else their standby.
   claim if result is some(revealed) and db.matches.row(code) is some(saved) {
     revealed.map(pick => pick.sheep) == saved.flock
-      and revealed.all(pick => match_rules.is_own_choice(pick, code, saved.turn, db.choices))
+      and revealed.all(pick => match_rules.is_own_pick(pick, code, saved, db.choices, db.standbys, now))
   }
 
   // A farm sheep only makes a choice that a person could.
@@ -156,14 +167,17 @@ pub fn reveal_choices(db: State, code: Str) -> List<Pick>? {
 
   game = try db.matches.get(code)
   :choosing(pasture) = game.stage else return none
+  plays_standbys = is_due(db, code, game, now)
   var picks = List<Pick>()
   for sheep in game.flock {
+    has_dozed = plays_standbys and sheep.is_person() and not has_chosen(db, code, game, sheep.id)
     waits_for = match sheep.farm {
       some(farm_sheep) => farm.choose(farm_sheep, pasture, game.flock.size)
+      none if has_dozed => (try unsealed_standby(db, code, sheep.id)).waits_for(game.flock.size)
       none => try unsealed(db, code, game.turn, sheep.id)
     }
 
-    picks.push(Pick { sheep, waits_for })
+    picks.push(Pick { sheep, waits_for, has_dozed })
   }
 
   picks
@@ -172,4 +186,9 @@ pub fn reveal_choices(db: State, code: Str) -> List<Pick>? {
 fn unsealed(db: State, code: Str, turn: Int, sheep_id: Str) -> Int? {
   sealed = try db.choices.get((code, turn, sheep_id))
   sealed.read(private_rows.read_as(sealed.owner))?.waits_for
+}
+
+fn unsealed_standby(db: State, code: Str, sheep_id: Str) -> Standby? {
+  sealed = try db.standbys.get((code, sheep_id))
+  sealed.read(private_rows.read_as(sealed.owner))
 }

@@ -23,6 +23,8 @@ pub data Board {
   is_host: Bool,
   stage: Stage,
   turn: Int,
+  deadline: Moment?,  // by the server's clock
+  is_napping: Bool,
   played: List<Fence>,
   undecided: List<Sheep>,
   my_choice: Int?,
@@ -44,6 +46,7 @@ export query of_match(user: User, db: State, code: Text) -> Board {
       and result.turn == saved.turn
       and result.fence_count == saved.fence_count
       and result.clock == saved.clock
+      and result.deadline == saved.deadline
   }
 
   claim if succeeds and result.my_choice is not none {
@@ -69,6 +72,8 @@ export query of_match(user: User, db: State, code: Text) -> Board {
     is_host: access.is_host(user, game),
     stage: game.stage,
     turn: game.turn,
+    deadline: game.deadline,
+    is_napping: game.is_napping(),
     played: game.played,
     undecided: access.undecided(db, code, game),
     my_choice: access.own_choice(db, user, code, game),

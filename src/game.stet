@@ -1,6 +1,6 @@
 // A match as it's saved. `match` is a keyword, so a variable that holds one is called `game`.
 import ../share/fence { Fence, Pasture, Pick }
-import ../share/fence_clock { FenceClock }
+import ../share/fence_clock { FenceClock, time_to_watch }
 import ../share/limits { FenceCount, Title, min_sheep }
 import ../share/patience { time_to_choose }
 import ../share/sheep { FarmSheep, Sheep }
@@ -25,6 +25,7 @@ pub data Match {
   ended: Moment? = none,
   sent_home: List<SentHome> = [],  // since the start, latest first
   clock: FenceClock? = none,
+  deadline: Moment? = none,  // of the open fence, unless the flock is napping
 }
 
 // An earlier release didn't save these two times.
@@ -34,6 +35,25 @@ pub fn Match.ended_at(self) -> Moment { @ended else @created }
 // How much longer the flock has to choose, before the host can send anyone home.
 pub fn Match.time_left(self, now: Moment) -> Duration {
   max(0s, time_to_choose - (now - @asked_at()))
+}
+
+pub fn Match.is_time_up(self, now: Moment) -> Bool {
+  @stage is :choosing(_) and @deadline is some(deadline) and deadline <= now
+}
+
+pub fn Match.is_napping(self) -> Bool {
+  @stage is :choosing(_) and @clock is not none and @deadline is none
+}
+
+// The turn that has just ended, if it was the clock that ended it.
+pub fn Match.timed_out_turn(self) -> Int? {
+  last = try @played.last()
+  if not last.picks.any(pick => pick.has_dozed) { return none }
+  match @stage {
+    :choosing(_) if @leaver is none => @turn - 1
+    :finished if @played.size == @fence_count => @turn
+    else => none
+  }
 }
 
 pub fn Match.has_sheep(self, id: Str) -> Bool {
@@ -97,13 +117,18 @@ pub fn Match.remove_sheep(edit self, id: Str, now: Moment) {
 
 pub fn Match.open_fence(edit self, now: Moment) {
   @stage = :choosing(random_pasture(@flock.size))
-  @ask(now)
+  @ask(now, extra_time: if @played.is_empty() { 0s } else { time_to_watch })
   @leaver = none
 }
 
-fn Match.ask(edit self, now: Moment) {
+fn Match.ask(edit self, now: Moment, extra_time: Duration = 0s) {
   @turn += 1
   @asked = now
+  @start_clock(now, extra_time)
+}
+
+pub fn Match.start_clock(edit self, now: Moment, extra_time: Duration = 0s) {
+  @deadline = @clock.map(clock => now + (clock.time + extra_time))
 }
 
 // Records the choices at the open fence, and goes on to the next one or to the end.
@@ -116,6 +141,7 @@ pub fn Match.play_fence(edit self, take picks: List<Pick>, now: Moment) {
 pub fn Match.finish(edit self, now: Moment) {
   @stage = :finished
   @ended = now
+  @deadline = none
 }
 
 // The far side is usually the richer one, but often not by enough to pay for leading.

@@ -35,7 +35,7 @@ export mutation leave(
           == Match { ..open, sent_home: open.sent_home.filter(gone => gone.sheep.id != user.id) }
         and identical(db.choices, (old db).choices)
     } else if is_last_with_watchers(open, user.id) {
-      db.matches.row(code) == Match { ..open, stage: :finished, ended: now }
+      db.matches.row(code) == Match { ..open, stage: :finished, ended: now, deadline: none }
     } else {
       has_gone(old db, db, code, user.id)
     }

@@ -14,6 +14,7 @@ import server/private_rows
 import server/saved_state
 import ./access
 import ./choices
+import ./deadlines
 import ./people
 import ./routes
 import ./secrecy
@@ -32,10 +33,13 @@ claim never uses private_rows.read_as except [
 claim never uses private_rows.Private.read_for_index
 
 // Choices are only opened to play their fence.
-claim never uses access.reveal_choices except [choices.choose]
+claim never uses access.reveal_choices except [choices.choose, deadlines.run_out]
 
 // Choosing on a copy of the data would show the last sheep what the rest have chosen.
 claim never uses choices.choose except [choices.add_routes]
+
+// Running the time out on a copy would show everyone's choices and standbys.
+claim never uses deadlines.run_out except [deadlines.keep]
 
 fn main() {
   system.private_file_modes()  // so that this machine's other users can't read what it saves

@@ -2,9 +2,10 @@
 // whatever the mutations do. Each compares the match as it `was` with how it is `now`.
 import server/private_rows
 import ../share/fence { Fence, Pick }
+import ../share/fence_clock { FenceClock }
 import ../share/limits { min_sheep }
 import ./game { Match }
-import ./state { Choices }
+import ./state { Choices, Standbys }
 
 // A new match has no person in it but its host, who made it.
 pub fn is_fresh(game: Match, user_id: Str) -> Bool {
@@ -12,6 +13,7 @@ pub fn is_fresh(game: Match, user_id: Str) -> Bool {
     and game.stage is :gathering
     and game.played.is_empty()
     and game.sent_home.is_empty()
+    and game.deadline is none
     and has_no_other_person(game, user_id)
 }
 
@@ -86,23 +88,42 @@ pub fn needs_standby(game: Match, sheep_id: Str) -> Bool {
 }
 
 // All that can happen to the played fences is that the open one is added to them.
-pub fn plays_fair(code: Str, was: Match, now: Match, choices: Choices) -> Bool {
+pub fn plays_fair(code: Str, was: Match, now: Match, choices: Choices, standbys: Standbys, time: Moment) -> Bool {
   count = was.played.size
   now.played == was.played
     or (now.played.size == count + 1
       and now.played[..count] == was.played
-      and is_as_chosen(now.played[count], code, was, choices))
+      and is_as_chosen(now.played[count], code, was, choices, standbys, time))
 }
 
 // Whether this is the match's open fence, with a pick for each of its sheep.
-fn is_as_chosen(played: Fence, code: Str, game: Match, choices: Choices) -> Bool {
+fn is_as_chosen(played: Fence, code: Str, game: Match, choices: Choices, standbys: Standbys, time: Moment) -> Bool {
   game.stage == :choosing(played.pasture)
     and played.picks.map(pick => pick.sheep) == game.flock
-    and played.picks.all(pick => is_own_choice(pick, code, game.turn, choices))
+    and played.picks.all(pick => is_own_pick(pick, code, game, choices, standbys, time))
+}
+
+// A standby is only played for a person with no choice in, at a fence that's due.
+pub fn is_own_pick(pick: Pick, code: Str, game: Match, choices: Choices, standbys: Standbys, time: Moment) -> Bool {
+  if not pick.has_dozed { return is_own_choice(pick, code, game.turn, choices) }
+  pick.sheep.is_person()
+    and not choices.has((code, game.turn, pick.sheep.id))
+    and is_due(code, game, choices, time)
+    and is_own_standby(pick, code, game.flock.size, standbys)
+}
+
+fn is_own_standby(pick: Pick, code: Str, flock_size: Size, standbys: Standbys) -> Bool {
+  sealed = standbys.get((code, pick.sheep.id)) else return false
+  match sealed.read(private_rows.read_as(sealed.owner)) {
+    some(:lead) => pick.waits_for == 0
+    some(:follow) => pick.waits_for == 1
+    some(:stay_put) => pick.waits_for == flock_size
+    none => false
+  }
 }
 
 // A farm sheep chooses as the fence is played, so it has no sealed choice to compare.
-pub fn is_own_choice(pick: Pick, code: Str, turn: Int, choices: Choices) -> Bool {
+fn is_own_choice(pick: Pick, code: Str, turn: Int, choices: Choices) -> Bool {
   if not pick.sheep.is_person() { return true }
   sealed = choices.get((code, turn, pick.sheep.id)) else return false
   sealed.read(private_rows.read_as(sealed.owner))?.waits_for == pick.waits_for
@@ -148,4 +169,43 @@ pub fn keeps_time(was: Match, now: Match, time: Moment) -> Bool {
   now.created == was.created
     and now.asked_at() == (if now.turn > was.turn { time } else { was.asked_at() })
     and now.ended_at() == (if ends { time } else { was.ended_at() })
+}
+
+// ## The clock
+
+pub fn is_time_up(game: Match, time: Moment) -> Bool {
+  game.stage is :choosing(_) and game.deadline is some(deadline) and time >= deadline
+}
+
+// Whether the open fence has to be played as it stands.
+pub fn is_due(code: Str, game: Match, choices: Choices, time: Moment) -> Bool {
+  is_time_up(game, time) and has_choice_in(code, game, choices)
+}
+
+// Whether the clock has run out with no choice in. The deadline is cleared a moment afterward.
+pub fn is_asleep(code: Str, game: Match, choices: Choices, time: Moment) -> Bool {
+  game.stage is :choosing(_)
+    and game.clock is not none
+    and (game.deadline is none or (is_time_up(game, time) and not has_choice_in(code, game, choices)))
+}
+
+fn has_choice_in(code: Str, game: Match, choices: Choices) -> Bool {
+  game.flock.any(sheep => sheep.is_person() and choices.has((code, game.turn, sheep.id)))
+}
+
+pub table time_allowed(clock: FenceClock) -> Duration {
+  :half_minute => 30s
+  :two_minutes => 120s
+  :one_day     => 86_400s
+}
+
+// A new turn always has a new deadline, so an old one can't play it. Within a turn, a deadline only
+// changes as the flock falls asleep or is woken by a choice.
+pub fn keeps_deadline(code: Str, was: Match, now: Match, old_choices: Choices, new_choices: Choices, time: Moment) -> Bool {
+  if now.turn == was.turn and now.stage == was.stage and now.deadline == was.deadline { return true }
+  (:choosing(_), some(clock)) = (now.stage, now.clock) else return now.deadline is none
+  if now.played.size > was.played.size { return now.deadline == time + (time_allowed(clock) + 20s) }
+  if now.turn > was.turn { return now.deadline == time + time_allowed(clock) }
+  is_asleep(code, was, old_choices, time)
+    and now.deadline == (if has_choice_in(code, now, new_choices) { some(time + time_allowed(clock)) } else { none })
 }

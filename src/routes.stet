@@ -6,6 +6,7 @@ import ./account
 import ./account_mail
 import ./board
 import ./choices
+import ./deadlines
 import ./leaving
 import ./lobby
 import ./matches
@@ -37,6 +38,7 @@ pub fn add(edit router: backend.Router) {
   reset.add_routes(edit router)
   standbys.add_routes(edit router)
   backend.add_sign_out(edit router, database)
+  deadlines.keep(edit router)
   router.background(() => account_mail.send_codes(database))
   router.background(() => account_mail.send_links(database))
 }

@@ -127,7 +127,7 @@ fn make(move: Move, user: User, now: Now, edit db: State, code: Text) {
     :change_standby(standby) => standbys.change(user, edit db, code, standby)
     :set_fence_count(count) => lobby.set_fence_count(user, edit db, code, count)
     :add_farm_sheep(sheep) => lobby.add_farm_sheep(user, edit db, code, sheep)
-    :take_back(turn) => choices.take_back(user, edit db, code, turn)
+    :take_back(turn) => choices.take_back(user, now, edit db, code, turn)
     :leave(turn, to_keep_place) => leaving.leave(user, now, edit db, code, turn, to_keep_place)
     :send_home(turn, sheep_id) => leaving.send_home(user, now, edit db, code, turn, sheep_id)
   }

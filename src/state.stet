@@ -23,15 +23,17 @@ pub type Choices = store.Table<(Text, Int, Text), Private<Choice>>
 // By the match's code and the person's id. A finished match keeps them, for its rematch.
 pub type Standbys = store.Table<(Text, Text), Private<Standby>>
 
-// Each person's matches, by their id and then by a time.
+// The first three have each person's matches, by their id and then by a time.
 pub data MatchIndexes {
   all: store.Index<(Text, Moment)>,      // by when it was hosted
   current: store.Index<(Text, Moment)>,  // by when it was hosted
   past: store.Index<(Text, Moment)>,     // by when it ended
+  deadline: store.Due,
 }
 
 pub MatchIndexes is store.Indexes<Text, Match> {
   fn add_keys(edit self, _code: Text, game: Match) {
+    @deadline.add(game.deadline)
     for sheep in game.contenders() {
       if not sheep.is_person() { continue }
       @all.add((sheep.id, game.created))
@@ -203,10 +205,13 @@ pub State is saved_state.Stored {
     )
     proved require kept_picks_own_standby
 
-    plays_fair =
-      all_edits(before, after, (code, was, now) => match_rules.plays_fair(code, was, now, choices))
+    plays_fair = all_edits(
+      before,
+      after,
+      (code, was, now) => match_rules.plays_fair(code, was, now, choices, before.standbys, tx.now),
+    )
     kept_plays_fair = tx.keeps_rule(
-      "a fence is played with every sheep's own choice, and then never changes",
+      "a fence is played with every sheep's own choice or due standby, and then never changes",
       plays_fair,
     )
     proved require kept_plays_fair
@@ -229,6 +234,16 @@ pub State is saved_state.Stored {
     keeps_clock = all_edits(before, after, (_, was, now) => now.clock == was.clock)
     kept_clock = tx.keeps_rule("a match's clock never changes", keeps_clock)
     proved require kept_clock
+
+    keeps_deadline = all_edits(
+      before,
+      after,
+      (code, was, now) => match_rules.keeps_deadline(
+        code, was, now, before.choices, choices, tx.now,
+      ),
+    )
+    kept_deadline = tx.keeps_rule("a fence gets all its time, and no more", keeps_deadline)
+    proved require kept_deadline
 
     // No mutation can break an invariant, so they never refuse a player's move.
     if not tx.skips_proof {

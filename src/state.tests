@@ -488,3 +488,65 @@ test "every person in a timed match has a standby" {
     current.standbys.put(("CODE", "bo"), Private("ann", Standby.lead))
   })
 }
+
+// Ann has chosen 1 if she `has_chosen`, and Bo hasn't chosen.
+fn with_deadline(deadline: Moment?, has_chosen: Bool = true) -> State {
+  var sample = timed_state(at_fence)
+  _ = sample.matches.update("CODE", game => { game.deadline = deadline })
+  if has_chosen { seal(edit sample, "ann", 1) }
+  sample
+}
+
+fn play_dozing(edit game: Match, choices: [Int], dozers: [Str]) {
+  picks = picks_of(choices).map(pick => Pick { ..pick, has_dozed: dozers.has(pick.sheep.id) })
+  game.play_fence(picks, now)
+}
+
+test "a standby is only played for its owner, once their time has run out with no choice in" {
+  expect may_edit(with_deadline(now), "", game => play_dozing(edit game, [1, 0], ["bo"]))
+  (before, choices, dozers): (State, List<Int>, List<Str>) = each(
+    (with_deadline(now + 1ms), [1, 0], ["bo"]),
+    (with_deadline(none), [1, 0], ["bo"]),
+    (with_deadline(now), [1, 2], ["bo"]),  // That's Ann's standby.
+    (with_deadline(now), [1, 0], []),
+    (with_deadline(now), [2, 0], ["ann", "bo"]),
+    (with_deadline(now, has_chosen: false), [2, 0], ["ann", "bo"]),
+  )
+  expect edit_breaks(
+    "a fence is played",
+    before,
+    "",
+    game => play_dozing(edit game, choices, dozers),
+  )
+}
+
+test "a fence gets all its time, and no more" {
+  (rule, running, wrong) =
+    ("all its time", with_deadline(now + 5s), each(none, some(now), some(now + 40s)))
+  expect edit_breaks(rule, running, "ann", game => { game.deadline = wrong })
+  expect edit_breaks(rule, timed_state(:gathering), "ann", game => {
+    game.open_fence(now)
+    game.deadline = wrong
+  })
+
+  expect edit_breaks(rule, with_deadline(now), "", game => {
+    play_dozing(edit game, [1, 0], ["bo"])
+    game.deadline = wrong
+  })
+
+  expect edit_breaks(rule, state_at(at_fence), "ann", game => { game.deadline = now })
+}
+
+test "a flock only naps once time runs out with no choice in, and only a choice restarts the clock" {
+  (rule, napping) = ("all its time", with_deadline(none, has_chosen: false))
+  expect may_edit(with_deadline(now, has_chosen: false), "", game => { game.deadline = none })
+  for awake in [with_deadline(now + 1ms, has_chosen: false), with_deadline(now)] {
+    expect edit_breaks(rule, awake, "", game => { game.deadline = none })
+  }
+
+  expect edit_breaks(rule, napping, "bo", game => game.start_clock(now))
+  expect is_allowed(napping, "bo", current => {
+    seal(edit current, "bo", 1)
+    _ = current.matches.update("CODE", game => game.start_clock(now))
+  })
+}

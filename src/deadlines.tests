@@ -1,0 +1,187 @@
+// What happens when time runs out. These are the ticket's cases, and their edges.
+import server/scenarios { TestClient, checkpoint, kill, start, wait }
+import ../share/fence { Pasture }
+import ./account { joined }
+import ./choices { make_choice, make_choices, posted_clover, revealed }
+import ./leaving { walk_off }
+import ./lobby { board_of }
+import ./main { play }
+import ./sending_home { send_home }
+import ./standbys
+import ./timed_matches { ann_bo_and_cy, gathered_timed }
+
+with scenarios
+
+const too_late = "Too late. Time ran out at that fence."
+
+pub fn deadline_of(person: TestClient, code: Str) -> Moment {
+  board_of(person, code).deadline else panic("the clock is running")
+}
+
+// Each call takes a little time, so this goes by the clock and doesn't add up waits.
+pub fn wait_until(time: Moment) { wait(time - Clock.now()) }
+
+// To the nearest second.
+fn seconds_left(person: TestClient, code: Str) -> Int {
+  ((deadline_of(person, code) - Clock.now()).ms() + 500) / 1000
+}
+
+// Who is marked at each fence.
+fn dozers(person: TestClient, code: Str) -> List<List<Text>> {
+  board_of(person, code).played
+    .map(fence => fence.picks.filter(it => it.has_dozed).map(it => it.sheep.name))
+}
+
+test "at the deadline, a sheep with no choice in plays its standby" {
+  play(() => {
+    (ann, bo, cy, code) = ann_bo_and_cy()
+    (began, Pasture { near, far }) = (Clock.now(), posted_clover(ann, code))
+    make_choices([ann, bo], code, [0, 3])
+    wait_until(began + 29s)
+    expect revealed(cy, code).is_empty()
+    wait_until(began + 32s)
+    fates = board_of(cy, code).played[0].outcome().fates
+    expect fates.map(fate => fate.wave) == [some(1), none, some(2)]
+    expect fates.map(fate => fate.points) == [far / 2 - 1, near, far / 2]
+    expect dozers(cy, code) == [["Cy"]] and seconds_left(cy, code) == 48
+  })
+}
+
+test "the host dozes like anyone else, and a late choice counts nowhere" {
+  play(() => {
+    (ann, bo, cy, code) = ann_bo_and_cy()
+    (deadline, far) = (deadline_of(ann, code), posted_clover(ann, code).far)
+    make_choices([cy, ann], code, [2, 1])
+    wait_until(deadline - 10s)
+    ann.send(Server.choices.take_back(code, 1))
+    wait_until(deadline + each(0s, 5s))
+    expect bo.send(Server.choices.choose(code, 1, 1)) fails e and e.message == too_late
+    wait(2s)
+    expect revealed(cy, code) == [[3, 0, 2]] and dozers(cy, code) == [["Ann", "Bo"]]
+    expect board_of(cy, code).played[0].outcome().fates[1].points == far - 1
+    expect board_of(ann, code).is_host and board_of(bo, code).my_choice is none
+    make_choice(bo, code, 1)
+    expect board_of(bo, code).my_choice == 1
+  })
+}
+
+test "a fence that's played early leaves no deadline behind, and the next gets 20 seconds more" {
+  play(() => {
+    (ann, bo, cy, code) = ann_bo_and_cy()
+    began = Clock.now()
+    make_choices([ann, bo], code, [1, 1])
+    wait_until(began + 10s)
+    make_choices([cy, ann], code, [1, 2])
+    for seconds in [11, 32, 59] {
+      wait_until(began + 1s * seconds)
+      expect revealed(ann, code) == [[1, 1, 1]]
+    }
+
+    wait_until(began + 62s)
+    expect revealed(ann, code) == [[1, 1, 1], [2, 0, 1]] and dozers(ann, code) == [[], ["Bo", "Cy"]]
+  })
+}
+
+test "a flock with no choice in naps, until a choice starts the clock afresh" {
+  play(() => {
+    (ann, bo, cy, code) = ann_bo_and_cy()
+    posted = posted_clover(ann, code)
+    wait(1h)
+    expect board_of(ann, code).is_napping and revealed(ann, code).is_empty()
+    expect posted_clover(ann, code) == posted
+
+    make_choice(bo, code, 2)
+    expect [ann, bo, cy].all(
+      it => seconds_left(it, code) == 30 and not board_of(it, code).is_napping
+    )
+    wait(10s)
+    seen = [ann, bo].map(it => board_of(it, code))
+    cy.send(Server.standbys.change(code, :lead))
+    expect [ann, bo].map(it => board_of(it, code)) == seen
+    wait(22s)
+    expect revealed(ann, code) == [[3, 2, 0]]
+
+    // Nobody is back for the second fence, and waking it doesn't bring back its 20 seconds.
+    wait(1h)
+    make_choice(ann, code, 0)
+    expect revealed(ann, code).size == 1 and seconds_left(ann, code) == 30
+  })
+}
+
+test "a sheep's leaving starts the clock afresh, and the standbys of the rest stay" {
+  play(() => {
+    (ann, bo, cy, code) = ann_bo_and_cy()
+    (began, near) = (Clock.now(), posted_clover(ann, code).near)
+    make_choice(ann, code, 0)
+    wait_until(began + 25s)
+    walk_off(cy, code)
+    wait_until(began + 40s)
+    expect revealed(ann, code).is_empty() and board_of(ann, code).my_choice is none
+    make_choice(bo, code, 1)
+    wait_until(began + 54s)
+    expect revealed(ann, code).is_empty()
+    wait_until(began + 57s)
+    expect revealed(ann, code) == [[2, 1]] and dozers(ann, code) == [["Ann"]]
+    expect board_of(ann, code).played[0].outcome().fates.map(it => it.points)
+      == [near / 2, near / 2]
+  })
+}
+
+test "leaving a later fence, napping or not, gives the rest the plain time" {
+  play(() => {
+    (ann, bo, cy, code) = ann_bo_and_cy(:two_minutes)
+    make_choices([ann, bo, cy], code, [0, 1, 2])
+    expect seconds_left(ann, code) == 140
+    wait(each(1s, 1h))
+    walk_off(cy, code)
+    expect seconds_left(ann, code) == 120
+    walk_off(bo, code)
+    expect board_of(ann, code).stage is :finished and board_of(ann, code).deadline is none
+  })
+}
+
+test "a restart keeps a deadline, and one that passed meanwhile plays one fence" {
+  play(() => {
+    (ann, _, _, code) = ann_bo_and_cy(:one_day)
+    make_choice(ann, code, 0)
+    deadline = deadline_of(ann, code)
+    wait(1h)
+    expect send_home(ann, code, "Bo") fails e and e.message.contains("has a clock")
+    kill()
+    start([])
+    expect deadline_of(ann, code) == deadline
+
+    kill()
+    wait(72h)
+    start([])
+    expect revealed(ann, code) == [[0, 0, 1]] and dozers(ann, code) == [["Bo", "Cy"]]
+    expect seconds_left(ann, code) == 86_420
+  })
+}
+
+test "a standby of Never stays put though 11 others jump, and a deadline can end the match" {
+  play(() => {
+    people = List.filled_by(12, i => joined("sheep{i}"))
+    code = gathered_timed(people, fence_count: 1)
+    people[0].send(Server.lobby.start(code))
+    make_choices(people[1..], code, [0; 11])
+    wait(32s)
+    over = board_of(people[0], code)
+    expect over.stage is :finished and over.played[0].outcome().near.sheep_count == 1
+    expect people[0].send(Server.choices.choose(code, 1, 0)) fails e and e.message == too_late
+  })
+}
+
+test "farm sheep never doze, and don't keep a flock awake" {
+  play(() => {
+    (ann, bo) = (joined("Ann"), joined("Bo"))
+    code = gathered_timed([ann, bo])
+    ann.send(Server.lobby.add_farm_sheep(code, :bramble))
+    ann.send(Server.lobby.start(code))
+    wait(1m)
+    expect board_of(ann, code).is_napping
+    make_choice(bo, code, 1)
+    wait(32s)
+    expect dozers(ann, code) == [["Ann"]] and revealed(ann, code)[0][..2] == [3, 1]
+  })
+}

@@ -1,5 +1,6 @@
 // What happens when time runs out. These are the ticket's cases, and their edges.
-import server/scenarios { TestClient, checkpoint, kill, start, wait }
+import tasks
+import server/scenarios { TestClient, kill, move_clock, start, wait }
 import ../share/fence { Pasture }
 import ./account { joined }
 import ./choices { make_choice, make_choices, posted_clover, revealed }
@@ -183,5 +184,78 @@ test "farm sheep never doze, and don't keep a flock awake" {
     make_choice(bo, code, 1)
     wait(32s)
     expect dozers(ann, code) == [["Ann"]] and revealed(ann, code)[0][..2] == [3, 1]
+  })
+}
+
+// ## At the deadline itself
+
+// Moving the clock lets a call get in after the deadline, and before the job has noticed it.
+test "nothing that arrives after the deadline changes how the fence is played" {
+  play(() => {
+    (ann, bo, _, code) = ann_bo_and_cy()
+    make_choice(ann, code, 2)
+    (person, call, refusal) = each(
+      (bo, Server.choices.choose(code, 1, 1), too_late),
+      (ann, Server.choices.choose(code, 1, 1), too_late),
+      (ann, Server.choices.take_back(code, 1), too_late),
+      (bo, Server.standbys.change(code, :stay_put), "its time has run out"),
+      (bo, Server.leaving.leave(code, 1), "The match moved on"),
+    )
+    move_clock(30s)
+    expect person.send(call) fails e and e.message.contains(refusal)
+    expect revealed(ann, code).is_empty()
+    wait(2s)
+    expect revealed(ann, code) == [[2, 0, 1]] and board_of(person, code).my_choice is none
+  })
+}
+
+test "a choice that arrives just as the flock falls asleep wakes it, and plays nobody's standby" {
+  play(() => {
+    (ann, bo, _, code) = ann_bo_and_cy()
+    move_clock(30s)
+    expect not board_of(ann, code).is_napping
+    make_choice(bo, code, 1)
+    wait(28s)
+    expect revealed(ann, code).is_empty()
+    wait(4s)
+    expect revealed(ann, code) == [[3, 1, 1]]
+  })
+}
+
+test "calls that race a deadline each count in full, or are refused" {
+  set_time_limit(2m)
+  head_start = each(0ms, 1ms, 3ms, 20ms)
+  play(() => {
+    (ann, bo, cy, code) = ann_bo_and_cy()
+    make_choice(ann, code, 0)
+    racing = [
+      ann.new_call(Server.choices.choose(code, 1, 1)),
+      bo.new_call(Server.choices.choose(code, 1, 2)),
+      cy.new_call(Server.standbys.change(code, :stay_put)),
+    ]
+    wait_until(deadline_of(ann, code) - head_start)
+    statuses = simulate(only: [], () => tasks.map_index(3, i => racing[i].send().status()))
+    wait(2s)
+    expect statuses.all(status => status == 200 or status == 400)
+    [[anns, bos, cys]] = revealed(ann, code) else panic("one fence is played")
+    expect (anns, bos)
+      == (if statuses[0] == 200 { 1 } else { 0 }, if statuses[1] == 200 { 2 } else { 0 })
+    expect dozers(ann, code)[0].has("Bo") == (statuses[1] != 200)
+
+    // A new standby is also accepted once the fence has been played, for the next.
+    expect cys == 1 or (cys == 3 and statuses[2] == 200)
+    expect board_of(ann, code).undecided.size == 3
+  })
+}
+
+test "a deadline plays its fence once, even if the server crashes or its disk fails" {
+  set_time_limit(2m)
+  play(() => {
+    (ann, _, _, code) = ann_bo_and_cy()
+    make_choice(ann, code, 2)
+    wait(29s)
+    simulate(() => wait(3s))
+    wait(5m)
+    expect revealed(ann, code) == [[2, 0, 1]] and board_of(ann, code).is_napping
   })
 }

@@ -7,6 +7,7 @@ import ../share/patience
 import ../share/standings { SentHome }
 import ./access
 import ./game { Match }
+import ./match_rules { is_due }
 import ./state { State }
 
 const moved_on = "The match moved on while you were deciding, so nobody has gone."
@@ -25,6 +26,7 @@ export mutation leave(
   claim succeeds
     == (was is some(open)
       and can_go(open, turn)
+      and not is_due(code, open, (old db).choices, now)
       and open.has_contender(user.id)
       and (not to_keep_place or is_last_with_watchers(open, user.id)))
 
@@ -43,6 +45,10 @@ export mutation leave(
 
   var game = access.own_match(db, user, code)
   check_turn(game, turn)
+
+  // Leaving would set aside the choices at a fence that's as good as played.
+  if access.is_due(db, code, game, now) { fail calls.invalid(moved_on) }
+
   keeps_place =
     game.stage is :choosing(_) and standings.keeps_place(user.id, game.flock, game.sent_home)
   if to_keep_place and not keeps_place { fail calls.invalid(moved_on) }

@@ -124,7 +124,7 @@ pub type Move =
 fn make(move: Move, user: User, now: Now, edit db: State, code: Text) {
   match move {
     :join(standby) => lobby.join(user, now, edit db, code, standby)
-    :change_standby(standby) => standbys.change(user, edit db, code, standby)
+    :change_standby(standby) => standbys.change(user, now, edit db, code, standby)
     :set_fence_count(count) => lobby.set_fence_count(user, edit db, code, count)
     :add_farm_sheep(sheep) => lobby.add_farm_sheep(user, edit db, code, sheep)
     :take_back(turn) => choices.take_back(user, now, edit db, code, turn)

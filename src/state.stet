@@ -245,6 +245,21 @@ pub State is saved_state.Stored {
     kept_deadline = tx.keeps_rule("a fence gets all its time, and no more", keeps_deadline)
     proved require kept_deadline
 
+    stands_as_due = matches.all_changes(before.matches, (code, was, now) => {
+      not is_due(before, code, tx.now) or now?.played.size == was.map(game => game.played.size + 1)
+    })
+      and choices.all_changes(
+        before.choices,
+        ((code, _, _), _, _) => not is_due(before, code, tx.now),
+      )
+      and standbys.all_changes(
+        before.standbys,
+        ((code, _), _, _) => not is_due(before, code, tx.now),
+      )
+    kept_stands_as_due =
+      tx.keeps_rule("all that can happen to a fence that's due is that it's played", stands_as_due)
+    proved require kept_stands_as_due
+
     // No mutation can break an invariant, so they never refuse a player's move.
     if not tx.skips_proof {
       proved require if valid_rows.are_valid(before) { valid_rows.are_valid(after) }
@@ -318,6 +333,10 @@ pub State is saved_state.Stored {
       valid_rows.are_valid(after)
     }
   }
+}
+
+fn is_due(db: State, code: Str, time: Moment) -> Bool {
+  db.matches.get(code) is some(game) and match_rules.is_due(code, game, db.choices, time)
 }
 
 // Tests each match that was added or edited, given its code and how it is now.

@@ -550,3 +550,25 @@ test "a flock only naps once time runs out with no choice in, and only a choice 
     _ = current.matches.update("CODE", game => game.start_clock(now))
   })
 }
+
+type Move = choose | take_back | change_standby | leave
+
+fn make_move(edit current: State, move: Move) {
+  match move {
+    :choose => seal(edit current, "ann", 0)
+    :take_back => current.choices.remove(("CODE", 0, "ann"))
+    :change_standby => set_standby(edit current, "ann", :lead)
+    :leave => {
+      _ = current.matches.update("CODE", game => {
+        game.host_id = "bo"
+        game.remove_sheep("ann", now)
+      })
+    }
+  }
+}
+
+test "all that can happen to a fence that's due is that it's played" {
+  move = Move.all[each(0..Move.all.size)]
+  expect is_allowed(with_deadline(now + 1ms), "ann", current => make_move(edit current, move))
+  expect breaks("that's due", with_deadline(now), "ann", current => make_move(edit current, move))
+}

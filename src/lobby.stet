@@ -44,7 +44,14 @@ export mutation join(user: User, now: Now, edit db: State, code: Text, standby: 
 }
 
 // Saves the match with the user in it, unless they're in it already.
-pub fn enter(edit db: State, user: User, now: Moment, code: Str, take game: Match, standby: Standby?) {
+pub fn enter(
+  edit db: State,
+  user: User,
+  now: Moment,
+  code: Str,
+  take game: Match,
+  standby: Standby?,
+) {
   // A newcomer to a timed match has just the standby that they picked.
   claim if succeeds and (old game).clock is not none and not (old game).has_sheep(user.id) {
     standby is not none and access.sealed_standby(db, code, user.id) == standby
@@ -65,7 +72,9 @@ pub fn enter(edit db: State, user: User, now: Moment, code: Str, take game: Matc
   }
 
   if game.clock is not none {
-    picked = standby else fail calls.invalid("Pick a standby, for any fence that you miss.", field: "standby").with_code("needs_standby")
+    picked = standby
+      else fail calls.invalid("Pick a standby, for any fence that you miss.", field: "standby")
+        .with_code("needs_standby")
     db.standbys.put((code, user.id), Private(user.id, picked))
   }
 

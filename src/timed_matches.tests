@@ -176,3 +176,56 @@ test "a standby goes with its sheep, who picks again to come back" {
     expect stored_rows("standbys").is_empty()
   })
 }
+
+// ## Through the page
+
+test "hosting with a clock asks for a standby, and none is picked beforehand" with test_tabs {
+  play(() => {
+    ann = joined("Ann")
+    tab = ann.open_tab("/")
+    expect not tab.is_visible("Your standby")
+    tab.type("Match name", "Friday")
+    tab.type("Clock on each fence", "2 minutes")
+    tab.click("Gather a flock")
+    expect tab.is_visible(needs_standby) and ann.send(Server.matches.current()).is_empty()
+
+    tab.type("Your standby", "Follow the first sheep (1)")
+    tab.click("Gather a flock")
+    hosted = board_of(ann, ann.send(Server.matches.current())[0].code)
+    expect hosted.clock == :two_minutes and hosted.my_standby == :follow
+  })
+}
+
+test "typing a timed match's code leads to its invitation, which asks for a standby"
+    with test_tabs {
+  play(() => {
+    dee = joined("Dee")
+    code = gathered_timed([joined("Ann")])
+    tab = dee.open_tab("/")
+    tab.type("Match code", code)
+    tab.click("Join")
+    expect tab.address() == "/join/{code}"
+    tab.click("Join this flock")
+    expect tab.is_visible(needs_standby) and dee.send(Server.matches.current()).is_empty()
+
+    tab.type("Your standby", "Never")
+    tab.click("Join this flock")
+    expect tab.address() == "/matches/{code}" and board_of(dee, code).my_standby == :stay_put
+  })
+}
+
+test "a standby is covered until its owner asks, in the lobby or at a fence" with test_tabs {
+  play(() => {
+    (ann, bo) = (joined("Ann"), joined("Bo"))
+    code = gathered_timed([ann, bo], fence_count: 1)
+    if each(true, false) { ann.send(Server.lobby.start(code)) }
+    tab = bo.open_tab("/matches/{code}")
+    expect tab.count(css(".standby select")) == 0
+    tab.click("See or change")
+    expect tab.value(css(".standby select")) == "lead"
+    tab.type(css(".standby select"), "Never")
+    wait(1s)
+    expect board_of(bo, code).my_standby == :stay_put
+    expect tab.value(css(".standby select")) == "stay_put"
+  })
+}

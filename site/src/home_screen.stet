@@ -1,12 +1,14 @@
 // The first screen has a person's matches, and the ways into a new one.
 import router
 import ../../share/codes
+import ../../share/fence_clock { FenceClock }
 import ../../src/lobby
 import ../../share/limits { max_fences }
 import ../../src/matches { CurrentMatch }
 import ./layout { Field, Shell }
 import ./past_matches { PastMatches }
 import ./sheep_art { SheepArt }
+import ./standby_view { StandbyField }
 import ./words
 
 view HomeScreen() at "/" in Shell {
@@ -56,6 +58,8 @@ view MatchCard(game: CurrentMatch) {
 }
 
 view HostForm() {
+  var clock: FenceClock? = none
+
   <form
     class="card"
     on.submit={
@@ -77,6 +81,14 @@ view HostForm() {
         for count in 1..=max_fences { <option value="{count}">"{count}"</option> }
       </select>
     </label>
+    <label>
+      "Clock on each fence"
+      <select name="clock" value={edit @clock}>
+        <option value="">"No clock"</option>
+        for choice in FenceClock.all { <option value={choice.name}>{choice.label}</option> }
+      </select>
+    </label>
+    if @clock is not none { <StandbyField/> }
     <button class="primary">"Gather a flock"</button>
   </form>
 }
@@ -86,7 +98,12 @@ view JoinForm() {
     skip if running
 
     code = codes.from_typed(typed)
-    await Server.lobby.join(code)
+    await Server.lobby.join(code) catch e {
+      // The invitation shows the clock, and asks for one.
+      if e.code == "needs_standby" { return router.push("/join/{code}") }
+      fail e
+    }
+
     router.push("/matches/{code}")
   }
 

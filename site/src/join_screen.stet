@@ -4,6 +4,7 @@ import ../../src/lobby
 import ./byline { Byline }
 import ./layout { Shell }
 import ./sheep_art { SheepArt }
+import ./standby_view { StandbyField }
 
 view JoinScreen(code: Text) at "/join/{code}" in Shell {
   live invitation = await Server.lobby.invitation(code)
@@ -26,15 +27,15 @@ view JoinScreen(code: Text) at "/join/{code}" in Shell {
     } else if @invitation.obstacle is some(obstacle) {
       <p class="alert warning">{obstacle}</p>
     } else {
-      <button
-        class="primary"
-        on.click={
-          await Server.lobby.join(code)
+      <form
+        on.submit={
+          await Server.lobby.join(code, form)
           router.replace("/matches/{code}")
         }
       >
-        "Join this flock"
-      </button>
+        if @invitation.clock is not none { <StandbyField/> }
+        <button class="primary">"Join this flock"</button>
+      </form>
     }
   </div>
 }

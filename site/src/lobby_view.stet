@@ -9,6 +9,7 @@ import ../../src/board { Board }
 import ../../src/lobby
 import ./meadow { Figure, Meadow }
 import ./sheep_art { SheepLabel }
+import ./standby_view { StandbyCard }
 
 pub view Lobby(game: Board) {
   <div class="with-sidebar">
@@ -23,6 +24,7 @@ pub view Lobby(game: Board) {
       } else {
         <p class="card" role="status">"Waiting for {game.host_name} to start the match."</p>
       }
+      <StandbyCard game={game}/>
       <Flock game={game}/>
     </aside>
   </div>

@@ -9,6 +9,7 @@ import ./payoffs_view { Payoffs }
 import ./replay_view { Replay }
 import ./results_view { Results }
 import ./score_tables { Picks, Standings }
+import ./standby_view { StandbyCard }
 
 pub view Play(game: Board) {
   // The number of the fence that's on the screen. The results come after the last one.
@@ -103,6 +104,7 @@ view Sidebar(game: Board, shown: Int, watched: Int) {
   live contenders = standings.contenders(game.flock, game.sent_home)
 
   <aside class="stack">
+    <StandbyCard game={game}/>
     if game.played.get(shown - 1) is some(played) {
       if shown <= watched { <Picks played={played}/> }
     } else if game.stage is :choosing(pasture) {

@@ -154,7 +154,7 @@ test "a long match with long names fits a phone" {
 // ## Fitting the window
 
 // How many of these are whole in the window, and not behind its bars or any of the `covers`.
-fn count_in_view(tab: BrowserTab, selector: Str, width: Int, covers: [Str] = []) -> Int {
+pub fn count_in_view(tab: BrowserTab, selector: Str, width: Int, covers: [Str] = []) -> Int {
   bars: List<Str> = [".shell > header", ".shell nav"]
   hidden = (bars + covers).map(cover => tab.bounding_box(css(cover)))
   tab.bounding_boxes(css(selector)).count(box => {
@@ -166,7 +166,7 @@ fn count_in_view(tab: BrowserTab, selector: Str, width: Int, covers: [Str] = [])
   })
 }
 
-fn expect_fence_in_view(tab: BrowserTab, width: Int, sheep_count: Int) {
+pub fn expect_fence_in_view(tab: BrowserTab, width: Int, sheep_count: Int) {
   wait(1s)
   expect count_in_view(tab, "h1", width) == 1
   expect count_in_view(tab, ".sign", width, covers: [".card:has(.options)"]) == 2

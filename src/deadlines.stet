@@ -1,11 +1,14 @@
 // What happens when a fence's time runs out.
-import server/backend
+import server/backend { Now, User }
 import server/jobs
 import server/saved_state { Tx }
 import ./access
 import ./game { Match }
 import ./match_rules
 import ./state { State, database }
+
+// The page counts down from this, since a device's own clock may be wrong.
+export query server_time(_user: User, now: Now) -> Moment { now }
 
 // The deadlines are saved with their matches, so any that passed while the server was down are
 // dealt with as it starts.

@@ -15,7 +15,7 @@ import ./state { State }
 
 const max_past_listed = 50
 
-pub type Status = gathering | your_move | waiting | sent_home
+pub type Status = gathering | your_move | waiting | napping | sent_home
 
 pub data CurrentMatch {
   key code: Text,
@@ -24,6 +24,7 @@ pub data CurrentMatch {
   fence_number: Int,
   fence_count: Int,
   status: Status,
+  deadline: Moment?,  // by the server's clock
 }
 
 // `place` and `points` are the user's own.
@@ -47,16 +48,19 @@ export query current(user: User, db: State) -> List<CurrentMatch> {
     status: status_of(
       game.stage,
       access.is_sent_home(user, game),
+      game.is_napping(),
       access.has_chosen(db, code, game, user.id),
     ),
+    deadline: game.deadline,
   })
 }
 
-table status_of(stage: Stage, is_sent_home: Bool, has_chosen: Bool) -> Status {
-  :gathering | _     | _     => :gathering
-  _          | true  | _     => :sent_home
-  _          | false | false => :your_move
-  _          | false | true  => :waiting
+table status_of(stage: Stage, is_sent_home: Bool, is_napping: Bool, has_chosen: Bool) -> Status {
+  :gathering | _     | _     | _     => :gathering
+  _          | true  | _     | _     => :sent_home
+  _          | false | true  | _     => :napping
+  _          | false | false | false => :your_move
+  _          | false | false | true  => :waiting
 }
 
 export query past(user: User, db: State) -> List<PastMatch> {

@@ -30,6 +30,7 @@ pub fn add(edit router: backend.Router) {
   account.add_routes(edit router)
   board.add_routes(edit router)
   choices.add_routes(edit router)
+  deadlines.add_routes(edit router)
   leaving.add_routes(edit router)
   lobby.add_routes(edit router)
   matches.add_routes(edit router)

@@ -5,6 +5,7 @@ import ../../share/fence_clock { FenceClock }
 import ../../src/lobby
 import ../../share/limits { max_fences }
 import ../../src/matches { CurrentMatch }
+import ./countdown { TimeLeft, server_clock }
 import ./layout { Field, Shell }
 import ./past_matches { PastMatches }
 import ./sheep_art { SheepArt }
@@ -14,6 +15,7 @@ import ./words
 view HomeScreen() at "/" in Shell {
   live current = await Server.matches.current()
   live past = await Server.matches.past()
+  live clock = server_clock(@current.any(game => game.deadline is not none))
 
   <h1>"Your matches"</h1>
   <div class="with-sidebar">
@@ -25,14 +27,14 @@ view HomeScreen() at "/" in Shell {
           <p>"Host a match and invite your friends, or join one of theirs."</p>
         </div>
       }
-      for game in @current { <MatchCard game={game}/> }
+      for game in @current { <MatchCard game={game} clock={@clock}/> }
     </div>
     <aside class="stack"><HostForm/><JoinForm/></aside>
     if not @past.is_empty() { <PastMatches past={@past}/> }
   </div>
 }
 
-view MatchCard(game: CurrentMatch) {
+view MatchCard(game: CurrentMatch, clock: server_clock) {
   <a class="card row match" href="/matches/{game.code}">
     <div>
       <h2>{game.title}</h2>
@@ -43,12 +45,14 @@ view MatchCard(game: CurrentMatch) {
         } else {
           "fence {game.fence_number} of {game.fence_count}"
         }
+        if game.deadline is some(deadline) { " · " <TimeLeft deadline={deadline} clock={clock}/> }
       </small>
     </div>
     match game.status {
       :gathering => <span class="badge end">"Gathering"</span>
       :your_move => <span class="badge warning end">"Your move"</span>
       :waiting => <span class="badge end">"Waiting for others"</span>
+      :napping => <span class="badge warning end">"Napping"</span>
       :sent_home => <span class="badge end">"Sent home"</span>
     }
     <div class="parade">

@@ -1,6 +1,7 @@
 // A match, from its lobby to its results.
 import ../../src/board
 import ./byline { Byline }
+import ./countdown { ClockBar }
 import ./flock_menu { FlockMenu }
 import ./layout { Shell }
 import ./lobby_view { Lobby }
@@ -22,5 +23,6 @@ view MatchScreen(code: Text) at "/matches/{code}" in Shell {
     </hgroup>
     if @game.stage is not :finished { <FlockMenu game={@game}/> }
   </header>
+  if @game.clock is not none and @game.stage is :choosing(_) { <ClockBar game={@game}/> }
   if @game.stage is :gathering { <Lobby game={@game}/> } else { <Play game={@game}/> }
 }

@@ -38,7 +38,7 @@ pub view Play(game: Board) {
     if is_results(game, @shown) {
       <Results game={game}/>
     } else {
-      <div class="with-sidebar">
+      <div class="with-sidebar" class.timed={game.clock is not none}>
         <div class="stack">
           if game.played.get(@shown - 1) is some(played) {
             <Replay

@@ -35,3 +35,10 @@ pub fn promise(waits_for: Int, flock_size: Int) -> Text {
 pub fn gain(points: Int) -> Text {
   if points > 0 { "+{points}" } else { "{points}" }
 }
+
+// Gives "0:45" or "23:59:59", to the nearest second. A deadline may pass just before it's acted on.
+pub fn countdown(left: Duration) -> Text {
+  seconds = (max(0s, left).ms() + 500) / 1000
+  (hours, minutes, rest) = (seconds / 3600, seconds / 60 % 60, (seconds % 60).zero_pad(2))
+  if hours == 0 { "{minutes}:{rest}" } else { "{hours}:{minutes.zero_pad(2)}:{rest}" }
+}

@@ -1,0 +1,65 @@
+// The time left at a fence. It goes by the server's clock, since a device's own may be wrong.
+import icons { Icon }
+import tab
+import ../../src/board { Board }
+import ../../src/deadlines
+import ./words
+
+const time_between_readings = 30s
+const time_between_tries = 2s
+const tick = 200ms
+
+data Reading { server_time: Moment, taken: MonotonicTime }
+
+// The server is asked now and then, and not followed. A followed time would change with every save,
+// which would show when someone changed their standby.
+pub helper server_clock(is_needed: Bool) {
+  var reading: Reading? = none
+  var ticked = Clock.monotonic()
+  pub live now: Moment? = @reading.map(it => it.server_time + max(0s, @ticked - it.taken))
+
+  // A device's steady clock may stop while it sleeps, so one reading won't do.
+  task ask_the_server {
+    run while is_needed and tab.visible
+
+    loop {
+      server_time = await Server.deadlines.server_time() catch _ {
+        await sleep(time_between_tries)
+        continue
+      }
+
+      @reading = Reading { server_time, taken: Clock.monotonic() }
+      await sleep(time_between_readings)
+    }
+  }
+
+  task count {
+    run while is_needed and tab.visible
+
+    loop {
+      @ticked = Clock.monotonic()
+      await sleep(tick)
+    }
+  }
+}
+
+pub view TimeLeft(deadline: Moment, clock: server_clock) {
+  <span class="time-left" role="timer">
+    if clock.now is some(now) { "{words.countdown(deadline - now)} left" } else { "…" }
+  </span>
+}
+
+// This is about the open fence, whichever one is being watched.
+pub view ClockBar(game: Board) {
+  live clock = server_clock(game.deadline is not none)
+
+  <p class="clock-bar">
+    if game.deadline is some(deadline) {
+      <Icon name={icons.timer}/>
+      <span><strong><TimeLeft deadline={deadline} clock={@clock}/></strong>" at fence {game.played.size + 1}"</span>
+    } else if game.is_napping {
+      <Icon name={icons.moon}/>
+      <span role="status">"The flock is napping until someone chooses."</span>
+    }
+  </p>
+}

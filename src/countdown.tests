@@ -1,0 +1,166 @@
+// What the page shows of a timed match's clock.
+import test_tabs { BrowserTab, css }
+import server/scenarios { host, kill, start, wait }
+import ./account { joined }
+import ./board { count_in_view, expect_fence_in_view }
+import ./choices { lock_in, make_choice, make_choices }
+import ./deadlines { deadline_of, wait_until }
+import ./leaving { walk_off }
+import ./lobby { board_of, started }
+import ./main { play }
+import ./matches
+import ./standbys
+import ./timed_matches { ann_bo_and_cy, gathered_timed }
+
+with scenarios, test_tabs
+
+const napping = "The flock is napping until someone chooses."
+
+fn clock_bar(tab: BrowserTab) -> List<Text> { tab.texts(css(".clock-bar")) }
+
+test "the time left counts down, also while an earlier fence is being watched" {
+  play(() => {
+    (ann, bo, _, code) = ann_bo_and_cy()
+    deadline = deadline_of(ann, code)
+    tab = bo.open_tab("/matches/{code}")
+    make_choice(ann, code, 0)
+    wait_until(deadline - 12s)
+    expect clock_bar(tab) == ["0:12 left at fence 1"]
+    wait_until(deadline + 1s)
+    expect tab.is_visible("Skip") and clock_bar(tab) == ["0:49 left at fence 2"]
+    wait(40s)
+    expect tab.is_visible("Watch again") and clock_bar(tab) == ["0:09 left at fence 2"]
+  })
+}
+
+test "the home screen counts down each timed match, and no other" {
+  play(() => {
+    (ann, bo, _, code) = ann_bo_and_cy(:one_day)
+    (deadline, quick) = (deadline_of(ann, code), gathered_timed([ann, bo]))
+    untimed = started([ann, bo])
+    tab = bo.open_tab("/")
+    wait_until(deadline - 24h + 100s)
+    ann.send(Server.lobby.start(quick))
+    wait(5s)
+    expect tab.texts(css(".match small")) == [
+      "2 sheep · fence 1 of 2",
+      "2 sheep · fence 1 of 3 · 0:25 left",
+      "3 sheep · fence 1 of 3 · 23:58:15 left",
+    ]
+    expect clock_bar(bo.open_tab("/matches/{untimed}")).is_empty()
+  })
+}
+
+test "the match and the home screen say that the flock is napping, until a choice wakes it" {
+  play(() => {
+    (ann, bo, _, code) = ann_bo_and_cy()
+    (home, tab) = (ann.open_tab("/"), bo.open_tab("/matches/{code}"))
+    tab.click("After 2")
+    wait(1m)
+    expect clock_bar(tab) == [napping] and home.texts(css(".match .badge")) == ["Napping"]
+    expect home.count(css(".time-left")) == 0
+
+    tab.click("Lock it in")
+    wait(300ms)
+    expect clock_bar(tab) == ["0:30 left at fence 1"]
+    wait(2s)
+    expect home.texts(css(".match .badge")) == ["Your move"]
+    expect home.texts(css(".time-left")) == ["0:28 left"]
+  })
+}
+
+test "the time is right on a device whose clock is wrong" {
+  error = each(1h, -1h)
+  play(() => {
+    (ann, _, _, code) = ann_bo_and_cy()
+    phone = host("phone")
+    phone.move_clock(error)
+    (home, tab) = phone.run_function(() => (ann.open_tab("/"), ann.open_tab("/matches/{code}")))
+    wait(10s)
+    expect clock_bar(tab) == ["0:20 left at fence 1"]
+    expect home.texts(css(".time-left")) == ["0:20 left"]
+  })
+}
+
+test "the time goes on counting while the server is down" {
+  play(() => {
+    (ann, _, _, code) = ann_bo_and_cy(:two_minutes)
+    (deadline, tab) = (deadline_of(ann, code), ann.open_tab("/matches/{code}"))
+    wait(1s)
+    kill()
+    wait_until(deadline - 45s)
+    expect clock_bar(tab) == ["0:45 left at fence 1"]
+    start([])
+    wait_until(deadline - 5s)
+    expect clock_bar(tab) == ["0:05 left at fence 1"]
+  })
+}
+
+test "someone whose choice is held up past the deadline is told why it didn't count" {
+  play(() => {
+    (ann, bo, _, code) = ann_bo_and_cy()
+    make_choice(ann, code, 0)
+    tab = bo.open_tab("/matches/{code}")
+    wait_until(deadline_of(ann, code) - 2s)
+    tab.set_network(:late_request(5s), only: "choose")
+    lock_in(tab, "After 1")
+    wait(7s)
+    expect tab.screen().contains("Too late. Time ran out at that fence.")
+    expect board_of(bo, code).my_choice is none
+  })
+}
+
+test "an open page is sent nothing when someone else changes their standby" {
+  play(() => {
+    (ann, _, cy, code) = ann_bo_and_cy(:two_minutes)
+    tab = ann.open_tab(each("/", "/matches/{code}"))
+    wait(3s)
+    before = tab.received_text()
+    cy.send(Server.standbys.change(code, :lead))
+    wait(3s)
+    expect tab.received_text() == before
+  })
+}
+
+// ## Fitting the window
+
+fn expect_time_in_view(tab: BrowserTab, width: Int) {
+  expect count_in_view(tab, ".clock-bar", width) == 1
+  bar = tab.bounding_box(css(".clock-bar"))
+  expect not tab.bounding_boxes(css("h1, [role=tab], .sign, .option")).any(box => box.overlaps(bar))
+}
+
+test "a timed fence opens with the time left in view, beside all that it takes to choose" {
+  set_time_limit(5m)
+  (width, sheep_count) = (each(1280, 390), each(3, 12))
+  title = each("Friday", "The grand autumn championship of the Lower Meadow flock 2027")
+  play(() => {
+    people = List.filled_by(sheep_count, i => joined("sheep{i}"))
+    code = people[0].send(Server.matches.host(title, 12, :half_minute, :lead))
+    for person in people[1..] { person.send(Server.lobby.join(code, :follow)) }
+    tab = people[0].open_tab("/matches/{code}")
+    tab.resize(width, 800)
+    tab.click("Start the match")
+    expect_fence_in_view(tab, width, sheep_count)
+    expect_time_in_view(tab, width)
+
+    // Watching a fence to its end scrolls the page.
+    make_choices(people, code, List.filled_by(sheep_count, i => i))
+    wait(1s)
+    expect_time_in_view(tab, width)
+    tab.click("Skip")
+    tab.focus("On to fence 2")
+    expect count_in_view(tab, ".clock-bar", width) == 1
+    tab.click("On to fence 2")
+    expect_fence_in_view(tab, width, sheep_count)
+    expect_time_in_view(tab, width)
+
+    walk_off(people[1], code)
+    expect_fence_in_view(tab, width, sheep_count - 1)
+    expect_time_in_view(tab, width)
+    wait(30s)
+    expect_fence_in_view(tab, width, sheep_count - 1)
+    expect_time_in_view(tab, width)
+    expect clock_bar(tab) == [napping]
+  })
+}

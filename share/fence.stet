@@ -73,6 +73,10 @@ pub fn Fence.outcome(self) -> Outcome {
   Outcome { near, far, fates }
 }
 
+pub fn Fence.dozers(self) -> List<Sheep> {
+  @picks.filter(pick => pick.has_dozed).map(pick => pick.sheep)
+}
+
 fn fate_of(pick: Pick, wave: Wave, clover: Size) -> Fate {
   cost = if pick.waits_for == 0 { cost_of_leading } else { 0 }
   Fate { sheep: pick.sheep, waits_for: pick.waits_for, wave, clover, points: clover - cost }

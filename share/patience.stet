@@ -6,14 +6,20 @@ pub const time_to_choose = 2m
 // The menu shows the `hint`, and the server answers with the `refusal`.
 pub table Obstacle | hint: Str                    | refusal: Str {
   is_host          | "That's you"                 | "You can't send yourself home, but you can leave."
-  is_timed | "The clock keeps it moving" | "This match has a clock, so nobody can be sent home."
+  is_timed         | "The clock keeps it moving"  | "This match has a clock, so nobody can be sent home."
   is_farm_sheep    | "Farm sheep never dawdle"    | "A farm sheep never keeps anyone waiting."
   has_chosen       | "Has chosen"                 | "That sheep has chosen, so it isn't keeping anyone waiting."
   too_soon         | "Gets two minutes to choose" | "The flock has two minutes to choose, and they aren't up yet."
 }
 
 // Returns none if this sheep of the flock can be sent home.
-pub fn obstacle(sheep: Sheep, host_id: Str, is_timed: Bool, has_chosen: Bool, is_time_up: Bool) -> Obstacle? {
+pub fn obstacle(
+  sheep: Sheep,
+  host_id: Str,
+  is_timed: Bool,
+  has_chosen: Bool,
+  is_time_up: Bool,
+) -> Obstacle? {
   if sheep.id == host_id { return :is_host }
   if is_timed { return :is_timed }
   if not sheep.is_person() { return :is_farm_sheep }

@@ -120,7 +120,8 @@ pub fn undecided(db: State, code: Str, game: Match) -> List<Sheep> {
 pub fn is_due(db: State, code: Str, game: Match, now: Moment) -> Bool {
   claim result == match_rules.is_due(code, game, db.choices, now)
 
-  game.is_time_up(now) and game.flock.any(sheep => sheep.is_person() and has_chosen(db, code, game, sheep.id))
+  game.is_time_up(now)
+    and game.flock.any(sheep => sheep.is_person() and has_chosen(db, code, game, sheep.id))
 }
 
 // Returns the flock's choices at the open fence, or none until every sheep has made one, there or
@@ -133,14 +134,18 @@ pub fn reveal_choices(db: State, code: Str, now: Moment) -> List<Pick>? {
       and every sheep in saved.flock {
         if sheep.farm is none {
           db.choices.row((code, saved.turn, sheep.id)) is not none
-            or (match_rules.is_due(code, saved, db.choices, now) and db.standbys.row((code, sheep.id)) is not none)
+            or (match_rules.is_due(code, saved, db.choices, now)
+              and db.standbys.row((code, sheep.id)) is not none)
         }
       })
 
-  // There's a pick for each sheep, and a person's is the one that they sealed, or else their standby.
+  // There's a pick for each sheep, and a person's is the one that they sealed, or else their
+  // standby.
   claim if result is some(revealed) and db.matches.row(code) is some(saved) {
     revealed.map(pick => pick.sheep) == saved.flock
-      and revealed.all(pick => match_rules.is_own_pick(pick, code, saved, db.choices, db.standbys, now))
+      and revealed.all(
+        pick => match_rules.is_own_pick(pick, code, saved, db.choices, db.standbys, now)
+      )
   }
 
   // A farm sheep only makes a choice that a person could.

@@ -19,9 +19,13 @@ export mutation choose(
 ) {
   spec was = (old db).matches.row(code)
 
-  // A choice is accepted exactly when it's in range and in time, and its sheep is being asked for one.
+  // A choice is accepted exactly when it's in range and in time, and its sheep is being asked for
+  // one.
   claim succeeds
-    == (was is some(open) and is_asked(open, turn, user.id) and not is_due(code, open, (old db).choices, now) and 0 <= waits_for <= open.flock.size)
+    == (was is some(open)
+      and is_asked(open, turn, user.id)
+      and not is_due(code, open, (old db).choices, now)
+      and 0 <= waits_for <= open.flock.size)
 
   // What's sealed is what they sent, and no other choice is touched.
   claim if succeeds {
@@ -63,7 +67,10 @@ export mutation choose(
 
 // The fence then waits while they think again.
 export mutation take_back(user: User, now: Now, edit db: State, code: Text, turn: Int) {
-  claim succeeds == ((old db).matches.row(code) is some(open) and is_asked(open, turn, user.id) and not is_due(code, open, (old db).choices, now))
+  claim succeeds
+    == ((old db).matches.row(code) is some(open)
+      and is_asked(open, turn, user.id)
+      and not is_due(code, open, (old db).choices, now))
   claim if succeeds { db.choices.row((code, turn, user.id)) is none }
 
   _ = match_at_turn(db, user, now, code, turn)

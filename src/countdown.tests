@@ -122,6 +122,26 @@ test "an open page is sent nothing when someone else changes their standby" {
   })
 }
 
+test "a fence marks who dozed, whenever it's watched" {
+  play(() => {
+    (ann, bo, cy, code) = ann_bo_and_cy()
+    make_choices([ann, bo], code, [0, 3])
+    wait(32s)
+    make_choices([ann, bo, cy, ann, bo, cy], code, [1; 6])
+    tab = bo.open_tab("/matches/{code}")
+    tab.click("Fence 1")
+    expect tab.is_visible("Time ran out…")
+    expect tab.texts(css(".figure:has(.dozed) .tag")) == ["Cy"]
+    expect tab.texts(css(".bubble")) == ["Lead", "Never", "After 1"]
+    tab.click("Skip")
+    expect tab.texts(css(".figure .dozed")) == ["Dozed"]
+    expect tab.texts(css(".picks td:has(.dozed) .name")) == ["Cy"]
+
+    tab.click("Fence 2")
+    expect tab.is_visible("Everyone has chosen…") and not tab.screen().contains("Dozed")
+  })
+}
+
 // ## Fitting the window
 
 fn expect_time_in_view(tab: BrowserTab, width: Int) {

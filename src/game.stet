@@ -47,8 +47,7 @@ pub fn Match.is_napping(self) -> Bool {
 
 // The turn that has just ended, if it was the clock that ended it.
 pub fn Match.timed_out_turn(self) -> Int? {
-  last = try @played.last()
-  if not last.picks.any(pick => pick.has_dozed) { return none }
+  if (try @played.last()).dozers().is_empty() { return none }
   match @stage {
     :choosing(_) if @leaver is none => @turn - 1
     :finished if @played.size == @fence_count => @turn

@@ -88,7 +88,14 @@ pub fn needs_standby(game: Match, sheep_id: Str) -> Bool {
 }
 
 // All that can happen to the played fences is that the open one is added to them.
-pub fn plays_fair(code: Str, was: Match, now: Match, choices: Choices, standbys: Standbys, time: Moment) -> Bool {
+pub fn plays_fair(
+  code: Str,
+  was: Match,
+  now: Match,
+  choices: Choices,
+  standbys: Standbys,
+  time: Moment,
+) -> Bool {
   count = was.played.size
   now.played == was.played
     or (now.played.size == count + 1
@@ -97,14 +104,28 @@ pub fn plays_fair(code: Str, was: Match, now: Match, choices: Choices, standbys:
 }
 
 // Whether this is the match's open fence, with a pick for each of its sheep.
-fn is_as_chosen(played: Fence, code: Str, game: Match, choices: Choices, standbys: Standbys, time: Moment) -> Bool {
+fn is_as_chosen(
+  played: Fence,
+  code: Str,
+  game: Match,
+  choices: Choices,
+  standbys: Standbys,
+  time: Moment,
+) -> Bool {
   game.stage == :choosing(played.pasture)
     and played.picks.map(pick => pick.sheep) == game.flock
     and played.picks.all(pick => is_own_pick(pick, code, game, choices, standbys, time))
 }
 
 // A standby is only played for a person with no choice in, at a fence that's due.
-pub fn is_own_pick(pick: Pick, code: Str, game: Match, choices: Choices, standbys: Standbys, time: Moment) -> Bool {
+pub fn is_own_pick(
+  pick: Pick,
+  code: Str,
+  game: Match,
+  choices: Choices,
+  standbys: Standbys,
+  time: Moment,
+) -> Bool {
   if not pick.has_dozed { return is_own_choice(pick, code, game.turn, choices) }
   pick.sheep.is_person()
     and not choices.has((code, game.turn, pick.sheep.id))
@@ -186,7 +207,8 @@ pub fn is_due(code: Str, game: Match, choices: Choices, time: Moment) -> Bool {
 pub fn is_asleep(code: Str, game: Match, choices: Choices, time: Moment) -> Bool {
   game.stage is :choosing(_)
     and game.clock is not none
-    and (game.deadline is none or (is_time_up(game, time) and not has_choice_in(code, game, choices)))
+    and (game.deadline is none
+      or (is_time_up(game, time) and not has_choice_in(code, game, choices)))
 }
 
 fn has_choice_in(code: Str, game: Match, choices: Choices) -> Bool {
@@ -201,11 +223,26 @@ pub table time_allowed(clock: FenceClock) -> Duration {
 
 // A new turn always has a new deadline, so an old one can't play it. Within a turn, a deadline only
 // changes as the flock falls asleep or is woken by a choice.
-pub fn keeps_deadline(code: Str, was: Match, now: Match, old_choices: Choices, new_choices: Choices, time: Moment) -> Bool {
-  if now.turn == was.turn and now.stage == was.stage and now.deadline == was.deadline { return true }
+pub fn keeps_deadline(
+  code: Str,
+  was: Match,
+  now: Match,
+  old_choices: Choices,
+  new_choices: Choices,
+  time: Moment,
+) -> Bool {
+  if now.turn == was.turn and now.stage == was.stage and now.deadline == was.deadline {
+    return true
+  }
+
   (:choosing(_), some(clock)) = (now.stage, now.clock) else return now.deadline is none
   if now.played.size > was.played.size { return now.deadline == time + (time_allowed(clock) + 20s) }
   if now.turn > was.turn { return now.deadline == time + time_allowed(clock) }
   is_asleep(code, was, old_choices, time)
-    and now.deadline == (if has_choice_in(code, now, new_choices) { some(time + time_allowed(clock)) } else { none })
+    and now.deadline
+      == (if has_choice_in(code, now, new_choices) {
+        some(time + time_allowed(clock))
+      } else {
+        none
+      })
 }

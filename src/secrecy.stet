@@ -1,5 +1,6 @@
 // Proves that no reply depends on what another sheep has sealed. Each function makes one call
-// twice, changing a sealed choice and a standby in between, and compares the replies, including any refusal.
+// twice, changing a sealed choice and a standby in between, and compares the replies, including any
+// refusal.
 // Nothing calls this code: `stet prove` proves it. Add each new export to it.
 import server/backend { Now, Tx, User }
 import server/private_rows { Private }

@@ -23,10 +23,15 @@ export mutation change(user: User, now: Now, edit db: State, code: Text, standby
   }
 
   game = access.playing_match(db, user, code)
-  if game.clock is none { fail calls.invalid("This match has no clock, so it needs no standby.") }
+  if game.clock is none {
+    fail calls.invalid("This match has no clock, so it needs no standby.")
+  }
+
   if game.stage is :finished { fail calls.invalid("Too late. This match is over.") }
   if access.is_due(db, code, game, now) {
-    fail calls.invalid("Too late for this fence, since its time has run out. Try again for the next.")
+    fail calls.invalid(
+      "Too late for this fence, since its time has run out. Try again for the next."
+    )
   }
 
   db.standbys.put((code, user.id), Private(user.id, standby))

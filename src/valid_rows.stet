@@ -5,7 +5,9 @@ import ../share/limits { max_sheep, min_sheep }
 import ./game { Match }
 import ./state { Choice, Standbys, State }
 
-pub spec fn are_valid(db: State) -> Bool { has_valid_matches(db) and has_valid_choices(db) and has_all_standbys(db) }
+pub spec fn are_valid(db: State) -> Bool {
+  has_valid_matches(db) and has_valid_choices(db) and has_all_standbys(db)
+}
 
 spec fn has_valid_matches(db: State) -> Bool {
   every code: Text {
@@ -74,7 +76,9 @@ pub fn has_picks_in_range(game: Match) -> Bool {
 // Without one, a sheep that dozed would stall its match.
 pub fn has_standbys(code: Str, game: Match, standbys: Standbys) -> Bool {
   game.clock is none
-    or game.flock.all(sheep => not sheep.is_person() or standbys.get((code, sheep.id))?.owner == sheep.id)
+    or game.flock.all(
+      sheep => not sheep.is_person() or standbys.get((code, sheep.id))?.owner == sheep.id
+    )
 }
 
 // A choice belongs to the sheep that it's filed under, at a turn that its match has reached.

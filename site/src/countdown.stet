@@ -56,7 +56,10 @@ pub view ClockBar(game: Board) {
   <p class="clock-bar">
     if game.deadline is some(deadline) {
       <Icon name={icons.timer}/>
-      <span><strong><TimeLeft deadline={deadline} clock={@clock}/></strong>" at fence {game.played.size + 1}"</span>
+      <span>
+        <strong><TimeLeft deadline={deadline} clock={@clock}/></strong>
+        " at fence {game.played.size + 1}"
+      </span>
     } else if game.is_napping {
       <Icon name={icons.moon}/>
       <span role="status">"The flock is napping until someone chooses."</span>

@@ -50,7 +50,13 @@ pub view FlockMenu(game: Board) {
 
 fn obstacle_to_sending(game: Board, sheep: Sheep, is_time_up: Bool) -> Obstacle? {
   if game.stage is :gathering { return none }
-  patience.obstacle(sheep, game.host_id, is_timed: game.clock is not none, has_chosen: not game.undecided.has(sheep), is_time_up)
+  patience.obstacle(
+    sheep,
+    game.host_id,
+    is_timed: game.clock is not none,
+    has_chosen: not game.undecided.has(sheep),
+    is_time_up,
+  )
 }
 
 // This is outside the view, which goes as soon as the person is no longer in the match.

@@ -98,10 +98,11 @@ ul { margin: 0; padding: 0; list-style: none }
   .figure.over { transition: none; animation: none }
 }
 
-.tag, .bubble { padding: .05em min(.5em, .9cqi); border-radius: 1em; font-size: max(.78em, .66rem); font-weight: 650; line-height: 1.35; white-space: nowrap }
+.tag, .bubble, .dozed { padding: .05em min(.5em, .9cqi); border-radius: 1em; font-size: max(.78em, .66rem); font-weight: 650; line-height: 1.35; white-space: nowrap }
 .tag { max-width: 13.6cqi; overflow: hidden; background: #1f3a1ccc; color: #fff; text-overflow: ellipsis }
 .roomy .tag { max-width: 20cqi }
 .tag.mine { background: #ffdf6b; color: #3d2f00 }
+.dozed { position: absolute; top: 25%; background: #3a4a80; color: #fff }
 .bubble { --fill: #fff; position: absolute; bottom: 100%; background: var(--fill); color: #2b2630; box-shadow: 0 1px 2px #0004 }
 .bubble::after { content: ""; position: absolute; top: calc(100% - 1px); left: 50%; border: .3em solid transparent; border-top-color: var(--fill) }
 .bubble.is-quiet { --fill: #e6f2dc; color: #4c5c45; font-weight: 500 }

@@ -7,7 +7,13 @@ import ./sheep_art { SheepArt }
 pub type Tone = plain | quiet | good | bad
 
 // A sheep in the picture, and what its speech bubble says.
-pub data Figure { sheep: Sheep, says: Text = "", tone: Tone = :plain, has_jumped: Bool = false }
+pub data Figure {
+  sheep: Sheep,
+  says: Text = "",
+  tone: Tone = :plain,
+  has_jumped: Bool = false,
+  has_dozed: Bool = false,
+}
 
 pub view Meadow(figures: [Figure], pasture: Pasture? = none, my_id: Str = "") {
   live columns = if figures.size <= 4 { 2 } else { 3 }
@@ -29,6 +35,7 @@ pub view Meadow(figures: [Figure], pasture: Pasture? = none, my_id: Str = "") {
               <span class="bubble is-{figure.tone.name}">{figure.says}</span>
             }
             <SheepArt color={figure.sheep.color}/>
+            if figure.has_dozed { <span class="dozed">"Dozed"</span> }
             <span class="tag" class.mine={figure.sheep.id == my_id}>{figure.sheep.name}</span>
           </li>
         }

@@ -33,14 +33,22 @@ pub view Replay(played: Fence, my_id: Str = "", on.end, children: view() = view(
     end()
   }
 
+  live dozers = played.dozers()
   live figures = @outcome.fates.map(fate => {
-    if @has_ended { scored(fate) } else { at_wave(fate, @step, played.picks.size) }
+    figure = if @has_ended { scored(fate) } else { at_wave(fate, @step, played.picks.size) }
+    Figure { ..figure, has_dozed: @dozers.has(fate.sheep) }
   })
 
   <Meadow figures={@figures} pasture={played.pasture} my_id={my_id}/>
   <div class="card stack">
     <h2 role="status">
-      if @has_ended { {story.headline(@outcome)} } else { "Everyone has chosen…" }
+      if @has_ended {
+        {story.headline(@outcome)}
+      } else if @dozers.is_empty() {
+        "Everyone has chosen…"
+      } else {
+        "Time ran out…"
+      }
     </h2>
     if @step > 0 { <Commentary outcome={@outcome} step={@step}/> }
     <div class="row">

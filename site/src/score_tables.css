@@ -1,1 +1,1 @@
-.sent-home { display: block }
+.sent-home, .dozed { display: block }

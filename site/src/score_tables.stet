@@ -92,6 +92,9 @@ pub view Picks(played: Fence) {
       view cell(row, field) {
         if field == "name" {
           <SheepLabel name={row.name} color={row.color}/>
+          if played.dozers().any(sheep => sheep.id == row.id) {
+            <small class="muted dozed">"Dozed"</small>
+          }
         } else {
           {@table.cell_text(row, field)}
         }

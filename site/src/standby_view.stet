@@ -4,7 +4,8 @@ import ../../share/standby { Standby }
 import ../../src/board { Board }
 import ../../src/standbys
 
-const purpose = "It's played for you if time runs out before you choose. Nobody else sees it until then."
+const purpose =
+  "It's played for you if time runs out before you choose. Nobody else sees it until then."
 
 // This starts blank, since nobody's standby is picked for them.
 pub view StandbyField() {

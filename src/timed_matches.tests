@@ -1,5 +1,5 @@
 // Setting up a match that has a clock.
-import test_tabs { css }
+import test_tabs { css, open_tab }
 import server/scenarios { Reply, TestClient, stored_rows, wait }
 import ../share/fence_clock { FenceClock }
 import ../share/standby { Standby }
@@ -227,5 +227,12 @@ test "a standby is covered until its owner asks, in the lobby or at a fence" wit
     wait(1s)
     expect board_of(bo, code).my_standby == :stay_put
     expect tab.value(css(".standby select")) == "stay_put"
+  })
+}
+
+test "a visitor can read about the clock, the standby and the nap" with test_tabs {
+  play(() => {
+    expect open_tab("/how-to-play").texts(css("section h3"))
+      == ["The clock", "Your standby", "The nap"]
   })
 }

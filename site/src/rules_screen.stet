@@ -24,6 +24,33 @@ view RulesScreen() at "/how-to-play" in PublicShell {
     </Step>
   </ol>
   <PracticeField/>
+  <TimedMatches/>
+}
+
+view TimedMatches() {
+  <section>
+    <h2>"Playing against the clock"</h2>
+    <div class="columns">
+      <div>
+        <h3>"The clock"</h3>
+        <p class="muted">
+          "A host can give each fence 30 seconds, 2 minutes or 1 day. Every fence after the first gets 20 seconds more, for watching the last one. If a sheep leaves, the clock starts afresh. Once a timed match has started, nobody can be sent home."
+        </p>
+      </div>
+      <div>
+        <h3>"Your standby"</h3>
+        <p class="muted">
+          "To enter a timed match, you pick a standby: Lead, Follow the first sheep, or Never. If time runs out and you have no choice in, it's played like any choice, and that fence marks you “Dozed”. It's secret until then, and you can change it until the match ends."
+        </p>
+      </div>
+      <div>
+        <h3>"The nap"</h3>
+        <p class="muted">
+          "If time runs out and no person has a choice in, the flock naps, and nothing is played. The next choice wakes it and starts the clock afresh. So does a sheep's leaving."
+        </p>
+      </div>
+    </div>
+  </section>
 }
 
 view Step(title: Str, children: view()) {

@@ -2,9 +2,11 @@
 // NOTES.md. After each move, they have to agree on whether it was accepted and on what everyone
 // sees.
 import server/scenarios { Reply, TestClient, kill, start, wait }
+import ../share/standby { Standby }
 import ./account { joined }
 import ./lobby { board_of, gathered }
 import ./main { play }
+import ./timed_matches { gathered_timed }
 
 with scenarios
 
@@ -15,7 +17,8 @@ type Attempt = Int where -1 <= it <= 5
 type Fences = Int where 1 <= it <= 3
 
 type Move =
-  | join
+  | join(Standby?)
+  | change_standby(Standby)
   | set_fences(Fences)
   | start
   | choose(Attempt)
@@ -28,14 +31,22 @@ type Move =
 
 fn all_moves() -> List<Move> {
   var moves: List<Move> = [
-    :join, :set_fences(1), :start, :choose_late, :take_back, :leave, :leave_late,
+    :join(none), :join(:lead), :change_standby(:lead), :set_fences(1), :start, :choose_late,
+    :take_back, :leave, :leave_late,
   ]
   for attempt in -1..=5 { moves.push(:choose(attempt)) }
   for player in Player.all { moves.extend([:send_home(player), :send_home_late(player)]) }
   moves
 }
 
-type Step = one(Player, Move) | rest_choose | pause | host_loses_patience(Player) | restart
+type Step =
+  | one(Player, Move)
+  | rest_choose
+  | one_chooses(Attempt)
+  | pause
+  | host_loses_patience(Player)
+  | restart
+
 type Steps = List<Step> where it.size <= 24
 
 data Model {
@@ -47,6 +58,10 @@ data Model {
   waited: Duration = 0s,  // since the flock was last asked
   sealed: Map<Player, Int> = Map(),
   played: List<List<Int>> = [],
+  is_timed: Bool = false,  // with a clock of 30 seconds
+  deadline: Moment? = none,
+  standbys: Map<Player, Standby> = Map(),
+  dozed: List<List<Bool>> = [],
 }
 
 fn Model.is_over(self) -> Bool {
@@ -58,7 +73,9 @@ fn Model.is_open(self) -> Bool { @has_started and not @is_over() }
 fn Model.accepts(self, player: Player, move: Move) -> Bool {
   (is_in, is_host) = (@flock.has(player), @flock.first() == player)
   match move {
-    :join => is_in or (not @has_started and not @flock.is_empty())
+    :join(standby) => is_in
+      or (not @has_started and not @flock.is_empty() and (not @is_timed or standby is not none))
+    :change_standby(_) => is_in and @is_timed and not @is_over()
     :set_fences(_) => is_host and not @has_started
     :start => is_host and not @has_started and @flock.size >= 2
     :choose(waits_for) => is_in and @is_open() and 0 <= waits_for <= @flock.size
@@ -68,13 +85,18 @@ fn Model.accepts(self, player: Player, move: Move) -> Bool {
     :send_home(other) => is_host
       and @flock.has(other)
       and not @is_over()
-      and (not @has_started or (other != player and not @sealed.has(other) and @waited >= 2m))
+      and (not @has_started
+        or (not @is_timed and other != player and not @sealed.has(other) and @waited >= 2m))
   }
 }
 
 fn Model.make(edit self, player: Player, move: Move) {
   match move {
-    :join => if not @flock.has(player) { @flock.push(player) }
+    :join(standby) => if not @flock.has(player) {
+      @flock.push(player)
+      if @is_timed and standby is some(picked) { @standbys[player] = picked }
+    }
+    :change_standby(standby) => @standbys[player] = standby
     :set_fences(count) => @fence_count = count
     :start => {
       @has_started = true
@@ -82,9 +104,8 @@ fn Model.make(edit self, player: Player, move: Move) {
     }
     :choose(waits_for) => {
       @sealed[player] = waits_for
-      if @sealed.size < @flock.size { return }
-      @played.push(@flock.filter_map(sheep => @sealed.get(sheep)))
-      if not @is_over() { @ask_again() }
+      if @is_timed and @deadline is none { @deadline = Clock.now() + 30s }
+      if @sealed.size == @flock.size { @play_fence(Clock.now()) }
     }
     :choose_late | :leave_late | :send_home_late(_) => {}
     :take_back => _ = @sealed.swap_remove(player)
@@ -100,6 +121,30 @@ fn Model.ask_again(edit self) {
   @turn += 1
   @waited = 0s
   @sealed = Map()
+  @deadline = if @is_timed and not @is_over() { some(Clock.now() + 30s) } else { none }
+}
+
+fn Model.play_fence(edit self, time: Moment) {
+  @dozed.push(@flock.map(sheep => not @sealed.has(sheep)))
+  @played.push(@flock.map(sheep => @sealed.get(sheep) else @standby_choice(sheep)))
+  @deadline = none
+  if @is_over() { return }
+  @ask_again()
+  if @is_timed { @deadline = time + 50s }
+}
+
+fn Model.standby_choice(self, player: Player) -> Int {
+  match @standbys[player] {
+    :lead => 0
+    :follow => 1
+    :stay_put => @flock.size
+  }
+}
+
+fn Model.meet_deadlines(edit self) {
+  while @deadline is some(deadline) and deadline <= Clock.now() {
+    if @sealed.is_empty() { @deadline = none } else { @play_fence(deadline) }
+  }
 }
 
 fn Model.remove(edit self, player: Player) {
@@ -112,7 +157,8 @@ data RealMatch { code: Text, people: List<TestClient>, ids: List<Text> }
 
 fn RealMatch.post(self, player: Player, move: Move, turn: Int) -> Reply {
   @people[Int(player)].post_call(match move {
-    :join => Server.lobby.join(@code)
+    :join(standby) => Server.lobby.join(@code, standby)
+    :change_standby(standby) => Server.standbys.change(@code, standby)
     :set_fences(count) => Server.lobby.set_fence_count(@code, count)
     :start => Server.lobby.start(@code)
     :choose(waits_for) => Server.choices.choose(@code, turn, waits_for)
@@ -138,6 +184,14 @@ fn make_in_both(real: RealMatch, edit model: Model, player: Player, move: Move) 
 fn wait_in_both(edit model: Model, time: Duration) {
   wait(time)
   model.waited += time
+  model.meet_deadlines()
+}
+
+// The server may take two seconds to act on a deadline. deadlines.tests covers those seconds.
+fn keep_clear_of_deadline(edit model: Model) {
+  if model.deadline is some(deadline) and deadline - Clock.now() < 3s {
+    wait_in_both(edit model, 6s)
+  }
 }
 
 fn compare_views(real: RealMatch, model: Model, player: Player) {
@@ -158,6 +212,14 @@ fn compare_views(real: RealMatch, model: Model, player: Player) {
   expect seen.fence_count == model.fence_count
   expect (seen.stage is :choosing(_), seen.stage is :finished) == (model.is_open(), model.is_over())
   expect seen.played.map(fence => fence.picks.map(pick => pick.waits_for)) == model.played
+  expect seen.played.map(fence => fence.picks.map(pick => pick.has_dozed)) == model.dozed
+  expect seen.my_standby == model.standbys.get(player)
+  expect seen.is_napping == (model.is_timed and model.is_open() and model.deadline is none)
+  expect match (seen.deadline, model.deadline) {
+    (some(real_one), some(modeled)) => -1s < real_one - modeled < 1s
+    (real_one, modeled) => real_one == modeled
+  }
+
   if model.is_open() {
     expect seen.my_choice == model.sealed.get(player)
     expect seen.undecided.map(sheep => sheep.id)
@@ -167,11 +229,26 @@ fn compare_views(real: RealMatch, model: Model, player: Player) {
 
 test "the server agrees with a plain model of a match" (starts_at_once: Bool, steps: Steps) {
   set_time_limit(5m)
+  compare_with_model(is_timed: false, starts_at_once, steps)
+}
+
+test "the server agrees with a plain model of a timed match" (starts_at_once: Bool, steps: Steps) {
+  set_time_limit(5m)
+  compare_with_model(is_timed: true, starts_at_once, steps)
+}
+
+fn compare_with_model(is_timed: Bool, starts_at_once: Bool, steps: [Step]) {
   play(() => {
     people = Player.all.map(player => joined(player.name))
-    code = gathered(people)
+    code = if is_timed { gathered_timed(people, fence_count: 2) } else { gathered(people) }
     real = RealMatch { code, people, ids: board_of(people[0], code).flock.map(sheep => sheep.id) }
-    var model = Model {}
+    var model = Model { is_timed }
+    if is_timed {
+      for i, standby in [Standby.stay_put, :lead, :follow] {
+        model.standbys[Player.all[i]] = standby
+      }
+    }
+
     people[3].send(Server.leaving.leave(code, 0))
     if starts_at_once { make_in_both(real, edit model, :ann, :start) }
 
@@ -181,7 +258,10 @@ test "the server agrees with a plain model of a match" (starts_at_once: Bool, st
         :rest_choose => for i, player in model.flock.filter(sheep => not model.sealed.has(sheep)) {
           make_in_both(real, edit model, player, :choose(i))
         }
-        :pause => wait_in_both(edit model, 70s)
+        :one_chooses(attempt) => if model.flock.last() is some(player) {
+          make_in_both(real, edit model, player, :choose(attempt))
+        }
+        :pause => wait_in_both(edit model, if is_timed { 18s } else { 70s })
         :host_loses_patience(other) => {
           wait_in_both(edit model, 2m)
           make_in_both(real, edit model, model.flock.first() else :ann, :send_home(other))
@@ -192,6 +272,7 @@ test "the server agrees with a plain model of a match" (starts_at_once: Bool, st
         }
       }
 
+      keep_clear_of_deadline(edit model)
       for player in Player.all { compare_views(real, model, player) }
     }
 

@@ -7,7 +7,9 @@ import ./choices { make_choice, make_choices }
 import ./lobby { board_of, gathered, started }
 import ./main { play }
 import ./people { invited }
+import ./timed_matches { gathered_timed }
 import ./leaving
+import ./standbys
 
 // This fails if a user can see or change what's another's, or use what's only for staff. It finds
 // each export by itself. If the app is meant to share something, list that here.
@@ -99,6 +101,14 @@ fn set_up_users(name: Str) -> Customer {
   wait(2m)
   user.send(Server.leaving.send_home(given_up, 1, board_of(friend, given_up).my_id))
   user.send(Server.leaving.leave(given_up, 2, to_keep_place: true))
+
+  // A fence of a timed match is played at its deadline, and the next is left with a choice in.
+  timed = gathered_timed([user, friend, leaver])
+  user.send(Server.lobby.start(timed))
+  user.send(Server.standbys.change(timed, :follow))
+  make_choice(friend, timed, 0)
+  wait(32s)
+  make_choice(user, timed, 1)
 
   code = started([user, friend, leaver])
   make_choices([user, friend, leaver, user], code, [0, 1, 3, 2])

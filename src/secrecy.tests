@@ -1,13 +1,16 @@
-// These play a scene twice on the whole server, changing only what Bo chose, and fail if any route
-// then sends someone else something different. So they also cover exports that the proofs don't
-// list.
+// These play a scene twice on the whole server, changing only what Bo chose or picked as his
+// standby, and fail if any route then sends someone else something different. So they also cover
+// exports that the proofs don't list.
 import server/scenarios { Reply, TestClient, anonymous, wait }
 import server/two_worlds
 import ./account { joined, signed_in, use_password_routes }
 import ./choices { make_choice, make_choices, revealed }
+import ./leaving { walk_off }
 import ./lobby { board_of, gathered, started }
 import ./main { play }
 import ./sending_home { send_home }
+import ./timed_matches { ann_bo_and_cy, gathered_timed }
+import ./standbys
 
 with scenarios
 
@@ -130,6 +133,89 @@ test "a choice that was never played stays secret, even after its fence has been
     if staying.has(bo_id) { make_choice(bo, code, 2) }
     if staying.has(cy_id) { make_choice(cy, code, 1) }
     expect revealed(ann, code).size == 2
+    use_password_routes()
+  })
+}
+
+// ## Timed matches
+
+test "nobody can tell that a standby was changed" {
+  set_time_limit(5m)
+  has_started = each(true, false)
+  two_worlds.run(play, worlds => {
+    (ann, bo, cy) = (joined("Ann"), joined("Bo"), joined("Cy"))
+    code = gathered_timed([ann, bo, cy], :one_day)
+    other = started([ann, cy])
+    if has_started { ann.send(Server.lobby.start(code)) }
+
+    // These show the test how to choose, and how to take a choice back.
+    make_choice(cy, if has_started { code } else { other }, 1)
+    cy.send(Server.choices.take_back(other, 1))
+    _ = worlds.secretly(
+      owner: bo,
+      outsiders: [ann, cy, signed_in("admin")],
+      () => bo.post_call(Server.standbys.change(code, :follow)),
+    )
+
+    use_password_routes()
+  })
+}
+
+// Cy's standby is played, and Ann's and Bo's aren't. Ann's goes on into the rematch.
+test "a deadline gives away no standby but those that it plays, and nor does a rematch" {
+  set_time_limit(5m)
+  is_over = each(false, true)
+  two_worlds.run(play, worlds => {
+    (ann, bo, cy, code) = ann_bo_and_cy()
+    _ = worlds.secretly(owner: ann, outsiders: [cy], () => {
+      bo.send(Server.standbys.change(code, :follow))
+      ann.post_call(Server.standbys.change(code, :lead))
+    })
+
+    make_choices([ann, bo], code, [0, 3])
+    wait(32s)
+    expect revealed(cy, code) == [[0, 3, 1]]
+
+    // These show the test how to take a choice back, and how to leave, at a second fence.
+    cy.send(Server.choices.take_back(code, 2))
+    other = started([ann, cy])
+    make_choices([ann, cy], other, [1, 1])
+    walk_off(cy, other)
+    if is_over {
+      for _ in 0..2 { make_choices([ann, bo, cy], code, [1, 1, 1]) }
+      for person in [ann, cy] { _ = person.send(Server.rematch.play_again(code)) }
+    }
+
+    use_password_routes()
+  })
+}
+
+test "a deadline doesn't give away a choice that was taken back, or a leaver's standby" {
+  set_time_limit(5m)
+  two_worlds.run(play, worlds => {
+    (ann, bo, cy, code) = ann_bo_and_cy()
+    still_open = started([bo, joined("Di")])
+    _ = worlds.secretly_either(
+      owner: bo,
+      outsiders: [ann],
+      () => {
+        cy.send(Server.standbys.change(code, :lead))
+        cy.send(Server.leaving.leave(code, 1))
+        make_choice(bo, still_open, 1)
+        post_choice(bo, code, 1)
+      },
+      () => {
+        cy.send(Server.standbys.change(code, :stay_put))
+        cy.send(Server.leaving.leave(code, 1))
+        make_choice(bo, still_open, 2)
+        post_choice(bo, code, 2)
+      },
+    )
+
+    bo.send(Server.choices.take_back(code, 2))
+    make_choice(ann, code, 1)
+    wait(32s)
+    expect revealed(ann, code) == [[1, 0]]
     use_password_routes()
   })
 }

@@ -37,6 +37,7 @@ fn sequel(game: Match, host_id: Str, created: Moment) -> Match {
     fence_count: game.fence_count,
     created,
     clock: game.clock,
+    deadline: none,
     flock: game.flock.filter(sheep => not sheep.is_person()),
   }
 }

@@ -6,6 +6,8 @@ import ./words
 pub view Byline(host_name: Str, sheep_count: Int, fence_count: Int, clock: FenceClock?, ...p) {
   <p ...>
     "Hosted by "<bdi>{host_name}</bdi>" · {sheep_count} sheep · {words.fences(fence_count)}"
-    if clock is some(timed) { " · " <span style.white-space="nowrap">"{timed.label} a fence"</span> }
+    if clock is some(timed) {
+      " · " <span style.white-space="nowrap">"{timed.label} a fence"</span>
+    }
   </p>
 }

@@ -120,8 +120,7 @@ pub fn undecided(db: State, code: Str, game: Match) -> List<Sheep> {
 pub fn is_due(db: State, code: Str, game: Match, now: Moment) -> Bool {
   claim result == match_rules.is_due(code, game, db.choices, now)
 
-  game.is_time_up(now)
-    and game.flock.any(sheep => sheep.is_person() and has_chosen(db, code, game, sheep.id))
+  game.is_time_up(now) and game.flock.any(sheep => has_chosen(db, code, game, sheep.id))
 }
 
 // Returns the flock's choices at the open fence, or none until every sheep has made one, there or

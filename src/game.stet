@@ -37,13 +37,13 @@ pub fn Match.time_left(self, now: Moment) -> Duration {
   max(0s, time_to_choose - (now - @asked_at()))
 }
 
+fn Match.is_on_the_clock(self) -> Bool { @stage is :choosing(_) and @clock is not none }
+
 pub fn Match.is_time_up(self, now: Moment) -> Bool {
-  @stage is :choosing(_) and @deadline is some(deadline) and deadline <= now
+  @is_on_the_clock() and @deadline is some(deadline) and deadline <= now
 }
 
-pub fn Match.is_napping(self) -> Bool {
-  @stage is :choosing(_) and @clock is not none and @deadline is none
-}
+pub fn Match.is_napping(self) -> Bool { @is_on_the_clock() and @deadline is none }
 
 // The turn that has just ended, if it was the clock that ended it.
 pub fn Match.timed_out_turn(self) -> Int? {
@@ -114,9 +114,9 @@ pub fn Match.remove_sheep(edit self, id: Str, now: Moment) {
   if @stage is :choosing(_) and @flock.size < min_sheep { @finish(now) }
 }
 
-pub fn Match.open_fence(edit self, now: Moment) {
+pub fn Match.open_fence(edit self, now: Moment, extra_time: Duration = 0s) {
   @stage = :choosing(random_pasture(@flock.size))
-  @ask(now, extra_time: if @played.is_empty() { 0s } else { time_to_watch })
+  @ask(now, extra_time)
   @leaver = none
 }
 
@@ -134,7 +134,11 @@ pub fn Match.start_clock(edit self, now: Moment, extra_time: Duration = 0s) {
 pub fn Match.play_fence(edit self, take picks: List<Pick>, now: Moment) {
   :choosing(pasture) = @stage else panic("a fence is open")
   @played.push(Fence { pasture, picks })
-  if @played.size < @fence_count { @open_fence(now) } else { @finish(now) }
+  if @played.size < @fence_count {
+    @open_fence(now, extra_time: time_to_watch)
+  } else {
+    @finish(now)
+  }
 }
 
 pub fn Match.finish(edit self, now: Moment) {

@@ -195,7 +195,10 @@ pub fn keeps_time(was: Match, now: Match, time: Moment) -> Bool {
 // ## The clock
 
 pub fn is_time_up(game: Match, time: Moment) -> Bool {
-  game.stage is :choosing(_) and game.deadline is some(deadline) and time >= deadline
+  game.stage is :choosing(_)
+    and game.clock is not none
+    and game.deadline is some(deadline)
+    and time >= deadline
 }
 
 // Whether the open fence has to be played as it stands.
@@ -211,8 +214,9 @@ pub fn is_asleep(code: Str, game: Match, choices: Choices, time: Moment) -> Bool
       or (is_time_up(game, time) and not has_choice_in(code, game, choices)))
 }
 
+// Only people seal choices, so farm sheep don't keep a flock awake.
 fn has_choice_in(code: Str, game: Match, choices: Choices) -> Bool {
-  game.flock.any(sheep => sheep.is_person() and choices.has((code, game.turn, sheep.id)))
+  game.flock.any(sheep => choices.has((code, game.turn, sheep.id)))
 }
 
 pub table time_allowed(clock: FenceClock) -> Duration {

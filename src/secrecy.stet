@@ -1,7 +1,7 @@
 // Proves that no reply depends on what another sheep has sealed. Each function makes one call
 // twice, changing a sealed choice and a standby in between, and compares the replies, including any
 // refusal.
-// Nothing calls this code: `stet prove` proves it. Add each new export to it.
+// Nothing calls this code: `stet prove` proves it. Add each new export that takes `db` to it.
 import server/backend { Now, Tx, User }
 import server/private_rows { Private }
 import ../share/fence_clock { FenceClock }
@@ -113,27 +113,6 @@ proof fn same_undecided(one: State, other: State, code: Text) {
 
 // ## Mutations
 
-pub type Move =
-  | join(Standby?)
-  | change_standby(Standby)
-  | set_fence_count(FenceCount)
-  | add_farm_sheep(FarmSheep)
-  | take_back(turn: Int)
-  | leave(turn: Int, to_keep_place: Bool)
-  | send_home(turn: Int, sheep_id: Text)
-
-fn make(move: Move, user: User, now: Now, edit db: State, code: Text) {
-  match move {
-    :join(standby) => lobby.join(user, now, edit db, code, standby)
-    :change_standby(standby) => standbys.change(user, now, edit db, code, standby)
-    :set_fence_count(count) => lobby.set_fence_count(user, edit db, code, count)
-    :add_farm_sheep(sheep) => lobby.add_farm_sheep(user, edit db, code, sheep)
-    :take_back(turn) => choices.take_back(user, now, edit db, code, turn)
-    :leave(turn, to_keep_place) => leaving.leave(user, now, edit db, code, turn, to_keep_place)
-    :send_home(turn, sheep_id) => leaving.send_home(user, now, edit db, code, turn, sheep_id)
-  }
-}
-
 // Whether the secret is the only difference, so that later replies can't give it away either.
 spec fn agree_but_for(secret: Secret, one: State, other: State) -> Bool {
   identical(one.names, other.names)
@@ -154,23 +133,117 @@ spec fn agree_but_for(secret: Secret, one: State, other: State) -> Bool {
     }
 }
 
-pub fn move_keeps(
+fn is_made_alike<E>(
   secret: Secret,
-  move: Move,
-  user: User,
-  now: Now,
   edit db: State,
-  code: Text,
-) -> ProofOnly<Bool> fails nothing {
-  claim result
-
+  call: fn(edit State) fails E,
+) -> ProofOnly<Bool> {
   var other = copy db
 
   // allow(lost-edit): the second world is only compared with the first.
   change(edit other, secret)
-  reply = reply_to(() => make(move, user, now, edit db, code))
-  other_reply = reply_to(() => make(move, user, now, edit other, code))
+  reply = reply_to(() => call(edit db))
+  other_reply = reply_to(() => call(edit other))
   proof_only(identical(reply, other_reply) and agree_but_for(secret, db, other))
+}
+
+pub fn joining_keeps(
+  secret: Secret,
+  user: User,
+  now: Now,
+  edit db: State,
+  code: Text,
+  standby: Standby?,
+) -> ProofOnly<Bool> fails nothing {
+  claim result
+
+  is_made_alike(secret, edit db, world => lobby.join(user, now, edit world, code, standby))
+}
+
+pub fn changing_standby_keeps(
+  secret: Secret,
+  user: User,
+  now: Now,
+  edit db: State,
+  code: Text,
+  standby: Standby,
+) -> ProofOnly<Bool> fails nothing {
+  claim result
+
+  is_made_alike(secret, edit db, world => standbys.change(user, now, edit world, code, standby))
+}
+
+pub fn setting_fence_count_keeps(
+  secret: Secret,
+  user: User,
+  edit db: State,
+  code: Text,
+  count: FenceCount,
+) -> ProofOnly<Bool> fails nothing {
+  claim result
+
+  is_made_alike(secret, edit db, world => lobby.set_fence_count(user, edit world, code, count))
+}
+
+pub fn adding_farm_sheep_keeps(
+  secret: Secret,
+  user: User,
+  edit db: State,
+  code: Text,
+  sheep: FarmSheep,
+) -> ProofOnly<Bool> fails nothing {
+  claim result
+
+  is_made_alike(secret, edit db, world => lobby.add_farm_sheep(user, edit world, code, sheep))
+}
+
+pub fn taking_back_keeps(
+  secret: Secret,
+  user: User,
+  now: Now,
+  edit db: State,
+  code: Text,
+  turn: Int,
+) -> ProofOnly<Bool> fails nothing {
+  claim result
+
+  is_made_alike(secret, edit db, world => choices.take_back(user, now, edit world, code, turn))
+}
+
+pub fn leaving_keeps(
+  secret: Secret,
+  user: User,
+  now: Now,
+  edit db: State,
+  code: Text,
+  turn: Int,
+  to_keep_place: Bool,
+) -> ProofOnly<Bool> fails nothing {
+  claim result
+
+  is_made_alike(
+    secret,
+    edit db,
+    world => leaving.leave(user, now, edit world, code, turn, to_keep_place),
+  )
+}
+
+pub fn sending_home_keeps(
+  secret: Secret,
+  user: User,
+  now: Now,
+  edit db: State,
+  code: Text,
+  turn: Int,
+  sheep_id: Text,
+) -> ProofOnly<Bool> fails nothing {
+  claim result
+
+  is_made_alike(
+    secret,
+    edit db,
+    world => leaving.send_home(user, now, edit world, code, turn, sheep_id),
+  )
 }
 
 // The other mutations draw clover, a farm sheep's choice or a code at random. Two runs then differ

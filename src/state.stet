@@ -263,6 +263,7 @@ pub State is saved_state.Stored {
     // No mutation can break an invariant, so they never refuse a player's move.
     if not tx.skips_proof {
       proved require if valid_rows.are_valid(before) { valid_rows.are_valid(after) }
+      proved require if valid_rows.has_all_standbys(before) { valid_rows.has_all_standbys(after) }
     }
   }
 
@@ -327,10 +328,15 @@ pub State is saved_state.Stored {
       and picks_fit
       and are_in_place
       and choices_fit
-      and have_standbys
-      and keep_standbys
     proved require if valid_rows.are_valid(before) and checks.have_passed() and all_hold {
       valid_rows.are_valid(after)
+    }
+
+    proved require if valid_rows.has_all_standbys(before)
+        and checks.have_passed()
+        and have_standbys
+        and keep_standbys {
+      valid_rows.has_all_standbys(after)
     }
   }
 }

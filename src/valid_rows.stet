@@ -5,9 +5,7 @@ import ../share/limits { max_sheep, min_sheep }
 import ./game { Match }
 import ./state { Choice, Standbys, State }
 
-pub spec fn are_valid(db: State) -> Bool {
-  has_valid_matches(db) and has_valid_choices(db) and has_all_standbys(db)
-}
+pub spec fn are_valid(db: State) -> Bool { has_valid_matches(db) and has_valid_choices(db) }
 
 spec fn has_valid_matches(db: State) -> Bool {
   every code: Text {
@@ -25,13 +23,13 @@ spec fn has_valid_choices(db: State) -> Bool {
   }
 }
 
-spec fn has_all_standbys(db: State) -> Bool {
+pub spec fn has_all_standbys(db: State) -> Bool {
   every code: Text {
     if db.matches.row(code) is some(game) { has_standbys(code, game, db.standbys) }
   }
 }
 
-pub proof fn a_new_server_is_valid() { claim are_valid(State {}) }
+pub proof fn a_new_server_is_valid() { claim are_valid(State {}) and has_all_standbys(State {}) }
 
 fn is_valid_match(game: Match) -> Bool {
   has_playable_size(game)

@@ -127,14 +127,15 @@ pub fn is_due(db: State, code: Str, game: Match, now: Moment) -> Bool {
 // by a standby that has fallen due. It looks the match up itself, so a caller can't open them by
 // passing a smaller flock or an earlier turn.
 pub fn reveal_choices(db: State, code: Str, now: Moment) -> List<Pick>? {
+  spec was_due =
+    db.matches.row(code) is some(open) and match_rules.is_due(code, open, db.choices, now)
   claim (result is not none)
     == (db.matches.row(code) is some(saved)
       and saved.stage is :choosing(_)
       and every sheep in saved.flock {
         if sheep.farm is none {
           db.choices.row((code, saved.turn, sheep.id)) is not none
-            or (match_rules.is_due(code, saved, db.choices, now)
-              and db.standbys.row((code, sheep.id)) is not none)
+            or (was_due and db.standbys.row((code, sheep.id)) is not none)
         }
       })
 
@@ -143,7 +144,7 @@ pub fn reveal_choices(db: State, code: Str, now: Moment) -> List<Pick>? {
   claim if result is some(revealed) and db.matches.row(code) is some(saved) {
     revealed.map(pick => pick.sheep) == saved.flock
       and revealed.all(
-        pick => match_rules.is_own_pick(pick, code, saved, db.choices, db.standbys, now)
+        pick => match_rules.is_own_pick(pick, code, saved, db.choices, db.standbys, was_due)
       )
   }
 

@@ -30,6 +30,14 @@ pub fn run_out(edit db: State, edit tx: Tx, code: Str) {
     }
   }
 
+  // It can't go on to the next fence, or touch another match, a choice or a standby.
+  claim if succeeds and db.matches.row(code) is some(saved) {
+    not match_rules.is_time_up(saved, tx.now)
+  }
+
+  claim db.matches.differs_only_at((old db).matches, code)
+    and identical(db, State { ..old db, matches: db.matches })
+
   var game = db.matches.get(code) else return
   if not game.is_time_up(tx.now) { return }
   if access.is_due(db, code, game, tx.now) {

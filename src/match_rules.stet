@@ -94,13 +94,13 @@ pub fn plays_fair(
   now: Match,
   choices: Choices,
   standbys: Standbys,
-  time: Moment,
+  was_due: Bool,
 ) -> Bool {
   count = was.played.size
   now.played == was.played
     or (now.played.size == count + 1
       and now.played[..count] == was.played
-      and is_as_chosen(now.played[count], code, was, choices, standbys, time))
+      and is_as_chosen(now.played[count], code, was, choices, standbys, was_due))
 }
 
 // Whether this is the match's open fence, with a pick for each of its sheep.
@@ -110,26 +110,27 @@ fn is_as_chosen(
   game: Match,
   choices: Choices,
   standbys: Standbys,
-  time: Moment,
+  was_due: Bool,
 ) -> Bool {
   game.stage == :choosing(played.pasture)
     and played.picks.map(pick => pick.sheep) == game.flock
-    and played.picks.all(pick => is_own_pick(pick, code, game, choices, standbys, time))
+    and played.picks.all(pick => is_own_pick(pick, code, game, choices, standbys, was_due))
 }
 
-// A standby is only played for a person with no choice in, at a fence that's due.
+// A standby is only played for a person with no choice in, at a fence that was due before the
+// change. Otherwise the choice that wakes a flock could play everyone else's.
 pub fn is_own_pick(
   pick: Pick,
   code: Str,
   game: Match,
   choices: Choices,
   standbys: Standbys,
-  time: Moment,
+  was_due: Bool,
 ) -> Bool {
   if not pick.has_dozed { return is_own_choice(pick, code, game.turn, choices) }
   pick.sheep.is_person()
     and not choices.has((code, game.turn, pick.sheep.id))
-    and is_due(code, game, choices, time)
+    and was_due
     and is_own_standby(pick, code, game.flock.size, standbys)
 }
 

@@ -205,11 +205,10 @@ pub State is saved_state.Stored {
     )
     proved require kept_picks_own_standby
 
-    plays_fair = all_edits(
-      before,
-      after,
-      (code, was, now) => match_rules.plays_fair(code, was, now, choices, before.standbys, tx.now),
-    )
+    plays_fair = all_edits(before, after, (code, was, now) => {
+      match_rules.plays_fair(code, was, now, choices, before.standbys, is_due(before, code, tx.now))
+    })
+
     kept_plays_fair = tx.keeps_rule(
       "a fence is played with every sheep's own choice or due standby, and then never changes",
       plays_fair,

@@ -572,3 +572,10 @@ test "all that can happen to a fence that's due is that it's played" {
   expect is_allowed(with_deadline(now + 1ms), "ann", current => make_move(edit current, move))
   expect breaks("that's due", with_deadline(now), "ann", current => make_move(edit current, move))
 }
+
+test "a choice that wakes the flock can't make the others' standbys fall due" {
+  expect breaks("a fence is played", with_deadline(now, has_chosen: false), "ann", current => {
+    seal(edit current, "ann", 1)
+    _ = current.matches.update("CODE", game => play_dozing(edit game, [1, 0], ["bo"]))
+  })
+}

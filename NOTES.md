@@ -1,9 +1,10 @@
 # Notes
 
 ## Open questions
-The ticket doesn't settle this. It says what the app does today.
+The ticket doesn't settle these. Each says what the app does today.
 
-- **What becomes of a new standby, or a leaving, that arrives after a deadline but before its fence is played?** It's refused, and says why. That lasts two seconds at most, and the person can then try again.
+- **Does Same again repeat a choice that was locked in, but then taken back or set aside?** No, since rule 1 says that those are never revealed. It repeats what was played for its owner at the last fence.
+- **What does Same again play if sheep have left, and there are now too few for the choice that it repeats?** Never, which keeps rule 12. So "After 3" in a flock that's down to three is played and shown as "Never".
 
 ## Rules that must always hold
 ### The game
@@ -27,11 +28,12 @@ The ticket doesn't settle this. It says what the app does today.
 
 ### The clock and the standby
 18. A match has no clock, or one of 30 seconds, 2 minutes or 1 day. That never changes.
-19. Every person in a timed match has a standby, which only they pick or change: Lead (0), Follow the first sheep (1) or Never, in a flock of any size.
+19. Every person in a timed match has a standby, which only they pick or change: Lead (0), Follow the first sheep (1), Never or Same again, in a flock of any size.
 20. A standby is only played for the person who picked it, once their time has run out with no choice in, and that fence marks them "Dozed". Until it's played, nobody else can learn it, or that it was changed.
 21. A deadline plays its own fence once at most, and never another. It only plays it if a person has a choice in.
 22. Nothing that arrives at or after such a deadline changes how its fence is played: no choice, taking back, new standby or leaving.
 23. Once a timed match has started, nobody can be sent home.
+24. Same again only repeats its owner's own choice, and never one from another match. That's the one at the last fence that was played, even if a standby made it. With none to repeat yet, it plays Never.
 
 ### Who may see and do what
 - **A visitor** can read how to play, try the practice field, create an account and sign in.
@@ -52,9 +54,12 @@ The ticket doesn't settle this. It says what the app does today.
 - A fence is played as soon as everyone has chosen, or else within two seconds of its deadline, with every page closed too. A standby jumps, pays and scores like any choice.
 - If no person has a choice in at the deadline, the flock naps, and the match and the home screen say so. The next choice, or a sheep's leaving, starts the clock afresh, without the 20 seconds.
 - A restart keeps a deadline. One that passed meanwhile is dealt with at startup, and the next fence gets all its time from then.
-- A late choice is refused, says why, and never counts at the next fence.
+- A late choice is refused, says why, and never counts at the next fence. A new standby or a leaving that arrives between a deadline and the playing of its fence is refused too, with the reason, and the person can then try again.
 - The invitation and the match show a clock, if there is one. The match and the home screen count the time left down by the server's clock, also while an earlier fence is being watched.
+- From when it reads 0:10, the time left stands out on both, by more than color. Anyone who has picked a choice is then told that it doesn't count until it's locked in, and that's in view with the rest of the fence.
+- A "Dozed" mark covers no face, scarf, name or choice.
 - Nobody hosts or joins a timed match without picking a standby, and none is picked for them. Typing its code leads to its invitation, to pick one. Joining a match that you're already in changes nothing.
+- Same again is offered last. Wherever a standby is picked or changed, the page says that it plays Never if there's nothing to repeat yet.
 - A standby stays when choices are set aside, and goes when its sheep does. Like a choice, it's covered on its owner's screen until they ask to see it.
 - A sheep that's sent home during a match keeps its points, and is marked in the standings, as in "Sent home at fence 3". The match stays on its home screen. It counts among the match's sheep once that's over, and until then only the flock does. Sheep that an earlier release sent home stay gone.
 - A sheep that leaves during a match drops out of the standings and can't see the match any more. If it had been sent home, no choices are set aside.

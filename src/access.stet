@@ -178,7 +178,10 @@ pub fn reveal_choices(db: State, code: Str, now: Moment) -> List<Pick>? {
     has_dozed = plays_standbys and sheep.is_person() and not has_chosen(db, code, game, sheep.id)
     waits_for = match sheep.farm {
       some(farm_sheep) => farm.choose(farm_sheep, pasture, game.flock.size)
-      none if has_dozed => (try unsealed_standby(db, code, sheep.id)).waits_for(game.flock.size)
+      none if has_dozed => {
+        standby = try unsealed_standby(db, code, sheep.id)
+        standby.waits_for(game.flock.size, game.last_choice(sheep.id))
+      }
       none => try unsealed(db, code, game.turn, sheep.id)
     }
 

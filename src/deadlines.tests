@@ -28,7 +28,7 @@ fn seconds_left(person: TestClient, code: Str) -> Int {
 }
 
 // Who is marked at each fence.
-fn dozers(person: TestClient, code: Str) -> List<List<Text>> {
+pub fn dozers(person: TestClient, code: Str) -> List<List<Text>> {
   board_of(person, code).played
     .map(fence => fence.picks.filter(it => it.has_dozed).map(it => it.sheep.name))
 }

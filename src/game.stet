@@ -55,6 +55,12 @@ pub fn Match.timed_out_turn(self) -> Int? {
   }
 }
 
+// What was played for this sheep at the last fence. A later choice that was taken back or set aside
+// doesn't count, since it has to stay secret.
+pub fn Match.last_choice(self, id: Str) -> Int? {
+  (try @played.last()).picks.first_where(pick => pick.sheep.id == id)?.waits_for
+}
+
 pub fn Match.has_sheep(self, id: Str) -> Bool {
   // The rules and the mutations both call this, so only this claim would notice a mistake in it.
   claim result == (any sheep in @flock { sheep.id == id })

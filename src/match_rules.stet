@@ -131,16 +131,29 @@ pub fn is_own_pick(
   pick.sheep.is_person()
     and not choices.has((code, game.turn, pick.sheep.id))
     and was_due
-    and is_own_standby(pick, code, game.flock.size, standbys)
+    and is_own_standby(pick, code, game, standbys)
 }
 
-fn is_own_standby(pick: Pick, code: Str, flock_size: Size, standbys: Standbys) -> Bool {
+fn is_own_standby(pick: Pick, code: Str, game: Match, standbys: Standbys) -> Bool {
   sealed = standbys.get((code, pick.sheep.id)) else return false
   match sealed.read(private_rows.read_as(sealed.owner)) {
     some(:lead) => pick.waits_for == 0
     some(:follow) => pick.waits_for == 1
-    some(:stay_put) => pick.waits_for == flock_size
+    some(:stay_put) => pick.waits_for == game.flock.size
+    some(:same_again) => is_repeat(pick, game)
     none => false
+  }
+}
+
+// Whether this is the sheep's own choice at this match's last fence. It has to be Never if there's
+// no such choice, or too few sheep are left for it.
+fn is_repeat(pick: Pick, game: Match) -> Bool {
+  if game.played.last() is some(last)
+      and last.picks.first_where(it => it.sheep.id == pick.sheep.id) is some(own)
+      and own.waits_for < game.flock.size {
+    pick.waits_for == own.waits_for
+  } else {
+    pick.waits_for == game.flock.size
   }
 }
 

@@ -62,6 +62,7 @@ data Model {
   deadline: Moment? = none,
   standbys: Map<Player, Standby> = Map(),
   dozed: List<List<Bool>> = [],
+  last_played: Map<Player, Int> = Map(),
 }
 
 fn Model.is_over(self) -> Bool {
@@ -126,7 +127,9 @@ fn Model.ask_again(edit self) {
 
 fn Model.play_fence(edit self, time: Moment) {
   @dozed.push(@flock.map(sheep => not @sealed.has(sheep)))
-  @played.push(@flock.map(sheep => @sealed.get(sheep) else @standby_choice(sheep)))
+  choices = @flock.map(sheep => @sealed.get(sheep) else @standby_choice(sheep))
+  for i, sheep in @flock { @last_played[sheep] = choices[i] }
+  @played.push(choices)
   @deadline = none
   if @is_over() { return }
   @ask_again()
@@ -138,6 +141,10 @@ fn Model.standby_choice(self, player: Player) -> Int {
     :lead => 0
     :follow => 1
     :stay_put => @flock.size
+    :same_again => match @last_played.get(player) {
+      some(last) if last < @flock.size => last
+      else => @flock.size
+    }
   }
 }
 
@@ -235,6 +242,15 @@ test "the server agrees with a plain model of a match" (starts_at_once: Bool, st
 test "the server agrees with a plain model of a timed match" (starts_at_once: Bool, steps: Steps) {
   set_time_limit(5m)
   compare_with_model(is_timed: true, starts_at_once, steps)
+}
+
+// Generated moves seldom leave Same again anything to repeat, so this gives it a fence to go by.
+test "the server agrees with the model when everyone's standby is Same again" (steps: Steps) {
+  set_time_limit(5m)
+  var opening: List<Step> = [:one(:ann, :set_fences(3)), :one(:ann, :start), :rest_choose]
+  for player in Player.all { opening.push(:one(player, :change_standby(:same_again))) }
+  ending: List<Step> = [:one_chooses(0), :pause, :pause, :pause]
+  compare_with_model(is_timed: true, starts_at_once: false, opening + steps + ending)
 }
 
 fn compare_with_model(is_timed: Bool, starts_at_once: Bool, steps: [Step]) {

@@ -1,6 +1,6 @@
 // These tests break each of the rules and invariants on purpose. The mutations never do, so nothing
 // else would notice if a rule were weakened or removed.
-import ../share/fence { Pasture, Pick, fence_with, flock_of }
+import ../share/fence { Fence, Pasture, Pick, fence_with, flock_of }
 import ../share/fence_clock { FenceClock }
 import ../share/sheep { FarmSheep }
 import ../share/standings { SentHome }
@@ -518,6 +518,29 @@ test "a standby is only played for its owner, once their time has run out with n
     "",
     game => play_dozing(edit game, choices, dozers),
   )
+}
+
+test "Same again is only played as its owner's last choice, or as Never if that can't be repeated" {
+  // In the last two, a third sheep has left since.
+  (earlier, right): (List<List<Int>>, Int) =
+    each(([], 2), ([[0, 1]], 1), ([[1, 1], [1, 0]], 0), ([[0, 2, 1]], 2), ([[0, 3, 1]], 2))
+  var before = with_deadline(now)
+  set_standby(edit before, "bo", :same_again)
+  _ = before.matches.update("CODE", game => {
+    game.fence_count = 3
+    game.played = earlier.map(choices => Fence { pasture, picks: picks_of(choices) })
+  })
+
+  expect may_edit(before, "", game => play_dozing(edit game, [1, right], ["bo"]))
+  for wrong in 0..=3 {
+    if wrong == right { continue }
+    expect edit_breaks(
+      "a fence is played",
+      before,
+      "",
+      game => play_dozing(edit game, [1, wrong], ["bo"]),
+    )
+  }
 }
 
 test "a fence gets all its time, and no more" {

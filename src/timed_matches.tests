@@ -118,7 +118,7 @@ test "a sheep can be sent home before a timed match starts, and not after" with 
   })
 }
 
-test "nobody hosts or joins a timed match without one of the three standbys" {
+test "nobody hosts or joins a timed match without one of the four standbys" {
   play(() => {
     (ann, bo) = (joined("Ann"), joined("Bo"))
     code = gathered_timed([ann])

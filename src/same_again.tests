@@ -1,0 +1,135 @@
+// The standby that repeats its owner's last choice.
+import server/scenarios { TestClient, kill, start }
+import ./account { joined }
+import ./choices { make_choice, make_choices, posted_clover, revealed }
+import ./deadlines { deadline_of, dozers, wait_until }
+import ./leaving { walk_off }
+import ./lobby { board_of }
+import ./main { play }
+import ./rematch
+import ./standbys
+import ./timed_matches { gathered_timed }
+
+with scenarios
+
+// Their standbys are Never, Lead and Same again, and the match has just started.
+fn with_cy_repeating() -> (TestClient, TestClient, TestClient, Text) {
+  (ann, bo, cy) = (joined("Ann"), joined("Bo"), joined("Cy"))
+  code = gathered_timed([ann, bo])
+  cy.send(Server.lobby.join(code, :same_again))
+  ann.send(Server.lobby.start(code))
+  (ann, bo, cy, code)
+}
+
+// Only these people choose, and then time runs out.
+fn time_out(people: [TestClient], code: Str, choices: [Int]) {
+  make_choices(people, code, choices)
+  wait_until(deadline_of(people[0], code) + 2s)
+}
+
+// Each sheep's wave and points at the last fence that was played.
+fn last_fates(person: TestClient, code: Str) -> List<(Int?, Int)> {
+  last = board_of(person, code).played.last() else panic("a fence has been played")
+  last.outcome().fates.map(fate => (fate.wave, fate.points))
+}
+
+test "Same again repeats its owner's last choice, for as long as they doze" {
+  play(() => {
+    (ann, bo, cy, code) = with_cy_repeating()
+    make_choices([ann, bo, cy], code, [0, 1, 2])
+    third = posted_clover(ann, code).far / 3
+    time_out([ann], code, [1])
+    expect last_fates(ann, code) == [(some(2), third), (some(1), third - 1), (some(3), third)]
+
+    kill()
+    start([])
+    clover = posted_clover(ann, code)
+    time_out([ann], code, [3])
+    expect last_fates(ann, code)
+      == [(none, clover.near / 2), (some(1), clover.far - 1), (none, clover.near / 2)]
+    expect revealed(ann, code) == [[0, 1, 2], [1, 0, 2], [3, 0, 2]]
+    expect dozers(ann, code) == [[], ["Bo", "Cy"], ["Bo", "Cy"]]
+  })
+}
+
+test "it plays Never until there's a choice to repeat, and pays to lead like any choice" {
+  play(() => {
+    (ann, bo, cy, code) = with_cy_repeating()
+    near = posted_clover(ann, code).near
+    time_out([ann, bo], code, [0, 1])
+    expect last_fates(ann, code)[2] == (none, near)
+
+    make_choices([ann, bo, cy], code, [0, 0, 0])
+    third = posted_clover(ann, code).far / 3
+    time_out([ann], code, [2])
+    expect revealed(ann, code) == [[0, 1, 3], [0, 0, 0], [2, 0, 0]]
+    expect last_fates(ann, code) == [(some(2), third), (some(1), third - 1), (some(1), third - 1)]
+  })
+}
+
+test "it repeats what another standby played" {
+  play(() => {
+    (ann, bo, cy, code) = with_cy_repeating()
+    time_out([ann, cy], code, [1, 1])
+    bo.send(Server.standbys.change(code, :same_again))
+    far = posted_clover(ann, code).far
+    time_out([ann, cy], code, [3, 3])
+    expect revealed(ann, code) == [[1, 0, 1], [3, 0, 3]]
+    expect last_fates(ann, code)[1] == (some(1), far - 1)
+  })
+}
+
+test "a rematch brings it along, with nothing to repeat yet" {
+  play(() => {
+    (ann, bo, cy, code) = with_cy_repeating()
+    for _ in 0..3 { make_choices([ann, bo, cy], code, [1, 1, 0]) }
+    next = cy.send(Server.rematch.play_again(code))
+    expect board_of(cy, next).my_standby == :same_again
+    expect ann.send(Server.rematch.play_again(code)) == next
+    cy.send(Server.lobby.start(next))
+    time_out([ann], next, [0])
+    expect revealed(ann, next) == [[2, 0]] and dozers(ann, next) == [["Cy"]]
+  })
+}
+
+test "it takes no notice of a later choice in another match" {
+  play(() => {
+    (ann, bo, cy, code) = with_cy_repeating()
+    make_choices([ann, bo, cy], code, [0, 1, 2])
+    other = gathered_timed([ann, cy])
+    ann.send(Server.lobby.start(other))
+    make_choices([ann, cy], other, [1, 0])
+    time_out([ann], code, [1])
+    expect revealed(ann, code)[1] == [1, 0, 2]
+  })
+}
+
+// Bo's leaving also moves Cy up the flock, to where Bo's choice was.
+test "once a sheep has left, a choice that the flock is too small for is repeated as Never" {
+  (chosen, repeated) = each((0, 0), (1, 1), (2, 2), (3, 2))
+  play(() => {
+    (ann, bo, cy, code) = with_cy_repeating()
+    make_choices([ann, bo, cy], code, [3 - chosen, 3 - chosen, chosen])
+    walk_off(bo, code)
+    for _ in 0..2 { time_out([ann], code, [0]) }
+    expect revealed(ann, code)[1..] == [[0, repeated], [0, repeated]]
+  })
+}
+
+test "it doesn't give away a choice that was taken back or set aside" {
+  (has_played, is_set_aside) = (each(true, false), each(true, false))
+  play(() => {
+    (ann, bo, cy, code) = with_cy_repeating()
+    if has_played { make_choices([ann, bo, cy], code, [0, 0, 1]) }
+    make_choice(cy, code, 0)
+    if is_set_aside {
+      walk_off(bo, code)
+    } else {
+      cy.send(Server.choices.take_back(code, board_of(cy, code).turn))
+    }
+
+    time_out([ann], code, [0])
+    never_jumps = board_of(ann, code).flock.size
+    expect revealed(ann, code).last()?.last() == (if has_played { 1 } else { never_jumps })
+  })
+}

@@ -1,11 +1,13 @@
 // The standby that repeats its owner's last choice.
-import server/scenarios { TestClient, kill, start }
+import test_tabs { BrowserTab, css }
+import server/scenarios { TestClient, kill, start, wait }
 import ./account { joined }
 import ./choices { make_choice, make_choices, posted_clover, revealed }
 import ./deadlines { deadline_of, dozers, wait_until }
 import ./leaving { walk_off }
 import ./lobby { board_of }
 import ./main { play }
+import ./matches
 import ./rematch
 import ./standbys
 import ./timed_matches { gathered_timed }
@@ -131,5 +133,50 @@ test "it doesn't give away a choice that was taken back or set aside" {
     time_out([ann], code, [0])
     never_jumps = board_of(ann, code).flock.size
     expect revealed(ann, code).last()?.last() == (if has_played { 1 } else { never_jumps })
+  })
+}
+
+// ## Through the page
+
+const offered: List<Text> = ["Lead (0)", "Follow the first sheep (1)", "Never", "Same again"]
+const with_none_yet = "If there's none yet, it plays Never."
+
+fn pick_on_the_way_in(tab: BrowserTab, button: Str) {
+  expect tab.texts(css("[name=standby] option")) == ["Pick one…"] + offered
+  expect tab.value("Your standby") == "" and tab.screen().contains(with_none_yet)
+  tab.type("Your standby", "Same again")
+  tab.click(button)
+}
+
+test "hosting and the invitation offer it last, explain it, and start with none picked"
+    with test_tabs {
+  play(() => {
+    (ann, bo) = (joined("Ann"), joined("Bo"))
+    tab = ann.open_tab("/")
+    tab.type("Match name", "Friday")
+    tab.type("Clock on each fence", "30 seconds")
+    pick_on_the_way_in(tab, "Gather a flock")
+    code = ann.send(Server.matches.current())[0].code
+    pick_on_the_way_in(bo.open_tab("/join/{code}"), "Join this flock")
+    expect [ann, bo].all(it => board_of(it, code).my_standby == :same_again)
+  })
+}
+
+test "the match offers it last and explains it, and the fence shows what it played" with test_tabs {
+  play(() => {
+    (ann, bo, cy, code) = with_cy_repeating()
+    tab = ann.open_tab("/matches/{code}")
+    tab.click("See or change")
+    expect tab.texts(css(".standby option")) == offered
+    expect tab.has_text(css(".standby"), with_none_yet)
+    tab.type(css(".standby select"), "Same again")
+    wait(1s)
+    expect board_of(ann, code).my_standby == :same_again
+
+    make_choices([ann, bo, cy], code, [0, 1, 2])
+    time_out([ann], code, [1])
+    tab.click("Fence 2")
+    expect tab.texts(css(".bubble")) == ["After 1", "Lead", "After 2"]
+    expect tab.texts(css(".figure:has(.dozed) .tag")) == ["Bo", "Cy"]
   })
 }

@@ -233,6 +233,6 @@ test "a standby is covered until its owner asks, in the lobby or at a fence" wit
 test "a visitor can read about the clock, the standby and the nap" with test_tabs {
   play(() => {
     expect open_tab("/how-to-play").texts(css("section h3"))
-      == ["The clock", "Your standby", "The nap"]
+      == ["The clock", "Your standby", "Same again", "The nap"]
   })
 }

@@ -40,7 +40,13 @@ view TimedMatches() {
       <div>
         <h3>"Your standby"</h3>
         <p class="muted">
-          "To enter a timed match, you pick a standby: Lead, Follow the first sheep, or Never. If time runs out and you have no choice in, it's played like any choice, and that fence marks you “Dozed”. It's secret until then, and you can change it until the match ends."
+          "To enter a timed match, you pick a standby: Lead, Follow the first sheep, Never, or Same again. If time runs out and you have no choice in, it's played like any choice, and that fence marks you “Dozed”. It's secret until then, and you can change it until the match ends."
+        </p>
+      </div>
+      <div>
+        <h3>"Same again"</h3>
+        <p class="muted">
+          "This standby repeats your choice at the match's last fence, even if a standby made it for you. If there's none to repeat yet, as at the start of a rematch, it plays Never. So it does if too few sheep are left for that choice."
         </p>
       </div>
       <div>

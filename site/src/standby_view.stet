@@ -6,6 +6,8 @@ import ../../src/standbys
 
 const purpose =
   "It's played for you if time runs out before you choose. Nobody else sees it until then."
+const about_same_again =
+  "Same again repeats your last choice in this match. If there's none yet, it plays Never."
 
 // This starts blank, since nobody's standby is picked for them.
 pub view StandbyField() {
@@ -17,7 +19,7 @@ pub view StandbyField() {
         <StandbyOptions/>
       </select>
     </label>
-    <small class="muted">{purpose}</small>
+    <small class="muted">"{purpose} {about_same_again}"</small>
   </div>
 }
 
@@ -42,6 +44,7 @@ pub view StandbyCard(game: Board) {
         >
           <StandbyOptions/>
         </select>
+        <small class="muted">{about_same_again}</small>
       }
       <small class="muted">{purpose}</small>
     </div>

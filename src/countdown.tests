@@ -3,7 +3,7 @@ import test_tabs { BrowserTab, css }
 import server/scenarios { host, kill, start, wait }
 import ./account { joined }
 import ./board { count_in_view, expect_fence_in_view }
-import ./choices { lock_in, make_choice, make_choices }
+import ./choices { lock_in, make_choice, make_choices, revealed }
 import ./deadlines { deadline_of, wait_until }
 import ./leaving { walk_off }
 import ./lobby { board_of, started }
@@ -15,6 +15,7 @@ import ./timed_matches { ann_bo_and_cy, gathered_timed }
 with scenarios, test_tabs
 
 const napping = "The flock is napping until someone chooses."
+const not_counted = "doesn't count until it's locked in."
 
 fn clock_bar(tab: BrowserTab) -> List<Text> { tab.texts(css(".clock-bar")) }
 
@@ -29,7 +30,7 @@ test "the time left counts down, also while an earlier fence is being watched" {
     wait_until(deadline + 1s)
     expect tab.is_visible("Skip") and clock_bar(tab) == ["0:49 left at fence 2"]
     wait(40s)
-    expect tab.is_visible("Watch again") and clock_bar(tab) == ["0:09 left at fence 2"]
+    expect tab.is_visible("Watch again") and clock_bar(tab) == ["Hurry! 0:09 left at fence 2"]
   })
 }
 
@@ -69,6 +70,41 @@ test "the match and the home screen say that the flock is napping, until a choic
   })
 }
 
+test "the last ten seconds stand out in the match and at home, and warn whoever has only picked" {
+  (option, face) = each(("Lead", "0"), ("After 2", "2"), ("Never", "Never"))
+  play(() => {
+    (ann, bo, _, code) = ann_bo_and_cy()
+    deadline = deadline_of(ann, code)
+    (home, tab) = (ann.open_tab("/"), bo.open_tab("/matches/{code}"))
+    wait_until(deadline - 11s)
+    expect [home, tab].all(it => it.texts(css(".time-left")) == ["0:11 left"])
+    wait_until(deadline - 10s)
+    expect [home, tab].all(it => it.texts(css(".urgent")) == ["Hurry! 0:10 left"])
+    expect not tab.screen().contains(not_counted)
+    tab.click(option)
+    expect tab.texts(css(".promise[role=status]")) == ["Your {face} {not_counted}"]
+
+    tab.click("Lock it in")
+    wait(1s)
+    expect tab.count(css(".urgent")) == 1 and not tab.screen().contains(not_counted)
+    wait_until(deadline + 2s)
+    expect [home, tab].all(it => it.count(css(".urgent")) == 0)
+  })
+}
+
+test "a nap ends the hurry, and keeps what was picked" {
+  play(() => {
+    (ann, _, _, code) = ann_bo_and_cy()
+    tab = ann.open_tab("/matches/{code}")
+    tab.click("After 2")
+    wait(25s)
+    expect tab.screen().contains(not_counted)
+    wait(7s)
+    expect clock_bar(tab) == [napping]
+    expect tab.is_visible("You'll jump once 2 others have gone over.")
+  })
+}
+
 test "the time is right on a device whose clock is wrong" {
   error = each(1h, -1h)
   play(() => {
@@ -79,6 +115,7 @@ test "the time is right on a device whose clock is wrong" {
     wait(10s)
     expect clock_bar(tab) == ["0:20 left at fence 1"]
     expect home.texts(css(".time-left")) == ["0:20 left"]
+    expect [home, tab].all(it => it.count(css(".urgent")) == 0)
   })
 }
 
@@ -92,7 +129,7 @@ test "the time goes on counting while the server is down" {
     expect clock_bar(tab) == ["0:45 left at fence 1"]
     start([])
     wait_until(deadline - 5s)
-    expect clock_bar(tab) == ["0:05 left at fence 1"]
+    expect clock_bar(tab) == ["Hurry! 0:05 left at fence 1"]
   })
 }
 
@@ -182,5 +219,38 @@ test "a timed fence opens with the time left in view, beside all that it takes t
     expect_fence_in_view(tab, width, sheep_count - 1)
     expect_time_in_view(tab, width)
     expect clock_bar(tab) == [napping]
+  })
+}
+
+test "the warning of the last ten seconds is in view with the rest, and moves no choice" {
+  set_time_limit(5m)
+  width = each(1280, 390)
+  title = each("Friday", "The grand autumn championship of the Lower Meadow flock 2027")
+  play(() => {
+    people = List.filled_by(12, i => joined("sheep{i}"))
+    code = people[0].send(Server.matches.host(title, 12, :half_minute, :stay_put))
+    for person in people[1..] { person.send(Server.lobby.join(code, :follow)) }
+    tab = people[0].open_tab("/matches/{code}")
+    tab.resize(width, 800)
+    tab.click("Start the match")
+    deadline = deadline_of(people[0], code)
+    make_choice(people[1], code, 0)
+    tab.click("After 3")
+    wait_until(deadline - 15s)
+    expect clock_bar(tab) == ["0:15 left at fence 1"] and tab.count(css(".urgent")) == 0
+    expect not tab.screen().contains(not_counted)
+    controls = tab.bounding_boxes(css(".picker button"))
+    calm = tab.bounding_box(css(".time-left"))
+
+    wait_until(deadline - 9s)
+    expect clock_bar(tab) == ["Hurry! 0:09 left at fence 1"]
+    expect tab.bounding_box(css(".time-left")).height > calm.height
+    expect tab.is_visible("Your 3 {not_counted}") and count_in_view(tab, ".promise", width) == 1
+    expect tab.bounding_boxes(css(".picker button")) == controls
+    expect_fence_in_view(tab, width, 12)
+    expect_time_in_view(tab, width)
+
+    wait_until(deadline + 2s)
+    expect revealed(people[0], code)[0][0] == 12
   })
 }

@@ -6,7 +6,8 @@ import ../../src/choices
 import ./meadow { Figure, Meadow }
 import ./words
 
-pub view Choosing(game: Board, pasture: Pasture) {
+// It `is_urgent` in the fence's last ten seconds.
+pub view Choosing(game: Board, pasture: Pasture, is_urgent: Bool) {
   live figures = game.flock.map(sheep => {
     if game.undecided.has(sheep) {
       Figure { sheep, says: "Hmm…", tone: :quiet }
@@ -26,7 +27,7 @@ pub view Choosing(game: Board, pasture: Pasture) {
   } else if game.my_choice is some(choice) {
     <Sealed game={game} choice={choice}/>
   } else {
-    <Picker game={game} key={game.turn}/>
+    <Picker game={game} is_urgent={is_urgent} key={game.turn}/>
   }
 }
 
@@ -39,7 +40,7 @@ view Watching(game: Board, fence_number: Int) {
   </div>
 }
 
-view Picker(game: Board) {
+view Picker(game: Board, is_urgent: Bool) {
   var picked: Int? = none
 
   <div class="card stack picker">
@@ -58,7 +59,9 @@ view Picker(game: Board) {
     </div>
     <div class="row">
       <p class="promise" role="status">
-        if @picked is some(picked) {
+        if is_urgent and @picked is some(picked) {
+          <strong class="danger">{words.not_locked_in(picked, game.flock.size)}</strong>
+        } else if @picked is some(picked) {
           {words.promise(picked, game.flock.size)}
         } else {
           "Nobody sees your choice until every sheep has made one."

@@ -16,3 +16,8 @@
   background: var(--background);
   font-size: .875rem;
 }
+
+/* Its line grows no taller, so that the choices don't move under a finger. */
+.urgent { padding-inline: .25rem; border-radius: .25rem; font-size: 1.25em; font-weight: 800; line-height: 0 }
+.urgent, .clock-bar:has(.urgent) { border-color: #b3261e; background: #b3261e; color: #fff }
+.clock-bar:has(.urgent) { box-shadow: 0 0 0 2px #b3261e }

@@ -9,6 +9,9 @@ const time_between_readings = 30s
 const time_between_tries = 2s
 const tick = 200ms
 
+// The time left is shown to the nearest second, so this is when it comes to read 0:10.
+const last_seconds = 10.5s
+
 data Reading { server_time: Moment, taken: MonotonicTime }
 
 // The server is asked now and then, and not followed. A followed time would change with every save,
@@ -43,21 +46,26 @@ pub helper server_clock(is_needed: Bool) {
   }
 }
 
+pub fn is_running_out(deadline: Moment?, now: Moment?) -> Bool {
+  deadline is some(end) and now is some(time) and end - time < last_seconds
+}
+
 pub view TimeLeft(deadline: Moment, clock: server_clock) {
-  <span class="time-left" role="timer">
+  live is_urgent = is_running_out(deadline, clock.now)
+
+  <span class="time-left" class.urgent={@is_urgent} role="timer">
+    if @is_urgent { "Hurry! " }
     if clock.now is some(now) { "{words.countdown(deadline - now)} left" } else { "…" }
   </span>
 }
 
 // This is about the open fence, whichever one is being watched.
-pub view ClockBar(game: Board) {
-  live clock = server_clock(game.deadline is not none)
-
+pub view ClockBar(game: Board, clock: server_clock) {
   <p class="clock-bar">
     if game.deadline is some(deadline) {
       <Icon name={icons.timer}/>
       <span>
-        <strong><TimeLeft deadline={deadline} clock={@clock}/></strong>
+        <strong><TimeLeft deadline={deadline} clock={clock}/></strong>
         " at fence {game.played.size + 1}"
       </span>
     } else if game.is_napping {

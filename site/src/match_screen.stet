@@ -1,7 +1,7 @@
 // A match, from its lobby to its results.
 import ../../src/board
 import ./byline { Byline }
-import ./countdown { ClockBar }
+import ./countdown { ClockBar, is_running_out, server_clock }
 import ./flock_menu { FlockMenu }
 import ./layout { Shell }
 import ./lobby_view { Lobby }
@@ -9,6 +9,8 @@ import ./play_view { Play }
 
 view MatchScreen(code: Text) at "/matches/{code}" in Shell {
   live game = await Server.board.of_match(code)
+  live clock = server_clock(@game.deadline is not none)
+  live is_urgent = is_running_out(@game.deadline, @clock.now)
 
   <title>{@game.title}</title>
   <header>
@@ -23,6 +25,6 @@ view MatchScreen(code: Text) at "/matches/{code}" in Shell {
     </hgroup>
     if @game.stage is not :finished { <FlockMenu game={@game}/> }
   </header>
-  if @game.clock is not none and @game.stage is :choosing(_) { <ClockBar game={@game}/> }
-  if @game.stage is :gathering { <Lobby game={@game}/> } else { <Play game={@game}/> }
+  if @game.clock is not none and @game.stage is :choosing(_) { <ClockBar game={@game} clock={@clock}/> }
+  if @game.stage is :gathering { <Lobby game={@game}/> } else { <Play game={@game} is_urgent={@is_urgent}/> }
 }

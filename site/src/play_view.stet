@@ -11,7 +11,7 @@ import ./results_view { Results }
 import ./score_tables { Picks, Standings }
 import ./standby_view { StandbyCard }
 
-pub view Play(game: Board) {
+pub view Play(game: Board, is_urgent: Bool) {
   // The number of the fence that's on the screen. The results come after the last one.
   var shown = first_to_show(game)
 
@@ -57,7 +57,7 @@ pub view Play(game: Board) {
               </button>
             </Replay>
           } else if game.stage is :choosing(pasture) {
-            <Choosing game={game} pasture={pasture}/>
+            <Choosing game={game} pasture={pasture} is_urgent={is_urgent}/>
           }
         </div>
         <Sidebar game={game} shown={@shown} watched={@watched}/>

@@ -31,6 +31,11 @@ pub fn promise(waits_for: Int, flock_size: Int) -> Text {
   }
 }
 
+pub fn not_locked_in(waits_for: Int, flock_size: Int) -> Text {
+  picked = if waits_for < flock_size { "{waits_for}" } else { "Never" }
+  "Your {picked} doesn't count until it's locked in."
+}
+
 // Points won or lost, with their sign.
 pub fn gain(points: Int) -> Text {
   if points > 0 { "+{points}" } else { "{points}" }

@@ -1,6 +1,7 @@
 // What the page shows of a timed match's clock.
 import test_tabs { BrowserTab, css }
 import server/scenarios { host, kill, start, wait }
+import ../share/standby { Standby }
 import ./account { joined }
 import ./board { count_in_view, expect_fence_in_view }
 import ./choices { lock_in, make_choice, make_choices, revealed }
@@ -252,5 +253,39 @@ test "the warning of the last ten seconds is in view with the rest, and moves no
 
     wait_until(deadline + 2s)
     expect revealed(people[0], code)[0][0] == 12
+  })
+}
+
+fn expect_marks_clear(tab: BrowserTab, width: Int, dozer_count: Int) {
+  expect count_in_view(tab, ".figure .dozed", width, covers: [".clock-bar"]) == dozer_count
+  meadow = tab.bounding_box(css(".meadow"))
+  marks = tab.bounding_boxes(css(".figure .dozed"))
+  others = tab.bounding_boxes(css(".figure .sheep-art, .tag, .bubble, .sign"))
+  for mark in marks {
+    expect not others.any(other => other.overlaps(mark))
+    expect marks.count(other => other.overlaps(mark)) == 1
+    expect mark.y + mark.height <= meadow.y + meadow.height
+  }
+}
+
+test "each dozer's mark shows, and covers no sheep, name or choice, on either side of the fence" {
+  set_time_limit(5m)
+  (width, sheep_count) = (each(1280, 390), each(4, 12))
+  title = "The grand autumn championship of the Lower Meadow flock 2027"
+  play(() => {
+    people = List.filled_by(sheep_count, i => joined("WoollyWanda{i}"))
+    code = people[0].send(Server.matches.host(title, 12, :half_minute, :lead))
+    for i in 1..sheep_count { people[i].send(Server.lobby.join(code, Standby.all[i % 4])) }
+    people[0].send(Server.lobby.start(code))
+    make_choice(people[0], code, sheep_count - 1)
+    tab = people[0].open_tab("/matches/{code}")
+    tab.resize(width, 800)
+    tab.set_reduced_motion(true)
+    wait_until(deadline_of(people[0], code) + 2s)
+    expect tab.is_visible("Time ran out…")
+    expect_marks_clear(tab, width, sheep_count - 1)
+    wait(10s)
+    expect tab.is_visible("Watch again")
+    expect_marks_clear(tab, width, sheep_count - 1)
   })
 }

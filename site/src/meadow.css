@@ -24,6 +24,7 @@
 /* Everything in the meadow is sized in ems, so it all shrinks together on a phone, or to fit a
    --meadow-height that's set around it. */
 .meadow {
+  --row-ems: 7;
   container-type: inline-size;
   scroll-margin-block: 4rem;
   isolation: isolate;
@@ -31,8 +32,10 @@
   border-radius: 1.25rem;
   background: linear-gradient(var(--sky), var(--horizon) 5rem);
 }
+/* A row needs room for the "Dozed" marks under its names. */
+.meadow.sleepy { --row-ems: 8.5 }
 .meadow > * {
-  --ems-high: calc(6.5 + var(--rows) * 7 + .75);
+  --ems-high: calc(6.5 + var(--rows) * var(--row-ems) + .75);
   font-size: clamp(.72rem, min(2.3cqi, var(--meadow-height, 100rem) / var(--ems-high)), 1rem);
 }
 
@@ -45,7 +48,7 @@
 .ground {
   position: relative;
   box-sizing: content-box;
-  height: calc(var(--rows) * 7em);
+  height: calc(var(--rows) * var(--row-ems) * 1em);
   margin-top: -1px;
   border-bottom: .75em solid var(--deep-grass);
   background: linear-gradient(var(--grass), var(--deep-grass));
@@ -102,7 +105,7 @@ ul { margin: 0; padding: 0; list-style: none }
 .tag { max-width: 13.6cqi; overflow: hidden; background: #1f3a1ccc; color: #fff; text-overflow: ellipsis }
 .roomy .tag { max-width: 20cqi }
 .tag.mine { background: #ffdf6b; color: #3d2f00 }
-.dozed { position: absolute; top: 25%; background: #3a4a80; color: #fff }
+.dozed { position: absolute; top: calc(100% + 1px); background: #3a4a80; color: #fff }
 .bubble { --fill: #fff; position: absolute; bottom: 100%; background: var(--fill); color: #2b2630; box-shadow: 0 1px 2px #0004 }
 .bubble::after { content: ""; position: absolute; top: calc(100% - 1px); left: 50%; border: .3em solid transparent; border-top-color: var(--fill) }
 .bubble.is-quiet { --fill: #e6f2dc; color: #4c5c45; font-weight: 500 }

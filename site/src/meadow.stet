@@ -19,7 +19,7 @@ pub view Meadow(figures: [Figure], pasture: Pasture? = none, my_id: Str = "") {
   live columns = if figures.size <= 4 { 2 } else { 3 }
   live rows = max(2, figures.size.ceil_div(@columns))
 
-  <div class="meadow" id="scene" class.roomy={@columns == 2} style.--rows="{@rows}">
+  <div class="meadow" id="scene" class.roomy={@columns == 2} class.sleepy={figures.any(figure => figure.has_dozed)} style.--rows="{@rows}">
     <Sky/>
     <div class="ground">
       if pasture is some(posted) {
@@ -35,8 +35,8 @@ pub view Meadow(figures: [Figure], pasture: Pasture? = none, my_id: Str = "") {
               <span class="bubble is-{figure.tone.name}">{figure.says}</span>
             }
             <SheepArt color={figure.sheep.color}/>
-            if figure.has_dozed { <span class="dozed">"Dozed"</span> }
             <span class="tag" class.mine={figure.sheep.id == my_id}>{figure.sheep.name}</span>
+            if figure.has_dozed { <span class="dozed">"Dozed"</span> }
           </li>
         }
       </ul>

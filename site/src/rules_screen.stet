@@ -46,7 +46,7 @@ view TimedMatches() {
       <div>
         <h3>"Same again"</h3>
         <p class="muted">
-          "This standby repeats your choice at the match's last fence, even if a standby made it for you. If there's none to repeat yet, as at the start of a rematch, it plays Never. So it does if too few sheep are left for that choice."
+          "This standby repeats your choice at the fence before, even if a standby made it for you. If there's none to repeat yet, as at the start of a rematch, it plays Never. It also plays Never if too few sheep are left for that choice."
         </p>
       </div>
       <div>

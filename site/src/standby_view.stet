@@ -44,9 +44,8 @@ pub view StandbyCard(game: Board) {
         >
           <StandbyOptions/>
         </select>
-        <small class="muted">{about_same_again}</small>
       }
-      <small class="muted">{purpose}</small>
+      <small class="muted">{purpose} if @is_shown { " {about_same_again}" }</small>
     </div>
   }
 }

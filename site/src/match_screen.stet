@@ -25,6 +25,12 @@ view MatchScreen(code: Text) at "/matches/{code}" in Shell {
     </hgroup>
     if @game.stage is not :finished { <FlockMenu game={@game}/> }
   </header>
-  if @game.clock is not none and @game.stage is :choosing(_) { <ClockBar game={@game} clock={@clock}/> }
-  if @game.stage is :gathering { <Lobby game={@game}/> } else { <Play game={@game} is_urgent={@is_urgent}/> }
+  if @game.clock is not none and @game.stage is :choosing(_) {
+    <ClockBar game={@game} clock={@clock}/>
+  }
+  if @game.stage is :gathering {
+    <Lobby game={@game}/>
+  } else {
+    <Play game={@game} is_urgent={@is_urgent}/>
+  }
 }

@@ -19,7 +19,13 @@ pub view Meadow(figures: [Figure], pasture: Pasture? = none, my_id: Str = "") {
   live columns = if figures.size <= 4 { 2 } else { 3 }
   live rows = max(2, figures.size.ceil_div(@columns))
 
-  <div class="meadow" id="scene" class.roomy={@columns == 2} class.sleepy={figures.any(figure => figure.has_dozed)} style.--rows="{@rows}">
+  <div
+    class="meadow"
+    id="scene"
+    class.roomy={@columns == 2}
+    class.sleepy={figures.any(figure => figure.has_dozed)}
+    style.--rows="{@rows}"
+  >
     <Sky/>
     <div class="ground">
       if pasture is some(posted) {

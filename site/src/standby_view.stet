@@ -6,6 +6,7 @@ import ../../src/standbys
 
 const purpose =
   "It's played for you if time runs out before you choose. Nobody else sees it until then."
+
 const about_same_again =
   "Same again repeats your last choice in this match. If there's none yet, it plays Never."
 
@@ -45,7 +46,9 @@ pub view StandbyCard(game: Board) {
           <StandbyOptions/>
         </select>
       }
-      <small class="muted">{purpose} if @is_shown { " {about_same_again}" }</small>
+      <small class="muted">
+        {purpose} if @is_shown { " {about_same_again}" }
+      </small>
     </div>
   }
 }

@@ -8,7 +8,9 @@ With no clock, the host can send home a person who has kept the flock waiting fo
 
 ## Timed matches
 - **The clock.** A host can give each fence 30 seconds, 2 minutes or 1 day. Each fence after the first gets 20 seconds more, for watching the last one, and a sheep's leaving starts the clock afresh. Nobody can be sent home once a timed match has started.
-- **The standby.** Each person picks one to host or join: Lead (0), Follow the first sheep (1) or Never. If time runs out and they have no choice in, it's played like any choice, and that fence marks them "Dozed". It's secret until then, and they can change it until the match ends.
+- **The standby.** Each person picks one to host or join: Lead (0), Follow the first sheep (1), Never or Same again. If time runs out and they have no choice in, it's played like any choice, and that fence marks them "Dozed". It's secret until then, and they can change it until the match ends.
+- **Same again** repeats what was played for its owner at the fence before, even if a standby made that choice. With nothing to repeat yet, as at the start of a rematch, it plays Never. It also plays Never if too few sheep are left for that choice.
+- **The last ten seconds.** The time left stands out, and anyone who has picked a choice is told that it doesn't count until it's locked in.
 - **The nap.** If time runs out and no person has a choice in, nothing is played. The flock naps until someone chooses or leaves, which starts the clock afresh.
 
 The server keeps the time, so fences are played with every page closed, and a restart keeps each deadline.
@@ -31,6 +33,7 @@ It needs Node 22.15 or later, and no settings. Creating an account takes a code 
 - A person chooses only for their own sheep, and only at the open fence. Every choice, a farm sheep's included, is from 0 to the size of the flock.
 - The choices at an open fence are set aside when a sheep leaves the flock or is sent home, and only then. They never count again.
 - A standby is only played for its owner, who is marked as having dozed. They had no choice in, the fence's deadline had passed, and someone else's choice was in by then. From that deadline on, the fence's choices, standbys and flock can't change until it's played.
+- Lead is played as 0, Follow the first sheep as 1, and Never as the size of the flock. Same again is played as its owner's own choice at that match's fence before. It's played as Never if there's no such choice, or if that was to wait for more sheep than are left.
 - A match's clock never changes. A fence gets just the time that's given above, and each new one gets a new deadline, so no deadline plays two. Otherwise a deadline only changes when it passes with no choice in, or a choice ends the nap.
 - Every person in a timed match has a standby. Only they set it, and not once the match is over. It only goes when they do.
 - A flock has at most 12 sheep, none twice, and at least 2 at any fence. The host is a person in it.
@@ -66,7 +69,7 @@ These are also checked on the rows that each save changes. The rules on a flock,
 - The limits on a person's matches, which are also checked on every save, and on the pace of their calls.
 - That a flock's names can be told apart, that the menu offers just the sheep that can be sent home, and that the warning before a sheep goes is true.
 - Accounts, and what happens in races, lost replies, crashes and restarts. That only staff can set someone else's name is also checked on every save.
-- Everything that the page shows, including which fences it counts in the standings, the time left on a device whose clock is wrong, and that an open fence fits a window of 1280x800 or 390x800.
+- Everything that the page shows, including which fences it counts in the standings, the time left on a device whose clock is wrong, the warning in the last ten seconds, that a "Dozed" mark covers no sheep, name or choice, and that an open fence fits a window of 1280x800 or 390x800.
 
 ## Reading the code
 - share/ has the game, which the server and the page both use. Start at stampede.stet and fence.stet.
@@ -81,7 +84,7 @@ Stet's pages are experimental, and `stet doc KNOWN.pages` lists their known bugs
 For a hosting service, run `stet release --verify --target x86_64-linux-gnu` and then `stet deploy docker`, which adds a Dockerfile and out/backup. Ship everything in out/, and give it these settings. `stet doc DEPLOY BACKUPS` has the rest.
 - HOST=0.0.0.0 serves other machines, and PORT is 8080 by default. HOSTS lists the names that people call it by, separated by commas, such as notes.example.com or a router's nas.lan or nas.fritz.box. The server refuses any other, apart from an address or a local name such as localhost.
 - STET_BEHIND_PROXY=https says that a proxy in front of it handles TLS. With no proxy, as on a local network, set it to `none`. Passwords and cookies then travel unencrypted.
-- DATA is the folder that it saves in, which has to be on a disk that lasts. After the first start, set DATA_THERE=1, so that it won't start empty if that disk is missing. Back it up with `out/backup --from FOLDER --to NEW_FOLDER`, and never with cp. Do that before a new release starts, since an earlier one can't open matches that have fields it doesn't know.
+- DATA is the folder that it saves in, which has to be on a disk that lasts. After the first start, set DATA_THERE=1, so that it won't start empty if that disk is missing. Back it up with `out/backup --from FOLDER --to NEW_FOLDER`, and never with cp. Do that before a new release starts, since an earlier one can't open data that has a field or a standby it doesn't know.
 - CALLS_PER_SECOND is how many calls one account may make each second, after a burst of five seconds' worth. It's 50 by default, which keeps anyone from finding a match by trying codes.
 - ADMIN_EMAIL and ADMIN_PASSWORD add an admin. Use an address that's yours, since its mail can reset the password. If no admin can sign in, a new address adds another.
 - SMTP is the mail relay's HOST:PORT, and SMTP_LOGIN is user:password@HOST if it needs a login. MAIL_FROM is the sender's address, and SITE_URL is where a mail's links lead.

@@ -33,7 +33,7 @@ It needs Node 22.15 or later, and no settings. Creating an account takes a code 
 - A person chooses only for their own sheep, and only at the open fence. Every choice, a farm sheep's included, is from 0 to the size of the flock.
 - The choices at an open fence are set aside when a sheep leaves the flock or is sent home, and only then. They never count again.
 - A standby is only played for its owner, who is marked as having dozed. They had no choice in, the fence's deadline had passed, and someone else's choice was in by then. From that deadline on, the fence's choices, standbys and flock can't change until it's played.
-- Lead is played as 0, Follow the first sheep as 1, and Never as the size of the flock. Same again is played as its owner's own choice at that match's fence before. It's played as Never if there's no such choice, or if that was to wait for more sheep than are left.
+- Lead is played as 0, Follow the first sheep as 1, and Never as the size of the flock. Same again is played as its owner's own choice at that match's fence before. It's played as Never if there's no such choice, or if that was to wait for more others than are left.
 - A match's clock never changes. A fence gets just the time that's given above, and each new one gets a new deadline, so no deadline plays two. Otherwise a deadline only changes when it passes with no choice in, or a choice ends the nap.
 - Every person in a timed match has a standby. Only they set it, and not once the match is over. It only goes when they do.
 - A flock has at most 12 sheep, none twice, and at least 2 at any fence. The host is a person in it.

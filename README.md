@@ -24,48 +24,56 @@ It needs Node 22.15 or later, and no settings. Creating an account takes a code 
 
 ## What's proved
 **The game,** for any choices and any clover (share/):
-- A sheep jumps in the first wave that starts with enough others across, and nobody who stays has seen enough go over. A flock without a leader stays put. The waves always end, and there are no more of them than sheep.
-- Each sheep gets an even share of the side that it ends up on, and only what can't go round is discarded. Leading costs one point, and nobody else can lose any. With the choices that can be saved, the sheep that pay are exactly those in the first wave.
-- A sheep's total is the sum of its own points at each fence. More points means a better place, and equal points share one. The winners are those whom nobody has beaten, and there's always at least one. That's for any sheep that are ranked. That the page and the home screen rank both the flock and the sheep that were sent home is only tested.
+- A sheep jumps in the first wave that starts with enough others across, and stays only if too few ever go over. A flock without a leader stays put. The waves always end, and there are no more of them than sheep.
+- Each sheep gets an even share of the side that it ends up on, and only what can't go round is discarded. The sheep in the first wave pay one point each, and nobody else can lose any.
+- A sheep's total is the sum of its own points at each fence. More points means a better place, and equal points share one. The winners are those whom nobody has beaten, and there's always at least one. That the right sheep are ranked, including those that were sent home, is only tested.
 
-**The saved data,** for every mutation, including any that's added later (src/state.stet):
-- A fence is only played once every person at it has chosen or has a standby that has fallen due, with the choices that they made and the clover that was posted. It can't be edited afterward.
-- A person chooses only for their own sheep, and only at the open fence. Every choice, a farm sheep's included, is from 0 to the size of the flock.
+**The saved data,** for every change, including by code that's added later (src/state.stet):
+- A fence is only played once every person at it has chosen, or has run out of time and has a standby. It's played with their own choices and the clover that was posted, and can't be edited afterward.
+- A person chooses only for their own sheep, and only at the open fence. Every choice, a farm sheep's included, is from 0 to the size of the flock, which means never.
 - The choices at an open fence are set aside when a sheep leaves the flock or is sent home, and only then. They never count again.
-- A standby is only played for its owner, who is marked as having dozed. They had no choice in, the fence's deadline had passed, and someone else's choice was in by then. From that deadline on, the fence's choices, standbys and flock can't change until it's played.
-- Lead is played as 0, Follow the first sheep as 1, and Never as the size of the flock. Same again is played as its owner's own choice at that match's fence before. It's played as Never if there's no such choice, or if that was to wait for more others than are left.
-- A match's clock never changes. A fence gets just the time that's given above, and each new one gets a new deadline, so no deadline plays two. Otherwise a deadline only changes when it passes with no choice in, or a choice ends the nap.
-- Every person in a timed match has a standby. Only they set it, and not once the match is over. It only goes when they do.
+- A fence is *due* once its deadline has passed with someone's choice in. From then on, its choices, standbys and flock can't change until it's played.
+- A standby is only played at a fence that's due, for an owner who has no choice in. They're then marked as having dozed.
+- Lead is played as 0, Follow the first sheep as 1, and Never as the size of the flock. Same again is played as its owner's own choice at the fence before, in the same match. It's played as Never if there's no such choice, or if too few sheep are left for it.
+- A match's clock never changes, and a fence gets just the time that "Timed matches" gives. Each fence has its own deadline, so no deadline plays two. An open fence's deadline only changes when a sheep leaves, or a nap begins or ends.
+- Every person in a timed match has a standby for as long as they're in it. Only they set it, and not once the match is over. That it starts as the one they picked when hosting or joining is only tested.
 - A flock has at most 12 sheep, none twice, and at least 2 at any fence. The host is a person in it.
-- Only the host sets the number of fences, starts a match or removes another sheep. The number is fixed at the start, and a match ends at its last fence, or earlier if it's down to one sheep. Its last person can also end it, if a sheep that was sent home is in the standings.
-- During a match, a sheep is only sent home if there's no clock, and it's a person with no choice in, at least two minutes after the flock was last asked. The saved times of asking and of ending are when those things happened.
+- Only the host sets the number of fences, starts a match or sends another sheep home. The number of fences is fixed at the start.
+- A match ends at its last fence. It only ends earlier if it's down to one sheep, or if its last person leaves while a sheep that was sent home is in the standings.
+- During a match, only a person with no choice in can be sent home, and only if there's no clock. They first get two minutes, from when the fence opened or its choices were last set aside.
 - Once a match has started, nobody can take another sheep out of its standings. One that's sent home is marked with the fence that was open, and can't choose, come back or become the host.
-- People join a match by themselves, before it starts. Only the last person in an unfinished match can delete it, and not while a sheep that was sent home is in its standings. Its choices and its farm sheep go with it.
+- Nobody is put in a match by someone else, and nobody joins one that has started.
+- Only the last person in an unfinished match can delete it, and not while a sheep that was sent home is in its standings. Its choices and its farm sheep go with it.
+- The time that's saved for a match's end is when it ended.
 
-These are also checked on the rows that each save changes. The rules on a flock, a choice's range, having a standby and the number of fences played are checked on all the rows when a new release starts, too.
+These are also checked on every save. When a new release starts, it checks all the saved data for the rules on a flock, a choice's range, having a standby and the number of fences played.
 
 **What the server accepts:**
-- A choice is accepted exactly when it's in range, its sheep is at the open fence, and that isn't due, by having passed its deadline with a choice in. It's sealed as it was sent. The last one plays the fence, and any other starts a napping flock's clock.
-- Whenever the server acts on a deadline, it plays that fence if it's due, and otherwise lets the flock nap. It touches no other match. That it acts within two seconds, and at startup, is only tested.
-- Taking a choice back, changing a standby, setting the number of fences, starting, leaving and sending home are each accepted exactly when NOTES.md allows them. Leaving and sending home only count at the turn that the call names. That the page names the one at which it asked is only tested.
+- A choice is accepted exactly when it's in range, its sheep is at the open fence, and that fence isn't due. It's saved as it was sent. The last choice plays the fence, and any other wakes a napping flock.
+- When the server acts on a deadline, it plays that fence if it's due, and otherwise lets the flock nap. It touches no other match. That it does act, within two seconds or at startup, is only tested.
+- Taking a choice back, changing a standby, setting the number of fences, starting, leaving and sending home are each accepted exactly when NOTES.md allows them.
+- A request to leave or to send a sheep home says how far the match had come, and is refused if it has moved on since. That the page sends the point at which it asked "Leave this match?" or "Send … home?" is only tested.
 - When a sheep that was sent home leaves, the flock and its choices are untouched. When the last person leaves while such a sheep is in the standings, the match ends with the standings as they were.
-- A match's board is sent to its flock and to the sheep that were sent home and haven't left, and to nobody else. It has those sheep and the fences as they're saved.
+- A match can be opened by its flock and by the sheep that were sent home and haven't left, and by nobody else. They're sent its sheep and its fences just as they're saved.
 
-**That choices and standbys stay secret** (src/secrecy.stet and src/access.stet):
-- Changing another sheep's standby or its sealed choice, at any fence, and even one that was set aside, makes no difference to a board, an invitation, the lists of matches, the time left to choose, or whether and how any move in the game is refused. That goes for a sheep that was sent home too.
-- Joining, changing a standby, setting the number of fences, adding a farm sheep, taking back, leaving and sending home save nothing that depends on a sealed choice or a saved standby. A choice that isn't the last is saved in its sealed row alone, apart from the new deadline if it ends a nap, and taking it back removes that row. A new standby is saved in its own row alone.
-- The compiler checks that nothing opens a sealed choice or a standby but the rules above and three functions. Two show you only your own. The other can only be called by choosing or by a deadline, and reveals them exactly when every person in the saved flock has chosen or has a standby that has fallen due. No export outside src/choices.stet can choose, and none can run the time out, even on a copy of the data.
+**That nobody else learns what a choice or a standby is** before it's played (src/secrecy.stet and src/access.stet):
+- Whatever another sheep has chosen, and whatever its standby is, you're sent the same match, invitation, lists of matches and time left. The same moves are refused too, for the same reasons. That includes choices that were set aside, and holds even if you were sent home.
+- Joining, changing a standby, setting the number of fences, adding a farm sheep, taking back, leaving and sending home save nothing that depends on a secret choice or a saved standby.
+- A choice that isn't the last is saved in one private place, and taking it back removes it. Nothing else is saved, apart from a new deadline if it ends a nap. Changing a standby saves only that standby.
+- Apart from the checks on saved data, only three functions can read a choice or a standby. Two show you your own. The third reveals a fence's choices, exactly when every person has chosen or the fence is due. Only choosing and a deadline call it, and the other files' queries and mutations can't set off either, even on a copy of the data.
 - A farm sheep is told only the clover and the size of the flock.
 
 **Where the proofs stop:**
 - They trust Stet's store, and that sign-in found the right person. A server that's full, or is called too quickly, refuses calls that they say are accepted.
-- Apart from the waves, they're about calls that return. They don't rule out a panic, which would save nothing.
-- The proofs of secrecy cover the exports that src/secrecy.stet lists, which leaves out those for accounts and the one that tells the server's time. Code that can't open a choice can still test a guess at it with `==`, so list each new export there. Nothing checks how long a reply takes, and the server's files aren't encrypted.
+- Apart from the waves, they're about calls that finish. They don't rule out a panic, which would save nothing.
+- They cover what a reply says, and not when it comes. So they don't hide *that* a standby was changed, and on a quiet server a determined player can tell (REVIEWS.md).
+- The proofs of secrecy cover the queries and mutations that src/secrecy.stet lists, which leaves out those for accounts and the one that tells the server's time. List each new one there, since code that can't read a choice can still test a guess at it with `==`.
+- The server's files aren't encrypted, so whoever can read them can read every choice and standby.
 
 ## What's only tested
 - That nothing else gives a choice or a standby away, such as the account routes, or what's saved by hosting, starting, a rematch or playing a fence. Scenes are played with two different secrets, comparing all that the others are sent. They cover a first fence, a later one with farm sheep, the last sheep to choose, a sheep that was sent home, and choices that were replaced, taken back or set aside. They also cover a standby that was changed, that a deadline didn't need, or that went with a leaver or into a rematch. An open page is sent nothing when someone else changes theirs.
 - That the whole server follows the rules without panicking. Generated moves are played on it and on a plain model of a match, with and without a clock (src/routes.tests).
-- That joining, hosting and adding a farm sheep are accepted when they should be, who takes over as host, the farm sheep's temperaments, rematches and the standbys that they bring, and what the home screen lists, in what order. The clover that's drawn is proved to be in range, but posting it for the right flock is only tested.
+- That joining, hosting and adding a farm sheep are accepted when they should be, that a new match has the clock and the number of fences that its host picked, who takes over as host, the farm sheep's temperaments, rematches and the standbys that they bring, and what the home screen lists, in what order. The clover that's drawn is proved to be in range, but posting it for the right flock is only tested.
 - The limits on a person's matches, which are also checked on every save, and on the pace of their calls.
 - That a flock's names can be told apart, that the menu offers just the sheep that can be sent home, and that the warning before a sheep goes is true.
 - Accounts, and what happens in races, lost replies, crashes and restarts. That only staff can set someone else's name is also checked on every save.

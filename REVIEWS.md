@@ -38,3 +38,39 @@ All on the built server, with Chromium for the page, apart from the bad networks
 - The last ten seconds, and 11 "Dozed" marks, at 390x800 with touch.
 
 Not tried: data saved by an earlier release, a real mail relay, and browsers other than Chromium.
+
+## 2027-01-08, of 37432fa
+A second look at the same code, where the review above didn't go. Its three bugs still stand, since no code has changed. There are three more, all on the page, and the first two can cost a player points.
+
+### Bugs
+1. **The page can show one pick while it locks in another.**
+   - Input: Ann, Bo and Cy play with no clock, and Bo and Cy have chosen Never. Ann's `choices/choose` takes 1.5 seconds to reach the server. She picks 0 and presses "Lock it in". Before that's answered, she picks Never and presses "Lock it in" again.
+   - Right: Never is locked in, or else the page goes on showing 0, or tells her that 0 is what counted. A sheep should be played with the choice that its page last showed.
+   - Seen: the button has a spinner, but the choices still work. Never is highlighted, and the page says "You'll stay put, whatever the others do." The second press is dropped with no message, and the fence is played as "Ann leads, and pays a point." If others have yet to choose, the page says just "Your choice is locked in.", with the 0 covered, so she has no reason to change it. The same happened with the connection down for 8 seconds.
+2. **One slow reply leaves the countdown showing time that isn't there.**
+   - Input: Ann hosts Bo and Cy with a clock of 30 seconds, and her standby is Lead. She starts the match. From her page's first request for `deadlines/server_time`, replies to her are held for 6 seconds, and after that her connection is perfect. Bo and Cy choose, and she picks Never without locking it in.
+   - Right: once the connection is back, the time left is the server's, as NOTES.md says. With 9 seconds left it stands out, and she's warned, as in the ticket's case 7.
+   - Seen: it's 6 seconds over for the rest of the fence. With 9 left it reads a plain "0:15 left", with no warning. It reads "0:07 left" as time runs out, and she dozes, leads and pays a point. With no stall it was right to the second, and so it was, within one, after a stall of 12 seconds.
+3. **On a phone, a long name pushes the rematch button off the screen.**
+   - Input: "Alexandria Catherine Montgomery-Fitzgerald" asks for a rematch, and another player has the results open at 390x800.
+   - Right: the button fits the screen, and says what it's for.
+   - Seen: it runs out of its card, and makes the page 485 pixels wide. What's in view is "Join Alexandria Catherine Montgomery-Fitzgeral", with no "rematch". It can still be pressed. In the host's ⋯ menu, the same name pushes "home" out of view, along with every reason why a sheep can't be sent.
+
+### For the owner to decide
+Each of these was seen.
+- **A host can't keep an unwanted guest out.** Ann sent Cy home before the start, and he joined again at once with the code, as NOTES.md allows. She then started the match, and since it had a clock, he couldn't be sent home.
+- **A pasted invitation can be called wrong.** "Match code" takes a link, but says "No match has that code." if it ends in `/`, `.` or `?fbclid=abc`. So does opening `/join/` with the code in small letters, though those work when typed.
+- **ADMIN_EMAIL does nothing for someone who has already joined.** README.md says to use an address that's yours. If you've made an account with it, you stay a member, and only the log says why.
+- **A deadline goes by the server's date.** Setting that back an hour gave a 30-second fence an hour more. Setting it forward an hour played a standby early.
+
+### What was tried, and held
+All on the built server, with Chromium for the page, apart from the server's date, which was moved in a scene.
+- Data saved by four earlier releases (f62d9cb, 28d5a28, 694fd5d and 884f5b2), with matches gathering, half chosen, finished and ended early. Every board and list read the same afterward, and play and rematches went on. A tab that was left open on each old release still locked in its choice. Going back to a release that couldn't keep the data was refused, and lost nothing.
+- A journal that was cut short, had a bit changed or was missing, and a second server on the same folder.
+- Mail through a stand-in SMTP relay that was down across a kill, refused an address, hung, or deferred a mail, which came five minutes later.
+- Joining from an invitation's link over plain HTTP, 14 people joining from one address, odd email addresses, a reset link used twice, and staff acting on an admin, an invitation or a player.
+- Signing out with a choice uncovered in another tab, someone else then signing in, and a session that ended under an open question.
+- Markup in a name and a title, a 12-way tie over 12 fences, and a rival who chose and took back nonstop while Ann had three tabs open.
+- "Dozed" marks as a fence's choices are shown, for 2, 4, 5 and 12 sheep, in five windows from 320x568 to 1280x800.
+
+Not tried: `stet deploy docker` and out/backup, since this toolchain lacks the part that writes them, mail with TLS or a login, and browsers other than Chromium.

@@ -1,10 +1,15 @@
 // The choice that's played is the one that its owner's page showed.
+import test_server { NetworkMode }
 import test_tabs { BrowserTab, css }
 import server/scenarios { wait }
+import ../share/standby { Standby }
 import ./account { joined }
 import ./choices { lock_in, make_choice, make_choices, revealed }
 import ./lobby { board_of, started }
 import ./main { play }
+import ./matches
+import ./timed_matches { gathered_timed }
+import ./leaving
 
 with scenarios, test_tabs
 
@@ -56,5 +61,103 @@ test "a pick outlasts an outage, and can then be taken back with one press" {
     lock_in(tab, "Never")
     make_choice(cy, code, 0)
     expect revealed(ann, code) == [[3, 3, 0]]
+  })
+}
+
+test "a pick that fails or is refused is reported, and another can then be locked in" {
+  is_refused = each(false, true)
+  play(() => {
+    (ann, bo, cy) = (joined("Ann"), joined("Bo"), joined("Cy"))
+    code = started([ann, bo, cy])
+    tab = ann.open_tab("/matches/{code}")
+    tab.set_network(if is_refused { :lost_request(1) } else { :offline })
+    lock_in(tab, "Lead")
+    if is_refused { cy.send(Server.leaving.leave(code, 1)) }
+    wait(35s)
+    tab.set_network(:ok)
+    wait(5s)
+    expect tab.screen().contains(if is_refused { "Too late." } else { "reach" })
+    expect board_of(ann, code).my_choice is none and not tab.screen().contains("being locked in")
+
+    lock_in(tab, "After 1")
+    expect board_of(ann, code).my_choice == 1
+  })
+}
+
+// ## Any fidgeting, on any bad connection
+
+const options: [Str] = ["Lead", "After 1", "After 2", "Never"]
+const faces: [Str] = ["0", "1", "2", "Never"]
+
+const faults: [NetworkMode] = [
+  :late_request(1.5s),
+  :late_reply(1.5s),
+  :lost_request(2),
+  :lost_reply(2),
+  :offline,
+]
+
+type Pick = Int where 0 <= it <= 3
+type Fidget = pick(Pick) | press | look_at_last_fence | pause
+type Fidgets = List<Fidget> where it.size <= 6
+type Fault = Int where 0 <= it < 5
+
+test "the pick that's played is the only one shown since the press" (
+  fault: Fault,
+  pressed: Pick,
+  fidgets: Fidgets,
+) {
+  set_time_limit(5m)
+  play(() => {
+    (ann, bo, cy) = (joined("Ann"), joined("Bo"), joined("Cy"))
+    code = started([ann, bo, cy])
+    make_choices([ann, bo, cy, bo, cy], code, [3; 5])
+    tab = ann.open_tab("/matches/{code}")
+    tab.click("Fence 2")
+    tab.set_network(faults[fault])
+    lock_in(tab, options[pressed])
+    for fidget in fidgets {
+      match fidget {
+        :pick(other) => try_to_click(tab, options[other])
+        :press => try_to_click(tab, "Lock it in")
+        :look_at_last_fence => for label in ["Fence 1", "Fence 2"] { tab.click(label) }
+        :pause => wait(700ms)
+      }
+
+      if tab.count(css(".option")) > 0 {
+        expect highlighted(tab) == [faces[pressed]] and tab.screen().contains("being locked in")
+      }
+    }
+
+    tab.set_network(:ok)
+    wait(20s)
+    expect revealed(ann, code)[1] == [pressed, 3, 3]
+  })
+}
+
+test "the standby that's saved is the one that its form last showed" {
+  (is_hosting, fault) = (each(true, false), faults[each(0..faults.size)])
+  play(() => {
+    ann = joined("Ann")
+    (address, button) = if is_hosting {
+      (Text("/"), "Gather a flock")
+    } else {
+      ("/join/{gathered_timed([joined("Bo")])}", "Join this flock")
+    }
+
+    tab = ann.open_tab(address)
+    if is_hosting {
+      tab.type("Match name", "Friday")
+      tab.type("Clock on each fence", "1 day")
+    }
+
+    tab.type("Your standby", Standby.lead.label)
+    tab.set_network(fault)
+    tab.click(button)
+    if tab.is_enabled("Your standby") { tab.type("Your standby", Standby.stay_put.label) }
+    shown = Standby.from_name(tab.value("Your standby"))
+    tab.set_network(:ok)
+    wait(20s)
+    expect board_of(ann, ann.send(Server.matches.current())[0].code).my_standby == shown
   })
 }

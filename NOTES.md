@@ -35,6 +35,9 @@ The ticket doesn't settle these. Each says what the app does today.
 23. Once a timed match has started, nobody can be sent home.
 24. Same again only repeats its owner's own choice, and never one from another match. That's the one at the last fence that was played, even if a standby made it. With none to repeat yet, it plays Never.
 
+### The page
+25. The choice that a person locks in is the one that their page shows.
+
 ### Who may see and do what
 - **A visitor** can read how to play, try the practice field, create an account and sign in.
 - **Anyone who is signed in** can host a match. With a match's code, they can see its invitation (its name, host, clock, number of fences and number of sheep), and join it until it starts.
@@ -47,6 +50,7 @@ The ticket doesn't settle these. Each says what the app does today.
 - A match has 1 to 12 fences.
 - The app posts the clover, at random, as each fence opens. A fence has 2 to 5 for each sheep on the near side, and 1 to 7 for each on the far side.
 - At 1280x800 and at 390x800, a fence opens with the match's title, the posted clover, any time left, every choice and the button that locks one in all in view. The choices may cover part of a large flock until the page is scrolled.
+- From a press of "Lock it in" until it's answered, the pick can't be changed, and the page says that it's being locked in. If that fails or is refused, the person is told, and can pick again while the fence is open. Nor can the standby in a form for hosting or joining be changed while that's being sent.
 - "Never" is a choice, which is to wait for more sheep than there are.
 - A leader pays even with no points, so a score can go below zero.
 - With no clock, which is the default, a fence waits for a sheep who never chooses, the host included. Matches that an earlier release saved have none.

@@ -76,7 +76,7 @@ test "a pick that fails or is refused is reported, and another can then be locke
     wait(35s)
     tab.set_network(:ok)
     wait(5s)
-    expect tab.screen().contains(if is_refused { "Too late." } else { "reach" })
+    expect tab.screen().contains(if is_refused { "Too late." } else { "can't be reached." })
     expect board_of(ann, code).my_choice is none and not tab.screen().contains("being locked in")
 
     lock_in(tab, "After 1")

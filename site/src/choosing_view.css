@@ -8,6 +8,6 @@
 .option { flex: 1 0 2.75rem; display: grid; gap: 0; justify-content: center; justify-items: center; min-width: max-content; padding: .15rem .25rem; border: 2px solid var(--border); border-radius: var(--radius) }
 .option strong { font-size: 1.25rem; line-height: 1.2 }
 .option small { color: inherit; font-size: .75rem; white-space: nowrap }
-.option:hover { border-color: var(--primary) }
-.option[aria-pressed=true] { border-color: var(--primary); background: var(--primary); color: var(--primary-foreground) }
+.option:enabled:hover { border-color: var(--primary) }
+.option[aria-pressed=true] { border-color: var(--primary); background: var(--primary); color: var(--primary-foreground); opacity: 1 }
 .promise { color: var(--muted-foreground) }

@@ -41,17 +41,30 @@ view Watching(game: Board, fence_number: Int) {
 }
 
 view Picker(game: Board, is_urgent: Bool) {
-  var picked: Int? = none
+  var tapped: Int? = none
+
+  // This comes from the call itself, so it outlasts a look at another fence.
+  live on_its_way = Server.choices.choose.pending.last_where(
+    call => call.args.code == game.code and call.args.turn == game.turn
+  )?.args.waits_for
+  live picked = if @on_its_way is none { @tapped } else { @on_its_way }
 
   <div class="card stack picker">
-    <h2>"How many must jump before you do?"</h2>
+    <h2 aria-live="polite">
+      if @on_its_way is some(sent) {
+        {words.locking_in(sent, game.flock.size)}
+      } else {
+        "How many must jump before you do?"
+      }
+    </h2>
     <div class="options" role="group" aria-label="Your choice">
       for waits_for in 0..=game.flock.size {
         <button
           class="plain option"
           aria-label={words.choice(waits_for, game.flock.size)}
           aria-pressed={@picked == waits_for}
-          on.click={@picked = waits_for}
+          disabled={@on_its_way is not none}
+          on.click={@tapped = waits_for}
         >
           <OptionFace waits_for={waits_for} flock_size={game.flock.size}/>
         </button>
@@ -69,9 +82,9 @@ view Picker(game: Board, is_urgent: Bool) {
       </p>
       <button
         class="primary end"
-        disabled={@picked is none}
+        disabled={@tapped is none}
         on.click={
-          if @picked is some(picked) { await Server.choices.choose(game.code, game.turn, picked) }
+          if @tapped is some(tapped) { await Server.choices.choose(game.code, game.turn, tapped) }
         }
       >
         <Icon name={icons.lock}/>"Lock it in"

@@ -92,7 +92,9 @@ view HostForm() {
         for choice in FenceClock.all { <option value={choice.name}>{choice.label}</option> }
       </select>
     </label>
-    if @clock is not none { <StandbyField/> }
+    if @clock is not none {
+      <StandbyField is_sent={not Server.matches.host.pending.is_empty()}/>
+    }
     <button class="primary">"Gather a flock"</button>
   </form>
 }

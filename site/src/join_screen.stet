@@ -33,7 +33,9 @@ view JoinScreen(code: Text) at "/join/{code}" in Shell {
           router.replace("/matches/{code}")
         }
       >
-        if @invitation.clock is not none { <StandbyField/> }
+        if @invitation.clock is not none {
+          <StandbyField is_sent={not Server.lobby.join.pending.is_empty()}/>
+        }
         <button class="primary">"Join this flock"</button>
       </form>
     }

@@ -10,12 +10,13 @@ const purpose =
 const about_same_again =
   "Same again repeats your last choice in this match. If there's none yet, it plays Never."
 
-// This starts blank, since nobody's standby is picked for them.
-pub view StandbyField() {
+// This starts blank, since nobody's standby is picked for them. While its form is being sent, it
+// has to go on showing what was sent.
+pub view StandbyField(is_sent: Bool) {
   <div>
     <label>
       "Your standby"
-      <select name="standby" data-never-store="">
+      <select name="standby" data-never-store="" disabled={is_sent}>
         <option value="">"Pick one…"</option>
         <StandbyOptions/>
       </select>

@@ -32,8 +32,15 @@ pub fn promise(waits_for: Int, flock_size: Int) -> Text {
 }
 
 pub fn not_locked_in(waits_for: Int, flock_size: Int) -> Text {
-  picked = if waits_for < flock_size { "{waits_for}" } else { "Never" }
-  "Your {picked} doesn't count until it's locked in."
+  "Your {face(waits_for, flock_size)} doesn't count until it's locked in."
+}
+
+pub fn locking_in(waits_for: Int, flock_size: Int) -> Text {
+  "Your {face(waits_for, flock_size)} is being locked in…"
+}
+
+fn face(waits_for: Int, flock_size: Int) -> Text {
+  if waits_for < flock_size { "{waits_for}" } else { "Never" }
 }
 
 // Points won or lost, with their sign.

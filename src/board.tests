@@ -1,7 +1,7 @@
 // What the match's screen shows once fences have been played. The clover is random, so each figure
 // is worked out here from what was posted.
-import test_tabs { BrowserTab, css, open_tab }
-import server/scenarios { wait }
+import test_tabs { BrowserTab, css, open_blank_tab, open_tab }
+import server/scenarios { TestClient, wait }
 import ../share/fence { Pasture }
 import ./account { joined }
 import ./choices { lock_in, make_choice, make_choices, posted_clover }
@@ -152,6 +152,17 @@ test "a long match with long names fits a phone" {
 }
 
 // ## Fitting the window
+
+// Opens a person's page in a window that's 800 high.
+pub fn on_device(person: TestClient, address: Str, width: Int, has_touch_screen: Bool) -> BrowserTab {
+  // Only a blank tab can be given a touch screen, so this one just brings the cookies.
+  person.open_tab("/how-to-play", browser: "device").close()
+  tab = open_blank_tab("device")
+  if has_touch_screen { tab.add_touch_screen() }
+  tab.resize(width, 800)
+  tab.visit(address)
+  tab
+}
 
 // How many of these are whole in the window, and not behind its bars or any of the `covers`.
 pub fn count_in_view(tab: BrowserTab, selector: Str, width: Int, covers: [Str] = []) -> Int {

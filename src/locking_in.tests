@@ -4,6 +4,7 @@ import test_tabs { BrowserTab, css }
 import server/scenarios { wait }
 import ../share/standby { Standby }
 import ./account { joined }
+import ./board { on_device }
 import ./choices { lock_in, make_choice, make_choices, revealed }
 import ./lobby { board_of, started }
 import ./main { play }
@@ -159,5 +160,47 @@ test "the standby that's saved is the one that its form last showed" {
     tab.set_network(:ok)
     wait(20s)
     expect board_of(ann, ann.send(Server.matches.current())[0].code).my_standby == shown
+  })
+}
+
+// ## A second tap
+
+fn middle_of(tab: BrowserTab, label: Str) -> (F64, F64) {
+  box = tab.bounding_box(label)
+  (box.x + box.width / 2.0, box.y + box.height / 2.0)
+}
+
+// Presses whatever is at this point of the window.
+fn press_at(tab: BrowserTab, point: (F64, F64), is_by_finger: Bool = true) {
+  page = tab.bounding_box(css("html"))
+  (x, y) = (point.0 - page.x, point.1 - page.y)
+  if is_by_finger {
+    tab.finger_down(css("html"), x, y)
+    tab.finger_up()
+  } else {
+    tab.point_at(css("html"), x, y)
+    tab.pointer_down()
+    tab.pointer_up()
+  }
+}
+
+test "a second tap on the same spot leaves a choice locked in, in any flock" {
+  set_time_limit(5m)
+  sheep_count = each(2..=12)
+  play(() => {
+    people = List.filled_by(sheep_count, i => joined("sheep{i}"))
+    for gap in [100ms, 600ms, 1.5s] {
+      code = gathered_timed(people, :two_minutes)
+      people[0].send(Server.lobby.start(code))
+      tab = on_device(people[1], "/matches/{code}", 390, has_touch_screen: true)
+      tab.tap("Never")
+      spot = middle_of(tab, "Lock it in")
+      press_at(tab, spot)
+      wait(gap)
+      press_at(tab, spot)
+      wait(3s)
+      expect board_of(people[1], code).my_choice == sheep_count
+      tab.close()
+    }
   })
 }

@@ -6,10 +6,11 @@ import ../share/standby { Standby }
 import ./account { joined }
 import ./board { on_device }
 import ./choices { lock_in, make_choice, make_choices, revealed }
+import ./deadlines { wait_until }
 import ./lobby { board_of, started }
 import ./main { play }
 import ./matches
-import ./timed_matches { gathered_timed }
+import ./timed_matches { ann_bo_and_cy, gathered_timed }
 import ./leaving
 
 with scenarios, test_tabs
@@ -202,5 +203,41 @@ test "a second tap on the same spot leaves a choice locked in, in any flock" {
       expect board_of(people[1], code).my_choice == sheep_count
       tab.close()
     }
+  })
+}
+
+type StrayDelay = Int where 0 <= it <= 1_900  // in milliseconds
+
+// Every button is pressed, so it doesn't matter which of them a layout puts under the finger.
+test "no press undoes a choice for two seconds after it shows as locked in, and then one does" (
+  is_slow: Bool,
+  delay: StrayDelay,
+) {
+  set_time_limit(5m)
+  play(() => {
+    (ann, _, _, code) = ann_bo_and_cy(:one_day)
+    tab = ann.open_tab("/matches/{code}")
+
+    // The second time round, she has already changed her mind once.
+    for _ in 0..2 {
+      if is_slow { tab.set_network(:late_request(1.5s)) }
+      lock_in(tab, "Never")
+      while not tab.is_visible("Your choice is locked in.") { wait(10ms) }
+      shown = Clock.now()
+      wait(Duration.from_ms(delay))
+      for label in tab.texts(css("[role=tabpanel] button")) { try_to_click(tab, label) }
+      wait_until(shown + 2s)
+      expect board_of(ann, code).my_choice == 3 and tab.is_enabled("Change my mind")
+      tab.click("Change my mind")
+      expect board_of(ann, code).my_choice is none
+    }
+  })
+}
+
+test "a choice that was already in when its page opened can be taken back at once" {
+  play(() => {
+    (ann, _, _, code) = ann_bo_and_cy()
+    make_choice(ann, code, 3)
+    expect ann.open_tab("/matches/{code}").is_enabled("Change my mind")
   })
 }

@@ -36,7 +36,7 @@ The ticket doesn't settle these. Each says what the app does today.
 24. Same again only repeats its owner's own choice, and never one from another match. That's the one at the last fence that was played, even if a standby made it. With none to repeat yet, it plays Never.
 
 ### The page
-25. The choice that a person locks in is the one that their page shows.
+25. The choice that a person locks in is the one that their page shows, and a stray second tap never undoes it.
 
 ### Who may see and do what
 - **A visitor** can read how to play, try the practice field, create an account and sign in.
@@ -51,6 +51,7 @@ The ticket doesn't settle these. Each says what the app does today.
 - The app posts the clover, at random, as each fence opens. A fence has 2 to 5 for each sheep on the near side, and 1 to 7 for each on the far side.
 - At 1280x800 and at 390x800, a fence opens with the match's title, the posted clover, any time left, every choice and the button that locks one in all in view. The choices may cover part of a large flock until the page is scrolled.
 - From a press of "Lock it in" until it's answered, the pick can't be changed, and the page says that it's being locked in. If that fails or is refused, the person is told, and can pick again while the fence is open. Nor can the standby in a form for hosting or joining be changed while that's being sent.
+- "Change my mind" is disabled for two seconds from when the page shows that a choice is locked in, and then takes one press. On a page that opened with the choice already in, it works at once.
 - "Never" is a choice, which is to wait for more sheep than there are.
 - A leader pays even with no points, so a score can go below zero.
 - With no clock, which is the default, a fence waits for a sheep who never chooses, the host included. Matches that an earlier release saved have none.

@@ -154,7 +154,12 @@ test "a long match with long names fits a phone" {
 // ## Fitting the window
 
 // Opens a person's page in a window that's 800 high.
-pub fn on_device(person: TestClient, address: Str, width: Int, has_touch_screen: Bool) -> BrowserTab {
+pub fn on_device(
+  person: TestClient,
+  address: Str,
+  width: Int,
+  has_touch_screen: Bool,
+) -> BrowserTab {
   // Only a blank tab can be given a touch screen, so this one just brings the cookies.
   person.open_tab("/how-to-play", browser: "device").close()
   tab = open_blank_tab("device")

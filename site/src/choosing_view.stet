@@ -6,6 +6,8 @@ import ../../src/choices
 import ./meadow { Figure, Meadow }
 import ./words
 
+const time_for_a_second_tap = 2s
+
 // It `is_urgent` in the fence's last ten seconds.
 pub view Choosing(game: Board, pasture: Pasture, is_urgent: Bool) {
   live figures = game.flock.map(sheep => {
@@ -16,6 +18,16 @@ pub view Choosing(game: Board, pasture: Pasture, is_urgent: Bool) {
     }
   })
 
+  // "Change my mind" may appear under the finger that has just tapped "Lock it in".
+  live has_chosen = game.my_choice is not none
+  var may_take_back = game.my_choice is not none
+  task sit_out_a_second_tap {
+    restart on @has_chosen
+
+    if @has_chosen { await sleep(time_for_a_second_tap) }
+    @may_take_back = @has_chosen
+  }
+
   if game.leaver is some(name) {
     <p class="alert warning" role="status">
       "{name} has gone home, so everyone chooses afresh at this fence."
@@ -25,7 +37,7 @@ pub view Choosing(game: Board, pasture: Pasture, is_urgent: Bool) {
   if game.sent_home.first_where(it => it.sheep.id == game.my_id) is some(gone) {
     <Watching game={game} fence_number={gone.fence_number}/>
   } else if game.my_choice is some(choice) {
-    <Sealed game={game} choice={choice}/>
+    <Sealed game={game} choice={choice} may_take_back={@may_take_back}/>
   } else {
     <Picker game={game} is_urgent={is_urgent} key={game.turn}/>
   }
@@ -109,7 +121,7 @@ view OptionFace(waits_for: Int, flock_size: Int) {
 }
 
 // Friends often play side by side, so the choice stays covered unless its owner peeks.
-view Sealed(game: Board, choice: Int) {
+view Sealed(game: Board, choice: Int, may_take_back: Bool) {
   var is_peeking = false
 
   <div class="card stack">
@@ -126,7 +138,10 @@ view Sealed(game: Board, choice: Int) {
         <button aria-pressed={@is_peeking} on.click={@is_peeking = not @is_peeking}>
           <Icon name={icons.eye}/>"Peek"
         </button>
-        <button on.click={await Server.choices.take_back(game.code, game.turn)}>
+        <button
+          disabled={not may_take_back}
+          on.click={await Server.choices.take_back(game.code, game.turn)}
+        >
           "Change my mind"
         </button>
       </div>

@@ -1,6 +1,6 @@
 // What a rival learns from when his replies come, if he follows queries as a page does.
 import tasks
-import server/scenarios { TestClient, wait }
+import server/scenarios { TestClient, served_routes }
 import ../share/standby { Standby }
 import ./deadlines { wait_until }
 import ./lobby { board_of }
@@ -78,5 +78,29 @@ test "following the time doesn't show when a standby is changed" {
     })
 
     expect times[0] == times[1]
+  })
+}
+
+// The server runs each followed query again after every save, and replies if its result has
+// changed. So one that changes by itself, as the time does, gives away when anything is saved.
+test "whatever a rival follows, a change of standby neither alters a reply nor brings one early" {
+  set_time_limit(2m)
+  play(() => {
+    (_, bo, cy, code) = ann_bo_and_cy(:one_day)
+    shapes: List<Text> = ["\{}", "\{\"code\":\"{code}\"}"]
+    queries =
+      served_routes().flat_map(((_, path)) => shapes.map(arguments => Query { path, arguments }))
+    quiet = overheard(bo, cy, code, queries, is_changed: false)
+    changed = overheard(bo, cy, code, queries, is_changed: true)
+    var followed = Set<Text>(), answered = Set<Text>()
+    for i, query in queries {
+      expect (query.path, changed[i]) == (query.path, quiet[i])
+      first = quiet[i].first() else continue
+      followed.add(query.path)
+      if first.reply.starts_with("200") { answered.add(query.path) }
+    }
+
+    // If a new query fails this, add its arguments to `shapes`.
+    expect answered.has("/_calls/board/of_match") and answered.size == followed.size
   })
 }

@@ -29,7 +29,7 @@ The ticket doesn't settle these. Each says what the app does today.
 ### The clock and the standby
 18. A match has no clock, or one of 30 seconds, 2 minutes or 1 day. That never changes.
 19. Every person in a timed match has a standby, which only they pick or change: Lead (0), Follow the first sheep (1), Never or Same again, in a flock of any size.
-20. A standby is only played for the person who picked it, once their time has run out with no choice in, and that fence marks them "Dozed". Until it's played, nobody else can learn it, or that it was changed.
+20. A standby is only played for the person who picked it, once their time has run out with no choice in, and that fence marks them "Dozed". Until it's played, nobody else can learn it, or that it was changed. The change neither alters a reply to them nor brings one early, whatever they ask for or follow.
 21. A deadline plays its own fence once at most, and never another. It only plays it if a person has a choice in.
 22. Nothing that arrives at or after such a deadline changes how its fence is played: no choice, taking back, new standby or leaving.
 23. Once a timed match has started, nobody can be sent home.

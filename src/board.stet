@@ -23,7 +23,8 @@ pub data Board {
   is_host: Bool,
   stage: Stage,
   turn: Int,
-  deadline: Moment?,  // by the server's clock
+  asked: Moment,      // when the turn began, by the server's clock
+  deadline: Moment?,  // by the same clock
   is_napping: Bool,
   played: List<Fence>,
   undecided: List<Sheep>,
@@ -72,6 +73,7 @@ export query of_match(user: User, db: State, code: Text) -> Board {
     is_host: access.is_host(user, game),
     stage: game.stage,
     turn: game.turn,
+    asked: game.asked_at(),
     deadline: game.deadline,
     is_napping: game.is_napping(),
     played: game.played,

@@ -7,8 +7,10 @@ import ./game { Match }
 import ./match_rules
 import ./state { State, database }
 
-// The page counts down from this, since a device's own clock may be wrong.
-export query server_time(_user: User, now: Now) -> Moment { now }
+// The page goes by this, since a device's own clock may be wrong. It mustn't be a query, and no
+// query's result may depend on the time. Anyone could follow one that did, and would get an early
+// reply whenever a standby was changed.
+pub fn server_time(_user: User, now: Now) -> Moment { now }
 
 // The deadlines are saved with their matches, so any that passed while the server was down are
 // dealt with as it starts.

@@ -68,19 +68,6 @@ fn overheard(
   heard[..queries.size]
 }
 
-test "following the time doesn't show when a standby is changed" {
-  path = each("/_calls/deadlines/server_time", "/_calls/leaving/time_left")
-  play(() => {
-    (_, bo, cy, code) = ann_bo_and_cy(:one_day)
-    arguments: Text = if path.ends_with("time_left") { "\{\"code\":\"{code}\"}" } else { "\{}" }
-    times = [false, true].map(is_changed => {
-      overheard(bo, cy, code, [Query { path, arguments }], is_changed)[0].map(it => it.at)
-    })
-
-    expect times[0] == times[1]
-  })
-}
-
 // The server runs each followed query again after every save, and replies if its result has
 // changed. So one that changes by itself, as the time does, gives away when anything is saved.
 test "whatever a rival follows, a change of standby neither alters a reply nor brings one early" {

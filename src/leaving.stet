@@ -1,7 +1,6 @@
 // Leaving a match, and being sent home from one. Each call names the `turn` that its page was
 // showing, since what it costs to go depends on how far the match has come.
 import calls
-import time
 import server/backend { Now, User }
 import ../share/patience
 import ../share/standings { SentHome }
@@ -98,11 +97,6 @@ export mutation send_home(
   }
 
   see_off(edit db, now, code, game, sheep_id)
-}
-
-// The page asks this, since a device's own clock may be wrong.
-export query time_left(user: User, now: Now, db: State, code: Text) -> time.Milliseconds {
-  access.own_match(db, user, code).time_left(now)
 }
 
 fn check_turn(game: Match, turn: Int) {

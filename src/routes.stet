@@ -2,6 +2,7 @@
 import settings
 import server/backend
 import server/http
+import server/verbs { Verbs }
 import ./account
 import ./account_mail
 import ./board
@@ -30,7 +31,6 @@ pub fn add(edit router: backend.Router) {
   account.add_routes(edit router)
   board.add_routes(edit router)
   choices.add_routes(edit router)
-  deadlines.add_routes(edit router)
   leaving.add_routes(edit router)
   lobby.add_routes(edit router)
   matches.add_routes(edit router)
@@ -38,6 +38,7 @@ pub fn add(edit router: backend.Router) {
   rematch.add_routes(edit router)
   reset.add_routes(edit router)
   standbys.add_routes(edit router)
+  router.read("GET /server_time", deadlines.server_time)
   backend.add_sign_out(edit router, database)
   deadlines.keep(edit router)
   router.background(() => account_mail.send_codes(database))

@@ -86,21 +86,6 @@ pub fn past_matches_keep(secret: Secret, user: User, edit db: State) -> ProofOnl
   proof_only(identical(before, after))
 }
 
-pub fn time_left_keeps(
-  secret: Secret,
-  user: User,
-  now: Now,
-  edit db: State,
-  code: Text,
-) -> ProofOnly<Bool> fails nothing {
-  claim result
-
-  before = reply_to(() => leaving.time_left(user, now, db, code))
-  change(edit db, secret)
-  after = reply_to(() => leaving.time_left(user, now, db, code))
-  proof_only(identical(before, after))
-}
-
 proof fn same_undecided(one: State, other: State, code: Text) {
   require every key: (Text, Int, Text) {
     (one.choices.row(key) is none) == (other.choices.row(key) is none)

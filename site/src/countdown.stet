@@ -2,7 +2,6 @@
 import icons { Icon }
 import tab
 import ../../src/board { Board }
-import ../../src/deadlines
 import ./words
 
 const time_between_readings = 30s
@@ -12,10 +11,12 @@ const tick = 200ms
 // The time left is shown to the nearest second, so this is when it comes to read 0:10.
 const last_seconds = 10.5s
 
+pub port ServerClock at "/" {
+  now() -> Moment at "GET /server_time"
+}
+
 data Reading { server_time: Moment, taken: MonotonicTime }
 
-// The server is asked now and then, and not followed. A followed time would change with every save,
-// which would show when someone changed their standby.
 pub helper server_clock(is_needed: Bool) {
   var reading: Reading? = none
   var ticked = Clock.monotonic()
@@ -26,7 +27,7 @@ pub helper server_clock(is_needed: Bool) {
     run while is_needed and tab.visible
 
     loop {
-      server_time = await Server.deadlines.server_time() catch _ {
+      server_time = await ServerClock.now() catch _ {
         await sleep(time_between_tries)
         continue
       }

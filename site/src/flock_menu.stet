@@ -1,4 +1,5 @@
 // Leaving a match, and sending a sheep home.
+import calls
 import icons { Icon }
 import router
 import widgets/dialog
@@ -9,6 +10,7 @@ import ../../share/sheep { Sheep }
 import ../../share/standings
 import ../../src/board { Board }
 import ../../src/leaving
+import ./countdown { ServerClock }
 
 const drops_out = "You'll drop out of the standings, and won't see this match again."
 
@@ -23,8 +25,8 @@ pub view FlockMenu(game: Board) {
     restart on @timed_turn
 
     // If the server can't be reached, the whole two minutes is sure to be long enough.
-    time_left = await Server.leaving.time_left(game.code) catch _ { patience.time_to_choose }
-    await sleep(time_left)
+    now = await calls.with_retries(() => await ServerClock.now()) catch _ { game.asked }
+    await sleep(max(0s, patience.time_to_choose - (now - game.asked)))
     @overdue_turn = @timed_turn
   }
 

@@ -37,6 +37,7 @@ The ticket doesn't settle these. Each says what the app does today.
 
 ### The page
 25. The choice that a person locks in is the one that their page shows, and a stray second tap never undoes it.
+26. A slow connection never makes the countdown promise time that a person doesn't have.
 
 ### Who may see and do what
 - **A visitor** can read how to play, try the practice field, create an account and sign in.
@@ -61,6 +62,7 @@ The ticket doesn't settle these. Each says what the app does today.
 - A restart keeps a deadline. One that passed meanwhile is dealt with at startup, and the next fence gets all its time from then.
 - A late choice is refused, says why, and never counts at the next fence. A new standby or a leaving that arrives between a deadline and the playing of its fence is refused too, with the reason, and the person can then try again.
 - The invitation and the match show a clock, if there is one. The match and the home screen count the time left down by the server's clock, also while an earlier fence is being watched.
+- The countdown never shows over a second too much, within the limit that README.md gives. On a slow connection it may show too little, or "…" and no warning. It's right to a second within five seconds of the connection being good again.
 - From when it reads 0:10, the time left stands out on both, by more than color. Anyone who has picked a choice is then told that it doesn't count until it's locked in, and that's in view with the rest of the fence.
 - A "Dozed" mark covers no face, scarf, name or choice.
 - Nobody hosts or joins a timed match without picking a standby, and none is picked for them. Typing its code leads to its invitation, to pick one. Joining a match that you're already in changes nothing.

@@ -38,7 +38,7 @@ pub fn add(edit router: backend.Router) {
   rematch.add_routes(edit router)
   reset.add_routes(edit router)
   standbys.add_routes(edit router)
-  router.read("GET /server_time", deadlines.server_time)
+  router.read("GET /server_time", deadlines.serve_time)
   backend.add_sign_out(edit router, database)
   deadlines.keep(edit router)
   router.background(() => account_mail.send_codes(database))

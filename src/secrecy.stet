@@ -11,6 +11,7 @@ import ../share/standby { Standby }
 import ./access
 import ./board
 import ./choices
+import ./deadlines
 import ./leaving
 import ./lobby
 import ./matches
@@ -83,6 +84,16 @@ pub fn past_matches_keep(secret: Secret, user: User, edit db: State) -> ProofOnl
   before = reply_to(() => matches.past(user, db))
   change(edit db, secret)
   after = reply_to(() => matches.past(user, db))
+  proof_only(identical(before, after))
+}
+
+pub fn server_time_keeps(secret: Secret, user: User, now: Now, edit db: State) -> ProofOnly<Bool>
+    fails nothing {
+  claim result
+
+  before = deadlines.server_time(user, now, db)
+  change(edit db, secret)
+  after = deadlines.server_time(user, now, db)
   proof_only(identical(before, after))
 }
 

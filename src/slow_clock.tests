@@ -117,6 +117,9 @@ test "the countdown never shows a second too much, and is right soon after any t
 
       expect_right_within_five_seconds(tab, deadline)
     }
+
+    // What was held the longest arrives by then.
+    watch_until(Clock.now() + 8s, tab, deadline)
   })
 }
 

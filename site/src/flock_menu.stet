@@ -25,7 +25,7 @@ pub view FlockMenu(game: Board) {
     restart on @timed_turn
 
     // If the server can't be reached, the whole two minutes is sure to be long enough.
-    now = await calls.with_retries(() => await ServerClock.now()) catch _ { game.asked }
+    now = (await calls.with_retries(() => await ServerClock.read())).now catch _ { game.asked }
     await sleep(max(0s, patience.time_to_choose - (now - game.asked)))
     @overdue_turn = @timed_turn
   }

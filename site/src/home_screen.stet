@@ -15,7 +15,7 @@ import ./words
 view HomeScreen() at "/" in Shell {
   live current = await Server.matches.current()
   live past = await Server.matches.past()
-  live clock = server_clock(@current.any(game => game.deadline is not none))
+  live clock = server_clock(@current.filter_map(game => game.deadline))
 
   <h1>"Your matches"</h1>
   <div class="with-sidebar">

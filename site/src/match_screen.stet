@@ -9,8 +9,8 @@ import ./play_view { Play }
 
 view MatchScreen(code: Text) at "/matches/{code}" in Shell {
   live game = await Server.board.of_match(code)
-  live clock = server_clock(@game.deadline is not none)
-  live is_urgent = is_running_out(@game.deadline, @clock.now)
+  live clock = server_clock(if @game.deadline is some(deadline) { [deadline] } else { [] })
+  live is_urgent = @game.deadline is some(deadline) and is_running_out(@clock.time_left(deadline))
 
   <title>{@game.title}</title>
   <header>

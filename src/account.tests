@@ -11,13 +11,18 @@ import ./reset
 // the result, or fails as it would on the page. `post_call` returns the whole reply.
 pub fn joined(name: Str) -> TestClient {
   if not anyone_may_join { return invited(name).0 }
-  since = checkpoint()
-  _ = post_join(name, none)
-  as_user(name).with_login(post_join(name, mailed_code(name, since)))
+  joined_as(name, name)
 }
 
-fn post_join(name: Str, code: Text?) -> Reply {
-  anonymous().post_call(Server.account.join(name, "{name}@example.com", "a-password", code))
+// The same, for a name that can't be part of an address. `handle` makes the address.
+pub fn joined_as(handle: Str, name: Str) -> TestClient {
+  since = checkpoint()
+  _ = post_join(handle, none, shown_name: name)
+  as_user(handle).with_login(post_join(handle, mailed_code(handle, since), shown_name: name))
+}
+
+fn post_join(name: Str, code: Text?, shown_name: Str? = none) -> Reply {
+  anonymous().post_call(Server.account.join(shown_name else name, "{name}@example.com", "a-password", code))
 }
 
 // Has a new member change their password and reset it, to show a two-worlds test how that's done.

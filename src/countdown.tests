@@ -182,7 +182,7 @@ test "a fence marks who dozed, whenever it's watched" {
 
 // ## Fitting the window
 
-fn expect_time_in_view(tab: BrowserTab, width: Int) {
+pub fn expect_time_in_view(tab: BrowserTab, width: Int) {
   expect count_in_view(tab, ".clock-bar", width) == 1
   bar = tab.bounding_box(css(".clock-bar"))
   expect not tab.bounding_boxes(css("h1, [role=tab], .sign, .option")).any(box => box.overlaps(bar))

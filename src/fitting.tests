@@ -6,11 +6,14 @@ import ../share/limits { Title }
 import ../share/standby { Standby }
 import ./account { joined_as }
 import ./board { count_in_view, expect_fence_in_view, on_device }
+import ./choices { make_choice, make_choices }
 import ./countdown { expect_time_in_view }
 import ./leaving { walk_off }
-import ./lobby
+import ./lobby { board_of }
 import ./main { play }
 import ./matches
+import ./sending_home { send_home }
+import ./rematch
 
 with scenarios, test_tabs
 
@@ -57,5 +60,94 @@ test "long names leave the clover in view, as a fence opens and after a leaving"
     expect_fence_in_view(tab, width, 11)
     expect_time_in_view(tab, width)
     expect_told_to_choose_afresh(tab, width)
+  })
+}
+
+// ## The worst that the app accepts
+
+// The widest letter, the widest character, words that wrap badly, emoji, tall stacks of accents,
+// and writing that runs right to left.
+const awkward_texts: [Str] = [
+  "W",
+  "\u{fdfd}",
+  "WWWWWWWWWW ",
+  "🐑",
+  "W\u{30d}\u{30d}\u{30d}\u{30d}",
+  "דנה ",
+]
+
+fn filled_with(piece: Str, char_count: Int) -> Text {
+  var text = ""
+  for c in piece.repeat(char_count).chars {
+    if text.char_count() < char_count { text.push_char(c) }
+  }
+
+  text
+}
+
+fn awkward_title(piece: Str) -> Title { Title.of(filled_with(piece, 60)) else panic("it fits") }
+
+test "an open fence fits the window with the longest names and title, however they're written" {
+  set_time_limit(10m)
+  (width, piece) = (each(390, 1280), awkward_texts[each(0..awkward_texts.size)])
+  play(() => {
+    name = filled_with(piece, 100)
+    people = flock_of(12, name, name)
+    code = started_as(people, awkward_title(piece), :one_day)
+
+    // A touch screen leaves less room.
+    tab = on_device(people[2], "/matches/{code}", width, has_touch_screen: true)
+    expect_fence_in_view(tab, width, 12)
+    expect_time_in_view(tab, width)
+
+    walk_off(people[1], code)
+    expect_fence_in_view(tab, width, 11)
+    expect_time_in_view(tab, width)
+    expect_told_to_choose_afresh(tab, width)
+  })
+}
+
+test "a sheep's going brings the fence back into view, for someone who had scrolled down" {
+  set_time_limit(10m)
+  (width, has_touch_screen) = each((390, true), (390, false), (1280, false))
+  (sheep_count, is_sent_home) = each((3, true), (7, false), (12, true), (12, false))
+  play(() => {
+    name = filled_with("W", 100)
+    people = flock_of(sheep_count, name, name)
+    code = started_as(people, awkward_title("W"), if is_sent_home { none } else { :two_minutes })
+    make_choices(people, code, List.filled(sheep_count, 1))
+    make_choice(people[0], code, 1)
+    if is_sent_home { wait(2m) }
+    tab = on_device(people[0], "/matches/{code}", width, has_touch_screen)
+    tab.focus("Peek")
+    tab.scroll_by("Peek", 0.0, 400.0)
+    if is_sent_home {
+      send_home(people[0], code, board_of(people[0], code).flock[1].name)
+    } else {
+      walk_off(people[1], code)
+    }
+
+    expect_fence_in_view(tab, width, sheep_count - 1)
+    expect_told_to_choose_afresh(tab, width)
+  })
+}
+
+test "a long name leaves the rest of a button or a menu's item in view, on a phone" {
+  set_time_limit(5m)
+  name = each("Alexandria Catherine Montgomery-Fitzgerald", filled_with("W", 100))
+  play(() => {
+    people = flock_of(2, "Ann", name)
+    code = started_as(people, "Friday", none)
+    tab = on_device(people[0], "/matches/{code}", 390, has_touch_screen: true)
+    tab.click("Match options")
+    expect count_in_view(tab, ".reason", 390) == 1
+    expect not tab.overflows_horizontally(css("[role=menu], [role=menuitem]"))
+    tab.press("escape")
+
+    for _ in 0..12 { make_choices(people, code, [1, 1]) }
+    _ = people[1].send(Server.rematch.play_again(code))
+    tab.reload()
+    expect count_in_view(tab, ".podium button", 390) == 1
+    expect not tab.overflows_horizontally(css("html, .podium, .podium button"))
   })
 }

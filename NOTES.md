@@ -50,7 +50,8 @@ The ticket doesn't settle these. Each says what the app does today.
 ## Other rules
 - A match has 1 to 12 fences.
 - The app posts the clover, at random, as each fence opens. A fence has 2 to 5 for each sheep on the near side, and 1 to 7 for each on the far side.
-- At 1280x800 and at 390x800, a fence opens with the match's title, the posted clover, any time left, every choice and the button that locks one in all in view. The choices may cover part of a large flock until the page is scrolled.
+- At 1280x800 and at 390x800, with or without a touch screen, a fence opens with the match's title, both signs, any time left, every choice and the button that locks one in all in view. That holds for any names and title, and again after a sheep leaves or is sent home, when the page goes back to its top and says that everyone chooses afresh.
+- To make that room, a long title, host's name or leaver's name is cut short while a match is being played. The choices may cover part of a large flock until the page is scrolled.
 - From a press of "Lock it in" until it's answered, the pick can't be changed, and the page says that it's being locked in. If that fails or is refused, the person is told, and can pick again while the fence is open. Nor can the standby in a form for hosting or joining be changed while that's being sent.
 - "Change my mind" is disabled for two seconds from when the page shows that a choice is locked in, and then takes one press. On a page that opened with the choice already in, it works at once.
 - "Never" is a choice, which is to wait for more sheep than there are.

@@ -30,6 +30,9 @@ h1, h2, hgroup p { overflow-wrap: anywhere }
 .compact tr { height: auto }
 .compact tbody tr:last-child > * { border-bottom: 0 }
 
+/* At an open fence, a long name is cut short, so that it can't push the clover out of sight. */
+.fence-open bdi { display: inline-block; max-width: min(36vw, 20rem); overflow: hidden; text-overflow: ellipsis; vertical-align: top; white-space: nowrap }
+
 /* A long name is cut short, so that it can't push the points out of sight. */
 .compact td:has(.sheep-label) { width: 100%; min-width: 9.25rem; max-width: 0 }
 

@@ -22,7 +22,8 @@ pub fn joined_as(handle: Str, name: Str) -> TestClient {
 }
 
 fn post_join(name: Str, code: Text?, shown_name: Str? = none) -> Reply {
-  anonymous().post_call(Server.account.join(shown_name else name, "{name}@example.com", "a-password", code))
+  anonymous()
+    .post_call(Server.account.join(shown_name else name, "{name}@example.com", "a-password", code))
 }
 
 // Has a new member change their password and reset it, to show a two-worlds test how that's done.

@@ -147,6 +147,7 @@ test "a long name leaves the rest of a button or a menu's item in view, on a pho
     for _ in 0..12 { make_choices(people, code, [1, 1]) }
     _ = people[1].send(Server.rematch.play_again(code))
     tab.reload()
+    tab.focus(css(".podium button"))  // It may be below the winners' names.
     expect count_in_view(tab, ".podium button", 390) == 1
     expect not tab.overflows_horizontally(css("html, .podium, .podium button"))
   })

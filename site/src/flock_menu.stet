@@ -38,7 +38,7 @@ pub view FlockMenu(game: Board) {
         disabled={obstacle is not none}
         on.click={send_home(game.code, game.turn, sheep, sending_warning(game, sheep))}
       >
-        "Send {sheep.name} home"
+        <span class="errand">"Send {sheep.name} home"</span>
         if obstacle is some(reason) { <small class="reason">" {reason.hint}"</small> }
       </menus.MenuItem>
     }

@@ -14,7 +14,7 @@ view MatchScreen(code: Text) at "/matches/{code}" in Shell {
 
   <title>{@game.title}</title>
   <header>
-    <hgroup>
+    <hgroup class.fence-open={@game.stage is :choosing(_)} class.crowded={@game.leaver is not none}>
       <h1>{@game.title}</h1>
       <Byline
         host_name={@game.host_name}

@@ -24,10 +24,11 @@ pub view Play(game: Board, is_urgent: Bool) {
   }
 
   // The button that was just pressed may be a long way below what happens next. An open fence is
-  // laid out to be seen from the top of the page.
+  // laid out to be seen from the top of the page, also when a sheep's going opens it afresh.
   live played_count = game.played.size
+  live open_turn = if @shown > @played_count { some(game.turn) } else { none }
   task keep_scene_in_view {
-    restart on @shown, @played_count
+    restart on @shown, @played_count, @open_turn
 
     Window.scroll("html", 0, 0)
     if @shown <= @played_count { Window.scroll_into_view("scene") }

@@ -1,10 +1,7 @@
 # Notes
 
 ## Open questions
-The ticket doesn't settle these. Each says what the app does today.
-
-- **Does Same again repeat a choice that was locked in, but then taken back or set aside?** No, since rule 1 says that those are never revealed. It repeats what was played for its owner at the last fence.
-- **What does Same again play if sheep have left, and there are now too few for the choice that it repeats?** Never, which keeps rule 12. So "After 3" in a flock that's down to three is played and shown as "Never".
+None.
 
 ## Rules that must always hold
 ### The game
@@ -33,7 +30,7 @@ The ticket doesn't settle these. Each says what the app does today.
 21. A deadline plays its own fence once at most, and never another. It only plays it if a person has a choice in.
 22. Nothing that arrives at or after such a deadline changes how its fence is played: no choice, taking back, new standby or leaving.
 23. Once a timed match has started, nobody can be sent home.
-24. Same again only repeats its owner's own choice, and never one from another match. That's the one at the last fence that was played, even if a standby made it. With none to repeat yet, it plays Never.
+24. Same again only repeats its owner's own choice, and never one from another match. That's the one at the last fence that was played, even if a standby made it. It's never one that was taken back or set aside. With none to repeat yet, or too few sheep left for it, it plays Never.
 
 ### The page
 25. The choice that a person locks in is the one that their page shows, and a stray second tap never undoes it.
@@ -78,7 +75,7 @@ The ticket doesn't settle these. Each says what the app does today.
 - Before the start, the host can send any sheep home at once. A person who leaves or is sent home then can join again with the code.
 - Nobody can leave a match that's over, or be sent home from it.
 - Farm sheep are played by the app. Each goes by its temperament, the clover and the size of the flock, and never by anyone's choice.
-- A second sheep with the same name gets a number, as in "Sam 2". Capitals, extra spaces and invisible characters don't make a name different, but look-alike letters from another alphabet do. A name that's all invisible becomes "Sheep".
+- A second sheep with the same name gets a number, as in "Sam 2". Capitals, extra spaces and invisible characters don't make a name different, but look-alikes do, such as a letter from another alphabet. A character that merely draws as blank, such as U+2800, counts as a look-alike and not as invisible. A name that's all invisible becomes "Sheep".
 - The first to ask for a rematch hosts it, with the same name, clock, number of fences and farm sheep. Those who ask later join it, or host another if it has started. Each brings their standby as it last was, and anyone who joins by its code picks one.
 - Finished matches are kept for good.
 - A person can be in 20 unfinished matches at once, counting any that they were sent home from and haven't left. They can't host or join another while they're in 200, finished or not, that were hosted in the last 24 hours.

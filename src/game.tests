@@ -33,6 +33,11 @@ test "what can't be seen doesn't make a name different" {
   expect names_given(["\u{200e}", "\u{3164}", "\u{0}"]) == ["Sheep", "Sheep 2", "Sheep 3"]
 }
 
+test "a character that merely draws as blank is a look-alike, and makes a name different" {
+  names: [Str] = ["Sam", "Sam\u{2800}", "\u{2800}"]
+  expect names_given(names) == ["Sam", "Sam\u{2800}", "\u{2800}"]
+}
+
 test "a name can't turn the text after it around" { expect names_given(["\u{202e}nnA"]) == ["nnA"] }
 
 // Parts of a name, and how each looks on a page.

@@ -61,7 +61,7 @@ These are also checked on every save. When a new release starts, it checks all t
 - A match can be opened by its flock and by the sheep that were sent home and haven't left, and by nobody else. They're sent its sheep and its fences just as they're saved.
 
 **That nobody else learns what a choice or a standby is** before it's played (src/secrecy.stet and src/access.stet):
-- Whatever another sheep has chosen, and whatever its standby is, you're sent the same match, invitation, lists of matches and time left. The same moves are refused too, for the same reasons. That includes choices that were set aside, and holds even if you were sent home.
+- Whatever another sheep has chosen, and whatever its standby is, you're sent the same match, invitation, lists of matches and deadlines. The same moves are refused too, for the same reasons. That includes choices that were set aside, and holds even if you were sent home.
 - Joining, changing a standby, setting the number of fences, adding a farm sheep, taking back, leaving and sending home save nothing that depends on a secret choice or a saved standby.
 - A choice that isn't the last is saved in one private place, and taking it back removes it. Nothing else is saved, apart from a new deadline if it ends a nap. Changing a standby saves only that standby.
 - Apart from the checks on saved data, only three functions can read a choice or a standby. Two show you your own. The third reveals a fence's choices, exactly when every person has chosen or the fence is due. Only choosing and a deadline call it, and the other files' queries and mutations can't set off either, even on a copy of the data.
@@ -70,22 +70,25 @@ These are also checked on every save. When a new release starts, it checks all t
 **Where the proofs stop:**
 - They trust Stet's store, and that sign-in found the right person. A server that's full, or is called too quickly, refuses calls that they say are accepted.
 - Apart from the waves, they're about calls that finish. They don't rule out a panic, which would save nothing.
-- They cover what a reply says, and not when it comes. So they don't hide *that* a standby was changed, and on a quiet server a determined player can tell (REVIEWS.md).
-- The proofs of secrecy cover the queries and mutations that src/secrecy.stet lists, which leaves out those for accounts and the one that tells the server's time. List each new one there, since code that can't read a choice can still test a guess at it with `==`.
+- They cover what a reply says, and not when it comes. That a change of standby brings nobody an early reply is only tested.
+- The proofs of secrecy cover the queries and mutations that src/secrecy.stet lists, and the reply that tells the server's time. That leaves out those for accounts. List each new one there, since code that can't read a choice can still test a guess at it with `==`.
 - The server's files aren't encrypted, so whoever can read them can read every choice and standby.
 
 ## What's only tested
 - That nothing else gives a choice or a standby away, such as the account routes, or what's saved by hosting, starting, a rematch or playing a fence. Scenes are played with two different secrets, comparing all that the others are sent. They cover a first fence, a later one with farm sheep, the last sheep to choose, a sheep that was sent home, and choices that were replaced, taken back or set aside. They also cover a standby that was changed, that a deadline didn't need, or that went with a leaver or into a rematch. An open page is sent nothing when someone else changes theirs.
+- That a change of standby can't be told from when replies come. A rival follows every route that can be followed, with and without changes, and has to hear the same at the same times (src/following.tests).
+- That the pick or the standby on the page is the one that's saved, on a bad connection too, and that a second tap takes nothing back (src/locking_in.tests).
+- That the countdown keeps to what "Timed matches" says of a slow connection, through drawn spells of slow requests, slow or lost replies and outages (src/slow_clock.tests).
 - That the whole server follows the rules without panicking. Generated moves are played on it and on a plain model of a match, with and without a clock (src/routes.tests).
 - That joining, hosting and adding a farm sheep are accepted when they should be, that a new match has the clock and the number of fences that its host picked, who takes over as host, the farm sheep's temperaments, rematches and the standbys that they bring, and what the home screen lists, in what order. The clover that's drawn is proved to be in range, but posting it for the right flock is only tested.
 - The limits on a person's matches, which are also checked on every save, and on the pace of their calls.
 - That a flock's names can be told apart, that the menu offers just the sheep that can be sent home, and that the warning before a sheep goes is true.
 - Accounts, and what happens in races, lost replies, crashes and restarts. That only staff can set someone else's name is also checked on every save.
-- Everything that the page shows, including which fences it counts in the standings, the time left on a device whose clock is wrong, the warning in the last ten seconds, that a "Dozed" mark covers no sheep, name or choice, and that an open fence fits a window of 1280x800 or 390x800.
+- Everything that the page shows, including which fences it counts in the standings, the time left on a device whose clock is wrong, the warning in the last ten seconds, that a "Dozed" mark covers no sheep, name or choice, and that an open fence fits a window of 1280x800 or 390x800, with a touch screen and the longest names and title too.
 
 ## Reading the code
 - share/ has the game, which the server and the page both use. Start at stampede.stet and fence.stet.
-- src/ is the server. state.stet has the saved data, valid_rows.stet says what's always true of it, match_rules.stet says how it may change, and access.stet says who may see and do what. deadlines.stet acts when time runs out.
+- src/ is the server. state.stet has the saved data, valid_rows.stet says what's always true of it, match_rules.stet says how it may change, and access.stet says who may see and do what. deadlines.stet tells the page the time, and acts when it runs out.
 - site/ is the page, which starts in site/src/app.stet.
 
 The page uses Stet's look, data tables, tabs, menus, dialogs, toasts, avatars and icons. The meadow is drawn by hand, since no part draws one. The countdown doesn't use widgets/relative_time, which goes by the device's clock.

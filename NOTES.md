@@ -1,7 +1,7 @@
 # Notes
 
 ## Open questions
-None.
+- **Should a leaving be able to shorten a fence?** Today it can, during a fence's 20 extra seconds. No page can know at once that it has been cut off, so one that misses such a leaving shows the old time for up to two seconds, and then none. That's the one gap in rule 26, and only a change to the rules of play would close it.
 
 ## Rules that must always hold
 ### The game

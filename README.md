@@ -15,7 +15,7 @@ With no clock, the host can send home a person who has kept the flock waiting fo
 
 The server keeps the time, so fences are played with every page closed, and a restart keeps each deadline.
 
-**On a slow connection,** the countdown may show up to three seconds too little, or "…" in place of a time. Within five seconds of the connection being good again, it's right to a second. A slow request or reply never makes it show over a second too much, with one limit. A sheep that leaves in a fence's 20 extra seconds shortens that fence, and a page that has just been cut off can show the old time for two seconds more, before it shows none.
+**On a slow connection,** the countdown may show too little time, or "…" in place of one, as it does if no reply comes within three seconds. Within five seconds of the connection being good again, it's right to a second. A slow request or reply never makes it show over a second too much, with one limit. A sheep that leaves in a fence's 20 extra seconds shortens that fence, and a page that has just been cut off can show the old time for two seconds more, before it shows none.
 
 **A change of standby** neither alters another player's replies nor brings one early. The app doesn't hide how busy the server is, and any save makes it a little busier.
 

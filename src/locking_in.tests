@@ -1,6 +1,6 @@
 // The choice that's played is the one that its owner's page showed.
 import test_server { NetworkMode }
-import test_tabs { BrowserTab, css }
+import test_tabs { BrowserTab, css, role }
 import server/scenarios { wait }
 import ../share/standby { Standby }
 import ./account { joined }
@@ -18,7 +18,8 @@ with scenarios, test_tabs
 // A person can press a control that's disabled, to no effect, but a test's click can't.
 fn try_to_click(tab: BrowserTab, label: Str) {
   is_busy = tab.count(css("button[aria-busy=true]", text: label)) > 0
-  if tab.is_visible(label) and tab.is_enabled(label) and not is_busy { tab.click(label) }
+  button = role(:button, label)
+  if tab.is_visible(button) and tab.is_enabled(button) and not is_busy { tab.click(button) }
 }
 
 fn highlighted(tab: BrowserTab) -> List<Text> {
@@ -222,7 +223,7 @@ test "no press undoes a choice for two seconds after it shows as locked in, and 
     for _ in 0..2 {
       if is_slow { tab.set_network(:late_request(1.5s)) }
       lock_in(tab, "Never")
-      while not tab.is_visible("Your choice is locked in.") { wait(10ms) }
+      while not tab.is_visible("Your choice is locked in.") { wait(50ms) }
       shown = Clock.now()
       wait(Duration.from_ms(delay))
       for label in tab.texts(css("[role=tabpanel] button")) { try_to_click(tab, label) }

@@ -1,15 +1,4 @@
-const names: [Str] = ["Ann", "Bo", "Cy", "Di", "Ed"]
-
-pub fn flock_of(size: Int) -> List<Sheep> {
-  List.filled_by(size, i => Sheep { id: names[i].lower_ascii(), name: names[i], color: i })
-}
-
-// The choices are Ann's, Bo's, Cy's and so on.
-pub fn fence_with(near: Size, far: Size, choices: [Int]) -> Fence {
-  flock = flock_of(choices.size)
-  picks = List.filled_by(choices.size, i => Pick { sheep: flock[i], waits_for: choices[i] })
-  Fence { pasture: Pasture { near, far }, picks }
-}
+import ./helpers { fence_with }
 
 test "each side is divided evenly, the remainders are discarded, and the leader pays" {
   outcome = fence_with(9, 17, [0, 1, 2, 4, 5]).outcome()

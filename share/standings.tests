@@ -1,4 +1,4 @@
-import ./fence { fence_with, flock_of }
+import ./helpers { fence_with, flock_of }
 
 fn summary(standings: [Standing]) -> List<Text> {
   standings.map(it => "{it.place} {it.sheep.name} {it.total}")

@@ -3,11 +3,11 @@ import server/request_search
 import server/scenarios { anonymous, wait }
 import server/two_worlds
 import ./account { joined, signed_in, use_password_routes }
-import ./choices { make_choice, make_choices }
-import ./lobby { board_of, gathered, started }
+import ./choices
+import ./helpers { board_of, gathered, gathered_timed, make_choice, make_choices, started }
+import ./lobby
 import ./main { play }
 import ./people { invited }
-import ./timed_matches { gathered_timed }
 import ./leaving
 import ./standbys
 

@@ -4,9 +4,8 @@ import test_tabs { BrowserTab, css, open_blank_tab, open_tab }
 import server/scenarios { TestClient, wait }
 import ../share/fence { Pasture }
 import ./account { joined }
-import ./choices { lock_in, make_choice, make_choices, posted_clover }
-import ./leaving { walk_off }
-import ./lobby { gathered, started }
+import ./helpers { gathered, lock_in, make_choice, make_choices, posted_clover, started, walk_off }
+import ./lobby
 import ./main { play }
 import ./matches
 
@@ -152,22 +151,6 @@ test "a long match with long names fits a phone" {
 }
 
 // ## Fitting the window
-
-// Opens a person's page in a window that's 800 high.
-pub fn on_device(
-  person: TestClient,
-  address: Str,
-  width: Int,
-  has_touch_screen: Bool,
-) -> BrowserTab {
-  // Only a blank tab can be given a touch screen, so this one just brings the cookies.
-  person.open_tab("/how-to-play", browser: "device").close()
-  tab = open_blank_tab("device")
-  if has_touch_screen { tab.add_touch_screen() }
-  tab.resize(width, 800)
-  tab.visit(address)
-  tab
-}
 
 // How many of these are whole in the window, and not behind its bars or any of the `covers`.
 pub fn count_in_view(tab: BrowserTab, selector: Str, width: Int, covers: [Str] = []) -> Int {

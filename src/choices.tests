@@ -3,23 +3,12 @@ import test_tabs { BrowserTab, css }
 import server/scenarios { TestClient, kill, start, wait }
 import ../share/fence { Pasture }
 import ./account { joined }
-import ./lobby { board_of, gathered, started }
+import ./helpers {
+  board_of, gathered, lock_in, make_choice, make_choices, posted_clover, revealed, started,
+}
 import ./main { play }
 
 with scenarios
-
-pub fn make_choice(person: TestClient, code: Str, waits_for: Int) {
-  person.send(Server.choices.choose(code, board_of(person, code).turn, waits_for))
-}
-
-pub fn make_choices(people: [TestClient], code: Str, choices: [Int]) {
-  for i, person in people { make_choice(person, code, choices[i]) }
-}
-
-// The choices at each fence that has been played.
-pub fn revealed(person: TestClient, code: Str) -> List<List<Int>> {
-  board_of(person, code).played.map(fence => fence.picks.map(pick => pick.waits_for))
-}
 
 test "the choices are revealed with the last one, however long that takes" {
   play(() => {
@@ -133,16 +122,6 @@ test "the last choice counts once, even if the server crashes or its disk fails"
 }
 
 // ## Through the page
-
-pub fn lock_in(tab: BrowserTab, choice: Str) {
-  tab.click(choice)
-  tab.click("Lock it in")
-}
-
-pub fn posted_clover(person: TestClient, code: Str) -> Pasture {
-  :choosing(pasture) = board_of(person, code).stage else panic("no fence is open")
-  pasture
-}
 
 test "the open fence shows its clover, and what each side would pay" with test_tabs {
   play(() => {

@@ -4,14 +4,14 @@ import server/scenarios { host, kill, start, wait }
 import ../share/standby { Standby }
 import ./account { joined }
 import ./board { count_in_view, expect_fence_in_view }
-import ./choices { lock_in, make_choice, make_choices, revealed }
-import ./deadlines { deadline_of, wait_until }
-import ./leaving { walk_off }
-import ./lobby { board_of, started }
+import ./helpers {
+  ann_bo_and_cy, board_of, deadline_of, gathered_timed, lock_in, make_choice, make_choices,
+  revealed, started, wait_until, walk_off,
+}
+import ./lobby
 import ./main { play }
 import ./matches
 import ./standbys
-import ./timed_matches { ann_bo_and_cy, gathered_timed }
 
 with scenarios, test_tabs
 

@@ -3,34 +3,23 @@ import tasks
 import server/scenarios { TestClient, kill, move_clock, start, wait }
 import ../share/fence { Pasture }
 import ./account { joined }
-import ./choices { make_choice, make_choices, posted_clover, revealed }
-import ./leaving { walk_off }
-import ./lobby { board_of }
+import ./choices
+import ./helpers {
+  ann_bo_and_cy, board_of, deadline_of, dozers, gathered_timed, make_choice, make_choices,
+  posted_clover, revealed, send_home, wait_until, walk_off,
+}
+import ./leaving
+import ./lobby
 import ./main { play }
-import ./sending_home { send_home }
 import ./standbys
-import ./timed_matches { ann_bo_and_cy, gathered_timed }
 
 with scenarios
 
 const too_late = "Too late. Time ran out at that fence."
 
-pub fn deadline_of(person: TestClient, code: Str) -> Moment {
-  board_of(person, code).deadline else panic("the clock is running")
-}
-
-// Each call takes a little time, so this goes by the clock and doesn't add up waits.
-pub fn wait_until(time: Moment) { wait(time - Clock.now()) }
-
 // To the nearest second.
 fn seconds_left(person: TestClient, code: Str) -> Int {
   ((deadline_of(person, code) - Clock.now()).ms() + 500) / 1000
-}
-
-// Who is marked at each fence.
-pub fn dozers(person: TestClient, code: Str) -> List<List<Text>> {
-  board_of(person, code).played
-    .map(fence => fence.picks.filter(it => it.has_dozed).map(it => it.sheep.name))
 }
 
 test "at the deadline, a sheep with no choice in plays its standby" {

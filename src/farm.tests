@@ -1,9 +1,8 @@
 import test_tabs { css }
 import server/scenarios { wait }
 import ./account { joined }
-import ./choices { lock_in, make_choice, revealed }
-import ./leaving { walk_off }
-import ./lobby { board_of, gathered }
+import ./helpers { board_of, gathered, lock_in, make_choice, revealed, walk_off }
+import ./lobby
 import ./main { play }
 
 test "a farm sheep only makes a choice that a person could" {

@@ -5,14 +5,12 @@ import ../share/fence_clock { FenceClock }
 import ../share/limits { Title }
 import ../share/standby { Standby }
 import ./account { joined_as }
-import ./board { count_in_view, expect_fence_in_view, on_device }
-import ./choices { make_choice, make_choices }
+import ./board { count_in_view, expect_fence_in_view }
 import ./countdown { expect_time_in_view }
-import ./leaving { walk_off }
-import ./lobby { board_of }
+import ./helpers { board_of, make_choice, make_choices, on_device, send_home, walk_off }
+import ./lobby
 import ./main { play }
 import ./matches
-import ./sending_home { send_home }
 import ./rematch
 
 with scenarios, test_tabs

@@ -2,11 +2,9 @@
 import tasks
 import server/scenarios { TestClient, served_routes }
 import ../share/standby { Standby }
-import ./deadlines { wait_until }
-import ./lobby { board_of }
+import ./helpers { ann_bo_and_cy, board_of, wait_until }
 import ./main { play }
 import ./standbys
-import ./timed_matches { ann_bo_and_cy }
 
 with scenarios
 

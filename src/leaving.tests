@@ -3,17 +3,15 @@ import test_tabs { BrowserTab, css }
 import server/scenarios { TestClient, wait }
 import ./account { joined }
 import ./board { Board }
-import ./choices { lock_in, make_choice, make_choices, revealed }
-import ./lobby { board_of, gathered, started }
+import ./choices
+import ./helpers {
+  board_of, gathered, lock_in, make_choice, make_choices, revealed, send_home, started, walk_off,
+}
+import ./lobby
 import ./main { play }
-import ./sending_home { send_home }
 import ../share/sheep { FarmSheep }
 
 with scenarios
-
-pub fn walk_off(person: TestClient, code: Str) {
-  person.send(Server.leaving.leave(code, board_of(person, code).turn))
-}
 
 test "sending the last undecided sheep home reveals nothing, and the rest choose again" {
   play(() => {

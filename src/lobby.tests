@@ -2,28 +2,12 @@ import tasks
 import test_tabs { css, open_tab }
 import server/scenarios { TestClient, anonymous, checkpoint, wait }
 import ./account { join_by_form, joined, mailed_code, signed_in }
-import ./board { Board }
+import ./helpers { board_of, gathered, started }
 import ./main { play, play_at_usual_pace }
-import ./matches
 import ./people
 import ./reset
 
 with scenarios
-
-// The first person hosts a match called Friday, and the rest join it. Returns its code.
-pub fn gathered(people: [TestClient], fence_count: FenceCount = 2) -> Text {
-  code = people[0].send(Server.matches.host("Friday", fence_count))
-  for person in people[1..] { person.send(Server.lobby.join(code)) }
-  code
-}
-
-pub fn started(people: [TestClient], fence_count: FenceCount = 2) -> Text {
-  code = gathered(people, fence_count)
-  people[0].send(Server.lobby.start(code))
-  code
-}
-
-pub fn board_of(person: TestClient, code: Str) -> Board { person.send(Server.board.of_match(code)) }
 
 test "joining twice makes one sheep, and a wrong code is explained" {
   play(() => {

@@ -4,13 +4,13 @@ import test_tabs { BrowserTab, css, role }
 import server/scenarios { wait }
 import ../share/standby { Standby }
 import ./account { joined }
-import ./board { on_device }
-import ./choices { lock_in, make_choice, make_choices, revealed }
-import ./deadlines { wait_until }
-import ./lobby { board_of, started }
+import ./helpers {
+  ann_bo_and_cy, board_of, gathered_timed, lock_in, make_choice, make_choices, on_device, revealed,
+  started, wait_until,
+}
+import ./lobby
 import ./main { play }
 import ./matches
-import ./timed_matches { ann_bo_and_cy, gathered_timed }
 import ./leaving
 
 with scenarios, test_tabs

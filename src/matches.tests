@@ -1,12 +1,11 @@
 import test_tabs { css }
 import server/scenarios { TestClient, anonymous, kill, start, wait }
 import ./account { joined }
-import ./choices { make_choices, posted_clover }
-import ./leaving { walk_off }
-import ./lobby { gathered, started }
+import ./choices
+import ./helpers { gathered, make_choices, posted_clover, send_home, started, walk_off }
+import ./lobby
 import ./main { play, play_at_usual_pace }
 import ./rematch
-import ./sending_home { send_home }
 
 with scenarios
 

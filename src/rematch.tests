@@ -2,8 +2,8 @@ import tasks
 import test_tabs { css }
 import server/scenarios { TestClient, wait }
 import ./account { joined }
-import ./choices { make_choices }
-import ./lobby { board_of, gathered, started }
+import ./helpers { board_of, gathered, make_choices, started }
+import ./lobby
 import ./main { play }
 import ./leaving
 

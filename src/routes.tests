@@ -4,9 +4,9 @@
 import server/scenarios { Reply, TestClient, kill, start, wait }
 import ../share/standby { Standby }
 import ./account { joined }
-import ./lobby { board_of, gathered }
+import ./helpers { board_of, gathered, gathered_timed, send_home }
+import ./lobby
 import ./main { play }
-import ./timed_matches { gathered_timed }
 
 with scenarios
 

@@ -2,15 +2,16 @@
 import test_tabs { BrowserTab, css }
 import server/scenarios { TestClient, kill, start, wait }
 import ./account { joined }
-import ./choices { make_choice, make_choices, posted_clover, revealed }
-import ./deadlines { deadline_of, dozers, wait_until }
-import ./leaving { walk_off }
-import ./lobby { board_of }
+import ./choices
+import ./helpers {
+  board_of, deadline_of, dozers, gathered_timed, make_choice, make_choices, posted_clover, revealed,
+  wait_until, walk_off,
+}
+import ./lobby
 import ./main { play }
 import ./matches
 import ./rematch
 import ./standbys
-import ./timed_matches { gathered_timed }
 
 with scenarios
 

@@ -4,12 +4,14 @@
 import server/scenarios { Reply, TestClient, anonymous, wait }
 import server/two_worlds
 import ./account { joined, signed_in, use_password_routes }
-import ./choices { make_choice, make_choices, revealed }
-import ./leaving { walk_off }
-import ./lobby { board_of, gathered, started }
+import ./choices
+import ./helpers {
+  ann_bo_and_cy, board_of, gathered, gathered_timed, make_choice, make_choices, revealed, send_home,
+  started, walk_off,
+}
+import ./leaving
+import ./lobby
 import ./main { play }
-import ./sending_home { send_home }
-import ./timed_matches { ann_bo_and_cy, gathered_timed }
 import ./standbys
 
 with scenarios

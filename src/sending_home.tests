@@ -5,9 +5,13 @@ import server/scenarios { TestClient, move_clock, wait }
 import ../share/sheep { FarmSheep }
 import ../share/standings
 import ./account { joined }
-import ./choices { make_choice, make_choices, posted_clover, revealed }
-import ./leaving { walk_off }
-import ./lobby { board_of, gathered, started }
+import ./choices
+import ./helpers {
+  board_of, gathered, make_choice, make_choices, posted_clover, revealed, send_home, started,
+  walk_off,
+}
+import ./leaving
+import ./lobby
 import ./main { play }
 import ./matches
 import ./rematch
@@ -15,12 +19,6 @@ import ./rematch
 with scenarios
 
 const too_soon = "The flock has two minutes to choose, and they aren't up yet."
-
-pub fn send_home(host: TestClient, code: Str, name: Str) {
-  seen = board_of(host, code)
-  sheep = seen.flock.first_where(it => it.name == name) else panic("it's in the flock")
-  host.send(Server.leaving.send_home(code, seen.turn, sheep.id))
-}
 
 // Ann leads at two of three fences, which puts her two points behind Bo and Cy. Only Bo has chosen
 // at the third.

@@ -3,12 +3,9 @@ import test_server { NetworkMode }
 import test_tabs { BrowserTab, css }
 import server/scenarios { wait }
 import ./account { joined }
-import ./choices { make_choice, make_choices }
-import ./deadlines { deadline_of, wait_until }
-import ./leaving { walk_off }
+import ./helpers { ann_bo_and_cy, deadline_of, gathered_timed, make_choice, make_choices, walk_off }
 import ./lobby
 import ./main { play }
-import ./timed_matches { ann_bo_and_cy, gathered_timed }
 
 with scenarios, test_tabs
 

@@ -1,7 +1,8 @@
 // These tests break each of the rules and invariants on purpose. The mutations never do, so nothing
 // else would notice if a rule were weakened or removed.
-import ../share/fence { Fence, Pasture, Pick, fence_with, flock_of }
+import ../share/fence { Fence, Pasture, Pick }
 import ../share/fence_clock { FenceClock }
+import ../share/helpers { fence_with, flock_of }
 import ../share/sheep { FarmSheep }
 import ../share/standings { SentHome }
 import ./game { Stage }

@@ -2,46 +2,19 @@
 import test_tabs { css, open_tab }
 import server/scenarios { Reply, TestClient, stored_rows, wait }
 import ../share/fence_clock { FenceClock }
-import ../share/standby { Standby }
 import ./account { joined }
-import ./choices { make_choice, make_choices }
-import ./leaving { walk_off }
-import ./lobby { board_of, gathered }
+import ./helpers {
+  ann_bo_and_cy, board_of, gathered, gathered_timed, make_choice, make_choices, send_home, walk_off,
+}
+import ./lobby
 import ./main { play }
-import ./sending_home { send_home }
 import ./matches
 import ./rematch
 import ./standbys
-import ../share/limits { FenceCount }
 
 with scenarios
 
 const needs_standby = "Pick a standby, for any fence that you miss."
-const usual_standbys: [Standby] = [:stay_put, :lead, :follow]
-
-// The first person hosts and the rest join, taking the usual standbys in turn. Returns the code.
-pub fn gathered_timed(
-  people: [TestClient],
-  clock: FenceClock = :half_minute,
-  fence_count: FenceCount = 3,
-) -> Text {
-  code = people[0].send(Server.matches.host("Friday", fence_count, clock, usual_standbys[0]))
-  for i in 1..people.size {
-    people[i].send(Server.lobby.join(code, usual_standbys[i % 3]))
-  }
-
-  code
-}
-
-// The ticket's usual match, which has just started.
-pub fn ann_bo_and_cy(
-  clock: FenceClock = :half_minute,
-) -> (TestClient, TestClient, TestClient, Text) {
-  (ann, bo, cy) = (joined("Ann"), joined("Bo"), joined("Cy"))
-  code = gathered_timed([ann, bo, cy], clock)
-  ann.send(Server.lobby.start(code))
-  (ann, bo, cy, code)
-}
 
 // Sends what the page's types wouldn't let it.
 fn post_raw(person: TestClient, call: Str, fields: [Str]) -> Reply {

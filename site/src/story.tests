@@ -1,4 +1,5 @@
-import ../../share/fence { fence_with, share }
+import ../../share/fence { share }
+import ../../share/helpers { fence_with }
 
 test "each kind of ending has its headline" {
   (choices, start) = each(

@@ -4,8 +4,7 @@ import server/scenarios { anonymous, wait }
 import server/two_worlds
 import ./account { joined, signed_in, use_password_routes }
 import ./choices
-import ./helpers { board_of, gathered, gathered_timed, make_choice, make_choices, started }
-import ./lobby
+import ./helpers { board_of, gathered, make_choice, make_choices, started }
 import ./main { play }
 import ./people { invited }
 import ./leaving
@@ -95,16 +94,13 @@ fn set_up_users(name: Str) -> Customer {
   make_choices([user, friend], started([user, friend], fence_count: 1), [0, 1])
 
   // The last person leaves a match that has a farm sheep, and one that was sent home.
-  given_up = gathered([user, friend])
-  user.send(Server.lobby.add_farm_sheep(given_up, :dolly))
-  user.send(Server.lobby.start(given_up))
+  given_up = started([user, friend], farm_sheep: [:dolly])
   wait(2m)
   user.send(Server.leaving.send_home(given_up, 1, board_of(friend, given_up).my_id))
   user.send(Server.leaving.leave(given_up, 2, to_keep_place: true))
 
   // A fence of a timed match is played at its deadline, and the next is left with a choice in.
-  timed = gathered_timed([user, friend, leaver])
-  user.send(Server.lobby.start(timed))
+  timed = started([user, friend, leaver], fence_count: 3, clock: :half_minute)
   user.send(Server.standbys.change(timed, :follow))
   make_choice(friend, timed, 0)
   wait(32s)

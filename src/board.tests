@@ -3,11 +3,12 @@
 import test_tabs { BrowserTab, css, open_blank_tab, open_tab }
 import server/scenarios { TestClient, wait }
 import ../share/fence { Pasture }
+import ../share/limits { Title }
 import ./account { joined }
-import ./helpers { gathered, lock_in, make_choice, make_choices, posted_clover, started, walk_off }
-import ./lobby
+import ./helpers {
+  crowd_of, gathered, lock_in, make_choice, make_choices, posted_clover, started, walk_off,
+}
 import ./main { play }
-import ./matches
 
 with scenarios, test_tabs
 
@@ -178,7 +179,7 @@ test "a flock of 12 sees the title, the clover and every choice without scrollin
   set_time_limit(2m)
   width = each(1280, 390)
   play(() => {
-    people = List.filled_by(12, i => joined("sheep{i}"))
+    people = crowd_of(12)
     tab = people[0].open_tab("/matches/{gathered(people, fence_count: 5)}")
     tab.resize(width, 800)
     tab.click("Start the match")
@@ -189,11 +190,10 @@ test "a flock of 12 sees the title, the clover and every choice without scrollin
 test "every fence opens with all that it takes to choose in view, in any flock" {
   set_time_limit(5m)
   (width, sheep_count) = (each(1280, 390), each(3, 6, 9, 12))
-  title = each("Friday", "The grand autumn championship of the Lower Meadow flock 2027")
+  title: Title = each("Friday", "The grand autumn championship of the Lower Meadow flock 2027")
   play(() => {
-    people = List.filled_by(sheep_count, i => joined("sheep{i}"))
-    code = people[0].send(Server.matches.host(title, 12))
-    for person in people[1..] { person.send(Server.lobby.join(code)) }
+    people = crowd_of(sheep_count)
+    code = gathered(people, fence_count: 12, title: title)
     tab = people[0].open_tab("/matches/{code}")
     tab.resize(width, 800)
     tab.click("Start the match")

@@ -1,16 +1,16 @@
 // What the page shows of a timed match's clock.
 import test_tabs { BrowserTab, css }
 import server/scenarios { host, kill, start, wait }
+import ../share/limits { Title }
 import ../share/standby { Standby }
 import ./account { joined }
 import ./board { count_in_view, expect_fence_in_view }
 import ./helpers {
-  ann_bo_and_cy, board_of, deadline_of, gathered_timed, lock_in, make_choice, make_choices,
-  revealed, started, wait_until, walk_off,
+  board_of, crowd_of, deadline_of, gathered, lock_in, make_choice, make_choices, revealed, started,
+  timed_trio, wait_until, walk_off,
 }
 import ./lobby
 import ./main { play }
-import ./matches
 import ./standbys
 
 with scenarios, test_tabs
@@ -22,7 +22,7 @@ fn clock_bar(tab: BrowserTab) -> List<Text> { tab.texts(css(".clock-bar")) }
 
 test "the time left counts down, also while an earlier fence is being watched" {
   play(() => {
-    (ann, bo, _, code) = ann_bo_and_cy()
+    (ann, bo, _, code) = timed_trio()
     deadline = deadline_of(ann, code)
     tab = bo.open_tab("/matches/{code}")
     make_choice(ann, code, 0)
@@ -37,8 +37,9 @@ test "the time left counts down, also while an earlier fence is being watched" {
 
 test "the home screen counts down each timed match, and no other" {
   play(() => {
-    (ann, bo, _, code) = ann_bo_and_cy(:one_day)
-    (deadline, quick) = (deadline_of(ann, code), gathered_timed([ann, bo]))
+    (ann, bo, _, code) = timed_trio(:one_day)
+    deadline = deadline_of(ann, code)
+    quick = gathered([ann, bo], fence_count: 3, clock: :half_minute)
     untimed = started([ann, bo])
     tab = bo.open_tab("/")
     wait_until(deadline - 24h + 100s)
@@ -55,7 +56,7 @@ test "the home screen counts down each timed match, and no other" {
 
 test "the match and the home screen say that the flock is napping, until a choice wakes it" {
   play(() => {
-    (ann, bo, _, code) = ann_bo_and_cy()
+    (ann, bo, _, code) = timed_trio()
     (home, tab) = (ann.open_tab("/"), bo.open_tab("/matches/{code}"))
     tab.click("After 2")
     wait(1m)
@@ -74,7 +75,7 @@ test "the match and the home screen say that the flock is napping, until a choic
 test "the last ten seconds stand out in the match and at home, and warn whoever has only picked" {
   (option, face) = each(("Lead", "0"), ("After 2", "2"), ("Never", "Never"))
   play(() => {
-    (ann, bo, _, code) = ann_bo_and_cy()
+    (ann, bo, _, code) = timed_trio()
     deadline = deadline_of(ann, code)
     (home, tab) = (ann.open_tab("/"), bo.open_tab("/matches/{code}"))
     wait_until(deadline - 11s)
@@ -95,7 +96,7 @@ test "the last ten seconds stand out in the match and at home, and warn whoever 
 
 test "a nap ends the hurry, and keeps what was picked" {
   play(() => {
-    (ann, _, _, code) = ann_bo_and_cy()
+    (ann, _, _, code) = timed_trio()
     tab = ann.open_tab("/matches/{code}")
     tab.click("After 2")
     wait(25s)
@@ -109,7 +110,7 @@ test "a nap ends the hurry, and keeps what was picked" {
 test "the time is right on a device whose clock is wrong" {
   error = each(1h, -1h)
   play(() => {
-    (ann, _, _, code) = ann_bo_and_cy()
+    (ann, _, _, code) = timed_trio()
     phone = host("phone")
     phone.move_clock(error)
     (home, tab) = phone.run_function(() => (ann.open_tab("/"), ann.open_tab("/matches/{code}")))
@@ -122,7 +123,7 @@ test "the time is right on a device whose clock is wrong" {
 
 test "the time goes on counting while the server is down" {
   play(() => {
-    (ann, _, _, code) = ann_bo_and_cy(:two_minutes)
+    (ann, _, _, code) = timed_trio(:two_minutes)
     (deadline, tab) = (deadline_of(ann, code), ann.open_tab("/matches/{code}"))
     wait(1s)
     kill()
@@ -136,7 +137,7 @@ test "the time goes on counting while the server is down" {
 
 test "someone whose choice is held up past the deadline is told why it didn't count" {
   play(() => {
-    (ann, bo, _, code) = ann_bo_and_cy()
+    (ann, bo, _, code) = timed_trio()
     make_choice(ann, code, 0)
     tab = bo.open_tab("/matches/{code}")
     wait_until(deadline_of(ann, code) - 2s)
@@ -150,7 +151,7 @@ test "someone whose choice is held up past the deadline is told why it didn't co
 
 test "an open page is sent nothing when someone else changes their standby" {
   play(() => {
-    (ann, _, cy, code) = ann_bo_and_cy(:two_minutes)
+    (ann, _, cy, code) = timed_trio(:two_minutes)
     tab = ann.open_tab(each("/", "/matches/{code}"))
     wait(3s)
     before = tab.received_text()
@@ -162,7 +163,7 @@ test "an open page is sent nothing when someone else changes their standby" {
 
 test "a fence marks who dozed, whenever it's watched" {
   play(() => {
-    (ann, bo, cy, code) = ann_bo_and_cy()
+    (ann, bo, cy, code) = timed_trio()
     make_choices([ann, bo], code, [0, 3])
     wait(32s)
     make_choices([ann, bo, cy, ann, bo, cy], code, [1; 6])
@@ -191,11 +192,10 @@ pub fn expect_time_in_view(tab: BrowserTab, width: Int) {
 test "a timed fence opens with the time left in view, beside all that it takes to choose" {
   set_time_limit(5m)
   (width, sheep_count) = (each(1280, 390), each(3, 12))
-  title = each("Friday", "The grand autumn championship of the Lower Meadow flock 2027")
+  title: Title = each("Friday", "The grand autumn championship of the Lower Meadow flock 2027")
   play(() => {
-    people = List.filled_by(sheep_count, i => joined("sheep{i}"))
-    code = people[0].send(Server.matches.host(title, 12, :half_minute, :lead))
-    for person in people[1..] { person.send(Server.lobby.join(code, :follow)) }
+    people = crowd_of(sheep_count)
+    code = gathered(people, fence_count: 12, title: title, clock: :half_minute)
     tab = people[0].open_tab("/matches/{code}")
     tab.resize(width, 800)
     tab.click("Start the match")
@@ -226,11 +226,10 @@ test "a timed fence opens with the time left in view, beside all that it takes t
 test "the warning of the last ten seconds is in view with the rest, and moves no choice" {
   set_time_limit(5m)
   width = each(1280, 390)
-  title = each("Friday", "The grand autumn championship of the Lower Meadow flock 2027")
+  title: Title = each("Friday", "The grand autumn championship of the Lower Meadow flock 2027")
   play(() => {
-    people = List.filled_by(12, i => joined("sheep{i}"))
-    code = people[0].send(Server.matches.host(title, 12, :half_minute, :stay_put))
-    for person in people[1..] { person.send(Server.lobby.join(code, :follow)) }
+    people = crowd_of(12)
+    code = gathered(people, fence_count: 12, title: title, clock: :half_minute)
     tab = people[0].open_tab("/matches/{code}")
     tab.resize(width, 800)
     tab.click("Start the match")
@@ -271,12 +270,11 @@ fn expect_marks_clear(tab: BrowserTab, width: Int, dozer_count: Int) {
 test "each dozer's mark shows, and covers no sheep, name or choice, on either side of the fence" {
   set_time_limit(5m)
   (width, sheep_count) = (each(1280, 390), each(4, 12))
-  title = "The grand autumn championship of the Lower Meadow flock 2027"
+  title: Title = "The grand autumn championship of the Lower Meadow flock 2027"
   play(() => {
     people = List.filled_by(sheep_count, i => joined("WoollyWanda{i}"))
-    code = people[0].send(Server.matches.host(title, 12, :half_minute, :lead))
-    for i in 1..sheep_count { people[i].send(Server.lobby.join(code, Standby.all[i % 4])) }
-    people[0].send(Server.lobby.start(code))
+    code =
+      started(people, fence_count: 12, title: title, clock: :half_minute, standbys: Standby.all)
     make_choice(people[0], code, sheep_count - 1)
     tab = people[0].open_tab("/matches/{code}")
     tab.resize(width, 800)

@@ -1,15 +1,14 @@
-// What happens when time runs out. These are the ticket's cases, and their edges.
+// What happens when time runs out.
 import tasks
 import server/scenarios { TestClient, kill, move_clock, start, wait }
 import ../share/fence { Pasture }
 import ./account { joined }
 import ./choices
 import ./helpers {
-  ann_bo_and_cy, board_of, deadline_of, dozers, gathered_timed, make_choice, make_choices,
-  posted_clover, revealed, send_home, wait_until, walk_off,
+  board_of, crowd_of, deadline_of, dozers, make_choice, make_choices, posted_clover, revealed,
+  send_home, started, timed_trio, wait_until, walk_off,
 }
 import ./leaving
-import ./lobby
 import ./main { play }
 import ./standbys
 
@@ -24,7 +23,7 @@ fn seconds_left(person: TestClient, code: Str) -> Int {
 
 test "at the deadline, a sheep with no choice in plays its standby" {
   play(() => {
-    (ann, bo, cy, code) = ann_bo_and_cy()
+    (ann, bo, cy, code) = timed_trio()
     (began, Pasture { near, far }) = (Clock.now(), posted_clover(ann, code))
     make_choices([ann, bo], code, [0, 3])
     wait_until(began + 29s)
@@ -39,7 +38,7 @@ test "at the deadline, a sheep with no choice in plays its standby" {
 
 test "the host dozes like anyone else, and a late choice counts nowhere" {
   play(() => {
-    (ann, bo, cy, code) = ann_bo_and_cy()
+    (ann, bo, cy, code) = timed_trio()
     (deadline, far) = (deadline_of(ann, code), posted_clover(ann, code).far)
     make_choices([cy, ann], code, [2, 1])
     wait_until(deadline - 10s)
@@ -57,7 +56,7 @@ test "the host dozes like anyone else, and a late choice counts nowhere" {
 
 test "a fence that's played early leaves no deadline behind, and the next gets 20 seconds more" {
   play(() => {
-    (ann, bo, cy, code) = ann_bo_and_cy()
+    (ann, bo, cy, code) = timed_trio()
     began = Clock.now()
     make_choices([ann, bo], code, [1, 1])
     wait_until(began + 10s)
@@ -74,7 +73,7 @@ test "a fence that's played early leaves no deadline behind, and the next gets 2
 
 test "a flock with no choice in naps, until a choice starts the clock afresh" {
   play(() => {
-    (ann, bo, cy, code) = ann_bo_and_cy()
+    (ann, bo, cy, code) = timed_trio()
     posted = posted_clover(ann, code)
     wait(1h)
     expect board_of(ann, code).is_napping and revealed(ann, code).is_empty()
@@ -100,7 +99,7 @@ test "a flock with no choice in naps, until a choice starts the clock afresh" {
 
 test "a sheep's leaving starts the clock afresh, and the standbys of the rest stay" {
   play(() => {
-    (ann, bo, cy, code) = ann_bo_and_cy()
+    (ann, bo, cy, code) = timed_trio()
     (began, near) = (Clock.now(), posted_clover(ann, code).near)
     make_choice(ann, code, 0)
     wait_until(began + 25s)
@@ -119,7 +118,7 @@ test "a sheep's leaving starts the clock afresh, and the standbys of the rest st
 
 test "leaving a later fence, napping or not, gives the rest the plain time" {
   play(() => {
-    (ann, bo, cy, code) = ann_bo_and_cy(:two_minutes)
+    (ann, bo, cy, code) = timed_trio(:two_minutes)
     make_choices([ann, bo, cy], code, [0, 1, 2])
     expect seconds_left(ann, code) == 140
     wait(each(1s, 1h))
@@ -132,7 +131,7 @@ test "leaving a later fence, napping or not, gives the rest the plain time" {
 
 test "a restart keeps a deadline, and one that passed meanwhile plays one fence" {
   play(() => {
-    (ann, _, _, code) = ann_bo_and_cy(:one_day)
+    (ann, _, _, code) = timed_trio(:one_day)
     make_choice(ann, code, 0)
     deadline = deadline_of(ann, code)
     wait(1h)
@@ -151,9 +150,8 @@ test "a restart keeps a deadline, and one that passed meanwhile plays one fence"
 
 test "a standby of Never stays put though 11 others jump, and a deadline can end the match" {
   play(() => {
-    people = List.filled_by(12, i => joined("sheep{i}"))
-    code = gathered_timed(people, fence_count: 1)
-    people[0].send(Server.lobby.start(code))
+    people = crowd_of(12)
+    code = started(people, fence_count: 1, clock: :half_minute)
     make_choices(people[1..], code, [0; 11])
     wait(32s)
     over = board_of(people[0], code)
@@ -165,9 +163,7 @@ test "a standby of Never stays put though 11 others jump, and a deadline can end
 test "farm sheep never doze, and don't keep a flock awake" {
   play(() => {
     (ann, bo) = (joined("Ann"), joined("Bo"))
-    code = gathered_timed([ann, bo])
-    ann.send(Server.lobby.add_farm_sheep(code, :bramble))
-    ann.send(Server.lobby.start(code))
+    code = started([ann, bo], clock: :half_minute, farm_sheep: [:bramble])
     wait(1m)
     expect board_of(ann, code).is_napping
     make_choice(bo, code, 1)
@@ -181,7 +177,7 @@ test "farm sheep never doze, and don't keep a flock awake" {
 // Moving the clock lets a call get in after the deadline, and before the job has noticed it.
 test "nothing that arrives after the deadline changes how the fence is played" {
   play(() => {
-    (ann, bo, _, code) = ann_bo_and_cy()
+    (ann, bo, _, code) = timed_trio()
     make_choice(ann, code, 2)
     (person, call, refusal) = each(
       (bo, Server.choices.choose(code, 1, 1), too_late),
@@ -200,7 +196,7 @@ test "nothing that arrives after the deadline changes how the fence is played" {
 
 test "a choice that arrives just as the flock falls asleep wakes it, and plays nobody's standby" {
   play(() => {
-    (ann, bo, _, code) = ann_bo_and_cy()
+    (ann, bo, _, code) = timed_trio()
     move_clock(30s)
     expect not board_of(ann, code).is_napping
     make_choice(bo, code, 1)
@@ -215,7 +211,7 @@ test "calls that race a deadline each count in full, or are refused" {
   set_time_limit(2m)
   head_start = each(0ms, 1ms, 3ms, 20ms)
   play(() => {
-    (ann, bo, cy, code) = ann_bo_and_cy()
+    (ann, bo, cy, code) = timed_trio()
     make_choice(ann, code, 0)
     racing = [
       ann.new_call(Server.choices.choose(code, 1, 1)),
@@ -240,7 +236,7 @@ test "calls that race a deadline each count in full, or are refused" {
 test "a deadline plays its fence once, even if the server crashes or its disk fails" {
   set_time_limit(2m)
   play(() => {
-    (ann, _, _, code) = ann_bo_and_cy()
+    (ann, _, _, code) = timed_trio()
     make_choice(ann, code, 2)
     wait(29s)
     simulate(() => wait(3s))

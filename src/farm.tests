@@ -1,7 +1,7 @@
 import test_tabs { css }
 import server/scenarios { wait }
 import ./account { joined }
-import ./helpers { board_of, gathered, lock_in, make_choice, revealed, walk_off }
+import ./helpers { board_of, gathered, lock_in, make_choice, revealed, started, walk_off }
 import ./lobby
 import ./main { play }
 
@@ -50,8 +50,7 @@ test "only the host adds a farm sheep, once, and the fence still waits for every
 test "a farm sheep never becomes the host, or keeps a match going" with scenarios {
   play(() => {
     (ann, bo) = (joined("Ann"), joined("Bo"))
-    code = gathered([ann])
-    ann.send(Server.lobby.add_farm_sheep(code, :dolly))
+    code = gathered([ann], farm_sheep: [:dolly])
     bo.send(Server.lobby.join(code))
     ann.send(Server.lobby.start(code))
     make_choice(ann, code, 0)
@@ -81,9 +80,7 @@ test "clicking about at random never breaks the page" with scenarios, test_tabs 
   set_time_limit(2m)
   play(() => {
     ann = joined("Ann")
-    code = gathered([ann], fence_count: 3)
-    ann.send(Server.lobby.add_farm_sheep(code, :pip))
-    ann.send(Server.lobby.start(code))
+    code = started([ann], fence_count: 3, farm_sheep: [:pip])
     for _ in 0..each(0, 2, 3) { make_choice(ann, code, 0) }
     ann.open_tab("/matches/{code}").run_random_steps(40)
   })

@@ -3,14 +3,11 @@ import test_tabs { BrowserTab, css }
 import server/scenarios { TestClient, wait }
 import ../share/fence_clock { FenceClock }
 import ../share/limits { Title }
-import ../share/standby { Standby }
 import ./account { joined_as }
 import ./board { count_in_view, expect_fence_in_view }
 import ./countdown { expect_time_in_view }
-import ./helpers { board_of, make_choice, make_choices, on_device, send_home, walk_off }
-import ./lobby
+import ./helpers { board_of, make_choice, make_choices, on_device, send_home, started, walk_off }
 import ./main { play }
-import ./matches
 import ./rematch
 
 with scenarios, test_tabs
@@ -18,19 +15,11 @@ with scenarios, test_tabs
 const long_title = "The grand autumn championship of the Lower Meadow flock 2027"
 const longest_name = "Wolfeschlegelsteinhausen ".repeat(4)
 
-// The first of them hosts a match of 12 fences, and the second is the one who'll go.
-fn flock_of(size: Int, host_name: Str, leaver_name: Str) -> List<TestClient> {
+// The first of them will host, and the second is the one who'll go.
+fn named_people(size: Int, host_name: Str, leaver_name: Str) -> List<TestClient> {
   List.filled_by(size, i => {
     joined_as("sheep{i}", if i == 0 { host_name } else if i == 1 { leaver_name } else { "Sam" })
   })
-}
-
-fn started_as(people: [TestClient], title: Title, clock: FenceClock?) -> Text {
-  standby = clock.map(_ => Standby.lead)
-  code = people[0].send(Server.matches.host(title, 12, clock, standby))
-  for person in people[1..] { person.send(Server.lobby.join(code, standby)) }
-  people[0].send(Server.lobby.start(code))
-  code
 }
 
 fn expect_told_to_choose_afresh(tab: BrowserTab, width: Int) {
@@ -48,8 +37,8 @@ test "long names leave the clover in view, as a fence opens and after a leaving"
   )
 
   play(() => {
-    people = flock_of(12, host_name, leaver_name)
-    code = started_as(people, long_title, :two_minutes)
+    people = named_people(12, host_name, leaver_name)
+    code = started(people, fence_count: 12, title: long_title, clock: :two_minutes)
     tab = on_device(people[2], "/matches/{code}", width, has_touch_screen)
     expect_fence_in_view(tab, width, 12)
     expect_time_in_view(tab, width)
@@ -90,8 +79,8 @@ test "an open fence fits the window with the longest names and title, however th
   (width, piece) = (each(390, 1280), awkward_texts[each(0..awkward_texts.size)])
   play(() => {
     name = filled_with(piece, 100)
-    people = flock_of(12, name, name)
-    code = started_as(people, awkward_title(piece), :one_day)
+    people = named_people(12, name, name)
+    code = started(people, fence_count: 12, title: awkward_title(piece), clock: :one_day)
 
     // A touch screen leaves less room.
     tab = on_device(people[2], "/matches/{code}", width, has_touch_screen: true)
@@ -111,8 +100,9 @@ test "a sheep's going brings the fence back into view, for someone who had scrol
   (sheep_count, is_sent_home) = each((3, true), (7, false), (12, true), (12, false))
   play(() => {
     name = filled_with("W", 100)
-    people = flock_of(sheep_count, name, name)
-    code = started_as(people, awkward_title("W"), if is_sent_home { none } else { :two_minutes })
+    people = named_people(sheep_count, name, name)
+    clock: FenceClock? = if is_sent_home { none } else { :two_minutes }
+    code = started(people, fence_count: 12, title: awkward_title("W"), clock: clock)
     make_choices(people, code, List.filled(sheep_count, 1))
     make_choice(people[0], code, 1)
     if is_sent_home { wait(2m) }
@@ -134,8 +124,8 @@ test "a long name leaves the rest of a button or a menu's item in view, on a pho
   set_time_limit(5m)
   name = each("Alexandria Catherine Montgomery-Fitzgerald", filled_with("W", 100))
   play(() => {
-    people = flock_of(2, "Ann", name)
-    code = started_as(people, "Friday", none)
+    people = named_people(2, "Ann", name)
+    code = started(people, fence_count: 12)
     tab = on_device(people[0], "/matches/{code}", 390, has_touch_screen: true)
     tab.click("Match options")
     expect count_in_view(tab, ".reason", 390) == 1

@@ -2,7 +2,7 @@
 import tasks
 import server/scenarios { TestClient, served_routes }
 import ../share/standby { Standby }
-import ./helpers { ann_bo_and_cy, board_of, wait_until }
+import ./helpers { board_of, timed_trio, wait_until }
 import ./main { play }
 import ./standbys
 
@@ -71,7 +71,7 @@ fn overheard(
 test "whatever a rival follows, a change of standby neither alters a reply nor brings one early" {
   set_time_limit(2m)
   play(() => {
-    (_, bo, cy, code) = ann_bo_and_cy(:one_day)
+    (_, bo, cy, code) = timed_trio(:one_day)
     shapes: List<Text> = ["\{}", "\{\"code\":\"{code}\"}"]
     queries =
       served_routes().flat_map(((_, path)) => shapes.map(arguments => Query { path, arguments }))

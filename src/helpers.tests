@@ -4,7 +4,8 @@ import test_tabs { BrowserTab, open_blank_tab }
 import server/scenarios { TestClient, wait }
 import ../share/fence { Pasture }
 import ../share/fence_clock { FenceClock }
-import ../share/limits { FenceCount }
+import ../share/limits { FenceCount, Title }
+import ../share/sheep { FarmSheep }
 import ../share/standby { Standby }
 import ./account { joined }
 import ./board { Board }
@@ -17,42 +18,45 @@ import ./matches
 
 const usual_standbys: [Standby] = [:stay_put, :lead, :follow]
 
-// The first person hosts a match called Friday, and the rest join it. Returns its code.
-pub fn gathered(people: [TestClient], fence_count: FenceCount = 2) -> Text {
-  code = people[0].send(Server.matches.host("Friday", fence_count))
-  for person in people[1..] { person.send(Server.lobby.join(code)) }
+// The first person hosts a match, the rest join it, and then the farm sheep are added. If it has a
+// clock, the people take the standbys in turn. Returns its code.
+pub fn gathered(
+  people: [TestClient],
+  fence_count: FenceCount = 2,
+  title: Title = "Friday",
+  clock: FenceClock? = none,
+  standbys: [Standby] = usual_standbys,
+  farm_sheep: [FarmSheep] = [],
+) -> Text {
+  picked = List.filled_by(people.size, i => clock.map(_ => standbys[i % standbys.size]))
+  code = people[0].send(Server.matches.host(title, fence_count, clock, picked[0]))
+  for i in 1..people.size { people[i].send(Server.lobby.join(code, picked[i])) }
+  for sheep in farm_sheep { people[0].send(Server.lobby.add_farm_sheep(code, sheep)) }
   code
 }
 
-pub fn started(people: [TestClient], fence_count: FenceCount = 2) -> Text {
-  code = gathered(people, fence_count)
+// The same match, at its first fence.
+pub fn started(
+  people: [TestClient],
+  fence_count: FenceCount = 2,
+  title: Title = "Friday",
+  clock: FenceClock? = none,
+  standbys: [Standby] = usual_standbys,
+  farm_sheep: [FarmSheep] = [],
+) -> Text {
+  code = gathered(people, fence_count, title, clock, standbys, farm_sheep)
   people[0].send(Server.lobby.start(code))
   code
 }
 
-// The first person hosts and the rest join, taking the usual standbys in turn. Returns the code.
-pub fn gathered_timed(
-  people: [TestClient],
-  clock: FenceClock = :half_minute,
-  fence_count: FenceCount = 3,
-) -> Text {
-  code = people[0].send(Server.matches.host("Friday", fence_count, clock, usual_standbys[0]))
-  for i in 1..people.size {
-    people[i].send(Server.lobby.join(code, usual_standbys[i % 3]))
-  }
-
-  code
-}
-
-// The ticket's usual match, which has just started.
-pub fn ann_bo_and_cy(
-  clock: FenceClock = :half_minute,
-) -> (TestClient, TestClient, TestClient, Text) {
+// Ann, Bo and Cy at the first of three fences, with the standbys Never, Lead and Follow.
+pub fn timed_trio(clock: FenceClock = :half_minute) -> (TestClient, TestClient, TestClient, Text) {
   (ann, bo, cy) = (joined("Ann"), joined("Bo"), joined("Cy"))
-  code = gathered_timed([ann, bo, cy], clock)
-  ann.send(Server.lobby.start(code))
-  (ann, bo, cy, code)
+  (ann, bo, cy, started([ann, bo, cy], fence_count: 3, clock: clock))
 }
+
+// People called sheep0, sheep1 and so on.
+pub fn crowd_of(size: Int) -> List<TestClient> { List.filled_by(size, i => joined("sheep{i}")) }
 
 // ## Making moves
 

@@ -5,7 +5,8 @@ import ./account { joined }
 import ./board { Board }
 import ./choices
 import ./helpers {
-  board_of, gathered, lock_in, make_choice, make_choices, revealed, send_home, started, walk_off,
+  board_of, crowd_of, gathered, lock_in, make_choice, make_choices, revealed, send_home, started,
+  walk_off,
 }
 import ./lobby
 import ./main { play }
@@ -135,10 +136,7 @@ const deletes_it = "No other person is in it, so the match and its scores will b
 test "the last person in a match is told that leaving deletes it" with test_tabs {
   play(() => {
     ann = joined("Ann")
-    code = gathered([ann])
-    for sheep in [FarmSheep.pip, :dolly] { ann.send(Server.lobby.add_farm_sheep(code, sheep)) }
-
-    ann.send(Server.lobby.start(code))
+    code = started([ann], farm_sheep: [:pip, :dolly])
     tab = ann.open_tab("/matches/{code}")
     tab.click("Match options")
     tab.click("Leave this match")
@@ -201,13 +199,8 @@ test "a sheep's going does what the warning said, in any flock" with test_tabs {
   if person_count + farm_count < 2 or (way is :last_is_sent_home and person_count < 2) { return }
   has_watcher = each(false, true)
   play(() => {
-    people = List.filled_by(person_count + Int(has_watcher), i => joined("sheep{i}"))
-    code = gathered(people)
-    for sheep in FarmSheep.all[..farm_count] {
-      people[0].send(Server.lobby.add_farm_sheep(code, sheep))
-    }
-
-    people[0].send(Server.lobby.start(code))
+    people = crowd_of(person_count + Int(has_watcher))
+    code = started(people, farm_sheep: FarmSheep.all[..farm_count])
     if has_watcher {
       wait(2m)
       send_home(people[0], code, "sheep{person_count}")

@@ -2,7 +2,7 @@ import tasks
 import test_tabs { css, open_tab }
 import server/scenarios { TestClient, anonymous, checkpoint, wait }
 import ./account { join_by_form, joined, mailed_code, signed_in }
-import ./helpers { board_of, gathered, started }
+import ./helpers { board_of, crowd_of, gathered, started }
 import ./main { play, play_at_usual_pace }
 import ./people
 import ./reset
@@ -58,7 +58,7 @@ test "a stranger can't see or start a match, even if they're an admin" {
 
 test "of three people who race for the last place, one gets it" {
   play(() => {
-    people = List.filled_by(14, i => joined("sheep{i}"))
+    people = crowd_of(14)
     code = gathered(people[..11])
     replies = tasks.map_index(3, i => people[11 + i].post_call(Server.lobby.join(code)))
     expect replies.count(reply => reply.contains("This flock is full.")) == 2
@@ -134,9 +134,7 @@ test "a quick player with many tabs open is never told to slow down" with test_t
   set_time_limit(2m)
   play_at_usual_pace(() => {
     ann = joined("Ann")
-    code = gathered([ann], fence_count: 12)
-    ann.send(Server.lobby.add_farm_sheep(code, :pip))
-    ann.send(Server.lobby.start(code))
+    code = started([ann], fence_count: 12, farm_sheep: [:pip])
     tabs = List.filled_by(8, _ => ann.open_tab("/matches/{code}"))
     for number in 1..=12 {
       for step in ["Fence {number}", "Lead", "Lock it in", "Skip"] { tabs[0].click(step) }

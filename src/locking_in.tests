@@ -5,10 +5,9 @@ import server/scenarios { wait }
 import ../share/standby { Standby }
 import ./account { joined }
 import ./helpers {
-  ann_bo_and_cy, board_of, gathered_timed, lock_in, make_choice, make_choices, on_device, revealed,
-  started, wait_until,
+  board_of, crowd_of, gathered, lock_in, make_choice, make_choices, on_device, revealed, started,
+  timed_trio, wait_until,
 }
-import ./lobby
 import ./main { play }
 import ./matches
 import ./leaving
@@ -145,7 +144,7 @@ test "the standby that's saved is the one that its form last showed" {
     (address, button) = if is_hosting {
       (Text("/"), "Gather a flock")
     } else {
-      ("/join/{gathered_timed([joined("Bo")])}", "Join this flock")
+      ("/join/{gathered([joined("Bo")], clock: :half_minute)}", "Join this flock")
     }
 
     tab = ann.open_tab(address)
@@ -190,10 +189,9 @@ test "a second tap on the same spot leaves a choice locked in, in any flock" {
   set_time_limit(5m)
   sheep_count = each(2..=12)
   play(() => {
-    people = List.filled_by(sheep_count, i => joined("sheep{i}"))
+    people = crowd_of(sheep_count)
     for gap in [100ms, 600ms, 1.5s] {
-      code = gathered_timed(people, :two_minutes)
-      people[0].send(Server.lobby.start(code))
+      code = started(people, fence_count: 3, clock: :two_minutes)
       tab = on_device(people[1], "/matches/{code}", 390, has_touch_screen: true)
       tab.tap("Never")
       spot = middle_of(tab, "Lock it in")
@@ -216,7 +214,7 @@ test "no press undoes a choice for two seconds after it shows as locked in, and 
 ) {
   set_time_limit(5m)
   play(() => {
-    (ann, _, _, code) = ann_bo_and_cy(:one_day)
+    (ann, _, _, code) = timed_trio(:one_day)
     tab = ann.open_tab("/matches/{code}")
 
     // The second time round, she has already changed her mind once.
@@ -237,7 +235,7 @@ test "no press undoes a choice for two seconds after it shows as locked in, and 
 
 test "a choice that was already in when its page opened can be taken back at once" {
   play(() => {
-    (ann, _, _, code) = ann_bo_and_cy()
+    (ann, _, _, code) = timed_trio()
     make_choice(ann, code, 3)
     expect ann.open_tab("/matches/{code}").is_enabled("Change my mind")
   })

@@ -71,9 +71,8 @@ test "a slow match is listed first when it ends, though 50 newer ones ended befo
   play(() => {
     bo = joined("Bo")
     codes = List.filled_by(51, i => {
-      code = bo.send(Server.matches.host(if i == 0 { "Slow" } else { "Quick" }, 1))
-      bo.send(Server.lobby.add_farm_sheep(code, :dolly))
-      bo.send(Server.lobby.start(code))
+      title: Title = if i == 0 { "Slow" } else { "Quick" }
+      code = started([bo], fence_count: 1, title: title, farm_sheep: [:dolly])
       if i > 0 { make_choices([bo], code, [0]) }
       code
     })
@@ -91,10 +90,7 @@ type Ending = last_fence | other_leaves | other_is_sent_home | host_gives_up
 type Endings = List<(u8, Ending)> where it.size <= 6
 
 fn start_for(ending: Ending, ann: TestClient, bo: TestClient) -> Text {
-  code = gathered([ann, bo], fence_count: 1)
-  if ending is :host_gives_up { ann.send(Server.lobby.add_farm_sheep(code, :pip)) }
-  ann.send(Server.lobby.start(code))
-  code
+  started([ann, bo], fence_count: 1, farm_sheep: if ending is :host_gives_up { [:pip] } else { [] })
 }
 
 fn end_by(ending: Ending, ann: TestClient, bo: TestClient, code: Str) {
@@ -147,8 +143,7 @@ test "a person can play 200 matches in a day, and then has to wait" {
   set_time_limit(5m)
   play_at_usual_pace(() => {
     (ann, bo) = (joined("Ann"), joined("Bo"))
-    var code = gathered([ann], fence_count: 1)
-    ann.send(Server.lobby.add_farm_sheep(code, :pip))
+    var code = gathered([ann], fence_count: 1, farm_sheep: [:pip])
     for number in 1..=200 {
       if number > 1 { code = ann.send(Server.rematch.play_again(code)) }
       ann.send(Server.lobby.start(code))

@@ -2,7 +2,7 @@ import tasks
 import test_tabs { css }
 import server/scenarios { TestClient, wait }
 import ./account { joined }
-import ./helpers { board_of, gathered, make_choices, started }
+import ./helpers { board_of, make_choices, started }
 import ./lobby
 import ./main { play }
 import ./leaving
@@ -11,9 +11,7 @@ with scenarios
 
 // They play one fence with Pip. Returns the match's code.
 fn finished(people: [TestClient]) -> Text {
-  code = gathered(people, fence_count: 1)
-  people[0].send(Server.lobby.add_farm_sheep(code, :pip))
-  people[0].send(Server.lobby.start(code))
+  code = started(people, fence_count: 1, farm_sheep: [:pip])
   make_choices(people, code, people.map(_ => 1))
   code
 }

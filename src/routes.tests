@@ -4,7 +4,7 @@
 import server/scenarios { Reply, TestClient, kill, start, wait }
 import ../share/standby { Standby }
 import ./account { joined }
-import ./helpers { board_of, gathered, gathered_timed, send_home }
+import ./helpers { board_of, gathered, send_home }
 import ./lobby
 import ./main { play }
 
@@ -256,7 +256,7 @@ test "the server agrees with the model when everyone's standby is Same again" (s
 fn compare_with_model(is_timed: Bool, starts_at_once: Bool, steps: [Step]) {
   play(() => {
     people = Player.all.map(player => joined(player.name))
-    code = if is_timed { gathered_timed(people, fence_count: 2) } else { gathered(people) }
+    code = gathered(people, clock: if is_timed { :half_minute } else { none })
     real = RealMatch { code, people, ids: board_of(people[0], code).flock.map(sheep => sheep.id) }
     var model = Model { is_timed }
     if is_timed {

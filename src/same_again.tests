@@ -1,10 +1,11 @@
 // The standby that repeats its owner's last choice.
 import test_tabs { BrowserTab, css }
 import server/scenarios { TestClient, kill, start, wait }
+import ../share/standby { Standby }
 import ./account { joined }
 import ./choices
 import ./helpers {
-  board_of, deadline_of, dozers, gathered_timed, make_choice, make_choices, posted_clover, revealed,
+  board_of, deadline_of, dozers, make_choice, make_choices, posted_clover, revealed, started,
   wait_until, walk_off,
 }
 import ./lobby
@@ -18,9 +19,8 @@ with scenarios
 // Their standbys are Never, Lead and Same again, and the match has just started.
 fn with_cy_repeating() -> (TestClient, TestClient, TestClient, Text) {
   (ann, bo, cy) = (joined("Ann"), joined("Bo"), joined("Cy"))
-  code = gathered_timed([ann, bo])
-  cy.send(Server.lobby.join(code, :same_again))
-  ann.send(Server.lobby.start(code))
+  picked: [Standby] = [:stay_put, :lead, :same_again]
+  code = started([ann, bo, cy], fence_count: 3, clock: :half_minute, standbys: picked)
   (ann, bo, cy, code)
 }
 
@@ -99,8 +99,7 @@ test "it takes no notice of a later choice in another match" {
   play(() => {
     (ann, bo, cy, code) = with_cy_repeating()
     make_choices([ann, bo, cy], code, [0, 1, 2])
-    other = gathered_timed([ann, cy])
-    ann.send(Server.lobby.start(other))
+    other = started([ann, cy], clock: :half_minute)
     make_choices([ann, cy], other, [1, 0])
     time_out([ann], code, [1])
     expect revealed(ann, code)[1] == [1, 0, 2]

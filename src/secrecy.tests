@@ -6,8 +6,7 @@ import server/two_worlds
 import ./account { joined, signed_in, use_password_routes }
 import ./choices
 import ./helpers {
-  ann_bo_and_cy, board_of, gathered, gathered_timed, make_choice, make_choices, revealed, send_home,
-  started, walk_off,
+  board_of, gathered, make_choice, make_choices, revealed, send_home, started, timed_trio, walk_off,
 }
 import ./leaving
 import ./lobby
@@ -18,9 +17,7 @@ with scenarios
 
 // Starts a match with two farm sheep, and plays the first of its three fences.
 fn at_second_fence(people: [TestClient]) -> Text {
-  code = gathered(people, fence_count: 3)
-  for sheep in [FarmSheep.pip, :tally] { people[0].send(Server.lobby.add_farm_sheep(code, sheep)) }
-  people[0].send(Server.lobby.start(code))
+  code = started(people, fence_count: 3, farm_sheep: [:pip, :tally])
   make_choices(people, code, people.map(_ => 1))
 
   // This shows the test how to send a sheep home, and gives the host the right to try it.
@@ -146,7 +143,7 @@ test "nobody can tell that a standby was changed" {
   has_started = each(true, false)
   two_worlds.run(play, worlds => {
     (ann, bo, cy) = (joined("Ann"), joined("Bo"), joined("Cy"))
-    code = gathered_timed([ann, bo, cy], :one_day)
+    code = gathered([ann, bo, cy], fence_count: 3, clock: :one_day)
     other = started([ann, cy])
     if has_started { ann.send(Server.lobby.start(code)) }
 
@@ -168,7 +165,7 @@ test "a deadline gives away no standby but those that it plays, and nor does a r
   set_time_limit(5m)
   is_over = each(false, true)
   two_worlds.run(play, worlds => {
-    (ann, bo, cy, code) = ann_bo_and_cy()
+    (ann, bo, cy, code) = timed_trio()
     _ = worlds.secretly(owner: ann, outsiders: [cy], () => {
       bo.send(Server.standbys.change(code, :follow))
       ann.post_call(Server.standbys.change(code, :lead))
@@ -195,7 +192,7 @@ test "a deadline gives away no standby but those that it plays, and nor does a r
 test "a deadline doesn't give away a choice that was taken back, or a leaver's standby" {
   set_time_limit(5m)
   two_worlds.run(play, worlds => {
-    (ann, bo, cy, code) = ann_bo_and_cy()
+    (ann, bo, cy, code) = timed_trio()
     still_open = started([bo, joined("Di")])
     _ = worlds.secretly_either(
       owner: bo,

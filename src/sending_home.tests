@@ -2,7 +2,6 @@
 import tasks
 import test_tabs { BrowserTab, css }
 import server/scenarios { TestClient, move_clock, wait }
-import ../share/sheep { FarmSheep }
 import ../share/standings
 import ./account { joined }
 import ./choices
@@ -53,9 +52,7 @@ test "only a sheep that has kept the flock waiting for two minutes can be sent h
 // Ann hosts Bo and Dolly for three fences, and they play one.
 fn with_dolly() -> (TestClient, TestClient, Text) {
   (ann, bo) = (joined("Ann"), joined("Bo"))
-  code = gathered([ann, bo], fence_count: 3)
-  ann.send(Server.lobby.add_farm_sheep(code, FarmSheep.dolly))
-  ann.send(Server.lobby.start(code))
+  code = started([ann, bo], fence_count: 3, farm_sheep: [:dolly])
   make_choices([ann, bo], code, [0, 3])
   (ann, bo, code)
 }
@@ -268,8 +265,7 @@ test "the menu says who can be sent home, whatever the device's clock says" with
 test "the menu offers a farm sheep before the start, and not after it" with test_tabs {
   play(() => {
     ann = joined("Ann")
-    code = gathered([ann])
-    for sheep in [FarmSheep.pip, :dolly] { ann.send(Server.lobby.add_farm_sheep(code, sheep)) }
+    code = gathered([ann], farm_sheep: [:pip, :dolly])
     tab = ann.open_tab("/matches/{code}")
     for step in ["Match options", "Send Pip home", "Send home", "Start the match"] {
       tab.click(step)

@@ -3,7 +3,7 @@ import test_server { NetworkMode }
 import test_tabs { BrowserTab, css }
 import server/scenarios { wait }
 import ./account { joined }
-import ./helpers { ann_bo_and_cy, deadline_of, gathered_timed, make_choice, make_choices, walk_off }
+import ./helpers { deadline_of, gathered, make_choice, make_choices, timed_trio, walk_off }
 import ./lobby
 import ./main { play }
 
@@ -40,7 +40,7 @@ test "a stall as a fence opens leaves the countdown right, in the match and at h
   (holds_reply, is_home) = (each(true, false), each(false, true))
   play(() => {
     (ann, bo, cy) = (joined("Ann"), joined("Bo"), joined("Cy"))
-    code = gathered_timed([ann, bo, cy])
+    code = gathered([ann, bo, cy], clock: :half_minute)
     tab = ann.open_tab(if is_home { "/" } else { "/matches/{code}" })
     stall_end = Clock.now() + 6s
     hold_the_time(tab, holds_reply, stall_end)
@@ -94,7 +94,7 @@ test "the countdown never shows a second too much, and is right soon after any t
   set_time_limit(5m)
   play(() => {
     (ann, bo, cy) = (joined("Ann"), joined("Bo"), joined("Cy"))
-    code = gathered_timed([ann, bo, cy], :two_minutes)
+    code = gathered([ann, bo, cy], clock: :two_minutes)
     tab = ann.open_tab(if is_home { "/" } else { "/matches/{code}" })
     cause(tab, spells[0])
     ann.send(Server.lobby.start(code))
@@ -124,7 +124,7 @@ test "the countdown never shows a second too much, and is right soon after any t
 test "a page that's cut off doesn't promise time that a leaving has taken away" {
   (is_home, is_offline, start) = (each(false, true), each(true, false), each(1s, 12s))
   play(() => {
-    (ann, bo, cy, code) = ann_bo_and_cy()
+    (ann, bo, cy, code) = timed_trio()
     make_choices([ann, bo, cy], code, [1, 1, 1])
     tab = ann.open_tab(if is_home { "/" } else { "/matches/{code}" })
     wait(start)
@@ -150,7 +150,7 @@ test "a page that's cut off doesn't promise time that a leaving has taken away" 
 test "a page that was cut off as a fence was played soon has the next one's time" {
   is_home = each(false, true)
   play(() => {
-    (ann, bo, _, code) = ann_bo_and_cy()
+    (ann, bo, _, code) = timed_trio()
     tab = ann.open_tab(if is_home { "/" } else { "/matches/{code}" })
     tab.set_network(:lost_reply(test_server.every_time), only: "/")
     make_choice(bo, code, 1)
@@ -162,7 +162,7 @@ test "a page that was cut off as a fence was played soon has the next one's time
 // The device may have slept meanwhile, with its clock stopped.
 test "a tab that's shown again gives no time until the server has answered" {
   play(() => {
-    (ann, _, _, code) = ann_bo_and_cy(:two_minutes)
+    (ann, _, _, code) = timed_trio(:two_minutes)
     (deadline, tab) = (deadline_of(ann, code), ann.open_tab("/matches/{code}"))
     tab.hide()
     wait(1m)

@@ -5,7 +5,7 @@ import ../share/fence_clock { FenceClock }
 import ../share/helpers { fence_with, flock_of }
 import ../share/sheep { FarmSheep }
 import ../share/standings { SentHome }
-import ./game { Stage }
+import ./game { Match, Stage }
 
 const now = Moment.epoch() + 1h  // when each change is made
 const pasture = Pasture { near: 4, far: 9 }
@@ -56,10 +56,10 @@ fn edit_breaks(words: Str, before: State, user_id: Str, make_edit: fn(edit Match
   breaks(words, before, user_id, current => { _ = current.matches.update("CODE", make_edit) })
 }
 
-fn send_home(edit game: Match, id: Str) {
-  sheep = game.flock.first_where(it => it.id == id) else panic("it's in the flock")
-  game.sent_home.push(SentHome { sheep, fence_number: game.played.size + 1 })
-  game.remove_sheep(id, now)
+fn Match.send_home(edit self, id: Str) {
+  sheep = @flock.first_where(it => it.id == id) else panic("it's in the flock")
+  @sent_home.push(SentHome { sheep, fence_number: @played.size + 1 })
+  @remove_sheep(id, now)
 }
 
 test "only staff can set someone else's name" {
@@ -148,7 +148,7 @@ test "only the host sets the number of fences, and starts the match" {
 
 test "only the host sends another sheep home, or hands the match over" {
   rule = "sends another sheep home"
-  expect may_edit(state_at(at_fence), "ann", game => send_home(edit game, "bo"))
+  expect may_edit(state_at(at_fence), "ann", game => game.send_home("bo"))
   expect may_edit(state_at(at_fence), "bo", game => game.remove_sheep("bo", now))
   expect edit_breaks(rule, state_at(at_fence), "bo", game => game.remove_sheep("ann", now))
   expect edit_breaks(rule, state_at(at_fence), "bo", game => { game.host_id = "bo" })
@@ -173,8 +173,8 @@ test "a sheep is only sent home from a fence once it has kept the flock waiting"
     (state_with(with_farm_sheep), false),
     (both_chosen(), false),
   )
-  expect may_edit(before, "ann", game => send_home(edit game, "bo")) == is_fair
-  expect edit_breaks(rule, before, "ann", game => send_home(edit game, "bo")) != is_fair
+  expect may_edit(before, "ann", game => game.send_home("bo")) == is_fair
+  expect edit_breaks(rule, before, "ann", game => game.send_home("bo")) != is_fair
 }
 
 test "a match is only deleted by the last person in it" {
@@ -210,7 +210,7 @@ test "a match that was saved without its end is listed by when it was hosted" {
 fn without_cy(farm: FarmSheep? = none, stage: Stage = at_fence) -> State {
   var game = Match { ..sample_match(at_fence), flock: flock_of(3) }
   game.flock[1].farm = farm
-  send_home(edit game, "cy")
+  game.send_home("cy")
   state_with(Match { ..game, stage })
 }
 
@@ -225,8 +225,8 @@ test "once a match has started, nobody takes another sheep out of its standings"
 
 test "a sheep is only marked as sent home when that happens" {
   rule = "only marked"
-  expect edit_breaks(rule, state_at(at_fence), "bo", game => send_home(edit game, "bo"))
-  expect edit_breaks(rule, state_at(:gathering), "ann", game => send_home(edit game, "bo"))
+  expect edit_breaks(rule, state_at(at_fence), "bo", game => game.send_home("bo"))
+  expect edit_breaks(rule, state_at(:gathering), "ann", game => game.send_home("bo"))
   expect edit_breaks(rule, without_cy(), "ann", game => { game.sent_home[0].fence_number = 2 })
   mark = SentHome { sheep: flock_of(4)[each(1, 3)], fence_number: 1 }
   expect edit_breaks(rule, without_cy(), "ann", game => game.sent_home.push(mark))
@@ -384,7 +384,7 @@ test "choices are set aside when a sheep leaves, and only then" {
   rule = "choices are set aside"
   var three = both_chosen()
   _ = three.matches.update("CODE", game => { game.flock = flock_of(3) })
-  expect may_edit(three, "ann", game => send_home(edit game, "cy"))
+  expect may_edit(three, "ann", game => game.send_home("cy"))
   expect edit_breaks(rule, three, "cy", game => game.flock.truncate(2))
   expect edit_breaks(rule, three, "ann", game => { game.turn += 1 })
 
@@ -465,7 +465,7 @@ test "a match's clock never changes" {
 
 test "nobody is sent home from a timed match that has started" {
   (open, lobby) = (timed_state(at_fence), timed_state(:gathering))
-  expect edit_breaks("from a timed match", open, "ann", game => send_home(edit game, "bo"))
+  expect edit_breaks("from a timed match", open, "ann", game => game.send_home("bo"))
   expect may_edit(open, "bo", game => game.remove_sheep("bo", now))
   expect may_edit(lobby, "ann", game => game.remove_sheep("bo", now))
 }

@@ -3,9 +3,7 @@ import test_tabs { css, open_tab }
 import server/scenarios { Reply, TestClient, stored_rows, wait }
 import ../share/fence_clock { FenceClock }
 import ./account { joined }
-import ./helpers {
-  ann_bo_and_cy, board_of, gathered, gathered_timed, make_choice, make_choices, send_home, walk_off,
-}
+import ./helpers { board_of, gathered, make_choice, make_choices, send_home, timed_trio, walk_off }
 import ./lobby
 import ./main { play }
 import ./matches
@@ -48,7 +46,7 @@ test "the invitation and the match both show the clock" with test_tabs {
   )
   play(() => {
     ann = joined("Ann")
-    code = gathered_timed([ann], clock)
+    code = gathered([ann], fence_count: 3, clock: clock)
     byline = "Hosted by Ann · 1 sheep · 3 fences · {shown} a fence"
     expect joined("Dee").open_tab("/join/{code}").is_visible(byline)
     expect ann.open_tab("/matches/{code}").is_visible(byline)
@@ -58,7 +56,7 @@ test "the invitation and the match both show the clock" with test_tabs {
 test "a rematch has the same clock, and each who asks brings their standby as it last was" {
   clock = each(FenceClock.half_minute, FenceClock.one_day)
   play(() => {
-    (ann, bo, cy, code) = ann_bo_and_cy(clock)
+    (ann, bo, cy, code) = timed_trio(clock)
     bo.send(Server.standbys.change(code, :stay_put))
     ann.send(Server.standbys.change(code, :follow))
     for _ in 0..3 { make_choices([ann, bo, cy], code, [0, 1, 2]) }
@@ -77,8 +75,8 @@ test "a rematch has the same clock, and each who asks brings their standby as it
 
 test "a sheep can be sent home before a timed match starts, and not after" with test_tabs {
   play(() => {
-    (ann, bo, cy, code) = ann_bo_and_cy(:one_day)
-    send_home(ann, gathered_timed([ann, bo, cy]), "Bo")
+    (ann, bo, cy, code) = timed_trio(:one_day)
+    send_home(ann, gathered([ann, bo, cy], clock: :half_minute), "Bo")
     make_choice(ann, code, 0)
     wait(1h)
     expect send_home(ann, code, "Bo") fails e
@@ -94,7 +92,7 @@ test "a sheep can be sent home before a timed match starts, and not after" with 
 test "nobody hosts or joins a timed match without one of the four standbys" {
   play(() => {
     (ann, bo) = (joined("Ann"), joined("Bo"))
-    code = gathered_timed([ann])
+    code = gathered([ann], clock: :half_minute)
     expect bo.send(Server.matches.host("Friday", 3, :one_day)) fails e
       and e.message == needs_standby
     expect bo.send(Server.lobby.join(code)) fails e and e.message == needs_standby
@@ -114,7 +112,7 @@ test "nobody hosts or joins a timed match without one of the four standbys" {
 test "a person sees and changes their own standby, until the match ends" {
   play(() => {
     (ann, bo) = (joined("Ann"), joined("Bo"))
-    code = gathered_timed([ann, bo], fence_count: 1)
+    code = gathered([ann, bo], fence_count: 1, clock: :half_minute)
     bo.send(Server.standbys.change(code, :follow))
     bo.send(Server.lobby.join(code, :lead))
     expect [ann, bo].map(it => board_of(it, code).my_standby) == [:stay_put, :follow]
@@ -140,7 +138,7 @@ test "a match with no clock has no standbys" {
 test "a standby goes with its sheep, who picks again to come back" {
   play(() => {
     (ann, bo, cy) = (joined("Ann"), joined("Bo"), joined("Cy"))
-    code = gathered_timed([ann, bo, cy])
+    code = gathered([ann, bo, cy], clock: :half_minute)
     expect stored_rows("standbys").size == 3
     walk_off(bo, code)
     send_home(ann, code, "Cy")
@@ -173,7 +171,7 @@ test "typing a timed match's code leads to its invitation, which asks for a stan
     with test_tabs {
   play(() => {
     dee = joined("Dee")
-    code = gathered_timed([joined("Ann")])
+    code = gathered([joined("Ann")], clock: :half_minute)
     tab = dee.open_tab("/")
     tab.type("Match code", code)
     tab.click("Join")
@@ -190,7 +188,7 @@ test "typing a timed match's code leads to its invitation, which asks for a stan
 test "a standby is covered until its owner asks, in the lobby or at a fence" with test_tabs {
   play(() => {
     (ann, bo) = (joined("Ann"), joined("Bo"))
-    code = gathered_timed([ann, bo], fence_count: 1)
+    code = gathered([ann, bo], fence_count: 1, clock: :half_minute)
     if each(true, false) { ann.send(Server.lobby.start(code)) }
     tab = bo.open_tab("/matches/{code}")
     expect tab.count(css(".standby select")) == 0

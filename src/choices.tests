@@ -70,7 +70,8 @@ test "a page that's a fence behind can't choose or take back" {
 test "a choice is refused if it's too early, out of range or a stranger's" {
   play(() => {
     (ann, bo) = (joined("Ann"), joined("Bo"))
-    expect make_choice(ann, gathered([ann, bo]), 0) fails e and e.message.contains("hasn't started")
+    expect make_choice(ann, gathered([ann, bo]), 0) fails e
+      and e.message == "This match hasn't started yet."
     code = started([ann, bo])
     for wrong in [-1, 3] {
       expect make_choice(ann, code, wrong) fails e and e.message.contains("from 0 to 1 others")

@@ -3,12 +3,15 @@ import test_tabs { BrowserTab, css }
 import server/scenarios { TestClient, wait }
 import ../share/fence_clock { FenceClock }
 import ../share/limits { Title }
-import ./account { joined_as }
+import ./account { joined, joined_as }
 import ./board { count_in_view, expect_fence_in_view }
 import ./countdown { expect_time_in_view }
-import ./helpers { board_of, make_choice, make_choices, on_device, send_home, started, walk_off }
+import ./helpers {
+  board_of, gathered, make_choice, make_choices, on_device, send_home, started, walk_off,
+}
 import ./main { play }
 import ./rematch
+import ./lobby
 
 with scenarios, test_tabs
 
@@ -47,6 +50,31 @@ test "long names leave the clover in view, as a fence opens and after a leaving"
     expect_fence_in_view(tab, width, 11)
     expect_time_in_view(tab, width)
     expect_told_to_choose_afresh(tab, width)
+  })
+}
+
+// On a phone, each line is about 24 pixels high.
+fn title_lines(tab: BrowserTab) -> Int {
+  wait(1s)
+  (tab.bounding_box(css("h1")).height / 24.0).round().to_int() else panic("it has a height")
+}
+
+// Once the match is over, the title has the menu's room too.
+test "on a phone, a long title is only cut short while its match is being played" {
+  set_time_limit(2m)
+  (title, whole_at_first, whole_at_end): (Title, Int, Int) =
+    each((long_title, 3, 2), (awkward_title("WWWWWWWWWW "), 5, 5))
+  play(() => {
+    (ann, bo, cy) = (joined("Ann"), joined("Bo"), joined("Cy"))
+    code = gathered([ann, bo, cy], fence_count: 1, title: title)
+    tab = on_device(bo, "/matches/{code}", 390, has_touch_screen: true)
+    expect title_lines(tab) == whole_at_first
+    ann.send(Server.lobby.start(code))
+    expect title_lines(tab) == 2
+    walk_off(cy, code)
+    expect title_lines(tab) == 1
+    make_choices([ann, bo], code, [0, 1])
+    expect title_lines(tab) == whole_at_end
   })
 }
 

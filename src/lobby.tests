@@ -2,7 +2,7 @@ import tasks
 import test_tabs { css, open_tab }
 import server/scenarios { TestClient, anonymous, checkpoint, wait }
 import ./account { join_by_form, joined, mailed_code, signed_in }
-import ./helpers { board_of, crowd_of, gathered, started }
+import ./helpers { board_of, crowd_of, gathered, make_choices, started }
 import ./main { play, play_at_usual_pace }
 import ./people
 import ./reset
@@ -107,6 +107,42 @@ test "a host gathers one friend by the code, and a newcomer by the link" with te
     expect bo.texts(css(".flock .name")) == ["Ann", "Bo", "Cy"]
     expect cy.is_visible("Hosted by Ann · 3 sheep · 3 fences")
   })
+}
+
+test "a host who is alone can start once she has added a farm sheep" with test_tabs {
+  play(() => {
+    ann = joined("Ann")
+    tab = ann.open_tab("/matches/{gathered([ann])}")
+    too_few = "It takes two sheep to make a flock."
+    expect tab.is_disabled("Start the match") and tab.is_visible(too_few)
+    tab.click("Add Dolly")
+    expect tab.is_enabled("Start the match") and not tab.is_visible(too_few)
+    expect tab.is_disabled("Add Dolly")
+  })
+}
+
+test "an invitation leads its own sheep to the match, and tells others that it's over"
+    with test_tabs {
+  play(() => {
+    (ann, bo) = (joined("Ann"), joined("Bo"))
+    code = gathered([ann, bo], fence_count: 1)
+    expect_way_back_in(bo, code)
+    ann.send(Server.lobby.start(code))
+    make_choices([ann, bo], code, [0, 1])
+    expect_way_back_in(bo, code)
+
+    tab = joined("Di").open_tab("/join/{code}")
+    expect tab.is_visible("Hosted by Ann · 2 sheep · 1 fence")
+      and tab.is_visible("This match is over.")
+    expect tab.count(css(".invitation button, .invitation a")) == 0
+  })
+}
+
+fn expect_way_back_in(person: TestClient, code: Str) {
+  tab = person.open_tab("/join/{code}")
+  expect tab.texts(css(".invitation button, .invitation a")) == ["Go to the match"]
+  tab.click("Go to the match")
+  expect tab.address() == "/matches/{code}"
 }
 
 test "someone who comes late to a match's own address is told that it has started" with test_tabs {

@@ -138,6 +138,19 @@ test "a match needs a name, and from 1 to 12 fences" with test_tabs {
   })
 }
 
+test "a match's name can have 60 characters, however many bytes they take" with test_tabs {
+  play(() => {
+    ann = joined("Ann")
+    tab = ann.open_tab("/")
+    tab.type("Match name", "🐑".repeat(61))
+    tab.click("Gather a flock")
+    expect tab.is_visible("Name the match, in up to 60 characters.")
+    tab.type("Match name", "🐑".repeat(60))
+    tab.click("Gather a flock")
+    expect ann.send(Server.matches.current()).map(game => game.title) == ["🐑".repeat(60)]
+  })
+}
+
 // Nobody plays faster than this: one fence against a farm sheep, and then a rematch at once.
 test "a person can play 200 matches in a day, and then has to wait" {
   set_time_limit(5m)

@@ -1,13 +1,15 @@
 // Sending a sheep home from a match that has started.
 import tasks
+import test_server
 import test_tabs { BrowserTab, css }
 import server/scenarios { TestClient, move_clock, wait }
+import ../share/fence_clock { FenceClock }
 import ../share/standings
 import ./account { joined }
 import ./choices
 import ./helpers {
   board_of, gathered, make_choice, make_choices, posted_clover, revealed, send_home, started,
-  walk_off,
+  wait_until, walk_off,
 }
 import ./leaving
 import ./lobby
@@ -259,6 +261,36 @@ test "the menu says who can be sent home, whatever the device's clock says" with
     expect menu_items(tab) == ["Send Bo home Gets two minutes to choose", "Leave this match"]
     wait(3s)
     expect menu_items(tab) == ["Send Bo home", "Leave this match"]
+  })
+}
+
+test "a menu that can't get the server's time waits the whole two minutes" with test_tabs {
+  play(() => {
+    (ann, bo) = (joined("Ann"), joined("Bo"))
+    code = started([ann, bo])
+    wait(90s)
+    tab = ann.open_tab("/how-to-play")
+    tab.set_network(:lost_request(test_server.every_time), only: "server_time")
+    tab.visit("/matches/{code}")
+    opened = Clock.now()
+    wait_until(opened + 1m)
+    expect menu_items(tab) == ["Send Bo home Gets two minutes to choose", "Leave this match"]
+    wait_until(opened + 3m)
+    expect menu_items(tab) == ["Send Bo home", "Leave this match"]
+  })
+}
+
+test "only the host of a match with no clock is told of the menu, once she has chosen"
+    with test_tabs {
+  clock = each(none, some(FenceClock.two_minutes))
+  play(() => {
+    (ann, bo) = (joined("Ann"), joined("Bo"))
+    code = started([ann, bo, joined("Cy")], clock: clock)
+    make_choices([ann, bo], code, [0, 1])
+    tabs = [ann, bo].map(person => person.open_tab("/matches/{code}"))
+    hint = "If someone hasn't chosen after two minutes, you can send them home from the ⋯ menu."
+    expect tabs.all(tab => tab.is_visible("Your choice is locked in."))
+    expect tabs.map(tab => tab.is_visible(hint)) == [clock is none, false]
   })
 }
 

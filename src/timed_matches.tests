@@ -130,7 +130,9 @@ test "a match with no clock has no standbys" {
     (ann, bo) = (joined("Ann"), joined("Bo"))
     code = gathered([ann])
     bo.send(Server.lobby.join(code, :lead))
-    expect bo.send(Server.standbys.change(code, :lead)) fails e and e.message.contains("no clock")
+    if each(false, true) { ann.send(Server.lobby.start(code)) }
+    expect bo.send(Server.standbys.change(code, :lead)) fails e
+      and e.message == "This match has no clock, so it needs no standby."
     expect board_of(bo, code).my_standby is none
   })
 }

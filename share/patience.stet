@@ -1,7 +1,8 @@
-// Whom the host can send home from a match that has started.
+// Whom the host can send home from a match that has started. With no clock, the host has to be
+// patient for a while first. That's not a fence's clock, and nothing is played when it ends.
 import ./sheep { Sheep }
 
-pub const time_to_choose = 2m
+pub const length_of_patience = 2m
 
 // The menu shows the `hint`, and the server answers with the `refusal`.
 pub table Obstacle | hint: Str                    | refusal: Str {
@@ -18,11 +19,11 @@ pub fn obstacle(
   host_id: Str,
   is_timed: Bool,
   has_chosen: Bool,
-  is_time_up: Bool,
+  is_out_of_patience: Bool,
 ) -> Obstacle? {
   if sheep.id == host_id { return :is_host }
   if is_timed { return :is_timed }
   if not sheep.is_person() { return :is_farm_sheep }
   if has_chosen { return :has_chosen }
-  if is_time_up { none } else { :too_soon }
+  if is_out_of_patience { none } else { :too_soon }
 }

@@ -5,7 +5,7 @@ import server/backend { Now, User }
 import server/private_rows { Private }
 import ./access
 import ./game { Match }
-import ./match_rules { is_asked, is_asleep, is_due, time_allowed }
+import ./match_rules { is_asked, is_due, is_napping_or_about_to, time_allowed }
 import ./state { Choice, State }
 
 // The last sheep's choice also plays the fence, in the same transaction.
@@ -38,7 +38,8 @@ export mutation choose(
   claim if succeeds and was is some(open) {
     if is_last_to_choose(old db, code, open, user.id) {
       db.matches.row(code)?.played.size == open.played.size + 1
-    } else if is_asleep(code, open, (old db).choices, now) and open.clock is some(clock) {
+    } else if is_napping_or_about_to(code, open, (old db).choices, now)
+        and open.clock is some(clock) {
       db.matches.row(code) == Match { ..open, deadline: now + time_allowed(clock) }
         and db.matches.differs_only_at((old db).matches, code)
         and identical(db, State { ..old db, matches: db.matches, choices: db.choices })

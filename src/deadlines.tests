@@ -224,7 +224,7 @@ test "nothing that arrives after the deadline changes how the fence is played" {
   })
 }
 
-test "a choice that arrives just as the flock falls asleep wakes it, and plays nobody's standby" {
+test "a choice that arrives just before a nap is saved wakes the flock, and plays nobody's standby" {
   play(() => {
     (ann, bo, _, code) = timed_trio()
     move_clock(30s)

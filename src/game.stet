@@ -2,7 +2,7 @@
 import ../share/fence { Fence, Pasture, Pick }
 import ../share/fence_clock { FenceClock, time_to_watch }
 import ../share/limits { FenceCount, Title, min_sheep }
-import ../share/patience { time_to_choose }
+import ../share/patience { length_of_patience }
 import ../share/sheep { FarmSheep, Sheep }
 import ../share/standings { SentHome }
 import ./sheep_names
@@ -32,17 +32,19 @@ pub data Match {
 pub fn Match.asked_at(self) -> Moment { @asked else @created }
 pub fn Match.ended_at(self) -> Moment { @ended else @created }
 
-// How much longer the flock has to choose, before the host can send anyone home.
-pub fn Match.time_left(self, now: Moment) -> Duration {
-  max(0s, time_to_choose - (now - @asked_at()))
+// Whether the flock was asked long enough ago for the host to send a sheep home.
+pub fn Match.is_out_of_patience(self, now: Moment) -> Bool {
+  now - @asked_at() >= length_of_patience
 }
 
 fn Match.is_on_the_clock(self) -> Bool { @stage is :choosing(_) and @clock is not none }
 
+// Whether the open fence's clock has run out.
 pub fn Match.is_time_up(self, now: Moment) -> Bool {
   @is_on_the_clock() and @deadline is some(deadline) and deadline <= now
 }
 
+// A nap is saved, by clearing the deadline, a moment after time runs out with no choice in.
 pub fn Match.is_napping(self) -> Bool { @is_on_the_clock() and @deadline is none }
 
 // The turn that has just ended, if it was the clock that ended it.

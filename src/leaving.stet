@@ -88,10 +88,9 @@ export mutation send_home(
   if game.stage is :choosing(_) {
     is_timed = game.clock is not none
     has_chosen = access.has_chosen(db, code, game, sheep_id)
-    is_time_up = game.time_left(now) == 0s
-    if patience.obstacle(sheep, game.host_id, is_timed, has_chosen, is_time_up) is some(obstacle) {
-      fail calls.invalid(obstacle.refusal)
-    }
+    is_out_of_patience = game.is_out_of_patience(now)
+    obstacle = patience.obstacle(sheep, game.host_id, is_timed, has_chosen, is_out_of_patience)
+    if obstacle is some(reason) { fail calls.invalid(reason.refusal) }
 
     game.sent_home.insert(0, SentHome { sheep, fence_number: game.played.size + 1 })
   }

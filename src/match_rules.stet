@@ -220,8 +220,9 @@ pub fn is_due(code: Str, game: Match, choices: Choices, time: Moment) -> Bool {
   is_time_up(game, time) and has_choice_in(code, game, choices)
 }
 
-// Whether the clock has run out with no choice in. The deadline is cleared a moment afterward.
-pub fn is_asleep(code: Str, game: Match, choices: Choices, time: Moment) -> Bool {
+// Whether the clock has run out with no choice in. `Match.is_napping` is only true once that has
+// been saved, a moment afterward.
+pub fn is_napping_or_about_to(code: Str, game: Match, choices: Choices, time: Moment) -> Bool {
   game.stage is :choosing(_)
     and game.clock is not none
     and (game.deadline is none
@@ -240,7 +241,7 @@ pub table time_allowed(clock: FenceClock) -> Duration {
 }
 
 // A new turn always has a new deadline, so an old one can't play it. Within a turn, a deadline only
-// changes as the flock falls asleep or is woken by a choice.
+// changes as the flock begins a nap or is woken by a choice.
 pub fn keeps_deadline(
   code: Str,
   was: Match,
@@ -256,7 +257,7 @@ pub fn keeps_deadline(
   (:choosing(_), some(clock)) = (now.stage, now.clock) else return now.deadline is none
   if now.played.size > was.played.size { return now.deadline == time + (time_allowed(clock) + 20s) }
   if now.turn > was.turn { return now.deadline == time + time_allowed(clock) }
-  is_asleep(code, was, old_choices, time)
+  is_napping_or_about_to(code, was, old_choices, time)
     and now.deadline
       == (if has_choice_in(code, now, new_choices) {
         some(time + time_allowed(clock))

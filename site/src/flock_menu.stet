@@ -15,25 +15,26 @@ import ./countdown { ServerClock }
 const drops_out = "You'll drop out of the standings, and won't see this match again."
 
 pub view FlockMenu(game: Board) {
-  // The latest turn at which the flock's time to choose has run out.
-  var overdue_turn: Int? = none
+  // The latest turn at which the host has been patient for long enough.
+  var out_of_patience_at: Int? = none
+  live is_out_of_patience = @out_of_patience_at == game.turn
 
   live may_send_home = game.is_host and game.clock is none and game.stage is :choosing(_)
-  live timed_turn = if @may_send_home { some(game.turn) } else { none }
-  task time_the_flock {
-    run while @timed_turn is not none
-    restart on @timed_turn
+  live patient_turn = if @may_send_home { some(game.turn) } else { none }
+  task be_patient {
+    run while @patient_turn is not none
+    restart on @patient_turn
 
     // If the server can't be reached, the whole two minutes is sure to be long enough.
     now = (await calls.with_retries(() => await ServerClock.read())).now catch _ { game.asked }
-    await sleep(max(0s, patience.time_to_choose - (now - game.asked)))
-    @overdue_turn = @timed_turn
+    await sleep(max(0s, patience.length_of_patience - (now - game.asked)))
+    @out_of_patience_at = @patient_turn
   }
 
   <menus.Menu class="icon" aria-label="Match options">
     view label() { <Icon name={icons.ellipsis}/> }
     for sheep in game.flock if game.is_host and sheep.id != game.my_id {
-      obstacle = obstacle_to_sending(game, sheep, is_time_up: @overdue_turn == game.turn)
+      obstacle = obstacle_to_sending(game, sheep, @is_out_of_patience)
       <menus.MenuItem
         disabled={obstacle is not none}
         on.click={send_home(game.code, game.turn, sheep, sending_warning(game, sheep))}
@@ -50,14 +51,14 @@ pub view FlockMenu(game: Board) {
   </menus.Menu>
 }
 
-fn obstacle_to_sending(game: Board, sheep: Sheep, is_time_up: Bool) -> Obstacle? {
+fn obstacle_to_sending(game: Board, sheep: Sheep, is_out_of_patience: Bool) -> Obstacle? {
   if game.stage is :gathering { return none }
   patience.obstacle(
     sheep,
     game.host_id,
     is_timed: game.clock is not none,
     has_chosen: not game.undecided.has(sheep),
-    is_time_up,
+    is_out_of_patience,
   )
 }
 

@@ -145,8 +145,8 @@ spec fn keeps_flock_waiting(db: State, code: Str, game: Match, sheep_id: Str, no
 
 // If the match is still there, its flock has lost this sheep and no other.
 spec fn has_gone(before: State, after: State, code: Str, sheep_id: Str) -> Bool {
-  if before.matches.row(code) is some(was) and after.matches.row(code) is some(now) {
-    now.flock == was.flock.filter(sheep => sheep.id != sheep_id)
+  if before.matches.row(code) is some(was) and after.matches.row(code) is some(becomes) {
+    becomes.flock == was.flock.filter(sheep => sheep.id != sheep_id)
   } else {
     true
   }

@@ -27,8 +27,8 @@ test "sending the last undecided sheep home reveals nothing, and the rest choose
     expect ann.send(sending) fails e and e.message == "That sheep has already gone."
     expect revealed(cy, code).is_empty()
 
-    now = board_of(bo, code)
-    expect now.played.is_empty() and now.undecided.size == 2 and now.stage == seen.stage
+    afresh = board_of(bo, code)
+    expect afresh.played.is_empty() and afresh.undecided.size == 2 and afresh.stage == seen.stage
     expect bo.send(Server.choices.choose(code, seen.turn, 2)) fails e
       and e.message.contains("Too late.")
     make_choices([ann, bo], code, [1, 0])

@@ -1,5 +1,5 @@
 // How a match may change. `State.rules` asks these of every match that a change edits, so they hold
-// whatever the mutations do. Each compares the match as it `was` with how it is `now`.
+// whatever the mutations do. Each compares the match as it `was` with what it `becomes`.
 import server/private_rows
 import ../share/fence { Fence, Pick }
 import ../share/fence_clock { FenceClock }
@@ -21,48 +21,48 @@ fn has_no_other_person(game: Match, user_id: Str) -> Bool {
   game.flock.all(sheep => sheep.id == user_id or not sheep.is_person())
 }
 
-pub fn joins_freely(was: Match, now: Match, user_id: Str) -> Bool {
-  now.flock.all(sheep => {
+pub fn joins_freely(was: Match, becomes: Match, user_id: Str) -> Bool {
+  becomes.flock.all(sheep => {
     may_add = if sheep.is_person() { user_id == sheep.id } else { user_id == was.host_id }
     was.flock.has(sheep) or (was.stage is :gathering and may_add)
   })
 }
 
-pub fn host_sends_home(was: Match, now: Match, user_id: Str) -> Bool {
+pub fn host_sends_home(was: Match, becomes: Match, user_id: Str) -> Bool {
   user_id == was.host_id
-    or (now.host_id == was.host_id
-      and was.flock.all(it => it.id == user_id or now.has_sheep(it.id)))
+    or (becomes.host_id == was.host_id
+      and was.flock.all(it => it.id == user_id or becomes.has_sheep(it.id)))
 }
 
 // Whether this sheep is a person who still has no choice in, two minutes after it was asked.
-pub fn is_overdue(sheep_id: Str, code: Str, game: Match, choices: Choices, time: Moment) -> Bool {
+pub fn is_overdue(sheep_id: Str, code: Str, game: Match, choices: Choices, now: Moment) -> Bool {
   game.flock.any(sheep => sheep.id == sheep_id and sheep.is_person())
     and not choices.has((code, game.turn, sheep_id))
-    and time - game.asked_at() >= 2m
+    and now - game.asked_at() >= 2m
 }
 
-pub fn keeps_timed_flock(was: Match, now: Match, user_id: Str) -> Bool {
+pub fn keeps_timed_flock(was: Match, becomes: Match, user_id: Str) -> Bool {
   was.clock is none
     or was.stage is :gathering
-    or was.flock.all(sheep => sheep.id == user_id or now.has_sheep(sheep.id))
+    or was.flock.all(sheep => sheep.id == user_id or becomes.has_sheep(sheep.id))
 }
 
 // Points come from the played fences, which never change, so a sheep that keeps its line keeps
 // them.
-pub fn keeps_standings(was: Match, now: Match, user_id: Str) -> Bool {
+pub fn keeps_standings(was: Match, becomes: Match, user_id: Str) -> Bool {
   was.stage is :gathering
-    or was.contenders().all(sheep => sheep.id == user_id or now.has_contender(sheep.id))
+    or was.contenders().all(sheep => sheep.id == user_id or becomes.has_contender(sheep.id))
 }
 
 // A new mark is for a sheep that someone else has just taken out of the flock, at the open fence.
-pub fn marks_truly(was: Match, now: Match, user_id: Str) -> Bool {
-  now.sent_home.all(gone => {
+pub fn marks_truly(was: Match, becomes: Match, user_id: Str) -> Bool {
+  becomes.sent_home.all(gone => {
     was.sent_home.has(gone)
       or (was.stage is :choosing(_)
         and gone.fence_number == was.played.size + 1
         and gone.sheep.id != user_id
         and was.flock.has(gone.sheep)
-        and not now.has_sheep(gone.sheep.id))
+        and not becomes.has_sheep(gone.sheep.id))
   })
 }
 
@@ -72,9 +72,9 @@ pub fn may_delete(game: Match, user_id: Str) -> Bool {
     and (game.stage is :gathering or game.sent_home.is_empty())
 }
 
-pub fn host_sets_up(was: Match, now: Match, user_id: Str) -> Bool {
-  is_unchanged =
-    now.fence_count == was.fence_count and (now.stage is :gathering) == (was.stage is :gathering)
+pub fn host_sets_up(was: Match, becomes: Match, user_id: Str) -> Bool {
+  is_unchanged = becomes.fence_count == was.fence_count
+    and (becomes.stage is :gathering) == (was.stage is :gathering)
   is_unchanged or (user_id == was.host_id and was.stage is :gathering)
 }
 
@@ -91,16 +91,16 @@ pub fn needs_standby(game: Match, sheep_id: Str) -> Bool {
 pub fn plays_fair(
   code: Str,
   was: Match,
-  now: Match,
+  becomes: Match,
   choices: Choices,
   standbys: Standbys,
   was_due: Bool,
 ) -> Bool {
   count = was.played.size
-  now.played == was.played
-    or (now.played.size == count + 1
-      and now.played[..count] == was.played
-      and is_as_chosen(now.played[count], code, was, choices, standbys, was_due))
+  becomes.played == was.played
+    or (becomes.played.size == count + 1
+      and becomes.played[..count] == was.played
+      and is_as_chosen(becomes.played[count], code, was, choices, standbys, was_due))
 }
 
 // Whether this is the match's open fence, with a pick for each of its sheep.
@@ -166,67 +166,69 @@ fn is_own_choice(pick: Pick, code: Str, turn: Int, choices: Choices) -> Bool {
 
 // The choices at an open fence were made for one flock. They're set aside if that changes, and
 // otherwise they stand until the fence is played.
-pub fn asks_afresh(was: Match, now: Match) -> Bool {
+pub fn asks_afresh(was: Match, becomes: Match) -> Bool {
   if was.stage is not :choosing(_) { return true }
-  is_played = now.played.size != was.played.size
-  if now.flock == was.flock {
-    is_played or now.turn == was.turn
+  is_played = becomes.played.size != was.played.size
+  if becomes.flock == was.flock {
+    is_played or becomes.turn == was.turn
   } else {
-    not is_played and now.turn > was.turn
+    not is_played and becomes.turn > was.turn
   }
 }
 
-pub fn keeps_course(was: Match, now: Match, user_id: Str) -> Bool {
+pub fn keeps_course(was: Match, becomes: Match, user_id: Str) -> Bool {
   // Going back a turn would bring back the choices that were made at it.
-  if now.turn < was.turn { return false }
+  if becomes.turn < was.turn { return false }
 
-  if was.stage is :gathering { return now.stage is not :finished }
+  if was.stage is :gathering { return becomes.stage is not :finished }
   if was.stage is :finished {
-    return now.stage is :finished and now.flock == was.flock and now.sent_home == was.sent_home
+    return becomes.stage is :finished
+      and becomes.flock == was.flock
+      and becomes.sent_home == was.sent_home
   }
 
-  if now.played.size == was.played.size {
-    is_last_out = has_no_other_person(was, user_id) and not now.sent_home.is_empty()
-    ends_early = now.stage is :finished and (now.flock.size < min_sheep or is_last_out)
-    return now.stage == was.stage or ends_early
+  if becomes.played.size == was.played.size {
+    is_last_out = has_no_other_person(was, user_id) and not becomes.sent_home.is_empty()
+    ends_early = becomes.stage is :finished and (becomes.flock.size < min_sheep or is_last_out)
+    return becomes.stage == was.stage or ends_early
   }
 
   // The next fence needs a new turn, or the choices that were just revealed would count again.
-  if now.played.size < now.fence_count {
-    now.stage is :choosing(_) and now.turn > was.turn
+  if becomes.played.size < becomes.fence_count {
+    becomes.stage is :choosing(_) and becomes.turn > was.turn
   } else {
-    now.stage is :finished
+    becomes.stage is :finished
   }
 }
 
-pub fn keeps_time(was: Match, now: Match, time: Moment) -> Bool {
-  ends = was.stage is not :finished and now.stage is :finished
-  now.created == was.created
-    and now.asked_at() == (if now.turn > was.turn { time } else { was.asked_at() })
-    and now.ended_at() == (if ends { time } else { was.ended_at() })
+pub fn keeps_time(was: Match, becomes: Match, now: Moment) -> Bool {
+  ends = was.stage is not :finished and becomes.stage is :finished
+  becomes.created == was.created
+    and becomes.asked_at() == (if becomes.turn > was.turn { now } else { was.asked_at() })
+    and becomes.ended_at() == (if ends { now } else { was.ended_at() })
 }
 
 // ## The clock
 
-pub fn is_time_up(game: Match, time: Moment) -> Bool {
+pub fn is_time_up(game: Match, now: Moment) -> Bool {
   game.stage is :choosing(_)
     and game.clock is not none
     and game.deadline is some(deadline)
-    and time >= deadline
+    and now >= deadline
 }
 
 // Whether the open fence has to be played as it stands.
-pub fn is_due(code: Str, game: Match, choices: Choices, time: Moment) -> Bool {
-  is_time_up(game, time) and has_choice_in(code, game, choices)
+pub fn is_due(code: Str, game: Match, choices: Choices, now: Moment) -> Bool {
+  is_time_up(game, now) and has_choice_in(code, game, choices)
 }
 
 // Whether the clock has run out with no choice in. `Match.is_napping` is only true once that has
 // been saved, a moment afterward.
-pub fn is_napping_or_about_to(code: Str, game: Match, choices: Choices, time: Moment) -> Bool {
+pub fn is_napping_or_about_to(code: Str, game: Match, choices: Choices, now: Moment) -> Bool {
   game.stage is :choosing(_)
     and game.clock is not none
     and (game.deadline is none
-      or (is_time_up(game, time) and not has_choice_in(code, game, choices)))
+      or (is_time_up(game, now) and not has_choice_in(code, game, choices)))
 }
 
 // Only people seal choices, so farm sheep don't keep a flock awake.
@@ -245,22 +247,25 @@ pub table time_allowed(clock: FenceClock) -> Duration {
 pub fn keeps_deadline(
   code: Str,
   was: Match,
-  now: Match,
+  becomes: Match,
   old_choices: Choices,
   new_choices: Choices,
-  time: Moment,
+  now: Moment,
 ) -> Bool {
-  if now.turn == was.turn and now.stage == was.stage and now.deadline == was.deadline {
+  if becomes.turn == was.turn and becomes.stage == was.stage and becomes.deadline == was.deadline {
     return true
   }
 
-  (:choosing(_), some(clock)) = (now.stage, now.clock) else return now.deadline is none
-  if now.played.size > was.played.size { return now.deadline == time + (time_allowed(clock) + 20s) }
-  if now.turn > was.turn { return now.deadline == time + time_allowed(clock) }
-  is_napping_or_about_to(code, was, old_choices, time)
-    and now.deadline
-      == (if has_choice_in(code, now, new_choices) {
-        some(time + time_allowed(clock))
+  (:choosing(_), some(clock)) = (becomes.stage, becomes.clock) else return becomes.deadline is none
+  if becomes.played.size > was.played.size {
+    return becomes.deadline == now + (time_allowed(clock) + 20s)
+  }
+
+  if becomes.turn > was.turn { return becomes.deadline == now + time_allowed(clock) }
+  is_napping_or_about_to(code, was, old_choices, now)
+    and becomes.deadline
+      == (if has_choice_in(code, becomes, new_choices) {
+        some(now + time_allowed(clock))
       } else {
         none
       })

@@ -73,7 +73,7 @@ pub const store_options: saved_state.Options = saved_state.Options {
     token_transport: :cookie,
     names: :confirmed_emails,
     // So that an admin who leaves can be removed by another. Any admin can then demote or disable
-    // the rest, so say that in your README.
+    // the rest, as README.md warns.
     top_role: Role.admin.rank(),
   },
 }
@@ -95,23 +95,30 @@ pub State is saved_state.Stored {
       only_own_name or tx.role >= Role.staff.rank(),
     )
 
-    begins_fresh = matches.all_changes(before.matches, (_, was, now) => {
-      if was is none and now is some(game) { match_rules.is_fresh(game, tx.user_id) } else { true }
+    begins_fresh = matches.all_changes(before.matches, (_, was, becomes) => {
+      if was is none and becomes is some(game) {
+        match_rules.is_fresh(game, tx.user_id)
+      } else {
+        true
+      }
     })
 
     kept_begins_fresh =
       tx.keeps_rule("a new match has no person but its host, and hasn't started", begins_fresh)
     proved require kept_begins_fresh
 
-    joins_freely =
-      all_edits(before, after, (_, was, now) => match_rules.joins_freely(was, now, tx.user_id))
+    joins_freely = all_edits(
+      before,
+      after,
+      (_, was, becomes) => match_rules.joins_freely(was, becomes, tx.user_id),
+    )
     kept_joins_freely =
       tx.keeps_rule("people join a match by themselves, and before it starts", joins_freely)
     proved require kept_joins_freely
 
     // By those two rules, the caller is the only person whom a change can put in a match.
-    enters_none = matches.all_changes(before.matches, (_, was, now) => {
-      was?.has_contender(tx.user_id) == true or now?.has_contender(tx.user_id) != true
+    enters_none = matches.all_changes(before.matches, (_, was, becomes) => {
+      was?.has_contender(tx.user_id) == true or becomes?.has_contender(tx.user_id) != true
     })
 
     tx.guard_rule(
@@ -121,24 +128,30 @@ pub State is saved_state.Stored {
           and after.daily_match_count(tx.user_id, tx.now) <= max_daily_matches),
     )
 
-    host_sets_up =
-      all_edits(before, after, (_, was, now) => match_rules.host_sets_up(was, now, tx.user_id))
+    host_sets_up = all_edits(
+      before,
+      after,
+      (_, was, becomes) => match_rules.host_sets_up(was, becomes, tx.user_id),
+    )
     kept_host_sets_up =
       tx.keeps_rule("only the host sets the number of fences, and starts the match", host_sets_up)
     proved require kept_host_sets_up
 
-    host_sends_home =
-      all_edits(before, after, (_, was, now) => match_rules.host_sends_home(was, now, tx.user_id))
+    host_sends_home = all_edits(
+      before,
+      after,
+      (_, was, becomes) => match_rules.host_sends_home(was, becomes, tx.user_id),
+    )
     kept_host_sends_home = tx.keeps_rule(
       "only the host sends another sheep home, or hands the match over",
       host_sends_home,
     )
     proved require kept_host_sends_home
 
-    waits_first = all_edits(before, after, (code, was, now) => {
+    waits_first = all_edits(before, after, (code, was, becomes) => {
       was.stage is :gathering or was.flock.all(sheep => {
         sheep.id == tx.user_id
-          or now.has_sheep(sheep.id)
+          or becomes.has_sheep(sheep.id)
           or match_rules.is_overdue(sheep.id, code, was, before.choices, tx.now)
       })
     })
@@ -149,28 +162,37 @@ pub State is saved_state.Stored {
     )
     proved require kept_waits_first
 
-    sends_none_home =
-      all_edits(before, after, (_, was, now) => match_rules.keeps_timed_flock(was, now, tx.user_id))
+    sends_none_home = all_edits(
+      before,
+      after,
+      (_, was, becomes) => match_rules.keeps_timed_flock(was, becomes, tx.user_id),
+    )
     kept_sends_none_home =
       tx.keeps_rule("nobody is sent home from a timed match that has started", sends_none_home)
     proved require kept_sends_none_home
 
-    keeps_standings =
-      all_edits(before, after, (_, was, now) => match_rules.keeps_standings(was, now, tx.user_id))
+    keeps_standings = all_edits(
+      before,
+      after,
+      (_, was, becomes) => match_rules.keeps_standings(was, becomes, tx.user_id),
+    )
     kept_standings = tx.keeps_rule(
       "once a match has started, nobody takes another sheep out of its standings",
       keeps_standings,
     )
     proved require kept_standings
 
-    marks_truly =
-      all_edits(before, after, (_, was, now) => match_rules.marks_truly(was, now, tx.user_id))
+    marks_truly = all_edits(
+      before,
+      after,
+      (_, was, becomes) => match_rules.marks_truly(was, becomes, tx.user_id),
+    )
     kept_marks_truly =
       tx.keeps_rule("a sheep is only marked as sent home when that happens", marks_truly)
     proved require kept_marks_truly
 
-    last_one_out = matches.all_changes(before.matches, (_, was, now) => {
-      if was is some(game) and now is none {
+    last_one_out = matches.all_changes(before.matches, (_, was, becomes) => {
+      if was is some(game) and becomes is none {
         match_rules.may_delete(game, tx.user_id)
       } else {
         true
@@ -181,8 +203,8 @@ pub State is saved_state.Stored {
       tx.keeps_rule("a match is only deleted by the last person in it", last_one_out)
     proved require kept_last_one_out
 
-    chooses_in_turn = choices.all_changes(before.choices, ((code, turn, sheep_id), _, now) => {
-      if now is none and not matches.has(code) { return true }  // They go with their match.
+    chooses_in_turn = choices.all_changes(before.choices, ((code, turn, sheep_id), _, becomes) => {
+      if becomes is none and not matches.has(code) { return true }  // They go with their match.
       sheep_id == tx.user_id
         and before.matches.get(code) is some(game)
         and match_rules.is_asked(game, turn, sheep_id)
@@ -192,8 +214,8 @@ pub State is saved_state.Stored {
       tx.keeps_rule("a sheep chooses only for itself, and at the open fence", chooses_in_turn)
     proved require kept_chooses_in_turn
 
-    picks_own_standby = standbys.all_changes(before.standbys, ((code, sheep_id), _, now) => {
-      if now is none { return matches.get(code)?.has_sheep(sheep_id) != true }
+    picks_own_standby = standbys.all_changes(before.standbys, ((code, sheep_id), _, becomes) => {
+      if becomes is none { return matches.get(code)?.has_sheep(sheep_id) != true }
       sheep_id == tx.user_id
         and matches.get(code) is some(game)
         and match_rules.needs_standby(game, sheep_id)
@@ -205,8 +227,15 @@ pub State is saved_state.Stored {
     )
     proved require kept_picks_own_standby
 
-    plays_fair = all_edits(before, after, (code, was, now) => {
-      match_rules.plays_fair(code, was, now, choices, before.standbys, is_due(before, code, tx.now))
+    plays_fair = all_edits(before, after, (code, was, becomes) => {
+      match_rules.plays_fair(
+        code,
+        was,
+        becomes,
+        choices,
+        before.standbys,
+        is_due(before, code, tx.now),
+      )
     })
 
     kept_plays_fair = tx.keeps_rule(
@@ -215,37 +244,43 @@ pub State is saved_state.Stored {
     )
     proved require kept_plays_fair
 
-    keeps_course =
-      all_edits(before, after, (_, was, now) => match_rules.keeps_course(was, now, tx.user_id))
+    keeps_course = all_edits(
+      before,
+      after,
+      (_, was, becomes) => match_rules.keeps_course(was, becomes, tx.user_id),
+    )
     kept_course =
       tx.keeps_rule("posted clover stays, and a match ends at its last fence", keeps_course)
     proved require kept_course
 
-    asks_afresh = all_edits(before, after, (_, was, now) => match_rules.asks_afresh(was, now))
+    asks_afresh =
+      all_edits(before, after, (_, was, becomes) => match_rules.asks_afresh(was, becomes))
     kept_asks_afresh =
       tx.keeps_rule("choices are set aside when a sheep leaves, and only then", asks_afresh)
     proved require kept_asks_afresh
 
-    keeps_time = all_edits(before, after, (_, was, now) => match_rules.keeps_time(was, now, tx.now))
+    keeps_time =
+      all_edits(before, after, (_, was, becomes) => match_rules.keeps_time(was, becomes, tx.now))
     kept_time = tx.keeps_rule("a match's times are when those things happened", keeps_time)
     proved require kept_time
 
-    keeps_clock = all_edits(before, after, (_, was, now) => now.clock == was.clock)
+    keeps_clock = all_edits(before, after, (_, was, becomes) => becomes.clock == was.clock)
     kept_clock = tx.keeps_rule("a match's clock never changes", keeps_clock)
     proved require kept_clock
 
     keeps_deadline = all_edits(
       before,
       after,
-      (code, was, now) => match_rules.keeps_deadline(
-        code, was, now, before.choices, choices, tx.now,
+      (code, was, becomes) => match_rules.keeps_deadline(
+        code, was, becomes, before.choices, choices, tx.now,
       ),
     )
     kept_deadline = tx.keeps_rule("a fence gets all its time, and no more", keeps_deadline)
     proved require kept_deadline
 
-    stands_as_due = matches.all_changes(before.matches, (code, was, now) => {
-      not is_due(before, code, tx.now) or now?.played.size == was.map(game => game.played.size + 1)
+    stands_as_due = matches.all_changes(before.matches, (code, was, becomes) => {
+      not is_due(before, code, tx.now)
+        or becomes?.played.size == was.map(game => game.played.size + 1)
     })
       and choices.all_changes(
         before.choices,
@@ -340,21 +375,21 @@ pub State is saved_state.Stored {
   }
 }
 
-fn is_due(db: State, code: Str, time: Moment) -> Bool {
-  db.matches.get(code) is some(game) and match_rules.is_due(code, game, db.choices, time)
+fn is_due(db: State, code: Str, now: Moment) -> Bool {
+  db.matches.get(code) is some(game) and match_rules.is_due(code, game, db.choices, now)
 }
 
-// Tests each match that was added or edited, given its code and how it is now.
+// Tests each match that was added or edited, given its code and what it becomes.
 fn all_saved(before: State, after: State, rule: fn(Text, Match) -> Bool) -> Bool {
   after.matches.all_changes(before.matches, (code, _, row) => {
     if row is some(game) { rule(code, game) } else { true }
   })
 }
 
-// Tests each match that was edited, given its code, how it was and how it is now.
+// Tests each match that was edited, given its code, how it was and what it becomes.
 fn all_edits(before: State, after: State, rule: fn(Text, Match, Match) -> Bool) -> Bool {
   after.matches.all_changes(before.matches, (code, old_row, new_row) => {
-    if old_row is some(was) and new_row is some(now) { rule(code, was, now) } else { true }
+    if old_row is some(was) and new_row is some(becomes) { rule(code, was, becomes) } else { true }
   })
 }
 

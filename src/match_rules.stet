@@ -7,6 +7,8 @@ import ../share/limits { min_sheep }
 import ./game { Match }
 import ./state { Choices, Standbys }
 
+// ## Gathering
+
 // A new match has no person in it but its host, who made it.
 pub fn is_fresh(game: Match, user_id: Str) -> Bool {
   game.host_id == user_id
@@ -28,14 +30,37 @@ pub fn joins_freely(was: Match, becomes: Match, user_id: Str) -> Bool {
   })
 }
 
+pub fn host_sets_up(was: Match, becomes: Match, user_id: Str) -> Bool {
+  is_unchanged = becomes.fence_count == was.fence_count
+    and (becomes.stage is :gathering) == (was.stage is :gathering)
+  is_unchanged or (user_id == was.host_id and was.stage is :gathering)
+}
+
+// ## Leaving
+
 pub fn host_sends_home(was: Match, becomes: Match, user_id: Str) -> Bool {
   user_id == was.host_id
     or (becomes.host_id == was.host_id
       and was.flock.all(it => it.id == user_id or becomes.has_sheep(it.id)))
 }
 
+pub fn waits_first(
+  code: Str,
+  was: Match,
+  becomes: Match,
+  choices: Choices,
+  user_id: Str,
+  now: Moment,
+) -> Bool {
+  was.stage is :gathering or was.flock.all(sheep => {
+    sheep.id == user_id
+      or becomes.has_sheep(sheep.id)
+      or is_overdue(sheep.id, code, was, choices, now)
+  })
+}
+
 // Whether this sheep is a person who still has no choice in, two minutes after it was asked.
-pub fn is_overdue(sheep_id: Str, code: Str, game: Match, choices: Choices, now: Moment) -> Bool {
+fn is_overdue(sheep_id: Str, code: Str, game: Match, choices: Choices, now: Moment) -> Bool {
   game.flock.any(sheep => sheep.id == sheep_id and sheep.is_person())
     and not choices.has((code, game.turn, sheep_id))
     and now - game.asked_at() >= 2m
@@ -72,11 +97,7 @@ pub fn may_delete(game: Match, user_id: Str) -> Bool {
     and (game.stage is :gathering or game.sent_home.is_empty())
 }
 
-pub fn host_sets_up(was: Match, becomes: Match, user_id: Str) -> Bool {
-  is_unchanged = becomes.fence_count == was.fence_count
-    and (becomes.stage is :gathering) == (was.stage is :gathering)
-  is_unchanged or (user_id == was.host_id and was.stage is :gathering)
-}
+// ## Choices
 
 // Whether the match is asking this sheep for a choice at this turn.
 pub fn is_asked(game: Match, turn: Int, sheep_id: Str) -> Bool {
@@ -164,18 +185,6 @@ fn is_own_choice(pick: Pick, code: Str, turn: Int, choices: Choices) -> Bool {
   sealed.read(private_rows.read_as(sealed.owner))?.waits_for == pick.waits_for
 }
 
-// The choices at an open fence were made for one flock. They're set aside if that changes, and
-// otherwise they stand until the fence is played.
-pub fn asks_afresh(was: Match, becomes: Match) -> Bool {
-  if was.stage is not :choosing(_) { return true }
-  is_played = becomes.played.size != was.played.size
-  if becomes.flock == was.flock {
-    is_played or becomes.turn == was.turn
-  } else {
-    not is_played and becomes.turn > was.turn
-  }
-}
-
 pub fn keeps_course(was: Match, becomes: Match, user_id: Str) -> Bool {
   // Going back a turn would bring back the choices that were made at it.
   if becomes.turn < was.turn { return false }
@@ -201,14 +210,26 @@ pub fn keeps_course(was: Match, becomes: Match, user_id: Str) -> Bool {
   }
 }
 
+// The choices at an open fence were made for one flock. They're set aside if that changes, and
+// otherwise they stand until the fence is played.
+pub fn asks_afresh(was: Match, becomes: Match) -> Bool {
+  if was.stage is not :choosing(_) { return true }
+  is_played = becomes.played.size != was.played.size
+  if becomes.flock == was.flock {
+    is_played or becomes.turn == was.turn
+  } else {
+    not is_played and becomes.turn > was.turn
+  }
+}
+
+// ## The clock
+
 pub fn keeps_time(was: Match, becomes: Match, now: Moment) -> Bool {
   ends = was.stage is not :finished and becomes.stage is :finished
   becomes.created == was.created
     and becomes.asked_at() == (if becomes.turn > was.turn { now } else { was.asked_at() })
     and becomes.ended_at() == (if ends { now } else { was.ended_at() })
 }
-
-// ## The clock
 
 pub fn is_time_up(game: Match, now: Moment) -> Bool {
   game.stage is :choosing(_)

@@ -86,213 +86,14 @@ pub State is saved_state.Stored {
   // This runs after every change, whichever mutation, job or sign-up made it. If a rule is broken,
   // nothing is saved. state.tests breaks each one on purpose.
   fn rules(before: State, after: State, edit tx: saved_state.Tx) {
-    // A new table won't compile until it's listed here. Give it a rule, or write `name: _`.
-    State { names, matches, choices, standbys } = after
+    // A new table won't compile until it's listed here. Give it a rule below.
+    State { names: _, matches: _, choices: _, standbys: _ } = after
 
-    only_own_name = names.all_changes(before.names, (member_id, _, _) => member_id == tx.user_id)
-    tx.guard_rule(
-      "only staff can set someone else's name",
-      only_own_name or tx.role >= Role.staff.rank(),
-    )
-
-    begins_fresh = matches.all_changes(before.matches, (_, was, becomes) => {
-      if was is none and becomes is some(game) {
-        match_rules.is_fresh(game, tx.user_id)
-      } else {
-        true
-      }
-    })
-
-    kept_begins_fresh =
-      tx.keeps_rule("a new match has no person but its host, and hasn't started", begins_fresh)
-    proved require kept_begins_fresh
-
-    joins_freely = all_edits(
-      before,
-      after,
-      (_, was, becomes) => match_rules.joins_freely(was, becomes, tx.user_id),
-    )
-    kept_joins_freely =
-      tx.keeps_rule("people join a match by themselves, and before it starts", joins_freely)
-    proved require kept_joins_freely
-
-    // By those two rules, the caller is the only person whom a change can put in a match.
-    enters_none = matches.all_changes(before.matches, (_, was, becomes) => {
-      was?.has_contender(tx.user_id) == true or becomes?.has_contender(tx.user_id) != true
-    })
-
-    tx.guard_rule(
-      "nobody enters more matches than one person may have",
-      enters_none
-        or (after.current_match_count(tx.user_id) <= max_current_matches
-          and after.daily_match_count(tx.user_id, tx.now) <= max_daily_matches),
-    )
-
-    host_sets_up = all_edits(
-      before,
-      after,
-      (_, was, becomes) => match_rules.host_sets_up(was, becomes, tx.user_id),
-    )
-    kept_host_sets_up =
-      tx.keeps_rule("only the host sets the number of fences, and starts the match", host_sets_up)
-    proved require kept_host_sets_up
-
-    host_sends_home = all_edits(
-      before,
-      after,
-      (_, was, becomes) => match_rules.host_sends_home(was, becomes, tx.user_id),
-    )
-    kept_host_sends_home = tx.keeps_rule(
-      "only the host sends another sheep home, or hands the match over",
-      host_sends_home,
-    )
-    proved require kept_host_sends_home
-
-    waits_first = all_edits(before, after, (code, was, becomes) => {
-      was.stage is :gathering or was.flock.all(sheep => {
-        sheep.id == tx.user_id
-          or becomes.has_sheep(sheep.id)
-          or match_rules.is_overdue(sheep.id, code, was, before.choices, tx.now)
-      })
-    })
-
-    kept_waits_first = tx.keeps_rule(
-      "a sheep is only sent home from a fence once it has kept the flock waiting",
-      waits_first,
-    )
-    proved require kept_waits_first
-
-    sends_none_home = all_edits(
-      before,
-      after,
-      (_, was, becomes) => match_rules.keeps_timed_flock(was, becomes, tx.user_id),
-    )
-    kept_sends_none_home =
-      tx.keeps_rule("nobody is sent home from a timed match that has started", sends_none_home)
-    proved require kept_sends_none_home
-
-    keeps_standings = all_edits(
-      before,
-      after,
-      (_, was, becomes) => match_rules.keeps_standings(was, becomes, tx.user_id),
-    )
-    kept_standings = tx.keeps_rule(
-      "once a match has started, nobody takes another sheep out of its standings",
-      keeps_standings,
-    )
-    proved require kept_standings
-
-    marks_truly = all_edits(
-      before,
-      after,
-      (_, was, becomes) => match_rules.marks_truly(was, becomes, tx.user_id),
-    )
-    kept_marks_truly =
-      tx.keeps_rule("a sheep is only marked as sent home when that happens", marks_truly)
-    proved require kept_marks_truly
-
-    last_one_out = matches.all_changes(before.matches, (_, was, becomes) => {
-      if was is some(game) and becomes is none {
-        match_rules.may_delete(game, tx.user_id)
-      } else {
-        true
-      }
-    })
-
-    kept_last_one_out =
-      tx.keeps_rule("a match is only deleted by the last person in it", last_one_out)
-    proved require kept_last_one_out
-
-    chooses_in_turn = choices.all_changes(before.choices, ((code, turn, sheep_id), _, becomes) => {
-      if becomes is none and not matches.has(code) { return true }  // They go with their match.
-      sheep_id == tx.user_id
-        and before.matches.get(code) is some(game)
-        and match_rules.is_asked(game, turn, sheep_id)
-    })
-
-    kept_chooses_in_turn =
-      tx.keeps_rule("a sheep chooses only for itself, and at the open fence", chooses_in_turn)
-    proved require kept_chooses_in_turn
-
-    picks_own_standby = standbys.all_changes(before.standbys, ((code, sheep_id), _, becomes) => {
-      if becomes is none { return matches.get(code)?.has_sheep(sheep_id) != true }
-      sheep_id == tx.user_id
-        and matches.get(code) is some(game)
-        and match_rules.needs_standby(game, sheep_id)
-    })
-
-    kept_picks_own_standby = tx.keeps_rule(
-      "a standby is set by its owner until the match ends, and only goes when they do",
-      picks_own_standby,
-    )
-    proved require kept_picks_own_standby
-
-    plays_fair = all_edits(before, after, (code, was, becomes) => {
-      match_rules.plays_fair(
-        code,
-        was,
-        becomes,
-        choices,
-        before.standbys,
-        is_due(before, code, tx.now),
-      )
-    })
-
-    kept_plays_fair = tx.keeps_rule(
-      "a fence is played with every sheep's own choice or due standby, and then never changes",
-      plays_fair,
-    )
-    proved require kept_plays_fair
-
-    keeps_course = all_edits(
-      before,
-      after,
-      (_, was, becomes) => match_rules.keeps_course(was, becomes, tx.user_id),
-    )
-    kept_course =
-      tx.keeps_rule("posted clover stays, and a match ends at its last fence", keeps_course)
-    proved require kept_course
-
-    asks_afresh =
-      all_edits(before, after, (_, was, becomes) => match_rules.asks_afresh(was, becomes))
-    kept_asks_afresh =
-      tx.keeps_rule("choices are set aside when a sheep leaves, and only then", asks_afresh)
-    proved require kept_asks_afresh
-
-    keeps_time =
-      all_edits(before, after, (_, was, becomes) => match_rules.keeps_time(was, becomes, tx.now))
-    kept_time = tx.keeps_rule("a match's times are when those things happened", keeps_time)
-    proved require kept_time
-
-    keeps_clock = all_edits(before, after, (_, was, becomes) => becomes.clock == was.clock)
-    kept_clock = tx.keeps_rule("a match's clock never changes", keeps_clock)
-    proved require kept_clock
-
-    keeps_deadline = all_edits(
-      before,
-      after,
-      (code, was, becomes) => match_rules.keeps_deadline(
-        code, was, becomes, before.choices, choices, tx.now,
-      ),
-    )
-    kept_deadline = tx.keeps_rule("a fence gets all its time, and no more", keeps_deadline)
-    proved require kept_deadline
-
-    stands_as_due = matches.all_changes(before.matches, (code, was, becomes) => {
-      not is_due(before, code, tx.now)
-        or becomes?.played.size == was.map(game => game.played.size + 1)
-    })
-      and choices.all_changes(
-        before.choices,
-        ((code, _, _), _, _) => not is_due(before, code, tx.now),
-      )
-      and standbys.all_changes(
-        before.standbys,
-        ((code, _), _, _) => not is_due(before, code, tx.now),
-      )
-    kept_stands_as_due =
-      tx.keeps_rule("all that can happen to a fence that's due is that it's played", stands_as_due)
-    proved require kept_stands_as_due
+    rules_on_names(before, after, edit tx)
+    rules_on_gathering(before, after, edit tx)
+    rules_on_leaving(before, after, edit tx)
+    rules_on_choices(before, after, edit tx)
+    rules_on_the_clock(before, after, edit tx)
 
     // No mutation can break an invariant, so they never refuse a player's move.
     if not tx.skips_proof {
@@ -375,8 +176,211 @@ pub State is saved_state.Stored {
   }
 }
 
+// ## The rules
+// `keeps_rule` tests a rule at every save, and `proved require` has `stet prove` show that no
+// change can break it. A rule has the name of the function that tests it, if it has one.
+
+fn rules_on_names(before: State, after: State, edit tx: saved_state.Tx) {
+  (user_id, is_staff) = (tx.user_id, tx.role >= Role.staff.rank())
+
+  sets_own_name = tx.keeps_rule(
+    "only staff can set someone else's name",
+    after.names.all_changes(before.names, (member_id, _, _) => member_id == user_id) or is_staff,
+  )
+  proved require sets_own_name
+}
+
+fn rules_on_gathering(before: State, after: State, edit tx: saved_state.Tx) {
+  (user_id, now) = (tx.user_id, tx.now)
+
+  is_fresh = tx.keeps_rule(
+    "a new match has no person but its host, and hasn't started",
+    all_added(before, after, game => match_rules.is_fresh(game, user_id)),
+  )
+  proved require is_fresh
+
+  joins_freely = tx.keeps_rule(
+    "people join a match by themselves, and before it starts",
+    all_edits(before, after, (_, was, becomes) => match_rules.joins_freely(was, becomes, user_id)),
+  )
+  proved require joins_freely
+
+  // This one is only guarded. It counts rows by an index whose keys are added in a loop, which the
+  // prover can't follow.
+  tx.guard_rule(
+    "nobody enters more matches than one person may have",
+    keeps_to_match_limits(before, after, user_id, now),
+  )
+
+  host_sets_up = tx.keeps_rule(
+    "only the host sets the number of fences, and starts the match",
+    all_edits(before, after, (_, was, becomes) => match_rules.host_sets_up(was, becomes, user_id)),
+  )
+  proved require host_sets_up
+}
+
+fn rules_on_leaving(before: State, after: State, edit tx: saved_state.Tx) {
+  (user_id, now) = (tx.user_id, tx.now)
+
+  host_sends_home = tx.keeps_rule(
+    "only the host sends another sheep home, or hands the match over",
+    all_edits(before, after, (_, was, becomes) => {
+      match_rules.host_sends_home(was, becomes, user_id)
+    }),
+  )
+  proved require host_sends_home
+
+  waits_first = tx.keeps_rule(
+    "a sheep is only sent home from a fence once it has kept the flock waiting",
+    all_edits(before, after, (code, was, becomes) => {
+      match_rules.waits_first(code, was, becomes, before.choices, user_id, now)
+    }),
+  )
+  proved require waits_first
+
+  keeps_timed_flock = tx.keeps_rule(
+    "nobody is sent home from a timed match that has started",
+    all_edits(before, after, (_, was, becomes) => {
+      match_rules.keeps_timed_flock(was, becomes, user_id)
+    }),
+  )
+  proved require keeps_timed_flock
+
+  keeps_standings = tx.keeps_rule(
+    "once a match has started, nobody takes another sheep out of its standings",
+    all_edits(before, after, (_, was, becomes) => {
+      match_rules.keeps_standings(was, becomes, user_id)
+    }),
+  )
+  proved require keeps_standings
+
+  marks_truly = tx.keeps_rule(
+    "a sheep is only marked as sent home when that happens",
+    all_edits(before, after, (_, was, becomes) => match_rules.marks_truly(was, becomes, user_id)),
+  )
+  proved require marks_truly
+
+  may_delete = tx.keeps_rule(
+    "a match is only deleted by the last person in it",
+    all_deleted(before, after, game => match_rules.may_delete(game, user_id)),
+  )
+  proved require may_delete
+}
+
+fn rules_on_choices(before: State, after: State, edit tx: saved_state.Tx) {
+  (user_id, now) = (tx.user_id, tx.now)
+
+  chooses_in_turn = tx.keeps_rule(
+    "a sheep chooses only for itself, and at the open fence",
+    after.choices.all_changes(before.choices, ((code, turn, sheep_id), _, row) => {
+      if row is none and not after.matches.has(code) { return true }  // They go with their match.
+      sheep_id == user_id
+        and before.matches.get(code) is some(game)
+        and match_rules.is_asked(game, turn, sheep_id)
+    }),
+  )
+  proved require chooses_in_turn
+
+  picks_own_standby = tx.keeps_rule(
+    "a standby is set by its owner until the match ends, and only goes when they do",
+    after.standbys.all_changes(before.standbys, ((code, sheep_id), _, row) => {
+      if row is none { return after.matches.get(code)?.has_sheep(sheep_id) != true }
+      sheep_id == user_id
+        and after.matches.get(code) is some(game)
+        and match_rules.needs_standby(game, sheep_id)
+    }),
+  )
+  proved require picks_own_standby
+
+  plays_fair = tx.keeps_rule(
+    "a fence is played with every sheep's own choice or due standby, and then never changes",
+    all_edits(before, after, (code, was, becomes) => {
+      was_due = is_due(before, code, now)
+      match_rules.plays_fair(code, was, becomes, after.choices, before.standbys, was_due)
+    }),
+  )
+  proved require plays_fair
+
+  keeps_course = tx.keeps_rule(
+    "posted clover stays, and a match ends at its last fence",
+    all_edits(before, after, (_, was, becomes) => match_rules.keeps_course(was, becomes, user_id)),
+  )
+  proved require keeps_course
+
+  asks_afresh = tx.keeps_rule(
+    "choices are set aside when a sheep leaves, and only then",
+    all_edits(before, after, (_, was, becomes) => match_rules.asks_afresh(was, becomes)),
+  )
+  proved require asks_afresh
+}
+
+fn rules_on_the_clock(before: State, after: State, edit tx: saved_state.Tx) {
+  now = tx.now
+
+  keeps_time = tx.keeps_rule(
+    "a match's times are when those things happened",
+    all_edits(before, after, (_, was, becomes) => match_rules.keeps_time(was, becomes, now)),
+  )
+  proved require keeps_time
+
+  keeps_clock = tx.keeps_rule(
+    "a match's clock never changes",
+    all_edits(before, after, (_, was, becomes) => becomes.clock == was.clock),
+  )
+  proved require keeps_clock
+
+  keeps_deadline = tx.keeps_rule(
+    "a fence gets all its time, and no more",
+    all_edits(before, after, (code, was, becomes) => {
+      match_rules.keeps_deadline(code, was, becomes, before.choices, after.choices, now)
+    }),
+  )
+  proved require keeps_deadline
+
+  stands_as_due = tx.keeps_rule(
+    "all that can happen to a fence that's due is that it's played",
+    after.matches.all_changes(before.matches, (code, was, becomes) => {
+      not is_due(before, code, now) or becomes?.played.size == was.map(game => game.played.size + 1)
+    })
+      and after.choices.all_changes(
+        before.choices,
+        ((code, _, _), _, _) => not is_due(before, code, now),
+      )
+      and after.standbys.all_changes(
+        before.standbys,
+        ((code, _), _, _) => not is_due(before, code, now),
+      ),
+  )
+  proved require stands_as_due
+}
+
+// By `is_fresh` and `joins_freely`, the caller is the only person whom a change can put in a match.
+fn keeps_to_match_limits(before: State, after: State, user_id: Str, now: Moment) -> Bool {
+  enters_none = after.matches.all_changes(before.matches, (_, was, becomes) => {
+    was?.has_contender(user_id) == true or becomes?.has_contender(user_id) != true
+  })
+
+  enters_none
+    or (after.current_match_count(user_id) <= max_current_matches
+      and after.daily_match_count(user_id, now) <= max_daily_matches)
+}
+
 fn is_due(db: State, code: Str, now: Moment) -> Bool {
   db.matches.get(code) is some(game) and match_rules.is_due(code, game, db.choices, now)
+}
+
+// ## The rows that a change touched
+
+fn all_added(before: State, after: State, rule: fn(Match) -> Bool) -> Bool {
+  after.matches.all_changes(before.matches, (_, old_row, new_row) => {
+    if old_row is none and new_row is some(game) { rule(game) } else { true }
+  })
+}
+
+fn all_deleted(before: State, after: State, rule: fn(Match) -> Bool) -> Bool {
+  after.matches.all_changes(before.matches, (_, old_row, new_row) => {
+    if old_row is some(game) and new_row is none { rule(game) } else { true }
+  })
 }
 
 // Tests each match that was added or edited, given its code and what it becomes.

@@ -1,4 +1,5 @@
-// How long a timed match gives its flock to choose.
+// How long a timed match gives its flock to choose. The times are written out again in
+// src/match_rules.stet, as a check on these, so keep them apart.
 
 pub table FenceClock | time: Duration | label: Str {
   half_minute        | 30s            | "30 seconds"

@@ -116,7 +116,8 @@ pub fn undecided(db: State, code: Str, game: Match) -> List<Sheep> {
   game.flock.filter(sheep => sheep.is_person() and not has_chosen(db, code, game, sheep.id))
 }
 
-// Whether time has run out with a choice in, so that the fence has to be played as it stands.
+// Whether time has run out with a choice in, so that the fence has to be played as it stands. The
+// copy in match_rules.stet checks this one, so keep them apart.
 pub fn is_due(db: State, code: Str, game: Match, now: Moment) -> Bool {
   claim result == match_rules.is_due(code, game, db.choices, now)
 
@@ -191,6 +192,8 @@ pub fn reveal_choices(db: State, code: Str, now: Moment) -> List<Pick>? {
   picks
 }
 
+// The spec functions `sealed_choice` and `sealed_standby` look like these two. They check what's
+// read, so keep them apart from the code that reads it.
 fn unsealed(db: State, code: Str, turn: Int, sheep_id: Str) -> Int? {
   sealed = try db.choices.get((code, turn, sheep_id))
   sealed.read(private_rows.read_as(sealed.owner))?.waits_for

@@ -92,7 +92,8 @@ fn match_at_turn(db: State, user: User, now: Moment, code: Str, turn: Int) -> Ma
   }
 }
 
-// Whether every other person in the flock has sealed a choice at this turn.
+// Whether every other person in the flock has sealed a choice at this turn. It checks the code, so
+// it doesn't call `access.undecided`.
 spec fn is_last_to_choose(db: State, code: Str, game: Match, sheep_id: Str) -> Bool {
   every other in game.flock {
     other.id == sheep_id

@@ -39,7 +39,8 @@ pub fn Match.is_out_of_patience(self, now: Moment) -> Bool {
 
 fn Match.is_on_the_clock(self) -> Bool { @stage is :choosing(_) and @clock is not none }
 
-// Whether the open fence's clock has run out.
+// Whether the open fence's clock has run out. The copy in match_rules.stet checks this one, so keep
+// them apart.
 pub fn Match.is_time_up(self, now: Moment) -> Bool {
   @is_on_the_clock() and @deadline is some(deadline) and deadline <= now
 }

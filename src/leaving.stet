@@ -124,6 +124,10 @@ fn delete(edit db: State, code: Str) {
   _ = db.standbys.remove_range(:under(code))
 }
 
+// ## What the claims go by
+// These check the code above, so they don't call share/patience.stet or `standings.keeps_place`.
+// Merged with those, they'd share any slip in them.
+
 spec fn can_go(game: Match, turn: Int) -> Bool { game.stage is not :finished and game.turn == turn }
 
 // Whether it's the only person at an open fence, and a sheep that was sent home is in the

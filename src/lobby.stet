@@ -126,6 +126,7 @@ fn match_to_set_up(db: State, user: User, code: Str) -> Match {
   game
 }
 
+// This checks `match_to_set_up`, so keep them apart.
 spec fn may_set_up(game: Match, user_id: Str) -> Bool {
   game.stage is :gathering and game.host_id == user_id and game.has_contender(user_id)
 }

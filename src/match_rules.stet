@@ -1,5 +1,8 @@
 // How a match may change. `State.rules` asks these of every match that a change edits, so they hold
 // whatever the mutations do. Each compares the match as it `was` with what it `becomes`.
+//
+// This file checks the mutations, so it states its own times and tests, and doesn't borrow theirs.
+// Don't merge the copies, or one slip would change both the code and its check.
 import server/private_rows
 import ../share/fence { Fence, Pick }
 import ../share/fence_clock { FenceClock }
@@ -60,6 +63,7 @@ pub fn waits_first(
 }
 
 // Whether this sheep is a person who still has no choice in, two minutes after it was asked.
+// It checks `Match.is_out_of_patience`, so it doesn't call that.
 fn is_overdue(sheep_id: Str, code: Str, game: Match, choices: Choices, now: Moment) -> Bool {
   game.flock.any(sheep => sheep.id == sheep_id and sheep.is_person())
     and not choices.has((code, game.turn, sheep_id))
@@ -167,7 +171,8 @@ fn is_own_standby(pick: Pick, code: Str, game: Match, standbys: Standbys) -> Boo
 }
 
 // Whether this is the sheep's own choice at this match's last fence. It has to be Never if there's
-// no such choice, or too few sheep are left for it.
+// no such choice, or too few sheep are left for it. It checks `Standby.waits_for` and
+// `Match.last_choice`, so it doesn't call them.
 fn is_repeat(pick: Pick, game: Match) -> Bool {
   if game.played.last() is some(last)
       and last.picks.first_where(it => it.sheep.id == pick.sheep.id) is some(own)
@@ -231,6 +236,7 @@ pub fn keeps_time(was: Match, becomes: Match, now: Moment) -> Bool {
     and becomes.ended_at() == (if ends { now } else { was.ended_at() })
 }
 
+// This checks `Match.is_time_up`, so it doesn't call that.
 pub fn is_time_up(game: Match, now: Moment) -> Bool {
   game.stage is :choosing(_)
     and game.clock is not none
@@ -238,7 +244,7 @@ pub fn is_time_up(game: Match, now: Moment) -> Bool {
     and now >= deadline
 }
 
-// Whether the open fence has to be played as it stands.
+// Whether the open fence has to be played as it stands. It checks `access.is_due`.
 pub fn is_due(code: Str, game: Match, choices: Choices, now: Moment) -> Bool {
   is_time_up(game, now) and has_choice_in(code, game, choices)
 }
@@ -257,6 +263,7 @@ fn has_choice_in(code: Str, game: Match, choices: Choices) -> Bool {
   game.flock.any(sheep => choices.has((code, game.turn, sheep.id)))
 }
 
+// These check `FenceClock.time`, as the 20s below checks `time_to_watch`, so they're written out.
 pub table time_allowed(clock: FenceClock) -> Duration {
   :half_minute => 30s
   :two_minutes => 120s

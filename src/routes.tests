@@ -1,6 +1,7 @@
 // Plays generated moves on both the server and a plain model of one match, which is written from
-// NOTES.md. After each move, they have to agree on whether it was accepted and on what everyone
-// sees.
+// NOTES.md and README.md. After each move, they have to agree on whether it was accepted and on
+// what everyone sees. The model has its own times and tests on purpose: if it called the server's
+// code, one slip would change both.
 import server/scenarios { Reply, TestClient, kill, start, wait }
 import ../share/standby { Standby }
 import ./account { joined }

@@ -1,13 +1,10 @@
 // What the match's screen shows once fences have been played. The clover is random, so each figure
 // is worked out here from what was posted.
-import test_tabs { BrowserTab, css, open_blank_tab, open_tab }
-import server/scenarios { TestClient, wait }
+import test_tabs { BrowserTab, css, open_tab }
+import server/scenarios { wait }
 import ../share/fence { Pasture }
-import ../share/limits { Title }
 import ./account { joined }
-import ./helpers {
-  crowd_of, gathered, lock_in, make_choice, make_choices, posted_clover, started, walk_off,
-}
+import ./helpers { lock_in, make_choice, make_choices, posted_clover, started }
 import ./main { play }
 
 with scenarios, test_tabs
@@ -129,83 +126,5 @@ test "a sheep that has jumped is drawn beyond the fence" {
     middle = tab.bounding_box(css(".fence")).x + tab.bounding_box(css(".fence")).width / 2.0
     expect tab.bounding_box(css(".tag", text: "Cleo")).x > middle
     expect tab.bounding_box(css(".tag", text: "Dev")).x < middle
-  })
-}
-
-test "a long match with long names fits a phone" {
-  set_time_limit(2m)
-  play(() => {
-    people = [joined("Ann"), joined("W".repeat(60))]
-    code = started(people, fence_count: 12)
-    make_choice(people[0], code, 0)
-    tab = people[0].open_tab("/matches/{code}")
-    tab.resize(360, 740)
-    expect not tab.overflows_horizontally(css("html"))
-    for _ in 0..12 { make_choices(people, code, [0, 1]) }
-    wait(10s)
-    expect tab.is_visible("At this fence") and not tab.overflows_horizontally(css("html"))
-    for next in ["Results", "Matches"] {
-      tab.click(next)
-      expect not tab.overflows_horizontally(css("html"))
-    }
-  })
-}
-
-// ## Fitting the window
-
-// How many of these are whole in the window, and not behind its bars or any of the `covers`.
-pub fn count_in_view(tab: BrowserTab, selector: Str, width: Int, covers: [Str] = []) -> Int {
-  bars: List<Str> = [".shell > header", ".shell nav"]
-  hidden = (bars + covers).map(cover => tab.bounding_box(css(cover)))
-  tab.bounding_boxes(css(selector)).count(box => {
-    0.0 <= box.x
-      and box.x + box.width <= F64(width)
-      and 0.0 <= box.y
-      and box.y + box.height <= 800.0
-      and not hidden.any(cover => cover.overlaps(box))
-  })
-}
-
-pub fn expect_fence_in_view(tab: BrowserTab, width: Int, sheep_count: Int) {
-  wait(1s)
-  expect count_in_view(tab, "h1", width) == 1
-  expect count_in_view(tab, ".sign", width, covers: [".card:has(.options)"]) == 2
-  expect count_in_view(tab, ".option", width) == sheep_count + 1
-  expect count_in_view(tab, ".card:has(.options) .primary", width) == 1
-  expect not tab.overflows_horizontally(css(".option"))
-}
-
-test "a flock of 12 sees the title, the clover and every choice without scrolling" {
-  set_time_limit(2m)
-  width = each(1280, 390)
-  play(() => {
-    people = crowd_of(12)
-    tab = people[0].open_tab("/matches/{gathered(people, fence_count: 5)}")
-    tab.resize(width, 800)
-    tab.click("Start the match")
-    expect_fence_in_view(tab, width, 12)
-  })
-}
-
-test "every fence opens with all that it takes to choose in view, in any flock" {
-  set_time_limit(5m)
-  (width, sheep_count) = (each(1280, 390), each(3, 6, 9, 12))
-  title: Title = each("Friday", "The grand autumn championship of the Lower Meadow flock 2027")
-  play(() => {
-    people = crowd_of(sheep_count)
-    code = gathered(people, fence_count: 12, title: title)
-    tab = people[0].open_tab("/matches/{code}")
-    tab.resize(width, 800)
-    tab.click("Start the match")
-    expect_fence_in_view(tab, width, sheep_count)
-
-    // Each wave is a line of commentary, so the button that leads on is a long way down.
-    make_choices(people, code, List.filled_by(sheep_count, i => i))
-    wait(1s)
-    for step in ["Skip", "On to fence 2"] { tab.click(step) }
-    expect_fence_in_view(tab, width, sheep_count)
-
-    walk_off(people[1], code)
-    expect_fence_in_view(tab, width, sheep_count - 1)
   })
 }

@@ -1,6 +1,6 @@
 import tasks
-import test_tabs { BrowserTab, css }
-import server/scenarios { TestClient, kill, start, wait }
+import test_tabs { css }
+import server/scenarios { kill, start, wait }
 import ../share/fence { Pasture }
 import ./account { joined }
 import ./helpers {

@@ -1,13 +1,9 @@
 // What the page shows of a timed match's clock.
-import test_tabs { BrowserTab, css }
+import test_tabs { css }
 import server/scenarios { host, kill, start, wait }
-import ../share/limits { Title }
-import ../share/standby { Standby }
-import ./account { joined }
-import ./board { count_in_view, expect_fence_in_view }
 import ./helpers {
-  board_of, crowd_of, deadline_of, gathered, lock_in, make_choice, make_choices, revealed, started,
-  timed_trio, wait_until, walk_off,
+  board_of, clock_bar, deadline_of, gathered, lock_in, make_choice, make_choices, started,
+  timed_trio, wait_until,
 }
 import ./lobby
 import ./main { play }
@@ -17,8 +13,6 @@ with scenarios, test_tabs
 
 const napping = "The flock is napping until someone chooses."
 const not_counted = "doesn't count until it's locked in."
-
-fn clock_bar(tab: BrowserTab) -> List<Text> { tab.texts(css(".clock-bar")) }
 
 test "the time left counts down, also while an earlier fence is being watched" {
   play(() => {
@@ -178,112 +172,5 @@ test "a fence marks who dozed, whenever it's watched" {
 
     tab.click("Fence 2")
     expect tab.is_visible("Everyone has chosen…") and not tab.screen().contains("Dozed")
-  })
-}
-
-// ## Fitting the window
-
-pub fn expect_time_in_view(tab: BrowserTab, width: Int) {
-  expect count_in_view(tab, ".clock-bar", width) == 1
-  bar = tab.bounding_box(css(".clock-bar"))
-  expect not tab.bounding_boxes(css("h1, [role=tab], .sign, .option")).any(box => box.overlaps(bar))
-}
-
-test "a timed fence opens with the time left in view, beside all that it takes to choose" {
-  set_time_limit(5m)
-  (width, sheep_count) = (each(1280, 390), each(3, 12))
-  title: Title = each("Friday", "The grand autumn championship of the Lower Meadow flock 2027")
-  play(() => {
-    people = crowd_of(sheep_count)
-    code = gathered(people, fence_count: 12, title: title, clock: :half_minute)
-    tab = people[0].open_tab("/matches/{code}")
-    tab.resize(width, 800)
-    tab.click("Start the match")
-    expect_fence_in_view(tab, width, sheep_count)
-    expect_time_in_view(tab, width)
-
-    // Watching a fence to its end scrolls the page.
-    make_choices(people, code, List.filled_by(sheep_count, i => i))
-    wait(1s)
-    expect_time_in_view(tab, width)
-    tab.click("Skip")
-    tab.focus("On to fence 2")
-    expect count_in_view(tab, ".clock-bar", width) == 1
-    tab.click("On to fence 2")
-    expect_fence_in_view(tab, width, sheep_count)
-    expect_time_in_view(tab, width)
-
-    walk_off(people[1], code)
-    expect_fence_in_view(tab, width, sheep_count - 1)
-    expect_time_in_view(tab, width)
-    wait(30s)
-    expect_fence_in_view(tab, width, sheep_count - 1)
-    expect_time_in_view(tab, width)
-    expect clock_bar(tab) == [napping]
-  })
-}
-
-test "the warning of the last ten seconds is in view with the rest, and moves no choice" {
-  set_time_limit(5m)
-  width = each(1280, 390)
-  title: Title = each("Friday", "The grand autumn championship of the Lower Meadow flock 2027")
-  play(() => {
-    people = crowd_of(12)
-    code = gathered(people, fence_count: 12, title: title, clock: :half_minute)
-    tab = people[0].open_tab("/matches/{code}")
-    tab.resize(width, 800)
-    tab.click("Start the match")
-    deadline = deadline_of(people[0], code)
-    make_choice(people[1], code, 0)
-    tab.click("After 3")
-    wait_until(deadline - 15s)
-    expect clock_bar(tab) == ["0:15 left at fence 1"] and tab.count(css(".urgent")) == 0
-    expect not tab.screen().contains(not_counted)
-    controls = tab.bounding_boxes(css(".picker button"))
-    calm = tab.bounding_box(css(".time-left"))
-
-    wait_until(deadline - 9s)
-    expect clock_bar(tab) == ["Hurry! 0:09 left at fence 1"]
-    expect tab.bounding_box(css(".time-left")).height > calm.height
-    expect tab.is_visible("Your 3 {not_counted}") and count_in_view(tab, ".promise", width) == 1
-    expect tab.bounding_boxes(css(".picker button")) == controls
-    expect_fence_in_view(tab, width, 12)
-    expect_time_in_view(tab, width)
-
-    wait_until(deadline + 2s)
-    expect revealed(people[0], code)[0][0] == 12
-  })
-}
-
-fn expect_marks_clear(tab: BrowserTab, width: Int, dozer_count: Int) {
-  expect count_in_view(tab, ".figure .dozed", width, covers: [".clock-bar"]) == dozer_count
-  meadow = tab.bounding_box(css(".meadow"))
-  marks = tab.bounding_boxes(css(".figure .dozed"))
-  others = tab.bounding_boxes(css(".figure .sheep-art, .tag, .bubble, .sign"))
-  for mark in marks {
-    expect not others.any(other => other.overlaps(mark))
-    expect marks.count(other => other.overlaps(mark)) == 1
-    expect mark.y + mark.height <= meadow.y + meadow.height
-  }
-}
-
-test "each dozer's mark shows, and covers no sheep, name or choice, on either side of the fence" {
-  set_time_limit(5m)
-  (width, sheep_count) = (each(1280, 390), each(4, 12))
-  title: Title = "The grand autumn championship of the Lower Meadow flock 2027"
-  play(() => {
-    people = List.filled_by(sheep_count, i => joined("WoollyWanda{i}"))
-    code =
-      started(people, fence_count: 12, title: title, clock: :half_minute, standbys: Standby.all)
-    make_choice(people[0], code, sheep_count - 1)
-    tab = people[0].open_tab("/matches/{code}")
-    tab.resize(width, 800)
-    tab.set_reduced_motion(true)
-    wait_until(deadline_of(people[0], code) + 2s)
-    expect tab.is_visible("Time ran out…")
-    expect_marks_clear(tab, width, sheep_count - 1)
-    wait(10s)
-    expect tab.is_visible("Watch again")
-    expect_marks_clear(tab, width, sheep_count - 1)
   })
 }

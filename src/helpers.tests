@@ -1,6 +1,6 @@
 // What the scenes share. `play`, which runs one, is in main.tests, and the people for it come from
 // account.tests and people.tests, as Stet's guides expect.
-import test_tabs { BrowserTab, open_blank_tab }
+import test_tabs { BrowserTab, css, open_blank_tab }
 import server/scenarios { TestClient, wait }
 import ../share/fence { Pasture }
 import ../share/fence_clock { FenceClock }
@@ -127,3 +127,5 @@ pub fn lock_in(tab: BrowserTab, choice: Str) {
   tab.click(choice)
   tab.click("Lock it in")
 }
+
+pub fn clock_bar(tab: BrowserTab) -> List<Text> { tab.texts(css(".clock-bar")) }

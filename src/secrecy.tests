@@ -1,7 +1,7 @@
 // These play a scene twice on the whole server, changing only what Bo chose or picked as his
 // standby, and fail if any route then sends someone else something different. So they also cover
 // exports that the proofs don't list.
-import server/scenarios { Reply, TestClient, anonymous, wait }
+import server/scenarios { Reply, TestClient, wait }
 import server/two_worlds
 import ./account { joined, signed_in, use_password_routes }
 import ./choices

@@ -88,7 +88,7 @@ These are also checked on every save. When a new release starts, it checks all t
 
 ## Reading the code
 - share/ has the game, which the server and the page both use. Start at stampede.stet and fence.stet.
-- src/ is the server. state.stet has the saved data, valid_rows.stet says what's always true of it, match_rules.stet says how it may change, and access.stet says who may see and do what. deadlines.stet tells the page the time, and acts when it runs out.
+- src/ is the server. state.stet has the saved data, valid_rows.stet says what's always true of it, match_rules.stet says how it may change, and access.stet says who may see and do what. time_route.stet tells the page the time, and deadlines.stet acts when it runs out.
 - site/ is the page, which starts in site/src/app.stet.
 
 The page uses Stet's look, data tables, tabs, menus, dialogs, toasts, avatars and icons. The meadow is drawn by hand, since no part draws one. The countdown doesn't use widgets/relative_time, which goes by the device's clock.

@@ -1,28 +1,11 @@
 // What happens when a fence's time runs out.
-import server/backend { Now, Request, User }
+import server/backend
 import server/jobs
 import server/saved_state { Tx }
-import ../share/server_time { Deadline, ServerTime }
 import ./access
 import ./game { Match }
 import ./match_rules
 import ./state { State, database }
-
-// The page goes by this, since a device's own clock may be wrong. It mustn't be a query, and no
-// query's result may depend on the time. Anyone could follow one that did, and would get an early
-// reply whenever a standby was changed.
-pub fn serve_time(user: User, now: Now, request: Request) -> ServerTime {
-  database.read(request, db => server_time(user, now, db))
-}
-
-pub fn server_time(user: User, now: Moment, db: State) -> ServerTime {
-  deadlines = access.current_matches(db, user).filter_map(((_, game)) => {
-    time = try game.deadline
-    Deadline { time, is_firm: time <= now + (try game.clock).time }
-  })
-
-  ServerTime { now, deadlines }
-}
 
 // The deadlines are saved with their matches, so any that passed while the server was down are
 // dealt with as it starts.

@@ -1,18 +1,16 @@
 // What happens when time runs out.
-import json
 import tasks
-import server/scenarios { TestClient, anonymous, kill, move_clock, start, wait }
+import server/scenarios { TestClient, kill, move_clock, start, wait }
 import ../share/fence { Pasture }
 import ./account { joined }
 import ./choices
 import ./helpers {
-  board_of, crowd_of, deadline_of, dozers, gathered, make_choice, make_choices, posted_clover,
-  revealed, send_home, started, timed_trio, wait_until, walk_off,
+  board_of, crowd_of, deadline_of, dozers, make_choice, make_choices, posted_clover, revealed,
+  send_home, started, timed_trio, wait_until, walk_off,
 }
 import ./leaving
 import ./main { play }
 import ./standbys
-import ./lobby
 
 with scenarios
 
@@ -171,34 +169,6 @@ test "farm sheep never doze, and don't keep a flock awake" {
     make_choice(bo, code, 1)
     wait(32s)
     expect dozers(ann, code) == [["Ann"]] and revealed(ann, code)[0][..2] == [3, 1]
-  })
-}
-
-// ## Telling the time
-
-fn deadlines_told(person: TestClient) -> List<Deadline> {
-  json.decode<ServerTime>(person.get("/server_time").body).deadlines
-}
-
-test "the server's time comes with a person's own deadlines, and says which are firm" {
-  play(() => {
-    (ann, bo, di) = (joined("Ann"), joined("Bo"), joined("Di"))
-    code = gathered([ann, bo], fence_count: 3, clock: :half_minute)
-    expect deadlines_told(bo).is_empty()
-    ann.send(Server.lobby.start(code))
-    expect deadlines_told(bo) == [Deadline { time: deadline_of(bo, code), is_firm: true }]
-
-    make_choices([ann, bo], code, [0, 1])
-    (opened, time) = (Clock.now(), deadline_of(bo, code))
-    expect 49.5s < time - opened <= 50s
-    wait_until(opened + 19s)
-    expect deadlines_told(bo) == [Deadline { time, is_firm: false }]
-    wait_until(opened + 21s)
-    expect deadlines_told(bo) == [Deadline { time, is_firm: true }]
-    expect deadlines_told(di).is_empty() and anonymous().get("/server_time").status() == 401
-
-    wait_until(time + 2s)
-    expect board_of(bo, code).is_napping and deadlines_told(bo).is_empty()
   })
 }
 

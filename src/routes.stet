@@ -16,6 +16,7 @@ import ./rematch
 import ./reset
 import ./standbys
 import ./state { database }
+import ./time_route
 
 pub fn config() -> http.Config {
   http.Config {
@@ -38,7 +39,7 @@ pub fn add(edit router: backend.Router) {
   rematch.add_routes(edit router)
   reset.add_routes(edit router)
   standbys.add_routes(edit router)
-  router.read("GET /server_time", deadlines.serve_time)
+  router.read("GET /server_time", time_route.serve)
   backend.add_sign_out(edit router, database)
   deadlines.keep(edit router)
   router.background(() => account_mail.send_codes(database))

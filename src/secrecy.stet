@@ -11,13 +11,13 @@ import ../share/standby { Standby }
 import ./access
 import ./board
 import ./choices
-import ./deadlines
 import ./leaving
 import ./lobby
 import ./matches
 import ./rematch
 import ./standbys
 import ./state { Choice, State }
+import ./time_route
 
 // Any sheep's sealed choice and standby, at any turn of any match, and what each might have been
 // instead.
@@ -91,9 +91,9 @@ pub fn server_time_keeps(secret: Secret, user: User, now: Now, edit db: State) -
     fails nothing {
   claim result
 
-  before = deadlines.server_time(user, now, db)
+  before = time_route.reply_for(user, now, db)
   change(edit db, secret)
-  after = deadlines.server_time(user, now, db)
+  after = time_route.reply_for(user, now, db)
   proof_only(identical(before, after))
 }
 

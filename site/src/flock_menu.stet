@@ -10,7 +10,7 @@ import ../../share/sheep { Sheep }
 import ../../share/standings
 import ../../src/board { Board }
 import ../../src/leaving
-import ./countdown { ServerClock }
+import ./timekeeping { ServerClock }
 
 const drops_out = "You'll drop out of the standings, and won't see this match again."
 

@@ -5,11 +5,12 @@ import ../../share/fence_clock { FenceClock }
 import ../../src/lobby
 import ../../share/limits { max_fences }
 import ../../src/matches { CurrentMatch }
-import ./countdown { TimeLeft, server_clock }
+import ./countdown { TimeLeft, countdown_to }
 import ./layout { Field, Shell }
 import ./past_matches { PastMatches }
 import ./sheep_art { SheepArt }
 import ./standby_view { StandbyField }
+import ./timekeeping { server_clock }
 import ./words
 
 view HomeScreen() at "/" in Shell {
@@ -35,6 +36,8 @@ view HomeScreen() at "/" in Shell {
 }
 
 view MatchCard(game: CurrentMatch, clock: server_clock) {
+  live countdown = countdown_to(game.deadline, clock)
+
   <a class="card row match" href="/matches/{game.code}">
     <div>
       <h2>{game.title}</h2>
@@ -45,7 +48,7 @@ view MatchCard(game: CurrentMatch, clock: server_clock) {
         } else {
           "fence {game.fence_number} of {game.fence_count}"
         }
-        if game.deadline is some(deadline) { " · " <TimeLeft deadline={deadline} clock={clock}/> }
+        if game.deadline is not none { " · " <TimeLeft countdown={@countdown}/> }
       </small>
     </div>
     match game.status {

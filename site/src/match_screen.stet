@@ -1,16 +1,18 @@
 // A match, from its lobby to its results.
 import ../../src/board
 import ./byline { Byline }
-import ./countdown { ClockBar, is_running_out, server_clock }
+import ./countdown { ClockBar, countdown_to }
 import ./flock_menu { FlockMenu }
 import ./layout { Shell }
 import ./lobby_view { Lobby }
 import ./play_view { Play }
+import ./timekeeping
 
 view MatchScreen(code: Text) at "/matches/{code}" in Shell {
   live game = await Server.board.of_match(code)
-  live clock = server_clock(if @game.deadline is some(deadline) { [deadline] } else { [] })
-  live is_urgent = @game.deadline is some(deadline) and is_running_out(@clock.time_left(deadline))
+  live clock =
+    timekeeping.server_clock(if @game.deadline is some(deadline) { [deadline] } else { [] })
+  live countdown = countdown_to(@game.deadline, @clock)
 
   <title>{@game.title}</title>
   <header>
@@ -26,11 +28,11 @@ view MatchScreen(code: Text) at "/matches/{code}" in Shell {
     if @game.stage is not :finished { <FlockMenu game={@game}/> }
   </header>
   if @game.clock is not none and @game.stage is :choosing(_) {
-    <ClockBar game={@game} clock={@clock}/>
+    <ClockBar game={@game} countdown={@countdown}/>
   }
   if @game.stage is :gathering {
     <Lobby game={@game}/>
   } else {
-    <Play game={@game} is_urgent={@is_urgent}/>
+    <Play game={@game} is_urgent={@countdown.is_urgent}/>
   }
 }

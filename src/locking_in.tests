@@ -86,6 +86,29 @@ test "a pick that fails or is refused is reported, and another can then be locke
   })
 }
 
+test "the button that sent a pick keeps the focus, and one that's drawn afresh can't send it again" {
+  looks_away = each(false, true)
+  play(() => {
+    (ann, bo) = (joined("Ann"), joined("Bo"))
+    code = started([ann, bo])
+    make_choices([ann, bo], code, [1, 1])
+    tab = ann.open_tab("/matches/{code}")
+    tab.click("Fence 2")
+    tab.set_network(:offline)
+    lock_in(tab, "Lead")
+    if looks_away {
+      for label in ["Fence 1", "Fence 2"] { tab.click(label) }
+    }
+
+    expect highlighted(tab) == ["0"]
+    expect if looks_away { tab.is_disabled("Lock it in") } else { tab.is_focused("Lock it in") }
+
+    // The call has failed by then.
+    wait(40s)
+    expect highlighted(tab).is_empty() == looks_away and tab.is_disabled("Lock it in") == looks_away
+  })
+}
+
 // ## Any fidgeting, on any bad connection
 
 const options: [Str] = ["Lead", "After 1", "After 2", "Never"]

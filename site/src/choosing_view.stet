@@ -52,19 +52,28 @@ view Watching(game: Board, fence_number: Int) {
   </div>
 }
 
-view Picker(game: Board, is_urgent: Bool) {
-  var tapped: Int? = none
+// A pick is `on_its_way` from the press of "Lock it in" until that's answered. It's `resumed` if
+// the picker has been drawn afresh meanwhile, after a look at another fence.
+type Progress = tapped | on_its_way | resumed
+data Pick { waits_for: Int, progress: Progress }
 
-  // This comes from the call itself, so it outlasts a look at another fence.
-  live on_its_way = Server.choices.choose.pending.last_where(
-    call => call.args.code == game.code and call.args.turn == game.turn
-  )?.args.waits_for
-  live picked = if @on_its_way is none { @tapped } else { @on_its_way }
+// One that has been sent is read from the call itself, which outlasts the picker.
+fn pick_at(game: Board, last_tap: Int?) -> Pick? {
+  call = Server.choices.choose.pending.last_where(
+    it => it.args.code == game.code and it.args.turn == game.turn
+  )
+  waits_for = call?.args.waits_for else return Pick { waits_for: try last_tap, progress: :tapped }
+  Pick { waits_for, progress: if last_tap is none { :resumed } else { :on_its_way } }
+}
+
+view Picker(game: Board, is_urgent: Bool) {
+  var last_tap: Int? = none
+  live pick = pick_at(game, @last_tap)
 
   <div class="card stack picker">
     <h2 aria-live="polite">
-      if @on_its_way is some(sent) {
-        {words.locking_in(sent, game.flock.size)}
+      if @pick is some(pick) and pick.progress is not :tapped {
+        {words.locking_in(pick.waits_for, game.flock.size)}
       } else {
         "How many must jump before you do?"
       }
@@ -74,9 +83,9 @@ view Picker(game: Board, is_urgent: Bool) {
         <button
           class="plain option"
           aria-label={words.choice(waits_for, game.flock.size)}
-          aria-pressed={@picked == waits_for}
-          disabled={@on_its_way is not none}
-          on.click={@tapped = waits_for}
+          aria-pressed={@pick?.waits_for == waits_for}
+          disabled={@pick?.progress is some(:on_its_way | :resumed)}
+          on.click={@last_tap = waits_for}
         >
           <OptionFace waits_for={waits_for} flock_size={game.flock.size}/>
         </button>
@@ -84,19 +93,22 @@ view Picker(game: Board, is_urgent: Bool) {
     </div>
     <div class="row">
       <p class="promise" role="status">
-        if is_urgent and @picked is some(picked) {
-          <strong class="danger">{words.not_locked_in(picked, game.flock.size)}</strong>
-        } else if @picked is some(picked) {
-          {words.promise(picked, game.flock.size)}
+        if is_urgent and @pick is some(pick) {
+          <strong class="danger">{words.not_locked_in(pick.waits_for, game.flock.size)}</strong>
+        } else if @pick is some(pick) {
+          {words.promise(pick.waits_for, game.flock.size)}
         } else {
           "Nobody sees your choice until every sheep has made one."
         }
       </p>
+      // The button that was pressed is busy, and drops presses by itself. A new one wouldn't.
       <button
         class="primary end"
-        disabled={@tapped is none}
+        disabled={@pick?.progress is none | some(:resumed)}
         on.click={
-          if @tapped is some(tapped) { await Server.choices.choose(game.code, game.turn, tapped) }
+          if @pick is some(pick) {
+            await Server.choices.choose(game.code, game.turn, pick.waits_for)
+          }
         }
       >
         <Icon name={icons.lock}/>"Lock it in"

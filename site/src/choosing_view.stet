@@ -18,16 +18,6 @@ pub view Choosing(game: Board, pasture: Pasture, is_urgent: Bool) {
     }
   })
 
-  // "Change my mind" may appear under the finger that has just tapped "Lock it in".
-  live has_chosen = game.my_choice is not none
-  var may_take_back = game.my_choice is not none
-  task sit_out_a_second_tap {
-    restart on @has_chosen
-
-    if @has_chosen { await sleep(time_for_a_second_tap) }
-    @may_take_back = @has_chosen
-  }
-
   if game.leaver is some(name) {
     <p class="alert warning fence-open" role="status">
       <span><bdi>{name}</bdi>" has gone home, so everyone chooses afresh at this fence."</span>
@@ -36,10 +26,8 @@ pub view Choosing(game: Board, pasture: Pasture, is_urgent: Bool) {
   <Meadow figures={@figures} pasture={pasture} my_id={game.my_id}/>
   if game.sent_home.first_where(it => it.sheep.id == game.my_id) is some(gone) {
     <Watching game={game} fence_number={gone.fence_number}/>
-  } else if game.my_choice is some(choice) {
-    <Sealed game={game} choice={choice} may_take_back={@may_take_back}/>
   } else {
-    <Picker game={game} is_urgent={is_urgent} key={game.turn}/>
+    <OwnChoice game={game} is_urgent={is_urgent}/>
   }
 }
 
@@ -50,6 +38,33 @@ view Watching(game: Board, fence_number: Int) {
       "You were sent home at fence {fence_number}. You keep your points, and can watch the rest."
     </p>
   </div>
+}
+
+// "Change my mind" may appear under the finger that has just tapped "Lock it in", so it sits out a
+// second tap. The button and its wait are here, since `Sealed` can't tell a choice that has just
+// been locked in from one that was in when the page opened.
+view OwnChoice(game: Board, is_urgent: Bool) {
+  live has_chosen = game.my_choice is not none
+  var may_take_back = game.my_choice is not none
+  task sit_out_a_second_tap {
+    restart on @has_chosen
+
+    if @has_chosen { await sleep(time_for_a_second_tap) }
+    @may_take_back = @has_chosen
+  }
+
+  if game.my_choice is some(choice) {
+    <Sealed game={game} choice={choice}>
+      <button
+        disabled={not @may_take_back}
+        on.click={await Server.choices.take_back(game.code, game.turn)}
+      >
+        "Change my mind"
+      </button>
+    </Sealed>
+  } else {
+    <Picker game={game} is_urgent={is_urgent} key={game.turn}/>
+  }
 }
 
 // A pick is `on_its_way` from the press of "Lock it in" until that's answered. It's `resumed` if
@@ -132,8 +147,9 @@ view OptionFace(waits_for: Int, flock_size: Int) {
   }
 }
 
-// Friends often play side by side, so the choice stays covered unless its owner peeks.
-view Sealed(game: Board, choice: Int, may_take_back: Bool) {
+// Friends often play side by side, so the choice stays covered unless its owner peeks. The children
+// go beside "Peek".
+view Sealed(game: Board, choice: Int, children: view()) {
   var is_peeking = false
 
   <div class="card stack">
@@ -150,12 +166,7 @@ view Sealed(game: Board, choice: Int, may_take_back: Bool) {
         <button aria-pressed={@is_peeking} on.click={@is_peeking = not @is_peeking}>
           <Icon name={icons.eye}/>"Peek"
         </button>
-        <button
-          disabled={not may_take_back}
-          on.click={await Server.choices.take_back(game.code, game.turn)}
-        >
-          "Change my mind"
-        </button>
+        children()
       </div>
     </div>
     if game.is_host and game.clock is none {

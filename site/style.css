@@ -30,8 +30,11 @@ h1, h2, hgroup p { overflow-wrap: anywhere }
 .compact tr { height: auto }
 .compact tbody tr:last-child > * { border-bottom: 0 }
 
-/* At an open fence, a long name is cut short, so that it can't push the clover out of sight. */
-.fence-open bdi { display: inline-block; max-width: min(36vw, 20rem); overflow: hidden; text-overflow: ellipsis; vertical-align: top; white-space: nowrap }
+/* At an open fence, a long name or title is cut short, so that it can't push the clover out of
+   sight. The title gives up a line for the news that a sheep has gone. */
+.short-name { display: inline-block; max-width: min(36vw, 20rem); overflow: hidden; text-overflow: ellipsis; vertical-align: top; white-space: nowrap }
+.short-title { display: -webkit-box; -webkit-box-orient: vertical; -webkit-line-clamp: 2; overflow: hidden }
+.short-title.one-line { -webkit-line-clamp: 1 }
 
 /* A long name is cut short, so that it can't push the points out of sight. */
 .compact td:has(.sheep-label) { width: 100%; min-width: 9.25rem; max-width: 0 }

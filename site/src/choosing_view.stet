@@ -19,8 +19,11 @@ pub view Choosing(game: Board, pasture: Pasture, is_urgent: Bool) {
   })
 
   if game.leaver is some(name) {
-    <p class="alert warning fence-open" role="status">
-      <span><bdi>{name}</bdi>" has gone home, so everyone chooses afresh at this fence."</span>
+    <p class="alert warning" role="status">
+      <span>
+        <bdi class="short-name">{name}</bdi>
+        " has gone home, so everyone chooses afresh at this fence."
+      </span>
     </p>
   }
   <Meadow figures={@figures} pasture={pasture} my_id={game.my_id}/>

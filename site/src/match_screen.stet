@@ -13,21 +13,25 @@ view MatchScreen(code: Text) at "/matches/{code}" in Shell {
   live clock =
     timekeeping.server_clock(if @game.deadline is some(deadline) { [deadline] } else { [] })
   live countdown = countdown_to(@game.deadline, @clock)
+  live is_fence_open = @game.stage is :choosing(_)
 
   <title>{@game.title}</title>
   <header>
-    <hgroup class.fence-open={@game.stage is :choosing(_)} class.crowded={@game.leaver is not none}>
-      <h1>{@game.title}</h1>
+    <hgroup>
+      <h1 class.short-title={@is_fence_open} class.one-line={@game.leaver is not none}>
+        {@game.title}
+      </h1>
       <Byline
         host_name={@game.host_name}
         sheep_count={@game.sheep_count}
         fence_count={@game.fence_count}
         clock={@game.clock}
+        cuts_name_short={@is_fence_open}
       />
     </hgroup>
     if @game.stage is not :finished { <FlockMenu game={@game}/> }
   </header>
-  if @game.clock is not none and @game.stage is :choosing(_) {
+  if @game.clock is not none and @is_fence_open {
     <ClockBar game={@game} countdown={@countdown}/>
   }
   if @game.stage is :gathering {

@@ -38,12 +38,11 @@
 These are the ones that neither SPEC.md nor README.md gives.
 
 ### Playing a fence
-- A match has 1 to 12 fences.
-- The app posts the clover, at random, as each fence opens. A fence has 2 to 5 for each sheep on the near side, and 1 to 7 for each on the far side.
+- As a fence opens, it gets 2 to 5 clover for each sheep on the near side, and 1 to 7 for each on the far side.
 - A leader pays even with no points, so a score can go below zero.
 - With no clock, which is the default, a fence waits for a sheep who never chooses, the host included.
 - A late choice is refused, says why, and never counts at the next fence. A new standby or a leaving that arrives between a deadline and the playing of its fence is refused too, with the reason, and the person can then try again.
-- Farm sheep are played by the app. Each goes by its temperament, the clover and the size of the flock, and never by anyone's choice.
+- Each farm sheep goes by its own temperament.
 - A clock that starts afresh, after a leaving or a nap, doesn't have the 20 extra seconds. If a deadline passed while the server was down, the next fence gets all its time from the startup.
 
 ### Joining and rematches
